@@ -1,0 +1,56 @@
+# Notes
+
+## Open questions
+The brief leaves these open. Each has the answer that the app gives today.
+
+- **Can a choice be taken back?** Yes, since storms move. A lead can call the live town off, which
+  thaws the picks, and then choose again. If its order was placed, they first have to say that the
+  restaurant has canceled it.
+- **Does the freeze cover fallbacks?** Yes. While a town is live, nobody's fallback or kitchen note
+  changes, and nobody goes on or off the road.
+- **Is "last time for orders" a hard limit?** Yes. If a restaurant agrees to stay open, the lead
+  changes its time.
+- **May a lead pick for someone, such as a driver?** No. That's what a fallback is for.
+- **Where is the convoy?** In the mainland United States. Prices are in dollars, before tax and
+  tip, and each town is in one of its time zones.
+
+## Rules that always hold
+
+### Who may see and do what
+| Who | Sees | Does |
+|-|-|-|
+| A visitor | Nothing | Joins, or signs in |
+| Someone waiting to be let in | Their own name | Changes their name and password |
+| Crew | The towns and menus, who would go unfed in each, the live town, and their own meals | Picks their own meals, sets their own fallback and kitchen note, and goes on or off the road |
+| A lead | Also everyone's meals, fallbacks, kitchen notes and email addresses, and each order | Also lists towns, chooses one, places its order or calls it off, lets people in, and marks them on or off the road |
+| An admin | The same as a lead | Also gives out roles |
+
+### Dinner
+1. You get your own pick for the chosen town. If you have none, you get the cheapest dish that
+   matches your fallback. If there's none of those, you're listed as missing.
+2. A fallback never gets you a dish that lacks a label you asked for.
+3. Everyone who is on the road is in the order once, with a dish or as missing.
+4. Only one town is live on a night.
+5. While a town is live, nobody's picks change, whatever their screen shows. Nor do the menus.
+6. An order never changes. It can only be called off whole, and not while it's placed.
+7. Nobody picks in a town, or chooses it, once its last orders have passed.
+8. Nobody changes your picks, your fallback or your kitchen note but you. Your pick goes with its
+   town if that's dropped, and your fallback goes if you leave the crew.
+9. Only a lead changes the towns, or chooses one.
+10. A night that's over never changes.
+
+## Other rules
+- A new day starts at 10:00 UTC, which is 5 AM Central in summer and 4 AM in winter. The app is
+  always about that day's night.
+- Last orders are in the town's own time. A time before 4 AM means after midnight.
+- A town can't be added if its last orders have passed.
+- A night has up to 8 towns, and a menu has 1 to 100 dishes, each with a name of its own.
+- A fallback is a set of labels, and a dish has to have all of them. With none, any dish matches.
+  A vegan dish also counts as vegetarian and dairy-free.
+- Of equally cheap dishes, a fallback gets the one that's first on the menu.
+- A fallback, a kitchen note and being off the road all last from night to night. Picks don't.
+- A pick is of a dish's name. If that dish is renamed or removed, the pick no longer counts, and its
+  owner is told. If it only loses a label, the pick stands, and its owner is warned.
+- A lead's choice is stopped if who would go unfed there has changed since they looked.
+- Someone who is off the road isn't ordered for, and isn't counted as missing.
+- Someone who has been invited is on the crew at once, so they're missing until they sign in and pick.
