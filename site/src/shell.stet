@@ -1,0 +1,50 @@
+// The frame around the screens that need an account.
+import avatar { Avatar }
+import icons { Icon }
+import router
+import widgets/dialog
+import widgets/toasts
+import ../../src/account
+import ./layout { Layout }
+
+pub view Shell(children: view()) in Layout {
+  live me = await Server.account.me()
+  live section = router.segments().first() else ""
+
+  // This is what freezes the picks on a screen that's already open.
+  task live { await Server.follow_changes() }
+
+  <div class="shell">
+    <header class="dark">
+      <a class="brand" href="/"><Icon name={icons.tornado}/>"Dinner Wherever We Stop"</a>
+      <nav>
+        if @me.role is not :waiting {
+          <a href="/" aria-current={if @section == "" { "page" }}>
+            <Icon name={icons.utensils}/>"My dinner"
+          </a>
+        }
+        if @me.is_lead {
+          <a href="/people" aria-current={if @section == "people" { "page" }}>
+            <Icon name={icons.users}/>"Crew"
+          </a>
+        }
+      </nav>
+      <div class="row">
+        <a class="account" href="/account" aria-label="Your account">
+          <Avatar name={@me.name}/><span class="wide-only">{@me.name}</span>
+        </a>
+        <button
+          class="ghost icon"
+          aria-label="Sign out"
+          title="Sign out"
+          on.click={Server.sign_out("/")}
+        >
+          <Icon name={icons.log_out}/>
+        </button>
+      </div>
+    </header>
+    <main class="flow">children()</main>
+  </div>
+  <dialog.ConfirmDialog/>
+  <toasts.ToastList/>
+}
