@@ -1,0 +1,60 @@
+// What one person gets from one town's menu.
+import ./menu { Dish, Labels, dish_named }
+
+// Any dish that has all of these labels will do.
+pub data Fallback { labels: Labels = [] }
+
+pub type Meal = picked(Dish) | fallback(Dish) | missing
+
+pub fn Meal.dish(self) -> Dish? {
+  match self {
+    :picked(dish) | :fallback(dish) => dish
+    :missing => none
+  }
+}
+
+pub fn Fallback.matches(self, dish: Dish) -> Bool { @labels.all(label => dish.counts_as(label)) }
+
+// As in "any vegetarian, nut-free dish".
+pub fn Fallback.description(self) -> Text {
+  words = menu.Label.all.filter(label => @labels.has(label)).map(label => Text(label.word))
+  if words.is_empty() { "any dish" } else { "any {words.join(", ")} dish" }
+}
+
+// `pick` is the name of a dish, which may have been taken off the menu since.
+pub fn meal_for(dishes: [Dish], pick: Str?, fallback: Fallback?) -> Meal {
+  spec has_pick = pick is some(name) and any dish in dishes { dish.name == name }
+  spec has_match = fallback is some(wanted) and any dish in dishes { suits(dish, wanted) }
+
+  claim match result {
+    :picked(dish) => dishes.has(dish) and pick is some(name) and dish.name == name
+    :fallback(dish) => not has_pick
+      and fallback is some(wanted)
+      and dishes.has(dish)
+      and suits(dish, wanted)
+      and every other in dishes {
+        if suits(other, wanted) { dish.price <= other.price }
+      }
+    :missing => not has_pick and not has_match
+  }
+
+  // Whatever the rule is, a vegetarian mustn't be sent meat that they didn't pick.
+  claim if result is :fallback(dish)
+      and fallback is some(wanted)
+      and wanted.labels.has(:vegetarian) {
+    dish.labels.has(:vegetarian) or dish.labels.has(:vegan)
+  }
+
+  if pick is some(name) and dish_named(dishes, name) is some(dish) { return :picked(dish) }
+  wanted = fallback else return :missing
+  matching = dishes.filter(dish => wanted.matches(dish))
+  :fallback(matching.min_by(dish => dish.price) else return :missing)
+}
+
+// This says what matching means without calling the code that does it.
+spec fn suits(dish: Dish, fallback: Fallback) -> Bool {
+  every label in fallback.labels {
+    dish.labels.has(label)
+      or (dish.labels.has(:vegan) and (label == :vegetarian or label == :dairy_free))
+  }
+}

@@ -1,0 +1,39 @@
+// A restaurant's menu. A form shows the message that follows each `where`.
+import unicode
+
+pub table Label | word: Str {
+  vegetarian    | "vegetarian"
+  vegan         | "vegan"
+  gluten_free   | "gluten-free"
+  dairy_free    | "dairy-free"
+  nut_free      | "nut-free"
+  halal         | "halal"
+}
+
+pub type Labels = List<Label> where it.size <= Label.all.size, "Choose each label only once."
+
+pub type Usd = Decimal(2)
+pub type Price = Usd where 0 <= it <= 999.99, "Enter a price from 0 to 999.99."
+
+pub type DishName = Text
+  where not it.is_blank() and it.char_count() <= 80, "Enter a dish of up to 80 characters."
+
+// Picks go by a dish's name. Its `id` only tells the rows of the menu's form apart.
+pub data Dish { key id: Int, name: DishName, price: Price, labels: Labels = [] }
+
+pub const max_dishes = 100
+
+pub type Menu = List<Dish>
+  where 1 <= it.size <= max_dishes, "A menu needs 1 to 100 dishes.",
+    has_distinct_names(it), "Give each dish a name of its own."
+
+pub fn has_distinct_names(dishes: [Dish]) -> Bool {
+  Set.of(dishes.map(dish => unicode.name_key(dish.name))).size == dishes.size
+}
+
+// A vegan dish is also vegetarian and dairy-free, whether or not the lead has said so.
+pub fn Dish.counts_as(self, label: Label) -> Bool {
+  @labels.has(label) or (label is :vegetarian | :dairy_free and @labels.has(:vegan))
+}
+
+pub fn dish_named(menu: [Dish], name: Str) -> Dish? { menu.first_where(dish => dish.name == name) }
