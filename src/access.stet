@@ -1,8 +1,10 @@
 // Who may see and do what. Queries and mutations get their rows from these functions, and don't
 // test the user themselves. An export that's only for leads takes `Staff`.
 import calls
-import server/backend { User }
+import time { Date }
+import server/backend { Staff, User }
 import ./roles { Role }
+import ./state { State, Town }
 
 // Someone who has been let in. Only this module can make one, so a query can't skip the check.
 pub check Viewer { pub readonly id: Text }
@@ -17,4 +19,10 @@ pub fn viewer(user: User) -> Viewer {
   Viewer { id: user.id }
 }
 
+pub fn lead(staff: Staff) -> Viewer { Viewer { id: staff.id } }
+
 pub fn is_lead(user: User) -> Bool { user.role >= Role.lead.rank() }
+
+pub fn town(db: State, _viewer: Viewer, night: Date, id: Str) -> Town {
+  db.towns.get((night, id)) else fail calls.not_found("That town isn't on tonight's list.")
+}

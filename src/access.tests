@@ -2,14 +2,16 @@ import server/access_test { Customer }
 import server/scenarios { anonymous }
 import server/two_worlds
 import ./account { joined, signed_in }
+import ./fixtures { play_evening, salina_listing }
 import ./main { play }
 import ./people { invited }
+import ./towns
 
 // This finds each export by itself, and fails if someone can use one that their role may not. The
 // crew all work on the same night, so what they may not learn of each other is tested below.
 test "each route refuses the roles that it isn't for" with scenarios {
   set_time_limit(5m)
-  access_test.run(play, set_up_users, [:shared("/*")])
+  access_test.run(play_evening, set_up_users, [:shared("/*")])
 }
 
 // The test above lets a `:shared` route send anything. This one plays a scene twice, changing only
@@ -44,10 +46,11 @@ fn set_up_users(name: Str) -> Customer {
   ((member, _), (lead, _)) = (invited(name), invited("lead-{name}", :lead))
   (leaver, leaver_id) = invited("left-{name}", :lead)
   admin.send(Server.people.set_disabled(leaver_id, true))
+  _ = lead.send(Server.towns.add(salina_listing()))
   Customer {
     people: [member],
     staff: [admin, copy lead],
-    staff_only: ["/_calls/people/*"],
+    staff_only: ["/_calls/people/*", "/_calls/towns/*"],
     refused: [
       (signed_out, "/_calls/account/me"),
       (newcomer, not_for_newcomers),

@@ -1,8 +1,11 @@
 // What the server saves, and the rules that it follows. Rows are held in memory, and each change is
 // synced to a log on disk before the reply is sent.
+import time { Date }
 import server/members
 import server/saved_state
 import server/store
+import ../share/listing { Listing }
+import ./nights { night_of }
 import ./roles { Role }
 
 // A form shows the message that follows each `where`.
@@ -12,12 +15,18 @@ pub type UserName = Text
 // Someone on the crew. Dinner is only ordered for those who are on the road.
 pub data Diner { is_on_road: Bool = true }
 
+// `closes_at` is the moment of the listing's last orders, on the town's night.
+pub data Town { listing: Listing, closes_at: Moment }
+
 pub type State {
   // By user id. Show these to others, and not email addresses.
   pub names: store.Table<Text, UserName> = store.Table(),
 
   // By user id. This has everyone who has been let in and hasn't been disabled.
   pub crew: store.Table<Text, Diner> = store.Table(),
+
+  // By night and id.
+  pub towns: store.Table<(Date, Text), Town> = store.Table(),
 }
 
 pub State is store.Tables
@@ -43,7 +52,8 @@ pub State is saved_state.Stored {
   // This runs after every change, whichever mutation, job or sign-up made it. If a rule is broken,
   // nothing is saved.
   fn rules(before: State, after: State, edit tx: saved_state.Tx) {
-    State { names, crew } = after
+    State { names, crew, towns } = after
+    tonight = night_of(tx.now)
     is_lead = tx.role >= Role.lead.rank()
 
     only_own_name = names.all_changes(before.names, (member_id, _, _) => member_id == tx.user_id)
@@ -51,5 +61,11 @@ pub State is saved_state.Stored {
 
     same_crew = crew.all_changes(before.crew, (_, was, now) => was is not none and now is not none)
     tx.guard_rule("only a lead changes who is on the crew", same_crew or is_lead)
+
+    only_leads_list = towns.all_changes(before.towns, (_, _, _) => is_lead)
+    tx.guard_rule("only a lead changes the towns", only_leads_list)
+
+    only_tonight = towns.all_changes(before.towns, (key, _, _) => key.0 == tonight)
+    tx.guard_rule("a night that's over never changes", only_tonight)
   }
 }

@@ -1,10 +1,18 @@
 // These tests break each rule in `State.rules` on purpose. The mutations never do, so nothing else
 // would notice if a rule were weakened or removed.
+import ./fixtures { salina_listing }
 
-// Ann and Bo are on the crew, and Dana is its lead.
+const now = time.parse("2027-05-20T23:00:00Z") else panic("that's a time")
+const tonight = time.date(now)
+const last_night = time.date(now - 24h)
+
+fn salina() -> Town { Town { listing: salina_listing(), closes_at: now + 1h } }
+
+// Ann and Bo are on the crew, and Dana is its lead. Salina is listed tonight, and was last night.
 fn sample_state() -> State {
   var sample = State {}
   for id in ["ann", "bo", "dana"] { sample.crew.insert(id, Diner {}) }
+  for night in [last_night, tonight] { sample.towns.insert((night, "salina"), salina()) }
   sample
 }
 
@@ -12,7 +20,7 @@ fn sample_state() -> State {
 fn is_allowed(user_id: Str, make_edit: fn(edit State)) -> Bool {
   before = sample_state()
   role: Role = if user_id == "dana" { :lead } else { :crew }
-  var after = copy before, tx = saved_state.fake_tx(user_id, Moment.epoch(), role.rank())
+  var after = copy before, tx = saved_state.fake_tx(user_id, now, role.rank())
   make_edit(edit after)
   saved_state.run_rules(before, after, edit tx)
   tx.broken_rule is none
@@ -28,4 +36,16 @@ test "only a lead changes who is on the crew" {
   expect is_allowed("dana", db => db.crew.remove("bo"))
   expect not is_allowed(each("ann", "cy"), db => db.crew.put("cy", Diner {}))
   expect not is_allowed("ann", db => db.crew.remove("bo"))
+}
+
+test "only a lead changes the towns" {
+  expect is_allowed("dana", db => db.towns.put((tonight, "hays"), salina()))
+  expect is_allowed("dana", db => db.towns.remove((tonight, "salina")))
+  expect not is_allowed("ann", db => db.towns.put((tonight, "hays"), salina()))
+  expect not is_allowed("ann", db => db.towns.remove((tonight, "salina")))
+}
+
+test "a night that's over never changes" {
+  expect not is_allowed("dana", db => db.towns.put((last_night, "hays"), salina()))
+  expect not is_allowed("dana", db => db.towns.remove((last_night, "salina")))
 }

@@ -1,0 +1,68 @@
+// The crew and the towns that the scenes share.
+import calls { Edit }
+import time { TimeOfDay }
+import server/scenarios { TestClient, wait }
+import ../share/listing { Listing }
+import ../share/menu { Dish }
+import ./main { play }
+import ./people { invited }
+import ./towns
+
+// Dana is the lead. The last two are the ids of tonight's towns.
+pub data Convoy { dana: TestClient, ann: TestClient, bo: TestClient, salina: Text, limon: Text }
+
+// Runs a scene from just after 6 PM Central, on Monday, March 1, 2027.
+pub fn play_evening(scene: fn()) {
+  play(() => {
+    wait(15h)
+    scene()
+  })
+}
+
+pub fn convoy() -> Convoy {
+  ((dana, _), (ann, _), (bo, _)) = (invited("Dana", :lead), invited("Ann"), invited("Bo"))
+  salina = dana.send(Server.towns.add(salina_listing()))
+  limon = dana.send(Server.towns.add(limon_listing()))
+  Convoy { dana, ann, bo, salina, limon }
+}
+
+pub fn clock(hour: Int, minute: Int) -> TimeOfDay {
+  TimeOfDay.of(hour, minute, 0) else panic("that's a time")
+}
+
+// It closes half an hour into an evening's scene.
+pub fn salina_listing() -> Listing {
+  Listing {
+    town: "Salina",
+    restaurant: "Wheat State Diner",
+    phone: "(785) 555-0142",
+    last_orders: clock(18, 30),
+    menu: [
+      Dish { id: 1, name: "Ribeye", price: 24.00, labels: [:gluten_free] },
+      Dish { id: 2, name: "Bean chili", price: 9.50, labels: [:vegan, :gluten_free] },
+      Dish { id: 3, name: "Grilled cheese", price: 7.25, labels: [:vegetarian] },
+      Dish { id: 4, name: "Hot dog", price: 5.00 },
+    ],
+  }
+}
+
+// It has nothing vegetarian. Its clock shows an earlier time than Salina's, but it closes later.
+pub fn limon_listing() -> Listing {
+  Listing {
+    town: "Limon",
+    restaurant: "High Plains Smokehouse",
+    last_orders: clock(18, 0),
+    zone: :mountain,
+    menu: [
+      Dish { id: 1, name: "Brisket", price: 18.00, labels: [:gluten_free] },
+      Dish { id: 2, name: "Pulled pork", price: 12.75 },
+    ],
+  }
+}
+
+pub fn change_town(lead: TestClient, id: Str, change: fn(edit Listing)) {
+  was = lead.send(Server.towns.one(id)).listing
+  var now = copy was
+  change(edit now)
+  _ = lead.send(Server.towns.update(id, Edit.of(was, now)))
+}

@@ -1,0 +1,51 @@
+// A lead lists the towns where the convoy may stop tonight.
+import calls { Edit, Seen }
+import server/backend { Now, Staff, Tx }
+import ../share/listing { Listing, max_towns }
+import ./access
+import ./nights { closing_time, night_of }
+import ./state { State, Town }
+
+pub data ListedTown { key id: Text, listing: Listing }
+
+export query one(staff: Staff, db: State, now: Now, id: Text) -> ListedTown {
+  ListedTown { id, listing: access.town(db, access.lead(staff), night_of(now), id).listing }
+}
+
+export mutation add(_: Staff, edit db: State, edit tx: Tx, listing: Listing) -> Text {
+  night = night_of(tx.now)
+  if db.towns.count_under(night) >= max_towns {
+    fail calls.invalid("A night can have up to {max_towns} towns. Drop one first.")
+  }
+
+  closes_at = closing_time(night, listing.last_orders, listing.zone)
+  if closes_at <= tx.now {
+    fail calls.invalid("That time has already passed today.", field: "last_orders")
+  }
+
+  id = tx.new_id()
+  db.towns.insert((night, id), Town { listing, closes_at })
+  id
+}
+
+// This accepts a time that has passed, since a restaurant may close early.
+export mutation update(
+  staff: Staff,
+  edit db: State,
+  edit tx: Tx,
+  id: Text,
+  change: Edit<Listing>,
+) -> Listing {
+  night = night_of(tx.now)
+  listing = change.over(access.town(db, access.lead(staff), night, id).listing)
+  closes_at = closing_time(night, listing.last_orders, listing.zone)
+  db.towns.put((night, id), Town { listing, closes_at })
+  listing
+}
+
+export mutation drop(staff: Staff, edit db: State, edit tx: Tx, seen: Seen<ListedTown>) {
+  (night, id) = (night_of(tx.now), seen.value.id)
+  town = access.town(db, access.lead(staff), night, id)
+  seen.check_unchanged(ListedTown { id, listing: town.listing })
+  db.towns.remove((night, id))
+}

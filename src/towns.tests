@@ -1,0 +1,63 @@
+import server/scenarios { wait }
+import ./fixtures { change_town, clock, convoy, play_evening, salina_listing }
+
+with scenarios
+
+test "a lead lists a town, changes it and drops it" {
+  play_evening(() => {
+    it = convoy()
+    expect it.dana.send(Server.towns.one(it.salina)).listing == salina_listing()
+
+    change_town(it.dana, it.salina, listing => { listing.restaurant = "The Cozy" })
+    changed = it.dana.send(Server.towns.one(it.salina))
+    expect changed.listing.restaurant == "The Cozy"
+
+    it.dana.send(Server.towns.drop(Seen.of(changed)))
+    expect it.dana.send(Server.towns.one(it.salina)) fails e and e.kind is :not_found
+  })
+}
+
+test "the crew can't change the towns" {
+  play_evening(() => {
+    it = convoy()
+    town = it.dana.send(Server.towns.one(it.salina))
+    change = Edit.of(town.listing, Listing { ..town.listing, town: "Hays" })
+    expect it.ann.send(Server.towns.add(salina_listing())) fails e and e.kind is :forbidden
+    expect it.ann.send(Server.towns.update(it.salina, change)) fails e and e.kind is :forbidden
+    expect it.ann.send(Server.towns.drop(Seen.of(town))) fails e and e.kind is :forbidden
+  })
+}
+
+test "a town can't be changed or dropped from a screen that's behind" {
+  play_evening(() => {
+    it = convoy()
+    seen = it.dana.send(Server.towns.one(it.salina))
+    change_town(it.dana, it.salina, listing => { listing.restaurant = "The Cozy" })
+    change = Edit.of(seen.listing, Listing { ..seen.listing, town: "Hays" })
+    expect it.dana.send(Server.towns.update(it.salina, change)) fails e
+      and e.code == "changed_elsewhere"
+    expect it.dana.send(Server.towns.drop(Seen.of(seen))) fails e and e.code == "changed_elsewhere"
+  })
+}
+
+test "a town isn't added if its last orders have passed, or if there are eight" {
+  play_evening(() => {
+    it = convoy()
+    too_late = Listing { ..salina_listing(), last_orders: clock(9, 0) }
+    expect it.dana.send(Server.towns.add(too_late)) fails e and e.message.contains("already passed")
+
+    for _ in 3..=8 { _ = it.dana.send(Server.towns.add(salina_listing())) }
+    expect it.dana.send(Server.towns.add(salina_listing())) fails e
+      and e.message.contains("up to 8 towns")
+  })
+}
+
+test "yesterday's towns can't be changed" {
+  play_evening(() => {
+    it = convoy()
+    seen = it.dana.send(Server.towns.one(it.salina))
+    wait(10h)
+    expect it.dana.send(Server.towns.drop(Seen.of(seen))) fails e
+      and e.message == "That town isn't on tonight's list."
+  })
+}
