@@ -44,3 +44,38 @@ fieldset[name=code] { display: contents }
   .entrance > .stack { margin-top: 0 }
   .pitch { padding-bottom: 3rem; font-size: 1rem }
 }
+
+/* Towns */
+.deadline { display: flex; align-items: center; gap: 0.375rem; font-size: 0.875rem }
+.deadline:not(.warning, .danger) { color: var(--muted-foreground) }
+.town-cards { display: grid; grid-template-columns: repeat(auto-fill, minmax(min(18.5rem, 100%), 1fr)); gap: 1rem }
+.town-card { display: flex; flex-direction: column; gap: 0.75rem; overflow-wrap: anywhere }
+.town-card > header { display: flex; justify-content: space-between; align-items: start; gap: 0.5rem }
+.town-card h2 { font-size: 1.25rem }
+
+/* A town's form */
+.town-form { max-width: none }
+.place-fields { display: grid; grid-template-columns: repeat(auto-fit, minmax(min(10rem, 100%), 1fr)); gap: 1rem; align-items: start }
+.dish-fields { display: grid; grid-template-columns: 1fr 6rem auto auto; gap: 0.5rem; align-items: start }
+.dish-fields input { width: 100% }
+.label-boxes { display: flex; flex-wrap: wrap; gap: 0.375rem }
+.label-boxes label {
+  position: relative;
+  display: flex;
+  align-items: center;
+  min-height: 2.25rem;
+  padding-inline: 0.75rem;
+  border: 1px solid var(--border);
+  border-radius: 2rem;
+  color: var(--muted-foreground);
+  font-size: 0.8125rem;
+  cursor: pointer;
+}
+.label-boxes input { position: absolute; inset: 0; width: 100%; height: 100%; margin: 0; opacity: 0; cursor: pointer }
+.label-boxes label:has(:checked) { border-color: var(--success); background: var(--success); color: var(--background) }
+.label-boxes label:has(:focus-visible) { outline: 2px solid var(--ring); outline-offset: 2px }
+
+@media (width < 64rem) {
+  .dish-fields { grid-template-columns: 1fr 5.5rem auto; padding-bottom: 1rem; border-bottom: 1px solid var(--border) }
+  .dish-fields .label-boxes { grid-area: 2 / 1 / auto / -1 }
+}

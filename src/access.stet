@@ -26,3 +26,8 @@ pub fn is_lead(user: User) -> Bool { user.role >= Role.lead.rank() }
 pub fn town(db: State, _viewer: Viewer, night: Date, id: Str) -> Town {
   db.towns.get((night, id)) else fail calls.not_found("That town isn't on tonight's list.")
 }
+
+// In the order that they were listed.
+pub fn town_ids(db: State, _viewer: Viewer, night: Date) -> List<Text> {
+  db.towns.all().under(night).keys().map(key => key.1)
+}

@@ -7,6 +7,8 @@ import ./people_screen
 import ./reset_screens
 import ./sign_in { SignInForm }
 import ./tonight_screen
+import ./town_editor
+import ./towns_screen
 
 const config = site.Config {}
 

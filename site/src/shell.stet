@@ -24,6 +24,9 @@ pub view Shell(children: view()) in Layout {
           </a>
         }
         if @me.is_lead {
+          <a href="/towns" aria-current={if @section == "towns" { "page" }}>
+            <Icon name={icons.signpost}/>"Towns"
+          </a>
           <a href="/people" aria-current={if @section == "people" { "page" }}>
             <Icon name={icons.users}/>"Crew"
           </a>

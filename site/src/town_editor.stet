@@ -1,0 +1,76 @@
+// The screens on which a lead adds a town, or changes one.
+import editing { Draft }
+import router
+import ../../share/listing { Listing, TimeZone }
+import ../../src/towns
+import ./layout { Field }
+import ./menu_editor { MenuFields }
+import ./shell { Shell }
+import ../../src/planning
+
+view NewTown() at "/towns/new" in Shell {
+  // Asking for this turns away anyone who isn't a lead.
+  live _board = await Server.planning.board()
+  var draft = Draft<Listing>.blank().preset((edit new) => { _ = new.menu.add().id.set(0) })
+
+  <title>"Add a town"</title>
+  <h1>"Add a town"</h1>
+  <form
+    class="town-form"
+    edits={edit @draft}
+    key={1}
+    on.submit={
+      _ = await Server.towns.add(form)
+      router.push("/towns")
+    }
+  >
+    <ListingFields listing={edit @draft}/>
+    <Buttons label="Add to tonight"/>
+  </form>
+}
+
+view EditTown(id: Text) at "/towns/{id}/edit" in Shell {
+  live town = await Server.towns.one(id)
+  var draft = Draft.of(@town.listing)
+
+  <title>"Edit {@town.listing.town}"</title>
+  <hgroup>
+    <h1>"Edit {@town.listing.town}"</h1>
+    <p>"If you rename or remove a dish, whoever picked it will be asked to pick again."</p>
+  </hgroup>
+  <form
+    class="town-form"
+    edits={edit @draft}
+    key={@town.id}
+    on.submit={
+      await Server.towns.update(@town.id, form)
+      router.push("/towns")
+    }
+  >
+    <ListingFields listing={edit @draft}/>
+    <Buttons label="Save"/>
+  </form>
+}
+
+view ListingFields(edit listing: Draft<Listing>) {
+  <div class="card place-fields">
+    <Field label="Town" value={edit @listing.town} required placeholder="Salina, KS"/>
+    <Field label="Restaurant" value={edit @listing.restaurant} required/>
+    <Field label="Phone" type="tel" value={edit @listing.phone}/>
+    <Field label="Last orders" type="time" value={edit @listing.last_orders} required/>
+    <label>
+      "Its time zone"
+      <select value={edit @listing.zone}>
+        for zone in TimeZone.all { <option value={zone.name}>{zone.title}</option> }
+      </select>
+    </label>
+  </div>
+  <MenuFields dishes={edit @listing.menu}/>
+}
+
+view Buttons(label: Str) {
+  <footer>
+    <button type="button" class="ghost" on.click={router.push("/towns")}>"Cancel"</button>
+    <button class="primary">{label}</button>
+  </footer>
+}
