@@ -3,8 +3,9 @@
 import calls
 import time { Date }
 import server/backend { Staff, User }
+import ../share/meals { Meal }
 import ./roles { Role }
-import ./state { State, Town }
+import ./state { Pick, State, Town }
 
 // Someone who has been let in. Only this module can make one, so a query can't skip the check.
 pub check Viewer { pub readonly id: Text }
@@ -30,4 +31,12 @@ pub fn town(db: State, _viewer: Viewer, night: Date, id: Str) -> Town {
 // In the order that they were listed.
 pub fn town_ids(db: State, _viewer: Viewer, night: Date) -> List<Text> {
   db.towns.all().under(night).keys().map(key => key.1)
+}
+
+pub fn own_pick(db: State, viewer: Viewer, night: Date, town_id: Str) -> Pick? {
+  db.picks.get((night, town_id, viewer.id))
+}
+
+pub fn own_meal(db: State, viewer: Viewer, night: Date, town_id: Str) -> Meal {
+  db.meal_of(night, town_id, town(db, viewer, night, town_id), viewer.id)
 }

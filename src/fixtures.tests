@@ -1,12 +1,13 @@
 // The crew and the towns that the scenes share.
-import calls { Edit }
+import calls { Edit, ExportCall }
 import time { TimeOfDay }
 import server/scenarios { TestClient, wait }
 import ../share/listing { Listing }
-import ../share/menu { Dish }
+import ../share/menu { Dish, DishName }
 import ./main { play }
 import ./people { invited }
 import ./towns
+import ./picks
 
 // Dana is the lead. The last two are the ids of tonight's towns.
 pub data Convoy { dana: TestClient, ann: TestClient, bo: TestClient, salina: Text, limon: Text }
@@ -65,4 +66,8 @@ pub fn change_town(lead: TestClient, id: Str, change: fn(edit Listing)) {
   var now = copy was
   change(edit now)
   _ = lead.send(Server.towns.update(id, Edit.of(was, now)))
+}
+
+pub fn pick(town_id: Str, name: DishName) -> ExportCall<()> {
+  Server.picks.set(town_id, Dish { id: 0, name, price: 0.00 })
 }

@@ -5,6 +5,7 @@ import ./account
 import ./account_mail
 import ./crew
 import ./people
+import ./picks
 import ./planning
 import ./reset
 import ./state { database }
@@ -22,6 +23,7 @@ pub fn add(edit router: backend.Router) {
   account.add_routes(edit router)
   crew.add_routes(edit router)
   people.add_routes(edit router)
+  picks.add_routes(edit router)
   planning.add_routes(edit router)
   reset.add_routes(edit router)
   towns.add_routes(edit router)

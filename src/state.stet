@@ -1,10 +1,13 @@
 // What the server saves, and the rules that it follows. Rows are held in memory, and each change is
 // synced to a log on disk before the reply is sent.
+import calls
 import time { Date }
 import server/members
 import server/saved_state
 import server/store
 import ../share/listing { Listing }
+import ../share/meals { Meal, meal_for }
+import ../share/menu { DishName, Labels }
 import ./nights { night_of }
 import ./roles { Role }
 
@@ -18,6 +21,16 @@ pub data Diner { is_on_road: Bool = true }
 // `closes_at` is the moment of the listing's last orders, on the town's night.
 pub data Town { listing: Listing, closes_at: Moment }
 
+pub fn Town.check_open(self, now: Moment) {
+  if now >= @closes_at {
+    fail calls.invalid("Last orders in {@listing.town} have passed.")
+  }
+}
+
+// `labels` are those that the dish had on the picker's screen, so that they can be warned if it
+// loses one.
+pub data Pick { dish: DishName, labels: Labels = [] }
+
 pub type State {
   // By user id. Show these to others, and not email addresses.
   pub names: store.Table<Text, UserName> = store.Table(),
@@ -27,6 +40,9 @@ pub type State {
 
   // By night and id.
   pub towns: store.Table<(Date, Text), Town> = store.Table(),
+
+  // By night, town id and user id.
+  pub picks: store.Table<(Date, Text, Text), Pick> = store.Table(),
 }
 
 pub State is store.Tables
@@ -52,7 +68,7 @@ pub State is saved_state.Stored {
   // This runs after every change, whichever mutation, job or sign-up made it. If a rule is broken,
   // nothing is saved.
   fn rules(before: State, after: State, edit tx: saved_state.Tx) {
-    State { names, crew, towns } = after
+    State { names, crew, towns, picks } = after
     tonight = night_of(tx.now)
     is_lead = tx.role >= Role.lead.rank()
 
@@ -66,6 +82,25 @@ pub State is saved_state.Stored {
     tx.guard_rule("only a lead changes the towns", only_leads_list)
 
     only_tonight = towns.all_changes(before.towns, (key, _, _) => key.0 == tonight)
+      and picks.all_changes(before.picks, (key, _, _) => key.0 == tonight)
     tx.guard_rule("a night that's over never changes", only_tonight)
+
+    // A town's picks are removed along with it.
+    only_own_picks = picks.all_changes(before.picks, (key, _, pick) => {
+      key.2 == tx.user_id or (pick is none and not towns.has((key.0, key.1)))
+    })
+
+    tx.guard_rule("nobody changes your picks but you", only_own_picks)
+
+    picked_in_time = picks.all_changes(before.picks, (key, _, pick) => {
+      if towns.get((key.0, key.1)) is some(town) { tx.now < town.closes_at } else { pick is none }
+    })
+
+    tx.guard_rule("nobody picks in a town once its last orders have passed", picked_in_time)
   }
+}
+
+pub fn State.meal_of(self, night: Date, town_id: Str, town: Town, person_id: Str) -> Meal {
+  pick = @picks.get((night, town_id, person_id))
+  meal_for(town.listing.menu, pick?.dish, none)
 }

@@ -8,11 +8,21 @@ const last_night = time.date(now - 24h)
 
 fn salina() -> Town { Town { listing: salina_listing(), closes_at: now + 1h } }
 
-// Ann and Bo are on the crew, and Dana is its lead. Salina is listed tonight, and was last night.
+const ribeye = Pick { dish: "Ribeye" }
+const hot_dog = Pick { dish: "Hot dog" }
+
+// Ann and Bo are on the crew, and Dana is its lead. Tonight, as last night, Ann has picked in
+// Salina. She has also picked in Hays, which has just closed.
 fn sample_state() -> State {
   var sample = State {}
   for id in ["ann", "bo", "dana"] { sample.crew.insert(id, Diner {}) }
-  for night in [last_night, tonight] { sample.towns.insert((night, "salina"), salina()) }
+  for night in [last_night, tonight] {
+    sample.towns.insert((night, "salina"), salina())
+    sample.picks.insert((night, "salina", "ann"), ribeye)
+  }
+
+  sample.towns.insert((tonight, "hays"), Town { ..salina(), closes_at: now })
+  sample.picks.insert((tonight, "hays", "ann"), ribeye)
   sample
 }
 
@@ -39,13 +49,30 @@ test "only a lead changes who is on the crew" {
 }
 
 test "only a lead changes the towns" {
-  expect is_allowed("dana", db => db.towns.put((tonight, "hays"), salina()))
+  expect is_allowed("dana", db => db.towns.put((tonight, "colby"), salina()))
   expect is_allowed("dana", db => db.towns.remove((tonight, "salina")))
-  expect not is_allowed("ann", db => db.towns.put((tonight, "hays"), salina()))
+  expect not is_allowed("ann", db => db.towns.put((tonight, "colby"), salina()))
   expect not is_allowed("ann", db => db.towns.remove((tonight, "salina")))
 }
 
 test "a night that's over never changes" {
-  expect not is_allowed("dana", db => db.towns.put((last_night, "hays"), salina()))
+  expect not is_allowed("dana", db => db.towns.put((last_night, "colby"), salina()))
   expect not is_allowed("dana", db => db.towns.remove((last_night, "salina")))
+  expect not is_allowed("ann", db => db.picks.put((last_night, "salina", "ann"), hot_dog))
+}
+
+test "nobody changes your picks but you, unless their town is dropped" {
+  anns = (tonight, Text("salina"), Text("ann"))
+  expect is_allowed("ann", db => db.picks.put(anns, hot_dog))
+  expect not is_allowed(each("bo", "dana"), db => db.picks.put(anns, hot_dog))
+  expect not is_allowed(each("bo", "dana"), db => db.picks.remove(anns))
+  expect is_allowed("dana", db => {
+    db.towns.remove((tonight, "salina"))
+    db.picks.remove(anns)
+  })
+}
+
+test "nobody picks in a town that has closed, or isn't listed" {
+  expect not is_allowed("ann", db => db.picks.put((tonight, each("hays", "colby"), "ann"), hot_dog))
+  expect not is_allowed("ann", db => db.picks.remove((tonight, "hays", "ann")))
 }

@@ -48,4 +48,5 @@ export mutation drop(staff: Staff, edit db: State, edit tx: Tx, seen: Seen<Liste
   town = access.town(db, access.lead(staff), night, id)
   seen.check_unchanged(ListedTown { id, listing: town.listing })
   db.towns.remove((night, id))
+  _ = db.picks.remove_range(:under((night, id)))
 }

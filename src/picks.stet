@@ -1,0 +1,51 @@
+// Each person's own picks for tonight, and what they'd get in each town.
+import calls
+import time { Date }
+import server/backend { Now, Tx, User }
+import ../share/meals { Meal }
+import ../share/menu { Dish, Label, dish_named }
+import ./access { Viewer }
+import ./nights { night_of }
+import ./outlook { Outlook }
+import ./state { Pick, State }
+
+// `picked` may name a dish that has left the menu. `lost_labels` are those that it had when they
+// picked it, and doesn't have now.
+pub data MyTown { town: Outlook, picked: Text?, lost_labels: List<Label>, meal: Meal }
+
+pub data MyNight { night: Date, towns: List<MyTown> }
+
+export query mine(user: User, db: State, now: Now) -> MyNight {
+  (viewer, night) = (access.viewer(user), night_of(now))
+  ids = access.town_ids(db, viewer, night)
+  MyNight { night, towns: ids.map(id => my_town(db, viewer, night, id, now)) }
+}
+
+fn my_town(db: State, viewer: Viewer, night: Date, id: Str, now: Moment) -> MyTown {
+  (pick, meal) = (access.own_pick(db, viewer, night, id), access.own_meal(db, viewer, night, id))
+  lost_labels: List<Label> = if pick is some(seen) and meal is :picked(dish) {
+    seen.labels.filter(label => not dish.counts_as(label))
+  } else {
+    []
+  }
+
+  MyTown { town: Outlook(db, viewer, night, id, now), picked: pick?.dish, lost_labels, meal }
+}
+
+// `dish` is as the page showed it, or none to take a pick back. Its price is ignored.
+export mutation set(user: User, edit db: State, edit tx: Tx, town_id: Text, dish: Dish?) {
+  night = night_of(tx.now)
+  town = access.town(db, access.viewer(user), night, town_id)
+  town.check_open(tx.now)
+
+  key = (night, town_id, tx.user_id)
+  if dish is some(seen) {
+    if dish_named(town.listing.menu, seen.name) is none {
+      fail calls.invalid("{seen.name} is no longer on the menu.")
+    }
+
+    db.picks.put(key, Pick { dish: seen.name, labels: seen.labels })
+  } else {
+    db.picks.remove(key)
+  }
+}
