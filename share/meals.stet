@@ -6,6 +6,13 @@ pub data Fallback { labels: Labels = [] }
 
 pub type Meal = picked(Dish) | fallback(Dish) | missing
 
+// One person's dinner, in an order or in a town that may be chosen.
+pub data Serving { key person_id: Text, name: Text, meal: Meal }
+
+pub fn missing_names(servings: [Serving]) -> List<Text> {
+  servings.filter(serving => serving.meal is :missing).map(serving => copy serving.name).sorted()
+}
+
 pub fn Meal.dish(self) -> Dish? {
   match self {
     :picked(dish) | :fallback(dish) => dish

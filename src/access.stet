@@ -3,12 +3,13 @@
 import calls
 import time { Date }
 import server/backend { Staff, User }
-import ../share/meals { Meal }
+import server/private_rows
+import ../share/meals { Meal, missing_names }
 import ./roles { Role }
-import ./state { Pick, State, Town }
+import ./state { Diner, NoteText, Pick, State, Town }
 
 // Someone who has been let in. Only this module can make one, so a query can't skip the check.
-pub check Viewer { pub readonly id: Text }
+pub check Viewer { pub readonly id: Text, pub readonly is_lead: Bool }
 
 pub fn viewer(user: User) -> Viewer {
   claim succeeds == (user.role >= Role.crew.rank())
@@ -17,10 +18,10 @@ pub fn viewer(user: User) -> Viewer {
     fail calls.forbidden("You've joined. Ask your logistics lead to let you in.")
   }
 
-  Viewer { id: user.id }
+  Viewer { id: user.id, is_lead: is_lead(user) }
 }
 
-pub fn lead(staff: Staff) -> Viewer { Viewer { id: staff.id } }
+pub fn lead(staff: Staff) -> Viewer { Viewer { id: staff.id, is_lead: true } }
 
 pub fn is_lead(user: User) -> Bool { user.role >= Role.lead.rank() }
 
@@ -39,4 +40,26 @@ pub fn own_pick(db: State, viewer: Viewer, night: Date, town_id: Str) -> Pick? {
 
 pub fn own_meal(db: State, viewer: Viewer, night: Date, town_id: Str) -> Meal {
   db.meal_of(night, town_id, town(db, viewer, night, town_id), viewer.id)
+}
+
+pub fn own_diner(db: State, viewer: Viewer) -> Diner {
+  db.crew.get(viewer.id) else fail calls.forbidden("You're no longer on the crew.")
+}
+
+// The crew may see who would go unfed, but not what anyone else would eat.
+pub data Headcount { fed: Int, unfed: List<Text> }
+
+pub fn headcount(db: State, viewer: Viewer, night: Date, town_id: Str) -> Headcount {
+  servings = db.servings(night, town_id, town(db, viewer, night, town_id))
+  unfed = missing_names(servings)
+  Headcount { fed: servings.size - unfed.size, unfed }
+}
+
+// This is blank for anyone but its owner and the leads.
+pub fn kitchen_note(db: State, viewer: Viewer, person_id: Str) -> NoteText {
+  claim if person_id != viewer.id and not viewer.is_lead { result == "" }
+
+  if person_id != viewer.id and not viewer.is_lead { return "" }
+  stored = db.notes.get(person_id) else return ""
+  stored.read(private_rows.read_as(person_id))?.text else ""
 }

@@ -1,11 +1,42 @@
-// Who is traveling with the convoy.
-import server/backend { User }
-import ./access
-import ./account
-import ./state { State }
+// What lasts from night to night for each person: their fallback, their note for the kitchen, and
+// whether they're on the road.
+import calls { Edit }
+import server/backend { Tx, User }
+import server/private_rows { Private }
+import ../share/meals { Fallback }
+import ./access { Viewer }
+import ./state { Diner, KitchenNote, State }
 
-export query on_road(user: User, db: State) -> List<Text> {
+pub type NoteText = state.NoteText
+
+pub data Preferences { fallback: Fallback?, note: NoteText = "" }
+
+pub fn preferences_of(db: State, viewer: Viewer) -> Preferences {
+  Preferences {
+    fallback: access.own_diner(db, viewer).fallback,
+    note: access.kitchen_note(db, viewer, viewer.id),
+  }
+}
+
+export mutation set_preferences(
+  user: User,
+  edit db: State,
+  edit tx: Tx,
+  change: Edit<Preferences>,
+) -> Preferences {
+  viewer = access.viewer(user)
+  wanted = change.over(preferences_of(db, viewer))
+  _ = db.crew.update(tx.user_id, diner => { diner.fallback = wanted.fallback })
+  db.notes.put(tx.user_id, Private(tx.user_id, KitchenNote { text: wanted.note }))
+  wanted
+}
+
+export mutation set_on_road(user: User, edit db: State, edit tx: Tx, is_on_road: Bool) {
   _ = access.viewer(user)
-  travelers = db.crew.all().to_list().filter(((_, diner)) => diner.is_on_road)
-  travelers.map(((id, _)) => account.name_of(db, id)).sorted()
+  change_on_road(edit db, tx.user_id, is_on_road)
+}
+
+pub fn change_on_road(edit db: State, id: Str, is_on_road: Bool) {
+  diner = db.crew.get(id) else fail calls.not_found("That person isn't on the crew.")
+  db.crew.put(id, Diner { ..diner, is_on_road })
 }

@@ -3,7 +3,10 @@ import calls { Edit, ExportCall }
 import time { TimeOfDay }
 import server/scenarios { TestClient, wait }
 import ../share/listing { Listing }
-import ../share/menu { Dish, DishName }
+import ../share/meals { Fallback }
+import ../share/menu { Dish, DishName, Labels }
+import ./account { signed_in }
+import ./crew { Preferences }
 import ./main { play }
 import ./people { invited }
 import ./towns
@@ -21,6 +24,7 @@ pub fn play_evening(scene: fn()) {
 }
 
 pub fn convoy() -> Convoy {
+  signed_in("admin").send(Server.crew.set_on_road(false))
   ((dana, _), (ann, _), (bo, _)) = (invited("Dana", :lead), invited("Ann"), invited("Bo"))
   salina = dana.send(Server.towns.add(salina_listing()))
   limon = dana.send(Server.towns.add(limon_listing()))
@@ -70,4 +74,15 @@ pub fn change_town(lead: TestClient, id: Str, change: fn(edit Listing)) {
 
 pub fn pick(town_id: Str, name: DishName) -> ExportCall<()> {
   Server.picks.set(town_id, Dish { id: 0, name, price: 0.00 })
+}
+
+pub fn set_fallback(member: TestClient, labels: Labels) {
+  was = member.send(Server.picks.mine()).preferences
+  now = Preferences { ..was, fallback: Fallback { labels } }
+  _ = member.send(Server.crew.set_preferences(Edit.of(was, now)))
+}
+
+pub fn set_note(member: TestClient, note: crew.NoteText) {
+  was = member.send(Server.picks.mine()).preferences
+  _ = member.send(Server.crew.set_preferences(Edit.of(was, Preferences { ..was, note })))
 }

@@ -11,6 +11,7 @@ import server/password_reset
 import ./account
 import ./account { UserName }
 import ./account_mail
+import ./crew
 import ./roles
 import ./roles { Role }
 import ./state { database, Diner, State }
@@ -37,6 +38,7 @@ pub data Person {
   role: Role,
   is_invited: Bool,
   is_disabled: Bool,
+  is_on_road: Bool?,  // This is none if they aren't on the crew.
   may_change: Bool,
 }
 
@@ -48,6 +50,7 @@ export query list(staff: Staff) -> List<Person> {
     role: roles.with_rank(member.role),
     is_invited: member.invited,
     is_disabled: member.disabled,
+    is_on_road: database.state().crew.get(member.id)?.is_on_road,
     may_change: member.role < staff.role
       or (member.role == staff.role and staff.role >= Role.admin.rank() and member.id != staff.id),
   })
@@ -93,6 +96,10 @@ export mutation set_role(staff: Staff, edit db: State, edit tx: Tx, id: Text, ro
   roles.check_at_least(staff.role, :admin)
   members.set_role(edit tx, id, role.rank(), members.as_staff(staff), database)
   update_crew(edit db, tx, id)
+}
+
+export mutation set_on_road(_: Staff, edit db: State, id: Text, is_on_road: Bool) {
+  crew.change_on_road(edit db, id, is_on_road)
 }
 
 // For someone who has left. They're signed out, can't sign in, and aren't ordered for.

@@ -5,7 +5,6 @@ import ./main { play }
 import ./people
 import ./reset
 import ./roles { Role }
-import ./crew
 
 // Returns someone whom the admin has invited, and their account's id.
 pub fn invited(name: Str, role: Role = :crew) -> (TestClient, Text) {
@@ -95,4 +94,7 @@ test "letting a lead in again doesn't demote them" with scenarios {
   })
 }
 
-fn crew_names(viewer: TestClient) -> List<Text> { viewer.send(Server.crew.on_road()) }
+fn crew_names(lead: TestClient) -> List<Text> {
+  on_crew = lead.send(Server.people.list()).filter(person => person.is_on_road is not none)
+  on_crew.map(person => copy person.name).sorted()
+}

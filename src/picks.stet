@@ -5,6 +5,7 @@ import server/backend { Now, Tx, User }
 import ../share/meals { Meal }
 import ../share/menu { Dish, Label, dish_named }
 import ./access { Viewer }
+import ./crew { Preferences }
 import ./nights { night_of }
 import ./outlook { Outlook }
 import ./state { Pick, State }
@@ -13,12 +14,17 @@ import ./state { Pick, State }
 // picked it, and doesn't have now.
 pub data MyTown { town: Outlook, picked: Text?, lost_labels: List<Label>, meal: Meal }
 
-pub data MyNight { night: Date, towns: List<MyTown> }
+pub data MyNight { night: Date, towns: List<MyTown>, preferences: Preferences, is_on_road: Bool }
 
 export query mine(user: User, db: State, now: Now) -> MyNight {
   (viewer, night) = (access.viewer(user), night_of(now))
   ids = access.town_ids(db, viewer, night)
-  MyNight { night, towns: ids.map(id => my_town(db, viewer, night, id, now)) }
+  MyNight {
+    night,
+    towns: ids.map(id => my_town(db, viewer, night, id, now)),
+    preferences: crew.preferences_of(db, viewer),
+    is_on_road: access.own_diner(db, viewer).is_on_road,
+  }
 }
 
 fn my_town(db: State, viewer: Viewer, night: Date, id: Str, now: Moment) -> MyTown {

@@ -3,10 +3,11 @@
 import calls
 import time { Date }
 import server/members
+import server/private_rows { Private }
 import server/saved_state
 import server/store
 import ../share/listing { Listing }
-import ../share/meals { Meal, meal_for }
+import ../share/meals { Fallback, Meal, Serving, meal_for }
 import ../share/menu { DishName, Labels }
 import ./nights { night_of }
 import ./roles { Role }
@@ -16,7 +17,12 @@ pub type UserName = Text
   where not it.is_blank() and it.char_count() <= 100, "Enter a name of up to 100 characters."
 
 // Someone on the crew. Dinner is only ordered for those who are on the road.
-pub data Diner { is_on_road: Bool = true }
+pub data Diner { is_on_road: Bool = true, fallback: Fallback? = none }
+
+pub type NoteText = Text where it.char_count() <= 200, "Keep the note to 200 characters."
+
+// This is read out with an order. It may be about someone's health, so it's private.
+pub data KitchenNote { text: NoteText }
 
 // `closes_at` is the moment of the listing's last orders, on the town's night.
 pub data Town { listing: Listing, closes_at: Moment }
@@ -37,6 +43,7 @@ pub type State {
 
   // By user id. This has everyone who has been let in and hasn't been disabled.
   pub crew: store.Table<Text, Diner> = store.Table(),
+  pub notes: store.Table<Text, Private<KitchenNote>> = store.Table(),  // by user id
 
   // By night and id.
   pub towns: store.Table<(Date, Text), Town> = store.Table(),
@@ -68,7 +75,7 @@ pub State is saved_state.Stored {
   // This runs after every change, whichever mutation, job or sign-up made it. If a rule is broken,
   // nothing is saved.
   fn rules(before: State, after: State, edit tx: saved_state.Tx) {
-    State { names, crew, towns, picks } = after
+    State { names, crew, notes, towns, picks } = after
     tonight = night_of(tx.now)
     is_lead = tx.role >= Role.lead.rank()
 
@@ -77,6 +84,14 @@ pub State is saved_state.Stored {
 
     same_crew = crew.all_changes(before.crew, (_, was, now) => was is not none and now is not none)
     tx.guard_rule("only a lead changes who is on the crew", same_crew or is_lead)
+
+    // A lead may say whether someone else is on the road, and nothing more.
+    only_own_preferences = notes.all_changes(before.notes, (id, _, _) => id == tx.user_id)
+      and crew.all_changes(before.crew, (id, was, now) => {
+        id == tx.user_id or (is_lead and (now is none or now?.fallback == was?.fallback))
+      })
+
+    tx.guard_rule("nobody changes your fallback or your note but you", only_own_preferences)
 
     only_leads_list = towns.all_changes(before.towns, (_, _, _) => is_lead)
     tx.guard_rule("only a lead changes the towns", only_leads_list)
@@ -102,5 +117,15 @@ pub State is saved_state.Stored {
 
 pub fn State.meal_of(self, night: Date, town_id: Str, town: Town, person_id: Str) -> Meal {
   pick = @picks.get((night, town_id, person_id))
-  meal_for(town.listing.menu, pick?.dish, none)
+  meal_for(town.listing.menu, pick?.dish, @crew.get(person_id)?.fallback)
+}
+
+// What everyone who is on the road would get in a town.
+pub fn State.servings(self, night: Date, town_id: Str, town: Town) -> List<Serving> {
+  travelers = @crew.all().keys().filter(id => @crew.get(id)?.is_on_road == true)
+  travelers.map(id => Serving {
+    person_id: id,
+    name: @names.get(id) else "",
+    meal: @meal_of(night, town_id, town, id),
+  })
 }

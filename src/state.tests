@@ -76,3 +76,18 @@ test "nobody picks in a town that has closed, or isn't listed" {
   expect not is_allowed("ann", db => db.picks.put((tonight, each("hays", "colby"), "ann"), hot_dog))
   expect not is_allowed("ann", db => db.picks.remove((tonight, "hays", "ann")))
 }
+
+test "nobody changes your fallback or your note but you" {
+  (easy, note) =
+    (Diner { fallback: Fallback {} }, Private("ann", KitchenNote { text: "No onions" }))
+  expect is_allowed("ann", db => db.crew.put("ann", easy))
+  expect is_allowed("ann", db => db.notes.put("ann", note))
+  expect not is_allowed(each("bo", "dana"), db => db.crew.put("ann", easy))
+  expect not is_allowed("dana", db => db.crew.put("cy", easy))
+  expect not is_allowed(each("bo", "dana"), db => db.notes.put("ann", note))
+}
+
+test "only you or a lead can take you off the road" {
+  expect is_allowed(each("ann", "dana"), db => db.crew.put("ann", Diner { is_on_road: false }))
+  expect not is_allowed("bo", db => db.crew.put("ann", Diner { is_on_road: false }))
+}

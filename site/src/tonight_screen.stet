@@ -1,11 +1,11 @@
 // The first screen, where someone sees to their own dinner.
-import locale
-import ../../src/crew
+import ../../src/picks
+import ./parts { night_title }
 import ./shell { Shell }
 
 view TonightScreen() at "/" in Shell {
-  live on_road = await Server.crew.on_road()
+  live mine = await Server.picks.mine()
 
   <h1>"Tonight's dinner"</h1>
-  <p>"On the road: {locale.list(@on_road)}"</p>
+  <p>{night_title(@mine.night)}</p>
 }
