@@ -79,3 +79,64 @@ fieldset[name=code] { display: contents }
   .dish-fields { grid-template-columns: 1fr 5.5rem auto; padding-bottom: 1rem; border-bottom: 1px solid var(--border) }
   .dish-fields .label-boxes { grid-area: 2 / 1 / auto / -1 }
 }
+
+/* Meals, and who would be fed */
+.meal { display: flex; align-items: start; gap: 0.375rem }
+.meal svg { flex: none; margin-top: 0.2em }
+.meal.picked svg { color: var(--success) }
+.meal.fallback svg { color: var(--primary-text) }
+.meal.missing { color: var(--destructive); font-weight: 500 }
+.meal small { color: var(--muted-foreground) }
+.headcount { display: grid; gap: 0.5rem }
+.seats { display: flex; gap: 2px }
+.seats span { flex: 1; height: 0.5rem; border-radius: 2px; background: var(--success-mark) }
+.seats .unfed { background: var(--destructive-soft); box-shadow: inset 0 0 0 1px var(--destructive) }
+
+/* Picking a meal */
+.coverage:empty { display: none }
+.town-tabs { display: grid; gap: 1rem; align-content: start; overflow-wrap: anywhere }
+.town-tabs [role=tablist] {
+  display: grid;
+  grid-template-columns: repeat(auto-fit, minmax(min(14.5rem, 100%), 1fr));
+  gap: 0.5rem;
+  overflow: visible;
+  border: 0;
+  box-shadow: none;
+}
+.town-tabs [role=tab] {
+  display: grid;
+  align-content: start;
+  justify-content: stretch;
+  justify-items: start;
+  gap: 0.25rem;
+  height: auto;
+  margin: 0;
+  padding: 0.75rem;
+  border: 1px solid var(--border);
+  border-radius: var(--radius);
+  background: var(--card);
+  box-shadow: none;
+  color: var(--foreground);
+  font-weight: 400;
+  text-align: start;
+  white-space: normal;
+}
+.town-tabs [role=tab] strong { font-size: 1.0625rem }
+.town-tabs [role=tab][aria-selected=true] { border-color: var(--ring); background: var(--selected); box-shadow: 0 0 0 1px var(--ring) }
+.town-tabs [role=tabpanel] { margin: 0; padding: 1.25rem }
+.dishes { display: grid; gap: 0; margin: 0; padding: 0; border: 0 }
+.dish {
+  display: grid;
+  grid-template-columns: auto 1fr auto;
+  align-items: center;
+  gap: 0.75rem;
+  min-height: 3rem;
+  padding: 0.5rem 0.75rem;
+  border-top: 1px solid var(--border);
+  font-weight: 400;
+}
+.dish .about { display: flex; flex-wrap: wrap; align-items: center; gap: 0.25rem 0.375rem }
+.dish .name { margin-inline-end: 0.25rem; font-weight: 500 }
+.dish:has(:checked) { background: var(--success-soft) }
+.dishes:enabled .dish { cursor: pointer }
+.dishes:enabled .dish:hover:not(:has(:checked)) { background: var(--muted) }

@@ -3,6 +3,7 @@ import icons { Icon }
 import locale
 import time { Date }
 import ../../share/listing { Listing }
+import ../../share/meals { Meal }
 import ../../share/menu { Usd }
 import ../../src/outlook { Outlook }
 
@@ -26,4 +27,34 @@ pub view Deadline(town: Outlook) {
       "Until {last_orders(town.listing)} · {locale.duration(1m * @left)} left"
     }
   </span>
+}
+
+// What someone would get, and whether that's their own pick.
+pub view MealText(meal: Meal) {
+  match meal {
+    :picked(dish) => <span class="meal picked"><Icon name={icons.circle_check}/>{dish.name}</span>
+    :fallback(dish) => {
+      <span class="meal fallback">
+        <Icon name={icons.life_buoy}/><span>{dish.name} <small>" (fallback)"</small></span>
+      </span>
+    }
+    :missing => <span class="meal missing"><Icon name={icons.circle_alert}/>"No dinner"</span>
+  }
+}
+
+// How much of the crew a town would feed, and whom it wouldn't.
+pub view Headcount(town: Outlook) {
+  live everyone = town.fed + town.unfed.size
+
+  <div class="headcount">
+    <div class="seats" aria-hidden="true">
+      for seat in 0..@everyone { <span class.unfed={seat >= town.fed}></span> }
+    </div>
+    <p>
+      <strong>"{town.fed} of {@everyone} fed."</strong>
+      if not town.unfed.is_empty() {
+        <span class="danger">" {locale.list(town.unfed)} would go unfed."</span>
+      }
+    </p>
+  </div>
 }

@@ -1,11 +1,81 @@
 // The first screen, where someone sees to their own dinner.
-import ../../src/picks
-import ./parts { night_title }
+import icons { Icon }
+import locale
+import widgets/tabs
+import ../../src/picks { MyNight, MyTown }
+import ./parts { Deadline, MealText, night_title }
 import ./shell { Shell }
+import ./town_menu { TownMenu }
+import ../../src/account
 
-view TonightScreen() at "/" in Shell {
+// `town` is the id of the open tab. It's kept in the address, so it lasts through a reload.
+view TonightScreen(edit town: Text = "") at "/" in Shell {
   live mine = await Server.picks.mine()
+  live me = await Server.account.me()
 
-  <h1>"Tonight's dinner"</h1>
-  <p>{night_title(@mine.night)}</p>
+  <title>"Tonight's dinner"</title>
+  <header><hgroup><h1>"Tonight's dinner"</h1><p>{night_title(@mine.night)}</p></hgroup></header>
+  <Coverage mine={@mine}/>
+  if @mine.towns.is_empty() {
+    <div class="empty">
+      <Icon name={icons.cloud_lightning}/>
+      <p>"No towns yet. They'll appear here as soon as your lead lists them."</p>
+      if @me.is_lead { <a class="button primary" href="/towns/new">"Add a town"</a> }
+    </div>
+  } else {
+    <TownTabs mine={@mine} town_id={edit @town}/>
+  }
+}
+
+// Says in one line whether there's anything left to do.
+view Coverage(mine: MyNight) {
+  live open = mine.towns.filter(it => it.town.minutes_left > 0)
+  live gaps = @open.filter(it => it.meal is :missing).map(it => Text(it.town.listing.town))
+
+  <div role="status" class="coverage">
+    if not mine.is_on_road {
+      <p class="alert warning">"You're off the road, so no dinner will be ordered for you."</p>
+    } else if not @gaps.is_empty() {
+      <p class="alert warning">
+        "You'd go unfed in {locale.list(@gaps, :disjunction)}. Pick a meal there, or set a fallback."
+      </p>
+    } else if not @open.is_empty() {
+      <p class="alert success">"You have dinner wherever we stop."</p>
+    } else if not mine.towns.is_empty() {
+      <p class="alert danger">"Last orders have passed in every town."</p>
+    }
+  </div>
+}
+
+view TownTabs(mine: MyNight, edit town_id: Text) {
+  live ids = mine.towns.map(it => copy it.town.id)
+  live shown = town_with(mine, @town_id) else mine.towns.first()
+
+  if @shown is some(shown) {
+    <div class="town-tabs">
+      <tabs.Tabs
+        id="towns"
+        aria-label="Towns"
+        items={@ids}
+        selected={shown.town.id}
+        on.select={@town_id = value}
+      >
+        view label(id) {
+          if town_with(mine, id) is some(it) { <TownTab mine={it}/> }
+        }
+      </tabs.Tabs>
+      <tabs.Panel id="towns" class="card stack">
+        <TownMenu key={shown.town.id} mine={shown} may_pick={mine.is_on_road}/>
+      </tabs.Panel>
+    </div>
+  }
+}
+
+fn town_with(mine: MyNight, id: Str) -> MyTown? { mine.towns.first_where(it => it.town.id == id) }
+
+view TownTab(mine: MyTown) {
+  <strong>{mine.town.listing.town}</strong>
+  <MealText meal={mine.meal}/>
+  if not mine.lost_labels.is_empty() { <span class="badge danger">"Check your pick"</span> }
+  <Deadline town={mine.town}/>
 }

@@ -39,13 +39,13 @@ view TownCard(town: Outlook) {
   <article class="card town-card" aria-label={town.listing.town}>
     <header>
       <hgroup><h2>{town.listing.town}</h2><p>{town.listing.restaurant}</p></hgroup>
-      <TownMenu town={ListedTown { id: town.id, listing: town.listing }}/>
+      <TownActions town={ListedTown { id: town.id, listing: town.listing }}/>
     </header>
     <Deadline town={town}/>
   </article>
 }
 
-view TownMenu(town: ListedTown) {
+view TownActions(town: ListedTown) {
   live name = town.listing.town
   live decision = calls.deciding_on(town)
 

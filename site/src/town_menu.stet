@@ -1,0 +1,64 @@
+// One town's menu, from which someone picks their meal.
+import locale
+import ../../share/menu { Dish, Label }
+import ../../src/picks { MyTown }
+import ./parts { Headcount, dollars }
+
+pub view TownMenu(mine: MyTown, may_pick: Bool) {
+  live town = mine.town
+  live is_locked = not may_pick or @town.minutes_left == 0
+
+  // A pick shows at once, and goes back if it can't be saved.
+  live saving = Server.picks.set.pending_for(@town.id)
+  live picked: Text? = if @saving is some(call) { call.dish?.name } else { mine.picked }
+
+  <header class="row">
+    <hgroup><h2>{@town.listing.restaurant}</h2><p>{@town.listing.town}</p></hgroup>
+    if @saving is not none {
+      <span class="end muted">"Saving…"</span>
+    } else if @picked is not none and not @is_locked {
+      <button class="end ghost small" on.click={Server.picks.set(@town.id, none)}>
+        "Clear my pick"
+      </button>
+    }
+  </header>
+  <PickWarning mine={mine}/>
+  <fieldset class="dishes" aria-label="Your pick in {@town.listing.town}" disabled={@is_locked}>
+    for dish in @town.listing.menu key dish.name {
+      <DishRow
+        dish={dish}
+        is_picked={@picked == dish.name}
+        is_fallback={mine.meal == :fallback(dish)}
+        on.pick={Server.picks.set(@town.id, dish)}
+      />
+    }
+  </fieldset>
+  <Headcount town={@town}/>
+}
+
+view PickWarning(mine: MyTown) {
+  name = mine.picked else return
+
+  if mine.meal is not :picked(_) {
+    <p class="alert warning">"You picked {name}, which is no longer on the menu."</p>
+  } else if not mine.lost_labels.is_empty() {
+    words = mine.lost_labels.map(label => Text(label.word))
+    <p class="alert danger">
+      "Your pick, {name}, is no longer marked {locale.list(words, :disjunction)}."
+    </p>
+  }
+}
+
+view DishRow(dish: Dish, is_picked: Bool, is_fallback: Bool, on.pick) {
+  <label class="dish">
+    <input type="radio" name="dish" checked={is_picked} on.change={on.pick()}/>
+    <span class="about">
+      <span class="name">{dish.name}</span>
+      for label in Label.all if dish.labels.has(label) {
+        <span class="badge">{label.word}</span>
+      }
+      if is_fallback { <span class="badge primary">"Your fallback"</span> }
+    </span>
+    <span class="number">{dollars(dish.price)}</span>
+  </label>
+}

@@ -1,0 +1,108 @@
+// The crew see to their own dinner through the page.
+import test_tabs { BrowserTab, css }
+import server/scenarios { becomes_true, wait }
+import ./fixtures { change_town, convoy, pick, play_evening, set_fallback }
+import ./people { invited }
+import ./picks { meals_of }
+
+with scenarios, test_tabs
+
+pub fn dish(name: Str) -> Text { css(".dish", showing: name) }
+
+pub fn open_town(tab: BrowserTab, name: Str) { tab.click(css("[role=tab]", showing: name)) }
+
+// What each town's tab says they'd get there.
+pub fn meals_shown(tab: BrowserTab) -> List<Text> { tab.texts(css("[role=tab] .meal")) }
+
+test "someone picks in each town, and sees their gaps close" {
+  play_evening(() => {
+    tab = convoy().ann.open_tab("/")
+    expect tab.has_text(css(".coverage"), "You'd go unfed in Salina or Limon.")
+    expect tab.texts(css(".dish .number")) == ["$24.00", "$9.50", "$7.25", "$5.00"]
+    expect tab.texts(css(".dish .badge")) == ["gluten-free", "vegan", "gluten-free", "vegetarian"]
+
+    tab.click(dish("Bean chili"))
+    expect meals_shown(tab) == ["Bean chili", "No dinner"]
+    expect tab.has_text(css(".coverage"), "You'd go unfed in Limon.")
+
+    open_town(tab, "Limon")
+    tab.click(dish("Brisket"))
+    expect tab.is_visible("You have dinner wherever we stop.")
+    tab.click("Clear my pick")
+    expect meals_shown(tab) == ["Bean chili", "No dinner"] and tab.count(css(".dish :checked")) == 0
+  })
+}
+
+test "a town shows who would go unfed there, as the others make up their minds" {
+  play_evening(() => {
+    it = convoy()
+    tab = it.ann.open_tab("/")
+    expect tab.texts(css(".headcount")) == ["0 of 3 fed. Ann, Bo, and Dana would go unfed."]
+
+    set_fallback(it.bo, [:vegan])
+    it.dana.send(pick(it.salina, "Ribeye"))
+    expect becomes_true(
+      3s,
+      () => tab.has_text(css(".headcount"), "2 of 3 fed. Ann would go unfed."),
+    )
+    expect tab.count(css(".seats span")) == 3 and tab.count(css(".seats .unfed")) == 1
+
+    wait(1s)
+    open_town(tab, "Limon")
+    expect tab.has_text(css(".headcount"), "0 of 3 fed.")
+  })
+}
+
+test "someone is told if their pick loses a label, or leaves the menu" {
+  play_evening(() => {
+    it = convoy()
+    set_fallback(it.ann, [:vegetarian])
+    tab = it.ann.open_tab("/")
+    tab.click(dish("Bean chili"))
+    change_town(it.dana, it.salina, listing => { listing.menu[1].labels = [:vegan] })
+    warning = "Your pick, Bean chili, is no longer marked gluten-free."
+    expect becomes_true(3s, () => tab.is_visible(warning)) and tab.is_visible("Check your pick")
+
+    change_town(it.dana, it.salina, listing => { listing.menu[1].name = "Beef chili" })
+    gone = "You picked Bean chili, which is no longer on the menu."
+    expect becomes_true(3s, () => tab.is_visible(gone))
+    expect meals_shown(tab) == ["Grilled cheese (fallback)", "No dinner"]
+    expect tab.has_text(dish("Grilled cheese"), "Your fallback")
+  })
+}
+
+test "a pick made with no signal goes back, and one whose reply is lost is kept" {
+  play_evening(() => {
+    it = convoy()
+    tab = it.ann.open_tab("/")
+    tab.set_network(:offline)
+    tab.click(dish("Ribeye"))
+    expect tab.is_visible("Saving…") and meals_shown(tab)[0] == "No dinner"
+    wait(1m)
+    expect tab.count(css(".dish :checked")) == 0
+    expect tab.has_text(css("body"), "The server can't be reached")
+
+    tab.set_network(:lost_reply(1))
+    tab.click(dish("Hot dog"))
+    expect becomes_true(45s, () => meals_shown(tab)[0] == "Hot dog")
+    expect meals_of(it.ann)[0] == "Hot dog"
+  })
+}
+
+test "a menu locks at its last orders, and no longer counts as a gap" {
+  play_evening(() => {
+    it = convoy()
+    wait(29m)
+    tab = it.ann.open_tab("/")
+    expect tab.count(css(".dishes[disabled]")) == 0
+    expect becomes_true(63s, () => tab.count(css(".dishes[disabled]")) == 1)
+    expect tab.has_text(css(".coverage"), "You'd go unfed in Limon.")
+  })
+}
+
+test "before any town is listed, the crew are told so" {
+  play_evening(() => {
+    tab = invited("Ann").0.open_tab("/")
+    expect tab.has_text(css("main"), "No towns yet.") and not tab.is_visible("Add a town")
+  })
+}
