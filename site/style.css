@@ -8,11 +8,15 @@
   --storm-light: #2c4358;
   --neon: #ffbe4d;
   --radius: 0.625rem;
+  --font-size: 0.9375rem;
 }
 
 /* The frame */
-.shell > header { background: var(--storm); color: var(--foreground) }
-.brand svg { color: var(--neon) }
+.shell > header { --accent: var(--storm-light); --secondary: var(--storm-light); color: var(--foreground) }
+.shell > header, .shell > header > nav { background: var(--storm) }
+.shell > header [aria-current] svg { color: var(--neon) }
+.brand svg { background: var(--neon); color: var(--storm) }
+.alert { max-width: none }
 .account { display: flex; align-items: center; gap: 0.5rem; color: inherit; text-decoration: none }
 .account-forms { align-items: start }
 .refusal h1 { font-size: 1.25rem }
@@ -30,7 +34,7 @@
   font-size: 1.125rem;
 }
 .pitch svg { width: 3.5rem; height: 3.5rem; color: var(--neon) }
-.pitch p { max-width: 28rem }
+.pitch p { max-width: 28rem; margin: 0 }
 .pitch .name { color: white; font-size: clamp(1.75rem, 4vw, 3rem); font-weight: 700; line-height: 1.1 }
 .signed-out { visibility: hidden }
 .sign-in-again { width: 26rem; border: 0; background: none; box-shadow: none }
@@ -63,8 +67,8 @@ fieldset[name=code] { display: contents }
   position: relative;
   display: flex;
   align-items: center;
-  min-height: 2.25rem;
-  padding-inline: 0.75rem;
+  min-height: 2.125rem;
+  padding-inline: 0.625rem;
   border: 1px solid var(--border);
   border-radius: 2rem;
   color: var(--muted-foreground);
@@ -97,17 +101,16 @@ fieldset[name=code] { display: contents }
 .town-tabs { display: grid; gap: 1rem; align-content: start; overflow-wrap: anywhere }
 .town-tabs [role=tablist] {
   display: grid;
-  grid-template-columns: repeat(auto-fit, minmax(min(14.5rem, 100%), 1fr));
+  grid-template-columns: repeat(auto-fit, minmax(min(10rem, 100%), 1fr));
   gap: 0.5rem;
   overflow: visible;
   border: 0;
   box-shadow: none;
 }
 .town-tabs [role=tab] {
-  display: grid;
-  align-content: start;
-  justify-content: stretch;
-  justify-items: start;
+  display: flex;
+  flex-direction: column;
+  align-items: start;
   gap: 0.25rem;
   height: auto;
   margin: 0;
@@ -121,6 +124,7 @@ fieldset[name=code] { display: contents }
   text-align: start;
   white-space: normal;
 }
+.town-tabs [role=tab] .deadline { margin-top: auto }
 .town-tabs [role=tab] strong { font-size: 1.0625rem }
 .town-tabs [role=tab][aria-selected=true] { border-color: var(--ring); background: var(--selected); box-shadow: 0 0 0 1px var(--ring) }
 .town-tabs [role=tabpanel] { margin: 0; padding: 1.25rem }
@@ -128,6 +132,7 @@ fieldset[name=code] { display: contents }
 .dish {
   display: grid;
   grid-template-columns: auto 1fr auto;
+  align-content: center;
   align-items: center;
   gap: 0.75rem;
   min-height: 3rem;
@@ -140,3 +145,18 @@ fieldset[name=code] { display: contents }
 .dish:has(:checked) { background: var(--success-soft) }
 .dishes:enabled .dish { cursor: pointer }
 .dishes:enabled .dish:hover:not(:has(:checked)) { background: var(--muted) }
+
+/* A fallback and a note */
+.with-aside { display: grid; grid-template-columns: minmax(0, 1fr) 19rem; gap: 1.5rem; align-items: start }
+.preferences h2 { display: flex; align-items: center; gap: 0.5rem }
+.preferences h2 svg { color: var(--primary-text) }
+.note { display: flex; gap: 0.375rem; color: var(--muted-foreground); overflow-wrap: anywhere }
+.note svg { flex: none; margin-top: 0.2em }
+.on-road { padding-top: 1rem; border-top: 1px solid var(--border) }
+.preview { display: grid; grid-template-columns: auto 1fr; gap: 0.375rem 1rem; margin: 0; padding: 0.75rem; border-radius: var(--radius); background: var(--muted) }
+.preview dt, .preview dd { margin: 0; font-size: inherit }
+.preview small { display: none }
+
+@media (width < 60rem) {
+  .with-aside { grid-template-columns: minmax(0, 1fr) }
+}

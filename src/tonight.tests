@@ -106,3 +106,35 @@ test "before any town is listed, the crew are told so" {
     expect tab.has_text(css("main"), "No towns yet.") and not tab.is_visible("Add a town")
   })
 }
+
+test "someone tries a fallback against tonight's menus, saves it, and turns it off" {
+  play_evening(() => {
+    tab = convoy().ann.open_tab("/")
+    tab.click("Set a fallback or note")
+    tab.click("Order for me wherever I haven't picked")
+    expect tab.texts(css(".preview dd")) == ["Hot dog", "Pulled pork"]
+    tab.click("gluten-free")
+    expect tab.texts(css(".preview dd")) == ["Bean chili", "Brisket"]
+    tab.click("vegetarian")
+    tab.type(css("[data-never-store]"), "No onions")
+    tab.click("Save")
+    expect tab.has_text(css(".preferences"), "Order me any vegetarian, gluten-free dish")
+    expect tab.is_visible("No onions")
+    expect meals_shown(tab) == ["Bean chili (fallback)", "No dinner"]
+
+    tab.click("Change fallback or note")
+    tab.click("Order for me wherever I haven't picked")
+    tab.click("Save")
+    expect meals_shown(tab) == ["No dinner", "No dinner"]
+  })
+}
+
+test "someone who goes off the road is told that they won't be ordered for" {
+  play_evening(() => {
+    tab = convoy().ann.open_tab("/")
+    tab.click("I'm on the road with the convoy")
+    expect tab.has_text(css(".coverage"), "You're off the road")
+    expect tab.texts(css(".headcount")) == ["0 of 2 fed. Bo and Dana would go unfed."]
+    expect meals_shown(tab).is_empty()
+  })
+}

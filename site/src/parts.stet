@@ -16,12 +16,14 @@ pub fn last_orders(listing: Listing) -> Text {
 }
 
 // When a town's restaurant stops taking orders. It turns amber in the last hour.
-pub view Deadline(town: Outlook) {
+pub view Deadline(town: Outlook, is_brief: Bool = false) {
   live left = town.minutes_left
 
   <span class="deadline" class.warning={0 < @left <= 60} class.danger={@left == 0}>
     <Icon name={icons.clock}/>
-    if @left == 0 {
+    if is_brief {
+      if @left == 0 { "Closed" } else { "{locale.duration(1m * @left)} left" }
+    } else if @left == 0 {
       "Closed at {last_orders(town.listing)}"
     } else {
       "Until {last_orders(town.listing)} · {locale.duration(1m * @left)} left"

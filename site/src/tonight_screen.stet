@@ -4,6 +4,7 @@ import locale
 import widgets/tabs
 import ../../src/picks { MyNight, MyTown }
 import ./parts { Deadline, MealText, night_title }
+import ./preferences { PreferencesCard }
 import ./shell { Shell }
 import ./town_menu { TownMenu }
 import ../../src/account
@@ -16,15 +17,18 @@ view TonightScreen(edit town: Text = "") at "/" in Shell {
   <title>"Tonight's dinner"</title>
   <header><hgroup><h1>"Tonight's dinner"</h1><p>{night_title(@mine.night)}</p></hgroup></header>
   <Coverage mine={@mine}/>
-  if @mine.towns.is_empty() {
-    <div class="empty">
-      <Icon name={icons.cloud_lightning}/>
-      <p>"No towns yet. They'll appear here as soon as your lead lists them."</p>
-      if @me.is_lead { <a class="button primary" href="/towns/new">"Add a town"</a> }
-    </div>
-  } else {
-    <TownTabs mine={@mine} town_id={edit @town}/>
-  }
+  <div class="with-aside">
+    if @mine.towns.is_empty() {
+      <div class="empty">
+        <Icon name={icons.cloud_lightning}/>
+        <p>"No towns yet. They'll appear here as soon as your lead lists them."</p>
+        if @me.is_lead { <a class="button primary" href="/towns/new">"Add a town"</a> }
+      </div>
+    } else {
+      <TownTabs mine={@mine} town_id={edit @town}/>
+    }
+    <PreferencesCard mine={@mine}/>
+  </div>
 }
 
 // Says in one line whether there's anything left to do.
@@ -37,7 +41,12 @@ view Coverage(mine: MyNight) {
       <p class="alert warning">"You're off the road, so no dinner will be ordered for you."</p>
     } else if not @gaps.is_empty() {
       <p class="alert warning">
-        "You'd go unfed in {locale.list(@gaps, :disjunction)}. Pick a meal there, or set a fallback."
+        "You'd go unfed in {locale.list(@gaps, :disjunction)}. Pick a meal there"
+        if mine.preferences.fallback is none {
+          ", or set a fallback."
+        } else {
+          ", since nothing matches your fallback."
+        }
       </p>
     } else if not @open.is_empty() {
       <p class="alert success">"You have dinner wherever we stop."</p>
@@ -61,7 +70,7 @@ view TownTabs(mine: MyNight, edit town_id: Text) {
         on.select={@town_id = value}
       >
         view label(id) {
-          if town_with(mine, id) is some(it) { <TownTab mine={it}/> }
+          if town_with(mine, id) is some(it) { <TownTab mine={it} is_on_road={mine.is_on_road}/> }
         }
       </tabs.Tabs>
       <tabs.Panel id="towns" class="card stack">
@@ -73,9 +82,9 @@ view TownTabs(mine: MyNight, edit town_id: Text) {
 
 fn town_with(mine: MyNight, id: Str) -> MyTown? { mine.towns.first_where(it => it.town.id == id) }
 
-view TownTab(mine: MyTown) {
+view TownTab(mine: MyTown, is_on_road: Bool) {
   <strong>{mine.town.listing.town}</strong>
-  <MealText meal={mine.meal}/>
+  if is_on_road { <MealText meal={mine.meal}/> }
   if not mine.lost_labels.is_empty() { <span class="badge danger">"Check your pick"</span> }
-  <Deadline town={mine.town}/>
+  <Deadline town={mine.town} is_brief={true}/>
 }

@@ -2,7 +2,7 @@
 import locale
 import ../../share/menu { Dish, Label }
 import ../../src/picks { MyTown }
-import ./parts { Headcount, dollars }
+import ./parts { Deadline, Headcount, dollars }
 
 pub view TownMenu(mine: MyTown, may_pick: Bool) {
   live town = mine.town
@@ -13,7 +13,7 @@ pub view TownMenu(mine: MyTown, may_pick: Bool) {
   live picked: Text? = if @saving is some(call) { call.dish?.name } else { mine.picked }
 
   <header class="row">
-    <hgroup><h2>{@town.listing.restaurant}</h2><p>{@town.listing.town}</p></hgroup>
+    <hgroup><h2>{@town.listing.restaurant}</h2><Deadline town={@town}/></hgroup>
     if @saving is not none {
       <span class="end muted">"Saving…"</span>
     } else if @picked is not none and not @is_locked {
