@@ -6,7 +6,7 @@ import server/backend { Staff, User }
 import server/private_rows
 import ../share/meals { Meal, missing_names }
 import ./roles { Role }
-import ./state { Diner, NoteText, Pick, State, Town }
+import ./state { Diner, NoteText, Order, Pick, State, Town }
 
 // Someone who has been let in. Only this module can make one, so a query can't skip the check.
 pub check Viewer { pub readonly id: Text, pub readonly is_lead: Bool }
@@ -63,3 +63,21 @@ pub fn kitchen_note(db: State, viewer: Viewer, person_id: Str) -> NoteText {
   stored = db.notes.get(person_id) else return ""
   stored.read(private_rows.read_as(person_id))?.text else ""
 }
+
+pub fn order(db: State, viewer: Viewer, night: Date) -> Order {
+  if not viewer.is_lead { fail calls.forbidden("Only a lead can see the whole order.") }
+  db.orders.get(night) else fail calls.not_found("No town is live on that night.")
+}
+
+// Of the order's servings, this keeps only those who are missing.
+pub fn order_without_dishes(db: State, _viewer: Viewer, night: Date) -> Order? {
+  whole = try db.orders.get(night)
+  Order { ..whole, servings: whole.servings.filter(serving => serving.meal is :missing) }
+}
+
+pub fn own_order(db: State, viewer: Viewer, night: Date) -> Meal? {
+  whole = try db.orders.get(night)
+  whole.servings.first_where(serving => serving.person_id == viewer.id)?.meal
+}
+
+pub fn called_off(db: State, _viewer: Viewer, night: Date) -> Text? { db.call_offs.get(night) }

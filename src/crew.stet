@@ -5,6 +5,7 @@ import server/backend { Tx, User }
 import server/private_rows { Private }
 import ../share/meals { Fallback }
 import ./access { Viewer }
+import ./nights { night_of }
 import ./state { Diner, KitchenNote, State }
 
 pub type NoteText = state.NoteText
@@ -25,6 +26,7 @@ export mutation set_preferences(
   change: Edit<Preferences>,
 ) -> Preferences {
   viewer = access.viewer(user)
+  db.check_not_frozen(night_of(tx.now))
   wanted = change.over(preferences_of(db, viewer))
   _ = db.crew.update(tx.user_id, diner => { diner.fallback = wanted.fallback })
   db.notes.put(tx.user_id, Private(tx.user_id, KitchenNote { text: wanted.note }))
@@ -33,10 +35,11 @@ export mutation set_preferences(
 
 export mutation set_on_road(user: User, edit db: State, edit tx: Tx, is_on_road: Bool) {
   _ = access.viewer(user)
-  change_on_road(edit db, tx.user_id, is_on_road)
+  change_on_road(edit db, tx.now, tx.user_id, is_on_road)
 }
 
-pub fn change_on_road(edit db: State, id: Str, is_on_road: Bool) {
+pub fn change_on_road(edit db: State, now: Moment, id: Str, is_on_road: Bool) {
+  db.check_not_frozen(night_of(now))
   diner = db.crew.get(id) else fail calls.not_found("That person isn't on the crew.")
   db.crew.put(id, Diner { ..diner, is_on_road })
 }

@@ -1,5 +1,5 @@
 // The crew and the towns that the scenes share.
-import calls { Edit, ExportCall }
+import calls { Edit, ExportCall, Seen }
 import time { TimeOfDay }
 import server/scenarios { TestClient, wait }
 import ../share/listing { Listing }
@@ -8,6 +8,8 @@ import ../share/menu { Dish, DishName, Labels }
 import ./account { signed_in }
 import ./crew { Preferences }
 import ./main { play }
+import ./orders
+import ./outlook { LiveTown }
 import ./people { invited }
 import ./towns
 import ./picks
@@ -85,4 +87,15 @@ pub fn set_fallback(member: TestClient, labels: Labels) {
 pub fn set_note(member: TestClient, note: crew.NoteText) {
   was = member.send(Server.picks.mine()).preferences
   _ = member.send(Server.crew.set_preferences(Edit.of(was, Preferences { ..was, note })))
+}
+
+// The call that would choose a town, as `viewer` sees it now.
+pub fn choice(viewer: TestClient, town_id: Str) -> ExportCall<()> {
+  tonight = viewer.send(Server.picks.mine())
+  mine = tonight.towns.first_where(it => it.town.id == town_id) else panic("it isn't listed")
+  Server.orders.choose(Seen.of(mine.town.choice()))
+}
+
+pub fn live_town(viewer: TestClient) -> LiveTown {
+  viewer.send(Server.picks.mine()).live_town else panic("no town is live")
 }

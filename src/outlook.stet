@@ -1,6 +1,7 @@
 // How each of tonight's towns stands. The whole crew may see this.
 import time { Date }
 import ../share/listing { Listing }
+import ../share/meals { missing_names }
 import ./access { Viewer }
 import ./state { State }
 
@@ -12,4 +13,36 @@ pub fn Outlook.new(db: State, viewer: Viewer, night: Date, id: Str, now: Moment)
   minutes_left = max(0, (town.closes_at - now).ms().ceil_div(60_000))
   access.Headcount { fed, unfed } = access.headcount(db, viewer, night, id)
   Outlook { id, listing: town.listing, minutes_left, fed, unfed }
+}
+
+// What a lead's choice of a town depends on. It doesn't matter if someone has switched dishes.
+pub data Choice { town_id: Text, town: Text, restaurant: Text, unfed: List<Text> }
+
+pub fn Outlook.choice(self) -> Choice {
+  Choice { town_id: @id, town: @listing.town, restaurant: @listing.restaurant, unfed: @unfed }
+}
+
+// `order_id` tells an order from an earlier one for the same town, which was called off.
+pub data LiveTown {
+  order_id: Text,
+  night: Date,
+  town_id: Text,
+  town: Text,
+  restaurant: Text,
+  missing: List<Text>,
+  is_placed: Bool,
+}
+
+pub fn live_town(db: State, viewer: Viewer, night: Date) -> LiveTown? {
+  order = access.order_without_dishes(db, viewer, night) else return none
+  listing = access.town(db, viewer, night, order.town_id).listing
+  LiveTown {
+    order_id: order.id,
+    night,
+    town_id: order.town_id,
+    town: listing.town,
+    restaurant: listing.restaurant,
+    missing: missing_names(order.servings),
+    is_placed: order.is_placed,
+  }
 }

@@ -98,8 +98,8 @@ export mutation set_role(staff: Staff, edit db: State, edit tx: Tx, id: Text, ro
   update_crew(edit db, tx, id)
 }
 
-export mutation set_on_road(_: Staff, edit db: State, id: Text, is_on_road: Bool) {
-  crew.change_on_road(edit db, id, is_on_road)
+export mutation set_on_road(_: Staff, edit db: State, edit tx: Tx, id: Text, is_on_road: Bool) {
+  crew.change_on_road(edit db, tx.now, id, is_on_road)
 }
 
 // For someone who has left. They're signed out, can't sign in, and aren't ordered for.

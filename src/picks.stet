@@ -7,14 +7,22 @@ import ../share/menu { Dish, Label, dish_named }
 import ./access { Viewer }
 import ./crew { Preferences }
 import ./nights { night_of }
-import ./outlook { Outlook }
+import ./outlook { LiveTown, Outlook }
 import ./state { Pick, State }
 
 // `picked` may name a dish that has left the menu. `lost_labels` are those that it had when they
 // picked it, and doesn't have now.
 pub data MyTown { town: Outlook, picked: Text?, lost_labels: List<Label>, meal: Meal }
 
-pub data MyNight { night: Date, towns: List<MyTown>, preferences: Preferences, is_on_road: Bool }
+pub data MyNight {
+  night: Date,
+  towns: List<MyTown>,
+  preferences: Preferences,
+  is_on_road: Bool,
+  live_town: LiveTown?,
+  my_order: Meal?,  // This is none unless a town is live and they're in its order.
+  called_off: Text?,
+}
 
 export query mine(user: User, db: State, now: Now) -> MyNight {
   (viewer, night) = (access.viewer(user), night_of(now))
@@ -24,6 +32,9 @@ export query mine(user: User, db: State, now: Now) -> MyNight {
     towns: ids.map(id => my_town(db, viewer, night, id, now)),
     preferences: crew.preferences_of(db, viewer),
     is_on_road: access.own_diner(db, viewer).is_on_road,
+    live_town: outlook.live_town(db, viewer, night),
+    my_order: access.own_order(db, viewer, night),
+    called_off: access.called_off(db, viewer, night),
   }
 }
 
@@ -42,6 +53,7 @@ fn my_town(db: State, viewer: Viewer, night: Date, id: Str, now: Moment) -> MyTo
 export mutation set(user: User, edit db: State, edit tx: Tx, town_id: Text, dish: Dish?) {
   night = night_of(tx.now)
   town = access.town(db, access.viewer(user), night, town_id)
+  db.check_not_frozen(night)
   town.check_open(tx.now)
 
   key = (night, town_id, tx.user_id)

@@ -37,6 +37,9 @@ pub fn Town.check_open(self, now: Moment) {
 // loses one.
 pub data Pick { dish: DishName, labels: Labels = [] }
 
+// What the crew gets in the town that's live. It's fixed at the moment of choosing.
+pub data Order { id: Text, town_id: Text, servings: List<Serving>, is_placed: Bool = false }
+
 pub type State {
   // By user id. Show these to others, and not email addresses.
   pub names: store.Table<Text, UserName> = store.Table(),
@@ -50,6 +53,12 @@ pub type State {
 
   // By night, town id and user id.
   pub picks: store.Table<(Date, Text, Text), Pick> = store.Table(),
+
+  // By night, so that only one town can be live.
+  pub orders: store.Table<Date, Order> = store.Table(),
+
+  // The name of the town that was last called off, by night.
+  pub call_offs: store.Table<Date, Text> = store.Table(),
 }
 
 pub State is store.Tables
@@ -75,7 +84,7 @@ pub State is saved_state.Stored {
   // This runs after every change, whichever mutation, job or sign-up made it. If a rule is broken,
   // nothing is saved.
   fn rules(before: State, after: State, edit tx: saved_state.Tx) {
-    State { names, crew, notes, towns, picks } = after
+    State { names, crew, notes, towns, picks, orders, call_offs } = after
     tonight = night_of(tx.now)
     is_lead = tx.role >= Role.lead.rank()
 
@@ -93,11 +102,14 @@ pub State is saved_state.Stored {
 
     tx.guard_rule("nobody changes your fallback or your note but you", only_own_preferences)
 
-    only_leads_list = towns.all_changes(before.towns, (_, _, _) => is_lead)
-    tx.guard_rule("only a lead changes the towns", only_leads_list)
+    only_leads_plan = towns.all_changes(before.towns, (_, _, _) => is_lead)
+      and orders.all_changes(before.orders, (_, _, _) => is_lead)
+      and call_offs.all_changes(before.call_offs, (_, _, _) => is_lead)
+    tx.guard_rule("only a lead changes the towns, or chooses one", only_leads_plan)
 
     only_tonight = towns.all_changes(before.towns, (key, _, _) => key.0 == tonight)
       and picks.all_changes(before.picks, (key, _, _) => key.0 == tonight)
+      and orders.all_changes(before.orders, (night, _, _) => night == tonight)
     tx.guard_rule("a night that's over never changes", only_tonight)
 
     // A town's picks are removed along with it.
@@ -112,7 +124,38 @@ pub State is saved_state.Stored {
     })
 
     tx.guard_rule("nobody picks in a town once its last orders have passed", picked_in_time)
+
+    // People may still join the crew or leave it, which doesn't touch the order.
+    is_thawed = not before.orders.has(tonight) and not orders.has(tonight)
+    stays_frozen = picks.all_changes(before.picks, (_, _, _) => is_thawed)
+      and towns.all_changes(before.towns, (_, _, _) => is_thawed)
+      and notes.all_changes(before.notes, (_, _, _) => is_thawed)
+      and crew.all_changes(before.crew, (_, was, now) => is_thawed or was is none or now is none)
+    tx.guard_rule("while a town is live, picks, fallbacks and menus don't change", stays_frozen)
+
+    follows_picks = orders.all_changes(before.orders, (night, was, now) => {
+      if was is not none { return true }
+      order = now else return true
+      town = before.towns.get((night, order.town_id)) else return false
+      tx.now < town.closes_at and order.servings == before.servings(night, order.town_id, town)
+    })
+
+    tx.guard_rule("an order is made from the picks, before last orders", follows_picks)
+
+    stays_whole = orders.all_changes(before.orders, (_, was, now) => {
+      order = was else return true
+      later = now else return not order.is_placed
+      later == Order { ..order, is_placed: later.is_placed }
+    })
+
+    tx.guard_rule("an order never changes, and isn't called off while it's placed", stays_whole)
   }
+}
+
+pub fn State.check_not_frozen(self, night: Date) {
+  order = @orders.get(night) else return
+  name = @towns.get((night, order.town_id))?.listing.town else "A town"
+  fail calls.invalid("{name} has been chosen, so tonight's picks and menus are frozen.")
 }
 
 pub fn State.meal_of(self, night: Date, town_id: Str, town: Town, person_id: Str) -> Meal {

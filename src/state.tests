@@ -26,9 +26,18 @@ fn sample_state() -> State {
   sample
 }
 
+fn order_for(town_id: Str) -> Order {
+  Order { id: "1", town_id, servings: sample_state().servings(tonight, town_id, salina()) }
+}
+
+fn live_state(is_placed: Bool = false) -> State {
+  var sample = sample_state()
+  sample.orders.insert(tonight, Order { ..order_for("salina"), is_placed })
+  sample
+}
+
 // Returns whether the rules let `user_id` make this edit.
-fn is_allowed(user_id: Str, make_edit: fn(edit State)) -> Bool {
-  before = sample_state()
+fn is_allowed(user_id: Str, before: State = sample_state(), make_edit: fn(edit State)) -> Bool {
   role: Role = if user_id == "dana" { :lead } else { :crew }
   var after = copy before, tx = saved_state.fake_tx(user_id, now, role.rank())
   make_edit(edit after)
@@ -90,4 +99,40 @@ test "nobody changes your fallback or your note but you" {
 test "only you or a lead can take you off the road" {
   expect is_allowed(each("ann", "dana"), db => db.crew.put("ann", Diner { is_on_road: false }))
   expect not is_allowed("bo", db => db.crew.put("ann", Diner { is_on_road: false }))
+}
+
+test "only a lead chooses a town, or calls it off" {
+  expect is_allowed("dana", db => db.orders.put(tonight, order_for("salina")))
+  expect not is_allowed("ann", db => db.orders.put(tonight, order_for("salina")))
+  expect not is_allowed("ann", live_state(), db => db.orders.remove(tonight))
+  expect not is_allowed("ann", db => db.call_offs.put(tonight, "Salina"))
+}
+
+test "an order is made from the picks, for one of tonight's towns that's still open" {
+  expect not is_allowed("dana", db => db.orders.put(tonight, order_for(each("hays", "colby"))))
+  expect not is_allowed("dana", db => db.orders.put(last_night, order_for("salina")))
+
+  var (starved, short) = (order_for("salina"), order_for("salina"))
+  starved.servings[0].meal = :missing
+  _ = short.servings.pop()
+  expect not is_allowed("dana", db => db.orders.put(tonight, each(starved, short)))
+}
+
+test "while a town is live, picks, fallbacks and menus don't change" {
+  (live, note) = (live_state(), Private("ann", KitchenNote { text: "No onions" }))
+  expect not is_allowed("ann", live, db => db.picks.put((tonight, "salina", "ann"), hot_dog))
+  expect not is_allowed("ann", live, db => db.crew.put("ann", Diner { fallback: Fallback {} }))
+  expect not is_allowed("ann", live, db => db.notes.put("ann", note))
+  expect not is_allowed("dana", live, db => db.towns.remove((tonight, "salina")))
+  expect is_allowed("dana", live, db => db.crew.put("cy", Diner {}))
+}
+
+test "an order never changes, and isn't called off while it's placed" {
+  placed = Order { ..order_for("salina"), is_placed: true }
+  emptied = Order { ..placed, servings: [] }
+  expect is_allowed("dana", live_state(), db => db.orders.put(tonight, placed))
+  expect not is_allowed("dana", live_state(), db => db.orders.put(tonight, emptied))
+  expect not is_allowed("dana", live_state(), db => db.orders.put(tonight, order_for("hays")))
+  expect is_allowed("dana", live_state(), db => db.orders.remove(tonight))
+  expect not is_allowed("dana", live_state(is_placed: true), db => db.orders.remove(tonight))
 }

@@ -14,6 +14,7 @@ export query one(staff: Staff, db: State, now: Now, id: Text) -> ListedTown {
 
 export mutation add(_: Staff, edit db: State, edit tx: Tx, listing: Listing) -> Text {
   night = night_of(tx.now)
+  db.check_not_frozen(night)
   if db.towns.count_under(night) >= max_towns {
     fail calls.invalid("A night can have up to {max_towns} towns. Drop one first.")
   }
@@ -37,6 +38,7 @@ export mutation update(
   change: Edit<Listing>,
 ) -> Listing {
   night = night_of(tx.now)
+  db.check_not_frozen(night)
   listing = change.over(access.town(db, access.lead(staff), night, id).listing)
   closes_at = closing_time(night, listing.last_orders, listing.zone)
   db.towns.put((night, id), Town { listing, closes_at })
@@ -45,6 +47,7 @@ export mutation update(
 
 export mutation drop(staff: Staff, edit db: State, edit tx: Tx, seen: Seen<ListedTown>) {
   (night, id) = (night_of(tx.now), seen.value.id)
+  db.check_not_frozen(night)
   town = access.town(db, access.lead(staff), night, id)
   seen.check_unchanged(ListedTown { id, listing: town.listing })
   db.towns.remove((night, id))

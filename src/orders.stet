@@ -1,0 +1,58 @@
+// A lead chooses tonight's town, places its order, or calls it off.
+import calls { Seen }
+import time { Date }
+import server/backend { Staff, Tx }
+import ./access
+import ./nights { night_of }
+import ./outlook { Choice, LiveTown, Outlook }
+import ./state { Order, State }
+
+// The order is made from the picks as they are now, and they're frozen from here on.
+export mutation choose(staff: Staff, edit db: State, edit tx: Tx, seen: Seen<Choice>) {
+  (viewer, night, town_id) = (access.lead(staff), night_of(tx.now), seen.value.town_id)
+  db.check_not_frozen(night)
+  town = access.town(db, viewer, night, town_id)
+  town.check_open(tx.now)
+  seen.check_unchanged(
+    Outlook(db, viewer, night, town_id, tx.now).choice(),
+    "Who would go unfed there has changed. Have another look before you choose.",
+  )
+
+  servings = db.servings(night, town_id, town)
+  db.orders.insert(night, Order { id: tx.new_id(), town_id, servings })
+}
+
+// The lead phones the restaurant, and this only records that they have, or that it has canceled.
+export mutation set_placed(
+  staff: Staff,
+  edit db: State,
+  edit tx: Tx,
+  seen: Seen<LiveTown>,
+  is_placed: Bool,
+) {
+  night = night_of(tx.now)
+  order = order_as_seen(db, staff, night, seen)
+  db.orders.put(night, Order { ..order, is_placed })
+}
+
+export mutation call_off(staff: Staff, edit db: State, edit tx: Tx, seen: Seen<LiveTown>) {
+  night = night_of(tx.now)
+  order = order_as_seen(db, staff, night, seen)
+  if order.is_placed {
+    fail calls.invalid("That order has been placed. Cancel it with the restaurant first.")
+  }
+
+  db.orders.remove(night)
+  db.call_offs.put(night, access.town(db, access.lead(staff), night, order.town_id).listing.town)
+}
+
+// Refuses if tonight's order isn't the one on the lead's screen.
+fn order_as_seen(db: State, staff: Staff, night: Date, seen: Seen<LiveTown>) -> Order {
+  if seen.value.night != night { fail calls.invalid("That night is over.") }
+  viewer = access.lead(staff)
+  current = outlook.live_town(db, viewer, night)
+    else fail calls.invalid("That town has already been called off.")
+
+  seen.check_unchanged(current, "The order has changed since you saw it. Have another look.")
+  access.order(db, viewer, night)
+}
