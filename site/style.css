@@ -160,3 +160,23 @@ fieldset[name=code] { display: contents }
 @media (width < 60rem) {
   .with-aside { grid-template-columns: minmax(0, 1fr) }
 }
+
+/* An order */
+.slip { display: grid; gap: 1rem; border-top: 0.375rem solid var(--neon); overflow-wrap: anywhere }
+.slip h2 { font-size: 1.25rem }
+.slip ul { margin: 0; padding: 0; list-style: none }
+.slip li { display: grid; grid-template-columns: 2.5rem 1fr auto; gap: 0.5rem; align-items: baseline; margin: 0; padding-block: 0.75rem; border-top: 1px dashed var(--input) }
+.slip li strong, .slip .quantity { font-size: 1.125rem; font-weight: 600 }
+.slip small { display: block; color: var(--muted-foreground) }
+.slip p { margin: 0 }
+.slip .kitchen-note { width: fit-content; margin-top: 0.375rem; padding: 0.125rem 0.5rem; border-radius: 0.25rem; background: var(--warning-soft) }
+.slip .total { display: flex; justify-content: space-between; align-items: baseline; gap: 1rem; max-width: none; margin-top: -1rem; padding-top: 1rem; border-top: 2px solid }
+.slip .total strong { flex: none; font-size: 1.25rem }
+.order-steps { --gap: 0.75rem }
+.order-steps h2 { display: flex; align-items: center; gap: 0.5rem }
+.order-steps > :is(button, .button) { width: 100% }
+
+@media print {
+  .screen-only, .shell > header { display: none }
+  .with-aside { display: block }
+}

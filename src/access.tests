@@ -50,7 +50,10 @@ fn set_up_users(name: Str) -> Customer {
   Customer {
     people: [member],
     staff: [admin, copy lead],
-    staff_only: ["/_calls/orders/*", "/_calls/people/*", "/_calls/planning/*", "/_calls/towns/*"],
+    staff_only: [
+      "/_calls/orders/*", "/_calls/people/*", "/_calls/planning/*", "/_calls/ticket/*",
+      "/_calls/towns/*",
+    ],
     refused: [
       (signed_out, "/_calls/account/me"),
       (newcomer, not_for_newcomers),

@@ -10,6 +10,7 @@ import ./picks
 import ./planning
 import ./reset
 import ./state { database }
+import ./ticket
 import ./towns
 
 // To keep one user from filling the server, add `calls_per_tenant` (`stet doc OVERLOAD`).
@@ -28,6 +29,7 @@ pub fn add(edit router: backend.Router) {
   picks.add_routes(edit router)
   planning.add_routes(edit router)
   reset.add_routes(edit router)
+  ticket.add_routes(edit router)
   towns.add_routes(edit router)
   backend.add_sign_out(edit router, database)
   router.background(() => account_mail.send_codes(database))

@@ -1,0 +1,92 @@
+// A night's order, which a lead reads out to the restaurant.
+import icons { Icon }
+import locale
+import time { Date }
+import widgets/toasts
+import ../../src/ticket { Line, Ticket }
+import ./order_steps { OrderSteps }
+import ./parts { dollars, night_title }
+import ./shell { Shell }
+
+view OrderScreen(night: Date) at "/orders/{night}" in Shell {
+  live order = await Server.ticket.for_night(night)
+
+  action copy_text() {
+    skip if running
+
+    if await Clipboard.write(as_text(@order)) {
+      toasts.show("The order has been copied.", kind: :success)
+    } else {
+      toasts.show("This browser wouldn't copy the order.", kind: :error)
+    }
+  }
+
+  <title>"Order for {@order.live_town.town}"</title>
+  <header>
+    <hgroup><h1>"Order for {@order.live_town.town}"</h1><p>{night_title(night)}</p></hgroup>
+    <div class="row screen-only">
+      <button class="ghost" on.click={copy_text()}><Icon name={icons.clipboard}/>"Copy"</button>
+      <button class="ghost" on.click={Window.print()}><Icon name={icons.printer}/>"Print"</button>
+    </div>
+  </header>
+  <div class="with-aside">
+    <Slip order={@order}/>
+    if @order.is_tonight {
+      <OrderSteps live_town={@order.live_town} town={@order.town}/>
+    } else if not @order.live_town.is_placed {
+      <p class="alert warning">"This order was never marked as placed."</p>
+    }
+  </div>
+}
+
+view Slip(order: Ticket) {
+  live missing = order.live_town.missing
+
+  <article class="card slip">
+    <hgroup><h2>{order.live_town.restaurant}</h2><p>{order.town.listing.phone}</p></hgroup>
+    <ul>
+      for line in order.lines { <SlipLine line={line}/> }
+    </ul>
+    <p class="total">
+      <span>"{meal_count(order)}, before tax and tip"</span>
+      <strong class="number">{dollars(order.total)}</strong>
+    </p>
+    if not @missing.is_empty() {
+      <p class="alert danger">"Missing: nothing is ordered for {locale.list(@missing)}."</p>
+    }
+  </article>
+}
+
+view SlipLine(line: Line) {
+  live names =
+    line.eaters.map(it => if it.is_fallback { "{it.name} (fallback)" } else { "{it.name}" })
+
+  <li>
+    <span class="quantity">"{line.eaters.size}×"</span>
+    <div>
+      <strong>{line.dish}</strong>
+      <small>{@names.join(", ")}</small>
+      for eater in line.eaters if not eater.note.is_empty() {
+        <p class="kitchen-note">"{eater.name}: {eater.note}"</p>
+      }
+    </div>
+    <span class="number">{dollars(line.cost)}</span>
+  </li>
+}
+
+fn meal_count(order: Ticket) -> Text {
+  order.lines.sum(line => line.eaters.size).with_noun("meal", "meals")
+}
+
+// For a text message to the restaurant, which needn't know whose each note is.
+fn as_text(order: Ticket) -> Text {
+  var text = "Order for {order.live_town.restaurant}, {order.live_town.town}\n"
+  for line in order.lines {
+    text.add("{line.eaters.size} x {line.dish}\n")
+    for eater in line.eaters {
+      if not eater.note.is_empty() { text.add("  - for one: {eater.note}\n") }
+    }
+  }
+
+  text + "{meal_count(order)}, {dollars(order.total)} before tax and tip"
+}

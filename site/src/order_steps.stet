@@ -1,0 +1,69 @@
+// What a lead does with tonight's order: phone it in, or call the town off.
+import calls
+import icons { Icon }
+import router
+import widgets/dialog
+import ../../src/orders
+import ../../src/outlook { LiveTown, Outlook }
+import ./parts { Deadline }
+
+pub view OrderSteps(live_town: LiveTown, town: Outlook) {
+  live decision = calls.deciding_on(live_town)
+  live number = dialable(town.listing.phone)
+
+  action mark_canceled() {
+    skip if running
+
+    question = "Has {live_town.restaurant} canceled the order?"
+    detail = "Phone them first, or they'll still cook it. You can then choose another town."
+    if await dialog.confirm(question, detail, accept: "Yes, it's canceled") {
+      await Server.orders.set_placed(@decision.seen, false)
+    }
+  }
+
+  action call_off() {
+    skip if running
+
+    detail = "Its order will be thrown away, and the crew can change their picks again."
+    question = "Call off {live_town.town}?"
+    if await dialog.confirm(question, detail, accept: "Call it off", is_destructive: true) {
+      await Server.orders.call_off(@decision.seen)
+      router.replace("/towns")
+    }
+  }
+
+  <aside class="card stack order-steps screen-only">
+    if live_town.is_placed {
+      <h2 class="success"><Icon name={icons.circle_check}/>"The order is placed"</h2>
+      <p class="muted">"The crew can see that dinner is on its way."</p>
+    } else {
+      <h2><Icon name={icons.phone}/>"Phone it in"</h2>
+      <Deadline town={town}/>
+    }
+    if not @number.is_empty() {
+      <a class="button" href="tel:{@number}">"Call {town.listing.phone}"</a>
+    }
+    if live_town.is_placed {
+      <button class="ghost" on.click={mark_canceled()}>"It's been canceled"</button>
+    } else {
+      <button class="primary" on.click={await Server.orders.set_placed(@decision.seen, true)}>
+        "I've placed the order"
+      </button>
+      <button class="ghost" on.click={call_off()}>"Call off this town"</button>
+    }
+  </aside>
+}
+
+// The digits of a phone number, without any extension or remark that follows them.
+fn dialable(phone: Str) -> Text {
+  var digits = ""
+  for byte in phone.bytes {
+    if byte.is_digit() { digits.push(byte) }
+    if byte is 'a'..='z' | 'A'..='Z' and not digits.is_empty() { break }
+  }
+
+  digits
+}
+
+expect dialable("(785) 555-0142 ext. 2") == "7855550142"
+expect dialable("ask for Al") == ""

@@ -1,0 +1,93 @@
+// A lead reads an order, places it, and calls it off, through the page.
+import test_tabs { css }
+import server/scenarios { becomes_true, wait }
+import ./fixtures { Convoy, choice, convoy, live_town, pick, play_evening, set_fallback, set_note }
+import ./people { invited }
+import ./picks
+
+with scenarios, test_tabs
+
+const order_address = "/orders/2027-03-01"
+
+// Ann, Bo and Cy get the chili, Ed gets the ribeye, and Dana is missing.
+pub fn stopped_in_salina() -> Convoy {
+  (it, (cy, _), (ed, _)) = (convoy(), invited("Cy"), invited("Ed"))
+  ed.send(pick(it.salina, "Ribeye"))
+  cy.send(pick(it.salina, "Bean chili"))
+  it.ann.send(pick(it.salina, "Bean chili"))
+  it.dana.send(pick(it.limon, "Brisket"))
+  set_fallback(it.bo, [:vegan])
+  set_note(it.bo, "No onions")
+  set_note(it.dana, "Extra pickles")
+  it.dana.send(choice(it.dana, it.salina))
+  it
+}
+
+test "an order lists each dish once, with its people, their notes and the total" {
+  play_evening(() => {
+    tab = stopped_in_salina().dana.open_tab(order_address)
+    expect tab.texts(css(".slip .quantity")) == ["3×", "1×"]
+    expect tab.texts(css(".slip li strong")) == ["Bean chili", "Ribeye"]
+    expect tab.texts(css(".slip li small")) == ["Ann, Bo (fallback), Cy", "Ed"]
+    expect tab.texts(css(".slip .number")) == ["$28.50", "$24.00", "$52.50"]
+    expect tab.texts(css(".kitchen-note")) == ["Bo: No onions"]
+    expect tab.is_visible("4 meals, before tax and tip")
+    expect tab.is_visible("Missing: nothing is ordered for Dana.")
+    expect tab.attribute("Call (785) 555-0142", "href") == "tel:7855550142"
+
+    tab.click("Copy")
+    expect tab.copied() == """
+      Order for Wheat State Diner, Salina
+      3 x Bean chili
+        - for one: No onions
+      1 x Ribeye
+      4 meals, $52.50 before tax and tip
+      """
+  })
+}
+
+test "a lead places an order, has it canceled, and calls the town off" {
+  play_evening(() => {
+    it = stopped_in_salina()
+    tab = it.dana.open_tab(order_address)
+    tab.click("I've placed the order")
+    expect live_town(it.ann).is_placed and not tab.is_visible("Call off this town")
+
+    tab.click("It's been canceled")
+    tab.click("Yes, it's canceled")
+    tab.click("Call off this town")
+    tab.click("Call it off")
+    expect tab.address() == "/towns" and it.ann.send(Server.picks.mine()).live_town is none
+  })
+}
+
+test "one lead's question about calling a town off is withdrawn when another places its order" {
+  play_evening(() => {
+    it = stopped_in_salina()
+    eve = invited("Eve", :lead).0.open_tab(order_address)
+    eve.click("Call off this town")
+    it.dana.open_tab(order_address).click("I've placed the order")
+    expect becomes_true(3s, () => eve.is_visible("The order is placed"))
+    expect not eve.is_visible("Call it off")
+  })
+}
+
+test "an earlier night's order can be read, without notes or buttons" {
+  play_evening(() => {
+    it = stopped_in_salina()
+    wait(10h)
+    tab = it.dana.open_tab(order_address)
+    expect tab.texts(css(".slip .total .number")) == ["$52.50"]
+    expect tab.count(css(".kitchen-note, .order-steps")) == 0
+    expect tab.is_visible("This order was never marked as placed.")
+  })
+}
+
+test "the crew can't read an order, and a night with none says so" {
+  play_evening(() => {
+    it = stopped_in_salina()
+    expect it.ann.send(Server.ticket.for_night(live_town(it.ann).night)) fails e
+      and e.kind is :forbidden
+    expect it.dana.open_tab("/orders/2027-02-28").has_text(css("main"), "There's no order")
+  })
+}
