@@ -180,3 +180,30 @@ fieldset[name=code] { display: contents }
   .screen-only, .shell > header { display: none }
   .with-aside { display: block }
 }
+
+/* The town that's live */
+.live-banner {
+  display: flex;
+  flex-wrap: wrap;
+  align-items: center;
+  gap: 1.25rem 2rem;
+  padding: 1.5rem;
+  border-bottom: 0.375rem solid var(--neon);
+  border-radius: calc(var(--radius) * 1.5);
+  background: linear-gradient(var(--storm), var(--storm-light));
+  color: white;
+  overflow-wrap: anywhere;
+}
+.live-banner hgroup { flex: 1 1 20rem }
+.live-banner h2 { font-size: 2.25rem; line-height: 1.15 }
+.live-banner p { color: #dbe5ee }
+.live-banner .eyebrow { display: flex; align-items: center; gap: 0.375rem; color: var(--neon); font-weight: 600 }
+.live-banner hgroup .missing { color: var(--destructive) }
+.live-banner .button { background: var(--neon); color: var(--storm) }
+
+/* Comparing towns */
+.town-card > footer { display: flex; justify-content: space-between; align-items: center; gap: 0.5rem; margin-top: auto; padding-top: 0.5rem }
+.town-card.is-live { border-color: var(--warning-mark); box-shadow: 0 0 0 1px var(--warning-mark) }
+.traveler { display: grid }
+.traveler small { color: var(--muted-foreground); font-weight: 400 }
+.meal-grid td:has(.missing) { background: var(--destructive-soft) }

@@ -4,7 +4,7 @@ import calls
 import time { Date }
 import server/backend { Staff, User }
 import server/private_rows
-import ../share/meals { Meal, missing_names }
+import ../share/meals { Meal, Serving, missing_names }
 import ./roles { Role }
 import ./state { Diner, NoteText, Order, Pick, State, Town }
 
@@ -65,7 +65,7 @@ pub fn kitchen_note(db: State, viewer: Viewer, person_id: Str) -> NoteText {
 }
 
 pub fn order(db: State, viewer: Viewer, night: Date) -> Order {
-  if not viewer.is_lead { fail calls.forbidden("Only a lead can see the whole order.") }
+  check_lead(viewer)
   db.orders.get(night) else fail calls.not_found("No town is live on that night.")
 }
 
@@ -81,3 +81,19 @@ pub fn own_order(db: State, viewer: Viewer, night: Date) -> Meal? {
 }
 
 pub fn called_off(db: State, _viewer: Viewer, night: Date) -> Text? { db.call_offs.get(night) }
+
+pub fn servings(db: State, viewer: Viewer, night: Date, town_id: Str) -> List<Serving> {
+  check_lead(viewer)
+  db.servings(night, town_id, town(db, viewer, night, town_id))
+}
+
+pub fn whole_crew(db: State, viewer: Viewer) -> List<(Text, Diner)> {
+  check_lead(viewer)
+  db.crew.all().to_list()
+}
+
+fn check_lead(viewer: Viewer) {
+  if not viewer.is_lead {
+    fail calls.forbidden("Only a lead can see what the others eat.")
+  }
+}

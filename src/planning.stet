@@ -1,15 +1,61 @@
-// The lead's view of tonight.
+// The lead's view of tonight: what everyone would get in each town.
+import fields
 import time { Date }
 import server/backend { Now, Staff }
-import ./access
+import ../share/meals { Serving }
+import ../share/menu { Usd }
+import ./access { Viewer }
+import ./account
 import ./nights { night_of }
-import ./outlook { Outlook }
+import ./outlook { Choice, LiveTown, Outlook }
 import ./state { State }
+import ./tally
 
-pub data Board { night: Date, towns: List<Outlook> }
+pub data TownPlan { town: Outlook, choice: Choice, servings: List<Serving>, total: Usd }
+
+// `fallback` is in words, and is blank if they have none.
+pub data Traveler { key id: Text, name: Text, fallback: Text, note: Text }
+
+pub Traveler is fields.Fields
+
+pub data Board {
+  night: Date,
+  towns: List<TownPlan>,
+  travelers: List<Traveler>,
+  off_road: List<Text>,
+  live_town: LiveTown?,
+}
 
 export query board(staff: Staff, db: State, now: Now) -> Board {
   (viewer, night) = (access.lead(staff), night_of(now))
-  ids = access.town_ids(db, viewer, night)
-  Board { night, towns: ids.map(id => Outlook(db, viewer, night, id, now)) }
+  var board = Board {
+    night,
+    towns: access.town_ids(db, viewer, night).map(id => town_plan(db, viewer, night, id, now)),
+    travelers: [],
+    off_road: [],
+    live_town: outlook.live_town(db, viewer, night),
+  }
+
+  for (id, diner) in access.whole_crew(db, viewer) {
+    name = account.name_of(db, id)
+    if diner.is_on_road {
+      fallback = diner.fallback?.description() else ""
+      board.travelers.push(Traveler {
+        id,
+        name,
+        fallback,
+        note: access.kitchen_note(db, viewer, id),
+      })
+    } else {
+      board.off_road.push(name)
+    }
+  }
+
+  board
+}
+
+fn town_plan(db: State, viewer: Viewer, night: Date, id: Str, now: Moment) -> TownPlan {
+  servings = access.servings(db, viewer, night, id)
+  town = Outlook(db, viewer, night, id, now)
+  TownPlan { choice: town.choice(), town, total: tally.total(servings), servings }
 }

@@ -1,9 +1,10 @@
-// A lead lists towns through the page.
+// A lead lists towns, compares them and chooses one, through the page.
 import test_tabs { BrowserTab, css }
 import server/scenarios { becomes_true, wait }
-import ./fixtures { clock, convoy, play_evening }
+import ./fixtures { Convoy, choice, convoy, live_town, pick, play_evening, set_fallback, set_note }
 import ./people { invited }
 import ./towns
+import ./picks
 
 with scenarios, test_tabs
 
@@ -31,7 +32,7 @@ test "a lead adds the day's first town" {
 
     expect tab.texts(css(".town-card h2")) == ["Hays"]
     expect tab.texts(css(".deadline")) == ["Until 9:00 PM Mountain · 4h left"]
-    dishes = dana.send(Server.planning.board()).towns[0].listing.menu
+    dishes = dana.send(Server.planning.board()).towns[0].town.listing.menu
     expect dishes.map(
       dish => "{dish.name} {dish.price} {dish.labels.map(label => label.name).join(",")}"
     ) == ["Fried chicken 11.50 ", "Garden plate 8.00 vegan"]
@@ -87,6 +88,7 @@ test "each town counts down to its own last orders" {
     wait(30m + 3s)  // A query that takes the time runs every two seconds.
     expect tab.texts(css(".deadline"))
       == ["Closed at 6:30 PM Central", "Until 6:00 PM Mountain · 30m left"]
+    expect not tab.is_visible("Stop in Salina") and tab.is_visible("Stop in Limon")
   })
 }
 
@@ -95,5 +97,77 @@ test "the crew aren't shown the lead's screens" {
     it = convoy()
     tab = it.ann.open_tab(each("/towns", "/towns/new", "/towns/{it.salina}/edit"))
     expect tab.count(css("form, .town-card")) == 0 and tab.is_visible("Go to tonight's dinner")
+  })
+}
+
+// Salina would leave Dana unfed, and Limon would leave Ann.
+fn after_picking() -> Convoy {
+  it = convoy()
+  set_fallback(it.ann, [:vegetarian])
+  set_note(it.ann, "No onions")
+  set_fallback(it.bo, [])
+  it.bo.send(pick(it.salina, "Ribeye"))
+  it.dana.send(pick(it.limon, "Brisket"))
+  it
+}
+
+test "the board shows each town's cost and who would go unfed, and what each person would get" {
+  play_evening(() => {
+    tab = after_picking().dana.open_tab("/towns")
+    expect tab.texts(css(".headcount"))
+      == ["2 of 3 fed. Dana would go unfed.", "2 of 3 fed. Ann would go unfed."]
+    expect tab.texts(css(".town-card .number")) == ["$31.25", "$30.75"]
+    expect tab.texts(css(".traveler strong")) == ["Ann", "Bo", "Dana"]
+    expect tab.texts(css(".traveler small"))
+      == ["Fallback: any vegetarian dish", "Note: No onions", "Fallback: any dish", "No fallback"]
+    expect tab.texts(css(".meal-grid .meal")).chunks(2).map(row => row.join(" | ")) == [
+      "Grilled cheese (fallback) | No dinner",
+      "Ribeye | Pulled pork (fallback)",
+      "No dinner | Brisket",
+    ]
+    expect tab.is_visible("Off the road, so not counted: Admin.")
+  })
+}
+
+test "a lead chooses a town and gets its order, after which the board has no buttons" {
+  play_evening(() => {
+    tab = after_picking().dana.open_tab("/towns")
+    tab.click("Stop in Limon")
+    expect tab.is_visible("Nothing will be ordered for Ann.")
+    tab.click("Freeze picks and get the order")
+    expect tab.address() == "/orders/2027-03-01"
+    expect tab.texts(css(".slip li strong")) == ["Brisket", "Pulled pork"]
+
+    tab.click("Towns")
+    expect tab.texts(css(".live-banner h2, .is-live h2")) == ["Limon", "Limon"]
+    expect tab.count(css(".town-card button")) == 0 and not tab.is_visible("Add a town")
+  })
+}
+
+test "a lead is stopped once if someone loses their dinner while the question is open" {
+  play_evening(() => {
+    it = after_picking()
+    tab = it.dana.open_tab("/towns")
+    tab.click("Stop in Salina")
+    set_fallback(it.ann, [:halal])
+    expect becomes_true(3s, () => tab.is_visible("Nothing will be ordered for Ann and Dana."))
+    wait(1s)
+    tab.click("Freeze picks and get the order")
+    expect it.ann.send(Server.picks.mine()).live_town is none
+    tab.click("Freeze picks and get the order")
+    expect live_town(it.ann).missing == ["Ann", "Dana"]
+  })
+}
+
+test "a lead who is beaten to it is told which town is live" {
+  play_evening(() => {
+    it = after_picking()
+    eve = invited("Eve", :lead).0.open_tab("/towns")
+    eve.click("Stop in Limon")
+    eve.set_network(:late_request(2s))
+    eve.click("Freeze picks and get the order")
+    it.dana.send(choice(it.dana, it.salina))
+    expect becomes_true(10s, () => eve.has_text(css("body"), "Salina has been chosen"))
+    expect live_town(it.ann).town == "Salina"
   })
 }

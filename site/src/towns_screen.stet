@@ -1,13 +1,17 @@
 // The lead's screen, which compares tonight's towns.
 import calls
 import icons { Icon }
+import locale
+import time { Date }
 import widgets/dialog
 import widgets/menus
 import ../../share/listing { max_towns }
-import ../../src/outlook { Outlook }
-import ../../src/planning
+import ../../src/planning { TownPlan }
 import ../../src/towns { ListedTown }
-import ./parts { Deadline, night_title }
+import ./choose_dialog { ChooseDialog }
+import ./live_banner { LiveBanner }
+import ./meal_grid { MealGrid }
+import ./parts { Deadline, Headcount, dollars, night_title }
 import ./shell { Shell }
 
 view TownsScreen() at "/towns" in Shell {
@@ -16,7 +20,7 @@ view TownsScreen() at "/towns" in Shell {
   <title>"Towns"</title>
   <header>
     <hgroup><h1>"Where might we stop?"</h1><p>{night_title(@board.night)}</p></hgroup>
-    if @board.towns.size < max_towns {
+    if @board.live_town is none and @board.towns.size < max_towns {
       <a class="button" class.primary={@board.towns.is_empty()} href="/towns/new">
         <Icon name={icons.plus}/>"Add a town"
       </a>
@@ -30,19 +34,52 @@ view TownsScreen() at "/towns" in Shell {
       </p>
     </div>
   }
+  if @board.live_town is some(live_town) { <LiveBanner live_town={live_town} is_lead={true}/> }
   <div class="town-cards">
-    for town in @board.towns { <TownCard town={town}/> }
+    for plan in @board.towns key plan.town.id {
+      <TownCard plan={plan} night={@board.night} live_id={@board.live_town?.town_id}/>
+    }
   </div>
+  if not @board.towns.is_empty() {
+    <h2>"Who would get what"</h2>
+    <MealGrid board={@board}/>
+  }
+  if not @board.off_road.is_empty() {
+    <p class="muted off-road">
+      "Off the road, so not counted: {locale.list(@board.off_road.sorted())}."
+    </p>
+  }
 }
 
-view TownCard(town: Outlook) {
-  <article class="card town-card" aria-label={town.listing.town}>
+// `live_id` is the id of the town that has been chosen, if one has.
+view TownCard(plan: TownPlan, night: Date, live_id: Text?) {
+  live town = plan.town
+  live name = @town.listing.town
+  var is_choosing = false
+
+  <article class="card town-card" class.is-live={live_id == @town.id} aria-label={@name}>
     <header>
-      <hgroup><h2>{town.listing.town}</h2><p>{town.listing.restaurant}</p></hgroup>
-      <TownActions town={ListedTown { id: town.id, listing: town.listing }}/>
+      <hgroup><h2>{@name}</h2><p>{@town.listing.restaurant}</p></hgroup>
+      if live_id is none {
+        <TownActions town={ListedTown { id: @town.id, listing: @town.listing }}/>
+      }
     </header>
-    <Deadline town={town}/>
+    <Deadline town={@town}/>
+    <Headcount town={@town}/>
+    <footer>
+      <span class="number">{dollars(plan.total)}</span>
+      if live_id == @town.id {
+        <span class="badge warning">"Live"</span>
+      } else if live_id is none and @town.minutes_left > 0 {
+        <button aria-label="Stop in {@name}" on.click={@is_choosing = true}>
+          <Icon name={icons.map_pin}/>"Stop here"
+        </button>
+      }
+    </footer>
   </article>
+  if @is_choosing {
+    <ChooseDialog night={night} choice={plan.choice} on.close={@is_choosing = false}/>
+  }
 }
 
 view TownActions(town: ListedTown) {
