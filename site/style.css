@@ -55,6 +55,7 @@ fieldset[name=code] { display: contents }
 .town-cards { display: grid; grid-template-columns: repeat(auto-fill, minmax(min(18.5rem, 100%), 1fr)); gap: 1rem }
 .town-card { display: flex; flex-direction: column; gap: 0.75rem; overflow-wrap: anywhere }
 .town-card > header { display: flex; justify-content: space-between; align-items: start; gap: 0.5rem }
+.town-card > * { margin: 0 }
 .town-card h2 { font-size: 1.25rem }
 
 /* A town's form */
@@ -110,6 +111,7 @@ fieldset[name=code] { display: contents }
 .town-tabs [role=tab] {
   display: flex;
   flex-direction: column;
+  justify-content: start;
   align-items: start;
   gap: 0.25rem;
   height: auto;
@@ -128,6 +130,7 @@ fieldset[name=code] { display: contents }
 .town-tabs [role=tab] strong { font-size: 1.0625rem }
 .town-tabs [role=tab][aria-selected=true] { border-color: var(--ring); background: var(--selected); box-shadow: 0 0 0 1px var(--ring) }
 .town-tabs [role=tabpanel] { margin: 0; padding: 1.25rem }
+.town-tabs [role=tabpanel] > * { margin-block: 0 }
 .dishes { display: grid; gap: 0; margin: 0; padding: 0; border: 0 }
 .dish {
   display: grid;
@@ -163,6 +166,7 @@ fieldset[name=code] { display: contents }
 
 /* An order */
 .slip { display: grid; gap: 1rem; border-top: 0.375rem solid var(--neon); overflow-wrap: anywhere }
+.slip hgroup { margin: 0 }
 .slip h2 { font-size: 1.25rem }
 .slip ul { margin: 0; padding: 0; list-style: none }
 .slip li { display: grid; grid-template-columns: 2.5rem 1fr auto; gap: 0.5rem; align-items: baseline; margin: 0; padding-block: 0.75rem; border-top: 1px dashed var(--input) }
@@ -194,12 +198,14 @@ fieldset[name=code] { display: contents }
   color: white;
   overflow-wrap: anywhere;
 }
-.live-banner hgroup { flex: 1 1 20rem }
+.live-banner hgroup { flex: 3 1 20rem }
 .live-banner h2 { font-size: 2.25rem; line-height: 1.15 }
 .live-banner p { color: #dbe5ee }
 .live-banner .eyebrow { display: flex; align-items: center; gap: 0.375rem; color: var(--neon); font-weight: 600 }
-.live-banner hgroup .missing { color: var(--destructive) }
+.live-banner hgroup .missing { color: #ffb4ab }
 .live-banner .button { background: var(--neon); color: var(--storm) }
+.my-order { display: grid; flex: 1 1 16rem; gap: 0.25rem; padding: 1rem; border-radius: var(--radius); background: rgb(0 0 0 / 0.3); font-size: 1.125rem }
+.my-order > small { color: #dbe5ee; font-size: 0.875rem }
 
 /* Comparing towns */
 .town-card > footer { display: flex; justify-content: space-between; align-items: center; gap: 0.5rem; margin-top: auto; padding-top: 0.5rem }

@@ -1,9 +1,11 @@
 // The crew see to their own dinner through the page.
+import calls { Seen }
 import test_tabs { BrowserTab, css }
 import server/scenarios { becomes_true, wait }
-import ./fixtures { change_town, convoy, pick, play_evening, set_fallback }
+import ./fixtures { change_town, choice, convoy, live_town, pick, play_evening, set_fallback }
 import ./people { invited }
 import ./picks { meals_of }
+import ./orders
 
 with scenarios, test_tabs
 
@@ -136,5 +138,73 @@ test "someone who goes off the road is told that they won't be ordered for" {
     expect tab.has_text(css(".coverage"), "You're off the road")
     expect tab.texts(css(".headcount")) == ["0 of 2 fed. Bo and Dana would go unfed."]
     expect meals_shown(tab).is_empty()
+  })
+}
+
+test "a screen that's already open freezes when a town is chosen, and thaws if it's called off" {
+  play_evening(() => {
+    it = convoy()
+    it.ann.send(pick(it.salina, "Hot dog"))
+    it.ann.send(pick(it.limon, "Brisket"))
+    tab = it.ann.open_tab("/")
+    it.dana.send(choice(it.dana, it.limon))
+    expect becomes_true(3s, () => tab.texts(css(".live-banner h2")) == ["Limon"])
+    expect tab.texts(css(".my-order .meal")) == ["Brisket"]
+    expect tab.is_visible("Missing from the order: Bo and Dana")
+    expect tab.has_text(css("[role=tabpanel]"), "High Plains Smokehouse")
+    expect tab.count(css(".dishes[disabled]")) == 1 and not tab.is_visible("Clear my pick")
+    expect tab.is_disabled("Set a fallback or note")
+    expect tab.is_disabled("I'm on the road with the convoy")
+    expect not tab.is_visible("Open the order")
+
+    it.dana.send(Server.orders.call_off(Seen.of(live_town(it.dana))))
+    expect becomes_true(3s, () => tab.is_visible("Limon was called off, so picks are open again."))
+    wait(1s)
+    tab.click(dish("Pulled pork"))
+    expect meals_shown(tab) == ["Hot dog", "Pulled pork"]
+  })
+}
+
+test "a pick from a screen that hasn't heard of the freeze is refused, and goes back" {
+  play_evening(() => {
+    it = convoy()
+    it.ann.send(pick(it.salina, "Hot dog"))
+    tab = it.ann.open_tab("/")
+    tab.set_network(:offline)
+    it.dana.send(choice(it.dana, it.salina))
+    tab.click(dish("Ribeye"))
+    tab.set_network(:ok)
+    expect becomes_true(30s, () => tab.has_text(css("body"), "Salina has been chosen"))
+    expect tab.texts(css(".dish:has(:checked) .name")) == ["Hot dog"]
+    expect tab.texts(css(".my-order .meal")) == ["Hot dog"]
+  })
+}
+
+test "a fallback that's being edited when a town is chosen can't be saved" {
+  play_evening(() => {
+    it = convoy()
+    tab = it.ann.open_tab("/")
+    tab.click("Set a fallback or note")
+    tab.click("Order for me wherever I haven't picked")
+    it.dana.send(choice(it.dana, it.salina))
+    wait(3s)
+    tab.click("Save")
+    expect tab.has_text(css("dialog"), "Salina has been chosen")
+    expect tab.texts(css(".my-order .meal")) == ["No dinner"]
+  })
+}
+
+test "the crew see when the order is placed, and a latecomer that they aren't in it" {
+  play_evening(() => {
+    it = convoy()
+    it.dana.send(choice(it.dana, it.salina))
+    tab = invited("Cy").0.open_tab("/")
+    expect tab.has_text(css(".my-order"), "You aren't in this order.")
+    expect tab.has_text(css(".live-banner"), "hasn't been placed")
+    it.dana.send(Server.orders.set_placed(Seen.of(live_town(it.dana)), true))
+    expect becomes_true(
+      3s,
+      () => tab.is_visible("The order has been placed with Wheat State Diner."),
+    )
   })
 }

@@ -11,6 +11,7 @@ import ./parts { MealText }
 pub view PreferencesCard(mine: MyNight) {
   live saved = mine.preferences
   live is_on_road = Server.crew.set_on_road.pending.last()?.args.is_on_road else mine.is_on_road
+  live is_frozen = mine.live_town is not none
   var is_editing = false
 
   <aside class="card stack preferences">
@@ -23,7 +24,7 @@ pub view PreferencesCard(mine: MyNight) {
     if not @saved.note.is_blank() {
       <p class="note"><Icon name={icons.message_square}/>{@saved.note}</p>
     }
-    <button on.click={@is_editing = true}>
+    <button disabled={@is_frozen} on.click={@is_editing = true}>
       if @saved.fallback is none { "Set a fallback or note" } else { "Change fallback or note" }
     </button>
     <label class="on-road">
@@ -31,10 +32,14 @@ pub view PreferencesCard(mine: MyNight) {
         type="checkbox"
         role="switch"
         checked={@is_on_road}
+        disabled={@is_frozen}
         on.change={Server.crew.set_on_road(checked)}
       />
       "I'm on the road with the convoy"
     </label>
+    if @is_frozen {
+      <small class="muted">"These are frozen too, until the morning."</small>
+    }
   </aside>
   if @is_editing {
     <dialog.Dialog aria-label="Fallback and note" on.close={@is_editing = false}>

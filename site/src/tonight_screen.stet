@@ -3,6 +3,7 @@ import icons { Icon }
 import locale
 import widgets/tabs
 import ../../src/picks { MyNight, MyTown }
+import ./live_banner { LiveBanner }
 import ./parts { Deadline, MealText, night_title }
 import ./preferences { PreferencesCard }
 import ./shell { Shell }
@@ -16,7 +17,14 @@ view TonightScreen(edit town: Text = "") at "/" in Shell {
 
   <title>"Tonight's dinner"</title>
   <header><hgroup><h1>"Tonight's dinner"</h1><p>{night_title(@mine.night)}</p></hgroup></header>
-  <Coverage mine={@mine}/>
+  if @mine.live_town is some(live_town) {
+    <LiveBanner live_town={live_town} is_lead={@me.is_lead}><MyOrder mine={@mine}/></LiveBanner>
+  } else {
+    if @mine.called_off is some(name) {
+      <p class="alert primary" role="status">"{name} was called off, so picks are open again."</p>
+    }
+    <Coverage mine={@mine}/>
+  }
   <div class="with-aside">
     if @mine.towns.is_empty() {
       <div class="empty">
@@ -28,6 +36,20 @@ view TonightScreen(edit town: Text = "") at "/" in Shell {
       <TownTabs mine={@mine} town_id={edit @town}/>
     }
     <PreferencesCard mine={@mine}/>
+  </div>
+}
+
+view MyOrder(mine: MyNight) {
+  <div class="my-order">
+    <small>"Your dinner"</small>
+    if mine.my_order is some(meal) {
+      <MealText meal={meal}/>
+      if meal is :missing {
+        <small>"Tell your lead, who can still open the picks again."</small>
+      }
+    } else {
+      "You aren't in this order."
+    }
   </div>
 }
 
@@ -59,6 +81,14 @@ view Coverage(mine: MyNight) {
 view TownTabs(mine: MyNight, edit town_id: Text) {
   live ids = mine.towns.map(it => copy it.town.id)
   live shown = town_with(mine, @town_id) else mine.towns.first()
+  live may_pick = mine.is_on_road and mine.live_town is none
+
+  // When a town is chosen, its tab comes to the front.
+  task show_live_town {
+    restart on mine.live_town?.town_id
+
+    if mine.live_town is some(live_town) { @town_id = live_town.town_id }
+  }
 
   if @shown is some(shown) {
     <div class="town-tabs">
@@ -70,11 +100,16 @@ view TownTabs(mine: MyNight, edit town_id: Text) {
         on.select={@town_id = value}
       >
         view label(id) {
-          if town_with(mine, id) is some(it) { <TownTab mine={it} is_on_road={mine.is_on_road}/> }
+          if town_with(mine, id) is some(it) { <TownTab mine={it} night={mine}/> }
         }
       </tabs.Tabs>
       <tabs.Panel id="towns" class="card stack">
-        <TownMenu key={shown.town.id} mine={shown} may_pick={mine.is_on_road}/>
+        <TownMenu
+          key={shown.town.id}
+          mine={shown}
+          may_pick={@may_pick}
+          is_frozen={mine.live_town is not none}
+        />
       </tabs.Panel>
     </div>
   }
@@ -82,9 +117,15 @@ view TownTabs(mine: MyNight, edit town_id: Text) {
 
 fn town_with(mine: MyNight, id: Str) -> MyTown? { mine.towns.first_where(it => it.town.id == id) }
 
-view TownTab(mine: MyTown, is_on_road: Bool) {
+view TownTab(mine: MyTown, night: MyNight) {
+  live is_in_order = night.live_town is none or night.my_order is not none
+
   <strong>{mine.town.listing.town}</strong>
-  if is_on_road { <MealText meal={mine.meal}/> }
+  if night.is_on_road and @is_in_order { <MealText meal={mine.meal}/> }
   if not mine.lost_labels.is_empty() { <span class="badge danger">"Check your pick"</span> }
-  <Deadline town={mine.town} is_brief={true}/>
+  if night.live_town is none {
+    <Deadline town={mine.town} is_brief={true}/>
+  } else if night.live_town?.town_id == mine.town.id {
+    <span class="badge warning">"Live"</span>
+  }
 }

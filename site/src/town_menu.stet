@@ -1,10 +1,11 @@
 // One town's menu, from which someone picks their meal.
+import icons { Icon }
 import locale
 import ../../share/menu { Dish, Label }
 import ../../src/picks { MyTown }
 import ./parts { Deadline, Headcount, dollars }
 
-pub view TownMenu(mine: MyTown, may_pick: Bool) {
+pub view TownMenu(mine: MyTown, may_pick: Bool, is_frozen: Bool) {
   live town = mine.town
   live is_locked = not may_pick or @town.minutes_left == 0
 
@@ -14,7 +15,9 @@ pub view TownMenu(mine: MyTown, may_pick: Bool) {
 
   <header class="row">
     <hgroup><h2>{@town.listing.restaurant}</h2><Deadline town={@town}/></hgroup>
-    if @saving is not none {
+    if is_frozen {
+      <span class="end badge"><Icon name={icons.lock}/>"Frozen"</span>
+    } else if @saving is not none {
       <span class="end muted">"Saving…"</span>
     } else if @picked is not none and not @is_locked {
       <button class="end ghost small" on.click={Server.picks.set(@town.id, none)}>
@@ -33,7 +36,7 @@ pub view TownMenu(mine: MyTown, may_pick: Bool) {
       />
     }
   </fieldset>
-  <Headcount town={@town}/>
+  if not is_frozen { <Headcount town={@town}/> }
 }
 
 view PickWarning(mine: MyTown) {
