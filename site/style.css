@@ -213,3 +213,7 @@ fieldset[name=code] { display: contents }
 .traveler { display: grid }
 .traveler small { color: var(--muted-foreground); font-weight: 400 }
 .meal-grid td:has(.missing) { background: var(--destructive-soft) }
+
+/* The crew */
+.newcomers { border-color: var(--warning-mark) }
+.person { display: flex; align-items: center; gap: 0.75rem; overflow-wrap: anywhere }

@@ -1,10 +1,11 @@
 import test_tabs { css }
-import server/scenarios { TestClient, anonymous, becomes_true, checkpoint }
+import server/scenarios { TestClient, anonymous, becomes_true, checkpoint, wait }
 import ./account { joined, mailed_code, signed_in }
 import ./main { play }
 import ./people
 import ./reset
 import ./roles { Role }
+import ./picks
 
 // Returns someone whom the admin has invited, and their account's id.
 pub fn invited(name: Str, role: Role = :crew) -> (TestClient, Text) {
@@ -24,17 +25,22 @@ test "an admin invites someone as a lead, demotes them, and disables them"
   play(() => {
     (office, since) = (signed_in("admin").open_tab("/"), checkpoint())
     office.click("Crew")
+    office.click("Invite someone")
     office.type("Their name", "ann")
     office.type("Their email", "ann@example.com")
-    office.type("Their role", "lead")
+    office.type("Their role", "Logistics lead")
     office.click("Invite")
     anonymous().send(Server.reset.set_password(mailed_code("ann", since), "a-password"))
 
     ann = signed_in("ann")
     expect ann.send(Server.people.list()).size == 2
-    office.click("Make ann@example.com crew")
+    wait(3s)
+    office.click("Change ann")
+    office.click("Make crew")
     expect ann.send(Server.people.list()) fails e and e.kind is :forbidden
-    office.click("Disable ann@example.com")
+    office.click("Change ann")
+    office.click("Disable their account")
+    office.click("Disable")
     expect ann.send(Server.people.list()) fails e and e.kind is :signed_out
   })
 }
@@ -66,6 +72,21 @@ test "a newcomer sees nothing until a lead lets them in" with scenarios, test_ta
     expect newcomer.has_text(css("main"), "Ask your logistics lead to let you in.")
     lead.open_tab("/people").click("Let bo in")
     expect becomes_true(15s, () => newcomer.is_visible("Tonight's dinner"))
+  })
+}
+
+test "a lead turns a stranger away, and takes someone off the road" with scenarios, test_tabs {
+  play(() => {
+    ((lead, _), (ann, _), stranger) = (invited("dana", :lead), invited("ann"), joined("mal"))
+    tab = lead.open_tab("/people")
+    expect tab.texts(css("table strong")) == ["Admin", "ann", "dana"]
+    expect tab.is_visible("Change ann") and not tab.is_visible("Change Admin")
+
+    tab.click("Turn mal away")
+    expect stranger.send(Server.account.me()) fails e and e.kind is :signed_out
+    tab.click("ann is on the road")
+    expect not ann.send(Server.picks.mine()).is_on_road
+    expect not tab.is_checked("ann is on the road") and tab.is_checked("dana is on the road")
   })
 }
 
