@@ -80,6 +80,10 @@ pub fn own_order(db: State, viewer: Viewer, night: Date) -> Meal? {
   whole.servings.first_where(serving => serving.person_id == viewer.id)?.meal
 }
 
+pub fn latest_order_nights(db: State, _viewer: Viewer, count: Size) -> List<Date> {
+  db.orders.all().reversed().limit(count).keys()
+}
+
 pub fn called_off(db: State, _viewer: Viewer, night: Date) -> Text? { db.call_offs.get(night) }
 
 pub fn servings(db: State, viewer: Viewer, night: Date, town_id: Str) -> List<Serving> {

@@ -4,6 +4,7 @@ import server/http
 import ./account
 import ./account_mail
 import ./crew
+import ./history
 import ./orders
 import ./people
 import ./picks
@@ -24,6 +25,7 @@ pub fn config() -> http.Config {
 pub fn add(edit router: backend.Router) {
   account.add_routes(edit router)
   crew.add_routes(edit router)
+  history.add_routes(edit router)
   orders.add_routes(edit router)
   people.add_routes(edit router)
   picks.add_routes(edit router)

@@ -3,6 +3,7 @@ import calls { CallError }
 import site
 import ./layout { EntranceFrame, Layout }
 import ./account_screen
+import ./history_screen
 import ./order_screen
 import ./people_screen
 import ./reset_screens

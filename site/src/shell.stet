@@ -9,7 +9,6 @@ import ./layout { Layout }
 
 pub view Shell(children: view()) in Layout {
   live me = await Server.account.me()
-  live section = router.segments().first() else ""
 
   // This is what freezes the picks on a screen that's already open.
   task live { await Server.follow_changes() }
@@ -17,21 +16,7 @@ pub view Shell(children: view()) in Layout {
   <div class="shell">
     <header class="dark">
       <a class="brand" href="/"><Icon name={icons.tornado}/>"Dinner Wherever We Stop"</a>
-      <nav>
-        if @me.role is not :waiting {
-          <a href="/" aria-current={if @section == "" { "page" }}>
-            <Icon name={icons.utensils}/>"My dinner"
-          </a>
-        }
-        if @me.is_lead {
-          <a href="/towns" aria-current={if @section == "towns" { "page" }}>
-            <Icon name={icons.signpost}/>"Towns"
-          </a>
-          <a href="/people" aria-current={if @section == "people" { "page" }}>
-            <Icon name={icons.users}/>"Crew"
-          </a>
-        }
-      </nav>
+      if @me.role is not :waiting { <Sections is_lead={@me.is_lead}/> }
       <div class="row">
         <a class="account" href="/account" aria-label="Your account">
           <Avatar name={@me.name}/><span class="wide-only">{@me.name}</span>
@@ -50,4 +35,27 @@ pub view Shell(children: view()) in Layout {
   </div>
   <dialog.ConfirmDialog/>
   <toasts.ToastList/>
+}
+
+view Sections(is_lead: Bool) {
+  live section = router.segments().first() else ""
+
+  <nav>
+    <a href="/" aria-current={if @section == "" { "page" }}>
+      <Icon name={icons.utensils}/>"My dinner"
+    </a>
+    if is_lead {
+      <a href="/towns" aria-current={if @section == "towns" { "page" }}>
+        <Icon name={icons.signpost}/>"Towns"
+      </a>
+    }
+    <a href="/orders" aria-current={if @section == "orders" { "page" }}>
+      <Icon name={icons.route}/>"Our stops"
+    </a>
+    if is_lead {
+      <a href="/people" aria-current={if @section == "people" { "page" }}>
+        <Icon name={icons.users}/>"Crew"
+      </a>
+    }
+  </nav>
 }

@@ -1,0 +1,49 @@
+// Where the convoy has stopped, and what was ordered there.
+import fields
+import time { Date }
+import server/backend { User }
+import ../share/menu { Usd }
+import ./access { Viewer }
+import ./outlook
+import ./state { State }
+import ./tally
+
+// `total` is only for leads, since the crew could work out from it what the others ate.
+pub data Stop {
+  key night: Date,
+  town: Text,
+  restaurant: Text,
+  my_dinner: Text,
+  missing: Int,
+  is_placed: Bool,
+  total: Usd?,
+}
+
+pub Stop is fields.Fields
+
+const max_stops = 365
+
+export query stops(user: User, db: State) -> List<Stop> {
+  viewer = access.viewer(user)
+  access.latest_order_nights(db, viewer, max_stops).map(night => stop_on(db, viewer, night))
+}
+
+fn stop_on(db: State, viewer: Viewer, night: Date) -> Stop {
+  chosen = outlook.live_town(db, viewer, night) else panic("that night has an order")
+  Stop {
+    night,
+    town: chosen.town,
+    restaurant: chosen.restaurant,
+    my_dinner: match access.own_order(db, viewer, night) {
+      some(meal) => meal.dish()?.name else "No dinner"
+      none => "Not in the order"
+    },
+    missing: chosen.missing.size,
+    is_placed: chosen.is_placed,
+    total: if viewer.is_lead {
+      tally.total(access.order(db, viewer, night).servings)
+    } else {
+      none
+    },
+  }
+}
