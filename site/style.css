@@ -63,6 +63,7 @@ fieldset[name=code] { display: contents }
 .place-fields { display: grid; grid-template-columns: repeat(auto-fit, minmax(min(10rem, 100%), 1fr)); gap: 1rem; align-items: start }
 .dish-fields { display: grid; grid-template-columns: 1fr 6rem auto auto; gap: 0.5rem; align-items: start }
 .dish-fields input { width: 100% }
+.paste-box { padding: 1rem; border-radius: var(--radius); background: var(--muted) }
 .label-boxes { display: flex; flex-wrap: wrap; gap: 0.375rem }
 .label-boxes label {
   position: relative;

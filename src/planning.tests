@@ -1,6 +1,6 @@
 // A lead lists towns, compares them and chooses one, through the page.
 import test_tabs { BrowserTab, css }
-import server/scenarios { becomes_true, wait }
+import server/scenarios { TestClient, becomes_true, wait }
 import ./fixtures { Convoy, choice, convoy, live_town, pick, play_evening, set_fallback, set_note }
 import ./people { invited }
 import ./towns
@@ -14,6 +14,12 @@ fn fill_in_hays(tab: BrowserTab) {
   tab.type("Last orders", "21:00")
   tab.type("Dish 1", "Fried chicken")
   tab.type("Price of dish 1", "11.5")
+}
+
+fn first_menu(lead: TestClient) -> List<Text> {
+  lead.send(Server.planning.board()).towns[0].town.listing.menu.map(dish => {
+    "{dish.name} {dish.price} {dish.labels.map(label => label.name).join(",")}"
+  })
 }
 
 test "a lead adds the day's first town" {
@@ -32,10 +38,26 @@ test "a lead adds the day's first town" {
 
     expect tab.texts(css(".town-card h2")) == ["Hays"]
     expect tab.texts(css(".deadline")) == ["Until 9:00 PM Mountain · 4h left"]
-    dishes = dana.send(Server.planning.board()).towns[0].town.listing.menu
-    expect dishes.map(
-      dish => "{dish.name} {dish.price} {dish.labels.map(label => label.name).join(",")}"
-    ) == ["Fried chicken 11.50 ", "Garden plate 8.00 vegan"]
+    expect first_menu(dana) == ["Fried chicken 11.50 ", "Garden plate 8.00 vegan"]
+  })
+}
+
+test "a lead pastes a menu, once every line of it can be read" {
+  play_evening(() => {
+    (dana, _) = invited("Dana", :lead)
+    tab = dana.open_tab("/towns/new")
+    fill_in_hays(tab)
+    tab.click("Add a dish")
+    tab.click("Paste a menu")
+    tab.type(css("textarea"), "Catfish 13 gf\n\nSides\nOkra plate $7.50 vegan")
+    expect tab.has_text(css(".paste-box"), "“Sides” needs a name and a price")
+    expect tab.is_disabled("Add 2 dishes")
+
+    tab.type(css("textarea"), "Catfish 13 gf\n\nOkra plate $7.50 vegan")
+    tab.click("Add 2 dishes")
+    tab.click("Add to tonight")
+    expect first_menu(dana)
+      == ["Fried chicken 11.50 ", "Catfish 13.00 gluten_free", "Okra plate 7.50 vegan"]
   })
 }
 

@@ -2,12 +2,25 @@
 import editing { Draft }
 import icons { Icon }
 import ../../share/menu { Dish, Label, Labels, Menu }
+import ./pasted_menu { PastedDish, read_line }
 
 pub view MenuFields(edit dishes: Draft<Menu>) {
+  var is_pasting = false
+
   fn add_dish() {
     id = new_dish_id()
     @dishes.add().id.set(id)
     Window.focus("dish-{id}")
+  }
+
+  fn add_pasted(pasted: [PastedDish]) {
+    @dishes.retain(row => not (row.name.text().is_blank() and row.price.text().is_blank()))
+    for dish in pasted {
+      @dishes.add()
+        .set(Dish { id: new_dish_id(), name: dish.name, price: dish.price, labels: dish.labels })
+    }
+
+    @is_pasting = false
   }
 
   <div class="card stack" form-part={edit @dishes}>
@@ -20,7 +33,13 @@ pub view MenuFields(edit dishes: Draft<Menu>) {
     }
     <div class="row">
       <button type="button" on.click={add_dish()}><Icon name={icons.plus}/>"Add a dish"</button>
+      <button type="button" class="ghost" on.click={@is_pasting = true}>
+        <Icon name={icons.clipboard_paste}/>"Paste a menu"
+      </button>
     </div>
+    if @is_pasting {
+      <PasteBox on.add={add_pasted(value)} on.close={@is_pasting = false}/>
+    }
   </div>
 }
 
@@ -62,5 +81,39 @@ pub view LabelBoxes(edit labels: Draft<Labels>, title: Str) {
     for label in Label.all {
       <label><input type="checkbox" value={label.name} checked={edit @labels}/>{label.word}</label>
     }
+  </div>
+}
+
+view PasteBox(on.add: List<PastedDish>, on.close) {
+  var text = ""
+  live lines = @text.lines().filter(line => not line.is_blank()).map(line => Text(line))
+  live dishes = @lines.filter_map(line => read_line(line))
+  live unreadable = @lines.first_where(line => read_line(line) is none)
+
+  <div class="paste-box stack">
+    <label>
+      "A dish on each line, then its price, then any labels"
+      <textarea
+        rows="5"
+        autofocus
+        placeholder="Cheeseburger 10.00\nBean chili 9.50 vegan, gluten-free"
+        value={edit @text}
+      ></textarea>
+    </label>
+    if @unreadable is some(line) {
+      <p class="danger" role="status">
+        "“{line}” needs a name and a price, with only labels after that."
+      </p>
+    }
+    <div class="row">
+      <button
+        type="button"
+        disabled={@dishes.is_empty() or @unreadable is not none}
+        on.click={on.add(@dishes)}
+      >
+        "Add {@dishes.size.with_noun("dish", "dishes")}"
+      </button>
+      <button type="button" class="ghost" on.click={on.close()}>"Never mind"</button>
+    </div>
   </div>
 }

@@ -1,0 +1,23 @@
+fn read(line: Str) -> Text {
+  dish = read_line(line) else return "unreadable"
+  "{dish.name} | {dish.price} | {dish.labels.map(label => Text(label.word)).join(" ")}"
+}
+
+expect read("Cheeseburger 10") == "Cheeseburger | 10.00 | "
+expect read("  Bean chili - $9.5 (GF, Vegan)") == "Bean chili | 9.50 | vegan gluten-free"
+
+expect read("Cobb salad\t11.75\tgluten free,nut free")
+  == "Cobb salad | 11.75 | gluten-free nut-free"
+
+expect read("10 wings, hot: 12.00 halal halal") == "10 wings, hot | 12.00 | halal"
+
+// A word in a dish's name isn't a label, and a word after its price has to be one.
+expect read("Not vegan chili 9") == "Not vegan chili | 9.00 | "
+expect read("Chili 9 not vegan") == "unreadable"
+
+expect read(each("", "Specials", "9.50", "Steak -3", "Steak 1000", "Steak 9.999")) == "unreadable"
+
+test "a line that's written from a dish reads back as that dish" (price: Price, label: Label) {
+  expect read_line("No. 2 combo ${price} {label.word}")
+    == PastedDish { name: "No. 2 combo", price, labels: [label] }
+}
