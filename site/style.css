@@ -59,6 +59,7 @@ fieldset[name=code] { display: contents }
 .town-card h2 { font-size: 1.25rem }
 
 /* A town's form */
+.earlier-towns { max-width: 26rem }
 .town-form { max-width: none }
 .place-fields { display: grid; grid-template-columns: repeat(auto-fit, minmax(min(10rem, 100%), 1fr)); gap: 1rem; align-items: start }
 .dish-fields { display: grid; grid-template-columns: 1fr 6rem auto auto; gap: 0.5rem; align-items: start }

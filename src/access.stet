@@ -34,6 +34,10 @@ pub fn town_ids(db: State, _viewer: Viewer, night: Date) -> List<Text> {
   db.towns.all().under(night).keys().map(key => key.1)
 }
 
+pub fn latest_towns(db: State, _viewer: Viewer, count: Size) -> List<((Date, Text), Town)> {
+  db.towns.all().reversed().limit(count).to_list()
+}
+
 pub fn own_pick(db: State, viewer: Viewer, night: Date, town_id: Str) -> Pick? {
   db.picks.get((night, town_id, viewer.id))
 }

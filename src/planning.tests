@@ -61,6 +61,19 @@ test "a lead pastes a menu, once every line of it can be read" {
   })
 }
 
+test "a lead starts from yesterday's menu" {
+  play_evening(() => {
+    dana = convoy().dana
+    wait(20h)
+    tab = dana.open_tab("/towns/new")
+    tab.type("Start from an earlier town", "smoke")
+    tab.click("Limon · High Plains Smokehouse")
+    tab.click("Add to tonight")
+    expect tab.texts(css(".deadline")) == ["Until 6:00 PM Mountain · 5h left"]
+    expect first_menu(dana) == ["Brisket 18.00 gluten_free", "Pulled pork 12.75 "]
+  })
+}
+
 test "each mistake in a town's form is explained" {
   play_evening(() => {
     tab = invited("Dana", :lead).0.open_tab("/towns/new")

@@ -1,15 +1,31 @@
 // A lead lists the towns where the convoy may stop tonight.
 import calls { Edit, Seen }
+import unicode
 import server/backend { Now, Staff, Tx }
 import ../share/listing { Listing, max_towns }
 import ./access
 import ./nights { closing_time, night_of }
 import ./state { State, Town }
 
+const remembered_towns = 300
+
 pub data ListedTown { key id: Text, listing: Listing }
 
 export query one(staff: Staff, db: State, now: Now, id: Text) -> ListedTown {
   ListedTown { id, listing: access.town(db, access.lead(staff), night_of(now), id).listing }
+}
+
+// Menus to start from, since a convoy passes through the same towns all season. This has each
+// restaurant's latest listing, newest first, unless it's listed tonight.
+export query earlier(staff: Staff, db: State, now: Now) -> List<Listing> {
+  var seen = Set<(Text, Text)>(), listings = List<Listing>()
+  for (key, town) in access.latest_towns(db, access.lead(staff), remembered_towns) {
+    place = (unicode.name_key(town.listing.town), unicode.name_key(town.listing.restaurant))
+    if key.0 != night_of(now) and not seen.has(place) { listings.push(town.listing) }
+    seen.add(place)
+  }
+
+  listings
 }
 
 export mutation add(_: Staff, edit db: State, edit tx: Tx, listing: Listing) -> Text {

@@ -61,3 +61,17 @@ test "yesterday's towns can't be changed" {
       and e.message == "That town isn't on tonight's list."
   })
 }
+
+test "each restaurant's latest listing is offered again, unless it's listed tonight" {
+  play_evening(() => {
+    it = convoy()
+    expect it.dana.send(Server.towns.earlier()).is_empty()
+
+    wait(20h)
+    _ = it.dana.send(Server.towns.add(Listing { ..salina_listing(), town: "SALINA" }))
+    expect it.dana.send(Server.towns.earlier()).map(listing => copy listing.town) == ["Limon"]
+    wait(24h)
+    expect it.dana.send(Server.towns.earlier()).map(listing => copy listing.town)
+      == ["SALINA", "Limon"]
+  })
+}

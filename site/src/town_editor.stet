@@ -1,20 +1,23 @@
 // The screens on which a lead adds a town, or changes one.
 import editing { Draft }
 import router
+import text_search
+import widgets/combobox
 import ../../share/listing { Listing, TimeZone }
 import ../../src/towns
 import ./layout { Field }
 import ./menu_editor { MenuFields }
 import ./shell { Shell }
-import ../../src/planning
 
 view NewTown() at "/towns/new" in Shell {
-  // Asking for this turns away anyone who isn't a lead.
-  live _board = await Server.planning.board()
+  live earlier = await Server.towns.earlier()
   var draft = Draft<Listing>.blank().preset((edit new) => { _ = new.menu.add().id.set(0) })
 
   <title>"Add a town"</title>
   <h1>"Add a town"</h1>
+  if not @earlier.is_empty() {
+    <EarlierTowns listings={@earlier} on.pick={@draft.set(value)}/>
+  }
   <form
     class="town-form"
     edits={edit @draft}
@@ -28,6 +31,31 @@ view NewTown() at "/towns/new" in Shell {
     <Buttons label="Add to tonight"/>
   </form>
 }
+
+view EarlierTowns(listings: List<Listing>, on.pick: Listing) {
+  var typed = ""
+  live matches = listings.filter(listing => text_search.contains(place_name(listing), @typed))
+
+  <label class="earlier-towns">
+    "Start from an earlier town"
+    <combobox.Combobox
+      placeholder="Town or restaurant"
+      text={@typed}
+      options={@matches}
+      mode={:auto_highlight}
+      no_options="No earlier town matches that."
+      on.input={@typed = value}
+      on.pick={
+        @typed = ""
+        on.pick(value)
+      }
+    >
+      view row(listing) { {place_name(listing)} }
+    </combobox.Combobox>
+  </label>
+}
+
+fn place_name(listing: Listing) -> Text { "{listing.town} · {listing.restaurant}" }
 
 view EditTown(id: Text) at "/towns/{id}/edit" in Shell {
   live town = await Server.towns.one(id)
