@@ -18,6 +18,8 @@
 .brand svg { background: var(--neon); color: var(--storm) }
 .alert { max-width: none }
 .account { display: flex; align-items: center; gap: 0.5rem; color: inherit; text-decoration: none }
+.shell > header > nav a { position: relative }
+.waiting-count { min-width: 1.125rem; padding-inline: 0.25rem; border-radius: 1rem; background: var(--neon); color: var(--storm); font: 600 0.75rem/1.125rem var(--font-sans); text-align: center }
 .account-forms { align-items: start }
 .refusal h1 { font-size: 1.25rem }
 
@@ -44,6 +46,7 @@
 fieldset[name=code] { display: contents }
 
 @media (width < 48rem) {
+  .waiting-count { position: absolute; top: 0.25rem; inset-inline-start: calc(50% + 0.5rem) }
   .entrance { grid-template: auto 1fr / 1fr }
   .entrance > .stack { margin-top: 0 }
   .pitch { padding-bottom: 3rem; font-size: 1rem }

@@ -37,6 +37,7 @@ const not_for_newcomers = """
 const only_for_admins = """
   /_calls/people/* except /_calls/people/list /_calls/people/invite /_calls/people/withdraw
   /_calls/people/set_disabled /_calls/people/let_in /_calls/people/set_on_road
+  /_calls/people/turn_away /_calls/people/waiting_count
   """
 
 // This is called for each of two users, on one server.

@@ -59,6 +59,12 @@ export query list(staff: Staff) -> List<Person> {
   })
 }
 
+// Nobody is ordered for while they wait, so leads see this count on every screen.
+export query waiting_count(_: Staff) -> Int {
+  everyone = database.members().list().items
+  everyone.count(member => member.role < Role.crew.rank() and not member.disabled)
+}
+
 // Adds a member, and mails them a link. Until they've used it, inviting them again sends a new one.
 // Checking the mail settings needs a port, which a transaction can't use. So this returns `After`,
 // and Invitation's `save` is the transaction.
@@ -93,6 +99,12 @@ export mutation let_in(staff: Staff, edit db: State, edit tx: Tx, id: Text) {
   if member.role >= Role.crew.rank() { return }
   members.set_role(edit tx, id, Role.crew.rank(), members.as_staff(staff), database)
   update_crew(edit db, tx, id)
+}
+
+export mutation turn_away(staff: Staff, edit _db: State, edit tx: Tx, id: Text) {
+  member = tx.members.get(id) else fail calls.not_found("That person's account is gone.")
+  if member.role >= Role.crew.rank() { fail calls.invalid("They have already been let in.") }
+  members.disable(edit tx, id, members.as_staff(staff), database)
 }
 
 export mutation set_role(staff: Staff, edit db: State, edit tx: Tx, id: Text, role: Role) {

@@ -70,7 +70,10 @@ test "a newcomer sees nothing until a lead lets them in" with scenarios, test_ta
     (lead, _) = invited("dana", :lead)
     newcomer = joined("bo").open_tab("/")
     expect newcomer.has_text(css("main"), "Ask your logistics lead to let you in.")
-    lead.open_tab("/people").click("Let bo in")
+    tab = lead.open_tab("/")
+    tab.click(css(".waiting-count", text: "1 waiting"))
+    tab.click("Let bo in")
+    expect becomes_true(3s, () => tab.count(css(".waiting-count")) == 0)
     expect becomes_true(15s, () => newcomer.is_visible("Tonight's dinner"))
   })
 }
@@ -107,10 +110,12 @@ test "the crew is whoever has been let in or invited, and hasn't left" with scen
   })
 }
 
-test "letting a lead in again doesn't demote them" with scenarios {
+test "a screen that's behind can't let in or turn away someone who is now a lead" with scenarios {
   play(() => {
     (dana, dana_id) = invited("dana", :lead)
     signed_in("admin").send(Server.people.let_in(dana_id))
+    expect signed_in("admin").send(Server.people.turn_away(dana_id)) fails e
+      and e.message == "They have already been let in."
     expect dana.send(Server.account.me()).role == :lead
   })
 }

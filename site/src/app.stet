@@ -1,5 +1,7 @@
 // The page. Each screen is a view with an address, in one of the files that's imported here.
 import calls { CallError }
+import icons { Icon }
+import router
 import site
 import ./layout { EntranceFrame, Layout }
 import ./account_screen
@@ -22,8 +24,9 @@ view ErrorPage(error: CallError) at else in Layout {
     <EntranceFrame><SignInForm/></EntranceFrame>
   } else {
     <div class="empty refusal">
+      <Icon name={icons.traffic_cone}/>
       <h1>{error.message}</h1>
-      <a href="/">"Go to tonight's dinner"</a>
+      if not router.segments().is_empty() { <a href="/">"Go to tonight's dinner"</a> }
     </div>
   }
 }

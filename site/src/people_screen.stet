@@ -21,9 +21,7 @@ view PeopleScreen() at "/people" in Shell {
   <header>
     <hgroup>
       <h1>"Crew"</h1>
-      <p>
-        "Dinner is ordered for everyone who is on the road. People can also join at this site, and wait to be let in."
-      </p>
+      <p>"Dinner is ordered for everyone who is on the road."</p>
     </hgroup>
     <button class="primary" on.click={@is_inviting = true}>
       <Icon name={icons.user_plus}/>"Invite someone"
@@ -53,7 +51,7 @@ view Newcomer(person: Person) {
     <button
       class="ghost"
       aria-label="Turn {person.name} away"
-      on.click={await Server.people.set_disabled(person.id, true)}
+      on.click={await Server.people.turn_away(person.id)}
     >
       "Turn away"
     </button>

@@ -5,6 +5,7 @@ import router
 import widgets/dialog
 import widgets/toasts
 import ../../src/account
+import ../../src/people
 import ./layout { Layout }
 
 pub view Shell(children: view()) in Layout {
@@ -54,8 +55,16 @@ view Sections(is_lead: Bool) {
     </a>
     if is_lead {
       <a href="/people" aria-current={if @section == "people" { "page" }}>
-        <Icon name={icons.users}/>"Crew"
+        <Icon name={icons.users}/>"Crew"<WaitingCount/>
       </a>
     }
   </nav>
+}
+
+view WaitingCount() {
+  live waiting = Server.people.waiting_count()
+
+  if @waiting is some(count) and count > 0 {
+    <span class="waiting-count">"{count}"<span class="sr-only">" waiting"</span></span>
+  }
 }
