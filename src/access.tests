@@ -1,11 +1,17 @@
+import calls { Edit, ExportCall, Seen }
 import server/access_test { Customer }
-import server/scenarios { anonymous }
+import server/scenarios { TestClient, anonymous }
 import server/two_worlds
+import ../share/listing { Listing }
+import ../share/menu { Dish, Label }
 import ./account { joined, signed_in }
-import ./fixtures { play_evening, salina_listing }
-import ./main { play }
-import ./people { invited }
+import ./crew { Preferences }
+import ./fixtures { Convoy, choice, convoy, live_town, pick, play_evening, salina_listing }
+import ./people { id_of, invited }
 import ./towns
+import ./picks
+import ./ticket
+import ./orders
 
 // This finds each export by itself, and fails if someone can use one that their role may not. The
 // crew all work on the same night, so what they may not learn of each other is tested below.
@@ -18,15 +24,84 @@ test "each route refuses the roles that it isn't for" with scenarios {
 // a secret, and fails if any route then sends an outsider something different.
 test "only a lead can tell what a member's email address is" with scenarios {
   set_time_limit(5m)
-  two_worlds.run(play, worlds => {
-    (admin, (bo, _)) = (signed_in("admin"), invited("bo"))
+  two_worlds.run(play_evening, worlds => {
+    (it, admin) = (convoy(), signed_in("admin"))
     _ = worlds.secretly_either(
       owner: admin,
-      outsiders: [bo, anonymous()],
-      () => admin.post_call(Server.people.invite("Ann", "ann@example.com", :crew)),
-      () => admin.post_call(Server.people.invite("Ann", "amy@example.com", :crew)),
+      outsiders: [copy it.bo, anonymous()],
+      () => admin.post_call(Server.people.invite("Cy", "cy@example.com", :crew)),
+      () => admin.post_call(Server.people.invite("Cy", "cyrus@example.com", :crew)),
     )
+    try_the_evening(it, it.bo)
   })
+}
+
+test "the crew can't tell what's in someone else's kitchen note" with scenarios {
+  set_time_limit(5m)
+  two_worlds.run(play_evening, worlds => {
+    it = convoy()
+    it.ann.send(pick(it.salina, "Ribeye"))
+    _ = worlds.secretly_either(
+      owner: it.ann,
+      outsiders: [copy it.bo, anonymous()],
+      () => it.ann.post_call(first_note("Peanut allergy")),
+      () => it.ann.post_call(first_note("Type 1 diabetes")),
+    )
+    try_the_evening(it, it.bo)
+  })
+}
+
+fn first_note(note: crew.NoteText) -> ExportCall<Preferences> {
+  blank = Preferences { fallback: none }
+  Server.crew.set_preferences(Edit.of(blank, Preferences { ..blank, note }))
+}
+
+test "the crew can't tell which dish someone else picked, even once it's ordered" with scenarios {
+  set_time_limit(5m)
+  two_worlds.run(play_evening, worlds => {
+    it = convoy()
+    _ = worlds.secretly_either(
+      owner: it.ann,
+      outsiders: [copy it.bo, anonymous()],
+      () => it.ann.post_call(pick(it.salina, "Ribeye")),
+      () => it.ann.post_call(pick(it.salina, "Hot dog")),
+    )
+    try_the_evening(it, it.bo)
+  })
+}
+
+test "someone who is waiting to be let in can't tell where the convoy may stop" with scenarios {
+  set_time_limit(5m)
+  two_worlds.run(play_evening, worlds => {
+    (it, newcomer) = (convoy(), joined("mal"))
+    _ = worlds.secretly(
+      owner: it.dana,
+      outsiders: [copy newcomer, anonymous()],
+      () => it.dana.post_call(Server.towns.add(Listing { ..salina_listing(), town: "Hays" })),
+    )
+    try_the_evening(it, newcomer)
+  })
+}
+
+// `two_worlds` can't make up the arguments for these calls. The outsider reads tonight before and
+// after Salina is chosen, and their replies are compared like any others.
+fn try_the_evening(it: Convoy, outsider: TestClient) {
+  _ = outsider.post_call(Server.picks.mine())
+  _ = outsider.post_call(pick(it.salina, "Hot dog"))
+  _ = outsider.post_call(first_note("Peanut allergy"))
+  _ = outsider.post_call(Server.people.set_on_road(id_of(it.dana, "Ann"), false))
+
+  town = it.dana.send(Server.towns.one(it.salina))
+  _ = outsider.post_call(Server.towns.add(town.listing))
+  _ = outsider.post_call(Server.towns.update(town.id, Edit.of(town.listing, town.listing)))
+  _ = outsider.post_call(Server.towns.drop(Seen.of(town)))
+  _ = outsider.post_call(choice(it.dana, it.salina))
+
+  it.dana.send(choice(it.dana, it.salina))
+  chosen = live_town(it.dana)
+  _ = outsider.post_call(Server.ticket.for_night(chosen.night))
+  _ = outsider.post_call(Server.orders.set_placed(Seen.of(chosen), true))
+  _ = outsider.post_call(Server.orders.call_off(Seen.of(chosen)))
 }
 
 // Each of these lists what a role may use after `except`, so a route that's added later is refused.
@@ -47,7 +122,8 @@ fn set_up_users(name: Str) -> Customer {
   ((member, _), (lead, _)) = (invited(name), invited("lead-{name}", :lead))
   (leaver, leaver_id) = invited("left-{name}", :lead)
   admin.send(Server.people.set_disabled(leaver_id, true))
-  _ = lead.send(Server.towns.add(salina_listing()))
+  every_label = Dish { id: 1, name: "Plain rice", price: 3.00, labels: Label.all.map(it => it) }
+  _ = lead.send(Server.towns.add(Listing { ..salina_listing(), menu: [every_label] }))
   Customer {
     people: [member],
     staff: [admin, copy lead],
