@@ -26,8 +26,10 @@ pub fn add_first_admin() {
     database,
     Role.admin.rank(),
     (draft, admin) => {
+      // Only a lead may add to the crew, and the proof doesn't know whose role this change has.
+      if draft.tx.role < Role.lead.rank() { panic("this change has the new admin's role") }
       draft.state.names.insert(admin.id, "Admin")
-      draft.state.crew.put(admin.id, Diner {})
+      draft.state.crew.insert(admin.id, Diner {})
     },
   )
 }

@@ -9,8 +9,8 @@ import server/store
 import ../share/listing { Listing }
 import ../share/meals { Fallback, Meal, Serving, meal_for }
 import ../share/menu { DishName, Labels }
-import ./nights { night_of }
 import ./roles { Role }
+import ./rules
 
 // A form shows the message that follows each `where`.
 pub type UserName = Text
@@ -84,71 +84,64 @@ pub State is saved_state.Stored {
   // This runs after every change, whichever mutation, job or sign-up made it. If a rule is broken,
   // nothing is saved.
   fn rules(before: State, after: State, edit tx: saved_state.Tx) {
-    State { names, crew, notes, towns, picks, orders, call_offs } = after
-    tonight = night_of(tx.now)
-    is_lead = tx.role >= Role.lead.rank()
+    // A new table won't compile until it's listed here, and so gets a thought about its rules.
+    State { names: _, crew: _, notes: _, towns: _, picks: _, orders: _, call_offs: _ } = after
 
-    only_own_name = names.all_changes(before.names, (member_id, _, _) => member_id == tx.user_id)
-    tx.guard_rule("only a lead can set someone else's name", only_own_name or is_lead)
+    only_own_name = tx.keeps_rule(
+      "only a lead can set someone else's name",
+      rules.only_own_name(before, after, tx),
+    )
+    proved require only_own_name
 
-    same_crew = crew.all_changes(before.crew, (_, was, now) => was is not none and now is not none)
-    tx.guard_rule("only a lead changes who is on the crew", same_crew or is_lead)
+    only_leads_set_crew = tx.keeps_rule(
+      "only a lead changes who is on the crew",
+      rules.only_leads_set_crew(before, after, tx),
+    )
+    proved require only_leads_set_crew
 
-    // A lead may say whether someone else is on the road, and nothing more.
-    only_own_preferences = notes.all_changes(before.notes, (id, _, _) => id == tx.user_id)
-      and crew.all_changes(before.crew, (id, was, now) => {
-        id == tx.user_id or (is_lead and (now is none or now?.fallback == was?.fallback))
-      })
+    only_own_preferences = tx.keeps_rule(
+      "nobody changes your fallback or your note but you",
+      rules.only_own_preferences(before, after, tx),
+    )
+    proved require only_own_preferences
 
-    tx.guard_rule("nobody changes your fallback or your note but you", only_own_preferences)
+    only_own_picks =
+      tx.keeps_rule("nobody changes your picks but you", rules.only_own_picks(before, after, tx))
+    proved require only_own_picks
 
-    only_leads_plan = towns.all_changes(before.towns, (_, _, _) => is_lead)
-      and orders.all_changes(before.orders, (_, _, _) => is_lead)
-      and call_offs.all_changes(before.call_offs, (_, _, _) => is_lead)
-    tx.guard_rule("only a lead changes the towns, or chooses one", only_leads_plan)
+    only_leads_plan = tx.keeps_rule(
+      "only a lead changes the towns, or chooses one",
+      rules.only_leads_plan(before, after, tx),
+    )
+    proved require only_leads_plan
 
-    only_tonight = towns.all_changes(before.towns, (key, _, _) => key.0 == tonight)
-      and picks.all_changes(before.picks, (key, _, _) => key.0 == tonight)
-      and orders.all_changes(before.orders, (night, _, _) => night == tonight)
-    tx.guard_rule("a night that's over never changes", only_tonight)
+    only_tonight =
+      tx.keeps_rule("a night that's over never changes", rules.only_tonight(before, after, tx))
+    proved require only_tonight
 
-    // A town's picks are removed along with it.
-    only_own_picks = picks.all_changes(before.picks, (key, _, pick) => {
-      key.2 == tx.user_id or (pick is none and not towns.has((key.0, key.1)))
-    })
+    picked_in_time = tx.keeps_rule(
+      "nobody picks in a town once its last orders have passed",
+      rules.picked_in_time(before, after, tx),
+    )
+    proved require picked_in_time
 
-    tx.guard_rule("nobody changes your picks but you", only_own_picks)
+    stays_frozen = tx.keeps_rule(
+      "while a town is live, picks, fallbacks and menus don't change",
+      rules.stays_frozen(before, after, tx),
+    )
+    proved require stays_frozen
 
-    picked_in_time = picks.all_changes(before.picks, (key, _, pick) => {
-      if towns.get((key.0, key.1)) is some(town) { tx.now < town.closes_at } else { pick is none }
-    })
+    order_follows_picks = tx.keeps_rule(
+      "an order is made from the picks, before last orders",
+      rules.order_follows_picks(before, after, tx),
+    )
+    proved require order_follows_picks
 
-    tx.guard_rule("nobody picks in a town once its last orders have passed", picked_in_time)
-
-    // People may still join the crew or leave it, which doesn't touch the order.
-    is_thawed = not before.orders.has(tonight) and not orders.has(tonight)
-    stays_frozen = picks.all_changes(before.picks, (_, _, _) => is_thawed)
-      and towns.all_changes(before.towns, (_, _, _) => is_thawed)
-      and notes.all_changes(before.notes, (_, _, _) => is_thawed)
-      and crew.all_changes(before.crew, (_, was, now) => is_thawed or was is none or now is none)
-    tx.guard_rule("while a town is live, picks, fallbacks and menus don't change", stays_frozen)
-
-    follows_picks = orders.all_changes(before.orders, (night, was, now) => {
-      if was is not none { return true }
-      order = now else return true
-      town = before.towns.get((night, order.town_id)) else return false
-      tx.now < town.closes_at and order.servings == before.servings(night, order.town_id, town)
-    })
-
-    tx.guard_rule("an order is made from the picks, before last orders", follows_picks)
-
-    stays_whole = orders.all_changes(before.orders, (_, was, now) => {
-      order = was else return true
-      later = now else return not order.is_placed
-      later == Order { ..order, is_placed: later.is_placed }
-    })
-
-    tx.guard_rule("an order never changes, and isn't called off while it's placed", stays_whole)
+    order_stays_whole = tx.keeps_rule(
+      "an order never changes, and isn't called off while it's placed",
+      rules.order_stays_whole(before, after),
+    )
+    proved require order_stays_whole
   }
 }
 
@@ -165,6 +158,24 @@ pub fn State.meal_of(self, night: Date, town_id: Str, town: Town, person_id: Str
 
 // What everyone who is on the road would get in a town.
 pub fn State.servings(self, night: Date, town_id: Str, town: Town) -> List<Serving> {
+  // Everyone who is on the road is listed once, and nobody else is.
+  claim every id: Text {
+    (any serving in result { serving.person_id == id }) == (@crew.row(id)?.is_on_road == true)
+  }
+
+  claim every i in 0..result.size {
+    every j in 0..i { result[i].person_id != result[j].person_id }
+  }
+
+  // Each of them is served by their own pick in this town, and their own fallback.
+  claim every serving in result {
+    serving.meal == meal_for(
+      town.listing.menu,
+      @picks.row((night, town_id, serving.person_id))?.dish,
+      @crew.row(serving.person_id)?.fallback,
+    )
+  }
+
   travelers = @crew.all().keys().filter(id => @crew.get(id)?.is_on_road == true)
   travelers.map(id => Serving {
     person_id: id,

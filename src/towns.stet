@@ -1,11 +1,13 @@
 // A lead lists the towns where the convoy may stop tonight.
 import calls { Edit, Seen }
+import time { Date }
 import unicode
 import server/backend { Now, Staff, Tx }
+import server/store
 import ../share/listing { Listing, max_towns }
 import ./access
 import ./nights { closing_time, night_of }
-import ./state { State, Town }
+import ./state { Pick, State, Town }
 
 const remembered_towns = 300
 
@@ -67,5 +69,16 @@ export mutation drop(staff: Staff, edit db: State, edit tx: Tx, seen: Seen<Liste
   town = access.town(db, access.lead(staff), night, id)
   seen.check_unchanged(ListedTown { id, listing: town.listing })
   db.towns.remove((night, id))
-  _ = db.picks.remove_range(:under((night, id)))
+  remove_picks(edit db.picks, night, id)
+}
+
+fn remove_picks(edit picks: store.Table<(Date, Text, Text), Pick>, night: Date, town_id: Str) {
+  claim every key: (Date, Text, Text) {
+    identical(picks.row(key), (old picks).row(key))
+      or (picks.row(key) is none and key.0 == night and key.1 == town_id)
+  }
+
+  for key in picks.keys_in(:under((night, town_id))) {
+    if key.0 == night and key.1 == town_id { picks.remove(key) }
+  }
 }

@@ -82,7 +82,7 @@ view PreferencesForm(mine: MyNight, on.close) {
 }
 
 // What a fallback would get in each of tonight's towns.
-view Preview(mine: MyNight, fallback: Fallback) {
+view Preview(mine: MyNight, fallback: Fallback?) {
   if mine.towns.is_empty() { return }
   <dl class="preview">
     for it in mine.towns key it.town.id {

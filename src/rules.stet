@@ -1,0 +1,90 @@
+// What every change to the saved data has to obey. `State.rules` names each of these, and has it
+// proved for every mutation.
+import server/saved_state { Tx }
+import ./nights { night_of }
+import ./roles { Role }
+import ./state { Order, State }
+
+fn is_lead(tx: Tx) -> Bool { tx.role >= Role.lead.rank() }
+
+// ## Who may change what
+
+pub fn only_own_name(before: State, after: State, tx: Tx) -> Bool {
+  after.names.all_changes(before.names, (id, _, _) => id == tx.user_id or is_lead(tx))
+}
+
+pub fn only_leads_set_crew(before: State, after: State, tx: Tx) -> Bool {
+  after.crew.all_changes(before.crew, (_, was, now) => {
+    is_lead(tx) or (was is not none and now is not none)
+  })
+}
+
+// A lead may say whether someone else is on the road, and nothing more.
+pub fn only_own_preferences(before: State, after: State, tx: Tx) -> Bool {
+  after.notes.all_changes(before.notes, (id, _, _) => id == tx.user_id)
+    and after.crew.all_changes(before.crew, (id, was, now) => {
+      id == tx.user_id or (is_lead(tx) and (now is none or now?.fallback == was?.fallback))
+    })
+}
+
+// A town's picks are removed along with it.
+pub fn only_own_picks(before: State, after: State, tx: Tx) -> Bool {
+  after.picks.all_changes(before.picks, (key, _, pick) => {
+    (night, town_id, person_id) = key
+    person_id == tx.user_id or (pick is none and not after.towns.has((night, town_id)))
+  })
+}
+
+pub fn only_leads_plan(before: State, after: State, tx: Tx) -> Bool {
+  after.towns.all_changes(before.towns, (_, _, _) => is_lead(tx))
+    and after.orders.all_changes(before.orders, (_, _, _) => is_lead(tx))
+    and after.call_offs.all_changes(before.call_offs, (_, _, _) => is_lead(tx))
+}
+
+// ## When it may change
+
+pub fn only_tonight(before: State, after: State, tx: Tx) -> Bool {
+  tonight = night_of(tx.now)
+  after.towns.all_changes(before.towns, (key, _, _) => key.0 == tonight)
+    and after.picks.all_changes(before.picks, (key, _, _) => key.0 == tonight)
+    and after.orders.all_changes(before.orders, (night, _, _) => night == tonight)
+}
+
+pub fn picked_in_time(before: State, after: State, tx: Tx) -> Bool {
+  after.picks.all_changes(before.picks, (key, _, pick) => {
+    town = after.towns.get((key.0, key.1)) else return pick is none
+    tx.now < town.closes_at
+  })
+}
+
+// People may still join the crew or leave it, which doesn't touch the order.
+pub fn stays_frozen(before: State, after: State, tx: Tx) -> Bool {
+  tonight = night_of(tx.now)
+  is_thawed = not before.orders.has(tonight) and not after.orders.has(tonight)
+  after.picks.all_changes(before.picks, (_, _, _) => is_thawed)
+    and after.towns.all_changes(before.towns, (_, _, _) => is_thawed)
+    and after.notes.all_changes(before.notes, (_, _, _) => is_thawed)
+    and after.crew.all_changes(
+      before.crew,
+      (_, was, now) => is_thawed or was is none or now is none,
+    )
+}
+
+// ## Orders
+
+pub fn order_follows_picks(before: State, after: State, tx: Tx) -> Bool {
+  after.orders.all_changes(before.orders, (night, was, now) => {
+    if was is not none { return true }
+    order = now else return true
+    town = before.towns.get((night, order.town_id)) else return false
+    tx.now < town.closes_at and order.servings == before.servings(night, order.town_id, town)
+  })
+}
+
+pub fn order_stays_whole(before: State, after: State) -> Bool {
+  after.orders.all_changes(before.orders, (_, was, now) => {
+    order = was else return true
+    later = now else return not order.is_placed
+    later == Order { ..order, is_placed: later.is_placed }
+  })
+}
