@@ -12,16 +12,37 @@
 }
 
 /* The frame */
-.shell > header { --accent: var(--storm-light); --secondary: var(--storm-light); color: var(--foreground) }
+.shell > header {
+  --accent: var(--storm-light);
+  --secondary: var(--storm-light);
+  color: var(--foreground);
+}
 .shell > header, .shell > header > nav { background: var(--storm) }
 .shell > header [aria-current] svg { color: var(--neon) }
+.shell > header .brand { white-space: nowrap }
 .brand svg { background: var(--neon); color: var(--storm) }
 .alert { max-width: none }
 .account { display: flex; align-items: center; gap: 0.5rem; color: inherit; text-decoration: none }
 .shell > header > nav a { position: relative }
-.waiting-count { min-width: 1.125rem; padding-inline: 0.25rem; border-radius: 1rem; background: var(--neon); color: var(--storm); font: 600 0.75rem/1.125rem var(--font-sans); text-align: center }
+.waiting-count {
+  min-width: 1.125rem;
+  padding-inline: 0.25rem;
+  border-radius: 1rem;
+  background: var(--neon);
+  color: var(--storm);
+  font: 600 0.75rem/1.125rem var(--font-sans);
+  text-align: center;
+}
 .account-forms { align-items: start }
 .refusal h1 { font-size: 1.25rem }
+
+@media (width < 64rem) {
+  .account .wide-only { display: none }
+}
+
+@media (48rem <= width < 56rem) {
+  .shell > header > nav svg { display: none }
+}
 
 /* Signing in */
 .entrance { display: grid; grid-template-columns: 1fr 1fr; min-height: 100dvh }
@@ -37,7 +58,12 @@
 }
 .pitch svg { width: 3.5rem; height: 3.5rem; color: var(--neon) }
 .pitch p { max-width: 28rem; margin: 0 }
-.pitch .name { color: white; font-size: clamp(1.75rem, 4vw, 3rem); font-weight: 700; line-height: 1.1 }
+.pitch .name {
+  color: white;
+  font-size: clamp(1.75rem, 4vw, 3rem);
+  font-weight: 700;
+  line-height: 1.1;
+}
 .signed-out { visibility: hidden }
 .sign-in-again { width: 26rem; border: 0; background: none; box-shadow: none }
 .sign-in-again[open] { display: grid; gap: 1rem }
@@ -55,17 +81,36 @@ fieldset[name=code] { display: contents }
 /* Towns */
 .deadline { display: flex; align-items: center; gap: 0.375rem; font-size: 0.875rem }
 .deadline:not(.warning, .danger) { color: var(--muted-foreground) }
-.town-cards { display: grid; grid-template-columns: repeat(auto-fill, minmax(min(18.5rem, 100%), 1fr)); gap: 1rem }
+.town-cards {
+  display: grid;
+  grid-template-columns: repeat(auto-fill, minmax(min(18.5rem, 100%), 1fr));
+  gap: 1rem;
+}
 .town-card { display: flex; flex-direction: column; gap: 0.75rem; overflow-wrap: anywhere }
-.town-card > header { display: flex; justify-content: space-between; align-items: start; gap: 0.5rem }
+.town-card > header {
+  display: grid;
+  grid-template-columns: 1fr auto;
+  align-items: start;
+  gap: 0.5rem;
+}
 .town-card > * { margin: 0 }
 .town-card h2 { font-size: 1.25rem }
 
 /* A town's form */
 .earlier-towns { max-width: 26rem }
 .town-form { max-width: none }
-.place-fields { display: grid; grid-template-columns: repeat(auto-fit, minmax(min(10rem, 100%), 1fr)); gap: 1rem; align-items: start }
-.dish-fields { display: grid; grid-template-columns: 1fr 6rem auto auto; gap: 0.5rem; align-items: start }
+.place-fields {
+  display: grid;
+  grid-template-columns: repeat(auto-fit, minmax(min(10rem, 100%), 1fr));
+  gap: 1rem;
+  align-items: start;
+}
+.dish-fields {
+  display: grid;
+  grid-template-columns: 1fr 6rem auto auto;
+  gap: 0.5rem;
+  align-items: start;
+}
 .dish-fields input { width: 100% }
 .paste-box { padding: 1rem; border-radius: var(--radius); background: var(--muted) }
 .label-boxes { display: flex; flex-wrap: wrap; gap: 0.375rem }
@@ -81,17 +126,33 @@ fieldset[name=code] { display: contents }
   font-size: 0.8125rem;
   cursor: pointer;
 }
-.label-boxes input { position: absolute; inset: 0; width: 100%; height: 100%; margin: 0; opacity: 0; cursor: pointer }
-.label-boxes label:has(:checked) { border-color: var(--success); background: var(--success); color: var(--background) }
+.label-boxes input {
+  position: absolute;
+  inset: 0;
+  width: 100%;
+  height: 100%;
+  margin: 0;
+  opacity: 0;
+  cursor: pointer;
+}
+.label-boxes label:has(:checked) {
+  border-color: var(--success);
+  background: var(--success);
+  color: var(--background);
+}
 .label-boxes label:has(:focus-visible) { outline: 2px solid var(--ring); outline-offset: 2px }
 
 @media (width < 64rem) {
-  .dish-fields { grid-template-columns: 1fr 5.5rem auto; padding-bottom: 1rem; border-bottom: 1px solid var(--border) }
+  .dish-fields {
+    grid-template-columns: 1fr 5.5rem auto;
+    padding-bottom: 1rem;
+    border-bottom: 1px solid var(--border);
+  }
   .dish-fields .label-boxes { grid-area: 2 / 1 / auto / -1 }
 }
 
 /* Meals, and who would be fed */
-.meal { display: flex; align-items: start; gap: 0.375rem }
+.meal { display: flex; align-items: start; gap: 0.375rem; overflow-wrap: anywhere }
 .meal svg { flex: none; margin-top: 0.2em }
 .meal.picked svg { color: var(--success) }
 .meal.fallback svg { color: var(--primary-text) }
@@ -100,7 +161,10 @@ fieldset[name=code] { display: contents }
 .headcount { display: grid; gap: 0.5rem }
 .seats { display: flex; gap: 2px }
 .seats span { flex: 1; height: 0.5rem; border-radius: 2px; background: var(--success-mark) }
-.seats .unfed { background: var(--destructive-soft); box-shadow: inset 0 0 0 1px var(--destructive) }
+.seats .unfed {
+  background: var(--destructive-soft);
+  box-shadow: inset 0 0 0 1px var(--destructive);
+}
 
 /* Picking a meal */
 .coverage:empty { display: none }
@@ -133,9 +197,14 @@ fieldset[name=code] { display: contents }
 }
 .town-tabs [role=tab] .deadline { margin-top: auto }
 .town-tabs [role=tab] strong { font-size: 1.0625rem }
-.town-tabs [role=tab][aria-selected=true] { border-color: var(--ring); background: var(--selected); box-shadow: 0 0 0 1px var(--ring) }
+.town-tabs [role=tab][aria-selected=true] {
+  border-color: var(--ring);
+  background: var(--selected);
+  box-shadow: 0 0 0 1px var(--ring);
+}
 .town-tabs [role=tabpanel] { margin: 0; padding: 1.25rem }
 .town-tabs [role=tabpanel] > * { margin-block: 0 }
+.menu-header { display: grid; grid-template-columns: 1fr auto; align-items: start; gap: 0.5rem }
 .dishes { display: grid; gap: 0; margin: 0; padding: 0; border: 0 }
 .dish {
   display: grid;
@@ -155,13 +224,31 @@ fieldset[name=code] { display: contents }
 .dishes:enabled .dish:hover:not(:has(:checked)) { background: var(--muted) }
 
 /* A fallback and a note */
-.with-aside { display: grid; grid-template-columns: minmax(0, 1fr) 19rem; gap: 1.5rem; align-items: start }
+.with-aside {
+  display: grid;
+  grid-template-columns: minmax(0, 1fr) 19rem;
+  gap: 1.5rem;
+  align-items: start;
+}
+.with-aside > .empty {
+  align-self: stretch;
+  border: 1px dashed var(--input);
+  border-radius: calc(var(--radius) * 1.5);
+}
 .preferences h2 { display: flex; align-items: center; gap: 0.5rem }
 .preferences h2 svg { color: var(--primary-text) }
 .note { display: flex; gap: 0.375rem; color: var(--muted-foreground); overflow-wrap: anywhere }
 .note svg { flex: none; margin-top: 0.2em }
 .on-road { padding-top: 1rem; border-top: 1px solid var(--border) }
-.preview { display: grid; grid-template-columns: auto 1fr; gap: 0.375rem 1rem; margin: 0; padding: 0.75rem; border-radius: var(--radius); background: var(--muted) }
+.preview {
+  display: grid;
+  grid-template-columns: auto 1fr;
+  gap: 0.375rem 1rem;
+  margin: 0;
+  padding: 0.75rem;
+  border-radius: var(--radius);
+  background: var(--muted);
+}
 .preview dt, .preview dd { margin: 0; font-size: inherit }
 .preview small { display: none }
 
@@ -174,12 +261,35 @@ fieldset[name=code] { display: contents }
 .slip hgroup { margin: 0 }
 .slip h2 { font-size: 1.25rem }
 .slip ul { margin: 0; padding: 0; list-style: none }
-.slip li { display: grid; grid-template-columns: 2.5rem 1fr auto; gap: 0.5rem; align-items: baseline; margin: 0; padding-block: 0.75rem; border-top: 1px dashed var(--input) }
+.slip li {
+  display: grid;
+  grid-template-columns: 2.5rem 1fr auto;
+  gap: 0.5rem;
+  align-items: baseline;
+  margin: 0;
+  padding-block: 0.75rem;
+  border-top: 1px dashed var(--input);
+}
 .slip li strong, .slip .quantity { font-size: 1.125rem; font-weight: 600 }
 .slip small { display: block; color: var(--muted-foreground) }
 .slip p { margin: 0 }
-.slip .kitchen-note { width: fit-content; margin-top: 0.375rem; padding: 0.125rem 0.5rem; border-radius: 0.25rem; background: var(--warning-soft) }
-.slip .total { display: flex; justify-content: space-between; align-items: baseline; gap: 1rem; max-width: none; margin-top: -1rem; padding-top: 1rem; border-top: 2px solid }
+.slip .kitchen-note {
+  width: fit-content;
+  margin-top: 0.375rem;
+  padding: 0.125rem 0.5rem;
+  border-radius: 0.25rem;
+  background: var(--warning-soft);
+}
+.slip .total {
+  display: flex;
+  justify-content: space-between;
+  align-items: baseline;
+  gap: 1rem;
+  max-width: none;
+  margin-top: -1rem;
+  padding-top: 1rem;
+  border-top: 2px solid;
+}
 .slip .total strong { flex: none; font-size: 1.25rem }
 .order-steps { --gap: 0.75rem }
 .order-steps h2 { display: flex; align-items: center; gap: 0.5rem }
@@ -206,17 +316,39 @@ fieldset[name=code] { display: contents }
 .live-banner hgroup { flex: 3 1 20rem }
 .live-banner h2 { font-size: 2.25rem; line-height: 1.15 }
 .live-banner p { color: #dbe5ee }
-.live-banner .eyebrow { display: flex; align-items: center; gap: 0.375rem; color: var(--neon); font-weight: 600 }
+.live-banner .eyebrow {
+  display: flex;
+  align-items: center;
+  gap: 0.375rem;
+  color: var(--neon);
+  font-weight: 600;
+}
 .live-banner hgroup .missing { color: #ffb4ab }
 .live-banner .button { background: var(--neon); color: var(--storm) }
-.my-order { display: grid; flex: 1 1 16rem; gap: 0.25rem; padding: 1rem; border-radius: var(--radius); background: rgb(0 0 0 / 0.3); font-size: 1.125rem }
+.my-order {
+  display: grid;
+  flex: 1 1 16rem;
+  gap: 0.25rem;
+  padding: 1rem;
+  border-radius: var(--radius);
+  background: rgb(0 0 0 / 0.3);
+  font-size: 1.125rem;
+}
 .my-order > small { color: #dbe5ee; font-size: 0.875rem }
 
 /* Comparing towns */
-.town-card > footer { display: flex; justify-content: space-between; align-items: center; gap: 0.5rem; margin-top: auto; padding-top: 0.5rem }
+.town-card > footer {
+  display: flex;
+  justify-content: space-between;
+  align-items: center;
+  gap: 0.5rem;
+  margin-top: auto;
+  padding-top: 0.5rem;
+}
 .town-card.is-live { border-color: var(--warning-mark); box-shadow: 0 0 0 1px var(--warning-mark) }
 .traveler { display: grid }
 .traveler small { color: var(--muted-foreground); font-weight: 400 }
+.meal-grid thead :is(th, th *) { white-space: normal }
 .meal-grid td:has(.missing) { background: var(--destructive-soft) }
 
 /* The crew */

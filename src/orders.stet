@@ -15,7 +15,7 @@ export mutation choose(staff: Staff, edit db: State, edit tx: Tx, seen: Seen<Cho
   town.check_open(tx.now)
   seen.check_unchanged(
     Outlook(db, viewer, night, town_id, tx.now).choice(),
-    "Who would go unfed there has changed. Have another look before you choose.",
+    "That town, or who would go unfed there, has changed. Have another look.",
   )
 
   servings = db.servings(night, town_id, town)

@@ -63,7 +63,7 @@ test "a choice is stopped if someone else would now go unfed, but not if they ch
     it.ann.send(pick(it.salina, "Ribeye"))
     as_seen = choice(it.dana, it.salina)
     it.ann.send(Server.picks.set(it.salina, none))
-    expect it.dana.send(as_seen) fails e and e.message.contains("Who would go unfed there")
+    expect it.dana.send(as_seen) fails e and e.message.contains("who would go unfed there")
 
     it.ann.send(pick(it.salina, "Hot dog"))
     it.dana.send(as_seen)

@@ -33,7 +33,7 @@ test "an order lists each dish once, with its people, their notes and the total"
     expect tab.texts(css(".kitchen-note")) == ["Bo: No onions"]
     expect tab.is_visible("4 meals, before tax and tip")
     expect tab.is_visible("Missing: nothing is ordered for Dana.")
-    expect tab.attribute("Call (785) 555-0142", "href") == "tel:7855550142"
+    expect tab.attribute("Phone (785) 555-0142", "href") == "tel:7855550142"
 
     tab.click("Copy")
     expect tab.copied() == """
@@ -51,11 +51,11 @@ test "a lead places an order, has it canceled, and calls the town off" {
     it = stopped_in_salina()
     tab = it.dana.open_tab(order_address)
     tab.click("I've placed the order")
-    expect live_town(it.ann).is_placed and not tab.is_visible("Call off this town")
+    expect live_town(it.ann).is_placed and not tab.is_visible("Call off and reopen picks")
 
     tab.click("It's been canceled")
     tab.click("Yes, it's canceled")
-    tab.click("Call off this town")
+    tab.click("Call off and reopen picks")
     tab.click("Call it off")
     expect tab.address() == "/towns" and it.ann.send(Server.picks.mine()).live_town is none
   })
@@ -65,7 +65,7 @@ test "one lead's question about calling a town off is withdrawn when another pla
   play_evening(() => {
     it = stopped_in_salina()
     eve = invited("Eve", :lead).0.open_tab(order_address)
-    eve.click("Call off this town")
+    eve.click("Call off and reopen picks")
     it.dana.open_tab(order_address).click("I've placed the order")
     expect becomes_true(3s, () => eve.is_visible("The order is placed"))
     expect not eve.is_visible("Call it off")

@@ -67,7 +67,7 @@ test "someone is told if their pick loses a label, or leaves the menu" {
 
     change_town(it.dana, it.salina, listing => { listing.menu[1].name = "Beef chili" })
     gone = "You picked Bean chili, which is no longer on the menu."
-    expect becomes_true(3s, () => tab.is_visible(gone))
+    expect becomes_true(3s, () => tab.is_visible(gone)) and tab.is_visible("Check your pick")
     expect meals_shown(tab) == ["Grilled cheese (fallback)", "No dinner"]
     expect tab.has_text(dish("Grilled cheese"), "Your fallback")
   })

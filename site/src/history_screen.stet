@@ -15,7 +15,7 @@ view HistoryScreen() at "/orders" in Shell {
   <title>"Our stops"</title>
   <header>
     <hgroup><h1>"Our stops"</h1><p>"Where each chase ended, and what was for dinner."</p></hgroup>
-    if not @stops.is_empty() { <data_table.Search table={@table}/> }
+    if not @stops.is_empty() { <div class="row"><data_table.Search table={@table}/></div> }
   </header>
   <data_table.Table table={@table} label="Our stops" empty="No town has been chosen yet.">
     view cell(stop, field) {

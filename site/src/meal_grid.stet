@@ -5,15 +5,18 @@ import ../../src/planning { Board, Traveler }
 import ./parts { MealText }
 
 pub view MealGrid(board: Board) {
+  // A few towns share the width, and more than that scroll sideways.
+  live town_width: data_table.Width? = if board.towns.size > 4 { 180 } else { none }
   live town_columns = board.towns.map(
     plan => data_table.column(
       plan.town.id,
       plan.town.listing.town,
+      width: @town_width,
       cell_class: "wrap",
       has_data: false,
     )
   )
-  live columns = [data_table.column("name", "Crew", cell_class: "wrap")] + @town_columns
+  live columns = [data_table.column("name", "Crew", width: 220, cell_class: "wrap")] + @town_columns
   live table = data_table.table(
     board.travelers,
     person => copy person.id,

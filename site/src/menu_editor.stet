@@ -59,7 +59,7 @@ view DishFields(edit dish: Draft<Dish>, number: Int, on.remove) {
     <div>
       <input
         aria-label="Price of dish {number}"
-        placeholder="$0.00"
+        placeholder="Price"
         inputmode="decimal"
         value={edit @dish.price}
       />

@@ -41,7 +41,7 @@ pub view OrderSteps(live_town: LiveTown, town: Outlook) {
       <Deadline town={town}/>
     }
     if not @number.is_empty() {
-      <a class="button" href="tel:{@number}">"Call {town.listing.phone}"</a>
+      <a class="button" href="tel:{@number}">"Phone {town.listing.phone}"</a>
     }
     if live_town.is_placed {
       <button class="ghost" on.click={mark_canceled()}>"It's been canceled"</button>
@@ -49,7 +49,7 @@ pub view OrderSteps(live_town: LiveTown, town: Outlook) {
       <button class="primary" on.click={await Server.orders.set_placed(@decision.seen, true)}>
         "I've placed the order"
       </button>
-      <button class="ghost" on.click={call_off()}>"Call off this town"</button>
+      <button class="ghost" on.click={call_off()}>"Call off and reopen picks"</button>
     }
   </aside>
 }

@@ -29,8 +29,12 @@ view TonightScreen(edit town: Text = "") at "/" in Shell {
     if @mine.towns.is_empty() {
       <div class="empty">
         <Icon name={icons.cloud_lightning}/>
-        <p>"No towns yet. They'll appear here as soon as your lead lists them."</p>
-        if @me.is_lead { <a class="button primary" href="/towns/new">"Add a town"</a> }
+        if @me.is_lead {
+          <p>"No towns yet. The crew can pick as soon as you list one."</p>
+          <a class="button primary" href="/towns/new">"Add a town"</a>
+        } else {
+          <p>"No towns yet. They'll appear here as soon as your lead lists them."</p>
+        }
       </div>
     } else {
       <TownTabs mine={@mine} town_id={edit @town}/>
@@ -119,10 +123,13 @@ fn town_with(mine: MyNight, id: Str) -> MyTown? { mine.towns.first_where(it => i
 
 view TownTab(mine: MyTown, night: MyNight) {
   live is_in_order = night.live_town is none or night.my_order is not none
+  live has_lost_pick = mine.picked is not none and mine.meal is not :picked(_)
 
   <strong>{mine.town.listing.town}</strong>
   if night.is_on_road and @is_in_order { <MealText meal={mine.meal}/> }
-  if not mine.lost_labels.is_empty() { <span class="badge danger">"Check your pick"</span> }
+  if @has_lost_pick or not mine.lost_labels.is_empty() {
+    <span class="badge danger">"Check your pick"</span>
+  }
   if night.live_town is none {
     <Deadline town={mine.town} is_brief={true}/>
   } else if night.live_town?.town_id == mine.town.id {

@@ -82,7 +82,7 @@ view EditTown(id: Text) at "/towns/{id}/edit" in Shell {
 
 view ListingFields(edit listing: Draft<Listing>) {
   <div class="card place-fields">
-    <Field label="Town" value={edit @listing.town} required placeholder="Salina, KS"/>
+    <Field label="Town" value={edit @listing.town} required/>
     <Field label="Restaurant" value={edit @listing.restaurant} required/>
     <Field label="Phone" type="tel" value={edit @listing.phone}/>
     <Field label="Last orders" type="time" value={edit @listing.last_orders} required/>

@@ -13,16 +13,10 @@ pub view TownMenu(mine: MyTown, may_pick: Bool, is_frozen: Bool) {
   live saving = Server.picks.set.pending_for(@town.id)
   live picked: Text? = if @saving is some(call) { call.dish?.name } else { mine.picked }
 
-  <header class="row">
+  <header class="menu-header">
     <hgroup><h2>{@town.listing.restaurant}</h2><Deadline town={@town}/></hgroup>
     if is_frozen {
-      <span class="end badge"><Icon name={icons.lock}/>"Frozen"</span>
-    } else if @saving is not none {
-      <span class="end muted">"Saving…"</span>
-    } else if @picked is not none and not @is_locked {
-      <button class="end ghost small" on.click={Server.picks.set(@town.id, none)}>
-        "Clear my pick"
-      </button>
+      <span class="badge"><Icon name={icons.lock}/>"Frozen"</span>
     }
   </header>
   <PickWarning mine={mine}/>
@@ -36,6 +30,14 @@ pub view TownMenu(mine: MyTown, may_pick: Bool, is_frozen: Bool) {
       />
     }
   </fieldset>
+  if @picked is not none and not @is_locked {
+    <div class="row">
+      <button class="small" on.click={Server.picks.set(@town.id, none)}>"Clear my pick"</button>
+      <span class="muted" role="status">
+        if @saving is none { "Saved" } else { "Saving…" }
+      </span>
+    </div>
+  }
   if not is_frozen { <Headcount town={@town}/> }
 }
 

@@ -19,7 +19,7 @@ view TownsScreen() at "/towns" in Shell {
 
   <title>"Towns"</title>
   <header>
-    <hgroup><h1>"Where might we stop?"</h1><p>{night_title(@board.night)}</p></hgroup>
+    <hgroup><h1>"Tonight's towns"</h1><p>{night_title(@board.night)}</p></hgroup>
     if @board.live_town is none and @board.towns.size < max_towns {
       <a class="button" class.primary={@board.towns.is_empty()} href="/towns/new">
         <Icon name={icons.plus}/>"Add a town"
@@ -67,11 +67,13 @@ view TownCard(plan: TownPlan, night: Date, live_id: Text?) {
     <Deadline town={@town}/>
     <Headcount town={@town}/>
     <footer>
-      <span class="number">{dollars(plan.total)}</span>
+      <span>
+        <strong class="number">{dollars(plan.total)}</strong><span class="muted">" in all"</span>
+      </span>
       if live_id == @town.id {
         <span class="badge warning">"Live"</span>
       } else if live_id is none and @town.minutes_left > 0 {
-        <button aria-label="Stop in {@name}" on.click={@is_choosing = true}>
+        <button class="primary" aria-label="Stop in {@name}" on.click={@is_choosing = true}>
           <Icon name={icons.map_pin}/>"Stop here"
         </button>
       }
