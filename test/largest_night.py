@@ -1,0 +1,86 @@
+#!/usr/bin/env python3
+"""Takes the built server through its largest night: eight towns, each with 100 dishes that have
+the longest names, for a crew of 40. The order then has to outlast the server's being killed."""
+import http.cookiejar
+import json
+import os
+import subprocess
+import time
+import urllib.request
+import uuid
+
+URL = os.environ["URL"]
+ADMIN = {"email": "admin@example.com", "password": "a-long-password"}
+browser = urllib.request.build_opener(
+    urllib.request.HTTPCookieProcessor(http.cookiejar.CookieJar()), urllib.request.ProxyHandler({})
+)
+
+
+def call(export, **arguments):
+    headers = {"Content-Type": "application/json", "Origin": URL, "Idempotency-Key": uuid.uuid4().hex}
+    request = urllib.request.Request(f"{URL}/_calls/{export}", json.dumps(arguments).encode(), headers)
+    with browser.open(request, timeout=30) as reply:
+        return json.load(reply)
+
+
+def start_server():
+    settings = {"ADMIN_EMAIL": ADMIN["email"], "ADMIN_PASSWORD": ADMIN["password"], "SMTP": "log"}
+    server = subprocess.Popen([os.environ["PROGRAM"]], env=os.environ | settings)
+    for _ in range(300):
+        try:
+            browser.open(f"{URL}/healthz", timeout=5).close()
+            return server
+        except OSError:
+            time.sleep(0.1)
+    server.kill()
+    raise SystemExit("the server didn't start")
+
+
+def largest_listing(number):
+    menu = [
+        {"id": i, "name": f"{i:03}" + "🌮" * 77, "price": 999 - i, "labels": ["vegan", "halal"]}
+        for i in range(100)
+    ]
+    # This time is later than the end of any night, so the town is open whenever the script runs.
+    return {
+        "town": f"Town {number}", "restaurant": "🌪" * 60, "phone": "",
+        "last_orders": "03:59", "zone": "pacific", "menu": menu,
+    }
+
+
+def plan_and_choose():
+    for number in range(39):
+        call("people/invite", name=f"Chaser {number}", email=f"c{number}@example.com", role="crew")
+    ids = [call("towns/add", listing=largest_listing(number)) for number in range(8)]
+    call("towns/update", id=ids[0], change={"was": largest_listing(0), "now": largest_listing(9)})
+    vegetarian = {"note": "", "fallback": {"labels": ["vegetarian"]}}
+    call("crew/set_preferences", change={"was": {"note": ""}, "now": vegetarian})
+
+    board = call("planning/board")
+    assert [len(plan["town"]["unfed"]) for plan in board["towns"]] == [39] * 8
+    call("orders/choose", seen=board["towns"][0]["choice"])
+    return board["night"]
+
+
+def main():
+    # A new day starts at 10:00 UTC, and mustn't do so halfway through.
+    seconds_left = (10 * 3600 - time.time()) % 86400
+    if seconds_left < 30:
+        time.sleep(seconds_left + 1)
+
+    server = start_server()
+    try:
+        call("account/sign_in", **ADMIN)
+        night = plan_and_choose()
+        server.kill()
+        server.wait()
+        server = start_server()
+        ticket = call("ticket/for_night", night=night)
+        assert ticket["live_town"]["town"] == "Town 9" and len(ticket["live_town"]["missing"]) == 39
+        assert [line["dish"][:3] for line in ticket["lines"]] == ["099"] and ticket["total"] == 900
+    finally:
+        server.kill()
+        server.wait()
+
+
+main()
