@@ -53,4 +53,7 @@ The brief leaves these open. Each has the answer that the app gives today.
   owner is told. If it only loses a label, the pick stands, and its owner is warned.
 - A lead's choice is stopped if who would go unfed there has changed since they looked.
 - Someone who is off the road isn't ordered for, and isn't counted as missing.
+- Someone who joins or leaves the crew while a town is live isn't added to its order, or taken off.
+- An order shows kitchen notes only on its own night.
+- "Our stops" has the latest 365 orders, and a new town can start from any of the latest 300 listed.
 - Someone who has been invited is on the crew at once, so they're missing until they sign in and pick.
