@@ -4,6 +4,7 @@ import icons { Icon }
 import router
 import widgets/dialog
 import widgets/toasts
+import widgets/tooltips
 import ../../src/account
 import ../../src/people
 import ./layout { Layout }
@@ -25,7 +26,7 @@ pub view Shell(children: view()) in Layout {
         <button
           class="ghost icon"
           aria-label="Sign out"
-          title="Sign out"
+          data-tip="Sign out"
           on.click={Server.sign_out("/")}
         >
           <Icon name={icons.log_out}/>
@@ -36,6 +37,7 @@ pub view Shell(children: view()) in Layout {
   </div>
   <dialog.ConfirmDialog/>
   <toasts.ToastList/>
+  <tooltips.Tooltips/>
 }
 
 view Sections(is_lead: Bool) {
