@@ -34,7 +34,7 @@ newcomers in. Any admin can demote or disable another.
 - One function can read a kitchen note, and it gives nothing to anyone but the note's owner or a
   lead. That it's told who is really asking is only tested.
 
-The rules about saved data (src/rules.stet) are proved for every mutation, and also checked as each
+Those about saved data (src/rules.stet) are proved for every mutation, and also checked as each
 change is saved. They say what can't happen, and not that a fair request succeeds.
 
 ## What's only tested

@@ -1,5 +1,5 @@
-// What every change to the saved data has to obey. `State.rules` names each of these, and has it
-// proved for every mutation.
+// What every change to the saved data has to obey. `State.rules` names each of these, and has all
+// but `no_stray_picks` proved for every mutation.
 import server/saved_state { Tx }
 import ./nights { night_of }
 import ./roles { Role }
@@ -32,6 +32,12 @@ pub fn only_own_picks(before: State, after: State, tx: Tx) -> Bool {
   after.picks.all_changes(before.picks, (key, _, pick) => {
     (night, town_id, person_id) = key
     person_id == tx.user_id or (pick is none and not after.towns.has((night, town_id)))
+  })
+}
+
+pub fn no_stray_picks(before: State, after: State) -> Bool {
+  after.towns.all_changes(before.towns, (key, _, town) => {
+    town is not none or after.picks.count_under(key) == 0
   })
 }
 

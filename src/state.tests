@@ -36,6 +36,11 @@ fn live_state(is_placed: Bool = false) -> State {
   sample
 }
 
+fn drop_salina(edit db: State, night: Date) {
+  db.towns.remove((night, "salina"))
+  db.picks.remove((night, "salina", "ann"))
+}
+
 // Returns whether the rules let `user_id` make this edit.
 fn is_allowed(user_id: Str, before: State = sample_state(), make_edit: fn(edit State)) -> Bool {
   role: Role = if user_id == "dana" { :lead } else { :crew }
@@ -59,14 +64,14 @@ test "only a lead changes who is on the crew" {
 
 test "only a lead changes the towns" {
   expect is_allowed("dana", db => db.towns.put((tonight, "colby"), salina()))
-  expect is_allowed("dana", db => db.towns.remove((tonight, "salina")))
+  expect is_allowed("dana", db => drop_salina(edit db, tonight))
   expect not is_allowed("ann", db => db.towns.put((tonight, "colby"), salina()))
-  expect not is_allowed("ann", db => db.towns.remove((tonight, "salina")))
+  expect not is_allowed("ann", db => drop_salina(edit db, tonight))
 }
 
 test "a night that's over never changes" {
   expect not is_allowed("dana", db => db.towns.put((last_night, "colby"), salina()))
-  expect not is_allowed("dana", db => db.towns.remove((last_night, "salina")))
+  expect not is_allowed("dana", db => drop_salina(edit db, last_night))
   expect not is_allowed("ann", db => db.picks.put((last_night, "salina", "ann"), hot_dog))
 }
 
@@ -75,10 +80,11 @@ test "nobody changes your picks but you, unless their town is dropped" {
   expect is_allowed("ann", db => db.picks.put(anns, hot_dog))
   expect not is_allowed(each("bo", "dana"), db => db.picks.put(anns, hot_dog))
   expect not is_allowed(each("bo", "dana"), db => db.picks.remove(anns))
-  expect is_allowed("dana", db => {
-    db.towns.remove((tonight, "salina"))
-    db.picks.remove(anns)
-  })
+  expect is_allowed("dana", db => drop_salina(edit db, tonight))
+}
+
+test "a town's picks are dropped with it" {
+  expect not is_allowed("dana", db => db.towns.remove((tonight, "salina")))
 }
 
 test "nobody picks in a town that has closed, or isn't listed" {
@@ -123,7 +129,7 @@ test "while a town is live, picks, fallbacks and menus don't change" {
   expect not is_allowed("ann", live, db => db.picks.put((tonight, "salina", "ann"), hot_dog))
   expect not is_allowed("ann", live, db => db.crew.put("ann", Diner { fallback: Fallback {} }))
   expect not is_allowed("ann", live, db => db.notes.put("ann", note))
-  expect not is_allowed("dana", live, db => db.towns.remove((tonight, "salina")))
+  expect not is_allowed("dana", live, db => drop_salina(edit db, tonight))
   expect is_allowed("dana", live, db => db.crew.put("cy", Diner {}))
 }
 

@@ -2,7 +2,9 @@
 import calls { Seen }
 import test_tabs { BrowserTab, css }
 import server/scenarios { becomes_true, wait }
-import ./fixtures { change_town, choice, convoy, live_town, pick, play_evening, set_fallback }
+import ./fixtures {
+  change_town, choice, clock, convoy, live_town, pick, play_evening, set_fallback,
+}
 import ./people { invited }
 import ./picks { meals_of }
 import ./orders
@@ -102,6 +104,22 @@ test "a menu locks at its last orders, and no longer counts as a gap" {
   })
 }
 
+test "a town's tab turns amber in its last hour, and the crew are told when all have closed" {
+  play_evening(() => {
+    it = convoy()
+    change_town(it.dana, it.limon, listing => { listing.last_orders = clock(18, 1) })
+    tab = it.ann.open_tab("/")
+    expect tab.texts(css("[role=tab] .deadline")) == ["30m left", "1h 1m left"]
+    expect tab.texts(css("[role=tab] .deadline.warning")) == ["30m left"]
+
+    tab.hide()
+    wait(2h)
+    tab.show()
+    expect tab.texts(css("[role=tab] .deadline")) == ["Closed", "Closed"]
+    expect tab.is_visible("Last orders have passed in every town.")
+  })
+}
+
 test "before any town is listed, the crew are told so" {
   play_evening(() => {
     tab = invited("Ann").0.open_tab("/")
@@ -137,7 +155,7 @@ test "someone who goes off the road is told that they won't be ordered for" {
     tab.click("I'm on the road with the convoy")
     expect tab.has_text(css(".coverage"), "You're off the road")
     expect tab.texts(css(".headcount")) == ["0 of 2 fed. Bo and Dana would go unfed."]
-    expect meals_shown(tab).is_empty()
+    expect meals_shown(tab).is_empty() and tab.count(css(".dishes[disabled]")) == 1
   })
 }
 
