@@ -120,7 +120,9 @@ test "each town counts down to its own last orders" {
     expect tab.texts(css(".deadline"))
       == ["Until 6:30 PM Central · 30m left", "Until 6:00 PM Mountain · 1h left"]
 
-    wait(30m + 3s)  // A query that takes the time runs every two seconds.
+    tab.hide()  // A hidden tab rests, which makes the wait cheap.
+    wait(30m)
+    tab.show()
     expect tab.texts(css(".deadline"))
       == ["Closed at 6:30 PM Central", "Until 6:00 PM Mountain · 30m left"]
     expect not tab.is_visible("Stop in Salina") and tab.is_visible("Stop in Limon")
