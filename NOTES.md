@@ -52,7 +52,7 @@ The brief leaves these open. Each has the answer that the app gives today.
 - A pick is of a dish's name. If that dish is renamed or removed, the pick no longer counts, and its
   owner is told. If it only loses a label, the pick stands, and its owner is warned.
 - A lead's choice is stopped if who would go unfed there has changed since they looked.
-- Someone who is off the road isn't ordered for, and isn't counted as missing.
+- Someone who is off the road can't pick, isn't ordered for, and isn't counted as missing.
 - Someone who joins or leaves the crew while a town is live isn't added to its order, or taken off.
 - An order shows kitchen notes only on its own night.
 - "Our stops" has the latest 365 orders, and a new town can start from any of the latest 300 listed.

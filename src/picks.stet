@@ -51,10 +51,13 @@ fn my_town(db: State, viewer: Viewer, night: Date, id: Str, now: Moment) -> MyTo
 
 // `dish` is as the page showed it, or none to take a pick back. Its price is ignored.
 export mutation set(user: User, edit db: State, edit tx: Tx, town_id: Text, dish: Dish?) {
-  night = night_of(tx.now)
-  town = access.town(db, access.viewer(user), night, town_id)
+  (viewer, night) = (access.viewer(user), night_of(tx.now))
+  town = access.town(db, viewer, night, town_id)
   db.check_not_frozen(night)
   town.check_open(tx.now)
+  if not access.own_diner(db, viewer).is_on_road {
+    fail calls.invalid("You're marked as off the road, so nothing would be ordered for you.")
+  }
 
   key = (night, town_id, tx.user_id)
   if dish is some(seen) {

@@ -63,6 +63,17 @@ test "a town that has picks can be dropped" {
   })
 }
 
+test "someone who is off the road can't pick, and has their picks again when they're back" {
+  play_evening(() => {
+    it = convoy()
+    it.ann.send(pick(it.salina, "Ribeye"))
+    it.ann.send(Server.crew.set_on_road(false))
+    expect it.ann.send(pick(it.salina, "Hot dog")) fails e and e.message.contains("off the road")
+    it.ann.send(Server.crew.set_on_road(true))
+    expect meals_of(it.ann) == ["Ribeye", "missing"]
+  })
+}
+
 test "someone who is waiting to be let in can't pick" {
   play_evening(() => {
     expect joined("mal").send(pick(convoy().salina, "Ribeye")) fails e and e.kind is :forbidden
