@@ -25,6 +25,8 @@ pub fn lead(staff: Staff) -> Viewer { Viewer { id: staff.id, is_lead: true } }
 
 pub fn is_lead(user: User) -> Bool { user.role >= Role.lead.rank() }
 
+// ## What the whole crew may see
+
 pub fn town(db: State, _viewer: Viewer, night: Date, id: Str) -> Town {
   db.towns.get((night, id)) else fail calls.not_found("That town isn't on tonight's list.")
 }
@@ -38,6 +40,33 @@ pub fn latest_towns(db: State, _viewer: Viewer, count: Size) -> List<((Date, Tex
   db.towns.all().reversed().limit(count).to_list()
 }
 
+// The crew may see who would go unfed, but not what anyone else would eat.
+pub data Headcount { fed: Int, unfed: List<Text> }
+
+pub fn headcount(db: State, viewer: Viewer, night: Date, town_id: Str) -> Headcount {
+  servings = db.servings(night, town_id, town(db, viewer, night, town_id))
+  unfed = missing_names(servings)
+  Headcount { fed: servings.size - unfed.size, unfed }
+}
+
+// Of the order's servings, this keeps only those who are missing.
+pub fn order_without_dishes(db: State, _viewer: Viewer, night: Date) -> Order? {
+  whole = try db.orders.get(night)
+  Order { ..whole, servings: whole.servings.filter(serving => serving.meal is :missing) }
+}
+
+pub fn latest_order_nights(db: State, _viewer: Viewer, count: Size) -> List<Date> {
+  db.orders.all().reversed().limit(count).keys()
+}
+
+pub fn called_off(db: State, _viewer: Viewer, night: Date) -> Text? { db.call_offs.get(night) }
+
+// ## What someone may see of their own
+
+pub fn own_diner(db: State, viewer: Viewer) -> Diner {
+  db.crew.get(viewer.id) else fail calls.forbidden("You're no longer on the crew.")
+}
+
 pub fn own_pick(db: State, viewer: Viewer, night: Date, town_id: Str) -> Pick? {
   db.picks.get((night, town_id, viewer.id))
 }
@@ -46,17 +75,9 @@ pub fn own_meal(db: State, viewer: Viewer, night: Date, town_id: Str) -> Meal {
   db.meal_of(night, town_id, town(db, viewer, night, town_id), viewer.id)
 }
 
-pub fn own_diner(db: State, viewer: Viewer) -> Diner {
-  db.crew.get(viewer.id) else fail calls.forbidden("You're no longer on the crew.")
-}
-
-// The crew may see who would go unfed, but not what anyone else would eat.
-pub data Headcount { fed: Int, unfed: List<Text> }
-
-pub fn headcount(db: State, viewer: Viewer, night: Date, town_id: Str) -> Headcount {
-  servings = db.servings(night, town_id, town(db, viewer, night, town_id))
-  unfed = missing_names(servings)
-  Headcount { fed: servings.size - unfed.size, unfed }
+pub fn own_order(db: State, viewer: Viewer, night: Date) -> Meal? {
+  whole = try db.orders.get(night)
+  whole.servings.first_where(serving => serving.person_id == viewer.id)?.meal
 }
 
 // This is blank for anyone but its owner and the leads.
@@ -68,36 +89,21 @@ pub fn kitchen_note(db: State, viewer: Viewer, person_id: Str) -> NoteText {
   stored.read(private_rows.read_as(person_id))?.text else ""
 }
 
-pub fn order(db: State, viewer: Viewer, night: Date) -> Order {
+// ## What only a lead may see
+
+pub fn whole_crew(db: State, viewer: Viewer) -> List<(Text, Diner)> {
   check_lead(viewer)
-  db.orders.get(night) else fail calls.not_found("No town is live on that night.")
+  db.crew.all().to_list()
 }
-
-// Of the order's servings, this keeps only those who are missing.
-pub fn order_without_dishes(db: State, _viewer: Viewer, night: Date) -> Order? {
-  whole = try db.orders.get(night)
-  Order { ..whole, servings: whole.servings.filter(serving => serving.meal is :missing) }
-}
-
-pub fn own_order(db: State, viewer: Viewer, night: Date) -> Meal? {
-  whole = try db.orders.get(night)
-  whole.servings.first_where(serving => serving.person_id == viewer.id)?.meal
-}
-
-pub fn latest_order_nights(db: State, _viewer: Viewer, count: Size) -> List<Date> {
-  db.orders.all().reversed().limit(count).keys()
-}
-
-pub fn called_off(db: State, _viewer: Viewer, night: Date) -> Text? { db.call_offs.get(night) }
 
 pub fn servings(db: State, viewer: Viewer, night: Date, town_id: Str) -> List<Serving> {
   check_lead(viewer)
   db.servings(night, town_id, town(db, viewer, night, town_id))
 }
 
-pub fn whole_crew(db: State, viewer: Viewer) -> List<(Text, Diner)> {
+pub fn order(db: State, viewer: Viewer, night: Date) -> Order {
   check_lead(viewer)
-  db.crew.all().to_list()
+  db.orders.get(night) else fail calls.not_found("No town is live on that night.")
 }
 
 fn check_lead(viewer: Viewer) {

@@ -2,13 +2,13 @@
 import icons { Icon }
 import locale
 import widgets/tabs
+import ../../src/account
 import ../../src/picks { MyNight, MyTown }
 import ./live_banner { LiveBanner }
 import ./parts { Deadline, MealText, night_title }
 import ./preferences { PreferencesCard }
 import ./shell { Shell }
 import ./town_menu { TownMenu }
-import ../../src/account
 
 // `town` is the id of the open tab. It's kept in the address, so it lasts through a reload.
 view TonightScreen(edit town: Text = "") at "/" in Shell {
