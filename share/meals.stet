@@ -45,6 +45,15 @@ pub fn meal_for(dishes: [Dish], pick: Str?, fallback: Fallback?) -> Meal {
     :missing => not has_pick and not has_match
   }
 
+  // Of equally cheap dishes, a fallback gets the one that's first on the menu.
+  claim if result is :fallback(dish) and fallback is some(wanted) {
+    any at in 0..dishes.size {
+      dishes[at] == dish and every earlier in dishes[..at] {
+        if suits(earlier, wanted) { earlier.price > dish.price }
+      }
+    }
+  }
+
   // Whatever the rule is, a vegetarian mustn't be sent meat that they didn't pick.
   claim if result is :fallback(dish)
       and fallback is some(wanted)
