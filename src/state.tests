@@ -41,104 +41,131 @@ fn drop_salina(edit db: State, night: Date) {
   db.picks.remove((night, "salina", "ann"))
 }
 
-// Returns whether the rules let `user_id` make this edit.
-fn is_allowed(user_id: Str, before: State = sample_state(), make_edit: fn(edit State)) -> Bool {
+// Returns the name of the first rule that stops `user_id` from making this edit. The tests compare
+// that name, so that one rule can't cover for another that has been weakened.
+fn broken_by(user_id: Str, before: State = sample_state(), make_edit: fn(edit State)) -> Text? {
   role: Role = if user_id == "dana" { :lead } else { :crew }
   var after = copy before, tx = saved_state.fake_tx(user_id, now, role.rank())
   make_edit(edit after)
   saved_state.run_rules(before, after, edit tx)
-  tx.broken_rule is none
+  tx.broken_rule.map(refusal => "{refusal.text()}")
 }
 
 test "only a lead can set someone else's name" {
-  expect is_allowed(each("ann", "dana"), db => db.names.put("ann", "Ann"))
-  expect not is_allowed("bo", db => db.names.put("ann", "Ann"))
+  rule = "only a lead can set someone else's name"
+  expect broken_by(each("ann", "dana"), db => db.names.put("ann", "Ann")) is none
+  expect broken_by("bo", db => db.names.put("ann", "Ann")) == rule
 }
 
 test "only a lead changes who is on the crew" {
-  expect is_allowed("dana", db => db.crew.put("cy", Diner {}))
-  expect is_allowed("dana", db => db.crew.remove("bo"))
-  expect not is_allowed(each("ann", "cy"), db => db.crew.put("cy", Diner {}))
-  expect not is_allowed("ann", db => db.crew.remove("bo"))
+  rule = "only a lead changes who is on the crew"
+  expect broken_by("dana", db => db.crew.put("cy", Diner {})) is none
+  expect broken_by("dana", db => db.crew.remove("bo")) is none
+  expect broken_by(each("ann", "cy"), db => db.crew.put("cy", Diner {})) == rule
+  expect broken_by("ann", db => db.crew.remove("bo")) == rule
 }
 
 test "only a lead changes the towns" {
-  expect is_allowed("dana", db => db.towns.put((tonight, "colby"), salina()))
-  expect is_allowed("dana", db => drop_salina(edit db, tonight))
-  expect not is_allowed("ann", db => db.towns.put((tonight, "colby"), salina()))
-  expect not is_allowed("ann", db => drop_salina(edit db, tonight))
+  rule = "only a lead changes the towns, or chooses one"
+  expect broken_by("dana", db => db.towns.put((tonight, "colby"), salina())) is none
+  expect broken_by("dana", db => drop_salina(edit db, tonight)) is none
+  expect broken_by("ann", db => db.towns.put((tonight, "colby"), salina())) == rule
+  expect broken_by("ann", db => drop_salina(edit db, tonight)) == rule
 }
 
 test "a night that's over never changes" {
-  expect not is_allowed("dana", db => db.towns.put((last_night, "colby"), salina()))
-  expect not is_allowed("dana", db => drop_salina(edit db, last_night))
-  expect not is_allowed("ann", db => db.picks.put((last_night, "salina", "ann"), hot_dog))
+  rule = "a night that's over never changes"
+  expect broken_by("dana", db => db.towns.put((last_night, "colby"), salina())) == rule
+  expect broken_by("dana", db => drop_salina(edit db, last_night)) == rule
+  expect broken_by("ann", db => db.picks.put((last_night, "salina", "ann"), hot_dog)) == rule
+  expect broken_by("dana", db => db.orders.put(last_night, order_for("salina"))) == rule
 }
 
 test "nobody changes your picks but you, unless their town is dropped" {
+  rule = "nobody changes your picks but you"
   anns = (tonight, Text("salina"), Text("ann"))
-  expect is_allowed("ann", db => db.picks.put(anns, hot_dog))
-  expect not is_allowed(each("bo", "dana"), db => db.picks.put(anns, hot_dog))
-  expect not is_allowed(each("bo", "dana"), db => db.picks.remove(anns))
-  expect is_allowed("dana", db => drop_salina(edit db, tonight))
+  expect broken_by("ann", db => db.picks.put(anns, hot_dog)) is none
+  expect broken_by(each("bo", "dana"), db => db.picks.put(anns, hot_dog)) == rule
+  expect broken_by(each("bo", "dana"), db => db.picks.remove(anns)) == rule
+  expect broken_by("dana", db => drop_salina(edit db, tonight)) is none
 }
 
 test "a town's picks are dropped with it" {
-  expect not is_allowed("dana", db => db.towns.remove((tonight, "salina")))
+  expect broken_by("dana", db => db.towns.remove((tonight, "salina")))
+    == "a town's picks are dropped with it"
 }
 
 test "nobody picks in a town that has closed, or isn't listed" {
-  expect not is_allowed("ann", db => db.picks.put((tonight, each("hays", "colby"), "ann"), hot_dog))
-  expect not is_allowed("ann", db => db.picks.remove((tonight, "hays", "ann")))
+  rule = "nobody picks in a town once its last orders have passed"
+  expect broken_by("ann", db => db.picks.put((tonight, each("hays", "colby"), "ann"), hot_dog))
+    == rule
+  expect broken_by("ann", db => db.picks.remove((tonight, "hays", "ann"))) == rule
 }
 
 test "nobody changes your fallback or your note but you" {
+  rule = "nobody changes your fallback or your note but you"
   (easy, note) =
     (Diner { fallback: Fallback {} }, Private("ann", KitchenNote { text: "No onions" }))
-  expect is_allowed("ann", db => db.crew.put("ann", easy))
-  expect is_allowed("ann", db => db.notes.put("ann", note))
-  expect not is_allowed(each("bo", "dana"), db => db.crew.put("ann", easy))
-  expect not is_allowed("dana", db => db.crew.put("cy", easy))
-  expect not is_allowed(each("bo", "dana"), db => db.notes.put("ann", note))
+  expect broken_by("ann", db => db.crew.put("ann", easy)) is none
+  expect broken_by("ann", db => db.notes.put("ann", note)) is none
+  expect broken_by(each("bo", "dana"), db => db.crew.put("ann", easy)) == rule
+  expect broken_by("dana", db => db.crew.put("cy", easy)) == rule
+  expect broken_by(each("bo", "dana"), db => db.notes.put("ann", note)) == rule
 }
 
 test "only you or a lead can take you off the road" {
-  expect is_allowed(each("ann", "dana"), db => db.crew.put("ann", Diner { is_on_road: false }))
-  expect not is_allowed("bo", db => db.crew.put("ann", Diner { is_on_road: false }))
+  at_home = Diner { is_on_road: false }
+  expect broken_by(each("ann", "dana"), db => db.crew.put("ann", at_home)) is none
+  expect broken_by("bo", db => db.crew.put("ann", at_home))
+    == "nobody changes your fallback or your note but you"
 }
 
 test "only a lead chooses a town, or calls it off" {
-  expect is_allowed("dana", db => db.orders.put(tonight, order_for("salina")))
-  expect not is_allowed("ann", db => db.orders.put(tonight, order_for("salina")))
-  expect not is_allowed("ann", live_state(), db => db.orders.remove(tonight))
-  expect not is_allowed("ann", db => db.call_offs.put(tonight, "Salina"))
+  rule = "only a lead changes the towns, or chooses one"
+  expect broken_by("dana", db => db.orders.put(tonight, order_for("salina"))) is none
+  expect broken_by("ann", db => db.orders.put(tonight, order_for("salina"))) == rule
+  expect broken_by("ann", live_state(), db => db.orders.remove(tonight)) == rule
+  expect broken_by("ann", db => db.call_offs.put(tonight, "Salina")) == rule
 }
 
 test "an order is made from the picks, for one of tonight's towns that's still open" {
-  expect not is_allowed("dana", db => db.orders.put(tonight, order_for(each("hays", "colby"))))
-  expect not is_allowed("dana", db => db.orders.put(last_night, order_for("salina")))
+  rule = "an order is made from the picks, before last orders"
+  expect broken_by("dana", db => db.orders.put(tonight, order_for(each("hays", "colby")))) == rule
 
   var (starved, short) = (order_for("salina"), order_for("salina"))
   starved.servings[0].meal = :missing
   _ = short.servings.pop()
-  expect not is_allowed("dana", db => db.orders.put(tonight, each(starved, short)))
+  expect broken_by("dana", db => db.orders.put(tonight, each(starved, short))) == rule
 }
 
 test "while a town is live, picks, fallbacks and menus don't change" {
+  rule = "while a town is live, picks, fallbacks and menus don't change"
   (live, note) = (live_state(), Private("ann", KitchenNote { text: "No onions" }))
-  expect not is_allowed("ann", live, db => db.picks.put((tonight, "salina", "ann"), hot_dog))
-  expect not is_allowed("ann", live, db => db.crew.put("ann", Diner { fallback: Fallback {} }))
-  expect not is_allowed("ann", live, db => db.notes.put("ann", note))
-  expect not is_allowed("dana", live, db => drop_salina(edit db, tonight))
-  expect is_allowed("dana", live, db => db.crew.put("cy", Diner {}))
+  expect broken_by("ann", live, db => db.picks.put((tonight, "salina", "ann"), hot_dog)) == rule
+  expect broken_by("ann", live, db => db.crew.put("ann", Diner { fallback: Fallback {} })) == rule
+  expect broken_by("ann", live, db => db.crew.put("ann", Diner { is_on_road: false })) == rule
+  expect broken_by("ann", live, db => db.notes.put("ann", note)) == rule
+  expect broken_by("dana", live, db => drop_salina(edit db, tonight)) == rule
+  expect broken_by("dana", live, db => db.towns.put((tonight, "colby"), salina())) == rule
+  expect broken_by("dana", live, db => db.crew.put("cy", Diner {})) is none
+}
+
+test "nothing can slip in with the change that chooses a town" {
+  broken = broken_by("dana", db => {
+    db.orders.put(tonight, order_for("salina"))
+    db.picks.put((tonight, "salina", "dana"), hot_dog)
+  })
+
+  expect broken == "while a town is live, picks, fallbacks and menus don't change"
 }
 
 test "an order never changes, and isn't called off while it's placed" {
+  rule = "an order never changes, and isn't called off while it's placed"
   placed = Order { ..order_for("salina"), is_placed: true }
   emptied = Order { ..placed, servings: [] }
-  expect is_allowed("dana", live_state(), db => db.orders.put(tonight, placed))
-  expect not is_allowed("dana", live_state(), db => db.orders.put(tonight, emptied))
-  expect not is_allowed("dana", live_state(), db => db.orders.put(tonight, order_for("hays")))
-  expect is_allowed("dana", live_state(), db => db.orders.remove(tonight))
-  expect not is_allowed("dana", live_state(is_placed: true), db => db.orders.remove(tonight))
+  expect broken_by("dana", live_state(), db => db.orders.put(tonight, placed)) is none
+  expect broken_by("dana", live_state(), db => db.orders.put(tonight, emptied)) == rule
+  expect broken_by("dana", live_state(), db => db.orders.put(tonight, order_for("hays"))) == rule
+  expect broken_by("dana", live_state(), db => db.orders.remove(tonight)) is none
+  expect broken_by("dana", live_state(is_placed: true), db => db.orders.remove(tonight)) == rule
 }
