@@ -54,6 +54,7 @@ pub fn only_tonight(before: State, after: State, tx: Tx) -> Bool {
   after.towns.all_changes(before.towns, (key, _, _) => key.0 == tonight)
     and after.picks.all_changes(before.picks, (key, _, _) => key.0 == tonight)
     and after.orders.all_changes(before.orders, (night, _, _) => night == tonight)
+    and after.call_offs.all_changes(before.call_offs, (night, _, _) => night == tonight)
 }
 
 pub fn picked_in_time(before: State, after: State, tx: Tx) -> Bool {
@@ -93,4 +94,17 @@ pub fn order_stays_whole(before: State, after: State) -> Bool {
     later = now else return not order.is_placed
     later == Order { ..order, is_placed: later.is_placed }
   })
+}
+
+// The record changes only as an order is called off, and then it has that order's town.
+pub fn call_off_is_recorded(before: State, after: State) -> Bool {
+  after.call_offs.all_changes(before.call_offs, (night, _, _) => {
+    before.orders.has(night) and not after.orders.has(night)
+  })
+    and after.orders.all_changes(before.orders, (night, was, now) => {
+      if now is not none { return true }
+      order = was else return true
+      town = before.towns.get((night, order.town_id)) else return false
+      after.call_offs.get(night) is some(name) and name == town.listing.town
+    })
 }

@@ -145,6 +145,12 @@ pub State is saved_state.Stored {
       rules.order_stays_whole(before, after),
     )
     proved require order_stays_whole
+
+    call_off_is_recorded = tx.keeps_rule(
+      "the record of a call-off names the town that was called off",
+      rules.call_off_is_recorded(before, after),
+    )
+    proved require call_off_is_recorded
   }
 }
 

@@ -41,6 +41,11 @@ fn drop_salina(edit db: State, night: Date) {
   db.picks.remove((night, "salina", "ann"))
 }
 
+fn call_off_salina(edit db: State) {
+  db.orders.remove(tonight)
+  db.call_offs.put(tonight, "Salina")
+}
+
 // Returns the name of the first rule that stops `user_id` from making this edit. The tests compare
 // that name, so that one rule can't cover for another that has been weakened.
 fn broken_by(user_id: Str, before: State = sample_state(), make_edit: fn(edit State)) -> Text? {
@@ -79,6 +84,11 @@ test "a night that's over never changes" {
   expect broken_by("dana", db => drop_salina(edit db, last_night)) == rule
   expect broken_by("ann", db => db.picks.put((last_night, "salina", "ann"), hot_dog)) == rule
   expect broken_by("dana", db => db.orders.put(last_night, order_for("salina"))) == rule
+  expect broken_by("dana", db => db.call_offs.put(last_night, "Salina")) == rule
+
+  var called_off = sample_state()
+  called_off.call_offs.insert(last_night, "Salina")
+  expect broken_by("dana", called_off, db => db.call_offs.remove(last_night)) == rule
 }
 
 test "nobody changes your picks but you, unless their town is dropped" {
@@ -166,6 +176,21 @@ test "an order never changes, and isn't called off while it's placed" {
   expect broken_by("dana", live_state(), db => db.orders.put(tonight, placed)) is none
   expect broken_by("dana", live_state(), db => db.orders.put(tonight, emptied)) == rule
   expect broken_by("dana", live_state(), db => db.orders.put(tonight, order_for("hays"))) == rule
-  expect broken_by("dana", live_state(), db => db.orders.remove(tonight)) is none
-  expect broken_by("dana", live_state(is_placed: true), db => db.orders.remove(tonight)) == rule
+  expect broken_by("dana", live_state(), db => call_off_salina(edit db)) is none
+  expect broken_by("dana", live_state(is_placed: true), db => call_off_salina(edit db)) == rule
+}
+
+test "a call-off is recorded under its town's name, and nothing else is" {
+  rule = "the record of a call-off names the town that was called off"
+  expect broken_by("dana", live_state(), db => db.orders.remove(tonight)) == rule
+  for before in [sample_state(), live_state()] {
+    expect broken_by("dana", before, db => db.call_offs.put(tonight, "Salina")) == rule
+  }
+
+  misnamed = broken_by("dana", live_state(), db => {
+    call_off_salina(edit db)
+    db.call_offs.put(tonight, "Hays")
+  })
+
+  expect misnamed == rule
 }
