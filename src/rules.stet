@@ -35,12 +35,6 @@ pub fn only_own_picks(before: State, after: State, tx: Tx) -> Bool {
   })
 }
 
-pub fn no_stray_picks(before: State, after: State) -> Bool {
-  after.towns.all_changes(before.towns, (key, _, town) => {
-    town is not none or after.picks.count_under(key) == 0
-  })
-}
-
 pub fn only_leads_plan(before: State, after: State, tx: Tx) -> Bool {
   after.towns.all_changes(before.towns, (_, _, _) => is_lead(tx))
     and after.orders.all_changes(before.orders, (_, _, _) => is_lead(tx))
@@ -75,6 +69,31 @@ pub fn stays_frozen(before: State, after: State, tx: Tx) -> Bool {
       before.crew,
       (_, was, now) => is_thawed or was is none or now is none,
     )
+}
+
+// ## Picks
+
+// This compares names itself, so that it doesn't share a mistake with `dish_named`.
+pub fn picked_from_menu(before: State, after: State) -> Bool {
+  after.picks.all_changes(before.picks, (key, _, now) => {
+    pick = now else return true
+    town = after.towns.get((key.0, key.1)) else return false
+    town.listing.menu.any(dish => dish.name == pick.dish)
+  })
+}
+
+// That goes for taking a pick back too, but not for one that goes with its town.
+pub fn picked_on_road(before: State, after: State) -> Bool {
+  after.picks.all_changes(before.picks, (key, _, _) => {
+    (night, town_id, person_id) = key
+    not after.towns.has((night, town_id)) or after.crew.get(person_id)?.is_on_road == true
+  })
+}
+
+pub fn no_stray_picks(before: State, after: State) -> Bool {
+  after.towns.all_changes(before.towns, (key, _, town) => {
+    town is not none or after.picks.count_under(key) == 0
+  })
 }
 
 // ## Orders

@@ -128,6 +128,16 @@ pub State is saved_state.Stored {
     )
     proved require picked_in_time
 
+    picked_from_menu = tx.keeps_rule(
+      "a pick is of a dish on that town's menu",
+      rules.picked_from_menu(before, after),
+    )
+    proved require picked_from_menu
+
+    picked_on_road =
+      tx.keeps_rule("only someone who is on the road picks", rules.picked_on_road(before, after))
+    proved require picked_on_road
+
     stays_frozen = tx.keeps_rule(
       "while a town is live, picks, fallbacks and menus don't change",
       rules.stays_frozen(before, after, tx),

@@ -112,6 +112,28 @@ test "nobody picks in a town that has closed, or isn't listed" {
   expect broken_by("ann", db => db.picks.remove((tonight, "hays", "ann"))) == rule
 }
 
+test "a pick is of a dish on that town's menu, though the menu may change under it" {
+  rule = "a pick is of a dish on that town's menu"
+  anns = (tonight, Text("salina"), Text("ann"))
+  expect broken_by("ann", db => db.picks.put(anns, Pick { dish: each("Brisket", "ribeye") }))
+    == rule
+  expect broken_by("ann", db => db.picks.remove(anns)) is none
+
+  var without_ribeye = salina()
+  without_ribeye.listing.menu[0].name = "Liver"
+  expect broken_by("dana", db => db.towns.put((tonight, "salina"), without_ribeye)) is none
+}
+
+test "only someone who is on the road picks, or takes a pick back" {
+  rule = "only someone who is on the road picks"
+  var at_home = sample_state()
+  at_home.crew.put("ann", Diner { is_on_road: false })
+  expect broken_by("ann", at_home, db => db.picks.put((tonight, "salina", "ann"), hot_dog)) == rule
+  expect broken_by("ann", at_home, db => db.picks.remove((tonight, "salina", "ann"))) == rule
+  expect broken_by("cy", db => db.picks.put((tonight, "salina", "cy"), hot_dog)) == rule
+  expect broken_by("dana", at_home, db => drop_salina(edit db, tonight)) is none
+}
+
 test "nobody changes your fallback or your note but you" {
   rule = "nobody changes your fallback or your note but you"
   (easy, note) =
