@@ -1,5 +1,5 @@
-// What every change to the saved data has to obey. `State.rules` names each of these, and has all
-// but `no_stray_picks` proved for every mutation.
+// What every change to the saved data has to obey. `State.rules` names each of these, and has them
+// proved for every mutation.
 import server/saved_state { Tx }
 import ./nights { night_of }
 import ./roles { Role }

@@ -109,8 +109,9 @@ pub State is saved_state.Stored {
       tx.keeps_rule("nobody changes your picks but you", rules.only_own_picks(before, after, tx))
     proved require only_own_picks
 
-    // This one is only tested, at each change.
-    tx.guard_rule("a town's picks are dropped with it", rules.no_stray_picks(before, after))
+    no_stray_picks =
+      tx.keeps_rule("a town's picks are dropped with it", rules.no_stray_picks(before, after))
+    proved require no_stray_picks
 
     only_leads_plan = tx.keeps_rule(
       "only a lead changes the towns, or chooses one",

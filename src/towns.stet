@@ -78,8 +78,7 @@ fn remove_picks(edit picks: store.Table<(Date, Text, Text), Pick>, night: Date, 
       or (picks.row(key) is none and key.0 == night and key.1 == town_id)
   }
 
-  // Every key in this range passes the test, but the proof only knows that if it's made.
-  for key in picks.keys_in(:under((night, town_id))) {
-    if key.0 == night and key.1 == town_id { picks.remove(key) }
-  }
+  claim picks.count_in(:under((night, town_id))) == 0
+
+  _ = picks.remove_range(:under((night, town_id)))
 }
