@@ -30,3 +30,37 @@ test "when the clocks change, a restaurant closes at the earlier reading" {
   expect closing("2027-03-13", "02:30", :central) == at("2027-03-14T07:30:00Z")
   expect closing("2027-11-06", "01:30", :central) == at("2027-11-07T06:30:00Z")
 }
+
+// The US clock rules, written out by hand, so that this shares nothing with the tz database. An
+// hour that's skipped or repeated is read as summer time, which is the earlier moment.
+fn hours_behind_utc(day: Date, hour: Int, time_zone: TimeZone) -> Int {
+  in_winter = match time_zone {
+    :eastern => 5
+    :central => 6
+    :mountain => 7
+    :arizona => return 7
+    :pacific => 8
+  }
+
+  (spring, fall) = (sunday_from(day.year, 3, 8), sunday_from(day.year, 11, 1))
+  is_summer = (spring, 2) <= (day, hour) and (day, hour) < (fall, 2)
+  if is_summer { in_winter - 1 } else { in_winter }
+}
+
+fn sunday_from(year: Int, month: Int, day: Int) -> Date {
+  start = Date.of(year, month, day) else panic("that's a date")
+  start.plus_days(7 - start.weekday()) else panic("that's a date")
+}
+
+test "last orders follow the US clock rules, on every night of a year" {
+  time_zone = each(TimeZone.all)
+  first = time.date(at("2027-01-01T00:00:00Z"))
+  for night in first.through(first.plus_days(364) else panic("that's a date")) {
+    for hour in [0, 1, 2, 3, 4, 12, 23] {
+      last_orders = TimeOfDay.of(hour, 30, 0) else panic("that's a time")
+      day = night.plus_days(Int(hour < 4)) else panic("that's a date")
+      expected = day.at(last_orders) + 1h * hours_behind_utc(day, hour, time_zone)
+      expect closing_time(night, last_orders, time_zone) == expected
+    }
+  }
+}

@@ -52,6 +52,18 @@ test "a town takes no picks after its own last orders" {
   })
 }
 
+test "a closed town opens again when its time zone alone is corrected" {
+  play_evening(() => {
+    it = convoy()
+    wait(30m)
+    change_town(it.dana, it.salina, listing => { listing.zone = :mountain })
+    it.ann.send(pick(it.salina, "Ribeye"))
+    wait(1h)
+    expect it.ann.send(pick(it.salina, "Hot dog")) fails e
+      and e.message == "Last orders in Salina have passed."
+  })
+}
+
 test "a town that has picks can be dropped" {
   play_evening(() => {
     it = convoy()

@@ -1,7 +1,8 @@
 // What every change to the saved data has to obey. `State.rules` names each of these, and has them
 // proved for every mutation.
 import server/saved_state { Tx }
-import ./nights { night_of }
+import ../share/listing { max_towns }
+import ./nights { closing_time, night_of }
 import ./roles { Role }
 import ./state { Order, State }
 
@@ -69,6 +70,24 @@ pub fn stays_frozen(before: State, after: State, tx: Tx) -> Bool {
       before.crew,
       (_, was, now) => is_thawed or was is none or now is none,
     )
+}
+
+// ## Towns
+
+// Screens show the listing's last orders and time zone, while `closes_at` is what stops a pick.
+pub fn closes_as_listed(before: State, after: State) -> Bool {
+  after.towns.all_changes(before.towns, (key, _, now) => {
+    town = now else return true
+    town.closes_at == closing_time(key.0, town.listing.last_orders, town.listing.zone)
+  })
+}
+
+pub fn new_town_fits(before: State, after: State, tx: Tx) -> Bool {
+  after.towns.all_changes(before.towns, (key, was, now) => {
+    if was is not none { return true }
+    town = now else return true
+    tx.now < town.closes_at and after.towns.count_under(key.0) <= max_towns
+  })
 }
 
 // ## Picks

@@ -145,6 +145,18 @@ pub State is saved_state.Stored {
     )
     proved require stays_frozen
 
+    closes_as_listed = tx.keeps_rule(
+      "a town closes at its listed last orders, in its own time zone",
+      rules.closes_as_listed(before, after),
+    )
+    proved require closes_as_listed
+
+    new_town_fits = tx.keeps_rule(
+      "a town is only added before its last orders, and while the night has room",
+      rules.new_town_fits(before, after, tx),
+    )
+    proved require new_town_fits
+
     order_follows_picks = tx.keeps_rule(
       "an order is made from the picks, before last orders",
       rules.order_follows_picks(before, after, tx),

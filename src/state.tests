@@ -1,12 +1,17 @@
 // These tests break each rule in `State.rules` on purpose. The mutations never do, so nothing else
 // would notice if a rule were weakened or removed.
-import ./fixtures { salina_listing }
+import ./fixtures { clock, salina_listing }
 
 const now = time.parse("2027-05-20T23:00:00Z") else panic("that's a time")
 const tonight = time.date(now)
 const last_night = time.date(now - 24h)
 
-fn salina() -> Town { Town { listing: salina_listing(), closes_at: now + 1h } }
+fn salina() -> Town { Town { listing: salina_listing(), closes_at: now + 30m } }
+
+// It has just closed.
+fn hays() -> Town {
+  Town { listing: Listing { ..salina_listing(), last_orders: clock(18, 0) }, closes_at: now }
+}
 
 const ribeye = Pick { dish: "Ribeye" }
 const hot_dog = Pick { dish: "Hot dog" }
@@ -21,7 +26,7 @@ fn sample_state() -> State {
     sample.picks.insert((night, "salina", "ann"), ribeye)
   }
 
-  sample.towns.insert((tonight, "hays"), Town { ..salina(), closes_at: now })
+  sample.towns.insert((tonight, "hays"), hays())
   sample.picks.insert((tonight, "hays", "ann"), ribeye)
   sample
 }
@@ -150,6 +155,35 @@ test "only you or a lead can take you off the road" {
   expect broken_by(each("ann", "dana"), db => db.crew.put("ann", at_home)) is none
   expect broken_by("bo", db => db.crew.put("ann", at_home))
     == "nobody changes your fallback or your note but you"
+}
+
+test "a town closes at its listed last orders, in its own time zone" {
+  rule = "a town closes at its listed last orders, in its own time zone"
+  var (later, further_west) = (salina(), salina())
+  later.listing.last_orders = clock(19, 30)
+  further_west.listing.zone = :mountain
+  for id in ["salina", "colby"] {
+    for town in [later, further_west] {
+      expect broken_by("dana", db => db.towns.put((tonight, id), town)) == rule
+      moved = Town { ..town, closes_at: now + 90m }
+      expect broken_by("dana", db => db.towns.put((tonight, id), moved)) is none
+    }
+
+    extended = Town { ..salina(), closes_at: now + 31m }
+    expect broken_by("dana", db => db.towns.put((tonight, id), extended)) == rule
+  }
+}
+
+test "a town is only added before its last orders, and while the night has room" {
+  rule = "a town is only added before its last orders, and while the night has room"
+  expect broken_by("dana", db => db.towns.put((tonight, "colby"), hays())) == rule
+  expect broken_by("dana", db => db.towns.put((tonight, "salina"), hays())) is none
+
+  var crowded = sample_state()
+  for number in 3..=7 { crowded.towns.insert((tonight, "{number}"), salina()) }
+  expect broken_by("dana", crowded, db => db.towns.put((tonight, "8"), salina())) is none
+  crowded.towns.insert((tonight, "8"), salina())
+  expect broken_by("dana", crowded, db => db.towns.put((tonight, "9"), salina())) == rule
 }
 
 test "only a lead chooses a town, or calls it off" {
