@@ -10,6 +10,9 @@ The brief leaves these open. Each has the answer that the app gives today.
   changes, and nobody goes on or off the road.
 - **Is "last time for orders" a hard limit?** Yes. If a restaurant agrees to stay open, the lead
   changes its time.
+- **Should a night last until 4 AM everywhere?** It ends at 10:00 UTC, which in winter is 2 AM
+  Pacific and 3 AM Mountain. Later last orders are accepted and shown, but the town closes when the
+  night ends, and its countdown runs to then.
 - **May a lead pick for someone, such as a driver?** No. That's what a fallback is for.
 - **Where is the convoy?** In the mainland United States. Prices are in dollars, before tax and
   tip, and each town is in one of its time zones.

@@ -14,6 +14,12 @@ pub fn night_of(now: Moment) -> Date {
   time.date(now - 10h)
 }
 
+pub fn end_of(night: Date) -> Moment {
+  claim if 0 < night.year < 9998 { night_of(result - 1ms) == night and night_of(result) != night }
+
+  night.start_of_day() + 34h
+}
+
 pub fn closing_time(night: Date, last_orders: TimeOfDay, time_zone: TimeZone) -> Moment {
   spec days_later = if last_orders.hour < 4 { 1 } else { 0 }
 

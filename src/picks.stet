@@ -38,7 +38,7 @@ export query mine(user: User, db: State, now: Now) -> MyNight {
   }
 }
 
-fn my_town(db: State, viewer: Viewer, night: Date, id: Str, now: Moment) -> MyTown {
+fn my_town(db: State, viewer: Viewer, night: Date, id: Str, now: Now) -> MyTown {
   (pick, meal) = (access.own_pick(db, viewer, night, id), access.own_meal(db, viewer, night, id))
   lost_labels: List<Label> = if pick is some(seen) and meal is :picked(dish) {
     seen.labels.filter(label => not dish.counts_as(label))

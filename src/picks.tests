@@ -1,7 +1,7 @@
 import calls { Seen }
 import server/scenarios { TestClient, kill, start, wait }
 import ./account { joined }
-import ./fixtures { change_town, convoy, pick, play_evening }
+import ./fixtures { change_town, clock, convoy, pick, play_evening }
 import ./towns
 
 with scenarios
@@ -61,6 +61,22 @@ test "a closed town opens again when its time zone alone is corrected" {
     wait(1h)
     expect it.ann.send(pick(it.salina, "Hot dog")) fails e
       and e.message == "Last orders in Salina have passed."
+  })
+}
+
+test "a town's countdown ends with the night, if its last orders are later than that" {
+  play_evening(() => {
+    it = convoy()
+    change_town(it.dana, it.limon, listing => {
+      listing.last_orders = clock(3, 30)  // This is 11:30 UTC.
+      listing.zone = :pacific
+    })
+
+    wait(9h + 59m)
+    expect it.ann.send(Server.picks.mine()).towns[1].town.minutes_left == 1
+    it.ann.send(pick(it.limon, "Brisket"))
+    wait(1m)
+    expect it.ann.send(pick(it.limon, "Brisket")) fails e and e.kind is :not_found
   })
 }
 

@@ -54,7 +54,7 @@ export query board(staff: Staff, db: State, now: Now) -> Board {
   board
 }
 
-fn town_plan(db: State, viewer: Viewer, night: Date, id: Str, now: Moment) -> TownPlan {
+fn town_plan(db: State, viewer: Viewer, night: Date, id: Str, now: Now) -> TownPlan {
   servings = access.servings(db, viewer, night, id)
   town = Outlook(db, viewer, night, id, now)
   TownPlan { choice: town.choice(), town, total: tally.total(servings), servings }
