@@ -44,7 +44,7 @@ pub fn latest_towns(db: State, _viewer: Viewer, count: Size) -> List<((Date, Tex
 pub data Headcount { fed: Int, unfed: List<Text> }
 
 pub fn headcount(db: State, viewer: Viewer, night: Date, town_id: Str) -> Headcount {
-  servings = db.servings(night, town_id, town(db, viewer, night, town_id))
+  servings = db.order_in(night, town_id, town(db, viewer, night, town_id))
   unfed = missing_names(servings)
   Headcount { fed: servings.size - unfed.size, unfed }
 }
@@ -72,6 +72,8 @@ pub fn own_pick(db: State, viewer: Viewer, night: Date, town_id: Str) -> Pick? {
 }
 
 pub fn own_meal(db: State, viewer: Viewer, night: Date, town_id: Str) -> Meal {
+  is_live = db.orders.get(night)?.town_id == town_id
+  if is_live and own_order(db, viewer, night) is some(ordered) { return ordered }
   db.meal_of(night, town_id, town(db, viewer, night, town_id), viewer.id)
 }
 
@@ -98,7 +100,7 @@ pub fn whole_crew(db: State, viewer: Viewer) -> List<(Text, Diner)> {
 
 pub fn servings(db: State, viewer: Viewer, night: Date, town_id: Str) -> List<Serving> {
   check_lead(viewer)
-  db.servings(night, town_id, town(db, viewer, night, town_id))
+  db.order_in(night, town_id, town(db, viewer, night, town_id))
 }
 
 pub fn order(db: State, viewer: Viewer, night: Date) -> Order {

@@ -1,6 +1,7 @@
 import calls { Edit, ExportCall }
 import tasks
 import server/scenarios { TestClient, kill, start, wait }
+import ./account { signed_in }
 import ./crew { Preferences }
 import ./fixtures { choice, convoy, live_town, pick, play_evening, salina_listing, set_fallback }
 import ./people { id_of, invited }
@@ -152,6 +153,21 @@ test "an order stays as it is when people join or leave, and the freeze ends wit
     set_fallback(it.ann, [])
     expect it.dana.send(Server.orders.call_off(Seen.of(last_night))) fails e
       and e.message == "That night is over."
+  })
+}
+
+test "the live town shows someone their order, though they've since lost their fallback" {
+  play_evening(() => {
+    it = convoy()
+    set_fallback(it.bo, [:vegetarian])
+    it.dana.send(choice(it.dana, it.salina))
+    for is_disabled in [true, false] {
+      it.dana.send(Server.people.set_disabled(id_of(it.dana, "Bo"), is_disabled))
+    }
+
+    bo = signed_in("Bo")
+    expect my_dinner(bo) == "Grilled cheese" and meals_of(bo)[0] == "Grilled cheese"
+    expect bo.send(Server.picks.mine()).towns[0].town.unfed == ["Ann", "Dana"]
   })
 }
 

@@ -2,7 +2,7 @@
 import test_tabs { BrowserTab, css }
 import server/scenarios { TestClient, becomes_true, wait }
 import ./fixtures { Convoy, choice, convoy, live_town, pick, play_evening, set_fallback, set_note }
-import ./people { invited }
+import ./people { id_of, invited }
 import ./towns
 import ./picks
 
@@ -178,6 +178,25 @@ test "a lead chooses a town and gets its order, after which the board has no but
     tab.click("Towns")
     expect tab.texts(css(".live-banner h2, .is-live h2")) == ["Limon", "Limon"]
     expect tab.count(css(".town-card button")) == 0 and not tab.is_visible("Add a town")
+  })
+}
+
+test "the live town's card shows its order, whoever joins or leaves the crew after that" {
+  play_evening(() => {
+    it = after_picking()
+    it.dana.send(choice(it.dana, it.salina))
+    it.dana.send(Server.people.set_disabled(id_of(it.dana, "Bo"), true))
+    _ = invited("Cy")
+
+    tab = it.dana.open_tab("/towns")
+    expect tab.is_visible("Missing from the order: Dana")
+    expect tab.texts(css(".is-live .headcount")) == ["2 of 3 fed. Dana would go unfed."]
+    expect tab.texts(css(".is-live .number")) == ["$31.25"]
+    expect tab.texts(css(".meal-grid .meal")).chunks(2).map(row => row.join(" | ")) == [
+      "Grilled cheese (fallback) | No dinner",
+      "Not in the order | No dinner",
+      "No dinner | Brisket",
+    ]
   })
 }
 

@@ -215,3 +215,10 @@ pub fn State.servings(self, night: Date, town_id: Str, town: Town) -> List<Servi
     meal: @meal_of(night, town_id, town, id),
   })
 }
+
+// What a town's order has, or would have if it were chosen now. The live town's order can differ
+// from its `servings`, since people may have joined the crew or left it since.
+pub fn State.order_in(self, night: Date, town_id: Str, town: Town) -> List<Serving> {
+  if @orders.get(night) is some(order) and order.town_id == town_id { return order.servings }
+  @servings(night, town_id, town)
+}

@@ -36,6 +36,8 @@ pub view MealGrid(board: Board) {
         <PersonCell person={person}/>
       } else if meal_in(board, field, person.id) is some(meal) {
         <MealText meal={meal}/>
+      } else {
+        <span class="meal missing">"Not in the order"</span>
       }
     }
   </data_table.Table>
