@@ -10,10 +10,18 @@ pub type Meal = picked(Dish) | fallback(Dish) | missing
 pub data Serving { key person_id: Text, name: Text, meal: Meal }
 
 pub fn missing_names(servings: [Serving]) -> List<Text> {
+  // Each of them is named once, even if two share a name.
+  claim is_permutation(result, servings.filter(it => it.meal is :missing).map(it => it.name))
+
   servings.filter(serving => serving.meal is :missing).map(serving => copy serving.name).sorted()
 }
 
 pub fn Meal.dish(self) -> Dish? {
+  claim match result {
+    some(dish) => self == :picked(dish) or self == :fallback(dish)
+    none => self == :missing
+  }
+
   match self {
     :picked(dish) | :fallback(dish) => dish
     :missing => none

@@ -15,7 +15,9 @@ pub fn night_of(now: Moment) -> Date {
 }
 
 pub fn end_of(night: Date) -> Moment {
-  claim if 0 < night.year < 9998 { night_of(result - 1ms) == night and night_of(result) != night }
+  claim if 0 < night.year < 9998 {
+    night_of(result - 1ms) == night and night_of(result) != night
+  }
 
   night.start_of_day() + 34h
 }

@@ -2,6 +2,7 @@
 import calls { Seen }
 import time { Date }
 import server/backend { Staff, Tx }
+import ../share/meals { missing_names }
 import ./access
 import ./nights { night_of }
 import ./outlook { Choice, LiveTown, Outlook }
@@ -9,6 +10,14 @@ import ./state { Order, State }
 
 // The order is made from the picks as they are now, and they're frozen from here on.
 export mutation choose(staff: Staff, edit db: State, edit tx: Tx, seen: Seen<Choice>) {
+  // The order is for the town that the lead chose, and is missing just those that they were shown
+  // as unfed.
+  claim if succeeds {
+    db.orders.row(night_of(tx.now)) is some(order)
+      and order.town_id == seen.value.town_id
+      and missing_names(order.servings) == seen.value.unfed
+  }
+
   (viewer, night, town_id) = (access.lead(staff), night_of(tx.now), seen.value.town_id)
   db.check_not_frozen(night)
   town = access.town(db, viewer, night, town_id)

@@ -12,16 +12,7 @@ pub data Outlook { key id: Text, listing: Listing, minutes_left: Int, fed: Int, 
 
 pub fn Outlook.new(db: State, viewer: Viewer, night: Date, id: Str, now: Now) -> Outlook {
   claim succeeds == (db.towns.row((night, id)) is not none)
-
-  // It shows the saved listing, and counts down to when picks stop, rounding up to a minute.
-  claim if succeeds and db.towns.row((night, id)) is some(saved) {
-    (stops_at, minutes) = (min(saved.closes_at, nights.end_of(night)), result.minutes_left)
-    result.id == id and result.listing == saved.listing and if now >= stops_at {
-      minutes == 0
-    } else {
-      (minutes - 1) * 60_000_000 < stops_at.micros() - now.micros() <= minutes * 60_000_000
-    }
-  }
+  claim if succeeds { result.id == id and result.is_true(db, night, now) }
 
   town = access.town(db, viewer, night, id)
 
@@ -30,6 +21,25 @@ pub fn Outlook.new(db: State, viewer: Viewer, night: Date, id: Str, now: Now) ->
   minutes_left = max(0, time_left.micros().ceil_div(60_000_000))
   access.Headcount { fed, unfed } = access.headcount(db, viewer, night, id)
   Outlook { id, listing: town.listing, minutes_left, fed, unfed }
+}
+
+// Each query that sends an Outlook claims this of it.
+pub spec fn Outlook.is_true(self, db: State, night: Date, now: Moment) -> Bool {
+  town = db.towns.row((night, @id)) else return false
+
+  // It counts down to when picks stop, rounding up to a minute.
+  left = min(town.closes_at, nights.end_of(night)).micros() - now.micros()
+  counts_down = if left <= 0 {
+    @minutes_left == 0
+  } else {
+    (@minutes_left - 1) * 60_000_000 < left <= @minutes_left * 60_000_000
+  }
+
+  // The unfed are those whom the town's order lists as missing, or would if it were chosen now.
+  order = db.order_in(night, @id, town)
+  counts_heads =
+    @unfed == missing_names(order) and @fed == order.count(it => it.meal is not :missing)
+  @listing == town.listing and counts_down and counts_heads
 }
 
 // What a lead's choice of a town depends on. It doesn't matter if someone has switched dishes.
@@ -51,6 +61,8 @@ pub data LiveTown {
 }
 
 pub fn live_town(db: State, viewer: Viewer, night: Date) -> LiveTown? {
+  claim if succeeds { is_live_town(result, db, night) }
+
   order = access.order_without_dishes(db, viewer, night) else return none
   listing = access.town(db, viewer, night, order.town_id).listing
   LiveTown {
@@ -62,4 +74,18 @@ pub fn live_town(db: State, viewer: Viewer, night: Date) -> LiveTown? {
     missing: missing_names(order.servings),
     is_placed: order.is_placed,
   }
+}
+
+// Each query that sends a LiveTown claims this of it. It's none just if no town is live.
+pub spec fn is_live_town(shown: LiveTown?, db: State, night: Date) -> Bool {
+  order = db.orders.row(night) else return shown is none
+  town = db.towns.row((night, order.town_id)) else return false
+  shown is some(it)
+    and it.night == night
+    and it.order_id == order.id
+    and it.town_id == order.town_id
+    and it.town == town.listing.town
+    and it.restaurant == town.listing.restaurant
+    and it.missing == missing_names(order.servings)
+    and it.is_placed == order.is_placed
 }

@@ -25,6 +25,12 @@ pub data MyNight {
 }
 
 export query mine(user: User, db: State, now: Now) -> MyNight {
+  claim if succeeds {
+    result.night == night_of(now)
+      and outlook.is_live_town(result.live_town, db, result.night)
+      and every it in result.towns { it.town.is_true(db, result.night, now) }
+  }
+
   (viewer, night) = (access.viewer(user), night_of(now))
   ids = access.town_ids(db, viewer, night)
   MyNight {

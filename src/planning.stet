@@ -27,6 +27,12 @@ pub data Board {
 }
 
 export query board(staff: Staff, db: State, now: Now) -> Board {
+  claim if succeeds {
+    result.night == night_of(now)
+      and outlook.is_live_town(result.live_town, db, result.night)
+      and every plan in result.towns { plan.town.is_true(db, result.night, now) }
+  }
+
   (viewer, night) = (access.lead(staff), night_of(now))
   var board = Board {
     night,

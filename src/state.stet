@@ -208,6 +208,8 @@ pub fn State.servings(self, night: Date, town_id: Str, town: Town) -> List<Servi
     )
   }
 
+  claim every serving in result { serving.name == (@names.row(serving.person_id) else "") }
+
   travelers = @crew.all().keys().filter(id => @crew.get(id)?.is_on_road == true)
   travelers.map(id => Serving {
     person_id: id,
@@ -219,6 +221,11 @@ pub fn State.servings(self, night: Date, town_id: Str, town: Town) -> List<Servi
 // What a town's order has, or would have if it were chosen now. The live town's order can differ
 // from its `servings`, since people may have joined the crew or left it since.
 pub fn State.order_in(self, night: Date, town_id: Str, town: Town) -> List<Serving> {
+  claim result == match @orders.row(night) {
+    some(order) if order.town_id == town_id => order.servings
+    else => @servings(night, town_id, town)
+  }
+
   if @orders.get(night) is some(order) and order.town_id == town_id { return order.servings }
   @servings(night, town_id, town)
 }
