@@ -86,6 +86,13 @@ pub fn own_order(db: State, viewer: Viewer, night: Date) -> Meal? {
 pub fn kitchen_note(db: State, viewer: Viewer, person_id: Str) -> NoteText {
   claim if person_id != viewer.id and not viewer.is_lead { result == "" }
 
+  // They do get it, so that an allergy can't drop off an order.
+  claim if (person_id == viewer.id or viewer.is_lead)
+      and db.notes.row(person_id) is some(saved)
+      and saved.read(private_rows.read_as(person_id)) is some(note) {
+    result == note.text
+  }
+
   if person_id != viewer.id and not viewer.is_lead { return "" }
   stored = db.notes.get(person_id) else return ""
   stored.read(private_rows.read_as(person_id))?.text else ""

@@ -22,6 +22,8 @@ pub fn by_dish(servings: [Serving]) -> List<Group> {
       and group.servings == servings.filter(serving => serving.meal.dish() == group.dish)
   }
 
+  claim every group in result { cents(group.servings) == group.dish.price.units * group.servings.size }
+
   // So the lines add up to the whole order, in meals and in cost.
   claim result.sum(group => group.servings.size) == servings.count(it => it.meal is not :missing)
   claim result.sum(group => cents(group.servings)) == cents(servings)

@@ -2,7 +2,8 @@
 import calls
 import time { Date }
 import server/backend { Now, Staff }
-import ../share/menu { Usd }
+import ../share/meals { Serving }
+import ../share/menu { Dish, Usd }
 import ./access { Viewer }
 import ./nights { night_of }
 import ./outlook { LiveTown, Outlook }
@@ -21,23 +22,70 @@ pub data Ticket {
 }
 
 export query for_night(staff: Staff, db: State, now: Now, night: Date) -> Ticket {
+  // Any saved order can be read, along with its town and who is missing from it.
+  claim succeeds
+    == (db.orders.row(night) is some(order) and db.towns.row((night, order.town_id)) is not none)
+  claim if succeeds {
+    outlook.is_live_town(result.live_town, db, night)
+      and result.town.id == result.live_town.town_id
+      and result.town.is_true(db, night, now)
+      and result.is_tonight == (night == night_of(now))
+  }
+
+  // Everyone is on their own dish's line or is missing, and nobody is counted twice.
+  claim if succeeds and db.orders.row(night) is some(order) {
+    are_lines_for(result.lines, order.servings)
+      and meal_count(result.lines) + result.live_town.missing.size == order.servings.size
+  }
+
+  // The total is what the meals cost, and what the lines add up to.
+  claim if succeeds and db.orders.row(night) is some(order) {
+    result.total.units == tally.cents(order.servings)
+      and result.total.units == result.lines.sum(line => line.cost.units)
+  }
+
+  // Each kitchen note is beside its owner, and only on the order's own night.
+  claim if succeeds {
+    has_own_notes(result.lines, db, access.lead(staff), result.is_tonight)
+  }
+
   (viewer, is_tonight) = (access.lead(staff), night == night_of(now))
   live_town = outlook.live_town(db, viewer, night)
     else fail calls.not_found("There's no order for that night. It may have been called off.")
 
   servings = access.order(db, viewer, night).servings
-  lines = tally.by_dish(servings).map(group => line_for(db, viewer, group, is_tonight))
   Ticket {
     live_town,
     town: Outlook(db, viewer, night, live_town.town_id, now),
-    lines: lines.sorted_by(line => (-line.eaters.size, line.dish[..])),
+    lines: lines_for(db, viewer, servings, is_tonight),
     total: tally.total(servings),
     is_tonight,
   }
 }
 
+fn lines_for(db: State, viewer: Viewer, servings: [Serving], with_notes: Bool) -> List<Line> {
+  claim are_lines_for(result, servings) and has_own_notes(result, db, viewer, with_notes)
+  claim meal_count(result) == servings.count(it => it.meal is not :missing)
+  claim result.sum(line => line.cost.units) == tally.cents(servings)
+
+  groups = tally.by_dish(servings)
+  lines = groups.map(group => line_for(db, viewer, group, with_notes))
+  prove every i, group in groups { lines[i].is_for(group.dish, servings) }
+  prove every group in groups {
+    any serving in servings { serving.meal.dish() == group.dish }
+  }
+
+  prove are_lines_for(lines, servings)
+  prove meal_count(lines) == groups.sum(group => group.servings.size)
+  prove lines.sum(line => line.cost.units) == groups.sum(group => tally.cents(group.servings))
+  lines.sorted_by(line => (-line.eaters.size, line.dish[..]))
+}
+
 // Notes are only frozen while a town is live, so they'd be wrong on an earlier night's order.
 fn line_for(db: State, viewer: Viewer, group: tally.Group, with_notes: Bool) -> Line {
+  claim result.dish == group.dish.name and result.cost.units == tally.cents(group.servings)
+  claim result.feeds(group.servings) and has_own_notes([result], db, viewer, with_notes)
+
   eaters = group.servings.map(serving => Eater {
     id: serving.person_id,
     name: serving.name,
@@ -49,5 +97,53 @@ fn line_for(db: State, viewer: Viewer, group: tally.Group, with_notes: Bool) -> 
     dish: group.dish.name,
     cost: tally.total(group.servings),
     eaters: eaters.sorted_by(eater => eater.name[..]),
+  }
+}
+
+// ## What the claims mean
+
+// Each line is for a dish that someone gets, and each such dish has a line.
+spec fn are_lines_for(lines: [Line], servings: [Serving]) -> Bool {
+  none_extra = every line in lines {
+    any serving in servings {
+      serving.meal.dish() is some(dish) and line.is_for(dish, servings)
+    }
+  }
+
+  none_lost = every serving in servings {
+    if serving.meal.dish() is some(dish) {
+      any line in lines { line.is_for(dish, servings) }
+    }
+  }
+
+  none_extra and none_lost
+}
+
+// The line has just those who get this dish, and costs its price for each of them.
+spec fn Line.is_for(self, dish: Dish, servings: [Serving]) -> Bool {
+  @dish == dish.name
+    and @cost.units == dish.price.units * @eaters.size
+    and @feeds(servings.filter(it => it.meal.dish() == dish))
+}
+
+spec fn Line.feeds(self, servings: [Serving]) -> Bool {
+  @eaters.size == servings.size
+    and is_permutation(
+      @eaters.map(it => (it.id, it.name, it.is_fallback)),
+      servings.map(it => (it.person_id, it.name, it.meal is :fallback(_))),
+    )
+}
+
+spec fn meal_count(lines: [Line]) -> Int { lines.sum(line => line.eaters.size) }
+
+spec fn has_own_notes(lines: [Line], db: State, viewer: Viewer, with_notes: Bool) -> Bool {
+  every line in lines {
+    every eater in line.eaters {
+      if with_notes {
+        eater.note == access.kitchen_note(db, viewer, eater.id).trim()
+      } else {
+        eater.note == ""
+      }
+    }
   }
 }
