@@ -13,6 +13,9 @@ pub check Viewer { pub readonly id: Text, pub readonly is_lead: Bool }
 
 pub fn viewer(user: User) -> Viewer {
   claim succeeds == (user.role >= Role.crew.rank())
+  claim if succeeds {
+    result.id == user.id and result.is_lead == (user.role >= Role.lead.rank())
+  }
 
   if user.role < Role.crew.rank() {
     fail calls.forbidden("You've joined. Ask your logistics lead to let you in.")
@@ -21,7 +24,11 @@ pub fn viewer(user: User) -> Viewer {
   Viewer { id: user.id, is_lead: is_lead(user) }
 }
 
-pub fn lead(staff: Staff) -> Viewer { Viewer { id: staff.id, is_lead: true } }
+pub fn lead(staff: Staff) -> Viewer {
+  claim result.id == staff.id and result.is_lead
+
+  Viewer { id: staff.id, is_lead: true }
+}
 
 pub fn is_lead(user: User) -> Bool { user.role >= Role.lead.rank() }
 
@@ -33,6 +40,8 @@ pub fn town(db: State, _viewer: Viewer, night: Date, id: Str) -> Town {
 
 // In the order that they were listed.
 pub fn town_ids(db: State, _viewer: Viewer, night: Date) -> List<Text> {
+  claim every id: Text { result.has(id) == (db.towns.row((night, id)) is not none) }
+
   db.towns.all().under(night).keys().map(key => key.1)
 }
 

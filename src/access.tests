@@ -3,7 +3,8 @@ import server/access_test { Customer }
 import server/scenarios { TestClient, anonymous }
 import server/two_worlds
 import ../share/listing { Listing }
-import ../share/menu { Dish, Label }
+import ../share/meals { Fallback }
+import ../share/menu { Dish, Label, Labels }
 import ./account { joined, signed_in }
 import ./crew { Preferences }
 import ./fixtures { Convoy, choice, convoy, live_town, pick, play_evening, salina_listing }
@@ -68,6 +69,26 @@ test "the crew can't tell which dish someone else picked, even once it's ordered
     )
     try_the_evening(it, it.bo)
   })
+}
+
+// Each of these fallbacks has a match in both towns, since who would go unfed is no secret.
+test "the crew can't tell what someone else's fallback is" with scenarios {
+  set_time_limit(5m)
+  two_worlds.run(play_evening, worlds => {
+    it = convoy()
+    _ = worlds.secretly_either(
+      owner: it.ann,
+      outsiders: [copy it.bo, anonymous()],
+      () => it.ann.post_call(first_fallback([])),
+      () => it.ann.post_call(first_fallback([:gluten_free])),
+    )
+    try_the_evening(it, it.bo)
+  })
+}
+
+fn first_fallback(labels: Labels) -> ExportCall<Preferences> {
+  blank = Preferences { fallback: none }
+  Server.crew.set_preferences(Edit.of(blank, Preferences { fallback: Fallback { labels } }))
 }
 
 test "someone who is waiting to be let in can't tell where the convoy may stop" with scenarios {

@@ -1,0 +1,110 @@
+// Proves that the crew's screens don't depend on what's private to someone else. Nothing calls this
+// code. Each proof runs the queries, changes a secret, and runs them again.
+import time { Date }
+import server/backend { Now, User }
+import server/private_rows { Private }
+import ../share/meals { Serving, missing_names }
+import ./access { Viewer }
+import ./account { Me }
+import ./history { Stop }
+import ./outlook { Outlook }
+import ./picks { MyNight }
+import ./roles { Role }
+import ./state { KitchenNote, State }
+
+// Every query that doesn't take `Staff`. Add a case for each new one.
+pub type Query = tonight | stops | me
+
+type Reply = tonight(MyNight) | stops(List<Stop>) | me(Me)
+type Outcome<T, E> = replied(T) | refused(E)
+
+fn reply_to(db: State, user: User, now: Now, query: Query) -> Reply {
+  match query {
+    :tonight => :tonight(picks.mine(user, db, now))
+    :stops => :stops(history.stops(user, db))
+    :me => :me(account.me(user, db))
+  }
+}
+
+// A refusal could give a secret away too, so it's compared like any reply.
+fn outcome<T, E>(call: fn() -> T fails E) -> Outcome<T, E> {
+  :replied(call() catch refusal { return :refused(refusal) })
+}
+
+// Writing, changing or clearing a kitchen note makes no difference to anyone but its owner and the
+// leads.
+pub fn note_is_hidden(
+  edit db: State,
+  user: User,
+  now: Now,
+  query: Query,
+  owner_id: Text,
+  other_note: Private<KitchenNote>?,
+) -> ProofOnly<Bool> fails nothing {
+  claim result
+
+  if user.id == owner_id or user.role >= Role.lead.rank() { return proof_only(true) }
+  before = outcome(() => reply_to(db, user, now, query))
+  if other_note is some(note) { db.notes.put(owner_id, note) } else { db.notes.remove(owner_id) }
+  after = outcome(() => reply_to(db, user, now, query))
+  proof_only(identical(before, after))
+}
+
+// Someone who is waiting to be let in is told the same whatever is saved, but for their own name.
+pub fn all_is_hidden_from_newcomers(
+  db: State,
+  other_db: State,
+  user: User,
+  now: Now,
+  query: Query,
+) -> ProofOnly<Bool> fails nothing {
+  claim result
+
+  is_same_name = db.names.get(user.id) == other_db.names.get(user.id)
+  if user.role >= Role.crew.rank() or not is_same_name { return proof_only(true) }
+  before = outcome(() => reply_to(db, user, now, query))
+  after = outcome(() => reply_to(other_db, user, now, query))
+  proof_only(identical(before, after))
+}
+
+// Switching a pick to another dish on the menu makes no difference to any town's Outlook, which is
+// what the crew are sent about each other's picks. That they're sent nothing else is only tested.
+pub proof fn dish_is_hidden(
+  db: State,
+  switched: State,
+  key: (Date, Text, Text),
+  viewer: Viewer,
+  night: Date,
+  id: Text,
+  now: Now,
+) {
+  require identical(switched, State { ..db, picks: switched.picks })
+  require switched.picks.differs_only_at(db.picks, key)
+  require picks_from_menu(db, key) and picks_from_menu(switched, key)
+  require db.towns.row((night, id)) is not none
+
+  claim identical(Outlook(db, viewer, night, id, now), Outlook(switched, viewer, night, id, now))
+
+  if db.towns.row((night, id)) is some(town) {
+    (before, after) = (db.servings(night, id, town), switched.servings(night, id, town))
+    prove before.size == after.size
+    prove every i in 0..before.size { before[i].person_id == after[i].person_id }
+    same_missing(before, after)
+    prove identical(access.headcount(db, viewer, night, id), access.headcount(switched, viewer, night, id))
+  }
+}
+
+spec fn picks_from_menu(db: State, key: (Date, Text, Text)) -> Bool {
+  db.towns.row((key.0, key.1)) is some(town)
+    and db.picks.row(key) is some(pick)
+    and any dish in town.listing.menu { dish.name == pick.dish }
+}
+
+proof fn same_missing(a: [Serving], b: [Serving]) {
+  require a.size == b.size
+  require every i in 0..a.size { identical(a[i].name, b[i].name) and (a[i].meal is :missing) == (b[i].meal is :missing) }
+  claim identical(a.filter(it => it.meal is :missing).map(it => it.name), b.filter(it => it.meal is :missing).map(it => it.name))
+  claim identical(missing_names(a), missing_names(b))
+
+  if a.size > 0 { same_missing(a[..a.size - 1], b[..b.size - 1]) }
+}
