@@ -18,6 +18,9 @@ export mutation choose(staff: Staff, edit db: State, edit tx: Tx, seen: Seen<Cho
       and missing_names(order.servings) == seen.value.unfed
   }
 
+  // A town can always be chosen if none is live, it's open, and it's as the lead saw it.
+  claim succeeds == may_choose(old db, tx.now, seen.value)
+
   (viewer, night, town_id) = (access.lead(staff), night_of(tx.now), seen.value.town_id)
   db.check_not_frozen(night)
   town = access.town(db, viewer, night, town_id)
@@ -31,6 +34,16 @@ export mutation choose(staff: Staff, edit db: State, edit tx: Tx, seen: Seen<Cho
   db.orders.insert(night, Order { id: tx.new_id(), town_id, servings })
 }
 
+spec fn may_choose(db: State, now: Moment, choice: Choice) -> Bool {
+  night = night_of(now)
+  db.orders.row(night) is none
+    and db.towns.row((night, choice.town_id)) is some(town)
+    and now < town.closes_at
+    and choice.town == town.listing.town
+    and choice.restaurant == town.listing.restaurant
+    and choice.unfed == missing_names(db.servings(night, choice.town_id, town))
+}
+
 // The lead phones the restaurant, and this only records that they have, or that it has canceled.
 export mutation set_placed(
   staff: Staff,
@@ -39,12 +52,23 @@ export mutation set_placed(
   seen: Seen<LiveTown>,
   is_placed: Bool,
 ) {
+  // Only the order that's on the lead's screen is marked.
+  claim if succeeds {
+    outlook.is_live_town(seen.value, old db, night_of(tx.now))
+      and db.orders.row(night_of(tx.now))?.is_placed == is_placed
+  }
+
   night = night_of(tx.now)
   order = order_as_seen(db, staff, night, seen)
   db.orders.put(night, Order { ..order, is_placed })
 }
 
 export mutation call_off(staff: Staff, edit db: State, edit tx: Tx, seen: Seen<LiveTown>) {
+  // An order can be called off just if it's the one on the lead's screen, and isn't placed.
+  claim succeeds
+    == (outlook.is_live_town(seen.value, old db, night_of(tx.now)) and not seen.value.is_placed)
+  claim if succeeds { db.orders.row(night_of(tx.now)) is none }
+
   night = night_of(tx.now)
   order = order_as_seen(db, staff, night, seen)
   if order.is_placed {

@@ -8,6 +8,7 @@ import ./access { Viewer }
 import ./crew { Preferences }
 import ./nights { night_of }
 import ./outlook { LiveTown, Outlook }
+import ./roles { Role }
 import ./state { Pick, State }
 
 // `picked` may name a dish that has left the menu. `lost_labels` are those that it had when they
@@ -31,6 +32,18 @@ export query mine(user: User, db: State, now: Now) -> MyNight {
       and every it in result.towns { it.town.is_true(db, result.night, now) }
   }
 
+  // It has each of tonight's towns, with the meal that this person would be ordered there.
+  claim if succeeds {
+    every id: Text {
+      (any it in result.towns { it.town.id == id })
+        == (db.towns.row((result.night, id)) is not none)
+    }
+  }
+
+  claim if succeeds {
+    every it in result.towns { shows_own_meal(it, db, result.night, user.id) }
+  }
+
   (viewer, night) = (access.viewer(user), night_of(now))
   ids = access.town_ids(db, viewer, night)
   MyNight {
@@ -45,6 +58,10 @@ export query mine(user: User, db: State, now: Now) -> MyNight {
 }
 
 fn my_town(db: State, viewer: Viewer, night: Date, id: Str, now: Now) -> MyTown {
+  claim if succeeds {
+    result.town.id == id and shows_own_meal(result, db, night, viewer.id)
+  }
+
   (pick, meal) = (access.own_pick(db, viewer, night, id), access.own_meal(db, viewer, night, id))
   lost_labels: List<Label> = if pick is some(seen) and meal is :picked(dish) {
     seen.labels.filter(label => not dish.counts_as(label))
@@ -55,8 +72,26 @@ fn my_town(db: State, viewer: Viewer, night: Date, id: Str, now: Now) -> MyTown 
   MyTown { town: Outlook(db, viewer, night, id, now), picked: pick?.dish, lost_labels, meal }
 }
 
+spec fn shows_own_meal(shown: MyTown, db: State, night: Date, person_id: Text) -> Bool {
+  town = db.towns.row((night, shown.town.id)) else return false
+  order = db.order_in(night, shown.town.id, town)
+  if order.first_where(it => it.person_id == person_id) is some(own) {
+    shown.meal == own.meal
+  } else {
+    true
+  }
+}
+
 // `dish` is as the page showed it, or none to take a pick back. Its price is ignored.
 export mutation set(user: User, edit db: State, edit tx: Tx, town_id: Text, dish: Dish?) {
+  // A fair pick is always accepted, and is saved as it was asked for.
+  claim succeeds == may_pick(old db, user, tx.now, town_id, dish)
+  claim if succeeds {
+    db.picks.row((night_of(tx.now), town_id, tx.user_id))?.dish == dish?.name
+  }
+
+  claim db.picks.differs_only_at((old db).picks, (night_of(tx.now), town_id, tx.user_id))
+
   (viewer, night) = (access.viewer(user), night_of(tx.now))
   town = access.town(db, viewer, night, town_id)
   db.check_not_frozen(night)
@@ -75,4 +110,13 @@ export mutation set(user: User, edit db: State, edit tx: Tx, town_id: Text, dish
   } else {
     db.picks.remove(key)
   }
+}
+
+spec fn may_pick(db: State, user: User, now: Moment, town_id: Text, dish: Dish?) -> Bool {
+  user.role >= Role.crew.rank()
+    and db.crew.row(user.id)?.is_on_road == true
+    and db.orders.row(night_of(now)) is none
+    and db.towns.row((night_of(now), town_id)) is some(town)
+    and now < town.closes_at
+    and (dish is none or any listed in town.listing.menu { dish?.name == listed.name })
 }

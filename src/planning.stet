@@ -33,6 +33,17 @@ export query board(staff: Staff, db: State, now: Now) -> Board {
       and every plan in result.towns { plan.town.is_true(db, result.night, now) }
   }
 
+  // Each town's meals and cost are those of its order.
+  claim if succeeds {
+    every plan in result.towns {
+      db.towns.row((result.night, plan.town.id)) is some(town)
+        and plan.servings == db.order_in(result.night, plan.town.id, town)
+        and plan.total.units == tally.cents(plan.servings)
+        and plan.choice.town_id == plan.town.id
+        and plan.choice.unfed == plan.town.unfed
+    }
+  }
+
   (viewer, night) = (access.lead(staff), night_of(now))
   var board = Board {
     night,
