@@ -1,0 +1,260 @@
+// Plays generated evenings on the server and on a plain model of NOTES.md, and compares the two
+// after every step. This joins up what the claims prove one function at a time.
+import calls { Edit, ExportCall, Seen }
+import server/scenarios { TestClient, kill, start, wait }
+import ../share/listing { Listing }
+import ../share/meals { Fallback }
+import ../share/menu { Dish, Label, Labels }
+import ./account { signed_in }
+import ./crew { Preferences }
+import ./fixtures { choice, convoy, limon_listing, live_town, pick, play_evening, salina_listing }
+import ./orders
+import ./people { id_of }
+import ./picks { meals_of }
+import ./planning
+import ./ticket
+import ./towns
+
+table Person | title: Str {
+  ann        | "Ann"
+  bo         | "Bo"
+  dana       | "Dana"
+}
+
+table Place | closes_after: Duration {
+  salina    | 30m
+  limon     | 1h
+}
+
+type Diet = unset | anything | vegetarian | gluten_free
+type Row = Int where 0 <= it <= 3
+
+type Step =
+  | pick(Person, Place, Row)
+  | unpick(Person, Place)
+  | set_fallback(Person, Diet)
+  | toggle_on_road(Person)
+  | make_cheap(Place, Row)
+  | rename(Place, Row)
+  | remove_and_readmit_bo
+  | choose(Place)
+  | toggle_placed
+  | call_off
+  | wait
+  | crash
+
+type Steps = List<Step> where it.size <= 24
+
+data Member { diet: Diet = :unset, is_on_road: Bool = true, picks: Map<Place, Text> = Map() }
+
+// Who gets what. They're missing if it's none.
+data Dinner { person: Person, dish: Dish? }
+
+data Model {
+  members: List<Member>,
+  listings: List<Listing>,
+  elapsed: Duration = 0s,
+  chosen: Place? = none,
+  order: List<Dinner> = [],
+  is_placed: Bool = false,
+}
+
+fn Diet.allows(self, dish: Dish) -> Bool {
+  match self {
+    :unset => false
+    :anything => true
+    :vegetarian => dish.labels.has(:vegetarian) or dish.labels.has(:vegan)
+    :gluten_free => dish.labels.has(:gluten_free)
+  }
+}
+
+fn Model.dinners(self, place: Place) -> List<Dinner> {
+  if @chosen == place { return @order }
+  Person.all.filter(person => @members[Int(person)].is_on_road).map(person => {
+    member = @members[Int(person)]
+    var best: Dish? = none
+    for dish in @listings[Int(place)].menu {
+      if member.picks.get(place) == dish.name { return Dinner { person, dish } }
+      is_cheaper = if best is some(other) { dish.price < other.price } else { true }
+      if member.diet.allows(dish) and is_cheaper { best = dish }
+    }
+
+    Dinner { person, dish: best }
+  })
+}
+
+fn Model.may_pick(self, person: Person, place: Place) -> Bool {
+  @chosen is none and @elapsed < place.closes_after and @members[Int(person)].is_on_road
+}
+
+// Limon's menu has only two rows, so the rest stand for a dish that isn't on it.
+fn Model.dish_name(self, place: Place, row: Row) -> menu.DishName {
+  @listings[Int(place)].menu.get(row)?.name else "Ribeye"
+}
+
+// Returns whether the step is accepted.
+fn Model.apply(edit self, step: Step) -> Bool {
+  is_thawed = @chosen is none
+  match step {
+    :pick(person, place, row) => {
+      if not @may_pick(person, place) or row >= @listings[Int(place)].menu.size { return false }
+      @members[Int(person)].picks[place] = @dish_name(place, row)
+    }
+    :unpick(person, place) => {
+      if not @may_pick(person, place) { return false }
+      _ = @members[Int(person)].picks.swap_remove(place)
+    }
+    :set_fallback(person, diet) if is_thawed => @members[Int(person)].diet = diet
+    :toggle_on_road(person) if is_thawed => {
+      @members[Int(person)].is_on_road = not @members[Int(person)].is_on_road
+    }
+    :make_cheap(place, _) | :rename(place, _) if is_thawed => {
+      @listings[Int(place)] = edited(@listings[Int(place)], step)
+    }
+    :remove_and_readmit_bo => {
+      @members[Int(Person.bo)] = Member { picks: @members[Int(Person.bo)].picks }
+    }
+    :choose(place) if is_thawed and @elapsed < place.closes_after => {
+      @order = @dinners(place)
+      @chosen = place
+    }
+    :toggle_placed if not is_thawed => @is_placed = not @is_placed
+    :call_off if not is_thawed and not @is_placed => @chosen = none
+    :wait => @elapsed += 16m
+    :crash => {}
+    else => return false
+  }
+
+  true
+}
+
+// A cheap dish ties with Salina's hot dog, and with any other that has been made cheap.
+fn edited(listing: Listing, step: Step) -> Listing {
+  var dishes: List<Dish> = listing.menu
+  match step {
+    :make_cheap(_, row) if row < dishes.size => dishes[row].price = 5.00
+    :rename(_, row) if row < dishes.size => dishes[row].name = "Special {row}"
+    else => {}
+  }
+
+  Listing { ..listing, menu: dishes }
+}
+
+// The clients are by Person, and the ids by Place.
+data Scene { clients: List<TestClient>, town_ids: List<Text> }
+
+fn is_accepted<T: Owned>(client: TestClient, call: ExportCall<T>) -> Bool {
+  status = client.post_call(call).status()
+  expect status == 200 or status == 400
+  status == 200
+}
+
+// Returns whether the server accepted the step. `model` is as it was before that.
+fn Scene.apply(edit self, model: Model, step: Step) -> Bool {
+  dana = copy @clients[Int(Person.dana)]
+  match step {
+    :pick(person, place, row) => {
+      is_accepted(@clients[Int(person)], pick(@town_ids[Int(place)], model.dish_name(place, row)))
+    }
+    :unpick(person, place) => {
+      is_accepted(@clients[Int(person)], Server.picks.set(@town_ids[Int(place)], none))
+    }
+    :set_fallback(person, diet) => {
+      was = @clients[Int(person)].send(Server.picks.mine()).preferences
+      labels: Labels = Label.all.filter(label => label.name == diet.name)
+      now = Preferences { fallback: if diet is :unset { none } else { Fallback { labels } } }
+      is_accepted(@clients[Int(person)], Server.crew.set_preferences(Edit.of(was, now)))
+    }
+    :toggle_on_road(person) => {
+      is_on_road = not model.members[Int(person)].is_on_road
+      is_accepted(@clients[Int(person)], Server.crew.set_on_road(is_on_road))
+    }
+    :make_cheap(place, _) | :rename(place, _) => {
+      was = model.listings[Int(place)]
+      is_accepted(dana, Server.towns.update(@town_ids[Int(place)], Edit.of(was, edited(was, step))))
+    }
+    :remove_and_readmit_bo => {
+      for is_disabled in [true, false] {
+        dana.send(Server.people.set_disabled(id_of(dana, "Bo"), is_disabled))
+      }
+
+      @clients[Int(Person.bo)] = signed_in("Bo")
+      true
+    }
+    :choose(place) => is_accepted(dana, choice(dana, @town_ids[Int(place)]))
+    :toggle_placed | :call_off => {
+      seen = Seen.of(dana.send(Server.picks.mine()).live_town else return false)
+      if step is :call_off { return is_accepted(dana, Server.orders.call_off(seen)) }
+      is_accepted(dana, Server.orders.set_placed(seen, not model.is_placed))
+    }
+    :wait => {
+      wait(16m)
+      true
+    }
+    :crash => {
+      kill()
+      start([])
+      true
+    }
+  }
+}
+
+fn unfed(dinners: [Dinner]) -> List<Text> {
+  dinners.filter(it => it.dish is none).map(it => Text(it.person.title))
+}
+
+fn cents(dinners: [Dinner]) -> Int { dinners.sum(it => it.dish?.price.units else 0) }
+
+fn Scene.compare(self, model: Model) {
+  dana = @clients[Int(Person.dana)]
+  board = dana.send(Server.planning.board())
+  meals = @clients.map(meals_of)
+  for place in Place.all {
+    (plan, dinners) = (board.towns[Int(place)], model.dinners(place))
+    expect plan.town.unfed == unfed(dinners) and plan.total.units == cents(dinners)
+    expect plan.town.fed == dinners.count(it => it.dish is not none)
+    for it in dinners {
+      expect meals[Int(it.person)][Int(place)] == (it.dish?.name else "missing")
+    }
+  }
+
+  expect board.live_town?.town_id == model.chosen.map(place => copy @town_ids[Int(place)])
+  if model.chosen is none { return }
+  slip = dana.send(Server.ticket.for_night(board.night))
+  expect slip.live_town.missing == unfed(model.order) and slip.total.units == cents(model.order)
+  expect slip.live_town.is_placed == model.is_placed
+
+  names = Set.of(model.order.filter_map(it => it.dish.map(dish => Text(dish.name))))
+  expect slip.lines.size == names.size
+  for name in names {
+    eating = model.order.filter(it => it.dish?.name == name)
+    line = slip.lines.first_where(it => it.dish == name) else panic("{name} has no line")
+    expect line.eaters.map(it => copy it.name) == eating.map(it => Text(it.person.title))
+    expect line.cost.units == cents(eating)
+  }
+}
+
+fn play_steps(steps: [Step]) {
+  play_evening(() => {
+    it = convoy()
+    var scene = Scene { clients: [it.ann, it.bo, it.dana], town_ids: [it.salina, it.limon] }
+    var model = Model {
+      members: List.filled(3, Member {}),
+      listings: [salina_listing(), limon_listing()],
+    }
+
+    for step in steps {
+      was_accepted = scene.apply(model, step)
+      expect was_accepted == model.apply(step)
+      scene.compare(model)
+    }
+  })
+}
+
+// Few generated steps would end with much to order, so everyone starts with a fallback.
+test "the server agrees with a plain model" (diets: [Diet; 3], steps: Steps, last: Place)
+    with scenarios {
+  set_time_limit(5m)
+  setup: List<Step> = Person.all.map(person => Step.set_fallback(person, diets[Int(person)]))
+  play_steps(setup + steps + [:choose(last)])
+}
