@@ -3,7 +3,9 @@ import tasks
 import server/scenarios { TestClient, kill, start, wait }
 import ./account { signed_in }
 import ./crew { Preferences }
-import ./fixtures { choice, convoy, live_town, pick, play_evening, salina_listing, set_fallback }
+import ./fixtures {
+  choice, convoy, limon_listing, live_town, pick, play_evening, salina_listing, set_fallback,
+}
 import ./people { id_of, invited }
 import ./picks { meals_of }
 import ./towns
@@ -194,6 +196,37 @@ test "a pick that races the choice is either in the order or refused" {
       replies = tasks.map_index(2, i => senders[i].post_call(racing[i]).status())
       expected = if replies[1] == 200 { "Ribeye" } else { "Hot dog" }
       expect replies[0] == 200 and my_dinner(it.ann) == expected and meals_of(it.ann)[0] == expected
+    })
+  })
+}
+
+// The admin has several screens open.
+test "an order that's placed and called off at once ends up as one or the other" {
+  play_evening(() => {
+    admin = signed_in("admin")
+    admin.send(choice(admin, admin.send(Server.towns.add(salina_listing()))))
+    seen = Seen.of(live_town(admin))
+    racing = [Server.orders.set_placed(seen, true), Server.orders.call_off(seen)]
+    simulate(only: [], () => {
+      replies = tasks.map_index(2, i => admin.post_call(racing[i]).status())
+      expect replies.count(status => status == 200) == 1
+      is_placed = admin.send(Server.picks.mine()).live_town?.is_placed
+      expect is_placed == if replies[0] == 200 { some(true) } else { none }
+    })
+  })
+}
+
+test "of two choices and a pick at once, one choice wins, and its order has what was accepted" {
+  play_evening(() => {
+    admin = signed_in("admin")
+    set_fallback(admin, [])
+    ids = [salina_listing(), limon_listing()].map(it => admin.send(Server.towns.add(it)))
+    racing = [choice(admin, ids[0]), choice(admin, ids[1]), pick(ids[0], "Ribeye")]
+    simulate(only: [], () => {
+      accepted = tasks.map_index(3, i => admin.post_call(racing[i]).status() == 200)
+      in_salina = if accepted[2] { "Ribeye" } else { "Hot dog" }
+      expect accepted[0] != accepted[1] and meals_of(admin)[0] == in_salina
+      expect my_dinner(admin) == if accepted[0] { in_salina } else { "Pulled pork" }
     })
   })
 }
