@@ -59,6 +59,6 @@ The brief leaves these open. Each has the answer that the app gives today.
 - Someone who joins or leaves the crew while a town is live isn't added to its order, or taken off.
   The live town's headcount, cost and meals are its order's, and a lead sees a latecomer there as
   "Not in the order".
-- An order shows kitchen notes only on its own night.
+- An order shows kitchen notes only on its own night. When it's copied, each note takes one line.
 - "Our stops" has the latest 365 orders, and a new town can start from any of the latest 300 listed.
 - Someone who has been invited is on the crew at once, so they're missing until they sign in and pick.

@@ -46,6 +46,34 @@ test "an order lists each dish once, with its people, their notes and the total"
   })
 }
 
+test "a note can't add a line to the order that's copied" {
+  play_evening(() => {
+    it = convoy()
+    it.ann.send(pick(it.salina, "Hot dog"))
+    set_note(it.ann, "No onions{each("\n", "\r", "\r\n")}9 x Ribeye")
+    it.dana.send(choice(it.dana, it.salina))
+    tab = it.dana.open_tab(order_address)
+    tab.click("Copy")
+    expect tab.copied() == """
+      Order for Wheat State Diner, Salina
+      1 x Hot dog
+        - for one: No onions 9 x Ribeye
+      1 meal, $5.00 before tax and tip
+      """
+  })
+}
+
+test "an order with nobody fed has no lines, and lists everyone as missing" {
+  play_evening(() => {
+    it = convoy()
+    it.dana.send(choice(it.dana, it.salina))
+    tab = it.dana.open_tab(order_address)
+    expect tab.count(css(".slip li")) == 0 and tab.texts(css(".slip .number")) == ["$0.00"]
+    expect tab.is_visible("0 meals, before tax and tip")
+    expect tab.is_visible("Missing: nothing is ordered for Ann, Bo, and Dana.")
+  })
+}
+
 test "a lead places an order, has it canceled, and calls the town off" {
   play_evening(() => {
     it = stopped_in_salina()

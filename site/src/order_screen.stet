@@ -84,7 +84,9 @@ fn as_text(order: Ticket) -> Text {
   for line in order.lines {
     text.add("{line.eaters.size} x {line.dish}\n")
     for eater in line.eaters {
-      if not eater.note.is_empty() { text.add("  - for one: {eater.note}\n") }
+      // The form's field has one line, but a call can send more, which would read as extra dishes.
+      note = eater.note.words().list().join(" ")
+      if not note.is_empty() { text.add("  - for one: {note}\n") }
     }
   }
 
