@@ -25,9 +25,11 @@ export mutation set_preferences(
   edit tx: Tx,
   change: Edit<Preferences>,
 ) -> Preferences {
-  // The fallback that they're told was saved is the one that orders are made from. The server always
-  // passes the same person as `user` and in `tx`, but a proof doesn't know that.
-  claim if succeeds and user.id == tx.user_id { db.crew.row(tx.user_id) is some(diner) and diner.fallback == result.fallback }
+  // The fallback that they're told was saved is the one that orders are made from. The server
+  // always passes the same person as `user` and in `tx`, but a proof doesn't know that.
+  claim if succeeds and user.id == tx.user_id {
+    db.crew.row(tx.user_id) is some(diner) and diner.fallback == result.fallback
+  }
 
   viewer = access.viewer(user)
   db.check_not_frozen(night_of(tx.now))

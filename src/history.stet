@@ -5,6 +5,7 @@ import server/backend { User }
 import ../share/menu { Usd }
 import ./access { Viewer }
 import ./outlook
+import ./roles { Role }
 import ./state { State }
 import ./tally
 
@@ -24,6 +25,16 @@ pub Stop is fields.Fields
 const max_stops = 365
 
 export query stops(user: User, db: State) -> List<Stop> {
+  // A lead gets each order's total, and nobody else gets any.
+  claim if succeeds {
+    every stop in result {
+      db.orders.row(stop.night) is some(order) and match stop.total {
+        some(total) => user.role >= Role.lead.rank() and total.units == tally.cents(order.servings)
+        none => user.role < Role.lead.rank()
+      }
+    }
+  }
+
   viewer = access.viewer(user)
   access.latest_order_nights(db, viewer, max_stops).map(night => stop_on(db, viewer, night))
 }

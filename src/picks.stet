@@ -44,6 +44,12 @@ export query mine(user: User, db: State, now: Now) -> MyNight {
     every it in result.towns { shows_own_meal(it, db, result.night, user.id) }
   }
 
+  // "Your dinner" is what the live order has for them.
+  claim if succeeds {
+    own = db.orders.row(result.night)?.servings.first_where(it => it.person_id == user.id)
+    result.my_order == own?.meal
+  }
+
   (viewer, night) = (access.viewer(user), night_of(now))
   ids = access.town_ids(db, viewer, night)
   MyNight {

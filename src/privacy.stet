@@ -90,7 +90,10 @@ pub proof fn dish_is_hidden(
     prove before.size == after.size
     prove every i in 0..before.size { before[i].person_id == after[i].person_id }
     same_missing(before, after)
-    prove identical(access.headcount(db, viewer, night, id), access.headcount(switched, viewer, night, id))
+    prove identical(
+      access.headcount(db, viewer, night, id),
+      access.headcount(switched, viewer, night, id),
+    )
   }
 }
 
@@ -102,8 +105,14 @@ spec fn picks_from_menu(db: State, key: (Date, Text, Text)) -> Bool {
 
 proof fn same_missing(a: [Serving], b: [Serving]) {
   require a.size == b.size
-  require every i in 0..a.size { identical(a[i].name, b[i].name) and (a[i].meal is :missing) == (b[i].meal is :missing) }
-  claim identical(a.filter(it => it.meal is :missing).map(it => it.name), b.filter(it => it.meal is :missing).map(it => it.name))
+  require every i in 0..a.size {
+    identical(a[i].name, b[i].name) and (a[i].meal is :missing) == (b[i].meal is :missing)
+  }
+
+  claim identical(
+    a.filter(it => it.meal is :missing).map(it => it.name),
+    b.filter(it => it.meal is :missing).map(it => it.name),
+  )
   claim identical(missing_names(a), missing_names(b))
 
   if a.size > 0 { same_missing(a[..a.size - 1], b[..b.size - 1]) }

@@ -22,7 +22,9 @@ pub fn by_dish(servings: [Serving]) -> List<Group> {
       and group.servings == servings.filter(serving => serving.meal.dish() == group.dish)
   }
 
-  claim every group in result { cents(group.servings) == group.dish.price.units * group.servings.size }
+  claim every group in result {
+    cents(group.servings) == group.dish.price.units * group.servings.size
+  }
 
   // So the lines add up to the whole order, in meals and in cost.
   claim result.sum(group => group.servings.size) == servings.count(it => it.meal is not :missing)
@@ -38,11 +40,16 @@ pub fn by_dish(servings: [Serving]) -> List<Group> {
     servings: servings.filter(serving => serving.meal.dish() == dish),
   })
 
-  prove every it in servings { if it.meal.dish() is some(dish) { dishes.has(dish) } }
+  prove every it in servings {
+    if it.meal.dish() is some(dish) { dishes.has(dish) }
+  }
+
   proof adds_up_by_dish(servings, dishes, _ => 1)
-  prove groups.sum(group => group.servings.size) == dishes.sum(dish => servings.filter(it => it.meal.dish() == dish).sum(_ => 1))
+  prove groups.sum(group => group.servings.size)
+    == dishes.sum(dish => servings.filter(it => it.meal.dish() == dish).sum(_ => 1))
   proof adds_up_by_dish(servings, dishes, price_of)
-  prove groups.sum(group => cents(group.servings)) == dishes.sum(dish => servings.filter(it => it.meal.dish() == dish).sum(price_of))
+  prove groups.sum(group => cents(group.servings))
+    == dishes.sum(dish => servings.filter(it => it.meal.dish() == dish).sum(price_of))
   groups
 }
 
