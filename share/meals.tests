@@ -39,6 +39,11 @@ test "a fallback is described with its labels in one order" {
   expect any_dish([:nut_free, :vegan]).description() == "any vegan, nut-free dish"
 }
 
+test "a menu can have 100 dishes, and no more" {
+  dishes = List.filled_by(101, id => Dish { id, name: "Dish {id}", price: 1.00 })
+  expect menu.Menu.of(dishes[..100]) is not none and menu.Menu.of(dishes) is none
+}
+
 test "a menu can't be empty, or have a name twice" {
   expect menu.Menu.of(diner) is not none
   expect menu.Menu.of([]) is none

@@ -25,6 +25,8 @@ pub Stop is fields.Fields
 const max_stops = 365
 
 export query stops(user: User, db: State) -> List<Stop> {
+  claim if succeeds { result.size == min(db.orders.size(), 365) }
+
   // A lead gets each order's total, and nobody else gets any.
   claim if succeeds {
     every stop in result {

@@ -13,6 +13,9 @@ pub table Role.rank(self) -> Int {
   :admin   => 5
 }
 
+// Every claim about who may do what rests on this order, and a new account's rank is 0.
+claim 0 == Role.waiting.rank() < Role.crew.rank() < Role.lead.rank() < Role.admin.rank()
+
 pub fn with_rank(rank: Int) -> Role {
   Role.all.filter(role => role.rank() <= rank).max_by(role => role.rank()) else :waiting
 }
