@@ -40,7 +40,12 @@ The brief leaves these open. Each has the answer that the app gives today.
 8. Nobody changes your picks, your fallback or your kitchen note but you. Your pick goes with its
    town if that's dropped, and your fallback goes if you leave the crew.
 9. Only a lead changes the towns, or chooses one.
-10. A night that's over never changes.
+10. A night that's over never changes, and nor does its record of what was called off.
+11. The people shown as unfed in a town are those whom its order lists, or would list, as missing.
+12. An order's lines, counts, costs and total agree with what each person gets.
+13. A pick is of a dish that's on the menu when it's made, and from someone who is on the road.
+14. A town closes at the last orders that are shown for it, in the time zone that's shown, unless
+    the night ends first.
 
 ## Other rules
 - A new day starts at 10:00 UTC, which is 5 AM Central in summer and 4 AM in winter. The app is

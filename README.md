@@ -15,38 +15,76 @@ newcomers in. Any admin can demote or disable another.
 [NOTES.md](NOTES.md) has the rules, and the questions that the brief left open.
 
 ## What's proved
-`stet prove` shows these for every input, trusting Stet's store to work as it says.
+`stet prove` shows these for every input. It trusts Stet's store to work as it says, and its server
+to say who is calling, what their role is and what time it is. A claim says nothing about a call
+that panics.
 
-- You get your pick if it's on the menu, or else a cheapest dish that has all your fallback's
-  labels, and you're missing only if there's neither. A vegetarian's fallback is always a dish
-  that's marked vegetarian or vegan.
+**One person's meal** (share/meals.stet)
+- You get your pick if it's on the menu, or else the cheapest dish that has all your fallback's
+  labels, and you're missing only if there's neither. Of equally cheap dishes, you get the first on
+  the menu. A vegetarian's fallback is always a dish that's marked vegetarian or vegan.
+
+**Every change to the saved data** (src/rules.stet). These are proved for every mutation, and also
+checked as each change is saved. They don't look at rows that were saved before a rule was added.
 - An order is made from the picks and fallbacks at the moment of choosing, and lists everyone who is
-  on the road exactly once. Grouping it by dish leaves nobody's meal out, and repeats none.
+  on the road exactly once.
 - While a town is live, no pick, menu or kitchen note changes, and nor does the fallback of anyone
   who stays on the crew.
 - A night's order is never edited. It can only be called off whole, and not while it's marked as
-  placed. A night has room for only one.
-- Nobody picks in a town, or chooses it, after its saved closing time, and only the current night's
-  towns, picks and order change. Working out that time, and which night it is, is only tested.
+  placed. A night has room for only one. The record of a call-off names the town that was called off.
+- A pick is of a dish that's on that town's menu at the time, and from someone who is on the road.
+  A dropped town's picks go with it.
+- Nobody picks in a town, chooses it or adds it after its closing time. That's the first moment at
+  which its time zone's clocks show its listed last orders, by the built-in tz database. Which of
+  that database's zones is meant, and a time that the clocks skip in spring, are only tested.
+- A town is only added if the night has fewer than eight.
+- Only the current night's towns, picks, order and call-off change, and a night runs from 10:00 UTC
+  to 10:00 UTC.
 - Only you change your picks, your fallback and your note, except that picks go with a dropped town,
   and a fallback goes when you leave the crew. Only a lead changes the towns, the order, or who is
   on the crew.
-- One function can read a kitchen note, and it gives nothing to anyone but the note's owner or a
-  lead. That it's told who is really asking is only tested.
 
-Those about saved data (src/rules.stet) are proved for every mutation, and also checked as each
-change is saved. They say what can't happen, and not that a fair request succeeds.
+**What the screens are sent.** These proofs stop at the server's reply, so drawing it is only tested.
+- In the order that a lead reads out, each line has just the people who get that dish, and costs its
+  price for each of them. Everyone in the order is on one line or is listed as missing. The total is
+  the sum of the lines, and of the meals. On its own night, each eater's kitchen note is with them.
+- The people shown as unfed in a town are exactly those whom its order lists as missing, or would if
+  it were chosen now. When a lead chooses, the order is missing just the names that they were shown.
+- The meal that you're shown for a town is the one that its order has for you, or would have. The
+  totals on the lead's board and in "Our stops" are those of the orders.
+- A town is shown with its saved last orders and time zone, and counts down to its closing time, or
+  to the end of the night if that's sooner.
+
+**That fair requests succeed**
+- A pick is accepted and saved if you're on the road, the dish is on the menu, the town is open and
+  none is live. A lead can always choose an open town that's as they saw it, if none is live. They can
+  always read an order, and call off tonight's if it's as they saw it and isn't placed.
+
+**Privacy** (src/privacy.stet). It covers the three queries that aren't for leads alone, including
+their refusals, but not how long they take.
+- What they send to the crew doesn't depend on anyone else's kitchen note, and only one function can
+  read a note. What they send to someone who is waiting depends on nothing saved but their own name.
+- A town's headcount and list of unfed don't depend on which of its dishes someone picked.
 
 ## What's only tested
 `stet test --scripts` covers the rest, with the real page against the real server.
 
-- That each person can do their job, and is told why when they can't.
-- Everything that a screen shows, including the totals, the lists of who is unfed, and the freeze's
-  reaching a screen that's open. A screen with no signal can't hear of it, but its picks are refused.
-- Which of two equally cheap dishes a fallback gets, and reading a pasted menu.
-- That the crew can't learn each other's dishes, notes or addresses, and that a newcomer can't learn
-  the towns. Who would go unfed is no secret, so it can hint at someone's fallback.
-- Stale screens, two leads choosing at once, a pick that races the choice, lost replies and crashes.
+- That the other jobs can be done, such as listing a town or letting someone in, and that people are
+  told why when they can't. That the crew is whoever has been let in and hasn't been disabled.
+- Everything that the page does with a reply, including the order's count of meals, the text that's
+  copied, and the freeze's reaching a screen that's open. A screen with no signal can't hear of the
+  freeze, but its picks are refused.
+- Reading a pasted menu, and the warning about a pick that has lost a label or left the menu.
+- That the crew can't learn each other's dishes, fallbacks or addresses in any other way, and that
+  no mutation's reply gives a secret away. Who would go unfed is no secret, so it can hint at
+  someone's fallback.
+- That the parts fit together. src/model.tests plays generated evenings on the server and on a plain
+  model, and compares them after each step.
+- Stale screens, lost replies, crashes, and races between picking, choosing, placing and calling
+  off. A normal run tries each race in only four orders, and `stet test --for 1m` tries more.
+
+That a menu has 1 to 100 dishes with names of their own, and the limits on prices and lengths, are
+checked at run time, as each request is read.
 
 ## Finding your way
 - share/ has the menus and the rule for one person's meal, which the page uses too.
