@@ -20,9 +20,12 @@ pub fn only_leads_set_crew(before: State, after: State, tx: Tx) -> Bool {
   })
 }
 
-// A lead may say whether someone else is on the road, and nothing more.
+// A lead may say whether someone else is on the road, and nothing more. A note that was saved under
+// the wrong owner couldn't be read, and so would drop off the order.
 pub fn only_own_preferences(before: State, after: State, tx: Tx) -> Bool {
-  after.notes.all_changes(before.notes, (id, _, _) => id == tx.user_id)
+  after.notes.all_changes(before.notes, (id, _, note) => {
+    id == tx.user_id and (note is none or note?.owner == id)
+  })
     and after.crew.all_changes(before.crew, (id, was, now) => {
       id == tx.user_id or (is_lead(tx) and (now is none or now?.fallback == was?.fallback))
     })

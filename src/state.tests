@@ -148,6 +148,7 @@ test "nobody changes your fallback or your note but you" {
   expect broken_by(each("bo", "dana"), db => db.crew.put("ann", easy)) == rule
   expect broken_by("dana", db => db.crew.put("cy", easy)) == rule
   expect broken_by(each("bo", "dana"), db => db.notes.put("ann", note)) == rule
+  expect broken_by("bo", db => db.notes.put("bo", note)) == rule
 }
 
 test "only you or a lead can take you off the road" {
