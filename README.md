@@ -31,7 +31,7 @@ checked as each change is saved. They don't look at rows that were saved before 
 - While a town is live, no pick, menu or kitchen note changes, and nor does the fallback of anyone
   who stays on the crew.
 - A night's order is never edited. It can only be called off whole, and not while it's marked as
-  placed. A night has room for only one. The record of a call-off names the town that was called off.
+  placed. A night has room for only one. The record of a call-off names its town.
 - A pick is of a dish that's on that town's menu at the time, and from someone who is on the road.
   A dropped town's picks go with it.
 - Nobody picks in a town, chooses it or adds it after its closing time. That's the first moment at
@@ -47,7 +47,7 @@ checked as each change is saved. They don't look at rows that were saved before 
 **What the screens are sent.** These proofs stop at the server's reply, so drawing it is only tested.
 - In the order that a lead reads out, each line has just the people who get that dish, and costs its
   price for each of them. Everyone in the order is on one line or is listed as missing. The total is
-  the sum of the lines, and of the meals. On its own night, each eater's kitchen note is with them.
+  the sum of the lines, and of the meals. On its own night, each eater's saved note is beside them.
 - The people shown as unfed in a town are exactly those whom its order lists as missing, or would if
   it were chosen now. When a lead chooses, the order is missing just the names that they were shown.
 - The meal that you're shown for a town is the one that its order has for you, or would have. The
@@ -57,8 +57,8 @@ checked as each change is saved. They don't look at rows that were saved before 
 
 **That fair requests succeed**
 - A pick is accepted and saved if you're on the road, the dish is on the menu, the town is open and
-  none is live. A lead can always choose an open town that's as they saw it, if none is live. They can
-  always read an order, and call off tonight's if it's as they saw it and isn't placed.
+  none is live. A lead can always choose an open town that's as they saw it, if none is live. They
+  can always read an order, and call off tonight's if it's as they saw it and isn't placed.
 
 **Privacy** (src/privacy.stet). It covers the three queries that aren't for leads alone, including
 their refusals, but not how long they take.

@@ -29,12 +29,7 @@ export query stops(user: User, db: State) -> List<Stop> {
 
   // A lead gets each order's total, and nobody else gets any.
   claim if succeeds {
-    every stop in result {
-      db.orders.row(stop.night) is some(order) and match stop.total {
-        some(total) => user.role >= Role.lead.rank() and total.units == tally.cents(order.servings)
-        none => user.role < Role.lead.rank()
-      }
-    }
+    every stop in result { stop.has_right_total(db, user.role >= Role.lead.rank()) }
   }
 
   viewer = access.viewer(user)
@@ -42,6 +37,8 @@ export query stops(user: User, db: State) -> List<Stop> {
 }
 
 fn stop_on(db: State, viewer: Viewer, night: Date) -> Stop {
+  claim if succeeds { result.has_right_total(db, viewer.is_lead) }
+
   chosen = outlook.live_town(db, viewer, night) else panic("that night has an order")
   Stop {
     night,
@@ -58,5 +55,13 @@ fn stop_on(db: State, viewer: Viewer, night: Date) -> Stop {
     } else {
       none
     },
+  }
+}
+
+spec fn Stop.has_right_total(self, db: State, is_lead: Bool) -> Bool {
+  order = db.orders.row(@night) else return false
+  match @total {
+    some(total) => is_lead and total.units == tally.cents(order.servings)
+    none => not is_lead
   }
 }
