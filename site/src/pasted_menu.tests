@@ -17,6 +17,11 @@ expect read("Chili 9 not vegan") == "unreadable"
 
 expect read(each("", "Specials", "9.50", "Steak -3", "Steak 1000", "Steak 9.999")) == "unreadable"
 
+test "a line isn't given a price that it doesn't have" {
+  expect read(each("Platter $30.00 serves 2", "Burger $10 +2", "Steak $1,050.00", "Soup 9,50"))
+    == "unreadable"
+}
+
 test "a line that's written from a dish reads back as that dish" (price: Price, label: Label) {
   expect read_line("No. 2 combo ${price} {label.word}")
     == PastedDish { name: "No. 2 combo", price, labels: [label] }
