@@ -26,3 +26,20 @@ test "a line that's written from a dish reads back as that dish" (price: Price, 
   expect read_line("No. 2 combo ${price} {label.word}")
     == PastedDish { name: "No. 2 combo", price, labels: [label] }
 }
+
+// `#` stands for some other number, such as a size, a count or the price of an extra.
+table Remark  | pattern: Str {
+  serves      | "serves #"
+  count       | "(#)"
+  extra       | "+#"
+  add_on      | "add bacon $#"
+  large_size  | "/ #.50"
+  bare_number | "#"
+}
+
+test "whatever else is on a line, it gets its own price or is refused" (price: Price, other: u8) {
+  remark = each(Remark.all).pattern.replace("#", "{other}")
+  written = each("{price}", "${price}", "(${price})", "{price}".replace(".", ","))
+  dish = read_line("{each("Ribeye", "12 oz ribeye", "Ribeye 12 oz")} {written} {remark}")
+  expect dish is none or dish?.price == price
+}
