@@ -102,7 +102,7 @@ view PasteBox(on.add: List<PastedDish>, on.close) {
     </label>
     if @unreadable is some(line) {
       <p class="danger" role="status">
-        "“{line}” needs a name and a price, with only labels after that."
+        "“{line}” needs a name and a price, with only labels after that. If it has other numbers, put a $ before just the price."
       </p>
     }
     <div class="row">

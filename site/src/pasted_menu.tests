@@ -10,6 +10,14 @@ expect read("Cobb salad\t11.75\tgluten free,nut free")
   == "Cobb salad | 11.75 | gluten-free nut-free"
 
 expect read("10 wings, hot: 12.00 halal halal") == "10 wings, hot | 12.00 | halal"
+expect read("Bean chili,9.50,vegan") == "Bean chili | 9.50 | vegan"
+expect read(each("Soup\u{a0}4.50", "Soup $ 4.50")) == "Soup | 4.50 | "
+
+// A name may have a number, so long as it couldn't be the price.
+expect read("1,000 Island salad 9") == "1,000 Island salad | 9.00 | "
+expect read("12 oz ribeye 24") == "12 oz ribeye | 24.00 | "
+expect read(each("Ribeye 12 oz $24", "Ribeye 12 oz 24.00")) == "Ribeye 12 oz | 24.00 | "
+expect read(each("Ribeye 12 oz 24", "Platter 30 serves 2", "Bacon +2")) == "unreadable"
 
 // A word in a dish's name isn't a label, and a word after its price has to be one.
 expect read("Not vegan chili 9") == "Not vegan chili | 9.00 | "
