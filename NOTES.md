@@ -67,5 +67,6 @@ The brief leaves these open. Each has the answer that the app gives today.
   The live town's headcount, cost and meals are its order's, and a lead sees a latecomer there as
   "Not in the order".
 - An order shows kitchen notes only on its own night. When it's copied, each note takes one line.
+- An order has a button to phone its restaurant only if the phone number has its area code.
 - "Our stops" has the latest 365 orders, and a new town can start from any of the latest 300 listed.
 - Someone who has been invited is on the crew at once, so they're missing until they sign in and pick.

@@ -2,6 +2,7 @@
 import calls
 import icons { Icon }
 import router
+import unicode
 import widgets/dialog
 import ../../src/orders
 import ../../src/outlook { LiveTown, Outlook }
@@ -54,16 +55,23 @@ pub view OrderSteps(live_town: LiveTown, town: Outlook) {
   </aside>
 }
 
-// The digits of a phone number, without any extension or remark that follows them.
+// The ten digits of the first whole US number in `phone`, without any extension or remark. It's
+// blank if there's none.
 fn dialable(phone: Str) -> Text {
-  var digits = ""
-  for byte in phone.bytes {
-    if byte.is_digit() { digits.push(byte) }
-    if byte is 'a'..='z' | 'A'..='Z' and not digits.is_empty() { break }
+  for part in unicode.split_where(phone, c => not may_be_in_number(c)) {
+    var digits = ""
+    for group in unicode.split_where(part, c => not c.is_digit()) {
+      digits.add(group)
+      number = digits.strip_prefix("1") else digits
+
+      // A number ends with four digits in a row, so "555-0142 (365 days)" isn't one.
+      if number.size == 10 and group.size >= 4 { return number }
+    }
   }
 
-  digits
+  ""
 }
 
-expect dialable("(785) 555-0142 ext. 2") == "7855550142"
-expect dialable("ask for Al") == ""
+fn may_be_in_number(c: Char) -> Bool {
+  c.is_digit() or c.is_space() or c is '(' | ')' | '.' | '-' | '‐'..='—'
+}

@@ -1,3 +1,6 @@
+expect dialable("(785) 555-0142 ext. 2") == "7855550142"
+expect dialable("ask for Al") == ""
+expect dialable("785–555–0142") == "7855550142"
 expect dialable("785-555-0142 (24 hours)") == "7855550142"
 
 test "whatever is written around a number, just that number is dialed" (area: u8, line: u8) {
