@@ -1,7 +1,10 @@
 // A lead reads an order, places it, and calls it off, through the page.
 import test_tabs { css }
 import server/scenarios { becomes_true, wait }
-import ./fixtures { Convoy, choice, convoy, live_town, pick, play_evening, set_fallback, set_note }
+import ../share/menu
+import ./fixtures {
+  Convoy, change_town, choice, convoy, live_town, pick, play_evening, set_fallback, set_note,
+}
 import ./people { invited }
 import ./picks
 
@@ -46,11 +49,20 @@ test "an order lists each dish once, with its people, their notes and the total"
   })
 }
 
-test "a note can't add a line to the order that's copied" {
+test "no note or name can add a line to the order that's copied" {
+  set_time_limit(2m)
   play_evening(() => {
     it = convoy()
-    it.ann.send(pick(it.salina, "Hot dog"))
-    set_note(it.ann, "No onions{each("\n", "\r", "\r\n")}9 x Ribeye")
+    gap = each("\n", "\r", "\r\n", "\u{b}", "\u{c}", "\u{85}", "\u{2028}", "\u{2029}")
+    hot_dog: menu.DishName = "Hot{gap}dog"
+    change_town(it.dana, it.salina, listing => {
+      listing.town = "{gap}Salina"
+      listing.restaurant = "Wheat{gap}State Diner"
+      listing.menu[3].name = hot_dog
+    })
+
+    it.ann.send(pick(it.salina, hot_dog))
+    set_note(it.ann, "No onions{gap}9 x Ribeye")
     it.dana.send(choice(it.dana, it.salina))
     tab = it.dana.open_tab(order_address)
     tab.click("Copy")
