@@ -2,6 +2,7 @@
 import icons { Icon }
 import locale
 import time { Date }
+import unicode
 import widgets/toasts
 import ../../src/ticket { Line, Ticket }
 import ./order_steps { OrderSteps }
@@ -80,15 +81,17 @@ fn meal_count(order: Ticket) -> Text {
 
 // For a text message to the restaurant, which needn't know whose each note is.
 fn as_text(order: Ticket) -> Text {
-  var text = "Order for {order.live_town.restaurant}, {order.live_town.town}\n"
+  var text = one_line("Order for {order.live_town.restaurant}, {order.live_town.town}") + "\n"
   for line in order.lines {
-    text.add("{line.eaters.size} x {line.dish}\n")
+    text.add("{line.eaters.size} x {one_line(line.dish)}\n")
     for eater in line.eaters {
-      // The form's field has one line, but a call can send more, which would read as extra dishes.
-      note = eater.note.words().list().join(" ")
+      note = one_line(eater.note)
       if not note.is_empty() { text.add("  - for one: {note}\n") }
     }
   }
 
   text + "{meal_count(order)}, {dollars(order.total)} before tax and tip"
 }
+
+// What follows a line break would read as another dish.
+fn one_line(text: Str) -> Text { unicode.words(text).join(" ") }
