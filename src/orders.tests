@@ -74,6 +74,18 @@ test "a choice is stopped if someone else would now go unfed, but not if they ch
   })
 }
 
+test "a choice is stopped if a namesake would now go unfed in someone's place" {
+  play_evening(() => {
+    it = convoy()
+    _ = it.bo.send(Server.account.rename(Edit.of("Bo", "Ann")))
+    it.ann.send(pick(it.salina, "Ribeye"))
+    as_seen = choice(it.dana, it.salina)
+    it.ann.send(Server.picks.set(it.salina, none))
+    it.bo.send(pick(it.salina, "Hot dog"))
+    expect it.dana.send(as_seen) fails e and e.message.contains("who would go unfed there")
+  })
+}
+
 test "a town can't be chosen after its last orders, though a later one can" {
   play_evening(() => {
     it = convoy()
