@@ -44,6 +44,28 @@ spec fn may_choose(db: State, now: Moment, choice: Choice) -> Bool {
     and choice.unfed == missing_names(db.servings(night, choice.town_id, town))
 }
 
+// Whenever a lead's choice is accepted, it leaves out the same people, and not just the same names.
+pub proof fn choice_fixes_who_is_unfed(
+  choice: Choice,
+  earlier: State,
+  looked_at: Moment,
+  later: State,
+  chosen_at: Moment,
+) {
+  require may_choose(earlier, looked_at, choice) and may_choose(later, chosen_at, choice)
+
+  claim every person_id: Text {
+    is_unfed(earlier, night_of(looked_at), choice.town_id, person_id)
+      == is_unfed(later, night_of(chosen_at), choice.town_id, person_id)
+  }
+}
+
+spec fn is_unfed(db: State, night: Date, town_id: Text, person_id: Text) -> Bool {
+  db.towns.row((night, town_id)) is some(town) and any it in db.servings(night, town_id, town) {
+    it.person_id == person_id and it.meal is :missing
+  }
+}
+
 // The lead phones the restaurant, and this only records that they have, or that it has canceled.
 export mutation set_placed(
   staff: Staff,
