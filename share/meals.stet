@@ -16,6 +16,14 @@ pub fn missing_names(servings: [Serving]) -> List<Text> {
   servings.filter(serving => serving.meal is :missing).map(serving => copy serving.name).sorted()
 }
 
+pub fn missing_ids(servings: [Serving]) -> List<Text> {
+  claim every id: Text {
+    result.has(id) == (any it in servings { it.person_id == id and it.meal is :missing })
+  }
+
+  servings.filter(serving => serving.meal is :missing).map(serving => copy serving.person_id)
+}
+
 pub fn Meal.dish(self) -> Dish? {
   claim match result {
     some(dish) => self == :picked(dish) or self == :fallback(dish)

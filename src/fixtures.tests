@@ -13,6 +13,7 @@ import ./outlook { LiveTown }
 import ./people { invited }
 import ./towns
 import ./picks
+import ./planning
 
 // Dana is the lead. The last two are the ids of tonight's towns.
 pub data Convoy { dana: TestClient, ann: TestClient, bo: TestClient, salina: Text, limon: Text }
@@ -89,11 +90,11 @@ pub fn set_note(member: TestClient, note: crew.NoteText) {
   _ = member.send(Server.crew.set_preferences(Edit.of(was, Preferences { ..was, note })))
 }
 
-// The call that would choose a town, as `viewer` sees it now.
-pub fn choice(viewer: TestClient, town_id: Str) -> ExportCall<()> {
-  tonight = viewer.send(Server.picks.mine())
-  mine = tonight.towns.first_where(it => it.town.id == town_id) else panic("it isn't listed")
-  Server.orders.choose(Seen.of(mine.town.choice()))
+// The call that would choose a town, as `lead` sees it now.
+pub fn choice(lead: TestClient, town_id: Str) -> ExportCall<()> {
+  board = lead.send(Server.planning.board())
+  plan = board.towns.first_where(it => it.town.id == town_id) else panic("it isn't listed")
+  Server.orders.choose(Seen.of(plan.choice))
 }
 
 pub fn live_town(viewer: TestClient) -> LiveTown {

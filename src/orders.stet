@@ -2,10 +2,10 @@
 import calls { Seen }
 import time { Date }
 import server/backend { Staff, Tx }
-import ../share/meals { missing_names }
+import ../share/meals { missing_ids, missing_names }
 import ./access
 import ./nights { night_of }
-import ./outlook { Choice, LiveTown, Outlook }
+import ./outlook { Choice, LiveTown }
 import ./state { Order, State }
 
 // The order is made from the picks as they are now, and they're frozen from here on.
@@ -25,12 +25,12 @@ export mutation choose(staff: Staff, edit db: State, edit tx: Tx, seen: Seen<Cho
   db.check_not_frozen(night)
   town = access.town(db, viewer, night, town_id)
   town.check_open(tx.now)
+  servings = db.servings(night, town_id, town)
   seen.check_unchanged(
-    Outlook(db, viewer, night, town_id, tx.now).choice(),
+    Choice(town_id, town.listing, servings),
     "That town, or who would go unfed there, has changed. Have another look.",
   )
 
-  servings = db.servings(night, town_id, town)
   db.orders.insert(night, Order { id: tx.new_id(), town_id, servings })
 }
 
@@ -42,6 +42,7 @@ spec fn may_choose(db: State, now: Moment, choice: Choice) -> Bool {
     and choice.town == town.listing.town
     and choice.restaurant == town.listing.restaurant
     and choice.unfed == missing_names(db.servings(night, choice.town_id, town))
+    and choice.unfed_ids == missing_ids(db.servings(night, choice.town_id, town))
 }
 
 // Whenever a lead's choice is accepted, it leaves out the same people, and not just the same names.

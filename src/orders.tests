@@ -99,7 +99,7 @@ test "a town can't be chosen after its last orders, though a later one can" {
 test "the crew can't choose a town, place its order or call it off" {
   play_evening(() => {
     it = convoy()
-    expect it.ann.send(choice(it.ann, it.salina)) fails e and e.kind is :forbidden
+    expect it.ann.send(choice(it.dana, it.salina)) fails e and e.kind is :forbidden
     it.dana.send(choice(it.dana, it.salina))
     seen = Seen.of(live_town(it.ann))
     expect it.ann.send(Server.orders.set_placed(seen, true)) fails e and e.kind is :forbidden

@@ -2,7 +2,7 @@
 import time { Date }
 import server/backend { Now }
 import ../share/listing { Listing }
-import ../share/meals { missing_names }
+import ../share/meals { Serving, missing_ids, missing_names }
 import ./access { Viewer }
 import ./nights
 import ./state { State }
@@ -42,11 +42,24 @@ pub spec fn Outlook.is_true(self, db: State, night: Date, now: Moment) -> Bool {
   @listing == town.listing and counts_down and counts_heads
 }
 
-// What a lead's choice of a town depends on. It doesn't matter if someone has switched dishes.
-pub data Choice { town_id: Text, town: Text, restaurant: Text, unfed: List<Text> }
+// What a lead's choice of a town depends on. It doesn't matter if someone has switched dishes. Two
+// people may share a name, so it has the ids of the unfed too.
+pub data Choice {
+  town_id: Text,
+  town: Text,
+  restaurant: Text,
+  unfed: List<Text>,
+  unfed_ids: List<Text>,
+}
 
-pub fn Outlook.choice(self) -> Choice {
-  Choice { town_id: @id, town: @listing.town, restaurant: @listing.restaurant, unfed: @unfed }
+pub fn Choice.new(town_id: Str, listing: Listing, servings: [Serving]) -> Choice {
+  Choice {
+    town_id,
+    town: listing.town,
+    restaurant: listing.restaurant,
+    unfed: missing_names(servings),
+    unfed_ids: missing_ids(servings),
+  }
 }
 
 // `order_id` tells an order from an earlier one for the same town, which was called off.

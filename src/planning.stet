@@ -2,7 +2,7 @@
 import fields
 import time { Date }
 import server/backend { Now, Staff }
-import ../share/meals { Serving }
+import ../share/meals { Serving, missing_ids }
 import ../share/menu { Usd }
 import ./access { Viewer }
 import ./account
@@ -41,6 +41,7 @@ export query board(staff: Staff, db: State, now: Now) -> Board {
         and plan.total.units == tally.cents(plan.servings)
         and plan.choice.town_id == plan.town.id
         and plan.choice.unfed == plan.town.unfed
+        and plan.choice.unfed_ids == missing_ids(plan.servings)
     }
   }
 
@@ -74,5 +75,10 @@ export query board(staff: Staff, db: State, now: Now) -> Board {
 fn town_plan(db: State, viewer: Viewer, night: Date, id: Str, now: Now) -> TownPlan {
   servings = access.servings(db, viewer, night, id)
   town = Outlook(db, viewer, night, id, now)
-  TownPlan { choice: town.choice(), town, total: tally.total(servings), servings }
+  TownPlan {
+    choice: Choice(id, town.listing, servings),
+    town,
+    total: tally.total(servings),
+    servings,
+  }
 }
