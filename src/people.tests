@@ -120,6 +120,15 @@ test "a screen that's behind can't let in or turn away someone who is now a lead
   })
 }
 
+test "a screen that's behind can't let in someone who has been turned away" with scenarios {
+  play(() => {
+    (admin, _) = (signed_in("admin"), joined("bo"))
+    admin.send(Server.people.turn_away(id_of(admin, "bo")))
+    expect admin.send(Server.people.let_in(id_of(admin, "bo"))) fails e
+      and e.message == "Their account has been disabled. Enable it first."
+  })
+}
+
 fn crew_names(lead: TestClient) -> List<Text> {
   on_crew = lead.send(Server.people.list()).filter(person => person.is_on_road is not none)
   on_crew.map(person => copy person.name).sorted()
