@@ -95,6 +95,9 @@ export mutation withdraw(staff: Staff, edit db: State, edit tx: Tx, id: Text) {
 }
 
 export mutation let_in(staff: Staff, edit db: State, edit tx: Tx, id: Text) {
+  // Someone who has been let in is ordered for, or else is listed as missing.
+  claim if succeeds { db.crew.row(id) is not none }
+
   member = tx.members.get(id) else fail calls.not_found("That person's account is gone.")
 
   // A screen that's out of date mustn't demote someone who has since been made a lead.
