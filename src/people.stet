@@ -101,9 +101,14 @@ export mutation let_in(staff: Staff, edit db: State, edit tx: Tx, id: Text) {
   member = tx.members.get(id) else fail calls.not_found("That person's account is gone.")
 
   // A screen that's out of date mustn't demote someone who has since been made a lead.
-  if member.role >= Role.crew.rank() { return }
-  members.set_role(edit tx, id, Role.crew.rank(), members.as_staff(staff), database)
+  if member.role < Role.crew.rank() {
+    members.set_role(edit tx, id, Role.crew.rank(), members.as_staff(staff), database)
+  }
+
   update_crew(edit db, tx, id)
+  if not db.crew.has(id) {
+    fail calls.invalid("Their account has been disabled. Enable it first.")
+  }
 }
 
 export mutation turn_away(staff: Staff, edit _db: State, edit tx: Tx, id: Text) {

@@ -126,6 +126,8 @@ test "a screen that's behind can't let in someone who has been turned away" with
     admin.send(Server.people.turn_away(id_of(admin, "bo")))
     expect admin.send(Server.people.let_in(id_of(admin, "bo"))) fails e
       and e.message == "Their account has been disabled. Enable it first."
+    admin.send(Server.people.set_disabled(id_of(admin, "bo"), false))
+    expect admin.send(Server.people.waiting_count()) == 1
   })
 }
 
