@@ -61,6 +61,37 @@ test "a lead pastes a menu, once every line of it can be read" {
   })
 }
 
+test "a town isn't saved without the dishes that are still in the paste box" {
+  play_evening(() => {
+    it = convoy()
+    tab = it.dana.open_tab("/towns/{it.salina}/edit")
+    tab.click("Paste a menu")
+    tab.type(css("textarea"), "Catfish 13 gf")
+    tab.click("Save")
+    expect tab.has_text(css("main"), "The pasted dishes aren't on the menu yet.")
+
+    tab.click("Add 1 dish")
+    tab.click("Save")
+    expect first_menu(it.dana).last() == "Catfish 13.00 gluten_free"
+  })
+}
+
+test "a new town's menu outlasts a reload" {
+  play_evening(() => {
+    (dana, _) = invited("Dana", :lead)
+    tab = dana.open_tab("/towns/new")
+    fill_in_hays(tab)
+    tab.click("Paste a menu")
+    tab.type(css("textarea"), "Catfish 13 gf")
+    tab.click("Add 1 dish")
+    wait(2s)
+    tab.reload()
+    expect tab.value("Town") == "Hays"
+    tab.click("Add to tonight")
+    expect first_menu(dana) == ["Fried chicken 11.50 ", "Catfish 13.00 gluten_free"]
+  })
+}
+
 test "a lead starts from yesterday's menu" {
   play_evening(() => {
     dana = convoy().dana
