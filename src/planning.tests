@@ -92,6 +92,49 @@ test "a new town's menu outlasts a reload" {
   })
 }
 
+type Entry = typed | pasted | left_in_paste_box
+type Departure = submit | reload | link_and_back | close_and_reopen
+
+test "however a dish is entered and its form is left, it's saved or is still on the screen" {
+  set_time_limit(5m)
+  play_evening(() => {
+    it = convoy()
+    address = each("/towns/new", "/towns/{it.salina}/edit")
+    var tab = it.dana.open_tab(address)
+    fill_in_hays(tab)
+    entry = each(Entry.all)
+    if entry is :typed {
+      tab.click("Add a dish")
+      row = tab.count(css(".dish-fields"))
+      tab.type("Dish {row}", "Catfish")
+      tab.type("Price of dish {row}", "13")
+    } else {
+      tab.click("Paste a menu")
+      tab.type(css("textarea"), "Catfish 13")
+      if entry is :pasted { tab.click("Add 1 dish") }
+    }
+
+    wait(2s)
+    match each(Departure.all) {
+      :submit => tab.click(css(".town-form footer .primary"))
+      :reload => tab.reload()
+      :link_and_back => {
+        tab.click("My dinner")
+        tab.back()
+      }
+      :close_and_reopen => {
+        tab.close()
+        tab = it.dana.open_tab(address)
+      }
+    }
+
+    wait(2s)
+    plans = it.dana.send(Server.planning.board()).towns
+    is_saved = plans.any(plan => plan.town.listing.menu.any(dish => dish.name == "Catfish"))
+    expect is_saved or tab.screen().contains("Catfish")
+  })
+}
+
 test "a lead starts from yesterday's menu" {
   play_evening(() => {
     dana = convoy().dana
