@@ -55,6 +55,8 @@ The brief leaves these open. Each has the answer that the app gives today.
 - A night has up to 8 towns, and a menu has 1 to 100 dishes, each with a name of its own.
 - A pasted line's price is its one number that has a $ or cents, or else its only number after the
   first word. A line with two that could be the price is refused.
+- A town's form is kept on the lead's device until it's saved, canceled or discarded. It can't be
+  saved while its paste box has text.
 - A fallback is a set of labels, and a dish has to have all of them. With none, any dish matches.
   A vegan dish also counts as vegetarian and dairy-free.
 - Of equally cheap dishes, a fallback gets the one that's first on the menu.

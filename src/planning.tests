@@ -1,4 +1,5 @@
 // A lead lists towns, compares them and chooses one, through the page.
+import calls { Seen }
 import test_tabs { BrowserTab, css }
 import server/scenarios { TestClient, becomes_true, wait }
 import ./fixtures { Convoy, choice, convoy, live_town, pick, play_evening, set_fallback, set_note }
@@ -89,6 +90,29 @@ test "a new town's menu outlasts a reload" {
     expect tab.value("Town") == "Hays"
     tab.click("Add to tonight")
     expect first_menu(dana) == ["Fried chicken 11.50 ", "Catfish 13.00 gluten_free"]
+  })
+}
+
+test "a town that has been added or canceled doesn't come back in the next form" {
+  play_evening(() => {
+    tab = invited("Dana", :lead).0.open_tab("/towns/new")
+    fill_in_hays(tab)
+    wait(2s)
+    tab.click(each("Add to tonight", "Cancel"))
+    tab.click("Add a town")
+    expect tab.value("Town") == "" and tab.value("Dish 1") == ""
+  })
+}
+
+test "a lead can still read their edit of a town that another has dropped" {
+  play_evening(() => {
+    it = convoy()
+    tab = it.dana.open_tab("/towns/{it.salina}/edit")
+    tab.type("Dish 1", "Catfish")
+    wait(2s)
+    it.dana.send(Server.towns.drop(Seen.of(it.dana.send(Server.towns.one(it.salina)))))
+    expect becomes_true(3s, () => tab.is_visible("That town isn't on tonight's list."))
+    expect tab.screen().contains("Catfish")
   })
 }
 

@@ -1,11 +1,18 @@
 // The part of a town's form that has its dishes.
+import calls
 import editing { Draft }
 import icons { Icon }
 import ../../share/menu { Dish, Label, Labels, Menu }
 import ./pasted_menu { PastedDish, read_line }
 
-pub view MenuFields(edit dishes: Draft<Menu>) {
+// `pasted_text` is what's in the paste box, and isn't part of the menu until it has been added.
+pub view MenuFields(edit dishes: Draft<Menu>, edit pasted_text: Text) {
   var is_pasting = false
+
+  fn close_paste_box() {
+    @pasted_text = ""
+    @is_pasting = false
+  }
 
   fn add_dish() {
     id = new_dish_id()
@@ -20,7 +27,7 @@ pub view MenuFields(edit dishes: Draft<Menu>) {
         .set(Dish { id: new_dish_id(), name: dish.name, price: dish.price, labels: dish.labels })
     }
 
-    @is_pasting = false
+    close_paste_box()
   }
 
   <div class="card stack" form-part={edit @dishes}>
@@ -38,9 +45,15 @@ pub view MenuFields(edit dishes: Draft<Menu>) {
       </button>
     </div>
     if @is_pasting {
-      <PasteBox on.add={add_pasted(value)} on.close={@is_pasting = false}/>
+      <PasteBox text={edit @pasted_text} on.add={add_pasted(value)} on.close={close_paste_box()}/>
     }
   </div>
+}
+
+pub fn check_all_added(pasted_text: Str) {
+  if not pasted_text.is_blank() {
+    fail calls.invalid("The pasted dishes aren't on the menu yet. Add them, or press Never mind.")
+  }
 }
 
 // Two leads may add rows at once, and a row mustn't get an id that another has had.
@@ -84,8 +97,7 @@ pub view LabelBoxes(edit labels: Draft<Labels>, title: Str) {
   </div>
 }
 
-view PasteBox(on.add: List<PastedDish>, on.close) {
-  var text = ""
+view PasteBox(edit text: Text, on.add: List<PastedDish>, on.close) {
   live lines = @text.lines().filter(line => not line.is_blank()).map(line => Text(line))
   live dishes = @lines.filter_map(line => read_line(line))
   live unreadable = @lines.first_where(line => read_line(line) is none)

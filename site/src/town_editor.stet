@@ -1,4 +1,5 @@
 // The screens on which a lead adds a town, or changes one.
+import drafts
 import editing { Draft }
 import router
 import text_search
@@ -6,12 +7,13 @@ import widgets/combobox
 import ../../share/listing { Listing, TimeZone }
 import ../../src/towns
 import ./layout { Field }
-import ./menu_editor { MenuFields }
+import ./menu_editor { MenuFields, check_all_added }
 import ./shell { Shell }
 
 view NewTown() at "/towns/new" in Shell {
   live earlier = await Server.towns.earlier()
   var draft = Draft<Listing>.blank().preset((edit new) => { _ = new.menu.add().id.set(0) })
+  var pasted_text = ""
 
   <title>"Add a town"</title>
   <h1>"Add a town"</h1>
@@ -23,11 +25,13 @@ view NewTown() at "/towns/new" in Shell {
     edits={edit @draft}
     key={1}
     on.submit={
+      check_all_added(@pasted_text)
       _ = await Server.towns.add(form)
       router.push("/towns")
     }
   >
-    <ListingFields listing={edit @draft}/>
+    <ListingFields listing={edit @draft} pasted_text={edit @pasted_text}/>
+    <drafts.Autosave name="town"/>
     <Buttons label="Add to tonight"/>
   </form>
 }
@@ -60,6 +64,7 @@ fn place_name(listing: Listing) -> Text { "{listing.town} · {listing.restaurant
 view EditTown(id: Text) at "/towns/{id}/edit" in Shell {
   live town = await Server.towns.one(id)
   var draft = Draft.of(@town.listing)
+  var pasted_text = ""
 
   <title>"Edit {@town.listing.town}"</title>
   <hgroup>
@@ -71,16 +76,18 @@ view EditTown(id: Text) at "/towns/{id}/edit" in Shell {
     edits={edit @draft}
     key={@town.id}
     on.submit={
+      check_all_added(@pasted_text)
       await Server.towns.update(@town.id, form)
       router.push("/towns")
     }
   >
-    <ListingFields listing={edit @draft}/>
+    <ListingFields listing={edit @draft} pasted_text={edit @pasted_text}/>
+    <drafts.Autosave name="town"/>
     <Buttons label="Save"/>
   </form>
 }
 
-view ListingFields(edit listing: Draft<Listing>) {
+view ListingFields(edit listing: Draft<Listing>, edit pasted_text: Text) {
   <div class="card place-fields">
     <Field label="Town" value={edit @listing.town} required/>
     <Field label="Restaurant" value={edit @listing.restaurant} required/>
@@ -93,12 +100,21 @@ view ListingFields(edit listing: Draft<Listing>) {
       </select>
     </label>
   </div>
-  <MenuFields dishes={edit @listing.menu}/>
+  <MenuFields dishes={edit @listing.menu} pasted_text={edit @pasted_text}/>
 }
 
 view Buttons(label: Str) {
   <footer>
-    <button type="button" class="ghost" on.click={router.push("/towns")}>"Cancel"</button>
+    <button
+      type="button"
+      class="ghost"
+      on.click={
+        form.reset()
+        router.push("/towns")
+      }
+    >
+      "Cancel"
+    </button>
     <button class="primary">{label}</button>
   </footer>
 }
