@@ -31,6 +31,15 @@ export mutation set_preferences(
     db.crew.row(tx.user_id) is some(diner) and diner.fallback == result.fallback
   }
 
+  // It's the one that they asked for, and their note is saved just as they wrote it.
+  claim if succeeds {
+    result == change.over(preferences_of(old db, access.viewer(user)))
+  }
+
+  claim if succeeds and user.id == tx.user_id {
+    access.kitchen_note(db, access.viewer(user), user.id) == result.note
+  }
+
   viewer = access.viewer(user)
   db.check_not_frozen(night_of(tx.now))
   wanted = change.over(preferences_of(db, viewer))
@@ -40,11 +49,17 @@ export mutation set_preferences(
 }
 
 export mutation set_on_road(user: User, edit db: State, edit tx: Tx, is_on_road: Bool) {
+  claim if succeeds { db.crew.row(tx.user_id)?.is_on_road == is_on_road }
+
   _ = access.viewer(user)
   change_on_road(edit db, tx.now, tx.user_id, is_on_road)
 }
 
 pub fn change_on_road(edit db: State, now: Moment, id: Str, is_on_road: Bool) {
+  // Nobody else's place changes, and they keep their fallback.
+  claim db.crew.differs_only_at((old db).crew, id)
+  claim db.crew.row(id)?.fallback == (old db).crew.row(id)?.fallback
+
   db.check_not_frozen(night_of(now))
   diner = db.crew.get(id) else fail calls.not_found("That person isn't on the crew.")
   db.crew.put(id, Diner { ..diner, is_on_road })

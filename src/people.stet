@@ -124,6 +124,8 @@ export mutation set_role(staff: Staff, edit db: State, edit tx: Tx, id: Text, ro
 }
 
 export mutation set_on_road(_: Staff, edit db: State, edit tx: Tx, id: Text, is_on_road: Bool) {
+  claim if succeeds { db.crew.row(id)?.is_on_road == is_on_road }
+
   crew.change_on_road(edit db, tx.now, id, is_on_road)
 }
 

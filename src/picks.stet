@@ -44,6 +44,11 @@ export query mine(user: User, db: State, now: Now) -> MyNight {
     every it in result.towns { shows_own_meal(it, db, result.night, user.id) }
   }
 
+  // They're told of each label that a pick had when they made it, and no longer has.
+  claim if succeeds {
+    every it in result.towns { warns_of_lost_labels(it, db, result.night, user.id) }
+  }
+
   // "Your dinner" is what the live order has for them.
   claim if succeeds {
     own = db.orders.row(result.night)?.servings.first_where(it => it.person_id == user.id)
@@ -68,6 +73,8 @@ fn my_town(db: State, viewer: Viewer, night: Date, id: Str, now: Now) -> MyTown 
     result.town.id == id and shows_own_meal(result, db, night, viewer.id)
   }
 
+  claim if succeeds { warns_of_lost_labels(result, db, night, viewer.id) }
+
   (pick, meal) = (access.own_pick(db, viewer, night, id), access.own_meal(db, viewer, night, id))
   lost_labels: List<Label> = if pick is some(seen) and meal is :picked(dish) {
     seen.labels.filter(label => not dish.counts_as(label))
@@ -88,12 +95,21 @@ spec fn shows_own_meal(shown: MyTown, db: State, night: Date, person_id: Text) -
   }
 }
 
+spec fn warns_of_lost_labels(shown: MyTown, db: State, night: Date, person_id: Text) -> Bool {
+  pick = db.picks.row((night, shown.town.id, person_id)) else return shown.lost_labels.is_empty()
+  :picked(dish) = shown.meal else return shown.lost_labels.is_empty()
+  every label: Label {
+    shown.lost_labels.has(label) == (pick.labels.has(label) and not dish.counts_as(label))
+  }
+}
+
 // `dish` is as the page showed it, or none to take a pick back. Its price is ignored.
 export mutation set(user: User, edit db: State, edit tx: Tx, town_id: Text, dish: Dish?) {
   // A fair pick is always accepted, and is saved as it was asked for.
   claim succeeds == may_pick(old db, user, tx.now, town_id, dish)
   claim if succeeds {
-    db.picks.row((night_of(tx.now), town_id, tx.user_id))?.dish == dish?.name
+    saved = db.picks.row((night_of(tx.now), town_id, tx.user_id))
+    saved?.dish == dish?.name and saved?.labels == dish?.labels
   }
 
   claim db.picks.differs_only_at((old db).picks, (night_of(tx.now), town_id, tx.user_id))

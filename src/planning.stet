@@ -33,6 +33,14 @@ export query board(staff: Staff, db: State, now: Now) -> Board {
       and every plan in result.towns { plan.town.is_true(db, result.night, now) }
   }
 
+  // No town is left off the board.
+  claim if succeeds {
+    every id: Text {
+      (any plan in result.towns { plan.town.id == id })
+        == (db.towns.row((result.night, id)) is not none)
+    }
+  }
+
   // Each town's meals and cost are those of its order.
   claim if succeeds {
     every plan in result.towns {

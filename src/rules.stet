@@ -129,6 +129,13 @@ pub fn order_follows_picks(before: State, after: State, tx: Tx) -> Bool {
   })
 }
 
+// Otherwise the crew would be told that dinner is on its way, and nobody would phone for it.
+pub fn order_starts_unplaced(before: State, after: State) -> Bool {
+  after.orders.all_changes(before.orders, (_, was, now) => {
+    was is not none or now?.is_placed != true
+  })
+}
+
 pub fn order_stays_whole(before: State, after: State) -> Bool {
   after.orders.all_changes(before.orders, (_, was, now) => {
     order = was else return true

@@ -163,6 +163,12 @@ pub State is saved_state.Stored {
     )
     proved require order_follows_picks
 
+    order_starts_unplaced = tx.keeps_rule(
+      "a new order isn't marked as placed",
+      rules.order_starts_unplaced(before, after),
+    )
+    proved require order_starts_unplaced
+
     order_stays_whole = tx.keeps_rule(
       "an order never changes, and isn't called off while it's placed",
       rules.order_stays_whole(before, after),

@@ -205,6 +205,12 @@ test "an order is made from the picks, for one of tonight's towns that's still o
   expect broken_by("dana", db => db.orders.put(tonight, each(starved, short))) == rule
 }
 
+test "a new order isn't marked as placed" {
+  placed = Order { ..order_for("salina"), is_placed: true }
+  expect broken_by("dana", db => db.orders.put(tonight, placed))
+    == "a new order isn't marked as placed"
+}
+
 test "while a town is live, picks, fallbacks and menus don't change" {
   rule = "while a town is live, picks, fallbacks and menus don't change"
   (live, note) = (live_state(), Private("ann", KitchenNote { text: "No onions" }))
