@@ -12,7 +12,22 @@ The brief leaves these open. Each has the answer that the app gives today.
   changes its time.
 - **Should a night last until 4 AM everywhere?** It ends at 10:00 UTC, which in winter is 2 AM
   Pacific and 3 AM Mountain. Later last orders are accepted and shown, but the town closes when the
-  night ends, and its countdown runs to then.
+  night ends, and its countdown runs to then. An order that hasn't been phoned in by then loses its
+  kitchen notes, allergies included, and can't be marked as placed. The alternative is to keep a
+  night open until its last town closes.
+- **Should last orders at 4 or 5 AM mean the next morning?** Today they mean the morning that has
+  gone, so such a town can't be added, and changing a town's time to 4:00 AM closes it at once. For
+  an all-night diner, the lead has to enter 3:59 AM.
+- **Should a lead be warned that someone's pick has lost a label?** Today only its owner is. If they
+  don't look before the freeze, they're ordered a dish that's no longer marked, say, nut-free, and
+  the order doesn't say so. The alternatives are to flag it on the board and the order, or to use
+  their fallback.
+- **May two people have the same name?** Yes, and anyone can change theirs. Lists of the unfed and
+  orders then show it twice, with nothing to tell them apart. The alternative is to refuse a name
+  that's in use.
+- **Should a kitchen note be erased when its owner leaves the crew?** Today it's kept for good,
+  though their fallback is cleared, and they can't sign in to erase it. So a lead who disables
+  someone and enables them again clears their fallback, and nothing tells them that.
 - **May a lead pick for someone, such as a driver?** No. That's what a fallback is for.
 - **Where is the convoy?** In the mainland United States. Prices are in dollars, before tax and
   tip, and each town is in one of its time zones.
@@ -35,7 +50,8 @@ The brief leaves these open. Each has the answer that the app gives today.
 3. Everyone who is on the road is in the order once, with a dish or as missing.
 4. Only one town is live on a night.
 5. While a town is live, nobody's picks change, whatever their screen shows. Nor do the menus.
-6. An order never changes. It can only be called off whole, and not while it's placed.
+6. An order starts as not placed, and never changes. It can only be called off whole, and not while
+   it's placed.
 7. Nobody picks in a town, or chooses it, once its last orders have passed.
 8. Nobody changes your picks, your fallback or your kitchen note but you. Your pick goes with its
    town if that's dropped, and your fallback goes if you leave the crew.
@@ -63,12 +79,15 @@ The brief leaves these open. Each has the answer that the app gives today.
 - A fallback, a kitchen note and being off the road all last from night to night. Picks don't.
 - A pick is of a dish's name. If that dish is renamed or removed, the pick no longer counts, and its
   owner is told. If it only loses a label, the pick stands, and its owner is warned.
-- A lead's choice is stopped if who would go unfed there has changed since they looked.
+- A lead's choice is stopped if who would go unfed there has changed since they looked, even if it's
+  to someone with the same name.
 - Someone who is off the road can't pick, isn't ordered for, and isn't counted as missing.
 - Someone who joins or leaves the crew while a town is live isn't added to its order, or taken off.
   The live town's headcount, cost and meals are its order's, and a lead sees a latecomer there as
   "Not in the order".
-- An order shows kitchen notes only on its own night. When it's copied, each note takes one line.
+- An order shows kitchen notes only on its own night. When it's copied, each note and name takes
+  one line.
 - An order has a button to phone its restaurant only if the phone number has its area code.
 - "Our stops" has the latest 365 orders, and a new town can start from any of the latest 300 listed.
+- Someone who has been turned away or disabled can't be let in until their account is enabled.
 - Someone who has been invited is on the crew at once, so they're missing until they sign in and pick.

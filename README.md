@@ -30,8 +30,9 @@ checked as each change is saved. They don't look at rows that were saved before 
   on the road exactly once.
 - While a town is live, no pick, menu or kitchen note changes, and nor does the fallback of anyone
   who stays on the crew.
-- A night's order is never edited. It can only be called off whole, and not while it's marked as
-  placed. A night has room for only one. The record of a call-off names its town.
+- A night's order starts as not placed, and is never edited. It can only be called off whole, and
+  not while it's marked as placed. A night has room for only one. The record of a call-off names its
+  town.
 - A pick is of a dish that's on that town's menu at the time, and from someone who is on the road.
   A dropped town's picks go with it.
 - Nobody picks in a town, chooses it or adds it after its closing time. That's the first moment at
@@ -49,9 +50,12 @@ checked as each change is saved. They don't look at rows that were saved before 
   price for each of them. Everyone in the order is on one line or is listed as missing. The total is
   the sum of the lines, and of the meals. On its own night, each eater's saved note is beside them.
 - The people shown as unfed in a town are exactly those whom its order lists as missing, or would if
-  it were chosen now. When a lead chooses, the order is missing just the names that they were shown.
+  it were chosen now. When a lead chooses, the order is missing just the people that they were
+  shown, even if two share a name.
 - The meal that you're shown for a town is the one that its order has for you, or would have. The
   totals on the lead's board and in "Our stops" are those of the orders.
+- Each of tonight's towns is on your screen and on the lead's board.
+- You're sent each label that your pick had on your screen when you made it, and has lost since.
 - A town is shown with its saved last orders and time zone, and counts down to its closing time, or
   to the end of the night if that's sooner.
 
@@ -59,6 +63,8 @@ checked as each change is saved. They don't look at rows that were saved before 
 - A pick is accepted and saved if you're on the road, the dish is on the menu, the town is open and
   none is live. A lead can always choose an open town that's as they saw it, if none is live. They
   can always read an order, and call off tonight's if it's as they saw it and isn't placed.
+- If a change to a fallback, a kitchen note or being on the road is accepted, it's saved as it was
+  asked for. That such a change is accepted is only tested.
 
 **Privacy** (src/privacy.stet). It covers the three queries that aren't for leads alone, including
 their refusals, but not how long they take.
@@ -74,7 +80,9 @@ their refusals, but not how long they take.
 - Everything that the page does with a reply, including the order's count of meals, the text that's
   copied, and the freeze's reaching a screen that's open. A screen with no signal can't hear of the
   freeze, but its picks are refused.
-- Reading a pasted menu, and the warning about a pick that has lost a label or left the menu.
+- Reading a pasted menu, the number that the Phone button dials, keeping a town's form through a
+  reload, and the warning about a pick that has left the menu. A pasted line whose only $ is on an
+  extra, as in "Burger 10 add bacon $2", is read at that price, so look over what's added.
 - That the crew can't learn each other's dishes, fallbacks or addresses in any other way, and that
   no mutation's reply gives a secret away. Who would go unfed is no secret, so it can hint at
   someone's fallback.
@@ -84,17 +92,18 @@ their refusals, but not how long they take.
   off. A normal run tries each race in only four orders, and `stet test --for 1m` tries more.
 
 That a menu has 1 to 100 dishes with names of their own, and the limits on prices and lengths, are
-checked at run time, as each request is read.
+checked at run time, as each request is read. That someone who has just been let in is on the crew
+is checked on every call.
 
 ## Finding your way
 - share/ has the menus and the rule for one person's meal, which the page uses too.
 - src/ is the server. Start with state.stet, rules.stet and access.stet.
 - site/ is the page, which starts in site/src/app.stet.
 
-The page uses Stet's look, tables, tabs, menus, dialogs, toasts, combobox and icons. It leaves out
-MultiSelect, since six labels fit in a row and take one tap each, and extra/sortable, since a menu
-stays in the order that the restaurant prints it. Its countdowns don't use widgets/relative_time,
-since they have to follow the server's clock.
+The page uses Stet's look, tables, tabs, menus, dialogs, toasts, combobox, drafts and icons. It
+leaves out MultiSelect, since six labels fit in a row and take one tap each, and extra/sortable,
+since a menu stays in the order that the restaurant prints it. Its countdowns don't use
+widgets/relative_time, since they have to follow the server's clock.
 
 ## Putting it online
 Stet's pages are experimental, and `stet doc KNOWN.pages` lists their known bugs.
