@@ -26,8 +26,8 @@ The brief leaves these open. Each has the answer that the app gives today.
   orders then show it twice, with nothing to tell them apart. The alternative is to refuse a name
   that's in use.
 - **Should a kitchen note be erased when its owner leaves the crew?** Today it's kept for good,
-  though their fallback is cleared, and they can't sign in to erase it. So a lead who disables
-  someone and enables them again clears their fallback, and nothing tells them that.
+  and they can't sign in to erase it. Their fallback is cleared, so it's the opposite for that: a
+  lead who disables someone by mistake can't give it back.
 - **May a lead pick for someone, such as a driver?** No. That's what a fallback is for.
 - **Where is the convoy?** In the mainland United States. Prices are in dollars, before tax and
   tip, and each town is in one of its time zones.

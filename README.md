@@ -55,7 +55,8 @@ checked as each change is saved. They don't look at rows that were saved before 
 - The meal that you're shown for a town is the one that its order has for you, or would have. The
   totals on the lead's board and in "Our stops" are those of the orders.
 - Each of tonight's towns is on your screen and on the lead's board.
-- You're sent each label that your pick had on your screen when you made it, and has lost since.
+- If your meal in a town is your own pick, you're sent each label that it was picked with and has
+  lost since.
 - A town is shown with its saved last orders and time zone, and counts down to its closing time, or
   to the end of the night if that's sooner.
 
