@@ -144,7 +144,9 @@ fn set_up_users(name: Str) -> Customer {
   (leaver, leaver_id) = invited("left-{name}", :lead)
   admin.send(Server.people.set_disabled(leaver_id, true))
   every_label = Dish { id: 1, name: "Plain rice", price: 3.00, labels: Label.all.map(it => it) }
-  _ = lead.send(Server.towns.add(Listing { ..salina_listing(), menu: [every_label] }))
+  one_each =
+    Label.all.map(it => Dish { id: 2 + Int(it), name: "Rice {Int(it)}", price: 3.00, labels: [it] })
+  _ = lead.send(Server.towns.add(Listing { ..salina_listing(), menu: [every_label] + one_each }))
   Customer {
     people: [member],
     staff: [admin, copy lead],
