@@ -9,7 +9,7 @@ import ./picks
 
 with scenarios, test_tabs
 
-fn fill_in_hays(tab: BrowserTab) {
+pub fn fill_in_hays(tab: BrowserTab) {
   tab.type("Town", "Hays")
   tab.type("Restaurant", "Al's Chickenette")
   tab.type("Last orders", "21:00")
