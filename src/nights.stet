@@ -2,7 +2,7 @@
 // the morning on which it's planned.
 import time { Date, TimeOfDay }
 import tzdata
-import zone { LocalTime }
+import zone { LocalTime, Zone }
 import ../share/listing { TimeZone }
 
 // The date changes at 10:00 UTC, when the whole crew is asleep, and not in the middle of dinner.
@@ -23,7 +23,7 @@ pub fn end_of(night: Date) -> Moment {
 }
 
 pub fn closing_time(night: Date, last_orders: TimeOfDay, time_zone: TimeZone) -> Moment {
-  spec days_later = if last_orders.hour < 4 { 1 } else { 0 }
+  spec days_later = if last_orders.hour < 6 { 1 } else { 0 }
 
   // It's the first moment at which the town's clocks show the last orders, unless they skip that.
   claim if 0 < night.year < 9998
@@ -37,11 +37,18 @@ pub fn closing_time(night: Date, last_orders: TimeOfDay, time_zone: TimeZone) ->
 
   is_after_midnight = last_orders.hour < 4
   date = if is_after_midnight { night.plus_days(1) else night } else { night }
-  local = tzdata.load(time_zone.tz_name) else panic("each time zone has a real name")
 
   // When the clocks change, the earlier reading is the safe one.
-  match local.to_moment(LocalTime { date, time: last_orders }) {
+  match clocks_of(time_zone).to_moment(LocalTime { date, time: last_orders }) {
     :unique(moment) => moment
     :ambiguous(one, other) | :skipped(one, other) => min(one, other)
   }
+}
+
+pub fn time_on_clocks(moment: Moment, time_zone: TimeZone) -> TimeOfDay {
+  clocks_of(time_zone).to_local(moment).time
+}
+
+fn clocks_of(time_zone: TimeZone) -> Zone {
+  tzdata.load(time_zone.tz_name) else panic("each time zone has a real name")
 }

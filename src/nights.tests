@@ -23,7 +23,9 @@ test "last orders are in the town's own time, in summer and in winter" {
 test "a time in the small hours is after midnight" {
   expect closing("2027-05-20", "00:00", :central) == at("2027-05-21T05:00:00Z")
   expect closing("2027-05-20", "03:59", :central) == at("2027-05-21T08:59:00Z")
-  expect closing("2027-05-20", "04:00", :central) == at("2027-05-20T09:00:00Z")
+  expect closing("2027-05-20", "04:00", :central) == at("2027-05-21T09:00:00Z")
+  expect closing("2027-05-20", "05:59", :eastern) == at("2027-05-21T09:59:00Z")
+  expect closing("2027-05-20", "06:00", :eastern) == at("2027-05-20T10:00:00Z")
 }
 
 test "when the clocks change, a restaurant closes at the earlier reading" {
@@ -56,11 +58,14 @@ test "last orders follow the US clock rules, on every night of a year" {
   time_zone = each(TimeZone.all)
   first = time.date(at("2027-01-01T00:00:00Z"))
   for night in first.through(first.plus_days(364) else panic("that's a date")) {
-    for hour in [0, 1, 2, 3, 4, 12, 23] {
+    for hour in [0, 1, 2, 3, 4, 5, 6, 12, 23] {
       last_orders = TimeOfDay.of(hour, 30, 0) else panic("that's a time")
-      day = night.plus_days(Int(hour < 4)) else panic("that's a date")
+      day = night.plus_days(Int(hour < 6)) else panic("that's a date")
       expected = day.at(last_orders) + 1h * hours_behind_utc(day, hour, time_zone)
       expect closing_time(night, last_orders, time_zone) == expected
+
+      // Whatever the rule is, no time may mean a night that has gone.
+      expect night_of(closing_time(night, last_orders, time_zone)) >= night
     }
   }
 }

@@ -2,7 +2,7 @@
 // proved for every mutation.
 import server/saved_state { Tx }
 import ../share/listing { max_towns }
-import ./nights { closing_time, night_of }
+import ./nights { closing_time, end_of, night_of, time_on_clocks }
 import ./roles { Role }
 import ./state { Order, State }
 
@@ -82,6 +82,15 @@ pub fn closes_as_listed(before: State, after: State) -> Bool {
   after.towns.all_changes(before.towns, (key, _, now) => {
     town = now else return true
     town.closes_at == closing_time(key.0, town.listing.last_orders, town.listing.zone)
+      and time_on_clocks(town.closes_at, town.listing.zone) == town.listing.last_orders
+  })
+}
+
+// When the night ends, its order stops showing anyone's allergies.
+pub fn leaves_time_to_phone(before: State, after: State) -> Bool {
+  after.towns.all_changes(before.towns, (key, _, now) => {
+    town = now else return true
+    town.closes_at + 30m <= end_of(key.0)
   })
 }
 

@@ -151,6 +151,12 @@ pub State is saved_state.Stored {
     )
     proved require closes_as_listed
 
+    leaves_time_to_phone = tx.keeps_rule(
+      "a town closes at least 30 minutes before its night ends",
+      rules.leaves_time_to_phone(before, after),
+    )
+    proved require leaves_time_to_phone
+
     new_town_fits = tx.keeps_rule(
       "a town is only added before its last orders, and while the night has room",
       rules.new_town_fits(before, after, tx),

@@ -53,9 +53,14 @@ fn call_off_salina(edit db: State) {
 
 // Returns the name of the first rule that stops `user_id` from making this edit. The tests compare
 // that name, so that one rule can't cover for another that has been weakened.
-fn broken_by(user_id: Str, before: State = sample_state(), make_edit: fn(edit State)) -> Text? {
+fn broken_by(
+  user_id: Str,
+  before: State = sample_state(),
+  at: Moment = now,
+  make_edit: fn(edit State),
+) -> Text? {
   role: Role = if user_id == "dana" { :lead } else { :crew }
-  var after = copy before, tx = saved_state.fake_tx(user_id, now, role.rank())
+  var after = copy before, tx = saved_state.fake_tx(user_id, at, role.rank())
   make_edit(edit after)
   saved_state.run_rules(before, after, edit tx)
   tx.broken_rule.map(refusal => "{refusal.text()}")
@@ -172,6 +177,28 @@ test "a town closes at its listed last orders, in its own time zone" {
 
     extended = Town { ..salina(), closes_at: now + 31m }
     expect broken_by("dana", db => db.towns.put((tonight, id), extended)) == rule
+  }
+}
+
+test "a town doesn't close an hour early because the clocks skip its last orders" {
+  evening = time.parse("2027-03-13T23:00:00Z") else panic("that's a time")
+  skipped = Listing { ..salina_listing(), last_orders: clock(2, 0) }
+  broken = broken_by("dana", at: evening, db => {
+    db.towns.put((time.date(evening), "colby"), Town { listing: skipped, closes_at: evening + 8h })
+  })
+
+  expect broken == "a town closes at its listed last orders, in its own time zone"
+}
+
+test "a town closes at least 30 minutes before its night ends" {
+  (id, minute) = (each("salina", "colby"), each(30, 31))
+  listing = Listing { ..salina_listing(), last_orders: clock(4, minute) }
+  town = Town { listing, closes_at: now + 10h + 1m * minute }
+  broken = broken_by("dana", db => db.towns.put((tonight, id), town))
+  if minute == 30 {
+    expect broken is none
+  } else {
+    expect broken == "a town closes at least 30 minutes before its night ends"
   }
 }
 
