@@ -10,14 +10,9 @@ The brief leaves these open. Each has the answer that the app gives today.
   changes, and nobody goes on or off the road.
 - **Is "last time for orders" a hard limit?** Yes. If a restaurant agrees to stay open, the lead
   changes its time.
-- **Should a night last until 4 AM everywhere?** It ends at 10:00 UTC, which in winter is 2 AM
-  Pacific and 3 AM Mountain. Later last orders are accepted and shown, but the town closes when the
-  night ends, and its countdown runs to then. An order that hasn't been phoned in by then loses its
-  kitchen notes, allergies included, and can't be marked as placed. The alternative is to keep a
-  night open until its last town closes.
-- **Should last orders at 4 or 5 AM mean the next morning?** Today they mean the morning that has
-  gone, so such a town can't be added, and changing a town's time to 4:00 AM closes it at once. For
-  an all-night diner, the lead has to enter 3:59 AM.
+- **What should last orders mean if the clocks skip them,** as they do from 2:00 to 2:59 AM on one
+  night in March? They're refused, since a town couldn't close at the time that's shown for it. The
+  alternative is to save them as 3:00 AM.
 - **Should a lead be warned that someone's pick has lost a label?** Today only its owner is. If they
   don't look before the freeze, they're ordered a dish that's no longer marked, say, nut-free, and
   the order doesn't say so. The alternatives are to flag it on the board and the order, or to use
@@ -60,14 +55,18 @@ The brief leaves these open. Each has the answer that the app gives today.
 11. The people shown as unfed in a town are those whom its order lists, or would list, as missing.
 12. An order's lines, counts, costs and total agree with what each person gets.
 13. A pick is of a dish that's on the menu when it's made, and from someone who is on the road.
-14. A town closes at the last orders that are shown for it, in the time zone that's shown, unless
-    the night ends first.
+14. A town that's added or changed closes at the last orders that are shown for it, in the time zone
+    that's shown, at least 30 minutes before its night ends.
 
 ## Other rules
 - A new day starts at 10:00 UTC, which is 5 AM Central in summer and 4 AM in winter. The app is
   always about that day's night.
-- Last orders are in the town's own time. A time before 4 AM means after midnight.
-- A town can't be added if its last orders have passed.
+- Last orders are in the town's own time. A time before 6 AM means after midnight, and one that the
+  clocks show twice means the first.
+- Last orders that are too late are refused at their field, with that zone's latest for that night.
+- A town can't be added if its last orders have passed, but it can be changed to such a time.
+- A town that an earlier release saved keeps its closing time, though it closes with the night if
+  that's sooner. Any change to it, even to its menu alone, reads and checks its last orders afresh.
 - A night has up to 8 towns, and a menu has 1 to 100 dishes, each with a name of its own.
 - A pasted line's price is its one number that has a $ or cents, or else its only number after the
   first word. A line with two that could be the price is refused.

@@ -5,6 +5,9 @@ import tzdata
 import zone { LocalTime, Zone }
 import ../share/listing { TimeZone }
 
+const morning_hour = 6  // Last orders before this hour are after midnight.
+const time_to_phone = 30m
+
 // The date changes at 10:00 UTC, when the whole crew is asleep, and not in the middle of dinner.
 pub fn night_of(now: Moment) -> Date {
   claim if 0 < time.date(now).year < 9999 {
@@ -35,7 +38,7 @@ pub fn closing_time(night: Date, last_orders: TimeOfDay, time_zone: TimeZone) ->
     }
   }
 
-  is_after_midnight = last_orders.hour < 4
+  is_after_midnight = last_orders.hour < morning_hour
   date = if is_after_midnight { night.plus_days(1) else night } else { night }
 
   // When the clocks change, the earlier reading is the safe one.
@@ -43,6 +46,24 @@ pub fn closing_time(night: Date, last_orders: TimeOfDay, time_zone: TimeZone) ->
     :unique(moment) => moment
     :ambiguous(one, other) | :skipped(one, other) => min(one, other)
   }
+}
+
+// Last orders have to leave time to phone before the night ends, and can't be skipped by the
+// clocks.
+pub fn allows_last_orders(night: Date, last_orders: TimeOfDay, time_zone: TimeZone) -> Bool {
+  closes_at = closing_time(night, last_orders, time_zone)
+  closes_at + time_to_phone <= end_of(night) and time_on_clocks(closes_at, time_zone) == last_orders
+}
+
+// This isn't always what the clocks show at the last moment. When they go back, Pacific's show 1:30
+// for the second time then, and so have already shown 1:59.
+pub fn latest_last_orders(night: Date, time_zone: TimeZone) -> TimeOfDay {
+  for minute in reverse 0..morning_hour * 60 {
+    last_orders = TimeOfDay.from_ms_since_midnight(minute * 60_000)
+    if allows_last_orders(night, last_orders, time_zone) { return last_orders }
+  }
+
+  panic("a night lasts past midnight in each time zone")
 }
 
 pub fn time_on_clocks(moment: Moment, time_zone: TimeZone) -> TimeOfDay {

@@ -69,3 +69,27 @@ test "last orders follow the US clock rules, on every night of a year" {
     }
   }
 }
+
+test "each time up to the latest is allowed unless it's skipped, on every night of a year" {
+  time_zone = each(TimeZone.all)
+  first = time.date(at("2027-01-01T00:00:00Z"))
+  for night in first.through(first.plus_days(364) else panic("that's a date")) {
+    day = night.plus_days(1) else panic("that's a date")
+    latest = latest_last_orders(night, time_zone)
+    for hour in 0..6 {
+      is_skipped = day == sunday_from(day.year, 3, 8) and hour == 2 and time_zone is not :arizona
+      for minute in [0, 30, 31, 59] {
+        last_orders = TimeOfDay.of(hour, minute, 0) else panic("that's a time")
+        in_utc = (hour + hours_behind_utc(day, hour, time_zone), minute)
+        is_allowed = in_utc <= (9, 30) and not is_skipped
+        expect allows_last_orders(night, last_orders, time_zone) == is_allowed
+        expect is_skipped or is_allowed == (last_orders <= latest)
+      }
+    }
+
+    for hour in 6..24 {
+      last_orders = TimeOfDay.of(hour, 0, 0) else panic("that's a time")
+      expect allows_last_orders(night, last_orders, time_zone)
+    }
+  }
+}

@@ -16,7 +16,7 @@ pub fn Outlook.new(db: State, viewer: Viewer, night: Date, id: Str, now: Now) ->
 
   town = access.town(db, viewer, night, id)
 
-  // In the far west, last orders in the small hours can fall after the night has ended.
+  // A town that an earlier release saved may have last orders after the night has ended.
   time_left = min(town.closes_at, nights.end_of(night)) - now
   minutes_left = max(0, time_left.micros().ceil_div(60_000_000))
   access.Headcount { fed, unfed } = access.headcount(db, viewer, night, id)

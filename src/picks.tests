@@ -64,18 +64,21 @@ test "a closed town opens again when its time zone alone is corrected" {
   })
 }
 
-test "a town's countdown ends with the night, if its last orders are later than that" {
+test "a town with the latest last orders counts down to them, and takes picks until then" {
   play_evening(() => {
     it = convoy()
     change_town(it.dana, it.limon, listing => {
-      listing.last_orders = clock(3, 30)  // This is 11:30 UTC.
+      listing.last_orders = clock(1, 30)  // This is 9:30 UTC.
       listing.zone = :pacific
     })
 
-    wait(9h + 59m)
+    wait(9h + 29m)
     expect it.ann.send(Server.picks.mine()).towns[1].town.minutes_left == 1
     it.ann.send(pick(it.limon, "Brisket"))
     wait(1m)
+    expect it.ann.send(pick(it.limon, "Brisket")) fails e
+      and e.message == "Last orders in Limon have passed."
+    wait(30m)
     expect it.ann.send(pick(it.limon, "Brisket")) fails e and e.kind is :not_found
   })
 }

@@ -2,6 +2,7 @@
 import calls { Edit, Seen }
 import time { Date }
 import unicode
+import zone
 import server/backend { Now, Staff, Tx }
 import server/store
 import ../share/listing { Listing, max_towns }
@@ -37,6 +38,7 @@ export mutation add(_: Staff, edit db: State, edit tx: Tx, listing: Listing) -> 
     fail calls.invalid("A night can have up to {max_towns} towns. Drop one first.")
   }
 
+  check_last_orders(night, listing)
   closes_at = closing_time(night, listing.last_orders, listing.zone)
   if closes_at <= tx.now {
     fail calls.invalid("That time has already passed today.", field: "last_orders")
@@ -58,9 +60,23 @@ export mutation update(
   night = night_of(tx.now)
   db.check_not_frozen(night)
   listing = change.over(access.town(db, access.lead(staff), night, id).listing)
+  check_last_orders(night, listing)
   closes_at = closing_time(night, listing.last_orders, listing.zone)
   db.towns.put((night, id), Town { listing, closes_at })
   listing
+}
+
+fn check_last_orders(night: Date, listing: Listing) {
+  if nights.allows_last_orders(night, listing.last_orders, listing.zone) { return }
+  latest = nights.latest_last_orders(night, listing.zone)
+  reason = if listing.last_orders > latest {
+    "That leaves too little time to phone."
+  } else {
+    "The clocks go forward and skip that time."
+  }
+
+  limit = "{zone.format("%-I:%M %p", night.at(latest))} {listing.zone.title}"
+  fail calls.invalid("{reason} The latest tonight is {limit}.", field: "last_orders")
 }
 
 export mutation drop(staff: Staff, edit db: State, edit tx: Tx, seen: Seen<ListedTown>) {

@@ -1,4 +1,6 @@
-import server/scenarios { wait }
+import server/scenarios { kill, start, wait }
+import ../share/listing { TimeZone }
+import ./account { signed_in }
 import ./fixtures { change_town, clock, convoy, play_evening, salina_listing }
 
 with scenarios
@@ -49,6 +51,50 @@ test "a town isn't added if its last orders have passed, or if there are eight" 
     for _ in 3..=8 { _ = it.dana.send(Server.towns.add(salina_listing())) }
     expect it.dana.send(Server.towns.add(salina_listing())) fails e
       and e.message.contains("up to 8 towns")
+  })
+}
+
+// Why a town with these last orders can't be added, or none if it has been.
+fn refusal(hour: Int, minute: Int, time_zone: TimeZone) -> Text? {
+  listing = Listing { ..salina_listing(), last_orders: clock(hour, minute), zone: time_zone }
+  _ = signed_in("admin").send(Server.towns.add(listing)) catch e { return "{e.message}" }
+  none
+}
+
+// The server is stopped meanwhile, which makes the wait cheap.
+fn skip_nights(count: Int) {
+  kill()
+  wait(24h * count)
+  start([])
+}
+
+const latest_is = "That leaves too little time to phone. The latest tonight is"
+
+test "in summer, the latest last orders are an hour later, except in Arizona" {
+  play_evening(() => {
+    skip_nights(92)  // to June 1
+    for (hour, time_zone) in [(2, TimeZone.pacific), (2, TimeZone.arizona), (4, TimeZone.central)] {
+      expect refusal(hour, 31, time_zone) == "{latest_is} {hour}:30 AM {time_zone.title}."
+      expect refusal(hour, 30, time_zone) is none
+    }
+  })
+}
+
+test "when the clocks go forward, a time that they skip is refused" {
+  play_evening(() => {
+    skip_nights(12)  // to March 13
+    expect refusal(2, 0, :central)
+      == "The clocks go forward and skip that time. The latest tonight is 4:30 AM Central."
+    expect refusal(2, 15, :pacific) == "{latest_is} 1:30 AM Pacific."
+    expect refusal(1, 59, :central) is none and refusal(3, 0, :central) is none
+  })
+}
+
+test "when the clocks go back, all of the hour that's repeated is early enough" {
+  play_evening(() => {
+    skip_nights(250)  // to November 6
+    expect refusal(2, 0, :pacific) == "{latest_is} 1:59 AM Pacific."
+    expect refusal(1, 59, :pacific) is none
   })
 }
 

@@ -41,10 +41,10 @@ def largest_listing(number):
         {"id": i, "name": f"{i:03}" + "🌮" * 77, "price": 999 - i, "labels": ["vegan", "halal"]}
         for i in range(100)
     ]
-    # This time is later than the end of any night, so the town is open whenever the script runs.
+    # This is 9:30 UTC all year, which is the latest that a town can close.
     return {
         "town": f"Town {number}", "restaurant": "🌪" * 60, "phone": "",
-        "last_orders": "03:59", "zone": "pacific", "menu": menu,
+        "last_orders": "02:30", "zone": "arizona", "menu": menu,
     }
 
 
@@ -63,10 +63,12 @@ def plan_and_choose():
 
 
 def main():
-    # A new day starts at 10:00 UTC, and mustn't do so halfway through.
-    seconds_left = (10 * 3600 - time.time()) % 86400
-    if seconds_left < 30:
-        time.sleep(seconds_left + 1)
+    # The built server goes by the real clock, and the towns mustn't close halfway through.
+    seconds_left_tonight = (10 * 3600 - time.time()) % 86400
+    if seconds_left_tonight < 31 * 60:
+        with open(os.environ["SKIP_FILE"], "w") as reason:
+            reason.write("No town can be open between 9:30 and 10:00 UTC. Run this again after that.")
+        return
 
     server = start_server()
     try:
