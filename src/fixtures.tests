@@ -4,7 +4,7 @@ import time { TimeOfDay }
 import server/scenarios { TestClient, wait }
 import ../share/listing { Listing }
 import ../share/meals { Fallback }
-import ../share/menu { Dish, DishName, Labels }
+import ../share/menu { Dish, DishName, Labels, dish_named }
 import ./account { signed_in }
 import ./crew { Preferences }
 import ./main { play }
@@ -77,6 +77,12 @@ pub fn change_town(lead: TestClient, id: Str, change: fn(edit Listing)) {
 
 pub fn pick(town_id: Str, name: DishName) -> ExportCall<()> {
   Server.picks.set(town_id, Dish { id: 0, name, price: 0.00 })
+}
+
+// The call that would pick a dish, with the labels that `lead` sees on it now.
+pub fn pick_as_listed(lead: TestClient, town_id: Str, name: Str) -> ExportCall<()> {
+  dishes = lead.send(Server.towns.one(town_id)).listing.menu
+  Server.picks.set(town_id, dish_named(dishes, name) else panic("it isn't on the menu"))
 }
 
 pub fn set_fallback(member: TestClient, labels: Labels) {
