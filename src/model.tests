@@ -7,10 +7,10 @@ import ../share/meals { Fallback }
 import ../share/menu { Dish, Label, Labels }
 import ./account { signed_in }
 import ./crew { Preferences }
-import ./fixtures { choice, convoy, limon_listing, live_town, pick, play_evening, salina_listing }
+import ./fixtures { choice, convoy, limon_listing, live_town, play_evening, salina_listing }
 import ./orders
 import ./people { id_of }
-import ./picks { meals_of }
+import ./picks
 import ./planning
 import ./ticket
 import ./towns
@@ -36,6 +36,7 @@ type Step =
   | toggle_on_road(Person)
   | make_cheap(Place, Row)
   | rename(Place, Row)
+  | relabel(Place, Labels)
   | remove_and_readmit_bo
   | choose(Place)
   | toggle_placed
@@ -45,10 +46,11 @@ type Step =
 
 type Steps = List<Step> where it.size <= 24
 
-data Member { diet: Diet = :unset, is_on_road: Bool = true, picks: Map<Place, Text> = Map() }
+// Each pick is the dish as it was when they picked it.
+data Member { diet: Diet = :unset, is_on_road: Bool = true, picks: Map<Place, Dish> = Map() }
 
 // Who gets what. They're missing if it's none.
-data Dinner { person: Person, dish: Dish? }
+data Dinner { person: Person, dish: Dish?, lost_labels: List<Label> = [] }
 
 data Model {
   members: List<Member>,
@@ -68,13 +70,22 @@ fn Diet.allows(self, dish: Dish) -> Bool {
   }
 }
 
+fn labels_lost(picked: Dish, served: Dish) -> List<Label> {
+  var left: List<Label> = served.labels
+  if left.has(:vegan) { left += [Label.vegetarian, Label.dairy_free] }
+  picked.labels.filter(label => not left.has(label))
+}
+
 fn Model.dinners(self, place: Place) -> List<Dinner> {
   if @chosen == place { return @order }
   Person.all.filter(person => @members[Int(person)].is_on_road).map(person => {
     member = @members[Int(person)]
     var best: Dish? = none
     for dish in @listings[Int(place)].menu {
-      if member.picks.get(place) == dish.name { return Dinner { person, dish } }
+      if member.picks.get(place) is some(picked) and picked.name == dish.name {
+        return Dinner { person, dish, lost_labels: labels_lost(picked, dish) }
+      }
+
       is_cheaper = if best is some(other) { dish.price < other.price } else { true }
       if member.diet.allows(dish) and is_cheaper { best = dish }
     }
@@ -88,8 +99,8 @@ fn Model.may_pick(self, person: Person, place: Place) -> Bool {
 }
 
 // Limon's menu has only two rows, so the rest stand for a dish that isn't on it.
-fn Model.dish_name(self, place: Place, row: Row) -> menu.DishName {
-  @listings[Int(place)].menu.get(row)?.name else "Ribeye"
+fn Model.dish(self, place: Place, row: Row) -> Dish {
+  @listings[Int(place)].menu.get(row) else salina_listing().menu[0]
 }
 
 // Returns whether the step is accepted.
@@ -98,7 +109,7 @@ fn Model.apply(edit self, step: Step) -> Bool {
   match step {
     :pick(person, place, row) => {
       if not @may_pick(person, place) or row >= @listings[Int(place)].menu.size { return false }
-      @members[Int(person)].picks[place] = @dish_name(place, row)
+      @members[Int(person)].picks[place] = @dish(place, row)
     }
     :unpick(person, place) => {
       if not @may_pick(person, place) { return false }
@@ -108,7 +119,7 @@ fn Model.apply(edit self, step: Step) -> Bool {
     :toggle_on_road(person) if is_thawed => {
       @members[Int(person)].is_on_road = not @members[Int(person)].is_on_road
     }
-    :make_cheap(place, _) | :rename(place, _) if is_thawed => {
+    :make_cheap(place, _) | :rename(place, _) | :relabel(place, _) if is_thawed => {
       @listings[Int(place)] = edited(@listings[Int(place)], step)
     }
     :remove_and_readmit_bo => {
@@ -134,6 +145,9 @@ fn edited(listing: Listing, step: Step) -> Listing {
   match step {
     :make_cheap(_, row) if row < dishes.size => dishes[row].price = 5.00
     :rename(_, row) if row < dishes.size => dishes[row].name = "Special {row}"
+    :relabel(_, labels) => {
+      for edit dish in dishes { dish.labels = labels }
+    }
     else => {}
   }
 
@@ -154,7 +168,10 @@ fn Scene.apply(edit self, model: Model, step: Step) -> Bool {
   dana = copy @clients[Int(Person.dana)]
   match step {
     :pick(person, place, row) => {
-      is_accepted(@clients[Int(person)], pick(@town_ids[Int(place)], model.dish_name(place, row)))
+      is_accepted(
+        @clients[Int(person)],
+        Server.picks.set(@town_ids[Int(place)], model.dish(place, row)),
+      )
     }
     :unpick(person, place) => {
       is_accepted(@clients[Int(person)], Server.picks.set(@town_ids[Int(place)], none))
@@ -169,7 +186,7 @@ fn Scene.apply(edit self, model: Model, step: Step) -> Bool {
       is_on_road = not model.members[Int(person)].is_on_road
       is_accepted(@clients[Int(person)], Server.crew.set_on_road(is_on_road))
     }
-    :make_cheap(place, _) | :rename(place, _) => {
+    :make_cheap(place, _) | :rename(place, _) | :relabel(place, _) => {
       was = model.listings[Int(place)]
       is_accepted(dana, Server.towns.update(@town_ids[Int(place)], Edit.of(was, edited(was, step))))
     }
@@ -203,18 +220,27 @@ fn unfed(dinners: [Dinner]) -> List<Text> {
   dinners.filter(it => it.dish is none).map(it => Text(it.person.title))
 }
 
+fn warned(dinners: [Dinner]) -> List<(Text, List<Label>)> {
+  dinners
+    .filter(it => not it.lost_labels.is_empty())
+    .map(it => (Text(it.person.title), copy it.lost_labels))
+}
+
 fn cents(dinners: [Dinner]) -> Int { dinners.sum(it => it.dish?.price.units else 0) }
 
 fn Scene.compare(self, model: Model) {
   dana = @clients[Int(Person.dana)]
   board = dana.send(Server.planning.board())
-  meals = @clients.map(meals_of)
+  screens = @clients.map(client => client.send(Server.picks.mine()))
   for place in Place.all {
     (plan, dinners) = (board.towns[Int(place)], model.dinners(place))
     expect plan.town.unfed == unfed(dinners) and plan.total.units == cents(dinners)
     expect plan.town.fed == dinners.count(it => it.dish is not none)
+    warnings = plan.warnings.map(it => (copy it.serving.name, copy it.lost_labels))
+    expect warnings.sorted_by(it => it.0[..]) == warned(dinners)
     for it in dinners {
-      expect meals[Int(it.person)][Int(place)] == (it.dish?.name else "missing")
+      own = screens[Int(it.person)].towns[Int(place)]
+      expect own.meal.dish() == it.dish and own.lost_labels == it.lost_labels
     }
   }
 
@@ -230,6 +256,7 @@ fn Scene.compare(self, model: Model) {
     eating = model.order.filter(it => it.dish?.name == name)
     line = slip.lines.first_where(it => it.dish == name) else panic("{name} has no line")
     expect line.eaters.map(it => copy it.name) == eating.map(it => Text(it.person.title))
+    expect line.eaters.map(it => copy it.lost_labels) == eating.map(it => copy it.lost_labels)
     expect line.cost.units == cents(eating)
   }
 }
@@ -257,4 +284,17 @@ test "the server agrees with a plain model" (diets: [Diet; 3], steps: Steps, las
   set_time_limit(5m)
   setup: List<Step> = Person.all.map(person => Step.set_fallback(person, diets[Int(person)]))
   play_steps(setup + steps + [:choose(last)])
+}
+
+// Few would change a label under a pick, either, so here everyone has picked before the labels
+// change.
+test "the server agrees with the model about lost labels" (
+  rows: [Row; 3],
+  labels: Labels,
+  steps: Steps,
+  last: Place,
+) with scenarios {
+  set_time_limit(5m)
+  setup: List<Step> = Person.all.map(person => Step.pick(person, last, rows[Int(person)]))
+  play_steps(setup + [:relabel(last, labels)] + steps + [:choose(last)])
 }

@@ -9,7 +9,7 @@ import ./crew { Preferences }
 import ./nights { night_of }
 import ./outlook { LiveTown, Outlook }
 import ./roles { Role }
-import ./state { Pick, State }
+import ./state { Pick, State, are_lost_labels }
 
 // `picked` may name a dish that has left the menu. `lost_labels` are those that it had when they
 // picked it, and doesn't have now.
@@ -96,11 +96,7 @@ spec fn shows_own_meal(shown: MyTown, db: State, night: Date, person_id: Text) -
 }
 
 spec fn warns_of_lost_labels(shown: MyTown, db: State, night: Date, person_id: Text) -> Bool {
-  pick = db.picks.row((night, shown.town.id, person_id)) else return shown.lost_labels.is_empty()
-  :picked(dish) = shown.meal else return shown.lost_labels.is_empty()
-  every label: Label {
-    shown.lost_labels.has(label) == (pick.labels.has(label) and not dish.counts_as(label))
-  }
+  are_lost_labels(shown.lost_labels, db.picks.row((night, shown.town.id, person_id)), shown.meal)
 }
 
 // `dish` is as the page showed it, or none to take a pick back. Its price is ignored.

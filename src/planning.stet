@@ -3,15 +3,25 @@ import fields
 import time { Date }
 import server/backend { Now, Staff }
 import ../share/meals { Serving, missing_ids }
-import ../share/menu { Usd }
+import ../share/menu { Label, Usd }
 import ./access { Viewer }
 import ./account
 import ./nights { night_of }
 import ./outlook { Choice, LiveTown, Outlook }
-import ./state { State }
+import ./state { State, are_lost_labels }
 import ./tally
 
-pub data TownPlan { town: Outlook, choice: Choice, servings: List<Serving>, total: Usd }
+// A meal that lacks some of the labels that it was picked with.
+pub data Warning { serving: Serving, lost_labels: List<Label> }
+
+// The warnings aren't part of `choice`, since they never stop one.
+pub data TownPlan {
+  town: Outlook,
+  choice: Choice,
+  servings: List<Serving>,
+  warnings: List<Warning>,
+  total: Usd,
+}
 
 // `fallback` is in words, and is blank if they have none.
 pub data Traveler { key id: Text, name: Text, fallback: Text, note: Text }
@@ -53,6 +63,13 @@ export query board(staff: Staff, db: State, now: Now) -> Board {
     }
   }
 
+  // The lead is warned of each label that one of those meals has lost, and of no other.
+  claim if succeeds {
+    every plan in result.towns {
+      are_warnings_for(plan.warnings, plan.servings, db, result.night, plan.town.id)
+    }
+  }
+
   (viewer, night) = (access.lead(staff), night_of(now))
   var board = Board {
     night,
@@ -86,7 +103,33 @@ fn town_plan(db: State, viewer: Viewer, night: Date, id: Str, now: Now) -> TownP
   TownPlan {
     choice: Choice(id, town.listing, servings),
     town,
+    warnings: [],
     total: tally.total(servings),
     servings,
   }
+}
+
+spec fn are_warnings_for(
+  warnings: [Warning],
+  servings: [Serving],
+  db: State,
+  night: Date,
+  town_id: Str,
+) -> Bool {
+  none_extra = every it in warnings {
+    servings.has(it.serving)
+      and not it.lost_labels.is_empty()
+      and are_lost_labels(
+        it.lost_labels,
+        db.picks.row((night, town_id, it.serving.person_id)),
+        it.serving.meal,
+      )
+  }
+
+  none_left_out = every serving in servings {
+    are_lost_labels([], db.picks.row((night, town_id, serving.person_id)), serving.meal)
+      or any it in warnings { it.serving == serving }
+  }
+
+  none_extra and none_left_out
 }

@@ -8,7 +8,7 @@ import server/saved_state
 import server/store
 import ../share/listing { Listing }
 import ../share/meals { Fallback, Meal, Serving, meal_for }
-import ../share/menu { DishName, Labels }
+import ../share/menu { DishName, Label, Labels }
 import ./roles { Role }
 import ./rules
 
@@ -33,9 +33,18 @@ pub fn Town.check_open(self, now: Moment) {
   }
 }
 
-// `labels` are those that the dish had on the picker's screen, so that they can be warned if it
-// loses one.
+// `labels` are those that the dish had on the picker's screen, so that they and the leads can be
+// warned if it loses one.
 pub data Pick { dish: DishName, labels: Labels = [] }
+
+// Each query that sends a meal's lost labels claims this of them, so every screen warns alike.
+pub spec fn are_lost_labels(shown: [Label], saved: Pick?, meal: Meal) -> Bool {
+  pick = saved else return shown.is_empty()
+  :picked(dish) = meal else return shown.is_empty()
+  every label: Label {
+    shown.has(label) == (pick.labels.has(label) and not dish.counts_as(label))
+  }
+}
 
 // What the crew gets in the town that's live. It's fixed at the moment of choosing.
 pub data Order { id: Text, town_id: Text, servings: List<Serving>, is_placed: Bool = false }

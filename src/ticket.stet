@@ -3,14 +3,14 @@ import calls
 import time { Date }
 import server/backend { Now, Staff }
 import ../share/meals { Serving }
-import ../share/menu { Dish, Usd }
+import ../share/menu { Dish, Label, Usd }
 import ./access { Viewer }
 import ./nights { night_of }
 import ./outlook { LiveTown, Outlook }
-import ./state { State }
+import ./state { Order, State, are_lost_labels }
 import ./tally
 
-pub data Eater { key id: Text, name: Text, is_fallback: Bool, note: Text }
+pub data Eater { key id: Text, name: Text, is_fallback: Bool, note: Text, lost_labels: List<Label> }
 pub data Line { key dish: Text, cost: Usd, eaters: List<Eater> }
 
 pub data Ticket {
@@ -47,6 +47,25 @@ export query for_night(staff: Staff, db: State, now: Now, night: Date) -> Ticket
   // Each kitchen note is beside its owner, and only on the order's own night.
   claim if succeeds {
     has_own_notes(result.lines, db, access.lead(staff), result.is_tonight)
+  }
+
+  // On its own night, it warns of each label that a pick in it has lost, and of no other.
+  claim if succeeds and db.orders.row(night) is some(order) {
+    every line in result.lines { line.has_own_warnings(db, night, order, result.is_tonight) }
+  }
+
+  // Whatever the rule is, a lead mustn't unknowingly order nuts for someone who picked nut-free.
+  claim if succeeds and result.is_tonight and db.orders.row(night) is some(order) {
+    every serving in order.servings {
+      if serving.meal is :picked(dish)
+          and db.picks.row((night, order.town_id, serving.person_id)) is some(pick)
+          and pick.labels.has(:nut_free)
+          and not dish.labels.has(:nut_free) {
+        any line in result.lines {
+          any it in line.eaters { it.id == serving.person_id and it.lost_labels.has(:nut_free) }
+        }
+      }
+    }
   }
 
   (viewer, is_tonight) = (access.lead(staff), night == night_of(now))
@@ -91,6 +110,7 @@ fn line_for(db: State, viewer: Viewer, group: tally.Group, with_notes: Bool) -> 
     name: serving.name,
     is_fallback: serving.meal is :fallback(_),
     note: if with_notes { access.kitchen_note(db, viewer, serving.person_id).trim() } else { "" },
+    lost_labels: [],
   })
 
   Line {
@@ -144,6 +164,29 @@ spec fn has_own_notes(lines: [Line], db: State, viewer: Viewer, with_notes: Bool
       } else {
         eater.note == ""
       }
+    }
+  }
+}
+
+spec fn Line.has_own_warnings(
+  self,
+  db: State,
+  night: Date,
+  order: Order,
+  is_tonight: Bool,
+) -> Bool {
+  every eater in @eaters {
+    if is_tonight {
+      any serving in order.servings {
+        serving.person_id == eater.id
+          and are_lost_labels(
+            eater.lost_labels,
+            db.picks.row((night, order.town_id, eater.id)),
+            serving.meal,
+          )
+      }
+    } else {
+      eater.lost_labels.is_empty()
     }
   }
 }
