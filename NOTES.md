@@ -13,10 +13,6 @@ The brief leaves these open. Each has the answer that the app gives today.
 - **What should last orders mean if the clocks skip them,** as they do from 2:00 to 2:59 AM on one
   night in March? They're refused, since a town couldn't close at the time that's shown for it. The
   alternative is to save them as 3:00 AM.
-- **Should a lead be warned that someone's pick has lost a label?** Today only its owner is. If they
-  don't look before the freeze, they're ordered a dish that's no longer marked, say, nut-free, and
-  the order doesn't say so. The alternatives are to flag it on the board and the order, or to use
-  their fallback.
 - **May two people have the same name?** Yes, and anyone can change theirs. Lists of the unfed and
   orders then show it twice, with nothing to tell them apart. The alternative is to refuse a name
   that's in use.
@@ -34,8 +30,8 @@ The brief leaves these open. Each has the answer that the app gives today.
 |-|-|-|
 | A visitor | Nothing | Joins, or signs in |
 | Someone waiting to be let in | Their own name | Changes their name and password |
-| Crew | The towns and menus, who would go unfed in each, the live town, and their own meals | Picks their own meals, sets their own fallback and kitchen note, and goes on or off the road |
-| A lead | Also everyone's meals, fallbacks, kitchen notes and email addresses, and each order | Also lists towns, chooses one, places its order or calls it off, lets people in, and marks them on or off the road |
+| Crew | The towns and menus, who would go unfed in each, the live town, and their own meals and warnings | Picks their own meals, sets their own fallback and kitchen note, and goes on or off the road |
+| A lead | Also everyone's meals, warnings, fallbacks, kitchen notes and email addresses, and each order | Also lists towns, chooses one, places its order or calls it off, lets people in, and marks them on or off the road |
 | An admin | The same as a lead | Also gives out roles |
 
 ### Dinner
@@ -57,6 +53,9 @@ The brief leaves these open. Each has the answer that the app gives today.
 13. A pick is of a dish that's on the menu when it's made, and from someone who is on the road.
 14. A town that's added or changed closes at the last orders that are shown for it, in the time zone
     that's shown, at least 30 minutes before its night ends.
+15. On its own night, an order warns of every label that a pick in it has lost, and of no other.
+    Those warnings don't change while the town is live.
+16. Crew who aren't leads learn nothing of anyone else's warnings.
 
 ## Other rules
 - A new day starts at 10:00 UTC, which is 5 AM Central in summer and 4 AM in winter. The app is
@@ -77,7 +76,12 @@ The brief leaves these open. Each has the answer that the app gives today.
 - Of equally cheap dishes, a fallback gets the one that's first on the menu.
 - A fallback, a kitchen note and being off the road all last from night to night. Picks don't.
 - A pick is of a dish's name. If that dish is renamed or removed, the pick no longer counts, and its
-  owner is told. If it only loses a label, the pick stands, and its owner is warned.
+  owner is told.
+- A pick that loses a label stands, with a warning in place of its green tick. Its picker sees that
+  on the menu and in "Your dinner". A lead sees it, with their name, on the board, in the question
+  before choosing and on the order. The copied order has it on a line of its own, with no name.
+- A warning goes if the label comes back, or the pick is changed or cleared. It never stops a choice,
+  and changes no meal, count or total.
 - A lead's choice is stopped if who would go unfed there has changed since they looked, even if it's
   to someone with the same name.
 - Someone who is off the road can't pick, isn't ordered for, and isn't counted as missing.

@@ -157,7 +157,18 @@ fieldset[name=code] { display: contents }
 .meal.picked svg { color: var(--success) }
 .meal.fallback svg { color: var(--primary-text) }
 .meal.missing { color: var(--destructive); font-weight: 500 }
+.meal.warned svg { color: var(--destructive) }
 .meal small { color: var(--muted-foreground) }
+.label-warning {
+  margin: 0;
+  padding: 0.125rem 0.5rem;
+  border-inline-start: 0.25rem solid var(--destructive);
+  border-radius: 0.25rem;
+  background: var(--destructive-soft);
+  font-weight: 500;
+  overflow-wrap: anywhere;
+}
+:is(.slip, .meal-grid) .label-warning { width: fit-content; margin-top: 0.375rem }
 .headcount { display: grid; gap: 0.5rem }
 .seats { display: flex; gap: 2px }
 .seats span { flex: 1; height: 0.5rem; border-radius: 2px; background: var(--success-mark) }

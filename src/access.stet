@@ -5,8 +5,9 @@ import time { Date }
 import server/backend { Staff, User }
 import server/private_rows
 import ../share/meals { Meal, Serving, missing_names }
+import ../share/menu { Label }
 import ./roles { Role }
-import ./state { Diner, NoteText, Order, Pick, State, Town }
+import ./state { Diner, NoteText, Order, Pick, State, Town, are_lost_labels }
 
 // Someone who has been let in. Only this module can make one, so a query can't skip the check.
 pub check Viewer { pub readonly id: Text, pub readonly is_lead: Bool }
@@ -105,6 +106,28 @@ pub fn kitchen_note(db: State, viewer: Viewer, person_id: Str) -> NoteText {
   if person_id != viewer.id and not viewer.is_lead { return "" }
   stored = db.notes.get(person_id) else return ""
   stored.read(private_rows.read_as(person_id))?.text else ""
+}
+
+// The labels that someone picked `meal` with, and that it lacks. An order needn't save these, since
+// its night's picks can't change while it stands, and outlast anyone's leaving the crew.
+pub fn lost_labels(
+  db: State,
+  viewer: Viewer,
+  night: Date,
+  town_id: Str,
+  person_id: Str,
+  meal: Meal,
+) -> List<Label> {
+  claim if person_id == viewer.id or viewer.is_lead {
+    are_lost_labels(result, db.picks.row((night, town_id, person_id)), meal)
+  } else {
+    result.is_empty()
+  }
+
+  if person_id != viewer.id and not viewer.is_lead { return [] }
+  :picked(dish) = meal else return []
+  pick = db.picks.get((night, town_id, person_id)) else return []
+  pick.labels.filter(label => not dish.counts_as(label))
 }
 
 // ## What only a lead may see

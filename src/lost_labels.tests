@@ -1,6 +1,6 @@
 // A pick loses a label, and its picker and the lead are warned, through the page.
 import test_tabs { BrowserTab, css }
-import server/scenarios { becomes_true }
+import server/scenarios { becomes_true, wait }
 import ../share/menu { Labels }
 import ./fixtures { Convoy, change_town, choice, convoy, pick_as_listed, play_evening }
 
@@ -67,5 +67,33 @@ test "once the town is live, the picker's own dinner has the warning, and nobody
     expect ticked_meals(ann).is_empty()
     expect ticked_meals(bo) == ["Bean chili", "Bean chili"]
     expect not bo.screen().contains("no longer marked")
+  })
+}
+
+test "a dish that's now vegan hasn't lost vegetarian, and a warning names each label that's lost" {
+  play_evening(() => {
+    it = convoy()
+    mark_chili(it, [:vegan, :gluten_free, :nut_free])
+    it.ann.send(pick_as_listed(it.dana, it.salina, "Grilled cheese"))
+    it.bo.send(pick_as_listed(it.dana, it.salina, "Bean chili"))
+    mark_chili(it, [:vegan])
+    change_town(it.dana, it.salina, listing => { listing.menu[2].labels = [:vegan] })
+    tab = it.dana.open_tab("/towns")
+    expect warnings(tab) == ["Bo's pick is no longer marked gluten-free or nut-free."]
+    expect ticked_meals(tab) == ["Grilled cheese"]
+  })
+}
+
+test "a warning that comes while the question is open is shown, and doesn't stop the choice" {
+  play_evening(() => {
+    it = convoy()
+    it.ann.send(pick_as_listed(it.dana, it.salina, "Bean chili"))
+    tab = it.dana.open_tab("/towns")
+    tab.click("Stop in Salina")
+    mark_chili(it, [:vegan])
+    expect becomes_true(3s, () => tab.count(css("dialog .label-warning")) == 1)
+    wait(1s)
+    tab.click("Freeze picks and get the order")
+    expect tab.address() == "/orders/2027-03-01"
   })
 }

@@ -76,12 +76,7 @@ fn my_town(db: State, viewer: Viewer, night: Date, id: Str, now: Now) -> MyTown 
   claim if succeeds { warns_of_lost_labels(result, db, night, viewer.id) }
 
   (pick, meal) = (access.own_pick(db, viewer, night, id), access.own_meal(db, viewer, night, id))
-  lost_labels: List<Label> = if pick is some(seen) and meal is :picked(dish) {
-    seen.labels.filter(label => not dish.counts_as(label))
-  } else {
-    []
-  }
-
+  lost_labels = access.lost_labels(db, viewer, night, id, viewer.id, meal)
   MyTown { town: Outlook(db, viewer, night, id, now), picked: pick?.dish, lost_labels, meal }
 }
 

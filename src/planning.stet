@@ -103,10 +103,25 @@ fn town_plan(db: State, viewer: Viewer, night: Date, id: Str, now: Now) -> TownP
   TownPlan {
     choice: Choice(id, town.listing, servings),
     town,
-    warnings: [],
+    warnings: warnings_for(db, viewer, night, id, servings),
     total: tally.total(servings),
     servings,
   }
+}
+
+fn warnings_for(
+  db: State,
+  viewer: Viewer,
+  night: Date,
+  town_id: Str,
+  servings: [Serving],
+) -> List<Warning> {
+  claim if viewer.is_lead { are_warnings_for(result, servings, db, night, town_id) }
+
+  servings.filter_map(serving => {
+    lost_labels = access.lost_labels(db, viewer, night, town_id, serving.person_id, serving.meal)
+    if lost_labels.is_empty() { none } else { some(Warning { serving, lost_labels }) }
+  })
 }
 
 spec fn are_warnings_for(

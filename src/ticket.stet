@@ -7,7 +7,7 @@ import ../share/menu { Dish, Label, Usd }
 import ./access { Viewer }
 import ./nights { night_of }
 import ./outlook { LiveTown, Outlook }
-import ./state { Order, State, are_lost_labels }
+import ./state { State, are_lost_labels }
 import ./tally
 
 pub data Eater { key id: Text, name: Text, is_fallback: Bool, note: Text, lost_labels: List<Label> }
@@ -51,7 +51,11 @@ export query for_night(staff: Staff, db: State, now: Now, night: Date) -> Ticket
 
   // On its own night, it warns of each label that a pick in it has lost, and of no other.
   claim if succeeds and db.orders.row(night) is some(order) {
-    every line in result.lines { line.has_own_warnings(db, night, order, result.is_tonight) }
+    if result.is_tonight {
+      has_own_warnings(result.lines, db, night, order.town_id, order.servings)
+    } else {
+      has_no_warnings(result.lines)
+    }
   }
 
   // Whatever the rule is, a lead mustn't unknowingly order nuts for someone who picked nut-free.
@@ -76,19 +80,28 @@ export query for_night(staff: Staff, db: State, now: Now, night: Date) -> Ticket
   Ticket {
     live_town,
     town: Outlook(db, viewer, night, live_town.town_id, now),
-    lines: lines_for(db, viewer, servings, is_tonight),
+    lines: lines_for(db, viewer, night, live_town.town_id, servings, is_tonight),
     total: tally.total(servings),
     is_tonight,
   }
 }
 
-fn lines_for(db: State, viewer: Viewer, servings: [Serving], with_notes: Bool) -> List<Line> {
-  claim are_lines_for(result, servings) and has_own_notes(result, db, viewer, with_notes)
+fn lines_for(
+  db: State,
+  viewer: Viewer,
+  night: Date,
+  town_id: Str,
+  servings: [Serving],
+  is_tonight: Bool,
+) -> List<Line> {
+  claim are_lines_for(result, servings) and has_own_notes(result, db, viewer, is_tonight)
   claim meal_count(result) == servings.count(it => it.meal is not :missing)
   claim result.sum(line => line.cost.units) == tally.cents(servings)
+  claim if is_tonight and viewer.is_lead { has_own_warnings(result, db, night, town_id, servings) }
+  claim is_tonight or has_no_warnings(result)
 
   groups = tally.by_dish(servings)
-  lines = groups.map(group => line_for(db, viewer, group, with_notes))
+  lines = groups.map(group => line_for(db, viewer, night, town_id, group, is_tonight))
   prove every i, group in groups { lines[i].is_for(group.dish, servings) }
   prove every group in groups {
     any serving in servings { serving.meal.dish() == group.dish }
@@ -97,20 +110,71 @@ fn lines_for(db: State, viewer: Viewer, servings: [Serving], with_notes: Bool) -
   prove are_lines_for(lines, servings)
   prove meal_count(lines) == groups.sum(group => group.servings.size)
   prove lines.sum(line => line.cost.units) == groups.sum(group => tally.cents(group.servings))
+  prove if is_tonight and viewer.is_lead {
+    every i, group in groups {
+      every eater in lines[i].eaters {
+        any serving in group.servings { eater.warns_of(serving, db, night, town_id) }
+      }
+    }
+  }
+
+  prove if is_tonight and viewer.is_lead {
+    every i, group in groups {
+      every serving in group.servings {
+        any eater in lines[i].eaters { eater.warns_of(serving, db, night, town_id) }
+      }
+    }
+  }
+
+  prove every group in groups {
+    every serving in group.servings { servings.has(serving) }
+  }
+
+  prove every serving in servings {
+    serving.meal is :missing or any group in groups { group.servings.has(serving) }
+  }
+
+  prove if is_tonight and viewer.is_lead {
+    every i, line in lines {
+      groups.has(groups[i]) and every eater in line.eaters {
+        any serving in groups[i].servings {
+          servings.has(serving) and eater.warns_of(serving, db, night, town_id)
+        }
+      }
+    }
+  }
+
+  prove if is_tonight and viewer.is_lead { has_own_warnings(lines, db, night, town_id, servings) }
   lines.sorted_by(line => (-line.eaters.size, line.dish[..]))
 }
 
 // Notes are only frozen while a town is live, so they'd be wrong on an earlier night's order.
-fn line_for(db: State, viewer: Viewer, group: tally.Group, with_notes: Bool) -> Line {
+fn line_for(
+  db: State,
+  viewer: Viewer,
+  night: Date,
+  town_id: Str,
+  group: tally.Group,
+  is_tonight: Bool,
+) -> Line {
   claim result.dish == group.dish.name and result.cost.units == tally.cents(group.servings)
-  claim result.feeds(group.servings) and has_own_notes([result], db, viewer, with_notes)
+  claim result.feeds(group.servings) and has_own_notes([result], db, viewer, is_tonight)
+  claim if is_tonight and viewer.is_lead {
+    has_own_warnings([result], db, night, town_id, group.servings)
+  }
+
+  claim is_tonight or has_no_warnings([result])
 
   eaters = group.servings.map(serving => Eater {
     id: serving.person_id,
     name: serving.name,
     is_fallback: serving.meal is :fallback(_),
-    note: if with_notes { access.kitchen_note(db, viewer, serving.person_id).trim() } else { "" },
-    lost_labels: [],
+    note: if is_tonight { access.kitchen_note(db, viewer, serving.person_id).trim() } else { "" },
+    lost_labels: if is_tonight {
+      access.lost_labels(db, viewer, night, town_id, serving.person_id, serving.meal)
+    } else {
+      []
+    },
   })
 
   Line {
@@ -156,10 +220,10 @@ spec fn Line.feeds(self, servings: [Serving]) -> Bool {
 
 spec fn meal_count(lines: [Line]) -> Int { lines.sum(line => line.eaters.size) }
 
-spec fn has_own_notes(lines: [Line], db: State, viewer: Viewer, with_notes: Bool) -> Bool {
+spec fn has_own_notes(lines: [Line], db: State, viewer: Viewer, is_tonight: Bool) -> Bool {
   every line in lines {
     every eater in line.eaters {
-      if with_notes {
+      if is_tonight {
         eater.note == access.kitchen_note(db, viewer, eater.id).trim()
       } else {
         eater.note == ""
@@ -168,25 +232,38 @@ spec fn has_own_notes(lines: [Line], db: State, viewer: Viewer, with_notes: Bool
   }
 }
 
-spec fn Line.has_own_warnings(
-  self,
+// Each eater has just the lost labels of their own serving, and each serving has such an eater.
+spec fn has_own_warnings(
+  lines: [Line],
   db: State,
   night: Date,
-  order: Order,
-  is_tonight: Bool,
+  town_id: Str,
+  servings: [Serving],
 ) -> Bool {
-  every eater in @eaters {
-    if is_tonight {
-      any serving in order.servings {
-        serving.person_id == eater.id
-          and are_lost_labels(
-            eater.lost_labels,
-            db.picks.row((night, order.town_id, eater.id)),
-            serving.meal,
-          )
-      }
-    } else {
-      eater.lost_labels.is_empty()
+  none_extra = every line in lines {
+    every eater in line.eaters {
+      any serving in servings { eater.warns_of(serving, db, night, town_id) }
     }
+  }
+
+  none_left_out = every serving in servings {
+    serving.meal is :missing or any line in lines {
+      any eater in line.eaters { eater.warns_of(serving, db, night, town_id) }
+    }
+  }
+
+  none_extra and none_left_out
+}
+
+spec fn Eater.warns_of(self, serving: Serving, db: State, night: Date, town_id: Str) -> Bool {
+  opaque
+
+  @id == serving.person_id
+    and are_lost_labels(@lost_labels, db.picks.row((night, town_id, @id)), serving.meal)
+}
+
+spec fn has_no_warnings(lines: [Line]) -> Bool {
+  every line in lines {
+    every eater in line.eaters { eater.lost_labels.is_empty() }
   }
 }

@@ -6,10 +6,12 @@ import time { Date }
 import widgets/dialog
 import ../../src/orders
 import ../../src/outlook { Choice }
+import ../../src/planning { Warning }
+import ./parts { LabelWarning }
 
 // This follows the crew's picks while it's open. If who would go unfed changes, the next press is
 // stopped once.
-pub view ChooseDialog(night: Date, choice: Choice, on.close) {
+pub view ChooseDialog(night: Date, choice: Choice, warnings: List<Warning>, on.close) {
   live decision = calls.deciding_on(choice)
 
   <dialog.Dialog aria-label="Stop in {choice.town}?" on.close={on.close()}>
@@ -25,6 +27,13 @@ pub view ChooseDialog(night: Date, choice: Choice, on.close) {
         <p class="alert success">"Everyone will be fed."</p>
       } else {
         <p class="alert danger">"Nothing will be ordered for {locale.list(choice.unfed)}."</p>
+      }
+      for it in warnings key it.serving.person_id {
+        dish = it.serving.meal.dish() else continue
+        <LabelWarning
+          subject="{it.serving.name}'s pick, {dish.name},"
+          lost_labels={it.lost_labels}
+        />
       }
       <footer>
         <button type="button" class="ghost" on.click={on.close()}>"Not yet"</button>

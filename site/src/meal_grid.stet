@@ -1,8 +1,7 @@
 // A table of what each person would get in each town.
 import extra/data_table
-import ../../share/meals { Meal }
-import ../../src/planning { Board, Traveler }
-import ./parts { MealText }
+import ../../src/planning { Board, TownPlan, Traveler }
+import ./parts { LabelWarning, MealText }
 
 pub view MealGrid(board: Board) {
   // A few towns share the width, and more than that scroll sideways.
@@ -34,18 +33,23 @@ pub view MealGrid(board: Board) {
     view cell(person, field) {
       if field == "name" {
         <PersonCell person={person}/>
-      } else if meal_in(board, field, person.id) is some(meal) {
-        <MealText meal={meal}/>
-      } else {
-        <span class="meal missing">"Not in the order"</span>
+      } else if board.towns.first_where(it => it.town.id == field) is some(plan) {
+        <MealCell plan={plan} person={person}/>
       }
     }
   </data_table.Table>
 }
 
-fn meal_in(board: Board, town_id: Str, person_id: Str) -> Meal? {
-  plan = try board.towns.first_where(it => it.town.id == town_id)
-  plan.servings.first_where(serving => serving.person_id == person_id)?.meal
+view MealCell(plan: TownPlan, person: Traveler) {
+  live warning = plan.warnings.first_where(it => it.serving.person_id == person.id)
+  live lost_labels = @warning?.lost_labels else []
+
+  if plan.servings.first_where(it => it.person_id == person.id) is some(serving) {
+    <MealText meal={serving.meal} lost_labels={@lost_labels}/>
+    <LabelWarning subject="{person.name}'s pick" lost_labels={@lost_labels}/>
+  } else {
+    <span class="meal missing">"Not in the order"</span>
+  }
 }
 
 view PersonCell(person: Traveler) {

@@ -6,7 +6,7 @@ import unicode
 import widgets/toasts
 import ../../src/ticket { Line, Ticket }
 import ./order_steps { OrderSteps }
-import ./parts { dollars, night_title }
+import ./parts { LabelWarning, dollars, night_title, no_longer_marked }
 import ./shell { Shell }
 
 view OrderScreen(night: Date) at "/orders/{night}" in Shell {
@@ -67,8 +67,9 @@ view SlipLine(line: Line) {
     <div>
       <strong>{line.dish}</strong>
       <small>{@names.join(", ")}</small>
-      for eater in line.eaters if not eater.note.is_empty() {
-        <p class="kitchen-note">"{eater.name}: {eater.note}"</p>
+      for eater in line.eaters {
+        if not eater.note.is_empty() { <p class="kitchen-note">"{eater.name}: {eater.note}"</p> }
+        <LabelWarning subject="{eater.name}'s pick" lost_labels={eater.lost_labels}/>
       }
     </div>
     <span class="number">{dollars(line.cost)}</span>
@@ -79,7 +80,7 @@ fn meal_count(order: Ticket) -> Text {
   order.lines.sum(line => line.eaters.size).with_noun("meal", "meals")
 }
 
-// For a text message to the restaurant, which needn't know whose each note is.
+// For a text message to the restaurant, which needn't know whose each note or warning is.
 fn as_text(order: Ticket) -> Text {
   var text = one_line("Order for {order.live_town.restaurant}, {order.live_town.town}") + "\n"
   for line in order.lines {
@@ -87,6 +88,9 @@ fn as_text(order: Ticket) -> Text {
     for eater in line.eaters {
       note = one_line(eater.note)
       if not note.is_empty() { text.add("  - for one: {note}\n") }
+      if not eater.lost_labels.is_empty() {
+        text.add("  - for one: {no_longer_marked(eater.lost_labels)}\n")
+      }
     }
   }
 

@@ -4,7 +4,7 @@ import locale
 import time { Date }
 import ../../share/listing { Listing }
 import ../../share/meals { Meal }
-import ../../share/menu { Usd }
+import ../../share/menu { Label, Usd }
 import ../../src/outlook { Outlook }
 
 pub fn dollars(amount: Usd) -> Text { locale.money(amount, "USD") }
@@ -32,8 +32,11 @@ pub view Deadline(town: Outlook, is_brief: Bool = false) {
 }
 
 // What someone would get, and whether that's their own pick.
-pub view MealText(meal: Meal) {
+pub view MealText(meal: Meal, lost_labels: List<Label>) {
   match meal {
+    :picked(dish) if not lost_labels.is_empty() => {
+      <span class="meal warned"><Icon name={icons.triangle_alert}/>{dish.name}</span>
+    }
     :picked(dish) => <span class="meal picked"><Icon name={icons.circle_check}/>{dish.name}</span>
     :fallback(dish) => {
       <span class="meal fallback">
@@ -42,6 +45,16 @@ pub view MealText(meal: Meal) {
     }
     :missing => <span class="meal missing"><Icon name={icons.circle_alert}/>"No dinner"</span>
   }
+}
+
+// `subject` is the pick that has lost them, such as "Your pick".
+pub view LabelWarning(subject: Str, lost_labels: List<Label>) {
+  if lost_labels.is_empty() { return }
+  <p class="label-warning">"{subject} is {no_longer_marked(lost_labels)}."</p>
+}
+
+pub fn no_longer_marked(labels: [Label]) -> Text {
+  "no longer marked {locale.list(labels.map(label => Text(label.word)), :disjunction)}"
 }
 
 // How much of the crew a town would feed, and whom it wouldn't.

@@ -87,7 +87,7 @@ view Preview(mine: MyNight, fallback: Fallback?) {
   <dl class="preview">
     for it in mine.towns key it.town.id {
       <dt>{it.town.listing.town}</dt>
-      <dd><MealText meal={meal_for(it.town.listing.menu, none, fallback)}/></dd>
+      <dd><MealText meal={meal_for(it.town.listing.menu, none, fallback)} lost_labels={[]}/></dd>
     }
   </dl>
 }

@@ -5,7 +5,7 @@ import widgets/tabs
 import ../../src/account
 import ../../src/picks { MyNight, MyTown }
 import ./live_banner { LiveBanner }
-import ./parts { Deadline, MealText, night_title }
+import ./parts { Deadline, LabelWarning, MealText, night_title }
 import ./preferences { PreferencesCard }
 import ./shell { Shell }
 import ./town_menu { TownMenu }
@@ -18,7 +18,9 @@ view TonightScreen(edit town: Text = "") at "/" in Shell {
   <title>"Tonight's dinner"</title>
   <header><hgroup><h1>"Tonight's dinner"</h1><p>{night_title(@mine.night)}</p></hgroup></header>
   if @mine.live_town is some(live_town) {
-    <LiveBanner live_town={live_town} is_lead={@me.is_lead}><MyOrder mine={@mine}/></LiveBanner>
+    <LiveBanner live_town={live_town} is_lead={@me.is_lead}>
+      <MyOrder mine={@mine} town_id={live_town.town_id}/>
+    </LiveBanner>
   } else {
     if @mine.called_off is some(name) {
       <p class="alert primary" role="status">"{name} was called off, so picks are open again."</p>
@@ -43,11 +45,14 @@ view TonightScreen(edit town: Text = "") at "/" in Shell {
   </div>
 }
 
-view MyOrder(mine: MyNight) {
+view MyOrder(mine: MyNight, town_id: Str) {
+  live lost_labels = town_with(mine, town_id)?.lost_labels else []
+
   <div class="my-order">
     <small>"Your dinner"</small>
     if mine.my_order is some(meal) {
-      <MealText meal={meal}/>
+      <MealText meal={meal} lost_labels={@lost_labels}/>
+      <LabelWarning subject="Your pick" lost_labels={@lost_labels}/>
       if meal is :missing {
         <small>"Tell your lead, who can still open the picks again."</small>
       }
@@ -126,7 +131,9 @@ view TownTab(mine: MyTown, night: MyNight) {
   live has_lost_pick = mine.picked is not none and mine.meal is not :picked(_)
 
   <strong>{mine.town.listing.town}</strong>
-  if night.is_on_road and @is_in_order { <MealText meal={mine.meal}/> }
+  if night.is_on_road and @is_in_order {
+    <MealText meal={mine.meal} lost_labels={mine.lost_labels}/>
+  }
   if @has_lost_pick or not mine.lost_labels.is_empty() {
     <span class="badge danger">"Check your pick"</span>
   }

@@ -1,9 +1,8 @@
 // One town's menu, from which someone picks their meal.
 import icons { Icon }
-import locale
 import ../../share/menu { Dish, Label }
 import ../../src/picks { MyTown }
-import ./parts { Deadline, Headcount, dollars }
+import ./parts { Deadline, Headcount, dollars, no_longer_marked }
 
 pub view TownMenu(mine: MyTown, may_pick: Bool, is_frozen: Bool) {
   live town = mine.town
@@ -47,10 +46,7 @@ view PickWarning(mine: MyTown) {
   if mine.meal is not :picked(_) {
     <p class="alert warning">"You picked {name}, which is no longer on the menu."</p>
   } else if not mine.lost_labels.is_empty() {
-    words = mine.lost_labels.map(label => Text(label.word))
-    <p class="alert danger">
-      "Your pick, {name}, is no longer marked {locale.list(words, :disjunction)}."
-    </p>
+    <p class="alert danger">"Your pick, {name}, is {no_longer_marked(mine.lost_labels)}."</p>
   }
 }
 

@@ -80,7 +80,12 @@ view TownCard(plan: TownPlan, night: Date, live_id: Text?) {
     </footer>
   </article>
   if @is_choosing {
-    <ChooseDialog night={night} choice={plan.choice} on.close={@is_choosing = false}/>
+    <ChooseDialog
+      night={night}
+      choice={plan.choice}
+      warnings={plan.warnings}
+      on.close={@is_choosing = false}
+    />
   }
 }
 
