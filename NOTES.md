@@ -82,6 +82,8 @@ The brief leaves these open. Each has the answer that the app gives today.
   before choosing and on the order. The copied order has it on a line of its own, with no name.
 - A warning goes if the label comes back, or the pick is changed or cleared. It never stops a choice,
   and changes no meal, count or total.
+- While they may pick, someone can keep a warned dish with one tap. That picks it again as their
+  screen shows it, so a label that it has lost since is still warned of.
 - A lead's choice is stopped if who would go unfed there has changed since they looked, even if it's
   to someone with the same name.
 - Someone who is off the road can't pick, isn't ordered for, and isn't counted as missing.

@@ -1,12 +1,18 @@
 // A pick loses a label, and its picker and the lead are warned, through the page.
+import tasks
 import test_tabs { BrowserTab, css }
-import server/scenarios { becomes_true, wait }
+import server/scenarios { becomes_true, kill, start, wait }
 import ../share/menu { Labels }
-import ./fixtures { Convoy, change_town, choice, convoy, pick_as_listed, play_evening }
+import ./fixtures { Convoy, change_town, choice, convoy, live_town, pick_as_listed, play_evening }
+import ./people { id_of }
+import ./crew
+import ./ticket
 
 with scenarios, test_tabs
 
 const anns_warning = "Ann's pick is no longer marked nut-free."
+const keep = "Keep it as it's now marked"
+const order_address = "/orders/2027-03-01"
 
 fn mark_chili(it: Convoy, labels: Labels) {
   change_town(it.dana, it.salina, listing => { listing.menu[1].labels = labels })
@@ -94,6 +100,79 @@ test "a warning that comes while the question is open is shown, and doesn't stop
     expect becomes_true(3s, () => tab.count(css("dialog .label-warning")) == 1)
     wait(1s)
     tab.click("Freeze picks and get the order")
-    expect tab.address() == "/orders/2027-03-01"
+    expect tab.address() == order_address
+  })
+}
+
+test "a warning ends when the picker keeps the dish, or the label comes back" {
+  play_evening(() => {
+    it = after_losing_nut_free()
+    (ann, dana) = (it.ann.open_tab("/"), it.dana.open_tab("/towns"))
+    expect warnings(dana) == [anns_warning]
+    ann.click(keep)
+    expect becomes_true(3s, () => warnings(dana).is_empty()) and not ann.is_visible(keep)
+    expect ticked_meals(ann) == ["Bean chili"] and ticked_meals(dana) == ["Bean chili"]
+
+    mark_chili(it, [:vegan])
+    expect becomes_true(3s, () => warnings(dana) == ["Ann's pick is no longer marked gluten-free."])
+    mark_chili(it, [:vegan, :gluten_free])
+    expect becomes_true(3s, () => warnings(dana).is_empty())
+  })
+}
+
+test "keeping a dish doesn't accept the loss of a label that the picker hasn't heard of" {
+  play_evening(() => {
+    it = after_losing_nut_free()
+    ann = it.ann.open_tab("/")
+    ann.set_network(:offline)
+    mark_chili(it, [:vegan])
+    ann.click(keep)
+    ann.set_network(:ok)
+    still = "Your pick, Bean chili, is no longer marked gluten-free."
+    expect becomes_true(30s, () => ann.is_visible(still))
+  })
+}
+
+test "a dish can't be kept by someone who may no longer pick" {
+  play_evening(() => {
+    it = after_losing_nut_free()
+    if each(true, false) { wait(30m) } else { it.ann.send(Server.crew.set_on_road(false)) }
+    ann = it.ann.open_tab("/")
+    expect ann.is_visible("Check your pick") and not ann.is_visible(keep)
+  })
+}
+
+test "an order's warning outlasts a late tap to keep the dish, a restart, and its picker's leaving" {
+  play_evening(() => {
+    it = after_losing_nut_free()
+    ann = it.ann.open_tab("/")
+    ann.set_network(:offline)
+    it.dana.send(choice(it.dana, it.salina))
+    ann.click(keep)
+    ann.set_network(:ok)
+    expect becomes_true(30s, () => ann.has_text(css("body"), "Salina has been chosen"))
+    expect warnings(ann).size == 1 and not ann.is_visible(keep)
+    ann.close()
+
+    kill()
+    start([])
+    dana = it.dana.open_tab(order_address)
+    expect warnings(dana) == [anns_warning]
+    it.dana.send(Server.people.set_disabled(id_of(it.dana, "Ann"), true))
+    dana.reload()
+    expect warnings(dana) == [anns_warning]
+  })
+}
+
+test "if keeping a dish races the choice, the order has the warning just if that was refused" {
+  play_evening(() => {
+    it = after_losing_nut_free()
+    senders = [copy it.dana, copy it.ann]
+    racing = [choice(it.dana, it.salina), pick_as_listed(it.dana, it.salina, "Bean chili")]
+    simulate(only: [], () => {
+      accepted = tasks.map_index(2, i => senders[i].post_call(racing[i]).status() == 200)
+      order = it.dana.send(Server.ticket.for_night(live_town(it.dana).night))
+      expect accepted[0] and order.lines[0].eaters[0].lost_labels.is_empty() == accepted[1]
+    })
   })
 }

@@ -18,7 +18,7 @@ pub view TownMenu(mine: MyTown, may_pick: Bool, is_frozen: Bool) {
       <span class="badge"><Icon name={icons.lock}/>"Frozen"</span>
     }
   </header>
-  <PickWarning mine={mine}/>
+  <PickWarning mine={mine} is_locked={@is_locked}/>
   <fieldset class="dishes" aria-label="Your pick in {@town.listing.town}" disabled={@is_locked}>
     for dish in @town.listing.menu key dish.name {
       <DishRow
@@ -40,13 +40,20 @@ pub view TownMenu(mine: MyTown, may_pick: Bool, is_frozen: Bool) {
   if not is_frozen { <Headcount town={@town}/> }
 }
 
-view PickWarning(mine: MyTown) {
+view PickWarning(mine: MyTown, is_locked: Bool) {
   name = mine.picked else return
 
   if mine.meal is not :picked(_) {
     <p class="alert warning">"You picked {name}, which is no longer on the menu."</p>
   } else if not mine.lost_labels.is_empty() {
     <p class="alert danger">"Your pick, {name}, is {no_longer_marked(mine.lost_labels)}."</p>
+
+    // To keep a dish is to pick it again, with the labels that are on this screen.
+    if not is_locked and mine.meal is :picked(dish) {
+      <div class="row">
+        <button on.click={Server.picks.set(mine.town.id, dish)}>"Keep it as it's now marked"</button>
+      </div>
+    }
   }
 }
 
