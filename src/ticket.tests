@@ -3,7 +3,7 @@ import test_tabs { css }
 import server/scenarios { becomes_true, wait }
 import ../share/menu
 import ./fixtures {
-  Convoy, change_town, choice, convoy, live_town, pick, play_evening, set_fallback, set_note,
+  Convoy, change_town, choice, clock, convoy, live_town, pick, play_evening, set_fallback, set_note,
 }
 import ./people { invited }
 import ./picks
@@ -11,6 +11,7 @@ import ./picks
 with scenarios, test_tabs
 
 const order_address = "/orders/2027-03-01"
+const notice = "This night is over, so kitchen notes and label warnings are no longer shown."
 
 // Ann, Bo and Cy get the chili, Ed gets the ribeye, and Dana is missing.
 pub fn stopped_in_salina() -> Convoy {
@@ -120,6 +121,37 @@ test "an earlier night's order can be read, without notes or buttons" {
     expect tab.texts(css(".slip .total .number")) == ["$52.50"]
     expect tab.count(css(".kitchen-note, .order-steps")) == 0
     expect tab.is_visible("This order was never marked as placed.")
+  })
+}
+
+test "an order that's left open as its night ends says that its notes have gone" {
+  set_time_limit(2m)
+  play_evening(() => {
+    it = convoy()
+    change_town(it.dana, it.salina, listing => {
+      listing.last_orders = clock(1, 30)
+      listing.zone = :pacific
+    })
+
+    set_note(it.ann, "Peanut allergy")
+    it.ann.send(pick(it.salina, "Bean chili"))
+    wait(9h + 29m)
+    it.dana.send(choice(it.dana, it.salina))
+    tab = it.dana.open_tab(order_address)
+    wait(30m)
+    expect tab.is_visible("Ann: Peanut allergy") and not tab.is_visible(notice)
+    tab.click("I've placed the order")
+    expect live_town(it.ann).is_placed
+
+    wait(2m)
+    expect not tab.is_visible("Ann: Peanut allergy") and tab.is_visible(notice)
+    tab.click("Copy")
+    expect tab.copied() == """
+      Order for Wheat State Diner, Salina
+      {notice}
+      1 x Bean chili
+      1 meal, $9.50 before tax and tip
+      """
   })
 }
 
