@@ -3,7 +3,8 @@ import test_tabs { css }
 import server/scenarios { becomes_true, wait }
 import ../share/menu
 import ./fixtures {
-  Convoy, change_town, choice, clock, convoy, live_town, pick, play_evening, set_fallback, set_note,
+  Convoy, change_town, choice, clock, convoy, live_town, pick, pick_as_listed, play_evening,
+  set_fallback, set_note,
 }
 import ./people { invited }
 import ./picks
@@ -152,6 +153,30 @@ test "an order that's left open as its night ends says that its notes have gone"
       1 x Bean chili
       1 meal, $9.50 before tax and tip
       """
+  })
+}
+
+test "however an order is read, it has its notes and warnings or says that they aren't shown" {
+  set_time_limit(2m)
+  play_evening(() => {
+    (it, has_any, is_over) = (convoy(), each(true, false), each(true, false))
+    it.ann.send(pick_as_listed(it.dana, it.salina, "Ribeye"))
+    if has_any {
+      set_note(it.ann, "Celiac")
+      change_town(it.dana, it.salina, listing => { listing.menu[0].labels = [] })
+    }
+
+    it.dana.send(choice(it.dana, it.salina))
+    if is_over { wait(10h) }
+    tab = it.dana.open_tab(order_address)
+    tab.click("Copy")
+    (on_screen, copied) = (tab.screen(), tab.copied() else panic("it was copied"))
+    tab.set_printing(true)
+    for text in [on_screen, copied, tab.screen()] {
+      expect text.contains(notice) == is_over
+      expect text.contains("Celiac") == (has_any and not is_over)
+      expect text.contains("no longer marked gluten-free") == (has_any and not is_over)
+    }
   })
 }
 
