@@ -90,8 +90,9 @@ The brief leaves these open. Each has the answer that the app gives today.
 - Someone who joins or leaves the crew while a town is live isn't added to its order, or taken off.
   The live town's headcount, cost and meals are its order's, and a lead sees a latecomer there as
   "Not in the order".
-- An order shows kitchen notes only on its own night. When it's copied, each note and name takes
-  one line.
+- An order shows kitchen notes and label warnings only on its own night. After that it says that
+  they're no longer shown, on screen, in print and when it's copied, whether or not it had any.
+- When an order is copied, each note and name takes one line.
 - An order has a button to phone its restaurant only if the phone number has its area code.
 - "Our stops" has the latest 365 orders, and a new town can start from any of the latest 300 listed.
 - Someone who has been turned away or disabled can't be let in until their account is enabled.

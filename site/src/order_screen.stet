@@ -9,6 +9,8 @@ import ./order_steps { OrderSteps }
 import ./parts { LabelWarning, dollars, night_title, no_longer_marked }
 import ./shell { Shell }
 
+const night_is_over = "This night is over, so kitchen notes and label warnings are no longer shown."
+
 view OrderScreen(night: Date) at "/orders/{night}" in Shell {
   live order = await Server.ticket.for_night(night)
 
@@ -45,6 +47,7 @@ view Slip(order: Ticket) {
 
   <article class="card slip">
     <hgroup><h2>{order.live_town.restaurant}</h2><p>{order.town.listing.phone}</p></hgroup>
+    if not order.is_tonight { <p class="alert warning" role="alert">{night_is_over}</p> }
     <ul>
       for line in order.lines { <SlipLine line={line}/> }
     </ul>
@@ -83,6 +86,7 @@ fn meal_count(order: Ticket) -> Text {
 // For a text message to the restaurant, which needn't know whose each note or warning is.
 fn as_text(order: Ticket) -> Text {
   var text = one_line("Order for {order.live_town.restaurant}, {order.live_town.town}") + "\n"
+  if not order.is_tonight { text.add("{night_is_over}\n") }
   for line in order.lines {
     text.add("{line.eaters.size} x {one_line(line.dish)}\n")
     for eater in line.eaters {
