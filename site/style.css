@@ -231,6 +231,7 @@ fieldset[name=code] { display: contents }
 .dish .about { display: flex; flex-wrap: wrap; align-items: center; gap: 0.25rem 0.375rem }
 .dish .name { margin-inline-end: 0.25rem; font-weight: 500 }
 .dish:has(:checked) { background: var(--success-soft) }
+.warned .dish:has(:checked) { background: var(--destructive-soft) }
 .dishes:enabled .dish { cursor: pointer }
 .dishes:enabled .dish:hover:not(:has(:checked)) { background: var(--muted) }
 

@@ -19,7 +19,12 @@ pub view TownMenu(mine: MyTown, may_pick: Bool, is_frozen: Bool) {
     }
   </header>
   <PickWarning mine={mine} is_locked={@is_locked}/>
-  <fieldset class="dishes" aria-label="Your pick in {@town.listing.town}" disabled={@is_locked}>
+  <fieldset
+    class="dishes"
+    class.warned={not mine.lost_labels.is_empty()}
+    aria-label="Your pick in {@town.listing.town}"
+    disabled={@is_locked}
+  >
     for dish in @town.listing.menu key dish.name {
       <DishRow
         dish={dish}
@@ -51,7 +56,9 @@ view PickWarning(mine: MyTown, is_locked: Bool) {
     // To keep a dish is to pick it again, with the labels that are on this screen.
     if not is_locked and mine.meal is :picked(dish) {
       <div class="row">
-        <button on.click={Server.picks.set(mine.town.id, dish)}>"Keep it as it's now marked"</button>
+        <button on.click={Server.picks.set(mine.town.id, copy dish)}>
+          "Keep it as it's now marked"
+        </button>
       </div>
     }
   }
