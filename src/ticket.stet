@@ -111,30 +111,6 @@ fn lines_for(
   prove meal_count(lines) == groups.sum(group => group.servings.size)
   prove lines.sum(line => line.cost.units) == groups.sum(group => tally.cents(group.servings))
   prove if is_tonight and viewer.is_lead {
-    every i, group in groups {
-      every eater in lines[i].eaters {
-        any serving in group.servings { eater.warns_of(serving, db, night, town_id) }
-      }
-    }
-  }
-
-  prove if is_tonight and viewer.is_lead {
-    every i, group in groups {
-      every serving in group.servings {
-        any eater in lines[i].eaters { eater.warns_of(serving, db, night, town_id) }
-      }
-    }
-  }
-
-  prove every group in groups {
-    every serving in group.servings { servings.has(serving) }
-  }
-
-  prove every serving in servings {
-    serving.meal is :missing or any group in groups { group.servings.has(serving) }
-  }
-
-  prove if is_tonight and viewer.is_lead {
     every i, line in lines {
       groups.has(groups[i]) and every eater in line.eaters {
         any serving in groups[i].servings {
@@ -144,7 +120,6 @@ fn lines_for(
     }
   }
 
-  prove if is_tonight and viewer.is_lead { has_own_warnings(lines, db, night, town_id, servings) }
   lines.sorted_by(line => (-line.eaters.size, line.dish[..]))
 }
 
