@@ -71,6 +71,22 @@ test "the crew can't tell which dish someone else picked, even once it's ordered
   })
 }
 
+// Salina's ribeye isn't marked nut-free, so only the first of these picks has a warning.
+test "the crew can't tell whether someone else's pick has lost a label" with scenarios {
+  set_time_limit(5m)
+  two_worlds.run(play_evening, worlds => {
+    it = convoy()
+    nut_free = Dish { ..salina_listing().menu[0], labels: [:nut_free] }
+    _ = worlds.secretly_either(
+      owner: it.ann,
+      outsiders: [copy it.bo, anonymous()],
+      () => it.ann.post_call(Server.picks.set(it.salina, nut_free)),
+      () => it.ann.post_call(pick(it.salina, "Ribeye")),
+    )
+    try_the_evening(it, it.bo)
+  })
+}
+
 // Each of these fallbacks has a match in both towns, since who would go unfed is no secret.
 test "the crew can't tell what someone else's fallback is" with scenarios {
   set_time_limit(5m)

@@ -26,6 +26,14 @@ pub data MyNight {
 }
 
 export query mine(user: User, db: State, now: Now) -> MyNight {
+  // Anyone on the crew gets a reply, whatever anyone has picked.
+  claim succeeds
+    == (user.role >= Role.crew.rank()
+      and db.crew.row(user.id) is not none
+      and if db.orders.row(night_of(now)) is some(order) {
+        db.towns.row((night_of(now), order.town_id)) is not none
+      })
+
   claim if succeeds {
     result.night == night_of(now)
       and outlook.is_live_town(result.live_town, db, result.night)
@@ -68,7 +76,8 @@ export query mine(user: User, db: State, now: Now) -> MyNight {
   }
 }
 
-fn my_town(db: State, viewer: Viewer, night: Date, id: Str, now: Now) -> MyTown {
+pub fn my_town(db: State, viewer: Viewer, night: Date, id: Str, now: Now) -> MyTown {
+  claim succeeds == (db.towns.row((night, id)) is not none)
   claim if succeeds {
     result.town.id == id and shows_own_meal(result, db, night, viewer.id)
   }

@@ -4,13 +4,15 @@ import time { Date }
 import server/backend { Now, User }
 import server/private_rows { Private }
 import ../share/meals { Serving, missing_names }
+import ../share/menu { Labels }
 import ./access { Viewer }
 import ./account { Me }
 import ./history { Stop }
+import ./nights { night_of }
 import ./outlook { Outlook }
 import ./picks { MyNight }
 import ./roles { Role }
-import ./state { KitchenNote, State }
+import ./state { KitchenNote, Pick, State, Town }
 
 // Every query that doesn't take `Staff`. Add a case for each new one.
 pub type Query = tonight | stops | me
@@ -48,6 +50,36 @@ pub fn note_is_hidden(
   if other_note is some(note) { db.notes.put(owner_id, note) } else { db.notes.remove(owner_id) }
   after = outcome(() => reply_to(db, user, now, query))
   proof_only(identical(before, after))
+}
+
+// The labels that a pick was made with decide its warning. They make no difference to anyone but
+// its picker and the leads. That a refusal is worded the same is only tested.
+pub fn warning_is_hidden(
+  edit db: State,
+  user: User,
+  now: Now,
+  query: Query,
+  key: (Date, Text, Text),
+  other_labels: Labels,
+) -> ProofOnly<Bool> fails nothing {
+  claim result
+
+  if user.id == key.2 or user.role >= Role.lead.rank() { return proof_only(true) }
+  pick = db.picks.get(key) else return proof_only(true)
+  before = outcome(() => reply_to(db, user, now, query))
+  db.picks.put(key, Pick { ..pick, labels: other_labels })
+  spec night = night_of(now)
+  prove every id: Text {
+    if user.role >= Role.crew.rank() and db.towns.row((night, id)) is not none {
+      identical(
+        picks.my_town(db, access.viewer(user), night, id, now),
+        picks.my_town(old db, access.viewer(user), night, id, now),
+      )
+    }
+  }
+
+  after = outcome(() => reply_to(db, user, now, query))
+  proof_only(identical(before, after) or (before is :refused(_) and after is :refused(_)))
 }
 
 // Someone who is waiting to be let in is told the same whatever is saved, but for their own name.
