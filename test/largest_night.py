@@ -53,11 +53,14 @@ def plan_and_choose():
         call("people/invite", name=f"Chaser {number}", email=f"c{number}@example.com", role="crew")
     ids = [call("towns/add", listing=largest_listing(number)) for number in range(8)]
     call("towns/update", id=ids[0], change={"was": largest_listing(0), "now": largest_listing(9)})
+    for town_id in ids[1:]:
+        call("picks/set", town_id=town_id, dish=largest_listing(0)["menu"][0] | {"labels": ["nut_free"]})
     vegetarian = {"note": "", "fallback": {"labels": ["vegetarian"]}}
     call("crew/set_preferences", change={"was": {"note": ""}, "now": vegetarian})
 
     board = call("planning/board")
     assert [len(plan["town"]["unfed"]) for plan in board["towns"]] == [39] * 8
+    assert [len(plan["warnings"]) for plan in board["towns"]] == [0] + [1] * 7
     call("orders/choose", seen=board["towns"][0]["choice"])
     return board["night"]
 
