@@ -1,27 +1,9 @@
 # Notes
 
 ## Open questions
-The brief leaves these open. Each has the answer that the app gives today.
-
-- **Can a choice be taken back?** Yes, since storms move. A lead can call the live town off, which
-  thaws the picks, and then choose again. If its order was placed, they first have to say that the
-  restaurant has canceled it.
-- **Does the freeze cover fallbacks?** Yes. While a town is live, nobody's fallback or kitchen note
-  changes, and nobody goes on or off the road.
-- **Is "last time for orders" a hard limit?** Yes. If a restaurant agrees to stay open, the lead
-  changes its time.
 - **What should last orders mean if the clocks skip them,** as they do from 2:00 to 2:59 AM on one
   night in March? They're refused, since a town couldn't close at the time that's shown for it. The
   alternative is to save them as 3:00 AM.
-- **May two people have the same name?** Yes, and anyone can change theirs. Lists of the unfed and
-  orders then show it twice, with nothing to tell them apart. The alternative is to refuse a name
-  that's in use.
-- **Should a kitchen note be erased when its owner leaves the crew?** Today it's kept for good,
-  and they can't sign in to erase it. Their fallback is cleared, so it's the opposite for that: a
-  lead who disables someone by mistake can't give it back.
-- **May a lead pick for someone, such as a driver?** No. That's what a fallback is for.
-- **Where is the convoy?** In the mainland United States. Prices are in dollars, before tax and
-  tip, and each town is in one of its time zones.
 
 ## Rules that always hold
 
@@ -40,7 +22,8 @@ The brief leaves these open. Each has the answer that the app gives today.
 2. A fallback never gets you a dish that lacks a label you asked for.
 3. Everyone who is on the road is in the order once, with a dish or as missing.
 4. Only one town is live on a night.
-5. While a town is live, nobody's picks change, whatever their screen shows. Nor do the menus.
+5. While a town is live, nobody's picks change, whatever their screen shows. Nor do the menus, the
+   fallbacks or the kitchen notes, and nobody goes on or off the road.
 6. An order starts as not placed, and never changes. It can only be called off whole, and not while
    it's placed.
 7. Nobody picks in a town, or chooses it, once its last orders have passed.
@@ -58,17 +41,26 @@ The brief leaves these open. Each has the answer that the app gives today.
 16. Crew who aren't leads learn nothing of anyone else's warnings.
 
 ## Other rules
+- The convoy is in the mainland United States. Prices are in dollars, before tax and tip, and each
+  town is in one of its time zones.
+- A lead can call the live town off, which thaws the picks, and then choose again. If its order was
+  placed, they first have to say that the restaurant has canceled it.
+- A lead can't pick for someone else, such as a driver. That's what a fallback is for.
+- Two people may share a name, and anyone can change theirs. Lists and orders then show it twice.
+- A leaver's kitchen note is kept, so that disabling someone by mistake can't erase an allergy.
 - A new day starts at 10:00 UTC, which is 5 AM Central in summer and 4 AM in winter. The app is
   always about that day's night.
 - Last orders are in the town's own time. A time before 6 AM means after midnight, and one that the
   clocks show twice means the first.
+- Last orders are a hard limit. If a restaurant agrees to stay open, the lead changes its time.
 - Last orders that are too late are refused at their field, with that zone's latest for that night.
 - A town can't be added if its last orders have passed, but it can be changed to such a time.
 - A town that an earlier release saved keeps its closing time, though it closes with the night if
   that's sooner. Any change to it, even to its menu alone, reads and checks its last orders afresh.
 - A night has up to 8 towns, and a menu has 1 to 100 dishes, each with a name of its own.
 - A pasted line's price is its one number that has a $ or cents, or else its only number after the
-  first word. A line with two that could be the price is refused.
+  first word. A line with two that could be the price is refused. One whose only $ is on an extra
+  is read at that price.
 - A town's form is kept on the lead's device until it's saved, canceled or discarded. It can't be
   saved while its paste box has text.
 - A fallback is a set of labels, and a dish has to have all of them. With none, any dish matches.
@@ -80,6 +72,8 @@ The brief leaves these open. Each has the answer that the app gives today.
 - A pick that loses a label stands, with a warning in place of its green tick. Its picker sees that
   on the menu and in "Your dinner". A lead sees it, with their name, on the board, in the question
   before choosing and on the order. The copied order has it on a line of its own, with no name.
+- A warning names the labels that the picker saw and that the dish no longer counts as. So a vegan
+  dish that loses its one label is "no longer marked vegan", with no word of dairy.
 - A warning goes if the label comes back, or the pick is changed or cleared. It never stops a choice,
   and changes no meal, count or total.
 - While they may pick, someone can keep a warned dish with one tap. That picks it again as their
@@ -89,7 +83,7 @@ The brief leaves these open. Each has the answer that the app gives today.
 - Someone who is off the road can't pick, isn't ordered for, and isn't counted as missing.
 - Someone who joins or leaves the crew while a town is live isn't added to its order, or taken off.
   The live town's headcount, cost and meals are its order's, and a lead sees a latecomer there as
-  "Not in the order".
+  "Not in the order". A leaver has no row on the board, so their warning is on the order alone.
 - An order shows kitchen notes and label warnings only on its own night. After that it says that
   they're no longer shown, on screen, in print and when it's copied, whether or not it had any.
 - When an order is copied, each note and name takes one line.

@@ -1,4 +1,5 @@
 import server/scenarios { TestClient, wait }
+import ./account { signed_in }
 import ./fixtures { convoy, limon_listing, pick, play_evening, set_fallback, set_note }
 import ./people { id_of }
 import ./picks { meals_of }
@@ -56,5 +57,17 @@ test "preferences aren't overwritten from a device that's behind" {
     stale = Edit.of(was, Preferences { ..was, fallback: Fallback {} })
     expect it.ann.send(Server.crew.set_preferences(stale)) fails e and e.code == "changed_elsewhere"
     expect it.ann.send(Server.picks.mine()).preferences.note == "Peanut allergy"
+  })
+}
+
+test "disabling someone by mistake doesn't erase their allergy" {
+  play_evening(() => {
+    it = convoy()
+    set_note(it.ann, "Peanut allergy")
+    for is_disabled in [true, false] {
+      it.dana.send(Server.people.set_disabled(id_of(it.dana, "Ann"), is_disabled))
+    }
+
+    expect signed_in("Ann").send(Server.picks.mine()).preferences.note == "Peanut allergy"
   })
 }
