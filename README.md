@@ -12,7 +12,7 @@ town under Towns, and invite people under Crew. `stet run` prints the mail that 
 needs Node 22.15 or later. The server also starts with no settings, but then has nobody to let
 newcomers in. Any admin can demote or disable another.
 
-[NOTES.md](NOTES.md) has the rules, and the questions that the brief left open.
+[NOTES.md](NOTES.md) has the rules, and any question that's still open.
 
 ## What's proved
 `stet prove` shows these for every input. It trusts Stet's store to work as it says, and its server
@@ -37,7 +37,10 @@ checked as each change is saved. They don't look at rows that were saved before 
   A dropped town's picks go with it.
 - Nobody picks in a town, chooses it or adds it after its closing time. That's the first moment at
   which its time zone's clocks show its listed last orders, by the built-in tz database. Which of
-  that database's zones is meant, and a time that the clocks skip in spring, are only tested.
+  that database's zones is meant is only tested.
+- A town that's added or changed closes as its clocks show its last orders, and at least 30 minutes
+  before its night ends. That every such time is accepted, and the latest time that a refusal gives,
+  are only tested.
 - A town is only added if the night has fewer than eight.
 - Only the current night's towns, picks, order and call-off change, and a night runs from 10:00 UTC
   to 10:00 UTC.
@@ -56,7 +59,9 @@ checked as each change is saved. They don't look at rows that were saved before 
   totals on the lead's board and in "Our stops" are those of the orders.
 - Each of tonight's towns is on your screen and on the lead's board.
 - If your meal in a town is your own pick, you're sent each label that it was picked with and has
-  lost since.
+  lost since, and no other. The lead's board is sent the same for every meal, and so is an order on
+  its own night. They depend only on the pick and the ordered dish, which can't change while the town
+  is live. An earlier night's order is sent none.
 - A town is shown with its saved last orders and time zone, and counts down to its closing time, or
   to the end of the night if that's sooner.
 
@@ -71,6 +76,8 @@ checked as each change is saved. They don't look at rows that were saved before 
 their refusals, but not how long they take.
 - What they send to the crew doesn't depend on anyone else's kitchen note, and only one function can
   read a note. What they send to someone who is waiting depends on nothing saved but their own name.
+- What they send to the crew doesn't depend on the labels that anyone else picked with, which decide
+  that person's warnings. Here, that a refusal is worded the same is only tested.
 - A town's headcount and list of unfed don't depend on which of its dishes someone picked.
 
 ## What's only tested
@@ -78,7 +85,8 @@ their refusals, but not how long they take.
 
 - That the other jobs can be done, such as listing a town or letting someone in, and that people are
   told why when they can't. That the crew is whoever has been let in and hasn't been disabled.
-- Everything that the page does with a reply, including the order's count of meals, the text that's
+- Everything that the page does with a reply, including the order's count of meals, where warnings
+  are drawn, the tap that keeps a dish, the notice on an earlier night's order, the text that's
   copied, and the freeze's reaching a screen that's open. A screen with no signal can't hear of the
   freeze, but its picks are refused.
 - Reading a pasted menu, the number that the Phone button dials, keeping a town's form through a
@@ -91,6 +99,8 @@ their refusals, but not how long they take.
   model, and compares them after each step.
 - Stale screens, lost replies, crashes, and races between picking, choosing, placing and calling
   off. A normal run tries each race in only four orders, and `stet test --for 1m` tries more.
+- The largest night, on the built server. That script is skipped between 9:29 and 10:00 UTC, since
+  it needs a town that's open.
 
 That a menu has 1 to 100 dishes with names of their own, and the limits on prices and lengths, are
 checked at run time, as each request is read. That someone who has just been let in is on the crew
