@@ -70,6 +70,12 @@ pub fn warning_is_hidden(
   db.picks.put(key, Pick { ..pick, labels: other_labels })
   spec night = night_of(now)
   prove every id: Text {
+    every town: Town {
+      identical(db.servings(night, id, town), (old db).servings(night, id, town))
+    }
+  }
+
+  prove every id: Text {
     if user.role >= Role.crew.rank() and db.towns.row((night, id)) is not none {
       identical(
         picks.my_town(db, access.viewer(user), night, id, now),

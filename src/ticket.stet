@@ -120,6 +120,19 @@ fn lines_for(
     }
   }
 
+  prove every serving in servings {
+    serving.meal is :missing or any group in groups { group.servings.has(serving) }
+  }
+
+  prove if is_tonight and viewer.is_lead {
+    every i, group in groups {
+      every serving in group.servings {
+        any eater in lines[i].eaters { eater.warns_of(serving, db, night, town_id) }
+      }
+    }
+  }
+
+  prove if is_tonight and viewer.is_lead { has_own_warnings(lines, db, night, town_id, servings) }
   lines.sorted_by(line => (-line.eaters.size, line.dish[..]))
 }
 
