@@ -1,9 +1,10 @@
 # Notes
 
 ## Open questions
-- **What should last orders mean if the clocks skip them,** as they do from 2:00 to 2:59 AM on one
-  night in March? They're refused, since a town couldn't close at the time that's shown for it. The
-  alternative is to save them as 3:00 AM.
+- **What does a mark give someone whose fallback was lost before this release?** That's only someone
+  who left the crew while a town was live, on the night of the upgrade, since earlier orders didn't
+  save fallbacks. If they had a fallback's dish, they keep it, and while it's sold out they get the
+  cheapest with all of its labels. If they had a pick, they're missing while that's sold out.
 
 ## Rules that always hold
 
@@ -12,33 +13,41 @@
 |-|-|-|
 | A visitor | Nothing | Joins, or signs in |
 | Someone waiting to be let in | Their own name | Changes their name and password |
-| Crew | The towns and menus, who would go unfed in each, the live town, and their own meals and warnings | Picks their own meals, sets their own fallback and kitchen note, and goes on or off the road |
-| A lead | Also everyone's meals, warnings, fallbacks, kitchen notes and email addresses, and each order | Also lists towns, chooses one, places its order or calls it off, lets people in, and marks them on or off the road |
+| Crew | The towns and menus, what's sold out, who would go unfed in each, the live town, and their own meals, warnings and changes | Picks their own meals, sets their own fallback and kitchen note, and goes on or off the road |
+| A lead | Also everyone's meals, warnings, fallbacks, kitchen notes and email addresses, and each order and its changes | Also lists towns, marks dishes as sold out or back, chooses a town, places its order, phones in changes or calls it off, lets people in, and marks them on or off the road |
 | An admin | The same as a lead | Also gives out roles |
 
 ### Dinner
 1. You get your own pick for the chosen town. If you have none, you get the cheapest dish that
-   matches your fallback. If there's none of those, you're listed as missing.
+   matches your fallback. If there's none of those, you're listed as missing. A sold-out dish counts
+   as neither, so it's nobody's meal.
 2. A fallback never gets you a dish that lacks a label you asked for.
 3. Everyone who is on the road is in the order once, with a dish or as missing.
 4. Only one town is live on a night.
 5. While a town is live, nobody's picks change, whatever their screen shows. Nor do the menus, the
-   fallbacks or the kitchen notes, and nobody goes on or off the road.
-6. An order starts as not placed, and never changes. It can only be called off whole, and not while
-   it's placed.
+   fallbacks or the kitchen notes, and nobody goes on or off the road. Only its own dishes are marked.
+6. An order starts as not placed, and keeps its people, with the picks and fallbacks that they had
+   when it was chosen. Its meals change only by a mark, and are always what choosing would have given
+   with just those dishes sold out. It can only be called off whole, and not while it's placed.
 7. Nobody picks in a town, or chooses it, once its last orders have passed.
 8. Nobody changes your picks, your fallback or your kitchen note but you. Your pick goes with its
    town if that's dropped, and your fallback goes if you leave the crew.
-9. Only a lead changes the towns, or chooses one.
+9. Only a lead changes the towns, chooses one, or marks a dish. No mark changes anyone's pick,
+   fallback or kitchen note.
 10. A night that's over never changes, and nor does its record of what was called off.
 11. The people shown as unfed in a town are those whom its order lists, or would list, as missing.
 12. An order's lines, counts, costs and total agree with what each person gets.
-13. A pick is of a dish that's on the menu when it's made, and from someone who is on the road.
+13. A pick is of a dish that's on the menu and isn't sold out when it's made, and from someone who is
+    on the road.
 14. A town that's added or changed closes at the last orders that are shown for it, in the time zone
     that's shown, at least 30 minutes before its night ends.
 15. On its own night, an order warns of every label that a pick in it has lost, and of no other.
-    Those warnings don't change while the town is live.
-16. Crew who aren't leads learn nothing of anyone else's warnings.
+    While the town is live, those warnings change only by a mark.
+16. Crew who aren't leads learn who is missing, and nothing else of anyone else's meals, warnings or
+    changes. So they aren't told whether an order has changes waiting.
+17. For a placed order, what the kitchen was last told, with the listed changes made, is exactly the
+    order, person by person.
+18. A mark outlasts a call-off and edits of its town, and is never copied to another town or night.
 
 ## Other rules
 - The convoy is in the mainland United States. Prices are in dollars, before tax and tip, and each
@@ -53,10 +62,12 @@
 - Last orders are in the town's own time. A time before 6 AM means after midnight, and one that the
   clocks show twice means the first.
 - Last orders are a hard limit. If a restaurant agrees to stay open, the lead changes its time.
-- Last orders that are too late are refused at their field, with that zone's latest for that night.
+- Last orders that are too late, or that the clocks skip, are refused at their field, with that zone's
+  latest for that night.
 - A town can't be added if its last orders have passed, but it can be changed to such a time.
 - A town that an earlier release saved keeps its closing time, though it closes with the night if
-  that's sooner. Any change to it, even to its menu alone, reads and checks its last orders afresh.
+  that's sooner. Any edit of it, even of its menu alone, reads and checks its last orders afresh. A
+  mark doesn't.
 - A night has up to 8 towns, and a menu has 1 to 100 dishes, each with a name of its own.
 - A pasted line's price is its one number that has a $ or cents, or else its only number after the
   first word. A line with two that could be the price is refused. One whose only $ is on an extra
@@ -91,3 +102,28 @@
 - "Our stops" has the latest 365 orders, and a new town can start from any of the latest 300 listed.
 - Someone who has been turned away or disabled can't be let in until their account is enabled.
 - Someone who has been invited is on the crew at once, so they're missing until they sign in and pick.
+
+### Sold-out dishes
+- A lead marks a dish as sold out or back from its town's card, or from the order once the town is
+  live. Neither last orders nor placing the order stops that, but the end of the night does.
+- They're first shown who would move to which dish, with any label warnings, and everyone who would
+  then be unfed. If that has changed when they confirm, or the dish is already marked that way,
+  nothing is saved.
+- A mark goes by the dish's name. A renamed dish isn't sold out, and one that gets a marked name is.
+- A pick of a sold-out dish is kept, and counts again when the dish is back. Its owner is told that it
+  sold out, and what they get instead. While they may pick, they can change it or clear it.
+
+### Changes to phone in
+- "I've placed the order" and "I've phoned the changes" record the order as what the kitchen was told,
+  and "It's been canceled" forgets that. An order that an earlier release placed counts as told.
+- Each of those is refused if a mark has changed anyone's dish since the lead saw the order, even if
+  another has changed it back. A mark that moves nobody doesn't stop them.
+- While anyone's dish differs from what the kitchen was told, the order begins with how many of each
+  dish to cancel and to add, on screen and in print. The board says that changes are waiting, and
+  each of those people is told that theirs hasn't been phoned in.
+- One person's change never offsets another's. Each line has its people and their kitchen notes, and
+  an added line has their label warnings.
+- The changes have a button that copies them without names. The order's own button copies the order
+  as it now stands, without them.
+- If the night ends with changes waiting, its order still lists them, without notes or warnings, and
+  says that they were never marked as phoned. It says so when it's copied too.
