@@ -37,3 +37,11 @@ pub fn Dish.counts_as(self, label: Label) -> Bool {
 }
 
 pub fn dish_named(menu: [Dish], name: Str) -> Dish? { menu.first_where(dish => dish.name == name) }
+
+// The dishes that can be picked, or given as a fallback, in the menu's order.
+pub fn dishes_left(menu: [Dish], sold_out: [DishName]) -> List<Dish> {
+  claim every dish in result { menu.has(dish) and not sold_out.has(dish.name) }
+  claim every dish in menu { result.has(dish) or sold_out.has(dish.name) }
+
+  menu.filter(dish => not sold_out.has(dish.name))
+}

@@ -84,7 +84,7 @@ pub fn own_pick(db: State, viewer: Viewer, night: Date, town_id: Str) -> Pick? {
 pub fn own_meal(db: State, viewer: Viewer, night: Date, town_id: Str) -> Meal {
   is_live = db.orders.get(night)?.town_id == town_id
   if is_live and own_order(db, viewer, night) is some(ordered) { return ordered }
-  db.meal_of(night, town_id, town(db, viewer, night, town_id), viewer.id)
+  db.meal_of(night, town_id, town(db, viewer, night, town_id).dishes_left(), viewer.id)
 }
 
 pub fn own_order(db: State, viewer: Viewer, night: Date) -> Meal? {

@@ -7,7 +7,8 @@ import ../share/meals { Fallback }
 import ../share/menu { Dish, Label, Labels }
 import ./account { joined, signed_in }
 import ./crew { Preferences }
-import ./fixtures { Convoy, choice, convoy, live_town, pick, play_evening, salina_listing }
+import ./fixtures { Convoy, choice, convoy, live_town, marking, pick, play_evening, salina_listing }
+import ./marks { Mark }
 import ./people { id_of, invited }
 import ./towns
 import ./picks
@@ -132,6 +133,13 @@ fn try_the_evening(it: Convoy, outsider: TestClient) {
   _ = outsider.post_call(Server.towns.add(town.listing))
   _ = outsider.post_call(Server.towns.update(town.id, Edit.of(town.listing, town.listing)))
   _ = outsider.post_call(Server.towns.drop(Seen.of(town)))
+  _ = outsider.post_call(Server.marks.preview(Mark {
+    town_id: town.id,
+    dish: "Ribeye",
+    is_sold_out: true,
+  }))
+
+  _ = outsider.post_call(marking(it.dana, it.salina, "Ribeye", :sold_out))
   _ = outsider.post_call(choice(it.dana, it.salina))
 
   it.dana.send(choice(it.dana, it.salina))
@@ -167,8 +175,8 @@ fn set_up_users(name: Str) -> Customer {
     people: [member],
     staff: [admin, copy lead],
     staff_only: [
-      "/_calls/orders/*", "/_calls/people/*", "/_calls/planning/*", "/_calls/ticket/*",
-      "/_calls/towns/*",
+      "/_calls/marks/*", "/_calls/orders/*", "/_calls/people/*", "/_calls/planning/*",
+      "/_calls/ticket/*", "/_calls/towns/*",
     ],
     refused: [
       (signed_out, "/_calls/account/me"),

@@ -8,6 +8,7 @@ import ../share/menu { Dish, DishName, Labels, dish_named }
 import ./account { signed_in }
 import ./crew { Preferences }
 import ./main { play }
+import ./marks { Mark }
 import ./orders
 import ./outlook { LiveTown }
 import ./people { invited }
@@ -32,6 +33,19 @@ pub fn convoy() -> Convoy {
   salina = dana.send(Server.towns.add(salina_listing()))
   limon = dana.send(Server.towns.add(limon_listing()))
   Convoy { dana, ann, bo, salina, limon }
+}
+
+// Ann, Bo and Cy have picked Salina's chili. Ann's fallback is vegetarian, Bo's is gluten-free, and
+// Dana's is any dish. This also returns Cy, who has none.
+pub fn chili_convoy() -> (Convoy, TestClient) {
+  (it, (cy, _)) = (convoy(), invited("Cy"))
+  chili = pick_as_listed(it.dana, it.salina, "Bean chili")
+  for member in [copy it.ann, copy it.bo, copy cy] { member.send(chili) }
+  set_fallback(it.ann, [:vegetarian])
+  set_note(it.ann, "Peanut allergy")
+  set_fallback(it.bo, [:gluten_free])
+  set_fallback(it.dana, [])
+  (it, cy)
 }
 
 pub fn clock(hour: Int, minute: Int) -> TimeOfDay {
@@ -105,4 +119,16 @@ pub fn choice(lead: TestClient, town_id: Str) -> ExportCall<()> {
 
 pub fn live_town(viewer: TestClient) -> LiveTown {
   viewer.send(Server.picks.mine()).live_town else panic("no town is live")
+}
+
+pub type Stock = sold_out | back
+
+// The call that would mark a dish, with what `lead` is shown of that now.
+pub fn marking(lead: TestClient, town_id: Str, dish: DishName, stock: Stock) -> ExportCall<()> {
+  effect = lead.send(Server.marks.preview(Mark { town_id, dish, is_sold_out: stock is :sold_out }))
+  Server.marks.confirm(Seen.of(effect))
+}
+
+pub fn mark(lead: TestClient, town_id: Str, dish: DishName, stock: Stock) {
+  lead.send(marking(lead, town_id, dish, stock))
 }

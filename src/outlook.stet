@@ -3,12 +3,13 @@ import time { Date }
 import server/backend { Now }
 import ../share/listing { Listing }
 import ../share/meals { Serving, missing_ids, missing_names }
+import ../share/menu { DishName }
 import ./access { Viewer }
 import ./nights
 import ./state { State }
 
 // `minutes_left` is by the server's clock, since that decides. It's 0 once last orders have passed.
-pub data Outlook { key id: Text, listing: Listing, minutes_left: Int, fed: Int, unfed: List<Text> }
+pub data Outlook { key id: Text, listing: Listing, sold_out: List<DishName>, minutes_left: Int, fed: Int, unfed: List<Text> }
 
 pub fn Outlook.new(db: State, viewer: Viewer, night: Date, id: Str, now: Now) -> Outlook {
   claim succeeds == (db.towns.row((night, id)) is not none)
@@ -20,7 +21,7 @@ pub fn Outlook.new(db: State, viewer: Viewer, night: Date, id: Str, now: Now) ->
   time_left = min(town.closes_at, nights.end_of(night)) - now
   minutes_left = max(0, time_left.micros().ceil_div(60_000_000))
   access.Headcount { fed, unfed } = access.headcount(db, viewer, night, id)
-  Outlook { id, listing: town.listing, minutes_left, fed, unfed }
+  Outlook { id, listing: town.listing, sold_out: town.sold_out, minutes_left, fed, unfed }
 }
 
 // Each query that sends an Outlook claims this of it.
@@ -39,7 +40,7 @@ pub spec fn Outlook.is_true(self, db: State, night: Date, now: Moment) -> Bool {
   order = db.order_in(night, @id, town)
   counts_heads =
     @unfed == missing_names(order) and @fed == order.count(it => it.meal is not :missing)
-  @listing == town.listing and counts_down and counts_heads
+  @listing == town.listing and @sold_out == town.sold_out and counts_down and counts_heads
 }
 
 // What a lead's choice of a town depends on. It doesn't matter if someone has switched dishes. Two

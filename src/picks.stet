@@ -128,6 +128,7 @@ export mutation set(user: User, edit db: State, edit tx: Tx, town_id: Text, dish
       fail calls.invalid("{seen.name} is no longer on the menu.")
     }
 
+    if town.sold_out.has(seen.name) { fail calls.invalid("{seen.name} has sold out.") }
     db.picks.put(key, Pick { dish: seen.name, labels: seen.labels })
   } else {
     db.picks.remove(key)
@@ -140,5 +141,7 @@ spec fn may_pick(db: State, user: User, now: Moment, town_id: Text, dish: Dish?)
     and db.orders.row(night_of(now)) is none
     and db.towns.row((night_of(now), town_id)) is some(town)
     and now < town.closes_at
-    and (dish is none or any listed in town.listing.menu { dish?.name == listed.name })
+    and (dish is none or any listed in town.listing.menu {
+      dish?.name == listed.name and not town.sold_out.has(listed.name)
+    })
 }

@@ -105,7 +105,7 @@ pub fn all_is_hidden_from_newcomers(
   proof_only(identical(before, after))
 }
 
-// Switching a pick to another dish on the menu makes no difference to any town's Outlook, which is
+// Switching a pick to another dish that the town has left makes no difference to any town's Outlook, which is
 // what the crew are sent about each other's picks. That they're sent nothing else is only tested.
 pub proof fn dish_is_hidden(
   db: State,
@@ -138,7 +138,7 @@ pub proof fn dish_is_hidden(
 spec fn picks_from_menu(db: State, key: (Date, Text, Text)) -> Bool {
   db.towns.row((key.0, key.1)) is some(town)
     and db.picks.row(key) is some(pick)
-    and any dish in town.listing.menu { dish.name == pick.dish }
+    and any dish in town.dishes_left() { dish.name == pick.dish }
 }
 
 proof fn same_missing(a: [Serving], b: [Serving]) {

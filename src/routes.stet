@@ -5,6 +5,7 @@ import ./account
 import ./account_mail
 import ./crew
 import ./history
+import ./marks
 import ./orders
 import ./people
 import ./picks
@@ -26,6 +27,7 @@ pub fn add(edit router: backend.Router) {
   account.add_routes(edit router)
   crew.add_routes(edit router)
   history.add_routes(edit router)
+  marks.add_routes(edit router)
   orders.add_routes(edit router)
   people.add_routes(edit router)
   picks.add_routes(edit router)

@@ -4,7 +4,7 @@ import server/saved_state { Tx }
 import ../share/listing { max_towns }
 import ./nights { closing_time, end_of, night_of, time_on_clocks }
 import ./roles { Role }
-import ./state { Order, State }
+import ./state { Order, State, Town }
 
 fn is_lead(tx: Tx) -> Bool { tx.role >= Role.lead.rank() }
 
@@ -77,10 +77,16 @@ pub fn stays_frozen(before: State, after: State, tx: Tx) -> Bool {
 
 // ## Towns
 
+// A mark doesn't count as an edit, so it can be made in a town whose time would now be refused.
+fn is_unedited(was: Town?, town: Town) -> Bool {
+  was is some(earlier) and earlier.listing == town.listing and earlier.closes_at == town.closes_at
+}
+
 // Screens show the listing's last orders and time zone, while `closes_at` is what stops a pick.
 pub fn closes_as_listed(before: State, after: State) -> Bool {
-  after.towns.all_changes(before.towns, (key, _, now) => {
+  after.towns.all_changes(before.towns, (key, was, now) => {
     town = now else return true
+    if is_unedited(was, town) { return true }
     town.closes_at == closing_time(key.0, town.listing.last_orders, town.listing.zone)
       and time_on_clocks(town.closes_at, town.listing.zone) == town.listing.last_orders
   })
@@ -88,9 +94,9 @@ pub fn closes_as_listed(before: State, after: State) -> Bool {
 
 // When the night ends, its order stops showing anyone's allergies.
 pub fn leaves_time_to_phone(before: State, after: State) -> Bool {
-  after.towns.all_changes(before.towns, (key, _, now) => {
+  after.towns.all_changes(before.towns, (key, was, now) => {
     town = now else return true
-    town.closes_at + 30m <= end_of(key.0)
+    is_unedited(was, town) or town.closes_at + 30m <= end_of(key.0)
   })
 }
 
@@ -102,6 +108,26 @@ pub fn new_town_fits(before: State, after: State, tx: Tx) -> Bool {
   })
 }
 
+// ## Marks
+
+pub fn only_marks_sell_out(before: State, after: State) -> Bool {
+  after.towns.all_changes(before.towns, (_, was, now) => {
+    town = now else return true
+    earlier = was else return town.sold_out.is_empty()
+    town.sold_out == earlier.sold_out or is_unedited(was, town)
+  })
+}
+
+pub fn marks_leave_wishes(before: State, after: State) -> Bool {
+  has_no_mark = after.towns.all_changes(before.towns, (_, was, now) => {
+    was is none or now is none or was?.sold_out == now?.sold_out
+  })
+
+  after.picks.all_changes(before.picks, (_, _, _) => has_no_mark)
+    and after.crew.all_changes(before.crew, (_, _, _) => has_no_mark)
+    and after.notes.all_changes(before.notes, (_, _, _) => has_no_mark)
+}
+
 // ## Picks
 
 // This compares names itself, so that it doesn't share a mistake with `dish_named`.
@@ -109,7 +135,7 @@ pub fn picked_from_menu(before: State, after: State) -> Bool {
   after.picks.all_changes(before.picks, (key, _, now) => {
     pick = now else return true
     town = after.towns.get((key.0, key.1)) else return false
-    town.listing.menu.any(dish => dish.name == pick.dish)
+    town.listing.menu.any(dish => dish.name == pick.dish) and not town.sold_out.has(pick.dish)
   })
 }
 

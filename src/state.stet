@@ -8,7 +8,7 @@ import server/saved_state
 import server/store
 import ../share/listing { Listing }
 import ../share/meals { Fallback, Meal, Serving, meal_for }
-import ../share/menu { DishName, Label, Labels }
+import ../share/menu { Dish, DishName, Label, Labels, dishes_left }
 import ./roles { Role }
 import ./rules
 
@@ -24,8 +24,12 @@ pub type NoteText = Text where it.char_count() <= 200, "Keep the note to 200 cha
 // This is read out with an order. It may be about someone's health, so it's private.
 pub data KitchenNote { text: NoteText }
 
-// `closes_at` is the moment of the listing's last orders, on the town's night.
-pub data Town { listing: Listing, closes_at: Moment }
+// `closes_at` is the moment of the listing's last orders, on the town's night. `sold_out` isn't
+// part of the listing, so a town's form can't change it or copy it. It may name dishes that have
+// left the menu.
+pub data Town { listing: Listing, closes_at: Moment, sold_out: List<DishName> = [] }
+
+pub fn Town.dishes_left(self) -> List<Dish> { dishes_left(@listing.menu, @sold_out) }
 
 pub fn Town.check_open(self, now: Moment) {
   if now >= @closes_at {
@@ -139,7 +143,7 @@ pub State is saved_state.Stored {
     proved require picked_in_time
 
     picked_from_menu = tx.keeps_rule(
-      "a pick is of a dish on that town's menu",
+      "a pick is of a dish on that town's menu that hasn't sold out",
       rules.picked_from_menu(before, after),
     )
     proved require picked_from_menu
@@ -171,6 +175,18 @@ pub State is saved_state.Stored {
       rules.new_town_fits(before, after, tx),
     )
     proved require new_town_fits
+
+    only_marks_sell_out = tx.keeps_rule(
+      "a new town has nothing sold out, and an edit keeps its marks",
+      rules.only_marks_sell_out(before, after),
+    )
+    proved require only_marks_sell_out
+
+    marks_leave_wishes = tx.keeps_rule(
+      "a mark changes nobody's pick, fallback or note",
+      rules.marks_leave_wishes(before, after),
+    )
+    proved require marks_leave_wishes
 
     order_follows_picks = tx.keeps_rule(
       "an order is made from the picks, before last orders",
@@ -204,9 +220,10 @@ pub fn State.check_not_frozen(self, night: Date) {
   fail calls.invalid("{name} has been chosen, so tonight's picks and menus are frozen.")
 }
 
-pub fn State.meal_of(self, night: Date, town_id: Str, town: Town, person_id: Str) -> Meal {
+// `dishes` are those that the town has left.
+pub fn State.meal_of(self, night: Date, town_id: Str, dishes: [Dish], person_id: Str) -> Meal {
   pick = @picks.get((night, town_id, person_id))
-  meal_for(town.listing.menu, pick?.dish, @crew.get(person_id)?.fallback)
+  meal_for(dishes, pick?.dish, @crew.get(person_id)?.fallback)
 }
 
 // What everyone who is on the road would get in a town.
@@ -223,7 +240,7 @@ pub fn State.servings(self, night: Date, town_id: Str, town: Town) -> List<Servi
   // Each of them is served by their own pick in this town, and their own fallback.
   claim every serving in result {
     serving.meal == meal_for(
-      town.listing.menu,
+      town.dishes_left(),
       @picks.row((night, town_id, serving.person_id))?.dish,
       @crew.row(serving.person_id)?.fallback,
     )
@@ -232,10 +249,11 @@ pub fn State.servings(self, night: Date, town_id: Str, town: Town) -> List<Servi
   claim every serving in result { serving.name == (@names.row(serving.person_id) else "") }
 
   travelers = @crew.all().keys().filter(id => @crew.get(id)?.is_on_road == true)
+  dishes = town.dishes_left()
   travelers.map(id => Serving {
     person_id: id,
     name: @names.get(id) else "",
-    meal: @meal_of(night, town_id, town, id),
+    meal: @meal_of(night, town_id, dishes, id),
   })
 }
 

@@ -46,6 +46,10 @@ fn drop_salina(edit db: State, night: Date) {
   db.picks.remove((night, "salina", "ann"))
 }
 
+fn mark_salina(edit db: State, sold_out: List<DishName>) {
+  db.towns.put((tonight, "salina"), Town { ..salina(), sold_out })
+}
+
 fn call_off_salina(edit db: State) {
   db.orders.remove(tonight)
   db.call_offs.put(tonight, "Salina")
@@ -123,11 +127,15 @@ test "nobody picks in a town that has closed, or isn't listed" {
 }
 
 test "a pick is of a dish on that town's menu, though the menu may change under it" {
-  rule = "a pick is of a dish on that town's menu"
+  rule = "a pick is of a dish on that town's menu that hasn't sold out"
   anns = (tonight, Text("salina"), Text("ann"))
   expect broken_by("ann", db => db.picks.put(anns, Pick { dish: each("Brisket", "ribeye") }))
     == rule
   expect broken_by("ann", db => db.picks.remove(anns)) is none
+
+  var marked = sample_state()
+  mark_salina(edit marked, ["Hot dog"])
+  expect broken_by("ann", marked, db => db.picks.put(anns, hot_dog)) == rule
 
   var without_ribeye = salina()
   without_ribeye.listing.menu[0].name = "Liver"
@@ -212,6 +220,46 @@ test "a town is only added before its last orders, and while the night has room"
   expect broken_by("dana", crowded, db => db.towns.put((tonight, "8"), salina())) is none
   crowded.towns.insert((tonight, "8"), salina())
   expect broken_by("dana", crowded, db => db.towns.put((tonight, "9"), salina())) == rule
+}
+
+test "only a lead marks a dish" {
+  expect broken_by("dana", db => mark_salina(edit db, ["Ribeye"])) is none
+  expect broken_by("ann", db => mark_salina(edit db, ["Ribeye"]))
+    == "only a lead changes the towns, or chooses one"
+}
+
+test "a dish can be marked in a town that an earlier release let close too late" {
+  var earlier = sample_state()
+  late = Town { ..salina(), closes_at: now + 12h }
+  earlier.towns.put((tonight, "salina"), late)
+  marked = Town { ..late, sold_out: ["Ribeye"] }
+  expect broken_by("dana", earlier, db => db.towns.put((tonight, "salina"), marked)) is none
+}
+
+test "a new town has nothing sold out, and an edit keeps its marks" {
+  rule = "a new town has nothing sold out, and an edit keeps its marks"
+  var marked = sample_state(), edited = salina()
+  mark_salina(edit marked, ["Ribeye"])
+  edited.listing.phone = "555-0199"
+  expect broken_by("dana", marked, db => db.towns.put((tonight, "salina"), edited)) == rule
+
+  edited.sold_out = ["Ribeye"]
+  expect broken_by("dana", marked, db => db.towns.put((tonight, "salina"), edited)) is none
+  expect broken_by("dana", marked, db => db.towns.put((tonight, "colby"), edited)) == rule
+}
+
+test "a mark changes nobody's pick, fallback or note" {
+  wish = each(0..3)
+  broken = broken_by("dana", db => {
+    mark_salina(edit db, ["Ribeye"])
+    match wish {
+      0 => db.picks.put((tonight, "salina", "dana"), hot_dog)
+      1 => db.crew.put("dana", Diner { fallback: Fallback {} })
+      else => db.notes.put("dana", Private("dana", KitchenNote { text: "No onions" }))
+    }
+  })
+
+  expect broken == "a mark changes nobody's pick, fallback or note"
 }
 
 test "only a lead chooses a town, or calls it off" {

@@ -59,10 +59,11 @@ export mutation update(
 ) -> Listing {
   night = night_of(tx.now)
   db.check_not_frozen(night)
-  listing = change.over(access.town(db, access.lead(staff), night, id).listing)
+  town = access.town(db, access.lead(staff), night, id)
+  listing = change.over(town.listing)
   check_last_orders(night, listing)
   closes_at = closing_time(night, listing.last_orders, listing.zone)
-  db.towns.put((night, id), Town { listing, closes_at })
+  db.towns.put((night, id), Town { ..town, listing, closes_at })
   listing
 }
 
