@@ -232,8 +232,31 @@ fieldset[name=code] { display: contents }
 .dish .name { margin-inline-end: 0.25rem; font-weight: 500 }
 .dish:has(:checked) { background: var(--success-soft) }
 .warned .dish:has(:checked) { background: var(--destructive-soft) }
-.dishes:enabled .dish { cursor: pointer }
-.dishes:enabled .dish:hover:not(:has(:checked)) { background: var(--muted) }
+.dishes:enabled .dish:not(.is-sold-out) { cursor: pointer }
+.dishes:enabled .dish:hover:not(.is-sold-out, :has(:checked)) { background: var(--muted) }
+
+/* Sold-out dishes */
+.dish.is-sold-out:has(:checked) { background: var(--warning-soft) }
+.is-sold-out :is(.name, .number) { color: var(--muted-foreground); text-decoration: line-through }
+.sold-out { font-size: 0.875rem; font-weight: 500; overflow-wrap: anywhere }
+.marking { overflow-wrap: anywhere }
+.marking > header { display: flex; justify-content: space-between; align-items: center }
+.marking .dishes button {
+  display: flex;
+  justify-content: space-between;
+  align-items: center;
+  gap: 0.75rem;
+  min-height: 3.25rem;
+  padding: 0.5rem 0.25rem;
+  border-top: 1px solid var(--border);
+  border-radius: 0;
+  font-weight: 500;
+}
+.marking .dishes button:hover { background: var(--muted) }
+.marking .dishes small { flex: none; color: var(--primary-text) }
+.moves { display: grid; gap: 0.5rem; margin: 0; padding: 0; list-style: none }
+.moves:empty { display: none }
+.moves :is(li, p) { margin: 0 }
 
 /* A fallback and a note */
 .with-aside {

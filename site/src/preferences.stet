@@ -3,6 +3,7 @@ import editing { Draft }
 import icons { Icon }
 import widgets/dialog
 import ../../share/meals { Fallback, meal_for }
+import ../../share/menu { dishes_left }
 import ../../src/crew
 import ../../src/picks { MyNight }
 import ./menu_editor { LabelBoxes }
@@ -87,7 +88,8 @@ view Preview(mine: MyNight, fallback: Fallback?) {
   <dl class="preview">
     for it in mine.towns key it.town.id {
       <dt>{it.town.listing.town}</dt>
-      <dd><MealText meal={meal_for(it.town.listing.menu, none, fallback)} lost_labels={[]}/></dd>
+      dishes = dishes_left(it.town.listing.menu, it.town.sold_out)
+      <dd><MealText meal={meal_for(dishes, none, fallback)} lost_labels={[]}/></dd>
     }
   </dl>
 }

@@ -8,7 +8,7 @@ import ./live_banner { LiveBanner }
 import ./parts { Deadline, LabelWarning, MealText, night_title }
 import ./preferences { PreferencesCard }
 import ./shell { Shell }
-import ./town_menu { TownMenu }
+import ./town_menu { TownMenu, sold_out_pick }
 
 // `town` is the id of the open tab. It's kept in the address, so it lasts through a reload.
 view TonightScreen(edit town: Text = "") at "/" in Shell {
@@ -116,6 +116,7 @@ view TownTabs(mine: MyNight, edit town_id: Text) {
         <TownMenu
           key={shown.town.id}
           mine={shown}
+          is_counted={is_counted(mine)}
           may_pick={@may_pick}
           is_frozen={mine.live_town is not none}
         />
@@ -126,15 +127,20 @@ view TownTabs(mine: MyNight, edit town_id: Text) {
 
 fn town_with(mine: MyNight, id: Str) -> MyTown? { mine.towns.first_where(it => it.town.id == id) }
 
+fn is_counted(mine: MyNight) -> Bool {
+  mine.is_on_road and (mine.live_town is none or mine.my_order is not none)
+}
+
 view TownTab(mine: MyTown, night: MyNight) {
-  live is_in_order = night.live_town is none or night.my_order is not none
   live has_lost_pick = mine.picked is not none and mine.meal is not :picked(_)
 
   <strong>{mine.town.listing.town}</strong>
-  if night.is_on_road and @is_in_order {
+  if is_counted(night) {
     <MealText meal={mine.meal} lost_labels={mine.lost_labels}/>
   }
-  if @has_lost_pick or not mine.lost_labels.is_empty() {
+  if sold_out_pick(mine) is not none {
+    <span class="badge danger">"Your pick sold out"</span>
+  } else if @has_lost_pick or not mine.lost_labels.is_empty() {
     <span class="badge danger">"Check your pick"</span>
   }
   if night.live_town is none {

@@ -2,9 +2,10 @@
 import icons { Icon }
 import ../../share/menu { Dish, Label }
 import ../../src/picks { MyTown }
-import ./parts { Deadline, Headcount, dollars, no_longer_marked }
+import ./parts { Deadline, Headcount, dollars, no_longer_marked, sold_out_dishes }
 
-pub view TownMenu(mine: MyTown, may_pick: Bool, is_frozen: Bool) {
+// `is_counted` is false for someone who is off the road, or isn't in the live order.
+pub view TownMenu(mine: MyTown, is_counted: Bool, may_pick: Bool, is_frozen: Bool) {
   live town = mine.town
   live is_locked = not may_pick or @town.minutes_left == 0
 
@@ -18,7 +19,7 @@ pub view TownMenu(mine: MyTown, may_pick: Bool, is_frozen: Bool) {
       <span class="badge"><Icon name={icons.lock}/>"Frozen"</span>
     }
   </header>
-  <PickWarning mine={mine} is_locked={@is_locked}/>
+  <PickWarning mine={mine} is_counted={is_counted} is_locked={@is_locked}/>
   <fieldset
     class="dishes"
     class.warned={not mine.lost_labels.is_empty()}
@@ -30,6 +31,7 @@ pub view TownMenu(mine: MyTown, may_pick: Bool, is_frozen: Bool) {
         dish={dish}
         is_picked={@picked == dish.name}
         is_fallback={mine.meal == :fallback(dish)}
+        is_sold_out={@town.sold_out.has(dish.name)}
         on.pick={Server.picks.set(@town.id, dish)}
       />
     }
@@ -45,10 +47,23 @@ pub view TownMenu(mine: MyTown, may_pick: Bool, is_frozen: Bool) {
   if not is_frozen { <Headcount town={@town}/> }
 }
 
-view PickWarning(mine: MyTown, is_locked: Bool) {
+// The name of their pick, if that has sold out.
+pub fn sold_out_pick(mine: MyTown) -> Text? {
+  name = try mine.picked
+  if sold_out_dishes(mine.town).has(name) { name } else { none }
+}
+
+view PickWarning(mine: MyTown, is_counted: Bool, is_locked: Bool) {
   name = mine.picked else return
 
-  if mine.meal is not :picked(_) {
+  if sold_out_pick(mine) is not none {
+    <p class="alert warning">
+      "Your pick, {name}, has sold out."
+      if is_counted {
+        if mine.meal.dish() is some(dish) { " You get {dish.name} instead." } else { " You have no dinner here." }
+      }
+    </p>
+  } else if mine.meal is not :picked(_) {
     <p class="alert warning">"You picked {name}, which is no longer on the menu."</p>
   } else if not mine.lost_labels.is_empty() {
     <p class="alert danger">"Your pick, {name}, is {no_longer_marked(mine.lost_labels)}."</p>
@@ -64,14 +79,15 @@ view PickWarning(mine: MyTown, is_locked: Bool) {
   }
 }
 
-view DishRow(dish: Dish, is_picked: Bool, is_fallback: Bool, on.pick) {
-  <label class="dish">
-    <input type="radio" name="dish" checked={is_picked} on.change={on.pick()}/>
+view DishRow(dish: Dish, is_picked: Bool, is_fallback: Bool, is_sold_out: Bool, on.pick) {
+  <label class="dish" class.is-sold-out={is_sold_out}>
+    <input type="radio" name="dish" checked={is_picked} disabled={is_sold_out} on.change={on.pick()}/>
     <span class="about">
       <span class="name">{dish.name}</span>
       for label in Label.all if dish.labels.has(label) {
         <span class="badge">{label.word}</span>
       }
+      if is_sold_out { <span class="badge danger">"Sold out"</span> }
       if is_fallback { <span class="badge primary">"Your fallback"</span> }
     </span>
     <span class="number">{dollars(dish.price)}</span>

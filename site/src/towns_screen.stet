@@ -10,8 +10,9 @@ import ../../src/planning { TownPlan }
 import ../../src/towns { ListedTown }
 import ./choose_dialog { ChooseDialog }
 import ./live_banner { LiveBanner }
+import ./mark_dialog { MarkDialog }
 import ./meal_grid { MealGrid }
-import ./parts { Deadline, Headcount, dollars, night_title }
+import ./parts { Deadline, Headcount, SoldOutList, dollars, night_title }
 import ./shell { Shell }
 
 view TownsScreen() at "/towns" in Shell {
@@ -56,16 +57,18 @@ view TownCard(plan: TownPlan, night: Date, live_id: Text?) {
   live town = plan.town
   live name = @town.listing.town
   var is_choosing = false
+  var is_marking = false
 
   <article class="card town-card" class.is-live={live_id == @town.id} aria-label={@name}>
     <header>
       <hgroup><h2>{@name}</h2><p>{@town.listing.restaurant}</p></hgroup>
       if live_id is none {
-        <TownActions town={ListedTown { id: @town.id, listing: @town.listing }}/>
+        <TownActions town={ListedTown { id: @town.id, listing: @town.listing }} on.mark={@is_marking = true}/>
       }
     </header>
     <Deadline town={@town}/>
     <Headcount town={@town}/>
+    <SoldOutList town={@town}/>
     <footer>
       <span>
         <strong class="number">{dollars(plan.total)}</strong><span class="muted">" in all"</span>
@@ -87,9 +90,10 @@ view TownCard(plan: TownPlan, night: Date, live_id: Text?) {
       on.close={@is_choosing = false}
     />
   }
+  if @is_marking { <MarkDialog town={@town} on.close={@is_marking = false}/> }
 }
 
-view TownActions(town: ListedTown) {
+view TownActions(town: ListedTown, on.mark) {
   live name = town.listing.town
   live decision = calls.deciding_on(town)
 
@@ -105,6 +109,7 @@ view TownActions(town: ListedTown) {
   <menus.Menu class="ghost icon" aria-label="Change {@name}">
     view label() { <Icon name={icons.ellipsis}/> }
     <menus.MenuLink href="/towns/{town.id}/edit">"Edit the menu and times"</menus.MenuLink>
+    <menus.MenuItem on.click={on.mark()}>"Mark a dish sold out or back"</menus.MenuItem>
     <menus.MenuItem on.click={drop()}>"Drop this town"</menus.MenuItem>
   </menus.Menu>
 }

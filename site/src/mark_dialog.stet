@@ -1,0 +1,89 @@
+// A lead marks a dish as sold out, or as back, perhaps with the kitchen on the line.
+import calls
+import locale
+import widgets/dialog
+import ../../src/marks { Effect, Mark }
+import ../../src/outlook { Outlook }
+import ./parts { LabelWarning }
+
+pub view MarkDialog(town: Outlook, on.close) {
+  var mark: Mark? = none
+
+  <dialog.Dialog class="marking" aria-label="Sold out in {town.listing.town}" on.close={on.close()}>
+    if @mark is some(mark) {
+      <Question mark={mark} on.cancel={@mark = none} on.done={on.close()}/>
+    } else {
+      <DishList town={town} on.pick={@mark = value} on.close={on.close()}/>
+    }
+  </dialog.Dialog>
+}
+
+view DishList(town: Outlook, on.pick: Mark, on.close) {
+  <header>
+    <h2>"Which dish?"</h2>
+    <button class="ghost" on.click={on.close()}>"Close"</button>
+  </header>
+  <div class="dishes">
+    for dish in town.listing.menu key dish.name {
+      is_sold_out = town.sold_out.has(dish.name)
+      <button
+        class="plain"
+        aria-label="Mark {dish.name} as {stock_word(not is_sold_out)}"
+        on.click={on.pick(Mark { town_id: town.id, dish: dish.name, is_sold_out: not is_sold_out })}
+      >
+        <span>{dish.name}" "if is_sold_out { <span class="badge danger">"Sold out"</span> }</span>
+        <small>"Mark as {stock_word(not is_sold_out)}"</small>
+      </button>
+    }
+  </div>
+}
+
+fn stock_word(is_sold_out: Bool) -> Text { if is_sold_out { "sold out" } else { "back" } }
+
+view Question(mark: Mark, on.cancel, on.done) {
+  live effect = Server.marks.preview(mark)
+
+  <h2>"Mark {mark.dish} as {stock_word(mark.is_sold_out)}?"</h2>
+  if @effect is some(effect) {
+    <Confirmation effect={effect} on.cancel={on.cancel()} on.done={on.done()}/>
+  } else {
+    if @effect.failure is some(error) {
+      <p class="alert danger" role="alert">{error.message}</p>
+    } else {
+      <p class="muted" role="status">"Seeing who would get what…"</p>
+    }
+    <footer><button class="ghost" on.click={on.cancel()}>"Not now"</button></footer>
+  }
+}
+
+// This follows other people's changes while it's open. After one, the next press is stopped once.
+view Confirmation(effect: Effect, on.cancel, on.done) {
+  live decision = calls.deciding_on(effect)
+
+  <form
+    on.submit={
+      await Server.marks.confirm(@decision.seen)
+      await on.done()
+    }
+  >
+    if effect.moves.is_empty() { <p>"Nobody's dinner would change."</p> }
+    <ul class="moves">
+      for it in effect.moves.sorted_by(it => it.name[..]) {
+        dish = it.dish else continue
+        <li>
+          <p>"{it.name} would get "<strong>{dish}</strong>"."</p>
+          <LabelWarning subject="{it.name}'s pick" lost_labels={it.lost_labels}/>
+        </li>
+      }
+    </ul>
+    if effect.unfed.is_empty() {
+      <p class="alert success">"Everyone would be fed."</p>
+    } else {
+      <p class="alert danger">"{locale.list(effect.unfed)} would go unfed."</p>
+    }
+    <footer>
+      <button type="button" class="ghost" on.click={on.cancel()}>"Not now"</button>
+      <button class="primary">"Yes, it's {stock_word(effect.mark.is_sold_out)}"</button>
+    </footer>
+  </form>
+}
