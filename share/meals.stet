@@ -7,7 +7,12 @@ pub data Fallback { labels: Labels = [] }
 pub type Meal = picked(Dish) | fallback(Dish) | missing
 
 // One person's dinner, in an order or in a town that may be chosen.
-pub data Serving { key person_id: Text, name: Text, meal: Meal }
+pub data Serving {
+  key person_id: Text,
+  name: Text,
+  meal: Meal,
+  fallback: Fallback? = none,  // An order needs this for a mark, even once they've left the crew.
+}
 
 pub fn missing_names(servings: [Serving]) -> List<Text> {
   // Each of them is named once, even if two share a name.

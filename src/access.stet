@@ -59,10 +59,12 @@ pub fn headcount(db: State, viewer: Viewer, night: Date, town_id: Str) -> Headco
   Headcount { fed: servings.size - unfed.size, unfed }
 }
 
-// Of the order's servings, this keeps only those who are missing.
-pub fn order_without_dishes(db: State, _viewer: Viewer, night: Date) -> Order? {
-  whole = try db.orders.get(night)
-  Order { ..whole, servings: whole.servings.filter(serving => serving.meal is :missing) }
+// Of an order's servings, this has only the names of those who are missing.
+pub data OrderOutline { id: Text, town_id: Text, missing: List<Text>, is_placed: Bool }
+
+pub fn order_outline(db: State, _viewer: Viewer, night: Date) -> OrderOutline? {
+  Order { id, town_id, servings, is_placed, .. } = try db.orders.get(night)
+  OrderOutline { id, town_id, missing: missing_names(servings), is_placed }
 }
 
 pub fn latest_order_nights(db: State, _viewer: Viewer, count: Size) -> List<Date> {

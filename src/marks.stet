@@ -34,13 +34,17 @@ export mutation confirm(staff: Staff, edit db: State, edit tx: Tx, seen: Seen<Ef
     "Who would get what has changed. Have another look.",
   )
 
+  if db.orders.get(night) is some(order) {
+    db.orders.put(night, db.order_with_marks(night, order, town))
+  }
+
   db.towns.put((night, mark.town_id), town)
 }
 
 // The town as it would be with `mark`. This refuses a dish that can't be marked now.
 fn marked_town(db: State, viewer: Viewer, night: Date, mark: Mark) -> Town {
   var town = access.town(db, viewer, night, mark.town_id)
-  db.check_not_frozen(night)
+  if db.orders.get(night)?.town_id != mark.town_id { db.check_not_frozen(night) }
   if dish_named(town.listing.menu, mark.dish) is none {
     fail calls.invalid("{mark.dish} is no longer on the menu.")
   }
@@ -56,7 +60,11 @@ fn marked_town(db: State, viewer: Viewer, night: Date, mark: Mark) -> Town {
 
 fn effect_of(db: State, viewer: Viewer, night: Date, mark: Mark, marked: Town) -> Effect {
   before = access.servings(db, viewer, night, mark.town_id)
-  after = db.servings(night, mark.town_id, marked)
+  after = match db.orders.get(night) {
+    some(order) => db.order_with_marks(night, order, marked).servings
+    none => db.servings(night, mark.town_id, marked)
+  }
+
   Effect {
     mark,
     moves: moves_between(db, viewer, night, mark.town_id, before, after),

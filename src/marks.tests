@@ -1,8 +1,13 @@
+import tasks
 import server/scenarios { TestClient, kill, start, wait }
 import ./fixtures {
-  change_town, chili_convoy, mark, marking, pick, pick_as_listed, play_evening, set_fallback,
+  change_town, chili_convoy, choice, live_town, mark, marking, pick, pick_as_listed, play_evening,
+  set_fallback,
 }
+import ./orders
+import ./people { id_of, invited }
 import ./picks { meals_of }
+import ./ticket
 import ./towns
 
 with scenarios
@@ -12,6 +17,13 @@ fn sold_out_in(member: TestClient) -> List<List<DishName>> {
 }
 
 fn in_salina(members: [TestClient]) -> List<Text> { members.map(it => copy meals_of(it)[0]) }
+
+// Each line of tonight's order with its people, and then its total and who is missing.
+pub fn order_read_by(lead: TestClient) -> List<Text> {
+  order = lead.send(Server.ticket.for_night(live_town(lead).night))
+  lines = order.lines.map(line => "{line.dish}: {line.eaters.map(it => copy it.name).join(", ")}")
+  lines + ["{order.total}"] + order.live_town.missing
+}
 
 test "a pick of a sold-out dish is kept, and counts again when the dish is back" {
   play_evening(() => {
@@ -105,5 +117,58 @@ test "a town that starts from an earlier one has nothing sold out" {
     }
 
     expect sold_out_in(it.ann).map(names => names.size) == [0, 0]
+  })
+}
+
+test "an order keeps its people and their fallbacks, and only its own town is marked" {
+  play_evening(() => {
+    (it, _) = chili_convoy()
+    in_limon = marking(it.dana, it.limon, "Brisket", :sold_out)
+    it.dana.send(choice(it.dana, it.salina))
+    it.dana.send(Server.people.set_disabled(id_of(it.dana, "Bo"), true))
+    if each(true, false) {
+      it.dana.send(Server.people.set_disabled(id_of(it.dana, "Bo"), false))
+    }
+
+    _ = invited("Eve")
+    mark(it.dana, it.salina, "Bean chili", :sold_out)
+    expect order_read_by(it.dana)
+      == ["Grilled cheese: Ann", "Hot dog: Dana", "Ribeye: Bo", "36.25", "Cy"]
+
+    expect it.ann.send(marking(it.dana, it.salina, "Bean chili", :back)) fails e
+      and e.kind is :forbidden
+    expect it.dana.send(in_limon) fails e and e.message.starts_with("Salina has been chosen")
+  })
+}
+
+test "a mark outlasts a call-off and an edit, and a new pick outlasts the dish's coming back" {
+  play_evening(() => {
+    (it, cy) = chili_convoy()
+    it.dana.send(choice(it.dana, it.salina))
+    mark(it.dana, it.salina, "Bean chili", :sold_out)
+    it.dana.send(Server.orders.call_off(Seen.of(live_town(it.dana))))
+    change_town(it.dana, it.salina, listing => { listing.phone = "(785) 555-0199" })
+    salina = copy cy.send(Server.picks.mine()).towns[0].town
+    expect salina.sold_out == ["Bean chili"] and salina.unfed == ["Cy"]
+    expect it.dana.send(pick(it.salina, "Bean chili")) fails e
+      and e.message == "Bean chili has sold out."
+
+    cy.send(pick(it.salina, "Hot dog"))
+    it.dana.send(choice(it.dana, it.salina))
+    expect order_read_by(it.dana)
+      == ["Hot dog: Cy, Dana", "Grilled cheese: Ann", "Ribeye: Bo", "41.25"]
+    mark(it.dana, it.salina, "Bean chili", :back)
+    expect order_read_by(it.dana) == ["Bean chili: Ann, Bo", "Hot dog: Cy, Dana", "29.00"]
+  })
+}
+
+test "if a mark races the choice, the order never has the sold-out dish" {
+  play_evening(() => {
+    (it, _) = chili_convoy()
+    racing = [choice(it.dana, it.salina), marking(it.dana, it.salina, "Hot dog", :sold_out)]
+    simulate(only: [], () => {
+      expect tasks.map_index(2, i => it.dana.post_call(racing[i]).status()) == [200, 200]
+      expect order_read_by(it.dana) == ["Bean chili: Ann, Bo, Cy", "Grilled cheese: Dana", "35.75"]
+    })
   })
 }

@@ -31,7 +31,7 @@ export mutation choose(staff: Staff, edit db: State, edit tx: Tx, seen: Seen<Cho
     "That town, or who would go unfed there, has changed. Have another look.",
   )
 
-  db.orders.insert(night, Order { id: tx.new_id(), town_id, servings })
+  db.orders.insert(night, Order { id: tx.new_id(), town_id, servings, has_fallbacks: true })
 }
 
 spec fn may_choose(db: State, now: Moment, choice: Choice) -> Bool {

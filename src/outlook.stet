@@ -77,7 +77,7 @@ pub data LiveTown {
 pub fn live_town(db: State, viewer: Viewer, night: Date) -> LiveTown? {
   claim if succeeds { is_live_town(result, db, night) }
 
-  order = access.order_without_dishes(db, viewer, night) else return none
+  order = access.order_outline(db, viewer, night) else return none
   listing = access.town(db, viewer, night, order.town_id).listing
   LiveTown {
     order_id: order.id,
@@ -85,7 +85,7 @@ pub fn live_town(db: State, viewer: Viewer, night: Date) -> LiveTown? {
     town_id: order.town_id,
     town: listing.town,
     restaurant: listing.restaurant,
-    missing: missing_names(order.servings),
+    missing: order.missing,
     is_placed: order.is_placed,
   }
 }

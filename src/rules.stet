@@ -1,7 +1,9 @@
 // What every change to the saved data has to obey. `State.rules` names each of these, and has them
 // proved for every mutation.
+import time { Date }
 import server/saved_state { Tx }
 import ../share/listing { max_towns }
+import ../share/meals { meal_for }
 import ./nights { closing_time, end_of, night_of, time_on_clocks }
 import ./roles { Role }
 import ./state { Order, State, Town }
@@ -62,12 +64,15 @@ pub fn picked_in_time(before: State, after: State, tx: Tx) -> Bool {
   })
 }
 
-// People may still join the crew or leave it, which doesn't touch the order.
+// People may still join the crew or leave it, and the live town's dishes may be marked.
 pub fn stays_frozen(before: State, after: State, tx: Tx) -> Bool {
   tonight = night_of(tx.now)
   is_thawed = not before.orders.has(tonight) and not after.orders.has(tonight)
   after.picks.all_changes(before.picks, (_, _, _) => is_thawed)
-    and after.towns.all_changes(before.towns, (_, _, _) => is_thawed)
+    and after.towns.all_changes(before.towns, (key, was, now) => {
+      is_live = before.orders.get(tonight)?.town_id == key.1 and after.orders.has(tonight)
+      is_thawed or (is_live and now is some(town) and is_unedited(was, town))
+    })
     and after.notes.all_changes(before.notes, (_, _, _) => is_thawed)
     and after.crew.all_changes(
       before.crew,
@@ -160,7 +165,7 @@ pub fn order_follows_picks(before: State, after: State, tx: Tx) -> Bool {
     if was is not none { return true }
     order = now else return true
     town = before.towns.get((night, order.town_id)) else return false
-    tx.now < town.closes_at and order.servings == before.servings(night, order.town_id, town)
+    tx.now < town.closes_at and order.has_fallbacks and order.servings == before.servings(night, order.town_id, town)
   })
 }
 
@@ -175,8 +180,62 @@ pub fn order_stays_whole(before: State, after: State) -> Bool {
   after.orders.all_changes(before.orders, (_, was, now) => {
     order = was else return true
     later = now else return not order.is_placed
-    later == Order { ..order, is_placed: later.is_placed }
+    later.id == order.id and later.town_id == order.town_id and people_in(later) == people_in(order)
   })
+}
+
+fn people_in(order: Order) -> List<(Text, Text)> {
+  order.servings.map(it => (copy it.person_id, copy it.name))
+}
+
+// An order that an earlier release saved has to get its fallbacks before anyone leaves the crew.
+pub fn order_keeps_fallbacks(before: State, after: State, tx: Tx) -> Bool {
+  after.orders.all_changes(before.orders, (_, was, now) => {
+    (some(order), some(later)) = (was, now) else return true
+    (later.has_fallbacks or not order.has_fallbacks)
+      and later.servings.map(it => after.fallback_in(later, it))
+        == order.servings.map(it => before.fallback_in(order, it))
+  })
+    and after.crew.all_changes(before.crew, (_, _, now) => {
+      now is not none or after.orders.get(night_of(tx.now))?.has_fallbacks != false
+    })
+}
+
+// This compares names itself, so that it doesn't share a mistake with `dishes_left`. The next rule
+// stops a meal from changing at any other time.
+pub fn no_sold_out_meal(before: State, after: State) -> Bool {
+  after.orders.all_changes(before.orders, (night, was, now) => {
+    (none, some(order)) = (was, now) else return true
+    after.towns.get((night, order.town_id)) is some(town) and avoids_marks(order, town)
+  })
+    and after.towns.all_changes(before.towns, (key, _, now) => {
+      (some(order), some(town)) = (after.orders.get(key.0), now) else return true
+      order.town_id != key.1 or avoids_marks(order, town)
+    })
+}
+
+fn avoids_marks(order: Order, town: Town) -> Bool {
+  order.servings.all(it => not (it.meal.dish() is some(dish) and town.sold_out.has(dish.name)))
+}
+
+pub fn meals_follow_marks(before: State, after: State) -> Bool {
+  after.orders.all_changes(before.orders, (night, was, now) => {
+    (some(order), some(later)) = (was, now) else return true
+    is_marked(before, after, (night, order.town_id))
+      or later.servings.map(it => copy it.meal) == order.servings.map(it => copy it.meal)
+  })
+    and after.towns.all_changes(before.towns, (key, _, now) => {
+      (some(order), some(town)) = (after.orders.get(key.0), now) else return true
+      dishes = town.dishes_left()
+      order.town_id != key.1 or order.servings.all(it => {
+        pick = after.picks.get((key.0, key.1, it.person_id))
+        it.meal == meal_for(dishes, pick?.dish, after.fallback_in(order, it))
+      })
+    })
+}
+
+fn is_marked(before: State, after: State, town_key: (Date, Text)) -> Bool {
+  before.towns.get(town_key)?.sold_out != after.towns.get(town_key)?.sold_out
 }
 
 // The record changes only as an order is called off, and then it has that order's town.

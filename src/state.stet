@@ -50,8 +50,15 @@ pub spec fn are_lost_labels(shown: [Label], saved: Pick?, meal: Meal) -> Bool {
   }
 }
 
-// What the crew gets in the town that's live. It's fixed at the moment of choosing.
-pub data Order { id: Text, town_id: Text, servings: List<Serving>, is_placed: Bool = false }
+// What the crew gets in the town that's live. Its people are fixed at the moment of choosing, and
+// only a mark changes their meals.
+pub data Order {
+  id: Text,
+  town_id: Text,
+  servings: List<Serving>,
+  is_placed: Bool = false,
+  has_fallbacks: Bool = false,  // An earlier release saved its servings without them.
+}
 
 pub type State {
   // By user id. Show these to others, and not email addresses.
@@ -201,10 +208,26 @@ pub State is saved_state.Stored {
     proved require order_starts_unplaced
 
     order_stays_whole = tx.keeps_rule(
-      "an order never changes, and isn't called off while it's placed",
+      "an order keeps its town and its people, and isn't called off while it's placed",
       rules.order_stays_whole(before, after),
     )
     proved require order_stays_whole
+
+    order_keeps_fallbacks = tx.keeps_rule(
+      "an order keeps the fallbacks that it was chosen with",
+      rules.order_keeps_fallbacks(before, after, tx),
+    )
+    proved require order_keeps_fallbacks
+
+    no_sold_out_meal =
+      tx.keeps_rule("nobody's meal is a sold-out dish", rules.no_sold_out_meal(before, after))
+    proved require no_sold_out_meal
+
+    meals_follow_marks = tx.keeps_rule(
+      "an order's meals change only by a mark, to what choosing would have given",
+      rules.meals_follow_marks(before, after),
+    )
+    proved require meals_follow_marks
 
     call_off_is_recorded = tx.keeps_rule(
       "the record of a call-off names the town that was called off",
@@ -246,6 +269,7 @@ pub fn State.servings(self, night: Date, town_id: Str, town: Town) -> List<Servi
     )
   }
 
+  claim every serving in result { serving.fallback == @crew.row(serving.person_id)?.fallback }
   claim every serving in result { serving.name == (@names.row(serving.person_id) else "") }
 
   travelers = @crew.all().keys().filter(id => @crew.get(id)?.is_on_road == true)
@@ -254,6 +278,7 @@ pub fn State.servings(self, night: Date, town_id: Str, town: Town) -> List<Servi
     person_id: id,
     name: @names.get(id) else "",
     meal: @meal_of(night, town_id, dishes, id),
+    fallback: @crew.get(id)?.fallback,
   })
 }
 
@@ -267,4 +292,36 @@ pub fn State.order_in(self, night: Date, town_id: Str, town: Town) -> List<Servi
 
   if @orders.get(night) is some(order) and order.town_id == town_id { return order.servings }
   @servings(night, town_id, town)
+}
+
+// The fallback that someone in an order had when its town was chosen.
+pub fn State.fallback_in(self, order: Order, serving: Serving) -> Fallback? {
+  if order.has_fallbacks { return serving.fallback }
+
+  // Fallbacks have been frozen since then, but one is lost if its owner left the crew.
+  if @crew.get(serving.person_id)?.fallback is some(fallback) { return fallback }
+
+  // This stand-in gets the same dish while that's left, and never lacks a label that they asked
+  // for.
+  :fallback(dish) = serving.meal else return none
+  Fallback { labels: dish.labels }
+}
+
+// Call this before someone leaves the crew, which loses their fallback.
+pub fn State.save_fallbacks(edit self, night: Date) {
+  order = @orders.get(night) else return
+  if order.has_fallbacks { return }
+  servings = order.servings.map(it => Serving { ..it, fallback: @fallback_in(order, it) })
+  @orders.put(night, Order { ..order, servings, has_fallbacks: true })
+}
+
+// The live order as it would be if its town had the marks that `town` has.
+pub fn State.order_with_marks(self, night: Date, order: Order, town: Town) -> Order {
+  dishes = town.dishes_left()
+  servings = order.servings.map(it => {
+    (pick, fallback) = (@picks.get((night, order.town_id, it.person_id)), @fallback_in(order, it))
+    Serving { ..it, meal: meal_for(dishes, pick?.dish, fallback), fallback }
+  })
+
+  Order { ..order, servings, has_fallbacks: true }
 }

@@ -32,7 +32,12 @@ fn sample_state() -> State {
 }
 
 fn order_for(town_id: Str) -> Order {
-  Order { id: "1", town_id, servings: sample_state().servings(tonight, town_id, salina()) }
+  Order {
+    id: "1",
+    town_id,
+    servings: sample_state().servings(tonight, town_id, salina()),
+    has_fallbacks: true,
+  }
 }
 
 fn live_state(is_placed: Bool = false) -> State {
@@ -277,7 +282,8 @@ test "an order is made from the picks, for one of tonight's towns that's still o
   var (starved, short) = (order_for("salina"), order_for("salina"))
   starved.servings[0].meal = :missing
   _ = short.servings.pop()
-  expect broken_by("dana", db => db.orders.put(tonight, each(starved, short))) == rule
+  unsaved = Order { ..order_for("salina"), has_fallbacks: false }
+  expect broken_by("dana", db => db.orders.put(tonight, each(starved, short, unsaved))) == rule
 }
 
 test "a new order isn't marked as placed" {
@@ -295,6 +301,12 @@ test "while a town is live, picks, fallbacks and menus don't change" {
   expect broken_by("ann", live, db => db.notes.put("ann", note)) == rule
   expect broken_by("dana", live, db => drop_salina(edit db, tonight)) == rule
   expect broken_by("dana", live, db => db.towns.put((tonight, "colby"), salina())) == rule
+  marked_hays = Town { ..hays(), sold_out: ["Ribeye"] }
+  expect broken_by("dana", live, db => db.towns.put((tonight, "hays"), marked_hays)) == rule
+  expect broken_by("dana", live, db => {
+    _ = db.towns.update((tonight, "salina"), town => { town.listing.menu[0].price = 1.00 })
+  }) == rule
+
   expect broken_by("dana", live, db => db.crew.put("cy", Diner {})) is none
 }
 
@@ -307,8 +319,8 @@ test "nothing can slip in with the change that chooses a town" {
   expect broken == "while a town is live, picks, fallbacks and menus don't change"
 }
 
-test "an order never changes, and isn't called off while it's placed" {
-  rule = "an order never changes, and isn't called off while it's placed"
+test "an order keeps its town and its people, and isn't called off while it's placed" {
+  rule = "an order keeps its town and its people, and isn't called off while it's placed"
   placed = Order { ..order_for("salina"), is_placed: true }
   emptied = Order { ..placed, servings: [] }
   expect broken_by("dana", live_state(), db => db.orders.put(tonight, placed)) is none
@@ -316,6 +328,72 @@ test "an order never changes, and isn't called off while it's placed" {
   expect broken_by("dana", live_state(), db => db.orders.put(tonight, order_for("hays"))) == rule
   expect broken_by("dana", live_state(), db => call_off_salina(edit db)) is none
   expect broken_by("dana", live_state(is_placed: true), db => call_off_salina(edit db)) == rule
+}
+
+fn change_order(edit db: State, change: fn(edit Order)) { _ = db.orders.update(tonight, change) }
+
+test "an order keeps the fallbacks that it was chosen with" {
+  rule = "an order keeps the fallbacks that it was chosen with"
+  expect broken_by("dana", live_state(), db => {
+    change_order(edit db, order => { order.servings[0].fallback = Fallback {} })
+  }) == rule
+
+  expect broken_by("dana", live_state(), db => {
+    change_order(edit db, order => { order.has_fallbacks = false })
+  }) == rule
+}
+
+test "an order's meals change only by a mark, to what choosing would have given" {
+  rule = "an order's meals change only by a mark, to what choosing would have given"
+  expect broken_by("dana", live_state(), db => mark_salina(edit db, ["Hot dog"])) is none
+  expect broken_by("dana", live_state(), db => mark_salina(edit db, ["Ribeye"]))
+    == "nobody's meal is a sold-out dish"
+
+  (is_marked, meal) = (each(true, false), each(Meal.missing, :picked(salina_listing().menu[3])))
+  broken = broken_by("dana", live_state(), db => {
+    if is_marked { mark_salina(edit db, ["Ribeye"]) }
+    change_order(edit db, order => { order.servings[0].meal = meal })
+  })
+
+  if is_marked and meal is :missing { expect broken is none } else { expect broken == rule }
+}
+
+// Ann has picked the ribeye, with a vegetarian fallback, and Bo's gluten-free one gets the chili.
+// The order is as an earlier release saved it, without their fallbacks.
+fn earlier_live_state() -> State {
+  var db = sample_state()
+  db.crew.put("ann", Diner { fallback: Fallback { labels: [:vegetarian] } })
+  db.crew.put("bo", Diner { fallback: Fallback { labels: [:gluten_free] } })
+  servings = db.servings(tonight, "salina", salina()).map(it => Serving { ..it, fallback: none })
+  db.orders.insert(tonight, Order { id: "1", town_id: "salina", servings })
+  db
+}
+
+fn dishes_without(db: State, sold_out: List<DishName>) -> List<Text> {
+  order = db.orders.get(tonight) else panic("a town is live")
+  marked = db.order_with_marks(tonight, order, Town { ..salina(), sold_out })
+  marked.servings.map(it => Text(it.meal.dish()?.name else "missing"))
+}
+
+test "an order that an earlier release saved follows a mark, even after someone has left" {
+  var db = earlier_live_state()
+  expect broken_by("dana", db, it => it.crew.remove("bo"))
+    == "an order keeps the fallbacks that it was chosen with"
+  expect broken_by("dana", db, it => it.save_fallbacks(tonight)) is none
+  if each(true, false) {
+    db.save_fallbacks(tonight)
+    for id in ["ann", "bo"] { db.crew.remove(id) }
+  }
+
+  expect dishes_without(db, ["Ribeye"]) == ["Grilled cheese", "Bean chili", "missing"]
+  expect dishes_without(db, ["Bean chili"]) == ["Ribeye", "Ribeye", "missing"]
+}
+
+test "someone whose fallback an earlier release lost keeps their dish, and gets nothing unsuitable" {
+  var db = earlier_live_state()
+  for id in ["ann", "bo"] { db.crew.remove(id) }
+  expect dishes_without(db, ["Ribeye"]) == ["missing", "Bean chili", "missing"]
+  expect dishes_without(db, ["Bean chili"]) == ["Ribeye", "missing", "missing"]
 }
 
 test "a call-off is recorded under its town's name, and nothing else is" {
