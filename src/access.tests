@@ -7,7 +7,9 @@ import ../share/meals { Fallback }
 import ../share/menu { Dish, Label, Labels }
 import ./account { joined, signed_in }
 import ./crew { Preferences }
-import ./fixtures { Convoy, choice, convoy, live_town, marking, pick, play_evening, salina_listing }
+import ./fixtures {
+  Convoy, choice, convoy, edition, live_town, marking, pick, play_evening, salina_listing,
+}
 import ./marks { Mark }
 import ./people { id_of, invited }
 import ./towns
@@ -145,7 +147,7 @@ fn try_the_evening(it: Convoy, outsider: TestClient) {
   it.dana.send(choice(it.dana, it.salina))
   chosen = live_town(it.dana)
   _ = outsider.post_call(Server.ticket.for_night(chosen.night))
-  _ = outsider.post_call(Server.orders.set_placed(Seen.of(chosen), true))
+  _ = outsider.post_call(Server.orders.set_placed(edition(it.dana), true))
   _ = outsider.post_call(Server.orders.call_off(Seen.of(chosen)))
 }
 

@@ -9,12 +9,13 @@ import ./account { signed_in }
 import ./crew { Preferences }
 import ./main { play }
 import ./marks { Mark }
-import ./orders
+import ./orders { Edition }
 import ./outlook { LiveTown }
 import ./people { invited }
 import ./towns
 import ./picks
 import ./planning
+import ./ticket
 
 // Dana is the lead. The last two are the ids of tonight's towns.
 pub data Convoy { dana: TestClient, ann: TestClient, bo: TestClient, salina: Text, limon: Text }
@@ -119,6 +120,12 @@ pub fn choice(lead: TestClient, town_id: Str) -> ExportCall<()> {
 
 pub fn live_town(viewer: TestClient) -> LiveTown {
   viewer.send(Server.picks.mine()).live_town else panic("no town is live")
+}
+
+// Tonight's order, as `lead` sees it now.
+pub fn edition(lead: TestClient) -> Seen<Edition> {
+  order = lead.send(Server.ticket.for_night(live_town(lead).night))
+  Seen.of(Edition { live_town: order.live_town, revision: order.revision })
 }
 
 pub type Stock = sold_out | back

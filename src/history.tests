@@ -1,7 +1,6 @@
-import calls { Seen }
 import test_tabs { BrowserTab, css }
 import server/scenarios { wait }
-import ./fixtures { Convoy, choice, convoy, limon_listing, live_town, play_evening }
+import ./fixtures { Convoy, choice, convoy, edition, limon_listing, play_evening }
 import ./orders
 import ./ticket { stopped_in_salina }
 import ./towns
@@ -12,7 +11,7 @@ with scenarios, test_tabs
 // match.
 fn after_two_nights() -> Convoy {
   it = stopped_in_salina()
-  it.dana.send(Server.orders.set_placed(Seen.of(live_town(it.dana)), true))
+  it.dana.send(Server.orders.set_placed(edition(it.dana), true))
   wait(20h)
   it.dana.send(choice(it.dana, it.dana.send(Server.towns.add(limon_listing()))))
   it

@@ -1,8 +1,8 @@
 import tasks
 import server/scenarios { TestClient, kill, start, wait }
 import ./fixtures {
-  change_town, chili_convoy, choice, live_town, mark, marking, pick, pick_as_listed, play_evening,
-  set_fallback,
+  change_town, chili_convoy, choice, edition, live_town, mark, marking, pick, pick_as_listed,
+  play_evening, set_fallback,
 }
 import ./orders
 import ./people { id_of, invited }
@@ -159,6 +159,29 @@ test "a mark outlasts a call-off and an edit, and a new pick outlasts the dish's
       == ["Hot dog: Cy, Dana", "Grilled cheese: Ann", "Ribeye: Bo", "41.25"]
     mark(it.dana, it.salina, "Bean chili", :back)
     expect order_read_by(it.dana) == ["Bean chili: Ann, Bo", "Hot dog: Cy, Dana", "29.00"]
+  })
+}
+
+// Dana's move changes nothing that the crew can see.
+test "an order can't be marked as placed if a dish has changed since it was seen, even changed back" {
+  play_evening(() => {
+    (it, _) = chili_convoy()
+    it.dana.send(choice(it.dana, it.salina))
+    as_seen = Server.orders.set_placed(edition(it.dana), true)
+    mark(it.dana, it.salina, "Hot dog", :sold_out)
+    if each(true, false) { mark(it.dana, it.salina, "Hot dog", :back) }
+    expect it.dana.send(as_seen) fails e and e.code == "changed_elsewhere"
+  })
+}
+
+test "a mark that moves nobody doesn't stop an order from being marked as placed" {
+  play_evening(() => {
+    (it, _) = chili_convoy()
+    it.dana.send(choice(it.dana, it.salina))
+    as_seen = Server.orders.set_placed(edition(it.dana), true)
+    mark(it.dana, it.salina, "Ribeye", :sold_out)
+    it.dana.send(as_seen)
+    expect live_town(it.ann).is_placed
   })
 }
 

@@ -7,7 +7,9 @@ import ../share/meals { Fallback }
 import ../share/menu { Dish, Label, Labels }
 import ./account { signed_in }
 import ./crew { Preferences }
-import ./fixtures { choice, convoy, limon_listing, live_town, play_evening, salina_listing }
+import ./fixtures {
+  choice, convoy, edition, limon_listing, live_town, play_evening, salina_listing,
+}
 import ./orders
 import ./people { id_of }
 import ./picks
@@ -202,7 +204,7 @@ fn Scene.apply(edit self, model: Model, step: Step) -> Bool {
     :toggle_placed | :call_off => {
       seen = Seen.of(dana.send(Server.picks.mine()).live_town else return false)
       if step is :call_off { return is_accepted(dana, Server.orders.call_off(seen)) }
-      is_accepted(dana, Server.orders.set_placed(seen, not model.is_placed))
+      is_accepted(dana, Server.orders.set_placed(edition(dana), not model.is_placed))
     }
     :wait => {
       wait(16m)

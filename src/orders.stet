@@ -67,22 +67,28 @@ spec fn is_unfed(db: State, night: Date, town_id: Text, person_id: Text) -> Bool
   }
 }
 
+// The order that a lead has read out. `revision` isn't part of LiveTown, since the crew could tell
+// from it whether anyone had a dish that was marked.
+pub data Edition { live_town: LiveTown, revision: Int }
+
 // The lead phones the restaurant, and this only records that they have, or that it has canceled.
 export mutation set_placed(
   staff: Staff,
   edit db: State,
   edit tx: Tx,
-  seen: Seen<LiveTown>,
+  seen: Seen<Edition>,
   is_placed: Bool,
 ) {
   // Only the order that's on the lead's screen is marked.
   claim if succeeds {
-    outlook.is_live_town(seen.value, old db, night_of(tx.now))
+    outlook.is_live_town(seen.value.live_town, old db, night_of(tx.now))
+      and (old db).orders.row(night_of(tx.now))?.revision == seen.value.revision
       and db.orders.row(night_of(tx.now))?.is_placed == is_placed
   }
 
   night = night_of(tx.now)
-  order = order_as_seen(db, staff, night, seen)
+  (live_town, order) = live_order(db, staff, night, seen.value.live_town.night)
+  seen.check_unchanged(Edition { live_town, revision: order.revision }, has_changed)
   db.orders.put(night, Order { ..order, is_placed })
 }
 
@@ -93,7 +99,8 @@ export mutation call_off(staff: Staff, edit db: State, edit tx: Tx, seen: Seen<L
   claim if succeeds { db.orders.row(night_of(tx.now)) is none }
 
   night = night_of(tx.now)
-  order = order_as_seen(db, staff, night, seen)
+  (live_town, order) = live_order(db, staff, night, seen.value.night)
+  seen.check_unchanged(live_town, has_changed)
   if order.is_placed {
     fail calls.invalid("That order has been placed. Cancel it with the restaurant first.")
   }
@@ -102,13 +109,14 @@ export mutation call_off(staff: Staff, edit db: State, edit tx: Tx, seen: Seen<L
   db.call_offs.put(night, access.town(db, access.lead(staff), night, order.town_id).listing.town)
 }
 
-// Refuses if tonight's order isn't the one on the lead's screen.
-fn order_as_seen(db: State, staff: Staff, night: Date, seen: Seen<LiveTown>) -> Order {
-  if seen.value.night != night { fail calls.invalid("That night is over.") }
+const has_changed = "The order has changed since you saw it. Have another look."
+
+// Refuses if the lead's screen is of an earlier night, or no town is live.
+fn live_order(db: State, staff: Staff, night: Date, seen_night: Date) -> (LiveTown, Order) {
+  if seen_night != night { fail calls.invalid("That night is over.") }
   viewer = access.lead(staff)
   current = outlook.live_town(db, viewer, night)
     else fail calls.invalid("That town has already been called off.")
 
-  seen.check_unchanged(current, "The order has changed since you saw it. Have another look.")
-  access.order(db, viewer, night)
+  (current, access.order(db, viewer, night))
 }

@@ -4,7 +4,8 @@ import server/scenarios { TestClient, kill, start, wait }
 import ./account { signed_in }
 import ./crew { Preferences }
 import ./fixtures {
-  choice, convoy, limon_listing, live_town, pick, play_evening, salina_listing, set_fallback,
+  choice, convoy, edition, limon_listing, live_town, pick, play_evening, salina_listing,
+  set_fallback,
 }
 import ./people { id_of, invited }
 import ./picks { meals_of }
@@ -102,7 +103,8 @@ test "the crew can't choose a town, place its order or call it off" {
     expect it.ann.send(choice(it.dana, it.salina)) fails e and e.kind is :forbidden
     it.dana.send(choice(it.dana, it.salina))
     seen = Seen.of(live_town(it.ann))
-    expect it.ann.send(Server.orders.set_placed(seen, true)) fails e and e.kind is :forbidden
+    expect it.ann.send(Server.orders.set_placed(edition(it.dana), true)) fails e
+      and e.kind is :forbidden
     expect it.ann.send(Server.orders.call_off(seen)) fails e and e.kind is :forbidden
   })
 }
@@ -126,16 +128,16 @@ test "a placed order can't be called off until the restaurant has canceled it" {
   play_evening(() => {
     it = convoy()
     it.dana.send(choice(it.dana, it.salina))
-    before_placing = Seen.of(live_town(it.dana))
-    it.dana.send(Server.orders.set_placed(before_placing, true))
+    (before_placing, unplaced) = (Seen.of(live_town(it.dana)), edition(it.dana))
+    it.dana.send(Server.orders.set_placed(unplaced, true))
     placed = Seen.of(live_town(it.dana))
     expect it.dana.send(Server.orders.call_off(before_placing)) fails e
       and e.code == "changed_elsewhere"
     expect it.dana.send(Server.orders.call_off(placed)) fails e and e.message.contains("placed")
 
-    it.dana.send(Server.orders.set_placed(placed, false))
+    it.dana.send(Server.orders.set_placed(edition(it.dana), false))
     it.dana.send(Server.orders.call_off(Seen.of(live_town(it.dana))))
-    expect it.dana.send(Server.orders.set_placed(before_placing, true)) fails e
+    expect it.dana.send(Server.orders.set_placed(unplaced, true)) fails e
       and e.message == "That town has already been called off."
   })
 }
@@ -145,8 +147,8 @@ test "a screen that shows an earlier order for the same town can't mark this one
     it = convoy()
     it.ann.send(pick(it.salina, "Ribeye"))
     it.dana.send(choice(it.dana, it.salina))
-    earlier = Seen.of(live_town(it.dana))
-    it.dana.send(Server.orders.call_off(earlier))
+    earlier = edition(it.dana)
+    it.dana.send(Server.orders.call_off(Seen.of(live_town(it.dana))))
     it.ann.send(pick(it.salina, "Hot dog"))
     it.dana.send(choice(it.dana, it.salina))
     expect it.dana.send(Server.orders.set_placed(earlier, true)) fails e
@@ -218,7 +220,7 @@ test "an order that's placed and called off at once ends up as one or the other"
     admin = signed_in("admin")
     admin.send(choice(admin, admin.send(Server.towns.add(salina_listing()))))
     seen = Seen.of(live_town(admin))
-    racing = [Server.orders.set_placed(seen, true), Server.orders.call_off(seen)]
+    racing = [Server.orders.set_placed(edition(admin), true), Server.orders.call_off(seen)]
     simulate(only: [], () => {
       replies = tasks.map_index(2, i => admin.post_call(racing[i]).status())
       expect replies.count(status => status == 200) == 1

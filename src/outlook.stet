@@ -9,7 +9,14 @@ import ./nights
 import ./state { State }
 
 // `minutes_left` is by the server's clock, since that decides. It's 0 once last orders have passed.
-pub data Outlook { key id: Text, listing: Listing, sold_out: List<DishName>, minutes_left: Int, fed: Int, unfed: List<Text> }
+pub data Outlook {
+  key id: Text,
+  listing: Listing,
+  sold_out: List<DishName>,
+  minutes_left: Int,
+  fed: Int,
+  unfed: List<Text>,
+}
 
 pub fn Outlook.new(db: State, viewer: Viewer, night: Date, id: Str, now: Now) -> Outlook {
   claim succeeds == (db.towns.row((night, id)) is not none)

@@ -105,8 +105,9 @@ pub fn all_is_hidden_from_newcomers(
   proof_only(identical(before, after))
 }
 
-// Switching a pick to another dish that the town has left makes no difference to any town's Outlook, which is
-// what the crew are sent about each other's picks. That they're sent nothing else is only tested.
+// Switching a pick to another dish that the town has left makes no difference to any town's
+// Outlook, which is what the crew are sent about each other's picks. That they're sent nothing else
+// is only tested.
 pub proof fn dish_is_hidden(
   db: State,
   switched: State,

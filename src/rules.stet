@@ -165,7 +165,9 @@ pub fn order_follows_picks(before: State, after: State, tx: Tx) -> Bool {
     if was is not none { return true }
     order = now else return true
     town = before.towns.get((night, order.town_id)) else return false
-    tx.now < town.closes_at and order.has_fallbacks and order.servings == before.servings(night, order.town_id, town)
+    tx.now < town.closes_at
+      and order.has_fallbacks
+      and order.servings == before.servings(night, order.town_id, town)
   })
 }
 
@@ -236,6 +238,18 @@ pub fn meals_follow_marks(before: State, after: State) -> Bool {
 
 fn is_marked(before: State, after: State, town_key: (Date, Text)) -> Bool {
   before.towns.get(town_key)?.sold_out != after.towns.get(town_key)?.sold_out
+}
+
+// So a screen that has an order's revision has everyone's dish.
+pub fn revision_counts_moves(before: State, after: State) -> Bool {
+  after.orders.all_changes(before.orders, (_, was, now) => {
+    (some(order), some(later)) = (was, now) else return true
+    if later.dishes() == order.dishes() {
+      later.revision == order.revision
+    } else {
+      later.revision > order.revision
+    }
+  })
 }
 
 // The record changes only as an order is called off, and then it has that order's town.

@@ -58,7 +58,10 @@ pub data Order {
   servings: List<Serving>,
   is_placed: Bool = false,
   has_fallbacks: Bool = false,  // An earlier release saved its servings without them.
+  revision: Int = 0,            // How many marks have changed someone's dish.
 }
+
+pub fn Order.dishes(self) -> List<Dish?> { @servings.map(it => it.meal.dish()) }
 
 pub type State {
   // By user id. Show these to others, and not email addresses.
@@ -229,6 +232,12 @@ pub State is saved_state.Stored {
     )
     proved require meals_follow_marks
 
+    revision_counts_moves = tx.keeps_rule(
+      "an order's revision goes up just when someone's dish changes",
+      rules.revision_counts_moves(before, after),
+    )
+    proved require revision_counts_moves
+
     call_off_is_recorded = tx.keeps_rule(
       "the record of a call-off names the town that was called off",
       rules.call_off_is_recorded(before, after),
@@ -323,5 +332,7 @@ pub fn State.order_with_marks(self, night: Date, order: Order, town: Town) -> Or
     Serving { ..it, meal: meal_for(dishes, pick?.dish, fallback), fallback }
   })
 
-  Order { ..order, servings, has_fallbacks: true }
+  var marked = Order { ..order, servings, has_fallbacks: true }
+  if marked.dishes() != order.dishes() { marked.revision += 1 }
+  marked
 }

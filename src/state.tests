@@ -352,10 +352,25 @@ test "an order's meals change only by a mark, to what choosing would have given"
   (is_marked, meal) = (each(true, false), each(Meal.missing, :picked(salina_listing().menu[3])))
   broken = broken_by("dana", live_state(), db => {
     if is_marked { mark_salina(edit db, ["Ribeye"]) }
-    change_order(edit db, order => { order.servings[0].meal = meal })
+    change_order(edit db, order => {
+      order.servings[0].meal = meal
+      order.revision += 1
+    })
   })
 
   if is_marked and meal is :missing { expect broken is none } else { expect broken == rule }
+}
+
+test "an order's revision goes up just when someone's dish changes" {
+  rule = "an order's revision goes up just when someone's dish changes"
+  expect broken_by("dana", live_state(), db => {
+    change_order(edit db, order => { order.revision += 1 })
+  }) == rule
+
+  expect broken_by("dana", live_state(), db => {
+    mark_salina(edit db, ["Ribeye"])
+    change_order(edit db, order => { order.servings[0].meal = :missing })
+  }) == rule
 }
 
 // Ann has picked the ribeye, with a vegetarian fallback, and Bo's gluten-free one gets the chili.

@@ -18,6 +18,7 @@ pub data Ticket {
   town: Outlook,
   lines: List<Line>,
   total: Usd,
+  revision: Int,
   is_tonight: Bool,
 }
 
@@ -29,6 +30,7 @@ export query for_night(staff: Staff, db: State, now: Now, night: Date) -> Ticket
     outlook.is_live_town(result.live_town, db, night)
       and result.town.id == result.live_town.town_id
       and result.town.is_true(db, night, now)
+      and db.orders.row(night)?.revision == result.revision
       and result.is_tonight == (night == night_of(now))
   }
 
@@ -76,12 +78,13 @@ export query for_night(staff: Staff, db: State, now: Now, night: Date) -> Ticket
   live_town = outlook.live_town(db, viewer, night)
     else fail calls.not_found("There's no order for that night. It may have been called off.")
 
-  servings = access.order(db, viewer, night).servings
+  order = access.order(db, viewer, night)
   Ticket {
     live_town,
     town: Outlook(db, viewer, night, live_town.town_id, now),
-    lines: lines_for(db, viewer, night, live_town.town_id, servings, is_tonight),
-    total: tally.total(servings),
+    lines: lines_for(db, viewer, night, live_town.town_id, order.servings, is_tonight),
+    total: tally.total(order.servings),
+    revision: order.revision,
     is_tonight,
   }
 }

@@ -3,7 +3,7 @@ import calls { Seen }
 import test_tabs { BrowserTab, css }
 import server/scenarios { becomes_true, wait }
 import ./fixtures {
-  change_town, choice, clock, convoy, live_town, pick, play_evening, set_fallback,
+  change_town, choice, clock, convoy, edition, live_town, pick, play_evening, set_fallback,
 }
 import ./people { invited }
 import ./picks { meals_of }
@@ -219,7 +219,7 @@ test "the crew see when the order is placed, and a latecomer that they aren't in
     tab = invited("Cy").0.open_tab("/")
     expect tab.has_text(css(".my-order"), "You aren't in this order.")
     expect tab.has_text(css(".live-banner"), "hasn't been placed")
-    it.dana.send(Server.orders.set_placed(Seen.of(live_town(it.dana)), true))
+    it.dana.send(Server.orders.set_placed(edition(it.dana), true))
     expect becomes_true(
       3s,
       () => tab.is_visible("The order has been placed with Wheat State Diner."),

@@ -31,14 +31,18 @@ view DishList(town: Outlook, on.pick: Mark, on.close) {
         aria-label="Mark {dish.name} as {stock_word(not is_sold_out)}"
         on.click={on.pick(Mark { town_id: town.id, dish: dish.name, is_sold_out: not is_sold_out })}
       >
-        <span>{dish.name}" "if is_sold_out { <span class="badge danger">"Sold out"</span> }</span>
+        <span>
+          {dish.name}" "if is_sold_out { <span class="badge danger">"Sold out"</span> }
+        </span>
         <small>"Mark as {stock_word(not is_sold_out)}"</small>
       </button>
     }
   </div>
 }
 
-fn stock_word(is_sold_out: Bool) -> Text { if is_sold_out { "sold out" } else { "back" } }
+fn stock_word(is_sold_out: Bool) -> Text {
+  if is_sold_out { "sold out" } else { "back" }
+}
 
 view Question(mark: Mark, on.cancel, on.done) {
   live effect = Server.marks.preview(mark)

@@ -35,7 +35,7 @@ view OrderScreen(night: Date) at "/orders/{night}" in Shell {
   <div class="with-aside">
     <Slip order={@order}/>
     if @order.is_tonight {
-      <OrderSteps live_town={@order.live_town} town={@order.town}/>
+      <OrderSteps live_town={@order.live_town} revision={@order.revision} town={@order.town}/>
     } else if not @order.live_town.is_placed {
       <p class="alert warning">"This order was never marked as placed."</p>
     }

@@ -60,7 +60,11 @@ view PickWarning(mine: MyTown, is_counted: Bool, is_locked: Bool) {
     <p class="alert warning">
       "Your pick, {name}, has sold out."
       if is_counted {
-        if mine.meal.dish() is some(dish) { " You get {dish.name} instead." } else { " You have no dinner here." }
+        if mine.meal.dish() is some(dish) {
+          " You get {dish.name} instead."
+        } else {
+          " You have no dinner here."
+        }
       }
     </p>
   } else if mine.meal is not :picked(_) {
@@ -81,7 +85,13 @@ view PickWarning(mine: MyTown, is_counted: Bool, is_locked: Bool) {
 
 view DishRow(dish: Dish, is_picked: Bool, is_fallback: Bool, is_sold_out: Bool, on.pick) {
   <label class="dish" class.is-sold-out={is_sold_out}>
-    <input type="radio" name="dish" checked={is_picked} disabled={is_sold_out} on.change={on.pick()}/>
+    <input
+      type="radio"
+      name="dish"
+      checked={is_picked}
+      disabled={is_sold_out}
+      on.change={on.pick()}
+    />
     <span class="about">
       <span class="name">{dish.name}</span>
       for label in Label.all if dish.labels.has(label) {

@@ -63,7 +63,10 @@ view TownCard(plan: TownPlan, night: Date, live_id: Text?) {
     <header>
       <hgroup><h2>{@name}</h2><p>{@town.listing.restaurant}</p></hgroup>
       if live_id is none {
-        <TownActions town={ListedTown { id: @town.id, listing: @town.listing }} on.mark={@is_marking = true}/>
+        <TownActions
+          town={ListedTown { id: @town.id, listing: @town.listing }}
+          on.mark={@is_marking = true}
+        />
       }
     </header>
     <Deadline town={@town}/>
@@ -90,7 +93,9 @@ view TownCard(plan: TownPlan, night: Date, live_id: Text?) {
       on.close={@is_choosing = false}
     />
   }
-  if @is_marking { <MarkDialog town={@town} on.close={@is_marking = false}/> }
+  if @is_marking {
+    <MarkDialog town={@town} on.close={@is_marking = false}/>
+  }
 }
 
 view TownActions(town: ListedTown, on.mark) {
