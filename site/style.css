@@ -370,6 +370,7 @@ fieldset[name=code] { display: contents }
   font-size: 1.125rem;
 }
 .my-order > small { color: #dbe5ee; font-size: 0.875rem }
+.my-order > .notice { color: var(--neon); font-weight: 500 }
 
 /* Comparing towns */
 .town-card > footer {

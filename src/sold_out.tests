@@ -1,17 +1,34 @@
 // A kitchen runs out of a dish, through the page.
 import test_tabs { BrowserTab, css }
 import server/scenarios { becomes_true, wait }
-import ./fixtures { change_town, chili_convoy, mark, play_evening }
+import ./fixtures { change_town, chili_convoy, choice, live_town, mark, pick, play_evening }
+import ./account { signed_in }
 import ./crew
 import ./picks { meals_of }
 import ./tonight { dish, meals_shown }
 
 with scenarios, test_tabs
 
+pub const order_address = "/orders/2027-03-01"
 const mark_a_dish = "Mark a dish sold out or back"
 
 // What the open question says that a mark would do.
 pub fn question(tab: BrowserTab) -> List<Text> { tab.texts(css("dialog form p")) }
+
+pub fn ask_to_mark(tab: BrowserTab, name: Str, stock: Str) {
+  tab.click(mark_a_dish)
+  tab.click("Mark {name} as {stock}")
+}
+
+pub fn mark_on(tab: BrowserTab, name: Str, stock: Str) {
+  ask_to_mark(tab, name, stock)
+  tab.click("Yes, it's {stock}")
+}
+
+// Each line's count, dish and notes, and then the total.
+fn slip(tab: BrowserTab) -> List<Text> {
+  tab.texts(css(".slip :is(.quantity, li strong, .kitchen-note, .total strong)"))
+}
 
 test "a lead marks a dish from the board, after seeing who would get what" {
   play_evening(() => {
@@ -74,5 +91,70 @@ test "a fallback that's being tried out skips what's sold out" {
     tab.click("Set a fallback or note")
     tab.click("Order for me wherever I haven't picked")
     expect tab.texts(css(".preview dd")) == ["Grilled cheese", "Pulled pork"]
+  })
+}
+
+test "a lead marks a dish from the order, and it and the open screens follow" {
+  play_evening(() => {
+    (it, cy) = chili_convoy()
+    it.dana.send(choice(it.dana, it.salina))
+    (tab, cys) = (it.dana.open_tab(order_address), cy.open_tab("/"))
+    (board, stops) = (it.dana.open_tab("/towns"), it.ann.open_tab("/orders"))
+    first = slip(tab)
+    expect first == ["3×", "Bean chili", "Ann: Peanut allergy", "1×", "Hot dog", "$33.50"]
+
+    tab.click(mark_a_dish)
+    expect tab.texts(css(".marking .dishes span"))
+      == ["Bean chili", "Hot dog", "Ribeye", "Grilled cheese"]
+    tab.click("Mark Bean chili as sold out")
+    expect question(tab)
+      == ["Ann would get Grilled cheese.", "Bo would get Ribeye.", "Cy would go unfed."]
+    tab.click("Yes, it's sold out")
+    expect slip(tab)
+      == ["1×", "Grilled cheese", "Ann: Peanut allergy", "1×", "Hot dog", "1×", "Ribeye", "$36.25"]
+    expect tab.is_visible("3 meals, before tax and tip")
+    expect tab.is_visible("Missing: nothing is ordered for Cy.")
+
+    expect becomes_true(
+      3s,
+      () => cys.texts(css(".my-order .meal, .my-order .notice"))
+        == ["No dinner", "Your pick, Bean chili, has sold out."],
+    )
+    expect becomes_true(3s, () => board.texts(css(".is-live .number")) == ["$36.25"])
+    expect becomes_true(3s, () => stops.has_text(css("tbody"), "Grilled cheese"))
+    expect cy.send(pick(it.salina, "Hot dog")) fails e and e.message.contains("frozen")
+
+    mark_on(tab, "Bean chili", "back")
+    expect slip(tab) == first
+    tab.click("I've placed the order")
+    expect live_town(cy).is_placed
+  })
+}
+
+test "a lead has to look again if another's mark changes what theirs would do" {
+  play_evening(() => {
+    ((it, _), admin) = (chili_convoy(), signed_in("admin"))
+    it.dana.send(choice(it.dana, it.salina))
+    (tab, admins) = (it.dana.open_tab(order_address), admin.open_tab(order_address))
+    ask_to_mark(tab, "Bean chili", "sold out")
+
+    // Dana's screen may or may not hear of this before she confirms.
+    if each(true, false) { tab.set_network(:offline) }
+    mark_on(admins, "Ribeye", "sold out")
+    wait(3s)
+    tab.click("Yes, it's sold out")
+    tab.set_network(:ok)
+    expect becomes_true(30s, () => tab.has_text(css("dialog"), "Bo and Cy would go unfed."))
+    expect tab.has_text(css("dialog"), "changed") and meals_of(it.ann)[0] == "Bean chili"
+
+    admins.set_network(:offline)
+    wait(1s)
+    tab.click("Yes, it's sold out")
+    expect slip(tab) == ["1×", "Grilled cheese", "Ann: Peanut allergy", "1×", "Hot dog", "$12.25"]
+
+    admins.click("I've placed the order")
+    admins.set_network(:ok)
+    expect becomes_true(30s, () => admins.has_text(css("body"), "The order has changed"))
+    expect not live_town(it.ann).is_placed
   })
 }

@@ -6,25 +6,31 @@ import ../../src/marks { Effect, Mark }
 import ../../src/outlook { Outlook }
 import ./parts { LabelWarning }
 
-pub view MarkDialog(town: Outlook, on.close) {
+// `ordered` has the names of the dishes in the live order.
+pub view MarkDialog(town: Outlook, ordered: List<Text>, on.close) {
   var mark: Mark? = none
 
   <dialog.Dialog class="marking" aria-label="Sold out in {town.listing.town}" on.close={on.close()}>
     if @mark is some(mark) {
       <Question mark={mark} on.cancel={@mark = none} on.done={on.close()}/>
     } else {
-      <DishList town={town} on.pick={@mark = value} on.close={on.close()}/>
+      <DishList town={town} ordered={ordered} on.pick={@mark = value} on.close={on.close()}/>
     }
   </dialog.Dialog>
 }
 
-view DishList(town: Outlook, on.pick: Mark, on.close) {
+view DishList(town: Outlook, ordered: List<Text>, on.pick: Mark, on.close) {
+  // A menu may be long, so the dishes that the kitchen is likely to name come first.
+  live dishes = town.listing.menu.sorted_by(
+    dish => not ordered.has(dish.name) and not town.sold_out.has(dish.name)
+  )
+
   <header>
     <h2>"Which dish?"</h2>
     <button class="ghost" on.click={on.close()}>"Close"</button>
   </header>
   <div class="dishes">
-    for dish in town.listing.menu key dish.name {
+    for dish in @dishes key dish.name {
       is_sold_out = town.sold_out.has(dish.name)
       <button
         class="plain"

@@ -5,8 +5,9 @@ import time { Date }
 import unicode
 import widgets/toasts
 import ../../src/ticket { Line, Ticket }
+import ./mark_dialog { MarkDialog }
 import ./order_steps { OrderSteps }
-import ./parts { LabelWarning, dollars, night_title, no_longer_marked }
+import ./parts { LabelWarning, SoldOutList, dollars, night_title, no_longer_marked }
 import ./shell { Shell }
 
 const night_is_over = "This night is over, so kitchen notes and label warnings are no longer shown."
@@ -32,6 +33,7 @@ view OrderScreen(night: Date) at "/orders/{night}" in Shell {
       <button class="ghost" on.click={Window.print()}><Icon name={icons.printer}/>"Print"</button>
     </div>
   </header>
+  if @order.is_tonight { <Marking order={@order}/> }
   <div class="with-aside">
     <Slip order={@order}/>
     if @order.is_tonight {
@@ -40,6 +42,25 @@ view OrderScreen(night: Date) at "/orders/{night}" in Shell {
       <p class="alert warning">"This order was never marked as placed."</p>
     }
   </div>
+}
+
+// This is above the order, so that it's in reach on a phone however long that is.
+view Marking(order: Ticket) {
+  var is_open = false
+
+  <div class="row screen-only">
+    <button on.click={@is_open = true}>
+      <Icon name={icons.ban}/>"Mark a dish sold out or back"
+    </button>
+    <SoldOutList town={order.town}/>
+  </div>
+  if @is_open {
+    <MarkDialog
+      town={order.town}
+      ordered={order.lines.map(it => copy it.dish)}
+      on.close={@is_open = false}
+    />
+  }
 }
 
 view Slip(order: Ticket) {

@@ -46,13 +46,17 @@ view TonightScreen(edit town: Text = "") at "/" in Shell {
 }
 
 view MyOrder(mine: MyNight, town_id: Str) {
-  live lost_labels = town_with(mine, town_id)?.lost_labels else []
+  live town = town_with(mine, town_id)
+  live lost_labels = @town?.lost_labels else []
 
   <div class="my-order">
     <small>"Your dinner"</small>
     if mine.my_order is some(meal) {
       <MealText meal={meal} lost_labels={@lost_labels}/>
       <LabelWarning subject="Your pick" lost_labels={@lost_labels}/>
+      if @town is some(town) and sold_out_pick(town) is some(name) {
+        <small class="notice">"Your pick, {name}, has sold out."</small>
+      }
       if meal is :missing {
         <small>"Tell your lead, who can still open the picks again."</small>
       }

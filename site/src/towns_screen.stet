@@ -94,7 +94,7 @@ view TownCard(plan: TownPlan, night: Date, live_id: Text?) {
     />
   }
   if @is_marking {
-    <MarkDialog town={@town} on.close={@is_marking = false}/>
+    <MarkDialog town={@town} ordered={[]} on.close={@is_marking = false}/>
   }
 }
 
