@@ -12,6 +12,16 @@ pub data Serving {
   name: Text,
   meal: Meal,
   fallback: Fallback? = none,  // An order needs this for a mark, even once they've left the crew.
+  told: Meal? = none,  // What the kitchen has for them, if there's been a mark since it was told.
+}
+
+// In a placed order, this is what the kitchen was last told.
+pub fn Serving.told_meal(self) -> Meal { @told else @meal }
+
+pub fn Serving.is_change_waiting(self) -> Bool {
+  claim result == (@told is some(told) and told.dish() != @meal.dish())
+
+  @told_meal().dish() != @meal.dish()
 }
 
 pub fn missing_names(servings: [Serving]) -> List<Text> {

@@ -94,6 +94,11 @@ pub fn own_order(db: State, viewer: Viewer, night: Date) -> Meal? {
   whole.servings.first_where(serving => serving.person_id == viewer.id)?.meal
 }
 
+pub fn is_own_change_waiting(db: State, viewer: Viewer, night: Date) -> Bool {
+  whole = db.orders.get(night) else return false
+  whole.servings.first_where(serving => serving.person_id == viewer.id)?.is_change_waiting() == true
+}
+
 // This is blank for anyone but its owner and the leads.
 pub fn kitchen_note(db: State, viewer: Viewer, person_id: Str) -> NoteText {
   claim if person_id != viewer.id and not viewer.is_lead { result == "" }
@@ -147,6 +152,13 @@ pub fn servings(db: State, viewer: Viewer, night: Date, town_id: Str) -> List<Se
 pub fn order(db: State, viewer: Viewer, night: Date) -> Order {
   check_lead(viewer)
   db.orders.get(night) else fail calls.not_found("No town is live on that night.")
+}
+
+// The crew could tell from this whether anyone had a dish that was marked.
+pub fn has_changes(db: State, viewer: Viewer, night: Date) -> Bool {
+  check_lead(viewer)
+  whole = db.orders.get(night) else return false
+  whole.servings.any(serving => serving.is_change_waiting())
 }
 
 fn check_lead(viewer: Viewer) {

@@ -2,7 +2,7 @@
 import calls { Seen }
 import time { Date }
 import server/backend { Staff, Tx }
-import ../share/meals { missing_ids, missing_names }
+import ../share/meals { Serving, missing_ids, missing_names }
 import ./access
 import ./nights { night_of }
 import ./outlook { Choice, LiveTown }
@@ -71,7 +71,8 @@ spec fn is_unfed(db: State, night: Date, town_id: Text, person_id: Text) -> Bool
 // from it whether anyone had a dish that was marked.
 pub data Edition { live_town: LiveTown, revision: Int }
 
-// The lead phones the restaurant, and this only records that they have, or that it has canceled.
+// The lead phones the restaurant, and this only records that they have, or that it has canceled. To
+// mark a placed order as placed is to say that its changes have been phoned in.
 export mutation set_placed(
   staff: Staff,
   edit db: State,
@@ -86,10 +87,16 @@ export mutation set_placed(
       and db.orders.row(night_of(tx.now))?.is_placed == is_placed
   }
 
+  // That leaves no changes waiting.
+  claim if succeeds and db.orders.row(night_of(tx.now)) is some(saved) {
+    every serving in saved.servings { serving.told is none }
+  }
+
   night = night_of(tx.now)
   (live_town, order) = live_order(db, staff, night, seen.value.live_town.night)
   seen.check_unchanged(Edition { live_town, revision: order.revision }, has_changed)
-  db.orders.put(night, Order { ..order, is_placed })
+  servings = order.servings.map(it => Serving { ..it, told: none })
+  db.orders.put(night, Order { ..order, servings, is_placed })
 }
 
 export mutation call_off(staff: Staff, edit db: State, edit tx: Tx, seen: Seen<LiveTown>) {

@@ -21,7 +21,8 @@ pub data MyNight {
   preferences: Preferences,
   is_on_road: Bool,
   live_town: LiveTown?,
-  my_order: Meal?,  // This is none unless a town is live and they're in its order.
+  my_order: Meal?,          // This is none unless a town is live and they're in its order.
+  is_change_waiting: Bool,  // Their own dish isn't the one that the kitchen was told.
   called_off: Text?,
 }
 
@@ -57,10 +58,10 @@ export query mine(user: User, db: State, now: Now) -> MyNight {
     every it in result.towns { warns_of_lost_labels(it, db, result.night, user.id) }
   }
 
-  // "Your dinner" is what the live order has for them.
+  // "Your dinner" is what the live order has for them, and says if the kitchen hasn't heard of it.
   claim if succeeds {
     own = db.orders.row(result.night)?.servings.first_where(it => it.person_id == user.id)
-    result.my_order == own?.meal
+    result.my_order == own?.meal and result.is_change_waiting == (own?.is_change_waiting() == true)
   }
 
   (viewer, night) = (access.viewer(user), night_of(now))
@@ -72,6 +73,7 @@ export query mine(user: User, db: State, now: Now) -> MyNight {
     is_on_road: access.own_diner(db, viewer).is_on_road,
     live_town: outlook.live_town(db, viewer, night),
     my_order: access.own_order(db, viewer, night),
+    is_change_waiting: access.is_own_change_waiting(db, viewer, night),
     called_off: access.called_off(db, viewer, night),
   }
 }

@@ -34,6 +34,7 @@ pub data Board {
   travelers: List<Traveler>,
   off_road: List<Text>,
   live_town: LiveTown?,
+  has_changes: Bool,  // The live order has changes to phone in.
 }
 
 export query board(staff: Staff, db: State, now: Now) -> Board {
@@ -70,6 +71,12 @@ export query board(staff: Staff, db: State, now: Now) -> Board {
     }
   }
 
+  claim if succeeds {
+    result.has_changes
+      == (db.orders.row(result.night) is some(order)
+        and any it in order.servings { it.is_change_waiting() })
+  }
+
   (viewer, night) = (access.lead(staff), night_of(now))
   var board = Board {
     night,
@@ -77,6 +84,7 @@ export query board(staff: Staff, db: State, now: Now) -> Board {
     travelers: [],
     off_road: [],
     live_town: outlook.live_town(db, viewer, night),
+    has_changes: access.has_changes(db, viewer, night),
   }
 
   for (id, diner) in access.whole_crew(db, viewer) {

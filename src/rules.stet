@@ -252,6 +252,24 @@ pub fn revision_counts_moves(before: State, after: State) -> Bool {
   })
 }
 
+// `told` is cleared when an order is placed, phoned again or canceled, and only a mark sets it.
+pub fn told_is_kept(before: State, after: State) -> Bool {
+  after.orders.all_changes(before.orders, (night, was, now) => {
+    later = now else return true
+    (told, is_cleared) =
+      (later.servings.map(it => copy it.told), later.servings.all(it => it.told is none))
+    order = was else return is_cleared
+    is_as_placed = later.is_placed == order.is_placed
+    if not is_marked(before, after, (night, order.town_id)) {
+      is_cleared or (is_as_placed and told == order.servings.map(it => copy it.told))
+    } else if order.is_placed {
+      is_as_placed and told == order.servings.map(it => some(it.told else it.meal))
+    } else {
+      is_as_placed and is_cleared
+    }
+  })
+}
+
 // The record changes only as an order is called off, and then it has that order's town.
 pub fn call_off_is_recorded(before: State, after: State) -> Bool {
   after.call_offs.all_changes(before.call_offs, (night, _, _) => {

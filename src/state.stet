@@ -238,6 +238,12 @@ pub State is saved_state.Stored {
     )
     proved require revision_counts_moves
 
+    told_is_kept = tx.keeps_rule(
+      "what the kitchen was told only changes to the whole order, and never by a mark",
+      rules.told_is_kept(before, after),
+    )
+    proved require told_is_kept
+
     call_off_is_recorded = tx.keeps_rule(
       "the record of a call-off names the town that was called off",
       rules.call_off_is_recorded(before, after),
@@ -279,6 +285,7 @@ pub fn State.servings(self, night: Date, town_id: Str, town: Town) -> List<Servi
   }
 
   claim every serving in result { serving.fallback == @crew.row(serving.person_id)?.fallback }
+  claim every serving in result { serving.told is none }
   claim every serving in result { serving.name == (@names.row(serving.person_id) else "") }
 
   travelers = @crew.all().keys().filter(id => @crew.get(id)?.is_on_road == true)
@@ -329,7 +336,8 @@ pub fn State.order_with_marks(self, night: Date, order: Order, town: Town) -> Or
   dishes = town.dishes_left()
   servings = order.servings.map(it => {
     (pick, fallback) = (@picks.get((night, order.town_id, it.person_id)), @fallback_in(order, it))
-    Serving { ..it, meal: meal_for(dishes, pick?.dish, fallback), fallback }
+    told = if order.is_placed { some(it.told_meal()) } else { none }
+    Serving { ..it, meal: meal_for(dishes, pick?.dish, fallback), fallback, told }
   })
 
   var marked = Order { ..order, servings, has_fallbacks: true }

@@ -373,6 +373,42 @@ test "an order's revision goes up just when someone's dish changes" {
   }) == rule
 }
 
+test "what the kitchen was told only changes to the whole order, and never by a mark" {
+  rule = "what the kitchen was told only changes to the whole order, and never by a mark"
+  (is_placed, told) = (each(true, false), each(none, some(Meal.missing), some(anns_ribeye())))
+  broken = broken_by("dana", live_state(is_placed: is_placed), db => sell_ribeye(edit db, told))
+  is_right = if is_placed { told == anns_ribeye() } else { told is none }
+  if is_right { expect broken is none } else { expect broken == rule }
+}
+
+test "an order's changes are phoned or canceled whole" {
+  rule = "what the kitchen was told only changes to the whole order, and never by a mark"
+  var changed = live_state(is_placed: true)
+  sell_ribeye(edit changed, anns_ribeye())
+  expect broken_by("dana", changed, db => change_order(edit db, order => {
+    for edit it in order.servings { it.told = none }
+  })) is none
+
+  expect broken_by("dana", changed, db => change_order(edit db, order => {
+    order.servings[0].told = Meal.missing
+  })) == rule
+
+  expect broken_by("dana", changed, db => change_order(edit db, order => {
+    order.is_placed = false
+  })) == rule
+}
+
+fn anns_ribeye() -> Meal { :picked(salina_listing().menu[0]) }
+
+// Marks it as sold out, and saves `told` as what the kitchen has for Ann.
+fn sell_ribeye(edit db: State, told: Meal?) {
+  mark_salina(edit db, ["Ribeye"])
+  order = db.orders.get(tonight) else panic("a town is live")
+  var marked = db.order_with_marks(tonight, order, Town { ..salina(), sold_out: ["Ribeye"] })
+  marked.servings[0].told = told
+  db.orders.put(tonight, marked)
+}
+
 // Ann has picked the ribeye, with a vegetarian fallback, and Bo's gluten-free one gets the chili.
 // The order is as an earlier release saved it, without their fallbacks.
 fn earlier_live_state() -> State {

@@ -7,15 +7,20 @@ import ../share/menu { Dish, Label, Usd }
 import ./access { Viewer }
 import ./nights { night_of }
 import ./outlook { LiveTown, Outlook }
-import ./state { State, are_lost_labels }
+import ./state { Order, State, are_lost_labels }
 import ./tally
 
 pub data Eater { key id: Text, name: Text, is_fallback: Bool, note: Text, lost_labels: List<Label> }
 pub data Line { key dish: Text, cost: Usd, eaters: List<Eater> }
 
+// What the kitchen has yet to hear. Someone whose dish has changed is on a line of each, unless
+// they were missing or now are.
+pub data Changes { to_cancel: List<Line>, to_add: List<Line> }
+
 pub data Ticket {
   live_town: LiveTown,
   town: Outlook,
+  changes: Changes,
   lines: List<Line>,
   total: Usd,
   revision: Int,
@@ -74,6 +79,12 @@ export query for_night(staff: Staff, db: State, now: Now, night: Date) -> Ticket
     }
   }
 
+  // The changes are those of just the people whose dish isn't the one that the kitchen was told.
+  claim if succeeds and db.orders.row(night) is some(order) {
+    result.changes.are_for(order.servings)
+      and result.changes.have_own_notes(db, access.lead(staff), night, order, result.is_tonight)
+  }
+
   (viewer, is_tonight) = (access.lead(staff), night == night_of(now))
   live_town = outlook.live_town(db, viewer, night)
     else fail calls.not_found("There's no order for that night. It may have been called off.")
@@ -82,10 +93,23 @@ export query for_night(staff: Staff, db: State, now: Now, night: Date) -> Ticket
   Ticket {
     live_town,
     town: Outlook(db, viewer, night, live_town.town_id, now),
+    changes: changes_in(db, viewer, night, order, is_tonight),
     lines: lines_for(db, viewer, night, live_town.town_id, order.servings, is_tonight),
     total: tally.total(order.servings),
     revision: order.revision,
     is_tonight,
+  }
+}
+
+fn changes_in(db: State, viewer: Viewer, night: Date, order: Order, is_tonight: Bool) -> Changes {
+  claim result.are_for(order.servings)
+  claim if viewer.is_lead { result.have_own_notes(db, viewer, night, order, is_tonight) }
+
+  changed = order.servings.filter(it => it.is_change_waiting())
+  as_told = changed.map(it => Serving { ..it, meal: it.told_meal() })
+  Changes {
+    to_cancel: lines_for(db, viewer, night, order.town_id, as_told, is_tonight),
+    to_add: lines_for(db, viewer, night, order.town_id, changed, is_tonight),
   }
 }
 
@@ -176,6 +200,34 @@ fn line_for(
 }
 
 // ## What the claims mean
+
+// Each person with a change has what the kitchen was told canceled, and their dish added, once.
+spec fn Changes.are_for(self, servings: [Serving]) -> Bool {
+  changed = servings.filter(it => it.is_change_waiting())
+  as_told = changed.map(it => Serving { ..it, meal: it.told_meal() })
+  are_lines_for(@to_cancel, as_told)
+    and meal_count(@to_cancel) == as_told.count(it => it.meal is not :missing)
+    and are_lines_for(@to_add, changed)
+    and meal_count(@to_add) == changed.count(it => it.meal is not :missing)
+}
+
+spec fn Changes.have_own_notes(
+  self,
+  db: State,
+  viewer: Viewer,
+  night: Date,
+  order: Order,
+  is_tonight: Bool,
+) -> Bool {
+  changed = order.servings.filter(it => it.is_change_waiting())
+  has_own_notes(@to_cancel, db, viewer, is_tonight)
+    and has_own_notes(@to_add, db, viewer, is_tonight)
+    and if is_tonight {
+      has_own_warnings(@to_add, db, night, order.town_id, changed)
+    } else {
+      has_no_warnings(@to_cancel) and has_no_warnings(@to_add)
+    }
+}
 
 // Each line is for a dish that someone gets, and each such dish has a line.
 spec fn are_lines_for(lines: [Line], servings: [Serving]) -> Bool {

@@ -1,0 +1,129 @@
+// What a lead has to phone in, once a placed order has changed.
+import tasks
+import server/scenarios { TestClient, kill, start, wait }
+import ./fixtures { Convoy, chili_convoy, choice, edition, live_town, mark, marking, play_evening }
+import ./orders
+import ./picks
+import ./planning
+import ./ticket { Line }
+
+with scenarios
+
+fn set_placed(lead: TestClient, is_placed: Bool) {
+  lead.send(Server.orders.set_placed(edition(lead), is_placed))
+}
+
+fn placed_in_salina() -> (Convoy, TestClient) {
+  (it, cy) = chili_convoy()
+  it.dana.send(choice(it.dana, it.salina))
+  set_placed(it.dana, true)
+  (it, cy)
+}
+
+fn described(verb: Str, lines: [Line]) -> List<Text> {
+  lines.map(line => "{verb} {line.dish}: {line.eaters.map(it => copy it.name).join(", ")}")
+}
+
+fn changes(lead: TestClient) -> List<Text> {
+  listed = lead.send(Server.ticket.for_night(live_town(lead).night)).changes
+  lines = described("cancel", listed.to_cancel) + described("add", listed.to_add)
+  expect lead.send(Server.planning.board()).has_changes != lines.is_empty()
+  lines
+}
+
+fn is_waiting(member: TestClient) -> Bool { member.send(Server.picks.mine()).is_change_waiting }
+
+test "one person's change never offsets another's, and undoing the marks leaves none" {
+  play_evening(() => {
+    (it, _) = chili_convoy()
+    mark(it.dana, it.salina, "Hot dog", :sold_out)
+    it.dana.send(choice(it.dana, it.salina))
+    set_placed(it.dana, true)
+    order = it.dana.send(Server.ticket.for_night(live_town(it.dana).night))
+    expect order.total == 35.75 and changes(it.dana).is_empty()
+
+    mark(it.dana, it.salina, "Hot dog", :back)
+    mark(it.dana, it.salina, "Bean chili", :sold_out)
+    expect changes(it.dana) == [
+      "cancel Bean chili: Ann, Bo, Cy", "cancel Grilled cheese: Dana",
+      "add Grilled cheese: Ann", "add Hot dog: Dana", "add Ribeye: Bo",
+    ]
+    added = it.dana.send(Server.ticket.for_night(order.live_town.night)).changes.to_add
+    expect added[0].eaters[0].note == "Peanut allergy"
+
+    mark(it.dana, it.salina, "Hot dog", :sold_out)
+    mark(it.dana, it.salina, "Bean chili", :back)
+    expect changes(it.dana).is_empty() and not is_waiting(it.ann)
+  })
+}
+
+test "changes are from what the kitchen was last told, and only their owners hear of them" {
+  play_evening(() => {
+    (it, cy) = placed_in_salina()
+    mark(it.dana, it.salina, "Bean chili", :sold_out)
+    mark(it.dana, it.salina, "Ribeye", :sold_out)
+    kill()
+    start([])
+    expect changes(it.dana) == ["cancel Bean chili: Ann, Bo, Cy", "add Grilled cheese: Ann"]
+    expect [copy it.ann, cy, copy it.dana].map(is_waiting) == [true, true, false]
+
+    set_placed(it.dana, true)
+    expect changes(it.dana).is_empty() and not is_waiting(it.ann)
+    mark(it.dana, it.salina, "Ribeye", :back)
+    expect changes(it.dana) == ["add Ribeye: Bo"]
+  })
+}
+
+test "an order that has been canceled has no changes, until it's placed again" {
+  play_evening(() => {
+    (it, _) = placed_in_salina()
+    mark(it.dana, it.salina, "Bean chili", :sold_out)
+    set_placed(it.dana, false)
+    expect changes(it.dana).is_empty() and not is_waiting(it.ann)
+    mark(it.dana, it.salina, "Hot dog", :sold_out)
+    expect changes(it.dana).is_empty()
+
+    set_placed(it.dana, true)
+    mark(it.dana, it.salina, "Hot dog", :back)
+    expect changes(it.dana) == ["cancel Grilled cheese: Dana", "add Hot dog: Dana"]
+  })
+}
+
+test "if phoning the changes races a mark, the mark's changes are still waiting" {
+  play_evening(() => {
+    (it, _) = placed_in_salina()
+    mark(it.dana, it.salina, "Hot dog", :sold_out)
+    racing = [
+      Server.orders.set_placed(edition(it.dana), true),
+      marking(it.dana, it.salina, "Grilled cheese", :sold_out),
+    ]
+    simulate(only: [], () => {
+      accepted = tasks.map_index(2, i => it.dana.post_call(racing[i]).status() == 200)
+      told = if accepted[0] { "Grilled cheese" } else { "Hot dog" }
+      expect accepted[1] and changes(it.dana) == ["cancel {told}: Dana", "add Bean chili: Dana"]
+    })
+  })
+}
+
+test "a mark that's sent again is made whole, even if the server crashes or its disk fails" {
+  play_evening(() => {
+    (it, _) = placed_in_salina()
+    same_call = it.dana.with_header("idempotency-key", "k")
+    no_hot_dog = marking(it.dana, it.salina, "Hot dog", :sold_out)
+    _ = simulate(() => same_call.post_call(no_hot_dog))
+    same_call.send(no_hot_dog)
+    expect changes(it.dana) == ["cancel Hot dog: Dana", "add Grilled cheese: Dana"]
+  })
+}
+
+test "once the night is over, nothing is marked or phoned" {
+  play_evening(() => {
+    (it, _) = placed_in_salina()
+    mark(it.dana, it.salina, "Bean chili", :sold_out)
+    (back, seen) = (marking(it.dana, it.salina, "Bean chili", :back), edition(it.dana))
+    wait(10h)
+    expect it.dana.send(back) fails e and e.message == "That town isn't on tonight's list."
+    expect it.dana.send(Server.orders.set_placed(seen, true)) fails e
+      and e.message == "That night is over."
+  })
+}
