@@ -168,7 +168,7 @@ fieldset[name=code] { display: contents }
   font-weight: 500;
   overflow-wrap: anywhere;
 }
-:is(.slip, .meal-grid) .label-warning { width: fit-content; margin-top: 0.375rem }
+:is(.slip, .changes, .meal-grid) .label-warning { width: fit-content; margin-top: 0.375rem }
 .headcount { display: grid; gap: 0.5rem }
 .seats { display: flex; gap: 2px }
 .seats span { flex: 1; height: 0.5rem; border-radius: 2px; background: var(--success-mark) }
@@ -292,11 +292,14 @@ fieldset[name=code] { display: contents }
 }
 
 /* An order */
-.slip { display: grid; gap: 1rem; border-top: 0.375rem solid var(--neon); overflow-wrap: anywhere }
+.slip, .changes { display: grid; gap: 1rem; overflow-wrap: anywhere }
+.slip { border-top: 0.375rem solid var(--neon) }
+.changes { border-top: 0.375rem solid var(--destructive) }
+.changes h3 { margin: 0 0 0.5rem }
 .slip hgroup { margin: 0 }
-.slip h2 { font-size: 1.25rem }
-.slip ul { margin: 0; padding: 0; list-style: none }
-.slip li {
+:is(.slip, .changes) h2 { font-size: 1.25rem }
+:is(.slip, .changes) ul { margin: 0; padding: 0; list-style: none }
+:is(.slip, .changes) li {
   display: grid;
   grid-template-columns: 2.5rem 1fr auto;
   gap: 0.5rem;
@@ -305,10 +308,10 @@ fieldset[name=code] { display: contents }
   padding-block: 0.75rem;
   border-top: 1px dashed var(--input);
 }
-.slip li strong, .slip .quantity { font-size: 1.125rem; font-weight: 600 }
-.slip small { display: block; color: var(--muted-foreground) }
-.slip p { margin: 0 }
-.slip .kitchen-note {
+:is(.slip, .changes) :is(li strong, .quantity) { font-size: 1.125rem; font-weight: 600 }
+:is(.slip, .changes) small { display: block; color: var(--muted-foreground) }
+:is(.slip, .changes) p { margin: 0 }
+:is(.slip, .changes) .kitchen-note {
   width: fit-content;
   margin-top: 0.375rem;
   padding: 0.125rem 0.5rem;

@@ -13,7 +13,7 @@ fn set_placed(lead: TestClient, is_placed: Bool) {
   lead.send(Server.orders.set_placed(edition(lead), is_placed))
 }
 
-fn placed_in_salina() -> (Convoy, TestClient) {
+pub fn placed_in_salina() -> (Convoy, TestClient) {
   (it, cy) = chili_convoy()
   it.dana.send(choice(it.dana, it.salina))
   set_placed(it.dana, true)

@@ -2,40 +2,31 @@
 import icons { Icon }
 import locale
 import time { Date }
-import unicode
-import widgets/toasts
-import ../../src/ticket { Line, Ticket }
+import ../../src/ticket { Ticket }
 import ./mark_dialog { MarkDialog }
+import ./order_changes { OrderChanges, has_changes, never_phoned }
+import ./order_lines { CopyButton, SlipLine, line_text, night_is_over, one_line }
 import ./order_steps { OrderSteps }
-import ./parts { LabelWarning, SoldOutList, dollars, night_title, no_longer_marked }
+import ./parts { SoldOutList, dollars, night_title }
 import ./shell { Shell }
-
-const night_is_over = "This night is over, so kitchen notes and label warnings are no longer shown."
 
 view OrderScreen(night: Date) at "/orders/{night}" in Shell {
   live order = await Server.ticket.for_night(night)
-
-  action copy_text() {
-    skip if running
-
-    if await Clipboard.write(as_text(@order)) {
-      toasts.show("The order has been copied.", kind: :success)
-    } else {
-      toasts.show("This browser wouldn't copy the order.", kind: :error)
-    }
-  }
 
   <title>"Order for {@order.live_town.town}"</title>
   <header>
     <hgroup><h1>"Order for {@order.live_town.town}"</h1><p>{night_title(night)}</p></hgroup>
     <div class="row screen-only">
-      <button class="ghost" on.click={copy_text()}><Icon name={icons.clipboard}/>"Copy"</button>
+      <CopyButton label="Copy" text={as_text(@order)} done="The order has been copied."/>
       <button class="ghost" on.click={Window.print()}><Icon name={icons.printer}/>"Print"</button>
     </div>
   </header>
   if @order.is_tonight { <Marking order={@order}/> }
   <div class="with-aside">
-    <Slip order={@order}/>
+    <div class="stack">
+      if has_changes(@order) { <OrderChanges order={@order}/> }
+      <Slip order={@order}/>
+    </div>
     if @order.is_tonight {
       <OrderSteps live_town={@order.live_town} revision={@order.revision} town={@order.town}/>
     } else if not @order.live_town.is_placed {
@@ -70,7 +61,9 @@ view Slip(order: Ticket) {
     <hgroup><h2>{order.live_town.restaurant}</h2><p>{order.town.listing.phone}</p></hgroup>
     if not order.is_tonight { <p class="alert warning" role="alert">{night_is_over}</p> }
     <ul>
-      for line in order.lines { <SlipLine line={line}/> }
+      for line in order.lines {
+        <SlipLine line={line}><span class="number">{dollars(line.cost)}</span></SlipLine>
+      }
     </ul>
     <p class="total">
       <span>"{meal_count(order)}, before tax and tip"</span>
@@ -82,45 +75,14 @@ view Slip(order: Ticket) {
   </article>
 }
 
-view SlipLine(line: Line) {
-  live names =
-    line.eaters.map(it => if it.is_fallback { "{it.name} (fallback)" } else { "{it.name}" })
-
-  <li>
-    <span class="quantity">"{line.eaters.size}×"</span>
-    <div>
-      <strong>{line.dish}</strong>
-      <small>{@names.join(", ")}</small>
-      for eater in line.eaters {
-        if not eater.note.is_empty() { <p class="kitchen-note">"{eater.name}: {eater.note}"</p> }
-        <LabelWarning subject="{eater.name}'s pick" lost_labels={eater.lost_labels}/>
-      }
-    </div>
-    <span class="number">{dollars(line.cost)}</span>
-  </li>
-}
-
 fn meal_count(order: Ticket) -> Text {
   order.lines.sum(line => line.eaters.size).with_noun("meal", "meals")
 }
 
-// For a text message to the restaurant, which needn't know whose each note or warning is.
 fn as_text(order: Ticket) -> Text {
   var text = one_line("Order for {order.live_town.restaurant}, {order.live_town.town}") + "\n"
   if not order.is_tonight { text.add("{night_is_over}\n") }
-  for line in order.lines {
-    text.add("{line.eaters.size} x {one_line(line.dish)}\n")
-    for eater in line.eaters {
-      note = one_line(eater.note)
-      if not note.is_empty() { text.add("  - for one: {note}\n") }
-      if not eater.lost_labels.is_empty() {
-        text.add("  - for one: {no_longer_marked(eater.lost_labels)}\n")
-      }
-    }
-  }
-
+  if not order.is_tonight and has_changes(order) { text.add("{never_phoned}\n") }
+  for line in order.lines { text.add("{line_text(line)}\n") }
   text + "{meal_count(order)}, {dollars(order.total)} before tax and tip"
 }
-
-// What follows a line break would read as another dish.
-fn one_line(text: Str) -> Text { unicode.words(text).join(" ") }

@@ -57,6 +57,9 @@ view MyOrder(mine: MyNight, town_id: Str) {
       if @town is some(town) and sold_out_pick(town) is some(name) {
         <small class="notice">"Your pick, {name}, has sold out."</small>
       }
+      if mine.is_change_waiting {
+        <small class="notice">"Your change hasn't been phoned in yet."</small>
+      }
       if meal is :missing {
         <small>"Tell your lead, who can still open the picks again."</small>
       }

@@ -36,6 +36,9 @@ view TownsScreen() at "/towns" in Shell {
     </div>
   }
   if @board.live_town is some(live_town) { <LiveBanner live_town={live_town} is_lead={true}/> }
+  if @board.has_changes {
+    <p class="alert warning" role="status">"The order has changes waiting to be phoned in."</p>
+  }
   <div class="town-cards">
     for plan in @board.towns key plan.town.id {
       <TownCard plan={plan} night={@board.night} live_id={@board.live_town?.town_id}/>
