@@ -295,7 +295,8 @@ fieldset[name=code] { display: contents }
 .slip, .changes { display: grid; gap: 1rem; overflow-wrap: anywhere }
 .slip { border-top: 0.375rem solid var(--neon) }
 .changes { border-top: 0.375rem solid var(--destructive) }
-.changes h3 { margin: 0 0 0.5rem }
+.changes > * { margin: 0 }
+.changes h3 { margin: 0 0 0.5rem; font-size: 1.125rem; text-transform: uppercase }
 .slip hgroup { margin: 0 }
 :is(.slip, .changes) h2 { font-size: 1.25rem }
 :is(.slip, .changes) ul { margin: 0; padding: 0; list-style: none }

@@ -39,6 +39,7 @@ test "an order begins with its changes, until they've been phoned in" {
       "1× | Ribeye | Bo (fallback)",
     ].join(" | ")
     expect changes(tab) == listed
+    expect tab.is_visible("This is the whole order, with those changes made.")
     expect becomes_true(30s, () => ann.is_visible(not_phoned) and board.is_visible(waiting))
     expect not ann.is_visible(waiting)
 

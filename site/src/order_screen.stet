@@ -60,6 +60,9 @@ view Slip(order: Ticket) {
   <article class="card slip">
     <hgroup><h2>{order.live_town.restaurant}</h2><p>{order.town.listing.phone}</p></hgroup>
     if not order.is_tonight { <p class="alert warning" role="alert">{night_is_over}</p> }
+    if has_changes(order) {
+      <p class="muted">"This is the whole order, with those changes made."</p>
+    }
     <ul>
       for line in order.lines {
         <SlipLine line={line}><span class="number">{dollars(line.cost)}</span></SlipLine>
