@@ -8,7 +8,8 @@ import ../share/menu { Dish, Label, Labels }
 import ./account { joined, signed_in }
 import ./crew { Preferences }
 import ./fixtures {
-  Convoy, choice, convoy, edition, live_town, marking, pick, play_evening, salina_listing,
+  Convoy, choice, convoy, edition, live_town, mark, marking, pick, play_evening, salina_listing,
+  set_fallback,
 }
 import ./marks { Mark }
 import ./people { id_of, invited }
@@ -87,6 +88,25 @@ test "the crew can't tell whether someone else's pick has lost a label" with sce
       () => it.ann.post_call(pick(it.salina, "Ribeye")),
     )
     try_the_evening(it, it.bo)
+  })
+}
+
+// Only the first of these picks gives the order a change.
+test "the crew can't tell whether a mark changed someone else's dish" with scenarios {
+  set_time_limit(5m)
+  two_worlds.run(play_evening, worlds => {
+    it = convoy()
+    set_fallback(it.ann, [])
+    _ = worlds.secretly_either(
+      owner: it.ann,
+      outsiders: [copy it.bo, anonymous()],
+      () => it.ann.post_call(pick(it.salina, "Ribeye")),
+      () => it.ann.post_call(pick(it.salina, "Bean chili")),
+    )
+    try_the_evening(it, it.bo)
+    it.dana.send(Server.orders.set_placed(edition(it.dana), true))
+    mark(it.dana, it.salina, "Ribeye", :sold_out)
+    _ = it.bo.post_call(Server.picks.mine())
   })
 }
 

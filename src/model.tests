@@ -10,11 +10,12 @@ import ./crew { Preferences }
 import ./fixtures {
   choice, convoy, edition, limon_listing, live_town, play_evening, salina_listing,
 }
+import ./marks { Effect, Mark }
 import ./orders
 import ./people { id_of }
 import ./picks
 import ./planning
-import ./ticket
+import ./ticket { Line }
 import ./towns
 
 table Person | title: Str {
@@ -41,7 +42,9 @@ type Step =
   | relabel(Place, Labels)
   | remove_and_readmit_bo
   | choose(Place)
+  | toggle_sold_out(Place, Row)
   | toggle_placed
+  | phone_changes
   | call_off
   | wait
   | crash
@@ -59,8 +62,9 @@ data Model {
   listings: List<Listing>,
   elapsed: Duration = 0s,
   chosen: Place? = none,
-  order: List<Dinner> = [],
-  is_placed: Bool = false,
+  when_chosen: List<Member> = [],
+  sold_out: Set<(Place, Text)> = Set(),
+  told: List<Dinner>? = none,  // This is none unless the order is placed.
 }
 
 fn Diet.allows(self, dish: Dish) -> Bool {
@@ -79,11 +83,12 @@ fn labels_lost(picked: Dish, served: Dish) -> List<Label> {
 }
 
 fn Model.dinners(self, place: Place) -> List<Dinner> {
-  if @chosen == place { return @order }
-  Person.all.filter(person => @members[Int(person)].is_on_road).map(person => {
-    member = @members[Int(person)]
+  members = if @chosen == place { copy @when_chosen } else { copy @members }
+  Person.all.filter(person => members[Int(person)].is_on_road).map(person => {
+    member = members[Int(person)]
     var best: Dish? = none
     for dish in @listings[Int(place)].menu {
+      if @sold_out.has((place, Text(dish.name))) { continue }
       if member.picks.get(place) is some(picked) and picked.name == dish.name {
         return Dinner { person, dish, lost_labels: labels_lost(picked, dish) }
       }
@@ -105,12 +110,17 @@ fn Model.dish(self, place: Place, row: Row) -> Dish {
   @listings[Int(place)].menu.get(row) else salina_listing().menu[0]
 }
 
+fn Model.is_sold_out(self, place: Place, row: Row) -> Bool {
+  @sold_out.has((place, Text(@dish(place, row).name)))
+}
+
 // Returns whether the step is accepted.
 fn Model.apply(edit self, step: Step) -> Bool {
   is_thawed = @chosen is none
   match step {
     :pick(person, place, row) => {
       if not @may_pick(person, place) or row >= @listings[Int(place)].menu.size { return false }
+      if @is_sold_out(place, row) { return false }
       @members[Int(person)].picks[place] = @dish(place, row)
     }
     :unpick(person, place) => {
@@ -128,11 +138,17 @@ fn Model.apply(edit self, step: Step) -> Bool {
       @members[Int(Person.bo)] = Member { picks: @members[Int(Person.bo)].picks }
     }
     :choose(place) if is_thawed and @elapsed < place.closes_after => {
-      @order = @dinners(place)
+      @when_chosen = @members
       @chosen = place
     }
-    :toggle_placed if not is_thawed => @is_placed = not @is_placed
-    :call_off if not is_thawed and not @is_placed => @chosen = none
+    :toggle_sold_out(place, row) if is_thawed or @chosen == place => {
+      if row >= @listings[Int(place)].menu.size { return false }
+      key = (place, Text(@dish(place, row).name))
+      if @sold_out.has(key) { _ = @sold_out.swap_remove(key) } else { @sold_out.add(key) }
+    }
+    :toggle_placed if @told is not none => @told = none
+    :toggle_placed | :phone_changes => @told = @dinners(@chosen else return false)
+    :call_off if not is_thawed and @told is none => @chosen = none
     :wait => @elapsed += 16m
     :crash => {}
     else => return false
@@ -201,10 +217,25 @@ fn Scene.apply(edit self, model: Model, step: Step) -> Bool {
       true
     }
     :choose(place) => is_accepted(dana, choice(dana, @town_ids[Int(place)]))
-    :toggle_placed | :call_off => {
+    :toggle_sold_out(place, row) => {
+      mark = Mark {
+        town_id: @town_ids[Int(place)],
+        dish: model.dish(place, row).name,
+        is_sold_out: not model.is_sold_out(place, row),
+      }
+
+      if not is_accepted(dana, Server.marks.preview(mark)) { return false }
+      (effect, before) = (dana.send(Server.marks.preview(mark)), model.dinners(place))
+      var marked = copy model
+      expect marked.apply(step)
+      compare_effect(effect, before, marked.dinners(place))
+      is_accepted(dana, Server.marks.confirm(Seen.of(effect)))
+    }
+    :toggle_placed | :phone_changes | :call_off => {
       seen = Seen.of(dana.send(Server.picks.mine()).live_town else return false)
       if step is :call_off { return is_accepted(dana, Server.orders.call_off(seen)) }
-      is_accepted(dana, Server.orders.set_placed(edition(dana), not model.is_placed))
+      is_placed = step is :phone_changes or model.told is none
+      is_accepted(dana, Server.orders.set_placed(edition(dana), is_placed))
     }
     :wait => {
       wait(16m)
@@ -230,6 +261,35 @@ fn warned(dinners: [Dinner]) -> List<(Text, List<Label>)> {
 
 fn cents(dinners: [Dinner]) -> Int { dinners.sum(it => it.dish?.price.units else 0) }
 
+fn compare_effect(effect: Effect, before: [Dinner], after: [Dinner]) {
+  moved = after.filter(it => not before.has(it))
+  moves = effect.moves.sorted_by(it => it.name[..])
+  expect moves.map(it => copy it.name) == moved.map(it => Text(it.person.title))
+  expect moves.map(it => copy it.dish) == moved.map(it => it.dish.map(dish => Text(dish.name)))
+  expect moves.map(it => copy it.lost_labels) == moved.map(it => copy it.lost_labels)
+  expect effect.unfed == unfed(after)
+}
+
+// Each meal's person and dish.
+fn meals_in(dinners: [Dinner]) -> List<(Text, Text)> {
+  dinners.filter_map(it => it.dish.map(dish => (Text(it.person.title), Text(dish.name))))
+}
+
+fn meals_on(lines: [Line]) -> List<(Text, Text)> {
+  lines.flat_map(line => line.eaters.map(it => (copy it.name, copy line.dish)))
+}
+
+// Makes the listed changes as a kitchen would, which has to leave it with just the order.
+fn compare_changes(changes: ticket.Changes, told: [Dinner], order: [Dinner]) {
+  var kitchen = meals_in(told)
+  for meal in meals_on(changes.to_cancel) {
+    _ = kitchen.remove(kitchen.find(meal) else panic("the kitchen wasn't told of that meal"))
+    expect not meals_in(order).has(meal)
+  }
+
+  expect (kitchen + meals_on(changes.to_add)).sorted() == meals_in(order)
+}
+
 fn Scene.compare(self, model: Model) {
   dana = @clients[Int(Person.dana)]
   board = dana.send(Server.planning.board())
@@ -247,15 +307,22 @@ fn Scene.compare(self, model: Model) {
   }
 
   expect board.live_town?.town_id == model.chosen.map(place => copy @town_ids[Int(place)])
-  if model.chosen is none { return }
-  slip = dana.send(Server.ticket.for_night(board.night))
-  expect slip.live_town.missing == unfed(model.order) and slip.total.units == cents(model.order)
-  expect slip.live_town.is_placed == model.is_placed
+  order = model.dinners(model.chosen else return)
+  told = copy model.told else copy order
+  expect board.has_changes == (told != order)
+  for i, it in order {
+    expect screens[Int(it.person)].is_change_waiting == (told[i] != it)
+  }
 
-  names = Set.of(model.order.filter_map(it => it.dish.map(dish => Text(dish.name))))
+  slip = dana.send(Server.ticket.for_night(board.night))
+  expect slip.live_town.missing == unfed(order) and slip.total.units == cents(order)
+  expect slip.live_town.is_placed == (model.told is not none)
+  compare_changes(slip.changes, told, order)
+
+  names = Set.of(order.filter_map(it => it.dish.map(dish => Text(dish.name))))
   expect slip.lines.size == names.size
   for name in names {
-    eating = model.order.filter(it => it.dish?.name == name)
+    eating = order.filter(it => it.dish?.name == name)
     line = slip.lines.first_where(it => it.dish == name) else panic("{name} has no line")
     expect line.eaters.map(it => copy it.name) == eating.map(it => Text(it.person.title))
     expect line.eaters.map(it => copy it.lost_labels) == eating.map(it => copy it.lost_labels)
@@ -299,4 +366,31 @@ test "the server agrees with the model about lost labels" (
   set_time_limit(5m)
   setup: List<Step> = Person.all.map(person => Step.pick(person, last, rows[Int(person)]))
   play_steps(setup + [:relabel(last, labels)] + steps + [:choose(last)])
+}
+
+type Call = mark(Row) | phone_changes | toggle_placed | remove_and_readmit_bo
+type Calls = List<Call> where it.size <= 12
+
+// Few would mark a placed order's dishes, so here everything happens once it's placed.
+test "the server agrees with the model about a placed order's changes" (
+  diets: [Diet; 3],
+  rows: [Row; 2],
+  first: [Row; 2],
+  later: Calls,
+) with scenarios {
+  set_time_limit(5m)
+  var steps: List<Step> = Person.all.map(person => Step.set_fallback(person, diets[Int(person)]))
+  steps += [
+    Step.pick(:ann, :salina, rows[0]), :pick(:bo, :salina, rows[1]),
+    :toggle_sold_out(:salina, first[0]), :choose(:salina), :toggle_placed,
+    :toggle_sold_out(:salina, first[1]),
+  ]
+  play_steps(
+    steps + later.map(call => match call {
+      :mark(row) => Step.toggle_sold_out(:salina, row)
+      :phone_changes => :phone_changes
+      :toggle_placed => :toggle_placed
+      :remove_and_readmit_bo => :remove_and_readmit_bo
+    })
+  )
 }
