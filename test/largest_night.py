@@ -1,6 +1,7 @@
 #!/usr/bin/env python3
 """Takes the built server through its largest night: eight towns, each with 100 dishes that have
-the longest names, for a crew of 40. The order then has to outlast the server's being killed."""
+the longest names, for a crew of 40. The order is placed, and all but one of its town's dishes sell
+out. It and its changes then have to outlast the server's being killed."""
 import http.cookiejar
 import json
 import os
@@ -65,6 +66,17 @@ def plan_and_choose():
     return board["night"]
 
 
+def place_and_sell_out(night):
+    ticket = call("ticket/for_night", night=night)
+    assert [line["dish"][:3] for line in ticket["lines"]] == ["099"] and ticket["total"] == 900
+    call("orders/set_placed", seen={key: ticket[key] for key in ["live_town", "revision"]}, is_placed=True)
+    for dish in largest_listing(0)["menu"][:0:-1]:
+        mark = {"town_id": ticket["town"]["id"], "dish": dish["name"], "is_sold_out": True}
+        effect = call("marks/preview", mark=mark)
+        assert len(effect["moves"]) == 1 and len(effect["unfed"]) == 39
+        call("marks/confirm", seen=effect)
+
+
 def main():
     # The built server goes by the real clock, and the towns mustn't close halfway through.
     seconds_left_tonight = (10 * 3600 - time.time()) % 86400
@@ -77,12 +89,15 @@ def main():
     try:
         call("account/sign_in", **ADMIN)
         night = plan_and_choose()
+        place_and_sell_out(night)
         server.kill()
         server.wait()
         server = start_server()
         ticket = call("ticket/for_night", night=night)
         assert ticket["live_town"]["town"] == "Town 9" and len(ticket["live_town"]["missing"]) == 39
-        assert [line["dish"][:3] for line in ticket["lines"]] == ["099"] and ticket["total"] == 900
+        assert [line["dish"][:3] for line in ticket["lines"]] == ["000"] and ticket["total"] == 999
+        assert [line["dish"][:3] for line in ticket["changes"]["to_cancel"]] == ["099"]
+        assert ticket["changes"]["to_add"] == ticket["lines"] and len(ticket["town"]["sold_out"]) == 99
     finally:
         server.kill()
         server.wait()
