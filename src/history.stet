@@ -36,7 +36,7 @@ export query stops(user: User, db: State) -> List<Stop> {
   access.latest_order_nights(db, viewer, max_stops).map(night => stop_on(db, viewer, night))
 }
 
-fn stop_on(db: State, viewer: Viewer, night: Date) -> Stop {
+pub fn stop_on(db: State, viewer: Viewer, night: Date) -> Stop {
   claim if succeeds { result.has_right_total(db, viewer.is_lead) }
 
   chosen = outlook.live_town(db, viewer, night) else panic("that night has an order")

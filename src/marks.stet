@@ -6,7 +6,7 @@ import ../share/meals { Serving, missing_ids, missing_names }
 import ../share/menu { DishName, Label, dish_named }
 import ./access { Viewer }
 import ./nights { night_of }
-import ./state { State, Town }
+import ./state { State, Town, are_lost_labels }
 
 pub data Mark { town_id: Text, dish: DishName, is_sold_out: Bool }
 
@@ -19,13 +19,41 @@ pub data Effect { mark: Mark, moves: List<Move>, unfed: List<Text>, unfed_ids: L
 
 export query preview(staff: Staff, db: State, now: Now, mark: Mark) -> Effect {
   (viewer, night) = (access.lead(staff), night_of(now))
-  effect_of(db, viewer, night, mark, marked_town(db, viewer, night, mark))
+  effect_of(db, viewer, night, mark, town_to_mark(db, viewer, night, mark))
 }
 
 export mutation confirm(staff: Staff, edit db: State, edit tx: Tx, seen: Seen<Effect>) {
+  spec mark_made = seen.value.mark
+  spec key = (night_of((old tx).now), mark_made.town_id)
+
+  // Just that dish is marked, in just that town.
+  claim db.towns.differs_only_at((old db).towns, key)
+  claim if succeeds {
+    (old db).towns.row(key) is some(was)
+      and db.towns.row(key) is some(now)
+      and every name: DishName {
+        now.sold_out.has(name)
+          == if name == mark_made.dish { mark_made.is_sold_out } else { was.sold_out.has(name) }
+      }
+  }
+
+  // It does what the lead was shown.
+  claim if succeeds and (old db).towns.row(key) is some(was) and db.towns.row(key) is some(now) {
+    seen.value.tells_of(
+      (old db).order_in(key.0, key.1, was),
+      db.order_in(key.0, key.1, now),
+      old db,
+      key.0,
+    )
+  }
+
+  // A dish can always be marked if that's as they saw it, even after last orders or once it's
+  // placed.
+  claim succeeds == may_mark(old db, staff, tx.now, seen.value)
+
   (viewer, night, mark) = (access.lead(staff), night_of(tx.now), seen.value.mark)
-  town = marked_town(db, viewer, night, mark)
-  if town.sold_out == access.town(db, viewer, night, mark.town_id).sold_out {
+  town = town_to_mark(db, viewer, night, mark)
+  if town.sold_out.has(mark.dish) == mark.is_sold_out {
     fail calls.invalid("{mark.dish} has already been marked that way. Have another look.")
   }
 
@@ -34,32 +62,33 @@ export mutation confirm(staff: Staff, edit db: State, edit tx: Tx, seen: Seen<Ef
     "Who would get what has changed. Have another look.",
   )
 
+  marked = with_mark(town, mark)
   if db.orders.get(night) is some(order) {
-    db.orders.put(night, db.order_with_marks(night, order, town))
+    db.orders.put(night, db.order_with_marks(night, order, marked))
   }
 
-  db.towns.put((night, mark.town_id), town)
+  db.towns.put((night, mark.town_id), marked)
 }
 
-// The town as it would be with `mark`. This refuses a dish that can't be marked now.
-fn marked_town(db: State, viewer: Viewer, night: Date, mark: Mark) -> Town {
-  var town = access.town(db, viewer, night, mark.town_id)
+// Refuses if the dish can't be marked now.
+fn town_to_mark(db: State, viewer: Viewer, night: Date, mark: Mark) -> Town {
+  town = access.town(db, viewer, night, mark.town_id)
   if db.orders.get(night)?.town_id != mark.town_id { db.check_not_frozen(night) }
   if dish_named(town.listing.menu, mark.dish) is none {
     fail calls.invalid("{mark.dish} is no longer on the menu.")
   }
 
-  if not mark.is_sold_out {
-    town.sold_out.retain(name => name != mark.dish)
-  } else if not town.sold_out.has(mark.dish) {
-    town.sold_out.push(mark.dish)
-  }
-
   town
 }
 
-fn effect_of(db: State, viewer: Viewer, night: Date, mark: Mark, marked: Town) -> Effect {
-  before = access.servings(db, viewer, night, mark.town_id)
+fn with_mark(town: Town, mark: Mark) -> Town {
+  var sold_out = town.sold_out.filter(name => name != mark.dish)
+  if mark.is_sold_out { sold_out.push(mark.dish) }
+  Town { ..town, sold_out }
+}
+
+fn effect_of(db: State, viewer: Viewer, night: Date, mark: Mark, town: Town) -> Effect {
+  (before, marked) = (db.order_in(night, mark.town_id, town), with_mark(town, mark))
   after = match db.orders.get(night) {
     some(order) => db.order_with_marks(night, order, marked).servings
     none => db.servings(night, mark.town_id, marked)
@@ -82,6 +111,10 @@ fn moves_between(
   before: [Serving],
   after: [Serving],
 ) -> List<Move> {
+  require before.size == after.size
+
+  claim if viewer.is_lead { are_moves(result, before, after, db, night, town_id) }
+
   var moves = List<Move>()
   for i, it in after {
     if it.meal.dish() == before[i].meal.dish() { continue }
@@ -94,4 +127,54 @@ fn moves_between(
   }
 
   moves
+}
+
+// ## What the claims mean
+
+spec fn may_mark(db: State, staff: Staff, now: Moment, effect: Effect) -> Bool {
+  (viewer, night, mark) = (access.lead(staff), night_of(now), effect.mark)
+  db.towns.row((night, mark.town_id)) is some(town)
+    and (db.orders.row(night) is none or db.orders.row(night)?.town_id == mark.town_id)
+    and (any dish in town.listing.menu { dish.name == mark.dish })
+    and town.sold_out.has(mark.dish) != mark.is_sold_out
+    and effect == effect_of(db, viewer, night, mark, town)
+}
+
+spec fn Effect.tells_of(self, before: [Serving], after: [Serving], db: State, night: Date) -> Bool {
+  before.size == after.size
+    and (every i, it in after { it.person_id == before[i].person_id })
+    and are_moves(@moves, before, after, db, night, @mark.town_id)
+    and @unfed == missing_names(after)
+    and @unfed_ids == missing_ids(after)
+}
+
+// There's a move for everyone whose dish changes, and for nobody else.
+spec fn are_moves(
+  moves: [Move],
+  before: [Serving],
+  after: [Serving],
+  db: State,
+  night: Date,
+  town_id: Str,
+) -> Bool {
+  if before.size != after.size { return false }
+  none_extra = every move in moves {
+    any i, it in after {
+      it.meal.dish() != before[i].meal.dish() and move.is_to(it, db, night, town_id)
+    }
+  }
+
+  none_left_out = every i, it in after {
+    it.meal.dish() == before[i].meal.dish()
+      or any move in moves { move.is_to(it, db, night, town_id) }
+  }
+
+  none_extra and none_left_out
+}
+
+spec fn Move.is_to(self, serving: Serving, db: State, night: Date, town_id: Str) -> Bool {
+  @person_id == serving.person_id
+    and @name == serving.name
+    and @dish == serving.meal.dish()?.name
+    and are_lost_labels(@lost_labels, db.picks.row((night, town_id, @person_id)), serving.meal)
 }

@@ -88,6 +88,93 @@ pub fn warning_is_hidden(
   proof_only(identical(before, after) or (before is :refused(_) and after is :refused(_)))
 }
 
+// Someone's dish in an order, their fallback there, what the kitchen was told for them, and whether
+// marks have moved anyone, make no difference to the rest of the crew. This covers "Our stops" one
+// row at a time, since the prover can't tell that a changed order leaves the same nights listed.
+pub fn serving_is_hidden(
+  edit db: State,
+  user: User,
+  now: Now,
+  night: Date,
+  at: Size,
+  other: Serving,
+  other_revision: Int,
+) -> ProofOnly<Bool> fails nothing {
+  claim result
+
+  var order = db.orders.get(night) else return proof_only(true)
+  serving = copy order.servings.get(at) else return proof_only(true)
+  if user.id == serving.person_id or user.role >= Role.lead.rank() { return proof_only(true) }
+  if (other.meal is :missing) != (serving.meal is :missing) { return proof_only(true) }
+  before = outcome(() => dinner_and_stop(db, user, now, night))
+  spec was = order.servings
+  order.servings[at] = Serving { ..other, person_id: serving.person_id, name: serving.name }
+  order.revision = other_revision
+  proof same_missing(was, order.servings)
+  prove was.find_where(it => it.person_id == user.id)
+    == order.servings.find_where(it => it.person_id == user.id)
+  prove identical(
+    was.first_where(it => it.person_id == user.id),
+    order.servings.first_where(it => it.person_id == user.id),
+  )
+  db.orders.put(night, order)
+  spec tonight = night_of(now)
+  prove every id: Text {
+    every town: Town {
+      identical(db.servings(tonight, id, town), (old db).servings(tonight, id, town))
+    }
+  }
+
+  prove every date: Date {
+    if user.role >= Role.crew.rank() {
+      identical(
+        access.order_outline(db, access.viewer(user), date),
+        access.order_outline(old db, access.viewer(user), date),
+      )
+        and identical(
+          access.own_order(db, access.viewer(user), date),
+          access.own_order(old db, access.viewer(user), date),
+        )
+        and access.is_own_change_waiting(db, access.viewer(user), date)
+          == access.is_own_change_waiting(old db, access.viewer(user), date)
+    }
+  }
+
+  prove every id: Text {
+    if user.role >= Role.crew.rank() and db.towns.row((tonight, id)) is not none {
+      identical(
+        picks.my_town(db, access.viewer(user), tonight, id, now),
+        picks.my_town(old db, access.viewer(user), tonight, id, now),
+      )
+    }
+  }
+
+  prove if user.role >= Role.crew.rank() {
+    identical(
+      access.town_ids(db, access.viewer(user), tonight),
+      access.town_ids(old db, access.viewer(user), tonight),
+    )
+  }
+
+  prove if before is :replied(_) {
+    identical(
+      history.stop_on(db, access.viewer(user), night),
+      history.stop_on(old db, access.viewer(user), night),
+    )
+  }
+
+  prove if before is :replied(_) {
+    identical(picks.mine(user, db, now), picks.mine(user, old db, now))
+  }
+
+  after = outcome(() => dinner_and_stop(db, user, now, night))
+  proof_only(identical(before, after) or (before is :refused(_) and after is :refused(_)))
+}
+
+fn dinner_and_stop(db: State, user: User, now: Now, night: Date) -> (MyNight, Stop) {
+  (picks.mine(user, db, now), history.stop_on(db, access.viewer(user), night))
+}
+
 // Someone who is waiting to be let in is told the same whatever is saved, but for their own name.
 pub fn all_is_hidden_from_newcomers(
   db: State,

@@ -284,6 +284,10 @@ pub fn State.servings(self, night: Date, town_id: Str, town: Town) -> List<Servi
     )
   }
 
+  claim every serving in result {
+    if serving.meal.dish() is some(dish) { not town.sold_out.has(dish.name) }
+  }
+
   claim every serving in result { serving.fallback == @crew.row(serving.person_id)?.fallback }
   claim every serving in result { serving.told is none }
   claim every serving in result { serving.name == (@names.row(serving.person_id) else "") }

@@ -199,7 +199,66 @@ fn line_for(
   }
 }
 
+// A kitchen that makes the listed changes is never asked to cancel a meal that it doesn't have, and
+// ends up with just the order, person by person.
+pub proof fn changes_give_the_order(changes: Changes, servings: [Serving], at: Int, dish: Text) {
+  require changes.are_for(servings) and 0 <= at < servings.size
+  require every i, it in servings { i == at or it.person_id != servings[at].person_id }
+
+  spec serving = servings[at]
+  spec was_told = (serving.told else serving.meal).dish()?.name == dish
+  spec is_canceled = is_on(changes.to_cancel, serving.person_id, dish)
+  spec is_added = is_on(changes.to_add, serving.person_id, dish)
+  claim was_told or not is_canceled
+  claim (serving.meal.dish()?.name == dish) == ((was_told and not is_canceled) or is_added)
+  claim not (was_told and not is_canceled and is_added)
+
+  changed = servings.filter(it => it.is_change_waiting())
+  as_told = changed.map(it => Serving { ..it, meal: it.told_meal() })
+  lines_have_eaters(changes.to_cancel, as_told, serving.person_id, dish)
+  lines_have_eaters(changes.to_add, changed, serving.person_id, dish)
+  prove every it in changed { it.person_id != serving.person_id or it == serving }
+  prove is_added == (serving.is_change_waiting() and serving.meal.dish()?.name == dish)
+  prove is_canceled == (serving.is_change_waiting() and was_told)
+}
+
+proof fn lines_have_eaters(lines: [Line], servings: [Serving], person_id: Text, dish: Text) {
+  require are_lines_for(lines, servings)
+
+  claim is_on(lines, person_id, dish)
+    == (any it in servings { it.person_id == person_id and it.meal.dish()?.name == dish })
+
+  prove every line in lines {
+    every served: Dish {
+      if line.is_for(served, servings) {
+        (any eater in line.eaters { eater.id == person_id })
+          == (any it in servings { it.person_id == person_id and it.meal.dish() == served })
+      }
+    }
+  } by {
+    line_has_eaters(line, servings.filter(it => it.meal.dish() == served), person_id)
+  }
+}
+
+proof fn line_has_eaters(line: Line, servings: [Serving], person_id: Text) {
+  require line.feeds(servings)
+
+  claim (any eater in line.eaters { eater.id == person_id })
+    == (any it in servings { it.person_id == person_id })
+
+  shown = line.eaters.map(it => (it.id, it.name, it.is_fallback))
+  served = servings.map(it => (it.person_id, it.name, it.meal is :fallback(_)))
+  prove every i in 0..shown.size { served.has(shown[i]) }
+  prove every i in 0..served.size { shown.has(served[i]) }
+}
+
 // ## What the claims mean
+
+spec fn is_on(lines: [Line], person_id: Text, dish: Text) -> Bool {
+  any line in lines {
+    line.dish == dish and any eater in line.eaters { eater.id == person_id }
+  }
+}
 
 // Each person with a change has what the kitchen was told canceled, and their dish added, once.
 spec fn Changes.are_for(self, servings: [Serving]) -> Bool {
