@@ -111,20 +111,8 @@ pub fn serving_is_hidden(
   order.servings[at] = Serving { ..other, person_id: serving.person_id, name: serving.name }
   order.revision = other_revision
   proof same_missing(was, order.servings)
-  prove was.find_where(it => it.person_id == user.id)
-    == order.servings.find_where(it => it.person_id == user.id)
-  prove identical(
-    was.first_where(it => it.person_id == user.id),
-    order.servings.first_where(it => it.person_id == user.id),
-  )
   db.orders.put(night, order)
   spec tonight = night_of(now)
-  prove every id: Text {
-    every town: Town {
-      identical(db.servings(tonight, id, town), (old db).servings(tonight, id, town))
-    }
-  }
-
   prove every date: Date {
     if user.role >= Role.crew.rank() {
       identical(
@@ -216,10 +204,6 @@ pub proof fn dish_is_hidden(
     prove before.size == after.size
     prove every i in 0..before.size { before[i].person_id == after[i].person_id }
     same_missing(before, after)
-    prove identical(
-      access.headcount(db, viewer, night, id),
-      access.headcount(switched, viewer, night, id),
-    )
   }
 }
 

@@ -44,6 +44,11 @@ pub fn by_dish(servings: [Serving]) -> List<Group> {
     if it.meal.dish() is some(dish) { dishes.has(dish) }
   }
 
+  // Each dish came from a serving, so no group is empty.
+  prove every dish in dishes {
+    any it in servings { it.meal.dish() == dish }
+  }
+
   proof adds_up_by_dish(servings, dishes, _ => 1)
   prove groups.sum(group => group.servings.size)
     == dishes.sum(dish => servings.filter(it => it.meal.dish() == dish).sum(_ => 1))

@@ -218,6 +218,8 @@ pub proof fn changes_give_the_order(changes: Changes, servings: [Serving], at: I
   lines_have_eaters(changes.to_cancel, as_told, serving.person_id, dish)
   lines_have_eaters(changes.to_add, changed, serving.person_id, dish)
   prove every it in changed { it.person_id != serving.person_id or it == serving }
+
+  // So they're on one line of each list if their dish has changed, and otherwise on none.
   prove is_added == (serving.is_change_waiting() and serving.meal.dish()?.name == dish)
   prove is_canceled == (serving.is_change_waiting() and was_told)
 }
@@ -245,11 +247,6 @@ proof fn line_has_eaters(line: Line, servings: [Serving], person_id: Text) {
 
   claim (any eater in line.eaters { eater.id == person_id })
     == (any it in servings { it.person_id == person_id })
-
-  shown = line.eaters.map(it => (it.id, it.name, it.is_fallback))
-  served = servings.map(it => (it.person_id, it.name, it.meal is :fallback(_)))
-  prove every i in 0..shown.size { served.has(shown[i]) }
-  prove every i in 0..served.size { shown.has(served[i]) }
 }
 
 // ## What the claims mean
