@@ -244,7 +244,7 @@ fn is_marked(before: State, after: State, town_key: (Date, Text)) -> Bool {
 pub fn revision_counts_moves(before: State, after: State) -> Bool {
   after.orders.all_changes(before.orders, (_, was, now) => {
     (some(order), some(later)) = (was, now) else return true
-    if later.dishes() == order.dishes() {
+    if later.servings.map(it => it.meal.dish()) == order.servings.map(it => it.meal.dish()) {
       later.revision == order.revision
     } else {
       later.revision > order.revision

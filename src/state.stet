@@ -29,7 +29,12 @@ pub data KitchenNote { text: NoteText }
 // left the menu.
 pub data Town { listing: Listing, closes_at: Moment, sold_out: List<DishName> = [] }
 
-pub fn Town.dishes_left(self) -> List<Dish> { dishes_left(@listing.menu, @sold_out) }
+pub fn Town.dishes_left(self) -> List<Dish> {
+  // They stay in the menu's order, which decides between equally cheap dishes.
+  claim result == @listing.menu.filter(dish => not @sold_out.has(dish.name))
+
+  dishes_left(@listing.menu, @sold_out)
+}
 
 pub fn Town.check_open(self, now: Moment) {
   if now >= @closes_at {
@@ -61,7 +66,7 @@ pub data Order {
   revision: Int = 0,            // How many marks have changed someone's dish.
 }
 
-pub fn Order.dishes(self) -> List<Dish?> { @servings.map(it => it.meal.dish()) }
+fn Order.dishes(self) -> List<Dish?> { @servings.map(it => it.meal.dish()) }
 
 pub type State {
   // By user id. Show these to others, and not email addresses.
@@ -316,6 +321,14 @@ pub fn State.order_in(self, night: Date, town_id: Str, town: Town) -> List<Servi
 
 // The fallback that someone in an order had when its town was chosen.
 pub fn State.fallback_in(self, order: Order, serving: Serving) -> Fallback? {
+  claim if order.has_fallbacks {
+    result == serving.fallback
+  } else if @crew.row(serving.person_id)?.fallback is some(frozen) {
+    result == frozen
+  } else {
+    true
+  }
+
   if order.has_fallbacks { return serving.fallback }
 
   // Fallbacks have been frozen since then, but one is lost if its owner left the crew.
