@@ -4,6 +4,7 @@ A storm research convoy doesn't know until evening where it will sleep. Each mor
 lead lists a few towns, each with a menu and a last time for orders. The crew pick a meal in each,
 or leave it to a fallback such as "any vegetarian dish", and everyone can see who would go unfed
 where. When the lead chooses a town, every screen freezes, and the lead gets an order to phone in.
+If the kitchen runs out of a dish, the lead marks it, and gets the changes to phone in too.
 
     ADMIN_EMAIL=you@example.com ADMIN_PASSWORD=a-long-password stet run --watch
 
@@ -23,35 +24,50 @@ that panics.
 - You get your pick if it's on the menu, or else the cheapest dish that has all your fallback's
   labels, and you're missing only if there's neither. Of equally cheap dishes, you get the first on
   the menu. A vegetarian's fallback is always a dish that's marked vegetarian or vegan.
+- The menu that a town's meals come from has all of its dishes but those that are sold out.
 
 **Every change to the saved data** (src/rules.stet). These are proved for every mutation, and also
 checked as each change is saved. They don't look at rows that were saved before a rule was added.
 - An order is made from the picks and fallbacks at the moment of choosing, and lists everyone who is
   on the road exactly once.
 - While a town is live, no pick, menu or kitchen note changes, and nor does the fallback of anyone
-  who stays on the crew.
-- A night's order starts as not placed, and is never edited. It can only be called off whole, and
-  not while it's marked as placed. A night has room for only one. The record of a call-off names its
-  town.
-- A pick is of a dish that's on that town's menu at the time, and from someone who is on the road.
-  A dropped town's picks go with it.
+  who stays on the crew. Only that town's dishes are marked.
+- A night's order starts as not placed, and keeps its town, its people and their fallbacks. It can
+  only be called off whole, and not while it's marked as placed. A night has room for only one. The
+  record of a call-off names its town.
+- No order has a sold-out dish. Its meals change only by a mark, and are then what those people's
+  picks and fallbacks give without the sold-out dishes. The stand-in for a fallback that an earlier
+  release lost is only tested.
+- No mark changes what the kitchen was told. That's only replaced by the whole order, or forgotten.
+- A new town has nothing sold out, and an edit of a town keeps its marks. No mark changes anyone's
+  pick, fallback or note.
+- A pick is of a dish that's on that town's menu and isn't sold out at the time, and from someone
+  who is on the road. A dropped town's picks go with it.
 - Nobody picks in a town, chooses it or adds it after its closing time. That's the first moment at
   which its time zone's clocks show its listed last orders, by the built-in tz database. Which of
   that database's zones is meant is only tested.
-- A town that's added or changed closes as its clocks show its last orders, and at least 30 minutes
+- A town that's added or edited closes as its clocks show its last orders, and at least 30 minutes
   before its night ends. That every such time is accepted, and the latest time that a refusal gives,
   are only tested.
 - A town is only added if the night has fewer than eight.
 - Only the current night's towns, picks, order and call-off change, and a night runs from 10:00 UTC
   to 10:00 UTC.
 - Only you change your picks, your fallback and your note, except that picks go with a dropped town,
-  and a fallback goes when you leave the crew. Only a lead changes the towns, the order, or who is
-  on the crew.
+  and a fallback goes when you leave the crew. Only a lead changes the towns, their marks, the
+  order, or who is on the crew.
 
 **What the screens are sent.** These proofs stop at the server's reply, so drawing it is only tested.
 - In the order that a lead reads out, each line has just the people who get that dish, and costs its
   price for each of them. Everyone in the order is on one line or is listed as missing. The total is
   the sum of the lines, and of the meals. On its own night, each eater's saved note is beside them.
+- A kitchen that makes the listed changes to what it was last told has exactly the order, person by
+  person. Only those whose dish differs are listed. On the order's own night, their notes are beside
+  them, and so are the warnings on what's added. You're told just if your own change is waiting, and
+  the board is told just if anyone's is.
+- A mark that's accepted marks just that dish, and does what the lead was shown: the same people
+  move to the same dishes, with those warnings, and the same people are unfed.
+- An order is only marked as placed or phoned if nobody's dish has changed since it was sent to the
+  lead, and then no changes are left.
 - The people shown as unfed in a town are exactly those whom its order lists as missing, or would if
   it were chosen now. When a lead chooses, the order is missing just the people that they were
   shown, even if two share a name.
@@ -60,15 +76,18 @@ checked as each change is saved. They don't look at rows that were saved before 
 - Each of tonight's towns is on your screen and on the lead's board.
 - If your meal in a town is your own pick, you're sent each label that it was picked with and has
   lost since, and no other. The lead's board is sent the same for every meal, and so is an order on
-  its own night. They depend only on the pick and the ordered dish, which can't change while the town
-  is live. An earlier night's order is sent none.
-- A town is shown with its saved last orders and time zone, and counts down to its closing time, or
-  to the end of the night if that's sooner.
+  its own night. They depend only on the pick and the ordered dish, so only a mark changes them
+  while the town is live. An earlier night's order is sent none.
+- A town is shown with its saved marks, last orders and time zone, and counts down to its closing
+  time, or to the end of the night if that's sooner.
 
 **That fair requests succeed**
-- A pick is accepted and saved if you're on the road, the dish is on the menu, the town is open and
-  none is live. A lead can always choose an open town that's as they saw it, if none is live. They
-  can always read an order, and call off tonight's if it's as they saw it and isn't placed.
+- A pick is accepted and saved if you're on the road, the dish is on the menu and isn't sold out,
+  the town is open and none is live. A lead can always choose an open town that's as they saw it, if
+  none is live. They can always read an order, and call off tonight's if it's as they saw it and
+  isn't placed.
+- A lead can always confirm a mark that's as they saw it, in any of tonight's towns unless another
+  is live, whatever the time and whether or not the order is placed.
 - If a change to a fallback, a kitchen note or being on the road is accepted, it's saved as it was
   asked for. That such a change is accepted is only tested.
 
@@ -78,7 +97,11 @@ their refusals, but not how long they take.
   read a note. What they send to someone who is waiting depends on nothing saved but their own name.
 - What they send to the crew doesn't depend on the labels that anyone else picked with, which decide
   that person's warnings. Here, that a refusal is worded the same is only tested.
-- A town's headcount and list of unfed don't depend on which of its dishes someone picked.
+- A town's headcount and list of unfed don't depend on which of the dishes that it has left someone
+  picked.
+- Your own screen, and an order's row in "Our stops", don't depend on which dish the order has for
+  anyone else, on their fallback there, or on whether they have a change waiting. Here too, that a
+  refusal is worded the same is only tested.
 
 ## What's only tested
 `stet test --scripts` covers the rest, with the real page against the real server.
@@ -86,19 +109,19 @@ their refusals, but not how long they take.
 - That the other jobs can be done, such as listing a town or letting someone in, and that people are
   told why when they can't. That the crew is whoever has been let in and hasn't been disabled.
 - Everything that the page does with a reply, including the order's count of meals, where warnings
-  are drawn, the tap that keeps a dish, the notice on an earlier night's order, the text that's
-  copied, and the freeze's reaching a screen that's open. A screen with no signal can't hear of the
-  freeze, but its picks are refused.
+  are drawn, the tap that keeps a dish, the notices about a sold-out pick and on an earlier night's
+  order, the text that's copied, and a freeze's or a mark's reaching a screen that's open. A screen
+  with no signal can't hear of those, but its picks are refused.
 - Reading a pasted menu, the number that the Phone button dials, keeping a town's form through a
   reload, and the warning about a pick that has left the menu. A pasted line whose only $ is on an
   extra, as in "Burger 10 add bacon $2", is read at that price, so look over what's added.
 - That the crew can't learn each other's dishes, fallbacks or addresses in any other way, and that
   no mutation's reply gives a secret away. Who would go unfed is no secret, so it can hint at
-  someone's fallback.
+  someone's fallback, or at their pick once that sells out.
 - That the parts fit together. src/model.tests plays generated evenings on the server and on a plain
   model, and compares them after each step.
-- Stale screens, lost replies, crashes, and races between picking, choosing, placing and calling
-  off. A normal run tries each race in only four orders, and `stet test --for 1m` tries more.
+- Stale screens, lost replies, crashes, and races between picking, choosing, marking, placing and
+  calling off. A normal run tries each race in only four orders, and `stet test --for 1m` tries more.
 - The largest night, on the built server. That script is skipped between 9:29 and 10:00 UTC, since
   it needs a town that's open.
 
@@ -114,7 +137,8 @@ is checked on every call.
 The page uses Stet's look, tables, tabs, menus, dialogs, toasts, combobox, drafts and icons. It
 leaves out MultiSelect, since six labels fit in a row and take one tap each, and extra/sortable,
 since a menu stays in the order that the restaurant prints it. Its countdowns don't use
-widgets/relative_time, since they have to follow the server's clock.
+widgets/relative_time, since they have to follow the server's clock. The dish to mark is picked from a
+list of buttons and not from a combobox, so that a lead who is on the phone needn't type.
 
 ## Putting it online
 Stet's pages are experimental, and `stet doc KNOWN.pages` lists their known bugs.
