@@ -240,6 +240,7 @@ fieldset[name=code] { display: contents }
 .is-sold-out :is(.name, .number) { color: var(--muted-foreground); text-decoration: line-through }
 .sold-out { font-size: 0.875rem; font-weight: 500; overflow-wrap: anywhere }
 .marking { overflow-wrap: anywhere }
+.marking > h2:focus { outline: none }
 .marking > header { display: flex; justify-content: space-between; align-items: center }
 .marking .dishes button {
   display: flex;

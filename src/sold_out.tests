@@ -38,6 +38,7 @@ test "a lead marks a dish from the board, after seeing who would get what" {
     tab.click(mark_a_dish)
     tab.click("Mark Ribeye as sold out")
     expect question(tab) == ["Nobody's dinner would change.", "Everyone would be fed."]
+    expect tab.is_focused(css("dialog h2"))
 
     tab.click("Not now")
     tab.click("Mark Bean chili as sold out")
@@ -112,7 +113,7 @@ test "a lead marks a dish from the order, and it and the open screens follow" {
     tab.click("Yes, it's sold out")
     expect slip(tab)
       == ["1×", "Grilled cheese", "Ann: Peanut allergy", "1×", "Hot dog", "1×", "Ribeye", "$36.25"]
-    expect tab.is_visible("3 meals, before tax and tip")
+    expect tab.is_visible("3 meals, before tax and tip") and tab.count(css(".changes")) == 0
     expect tab.is_visible("Missing: nothing is ordered for Cy.")
 
     expect becomes_true(

@@ -26,7 +26,7 @@ view DishList(town: Outlook, ordered: List<Text>, on.pick: Mark, on.close) {
   )
 
   <header>
-    <h2>"Which dish?"</h2>
+    <h2>"Which dish in {town.listing.town}?"</h2>
     <button class="ghost" on.click={on.close()}>"Close"</button>
   </header>
   <div class="dishes">
@@ -53,7 +53,8 @@ fn stock_word(is_sold_out: Bool) -> Text {
 view Question(mark: Mark, on.cancel, on.done) {
   live effect = Server.marks.preview(mark)
 
-  <h2>"Mark {mark.dish} as {stock_word(mark.is_sold_out)}?"</h2>
+  // The focus starts here, and not on a button, so that a long list is read from its top.
+  <h2 tabindex="-1" autofocus>"Mark {mark.dish} as {stock_word(mark.is_sold_out)}?"</h2>
   if @effect is some(effect) {
     <Confirmation effect={effect} on.cancel={on.cancel()} on.done={on.done()}/>
   } else {
