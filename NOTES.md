@@ -25,10 +25,12 @@
 3. Everyone who is on the road is in the order once, with a dish or as missing.
 4. Only one town is live on a night.
 5. While a town is live, nobody's picks change, whatever their screen shows. Nor do the menus, the
-   fallbacks or the kitchen notes, and nobody goes on or off the road. Only its own dishes are marked.
+   fallbacks or the kitchen notes, and nobody goes on or off the road. Only its own dishes are
+   marked.
 6. An order starts as not placed, and keeps its people, with the picks and fallbacks that they had
-   when it was chosen. Its meals change only by a mark, and are always what choosing would have given
-   with just those dishes sold out. It can only be called off whole, and not while it's placed.
+   when it was chosen. Its meals change only by a mark, and are always what choosing would have
+   given with just those dishes sold out. It can only be called off whole, and not while it's
+   placed.
 7. Nobody picks in a town, or chooses it, once its last orders have passed.
 8. Nobody changes your picks, your fallback or your kitchen note but you. Your pick goes with its
    town if that's dropped, and your fallback goes if you leave the crew.
@@ -37,8 +39,8 @@
 10. A night that's over never changes, and nor does its record of what was called off.
 11. The people shown as unfed in a town are those whom its order lists, or would list, as missing.
 12. An order's lines, counts, costs and total agree with what each person gets.
-13. A pick is of a dish that's on the menu and isn't sold out when it's made, and from someone who is
-    on the road.
+13. A pick is of a dish that's on the menu and isn't sold out when it's made, and from someone who
+    is on the road.
 14. A town that's added or changed closes at the last orders that are shown for it, in the time zone
     that's shown, at least 30 minutes before its night ends.
 15. On its own night, an order warns of every label that a pick in it has lost, and of no other.
@@ -62,8 +64,8 @@
 - Last orders are in the town's own time. A time before 6 AM means after midnight, and one that the
   clocks show twice means the first.
 - Last orders are a hard limit. If a restaurant agrees to stay open, the lead changes its time.
-- Last orders that are too late, or that the clocks skip, are refused at their field, with that zone's
-  latest for that night.
+- Last orders that are too late, or that the clocks skip, are refused at their field, with that
+  zone's latest for that night.
 - A town can't be added if its last orders have passed, but it can be changed to such a time.
 - A town that an earlier release saved keeps its closing time, though it closes with the night if
   that's sooner. Any edit of it, even of its menu alone, reads and checks its last orders afresh. A
@@ -85,8 +87,8 @@
   before choosing and on the order. The copied order has it on a line of its own, with no name.
 - A warning names the labels that the picker saw and that the dish no longer counts as. So a vegan
   dish that loses its one label is "no longer marked vegan", with no word of dairy.
-- A warning goes if the label comes back, or the pick is changed or cleared. It never stops a choice,
-  and changes no meal, count or total.
+- A warning goes if the label comes back, or the pick is changed or cleared. It never stops a
+  choice, and changes no meal, count or total.
 - While they may pick, someone can keep a warned dish with one tap. That picks it again as their
   screen shows it, so a label that it has lost since is still warned of.
 - A lead's choice is stopped if who would go unfed there has changed since they looked, even if it's
@@ -101,7 +103,8 @@
 - An order has a button to phone its restaurant only if the phone number has its area code.
 - "Our stops" has the latest 365 orders, and a new town can start from any of the latest 300 listed.
 - Someone who has been turned away or disabled can't be let in until their account is enabled.
-- Someone who has been invited is on the crew at once, so they're missing until they sign in and pick.
+- Someone who has been invited is on the crew at once, so they're missing until they sign in and
+  pick.
 
 ### Sold-out dishes
 - A lead marks a dish as sold out or back from its town's card, or from the order once the town is
@@ -110,12 +113,13 @@
   then be unfed. If that has changed when they confirm, or the dish is already marked that way,
   nothing is saved.
 - A mark goes by the dish's name. A renamed dish isn't sold out, and one that gets a marked name is.
-- A pick of a sold-out dish is kept, and counts again when the dish is back. Its owner is told that it
-  sold out, and what they get instead. While they may pick, they can change it or clear it.
+- A pick of a sold-out dish is kept, and counts again when the dish is back. Its owner is told that
+  it sold out, and what they get instead. While they may pick, they can change it or clear it.
 
 ### Changes to phone in
-- "I've placed the order" and "I've phoned the changes" record the order as what the kitchen was told,
-  and "It's been canceled" forgets that. An order that an earlier release placed counts as told.
+- "I've placed the order" and "I've phoned the changes" record the order as what the kitchen was
+  told, and "It's been canceled" forgets that. An order that an earlier release placed counts as
+  told.
 - Each of those is refused if a mark has changed anyone's dish since the lead saw the order, even if
   another has changed it back. A mark that moves nobody doesn't stop them.
 - While anyone's dish differs from what the kitchen was told, the order begins with how many of each

@@ -121,7 +121,8 @@ their refusals, but not how long they take.
 - That the parts fit together. src/model.tests plays generated evenings on the server and on a plain
   model, and compares them after each step.
 - Stale screens, lost replies, crashes, and races between picking, choosing, marking, placing and
-  calling off. A normal run tries each race in only four orders, and `stet test --for 1m` tries more.
+  calling off. A normal run tries each race in only four orders, and `stet test --for 1m` tries
+  more.
 - The largest night, on the built server. That script is skipped between 9:29 and 10:00 UTC, since
   it needs a town that's open.
 
@@ -137,8 +138,8 @@ is checked on every call.
 The page uses Stet's look, tables, tabs, menus, dialogs, toasts, combobox, drafts and icons. It
 leaves out MultiSelect, since six labels fit in a row and take one tap each, and extra/sortable,
 since a menu stays in the order that the restaurant prints it. Its countdowns don't use
-widgets/relative_time, since they have to follow the server's clock. The dish to mark is picked from a
-list of buttons and not from a combobox, so that a lead who is on the phone needn't type.
+widgets/relative_time, since they have to follow the server's clock. The dish to mark is picked
+from a list of buttons and not from a combobox, so that a lead who is on the phone needn't type.
 
 ## Putting it online
 Stet's pages are experimental, and `stet doc KNOWN.pages` lists their known bugs.
