@@ -1,10 +1,11 @@
 # Notes
 
 ## Open questions
-- **What does a mark give someone whose fallback was lost before this release?** That's only someone
-  who left the crew while a town was live, on the night of the upgrade, since earlier orders didn't
-  save fallbacks. If they had a fallback's dish, they keep it, and while it's sold out they get the
-  cheapest with all of its labels. If they had a pick, they're missing while that's sold out.
+- **Should a fallback follow a corrected price?** For now it doesn't, until the town is called off.
+  If Hot dog goes from $5 to $8, whoever got it as the cheapest dish keeps it, though Grilled cheese
+  is $7.25. A later mark also goes by the prices that the town was chosen with, so it may give
+  someone a dish that's no longer the cheapest. Otherwise a new price would become a change to phone
+  in, at once or at the next mark of any dish.
 
 ## Rules that always hold
 
@@ -14,23 +15,24 @@
 | A visitor | Nothing | Joins, or signs in |
 | Someone waiting to be let in | Their own name | Changes their name and password |
 | Crew | The towns and menus, what's sold out, who would go unfed in each, the live town, and their own meals, warnings and changes | Picks their own meals, sets their own fallback and kitchen note, and goes on or off the road |
-| A lead | Also everyone's meals, warnings, fallbacks, kitchen notes and email addresses, and each order and its changes | Also lists towns, marks dishes as sold out or back, chooses a town, places its order, phones in changes or calls it off, lets people in, and marks them on or off the road |
+| A lead | Also everyone's meals, warnings, fallbacks, kitchen notes and email addresses, and each order and its changes | Also lists towns, marks dishes as sold out or back, chooses a town, corrects its prices, places its order, phones in changes or calls it off, lets people in, and marks them on or off the road |
 | An admin | The same as a lead | Also gives out roles |
 
 ### Dinner
 1. You get your own pick for the chosen town. If you have none, you get the cheapest dish that
    matches your fallback. If there's none of those, you're listed as missing. A sold-out dish counts
-   as neither, so it's nobody's meal.
+   as neither, so it's nobody's meal. In an order, the cheapest goes by the prices that its town
+   was chosen with.
 2. A fallback never gets you a dish that lacks a label you asked for.
 3. Everyone who is on the road is in the order once, with a dish or as missing.
 4. Only one town is live on a night.
 5. While a town is live, nobody's picks change, whatever their screen shows. Nor do the menus, the
    fallbacks or the kitchen notes, and nobody goes on or off the road. Only its own dishes are
-   marked.
+   marked, and only its own prices are corrected.
 6. An order starts as not placed, and keeps its people, with the picks and fallbacks that they had
-   when it was chosen. Its meals change only by a mark, and are always what choosing would have
-   given with just those dishes sold out. It can only be called off whole, and not while it's
-   placed.
+   when it was chosen. Who gets which dish changes only by a mark, and is always what choosing would
+   have given then, with just those dishes sold out. It can only be called off whole, and not while
+   it's placed.
 7. Nobody picks in a town, or chooses it, once its last orders have passed.
 8. Nobody changes your picks, your fallback or your kitchen note but you. Your pick goes with its
    town if that's dropped, and your fallback goes if you leave the crew.
@@ -50,6 +52,9 @@
 17. For a placed order, what the kitchen was last told, with the listed changes made, is exactly the
     order, person by person.
 18. A mark outlasts a call-off and edits of its town, and is never copied to another town or night.
+19. An order's costs and total are always those of its meals at their corrected prices.
+20. Only a lead corrects a price. That changes no other price, no dish's name, labels or mark,
+    nobody's pick or dish, and nothing that the kitchen was told.
 
 ## Other rules
 - The convoy is in the mainland United States. Prices are in dollars, before tax and tip, and each
@@ -69,7 +74,7 @@
 - A town can't be added if its last orders have passed, but it can be changed to such a time.
 - A town that an earlier release saved keeps its closing time, though it closes with the night if
   that's sooner. Any edit of it, even of its menu alone, reads and checks its last orders afresh. A
-  mark doesn't.
+  mark or a corrected price doesn't.
 - A night has up to 8 towns, and a menu has 1 to 100 dishes, each with a name of its own.
 - A pasted line's price is its one number that has a $ or cents, or else its only number after the
   first word. A line with two that could be the price is refused. One whose only $ is on an extra
@@ -97,6 +102,7 @@
 - Someone who joins or leaves the crew while a town is live isn't added to its order, or taken off.
   The live town's headcount, cost and meals are its order's, and a lead sees a latecomer there as
   "Not in the order". A leaver has no row on the board, so their warning is on the order alone.
+- Someone who is missing from the order is told just "Tell your lead."
 - An order shows kitchen notes and label warnings only on its own night. After that it says that
   they're no longer shown, on screen, in print and when it's copied, whether or not it had any.
 - When an order is copied, each note and name takes one line.
@@ -115,6 +121,19 @@
 - A mark goes by the dish's name. A renamed dish isn't sold out, and one that gets a marked name is.
 - A pick of a sold-out dish is kept, and counts again when the dish is back. Its owner is told that
   it sold out, and what they get instead. While they may pick, they can change it or clear it.
+- An order from before there were marks has lost the fallback of anyone who had left the crew by the
+  upgrade. If they had a fallback's dish, they keep it, and while it's sold out they get the
+  cheapest with all of its labels. If they had a pick, they're missing while that's sold out.
+
+### Corrected prices
+- A lead corrects the price of any dish on the live town's menu from its order, within the limits of
+  the town's form. Last orders, placing the order and the dish's being sold out don't stop that, but
+  the end of the night does.
+- Nothing is saved if that price has been changed since they saw it, even if it was changed back, or
+  if that order has been called off. A mark, or a new price for another dish, doesn't stop them.
+- The new price is the town's own from then on. So it outlasts a call-off, and a new town that
+  starts from this one has it.
+- It isn't a change to phone in, and doesn't stop "placed", "phoned", "canceled" or a mark.
 
 ### Changes to phone in
 - "I've placed the order" and "I've phoned the changes" record the order as what the kitchen was
