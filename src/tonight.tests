@@ -209,6 +209,7 @@ test "a fallback that's being edited when a town is chosen can't be saved" {
     tab.click("Save")
     expect tab.has_text(css("dialog"), "Salina has been chosen")
     expect tab.texts(css(".my-order .meal")) == ["No dinner"]
+    expect tab.is_visible("Tell your lead.") and not tab.has_text(css(".my-order"), "open")
   })
 }
 

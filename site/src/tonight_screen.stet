@@ -61,7 +61,7 @@ view MyOrder(mine: MyNight, town_id: Str) {
         <small class="notice">"Your change hasn't been phoned in yet."</small>
       }
       if meal is :missing {
-        <small>"Tell your lead, who can still open the picks again."</small>
+        <small>"Tell your lead."</small>
       }
     } else {
       "You aren't in this order."
