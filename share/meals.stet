@@ -12,16 +12,19 @@ pub data Serving {
   name: Text,
   meal: Meal,
   fallback: Fallback? = none,  // An order needs this for a mark, even once they've left the crew.
-  told: Meal? = none,  // What the kitchen has for them, if there's been a mark since it was told.
+
+  // What the kitchen has for them, if there's been a mark since it was told. Its price may have been
+  // corrected since, so go by its name.
+  told: Meal? = none,
 }
 
 // In a placed order, this is what the kitchen was last told.
 pub fn Serving.told_meal(self) -> Meal { @told else @meal }
 
 pub fn Serving.is_change_waiting(self) -> Bool {
-  claim result == (@told is some(told) and told.dish() != @meal.dish())
+  claim result == (@told is some(told) and told.dish()?.name != @meal.dish()?.name)
 
-  @told_meal().dish() != @meal.dish()
+  @told_meal().dish()?.name != @meal.dish()?.name
 }
 
 pub fn missing_names(servings: [Serving]) -> List<Text> {
@@ -49,6 +52,14 @@ pub fn Meal.dish(self) -> Dish? {
     :picked(dish) | :fallback(dish) => dish
     :missing => none
   }
+}
+
+// The same meal, at the price that `dishes` has for it.
+pub fn Meal.at_prices(self, dishes: [Dish]) -> Meal {
+  dish = @dish() else return :missing
+  listed = dish_named(dishes, dish.name) else panic("a live town's dishes stay on its menu")
+  priced = Dish { ..dish, price: listed.price }
+  if self is :picked(_) { :picked(priced) } else { :fallback(priced) }
 }
 
 pub fn Fallback.matches(self, dish: Dish) -> Bool { @labels.all(label => dish.counts_as(label)) }

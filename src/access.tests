@@ -8,13 +8,14 @@ import ../share/menu { Dish, Label, Labels }
 import ./account { joined, signed_in }
 import ./crew { Preferences }
 import ./fixtures {
-  Convoy, choice, convoy, edition, live_town, mark, marking, pick, play_evening, salina_listing,
+  Convoy, choice, convoy, edition, live_town, mark, marking, pick, play_evening, quote, salina_listing,
   set_fallback,
 }
 import ./marks { Mark }
 import ./people { id_of, invited }
 import ./towns
 import ./picks
+import ./prices
 import ./ticket
 import ./orders
 
@@ -168,6 +169,7 @@ fn try_the_evening(it: Convoy, outsider: TestClient) {
   chosen = live_town(it.dana)
   _ = outsider.post_call(Server.ticket.for_night(chosen.night))
   _ = outsider.post_call(Server.orders.set_placed(edition(it.dana), true))
+  _ = outsider.post_call(Server.prices.correct(Seen.of(quote(it.dana, "Ribeye")), 26.00))
   _ = outsider.post_call(Server.orders.call_off(Seen.of(chosen)))
 }
 
@@ -198,7 +200,7 @@ fn set_up_users(name: Str) -> Customer {
     staff: [admin, copy lead],
     staff_only: [
       "/_calls/marks/*", "/_calls/orders/*", "/_calls/people/*", "/_calls/planning/*",
-      "/_calls/ticket/*", "/_calls/towns/*",
+      "/_calls/prices/*", "/_calls/ticket/*", "/_calls/towns/*",
     ],
     refused: [
       (signed_out, "/_calls/account/me"),

@@ -24,14 +24,14 @@ fn described(verb: Str, lines: [Line]) -> List<Text> {
   lines.map(line => "{verb} {line.dish}: {line.eaters.map(it => copy it.name).join(", ")}")
 }
 
-fn changes(lead: TestClient) -> List<Text> {
+pub fn changes(lead: TestClient) -> List<Text> {
   listed = lead.send(Server.ticket.for_night(live_town(lead).night)).changes
   lines = described("cancel", listed.to_cancel) + described("add", listed.to_add)
   expect lead.send(Server.planning.board()).has_changes != lines.is_empty()
   lines
 }
 
-fn is_waiting(member: TestClient) -> Bool { member.send(Server.picks.mine()).is_change_waiting }
+pub fn is_waiting(member: TestClient) -> Bool { member.send(Server.picks.mine()).is_change_waiting }
 
 test "one person's change never offsets another's, and undoing the marks leaves none" {
   play_evening(() => {

@@ -4,7 +4,7 @@ import time { TimeOfDay }
 import server/scenarios { TestClient, wait }
 import ../share/listing { Listing }
 import ../share/meals { Fallback }
-import ../share/menu { Dish, DishName, Labels, dish_named }
+import ../share/menu { Dish, DishName, Labels, Price, dish_named }
 import ./account { signed_in }
 import ./crew { Preferences }
 import ./main { play }
@@ -15,6 +15,7 @@ import ./people { invited }
 import ./towns
 import ./picks
 import ./planning
+import ./prices { Quote }
 import ./ticket
 
 // Dana is the lead. The last two are the ids of tonight's towns.
@@ -138,4 +139,20 @@ pub fn marking(lead: TestClient, town_id: Str, dish: DishName, stock: Stock) -> 
 
 pub fn mark(lead: TestClient, town_id: Str, dish: DishName, stock: Stock) {
   lead.send(marking(lead, town_id, dish, stock))
+}
+
+// A price on tonight's order, as `lead` sees it now.
+pub fn quote(lead: TestClient, dish: DishName) -> Quote {
+  order = lead.send(Server.ticket.for_night(live_town(lead).night))
+  Quote {
+    night: order.live_town.night,
+    order_id: order.live_town.order_id,
+    dish,
+    price: dish_named(order.town.listing.menu, dish)?.price else panic("it isn't on the menu"),
+    corrections: order.corrections.get(dish) else 0,
+  }
+}
+
+pub fn correct(lead: TestClient, dish: DishName, price: Price) {
+  lead.send(Server.prices.correct(Seen.of(quote(lead, dish)), price))
 }

@@ -119,7 +119,7 @@ export mutation call_off(staff: Staff, edit db: State, edit tx: Tx, seen: Seen<L
 const has_changed = "The order has changed since you saw it. Have another look."
 
 // Refuses if the lead's screen is of an earlier night, or no town is live.
-fn live_order(db: State, staff: Staff, night: Date, seen_night: Date) -> (LiveTown, Order) {
+pub fn live_order(db: State, staff: Staff, night: Date, seen_night: Date) -> (LiveTown, Order) {
   if seen_night != night { fail calls.invalid("That night is over.") }
   viewer = access.lead(staff)
   current = outlook.live_town(db, viewer, night)

@@ -10,6 +10,7 @@ import ./orders
 import ./people
 import ./picks
 import ./planning
+import ./prices
 import ./reset
 import ./state { database }
 import ./ticket
@@ -32,6 +33,7 @@ pub fn add(edit router: backend.Router) {
   people.add_routes(edit router)
   picks.add_routes(edit router)
   planning.add_routes(edit router)
+  prices.add_routes(edit router)
   reset.add_routes(edit router)
   ticket.add_routes(edit router)
   towns.add_routes(edit router)

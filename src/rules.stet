@@ -2,8 +2,9 @@
 // proved for every mutation.
 import time { Date }
 import server/saved_state { Tx }
-import ../share/listing { max_towns }
-import ../share/meals { meal_for }
+import ../share/listing { Listing, max_towns }
+import ../share/meals { Meal, meal_for }
+import ../share/menu { Dish }
 import ./nights { closing_time, end_of, night_of, time_on_clocks }
 import ./roles { Role }
 import ./state { Order, State, Town }
@@ -64,14 +65,16 @@ pub fn picked_in_time(before: State, after: State, tx: Tx) -> Bool {
   })
 }
 
-// People may still join the crew or leave it, and the live town's dishes may be marked.
+// People may still join the crew or leave it. The live town's dishes may be marked, and its prices
+// corrected.
 pub fn stays_frozen(before: State, after: State, tx: Tx) -> Bool {
   tonight = night_of(tx.now)
   is_thawed = not before.orders.has(tonight) and not after.orders.has(tonight)
   after.picks.all_changes(before.picks, (_, _, _) => is_thawed)
     and after.towns.all_changes(before.towns, (key, was, now) => {
       is_live = before.orders.get(tonight)?.town_id == key.1 and after.orders.has(tonight)
-      is_thawed or (is_live and now is some(town) and is_unedited(was, town))
+      is_thawed
+        or (is_live and now is some(town) and (is_unedited(was, town) or is_corrected(before, key, town)))
     })
     and after.notes.all_changes(before.notes, (_, _, _) => is_thawed)
     and after.crew.all_changes(
@@ -87,11 +90,21 @@ fn is_unedited(was: Town?, town: Town) -> Bool {
   was is some(earlier) and earlier.listing == town.listing and earlier.closes_at == town.closes_at
 }
 
+// Nor does a correction. That's a change to the live town's prices, and to nothing else about it.
+fn is_corrected(before: State, town_key: (Date, Text), town: Town) -> Bool {
+  earlier = before.towns.get(town_key) else return false
+  before.orders.get(town_key.0)?.town_id == town_key.1
+    and town == Town { ..earlier, listing: Listing { ..earlier.listing, menu: town.listing.menu } }
+    and town.listing.menu.map(unpriced) == earlier.listing.menu.map(unpriced)
+}
+
+fn unpriced(dish: Dish) -> Dish { Dish { ..dish, price: 0.00 } }
+
 // Screens show the listing's last orders and time zone, while `closes_at` is what stops a pick.
 pub fn closes_as_listed(before: State, after: State) -> Bool {
   after.towns.all_changes(before.towns, (key, was, now) => {
     town = now else return true
-    if is_unedited(was, town) { return true }
+    if is_unedited(was, town) or is_corrected(before, key, town) { return true }
     town.closes_at == closing_time(key.0, town.listing.last_orders, town.listing.zone)
       and time_on_clocks(town.closes_at, town.listing.zone) == town.listing.last_orders
   })
@@ -101,7 +114,7 @@ pub fn closes_as_listed(before: State, after: State) -> Bool {
 pub fn leaves_time_to_phone(before: State, after: State) -> Bool {
   after.towns.all_changes(before.towns, (key, was, now) => {
     town = now else return true
-    is_unedited(was, town) or town.closes_at + 30m <= end_of(key.0)
+    is_unedited(was, town) or is_corrected(before, key, town) or town.closes_at + 30m <= end_of(key.0)
   })
 }
 
@@ -224,27 +237,56 @@ pub fn meals_follow_marks(before: State, after: State) -> Bool {
   after.orders.all_changes(before.orders, (night, was, now) => {
     (some(order), some(later)) = (was, now) else return true
     is_marked(before, after, (night, order.town_id))
-      or later.servings.map(it => copy it.meal) == order.servings.map(it => copy it.meal)
+      or later.servings.map(it => unpriced_meal(it.meal)) == order.servings.map(it => unpriced_meal(it.meal))
   })
     and after.towns.all_changes(before.towns, (key, _, now) => {
       (some(order), some(town)) = (after.orders.get(key.0), now) else return true
       dishes = town.dishes_left()
-      order.town_id != key.1 or order.servings.all(it => {
+      order.town_id != key.1 or not is_marked(before, after, key) or order.servings.all(it => {
         pick = after.picks.get((key.0, key.1, it.person_id))
         it.meal == meal_for(dishes, pick?.dish, after.fallback_in(order, it))
       })
     })
 }
 
+fn unpriced_meal(meal: Meal) -> Meal {
+  match meal {
+    :picked(dish) => :picked(unpriced(dish))
+    :fallback(dish) => :fallback(unpriced(dish))
+    :missing => :missing
+  }
+}
+
 fn is_marked(before: State, after: State, town_key: (Date, Text)) -> Bool {
   before.towns.get(town_key)?.sold_out != after.towns.get(town_key)?.sold_out
 }
 
-// So a screen that has an order's revision has everyone's dish.
+// An order's costs and totals are all worked out from its meals.
+pub fn meals_cost_listed_prices(before: State, after: State) -> Bool {
+  after.orders.all_changes(before.orders, (night, was, now) => {
+    order = now else return true
+    was?.servings.map(it => copy it.meal) == order.servings.map(it => copy it.meal)
+      or (after.towns.get((night, order.town_id)) is some(town) and has_listed_prices(order, town))
+  })
+    and after.towns.all_changes(before.towns, (key, _, now) => {
+      (some(order), some(town)) = (after.orders.get(key.0), now) else return true
+      order.town_id != key.1 or has_listed_prices(order, town)
+    })
+}
+
+// This compares names itself, so that it doesn't share a mistake with `at_prices`.
+fn has_listed_prices(order: Order, town: Town) -> Bool {
+  order.servings.all(it => {
+    dish = it.meal.dish() else return true
+    town.listing.menu.any(listed => listed.name == dish.name and listed.price == dish.price)
+  })
+}
+
+// So a screen that has an order's revision has everyone's dish, though perhaps not its price.
 pub fn revision_counts_moves(before: State, after: State) -> Bool {
   after.orders.all_changes(before.orders, (_, was, now) => {
     (some(order), some(later)) = (was, now) else return true
-    if later.servings.map(it => it.meal.dish()) == order.servings.map(it => it.meal.dish()) {
+    if later.servings.map(it => it.meal.dish()?.name) == order.servings.map(it => it.meal.dish()?.name) {
       later.revision == order.revision
     } else {
       later.revision > order.revision

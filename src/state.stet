@@ -56,7 +56,7 @@ pub spec fn are_lost_labels(shown: [Label], saved: Pick?, meal: Meal) -> Bool {
 }
 
 // What the crew gets in the town that's live. Its people are fixed at the moment of choosing, and
-// only a mark changes their meals.
+// only a mark changes their dishes. Each has the price that's now on the town's menu.
 pub data Order {
   id: Text,
   town_id: Text,
@@ -64,9 +64,12 @@ pub data Order {
   is_placed: Bool = false,
   has_fallbacks: Bool = false,  // An earlier release saved its servings without them.
   revision: Int = 0,            // How many marks have changed someone's dish.
+
+  // How many times each dish's price has been corrected.
+  corrections: Map<DishName, Int> = Map(),
 }
 
-fn Order.dishes(self) -> List<Dish?> { @servings.map(it => it.meal.dish()) }
+fn Order.dishes(self) -> List<DishName?> { @servings.map(it => it.meal.dish()?.name) }
 
 pub type State {
   // By user id. Show these to others, and not email addresses.
@@ -236,6 +239,12 @@ pub State is saved_state.Stored {
       rules.meals_follow_marks(before, after),
     )
     proved require meals_follow_marks
+
+    meals_cost_listed_prices = tx.keeps_rule(
+      "an order's meals have the prices that are on its town's menu",
+      rules.meals_cost_listed_prices(before, after),
+    )
+    proved require meals_cost_listed_prices
 
     revision_counts_moves = tx.keeps_rule(
       "an order's revision goes up just when someone's dish changes",

@@ -304,7 +304,7 @@ test "while a town is live, picks, fallbacks and menus don't change" {
   marked_hays = Town { ..hays(), sold_out: ["Ribeye"] }
   expect broken_by("dana", live, db => db.towns.put((tonight, "hays"), marked_hays)) == rule
   expect broken_by("dana", live, db => {
-    _ = db.towns.update((tonight, "salina"), town => { town.listing.menu[0].price = 1.00 })
+    _ = db.towns.update((tonight, "hays"), town => { town.listing.menu[0].price = 1.00 })
   }) == rule
 
   expect broken_by("dana", live, db => db.crew.put("cy", Diner {})) is none
@@ -359,6 +359,66 @@ test "an order's meals change only by a mark, to what choosing would have given"
   })
 
   if is_marked and meal is :missing { expect broken is none } else { expect broken == rule }
+}
+
+// Gives Salina's ribeye, which is Ann's dinner, a new price on the menu and in the order.
+fn correct_ribeye(edit db: State, listed: menu.Price = 26.00, ordered: menu.Price = 26.00) {
+  _ = db.towns.update((tonight, "salina"), town => { town.listing.menu[0].price = listed })
+  change_order(edit db, order => {
+    order.servings[0].meal = :picked(Dish { ..salina_listing().menu[0], price: ordered })
+  })
+}
+
+test "only a lead corrects a price, and that changes nothing else about the town" {
+  expect broken_by("dana", live_state(), db => correct_ribeye(edit db)) is none
+  expect broken_by("ann", live_state(), db => correct_ribeye(edit db))
+    == "only a lead changes the towns, or chooses one"
+
+  slip = each(0..6)
+  broken = broken_by("dana", live_state(), db => {
+    correct_ribeye(edit db)
+    _ = db.towns.update((tonight, "salina"), town => match slip {
+      0 => town.listing.menu[1].name = "Beef chili"
+      1 => town.listing.menu[1].labels = []
+      2 => town.listing.menu.swap(1, 2)
+      3 => town.listing.phone = "555-0199"
+      4 => town.closes_at += 1m
+      else => town.sold_out = ["Hot dog"]
+    })
+  })
+
+  expect broken == "while a town is live, picks, fallbacks and menus don't change"
+}
+
+test "a town that an earlier release let close too late can be corrected, but only if it's live" {
+  var (live, thawed) = (live_state(), sample_state())
+  late = Town { ..salina(), closes_at: now + 12h }
+  live.towns.put((tonight, "salina"), late)
+  thawed.towns.put((tonight, "salina"), late)
+  expect broken_by("dana", live, db => correct_ribeye(edit db)) is none
+  expect broken_by("dana", thawed, db => correct_ribeye(edit db))
+    == "a town closes at its listed last orders, in its own time zone"
+}
+
+test "an order's meals have the prices that are on its town's menu" {
+  (listed, ordered): (menu.Price, menu.Price) = each((26.00, 24.00), (24.00, 26.00), (26.00, 25.00))
+  expect broken_by(
+    "dana",
+    live_state(),
+    db => correct_ribeye(edit db, listed: listed, ordered: ordered),
+  ) == "an order's meals have the prices that are on its town's menu"
+}
+
+test "a correction moves nobody, and doesn't count as a move" {
+  expect broken_by("dana", live_state(), db => {
+    correct_ribeye(edit db)
+    change_order(edit db, order => { order.servings[0].meal = :missing })
+  }) == "an order's meals change only by a mark, to what choosing would have given"
+
+  expect broken_by("dana", live_state(), db => {
+    correct_ribeye(edit db)
+    change_order(edit db, order => { order.revision += 1 })
+  }) == "an order's revision goes up just when someone's dish changes"
 }
 
 test "an order's revision goes up just when someone's dish changes" {

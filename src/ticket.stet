@@ -3,7 +3,7 @@ import calls
 import time { Date }
 import server/backend { Now, Staff }
 import ../share/meals { Serving }
-import ../share/menu { Dish, Label, Usd }
+import ../share/menu { Dish, DishName, Label, Usd }
 import ./access { Viewer }
 import ./nights { night_of }
 import ./outlook { LiveTown, Outlook }
@@ -24,6 +24,7 @@ pub data Ticket {
   lines: List<Line>,
   total: Usd,
   revision: Int,
+  corrections: Map<DishName, Int>,
   is_tonight: Bool,
 }
 
@@ -36,6 +37,7 @@ export query for_night(staff: Staff, db: State, now: Now, night: Date) -> Ticket
       and result.town.id == result.live_town.town_id
       and result.town.is_true(db, night, now)
       and db.orders.row(night)?.revision == result.revision
+      and db.orders.row(night)?.corrections == result.corrections
       and result.is_tonight == (night == night_of(now))
   }
 
@@ -97,6 +99,7 @@ export query for_night(staff: Staff, db: State, now: Now, night: Date) -> Ticket
     lines: lines_for(db, viewer, night, live_town.town_id, order.servings, is_tonight),
     total: tally.total(order.servings),
     revision: order.revision,
+    corrections: order.corrections,
     is_tonight,
   }
 }
