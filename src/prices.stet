@@ -35,6 +35,7 @@ export mutation correct(
   )
 
   if price == listed { return }
+  order.chosen_menu = order.menu_as_chosen(town)
   town.listing.menu[at].price = price
   order.corrections[name] = corrections + 1
   order.servings =

@@ -3,7 +3,8 @@ import server/scenarios { TestClient, kill, start, wait }
 import ./account { signed_in }
 import ./changes { changes, is_waiting, placed_in_salina }
 import ./fixtures {
-  Convoy, chili_convoy, choice, correct, edition, live_town, mark, marking, play_evening, quote,
+  Convoy, Stock, chili_convoy, choice, correct, edition, live_town, mark, marking, play_evening,
+  quote,
 }
 import ./marks { order_read_by }
 import ./picks
@@ -86,6 +87,34 @@ test "a new price doesn't stop a mark or the phoning of its changes, and nor do 
 
     it.dana.send(Server.orders.set_placed(seen, true))
     expect total(it.dana) == 38.00 and changes(it.dana).is_empty()
+  })
+}
+
+test "a fallback goes by the prices that the town was chosen with, until it's called off" {
+  play_evening(() => {
+    (it, _) = placed_in_salina()
+    correct(it.dana, "Hot dog", 8.00)
+    correct(it.dana, "Ribeye", 1.00)
+    kill()
+    start([])
+    corrected: List<Text> = ["Bean chili: Ann, Bo, Cy", "Hot dog: Dana", "36.50"]
+    expect order_read_by(it.dana) == corrected
+
+    // Nobody has this dish, so its mark mustn't move anyone.
+    for stock in [Stock.sold_out, :back] {
+      mark(it.dana, it.salina, "Grilled cheese", stock)
+      expect order_read_by(it.dana) == corrected and changes(it.dana).is_empty()
+    }
+
+    mark(it.dana, it.salina, "Hot dog", :sold_out)
+    expect changes(it.dana) == ["cancel Hot dog: Dana", "add Grilled cheese: Dana"]
+    mark(it.dana, it.salina, "Hot dog", :back)
+    expect order_read_by(it.dana) == corrected and changes(it.dana).is_empty()
+
+    it.dana.send(Server.orders.set_placed(edition(it.dana), false))
+    it.dana.send(Server.orders.call_off(Seen.of(live_town(it.dana))))
+    it.dana.send(choice(it.dana, it.salina))
+    expect order_read_by(it.dana) == ["Bean chili: Ann, Bo, Cy", "Ribeye: Dana", "29.50"]
   })
 }
 

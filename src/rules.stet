@@ -216,6 +216,22 @@ pub fn order_keeps_fallbacks(before: State, after: State, tx: Tx) -> Bool {
     })
 }
 
+// An order has to save its town's menu as the first price is corrected.
+pub fn order_keeps_chosen_menu(before: State, after: State) -> Bool {
+  after.orders.all_changes(before.orders, (night, was, now) => {
+    later = now else return true
+    if was is none { later.chosen_menu is none } else { chosen_menu(after, night) == chosen_menu(before, night) }
+  })
+    and after.towns.all_changes(before.towns, (key, _, _) => {
+      chosen_menu(after, key.0) == chosen_menu(before, key.0)
+    })
+}
+
+fn chosen_menu(db: State, night: Date) -> List<Dish>? {
+  order = try db.orders.get(night)
+  order.chosen_menu else (try db.towns.get((night, order.town_id))).listing.menu
+}
+
 // This compares names itself, so that it doesn't share a mistake with `dishes_left`. The next rule
 // stops a meal from changing at any other time.
 pub fn no_sold_out_meal(before: State, after: State) -> Bool {
@@ -241,10 +257,10 @@ pub fn meals_follow_marks(before: State, after: State) -> Bool {
   })
     and after.towns.all_changes(before.towns, (key, _, now) => {
       (some(order), some(town)) = (after.orders.get(key.0), now) else return true
-      dishes = town.dishes_left()
+      dishes = (chosen_menu(after, key.0) else return false).filter(dish => not town.sold_out.has(dish.name))
       order.town_id != key.1 or not is_marked(before, after, key) or order.servings.all(it => {
         pick = after.picks.get((key.0, key.1, it.person_id))
-        it.meal == meal_for(dishes, pick?.dish, after.fallback_in(order, it))
+        unpriced_meal(it.meal) == unpriced_meal(meal_for(dishes, pick?.dish, after.fallback_in(order, it)))
       })
     })
 }

@@ -67,7 +67,11 @@ pub data Order {
 
   // How many times each dish's price has been corrected.
   corrections: Map<DishName, Int> = Map(),
+  chosen_menu: List<Dish>? = none,  // The town's menu before the first of those.
 }
+
+// Fallbacks go by these prices, so that a corrected one never moves anyone, even at a later mark.
+pub fn Order.menu_as_chosen(self, town: Town) -> List<Dish> { @chosen_menu else town.listing.menu }
 
 fn Order.dishes(self) -> List<DishName?> { @servings.map(it => it.meal.dish()?.name) }
 
@@ -230,6 +234,12 @@ pub State is saved_state.Stored {
     )
     proved require order_keeps_fallbacks
 
+    order_keeps_chosen_menu = tx.keeps_rule(
+      "an order keeps the prices that it was chosen with",
+      rules.order_keeps_chosen_menu(before, after),
+    )
+    proved require order_keeps_chosen_menu
+
     no_sold_out_meal =
       tx.keeps_rule("nobody's meal is a sold-out dish", rules.no_sold_out_meal(before, after))
     proved require no_sold_out_meal
@@ -359,11 +369,12 @@ pub fn State.save_fallbacks(edit self, night: Date) {
 
 // The live order as it would be if its town had the marks that `town` has.
 pub fn State.order_with_marks(self, night: Date, order: Order, town: Town) -> Order {
-  dishes = town.dishes_left()
+  dishes = dishes_left(order.menu_as_chosen(town), town.sold_out)
   servings = order.servings.map(it => {
     (pick, fallback) = (@picks.get((night, order.town_id, it.person_id)), @fallback_in(order, it))
     told = if order.is_placed { some(it.told_meal()) } else { none }
-    Serving { ..it, meal: meal_for(dishes, pick?.dish, fallback), fallback, told }
+    meal = meal_for(dishes, pick?.dish, fallback).at_prices(town.listing.menu)
+    Serving { ..it, meal, fallback, told }
   })
 
   var marked = Order { ..order, servings, has_fallbacks: true }

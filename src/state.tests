@@ -365,6 +365,7 @@ test "an order's meals change only by a mark, to what choosing would have given"
 fn correct_ribeye(edit db: State, listed: menu.Price = 26.00, ordered: menu.Price = 26.00) {
   _ = db.towns.update((tonight, "salina"), town => { town.listing.menu[0].price = listed })
   change_order(edit db, order => {
+    order.chosen_menu = salina_listing().menu
     order.servings[0].meal = :picked(Dish { ..salina_listing().menu[0], price: ordered })
   })
 }
@@ -407,6 +408,23 @@ test "an order's meals have the prices that are on its town's menu" {
     live_state(),
     db => correct_ribeye(edit db, listed: listed, ordered: ordered),
   ) == "an order's meals have the prices that are on its town's menu"
+}
+
+test "an order keeps the prices that it was chosen with" {
+  rule = "an order keeps the prices that it was chosen with"
+  expect broken_by("dana", live_state(), db => {
+    correct_ribeye(edit db)
+    change_order(edit db, order => { order.chosen_menu = none })
+  }) == rule
+
+  expect broken_by("dana", live_state(), db => {
+    _ = db.towns.update((tonight, "salina"), town => { town.listing.menu[3].price = 1.00 })
+  }) == rule
+
+  var other = order_for("salina")
+  other.chosen_menu = salina_listing().menu.reversed()
+  expect broken_by("dana", each(sample_state(), live_state()), db => db.orders.put(tonight, other))
+    == rule
 }
 
 test "a correction moves nobody, and doesn't count as a move" {
