@@ -13,8 +13,8 @@ pub data Serving {
   meal: Meal,
   fallback: Fallback? = none,  // An order needs this for a mark, even once they've left the crew.
 
-  // What the kitchen has for them, if there's been a mark since it was told. Its price may have been
-  // corrected since, so go by its name.
+  // What the kitchen has for them, if there's been a mark since it was told. Its price may have
+  // been corrected since, so go by its name.
   told: Meal? = none,
 }
 

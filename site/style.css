@@ -235,14 +235,18 @@ fieldset[name=code] { display: contents }
 .dishes:enabled .dish:not(.is-sold-out) { cursor: pointer }
 .dishes:enabled .dish:hover:not(.is-sold-out, :has(:checked)) { background: var(--muted) }
 
-/* Sold-out dishes */
+/* Sold-out dishes, and corrected prices */
 .dish.is-sold-out:has(:checked) { background: var(--warning-soft) }
 .is-sold-out :is(.name, .number) { color: var(--muted-foreground); text-decoration: line-through }
 .sold-out { font-size: 0.875rem; font-weight: 500; overflow-wrap: anywhere }
-.marking { overflow-wrap: anywhere }
+:is(.marking, .pricing) { overflow-wrap: anywhere }
 .marking > h2:focus { outline: none }
-.marking > header { display: flex; justify-content: space-between; align-items: center }
-.marking .dishes button {
+:is(.marking, .pricing) > header {
+  display: flex;
+  justify-content: space-between;
+  align-items: center;
+}
+:is(.marking, .pricing) .dishes button {
   display: flex;
   justify-content: space-between;
   align-items: center;
@@ -253,8 +257,8 @@ fieldset[name=code] { display: contents }
   border-radius: 0;
   font-weight: 500;
 }
-.marking .dishes button:hover { background: var(--muted) }
-.marking .dishes small { flex: none; color: var(--primary-text) }
+:is(.marking, .pricing) .dishes button:hover { background: var(--muted) }
+:is(.marking, .pricing) .dishes small { flex: none; color: var(--primary-text) }
 .moves { display: grid; gap: 0.5rem; margin: 0; padding: 0; list-style: none }
 .moves:empty { display: none }
 .moves :is(li, p) { margin: 0 }

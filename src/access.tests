@@ -8,8 +8,8 @@ import ../share/menu { Dish, Label, Labels }
 import ./account { joined, signed_in }
 import ./crew { Preferences }
 import ./fixtures {
-  Convoy, choice, convoy, edition, live_town, mark, marking, pick, play_evening, quote, salina_listing,
-  set_fallback,
+  Convoy, choice, convoy, edition, live_town, mark, marking, pick, play_evening, quote,
+  salina_listing, set_fallback,
 }
 import ./marks { Mark }
 import ./people { id_of, invited }

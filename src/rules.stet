@@ -74,7 +74,9 @@ pub fn stays_frozen(before: State, after: State, tx: Tx) -> Bool {
     and after.towns.all_changes(before.towns, (key, was, now) => {
       is_live = before.orders.get(tonight)?.town_id == key.1 and after.orders.has(tonight)
       is_thawed
-        or (is_live and now is some(town) and (is_unedited(was, town) or is_corrected(before, key, town)))
+        or (is_live
+          and now is some(town)
+          and (is_unedited(was, town) or is_corrected(before, key, town)))
     })
     and after.notes.all_changes(before.notes, (_, _, _) => is_thawed)
     and after.crew.all_changes(
@@ -114,7 +116,9 @@ pub fn closes_as_listed(before: State, after: State) -> Bool {
 pub fn leaves_time_to_phone(before: State, after: State) -> Bool {
   after.towns.all_changes(before.towns, (key, was, now) => {
     town = now else return true
-    is_unedited(was, town) or is_corrected(before, key, town) or town.closes_at + 30m <= end_of(key.0)
+    is_unedited(was, town)
+      or is_corrected(before, key, town)
+      or town.closes_at + 30m <= end_of(key.0)
   })
 }
 
@@ -220,7 +224,11 @@ pub fn order_keeps_fallbacks(before: State, after: State, tx: Tx) -> Bool {
 pub fn order_keeps_chosen_menu(before: State, after: State) -> Bool {
   after.orders.all_changes(before.orders, (night, was, now) => {
     later = now else return true
-    if was is none { later.chosen_menu is none } else { chosen_menu(after, night) == chosen_menu(before, night) }
+    if was is none {
+      later.chosen_menu is none
+    } else {
+      chosen_menu(after, night) == chosen_menu(before, night)
+    }
   })
     and after.towns.all_changes(before.towns, (key, _, _) => {
       chosen_menu(after, key.0) == chosen_menu(before, key.0)
@@ -253,14 +261,18 @@ pub fn meals_follow_marks(before: State, after: State) -> Bool {
   after.orders.all_changes(before.orders, (night, was, now) => {
     (some(order), some(later)) = (was, now) else return true
     is_marked(before, after, (night, order.town_id))
-      or later.servings.map(it => unpriced_meal(it.meal)) == order.servings.map(it => unpriced_meal(it.meal))
+      or later.servings.map(it => unpriced_meal(it.meal))
+        == order.servings.map(it => unpriced_meal(it.meal))
   })
     and after.towns.all_changes(before.towns, (key, _, now) => {
       (some(order), some(town)) = (after.orders.get(key.0), now) else return true
-      dishes = (chosen_menu(after, key.0) else return false).filter(dish => not town.sold_out.has(dish.name))
+      dishes = (chosen_menu(after, key.0) else return false).filter(
+        dish => not town.sold_out.has(dish.name)
+      )
       order.town_id != key.1 or not is_marked(before, after, key) or order.servings.all(it => {
         pick = after.picks.get((key.0, key.1, it.person_id))
-        unpriced_meal(it.meal) == unpriced_meal(meal_for(dishes, pick?.dish, after.fallback_in(order, it)))
+        unpriced_meal(it.meal)
+          == unpriced_meal(meal_for(dishes, pick?.dish, after.fallback_in(order, it)))
       })
     })
 }
@@ -302,7 +314,8 @@ fn has_listed_prices(order: Order, town: Town) -> Bool {
 pub fn revision_counts_moves(before: State, after: State) -> Bool {
   after.orders.all_changes(before.orders, (_, was, now) => {
     (some(order), some(later)) = (was, now) else return true
-    if later.servings.map(it => it.meal.dish()?.name) == order.servings.map(it => it.meal.dish()?.name) {
+    if later.servings.map(it => it.meal.dish()?.name)
+        == order.servings.map(it => it.meal.dish()?.name) {
       later.revision == order.revision
     } else {
       later.revision > order.revision

@@ -4,6 +4,7 @@ import locale
 import widgets/dialog
 import ../../src/marks { Effect, Mark }
 import ../../src/outlook { Outlook }
+import ./dish_list { DishList, DishTitle }
 import ./parts { LabelWarning }
 
 // `ordered` has the names of the dishes in the live order.
@@ -14,36 +15,25 @@ pub view MarkDialog(town: Outlook, ordered: List<Text>, on.close) {
     if @mark is some(mark) {
       <Question mark={mark} on.cancel={@mark = none} on.done={on.close()}/>
     } else {
-      <DishList town={town} ordered={ordered} on.pick={@mark = value} on.close={on.close()}/>
+      <DishList town={town} ordered={ordered} on.close={on.close()}>
+        view row(dish) {
+          is_sold_out = town.sold_out.has(dish.name)
+          <button
+            class="plain"
+            aria-label="Mark {dish.name} as {stock_word(not is_sold_out)}"
+            on.click={@mark = Mark {
+              town_id: town.id,
+              dish: dish.name,
+              is_sold_out: not is_sold_out,
+            }}
+          >
+            <DishTitle name={dish.name} is_sold_out={is_sold_out}/>
+            <small>"Mark as {stock_word(not is_sold_out)}"</small>
+          </button>
+        }
+      </DishList>
     }
   </dialog.Dialog>
-}
-
-view DishList(town: Outlook, ordered: List<Text>, on.pick: Mark, on.close) {
-  // A menu may be long, so the dishes that the kitchen is likely to name come first.
-  live dishes = town.listing.menu.sorted_by(
-    dish => not ordered.has(dish.name) and not town.sold_out.has(dish.name)
-  )
-
-  <header>
-    <h2>"Which dish in {town.listing.town}?"</h2>
-    <button class="ghost" on.click={on.close()}>"Close"</button>
-  </header>
-  <div class="dishes">
-    for dish in @dishes key dish.name {
-      is_sold_out = town.sold_out.has(dish.name)
-      <button
-        class="plain"
-        aria-label="Mark {dish.name} as {stock_word(not is_sold_out)}"
-        on.click={on.pick(Mark { town_id: town.id, dish: dish.name, is_sold_out: not is_sold_out })}
-      >
-        <span>
-          {dish.name}" "if is_sold_out { <span class="badge danger">"Sold out"</span> }
-        </span>
-        <small>"Mark as {stock_word(not is_sold_out)}"</small>
-      </button>
-    }
-  </div>
 }
 
 fn stock_word(is_sold_out: Bool) -> Text {

@@ -8,6 +8,7 @@ import ./order_changes { OrderChanges, has_changes, never_phoned }
 import ./order_lines { CopyButton, SlipLine, line_text, night_is_over, one_line }
 import ./order_steps { OrderSteps }
 import ./parts { SoldOutList, dollars, night_title }
+import ./price_dialog { PriceDialog }
 import ./shell { Shell }
 
 view OrderScreen(night: Date) at "/orders/{night}" in Shell {
@@ -21,7 +22,7 @@ view OrderScreen(night: Date) at "/orders/{night}" in Shell {
       <button class="ghost" on.click={Window.print()}><Icon name={icons.printer}/>"Print"</button>
     </div>
   </header>
-  if @order.is_tonight { <Marking order={@order}/> }
+  if @order.is_tonight { <MenuActions order={@order}/> }
   <div class="with-aside">
     <div class="stack">
       if has_changes(@order) { <OrderChanges order={@order}/> }
@@ -36,21 +37,26 @@ view OrderScreen(night: Date) at "/orders/{night}" in Shell {
 }
 
 // This is above the order, so that it's in reach on a phone however long that is.
-view Marking(order: Ticket) {
-  var is_open = false
+view MenuActions(order: Ticket) {
+  var is_marking = false
+  var is_pricing = false
 
   <div class="row screen-only">
-    <button on.click={@is_open = true}>
+    <button on.click={@is_marking = true}>
       <Icon name={icons.ban}/>"Mark a dish sold out or back"
     </button>
+    <button on.click={@is_pricing = true}><Icon name={icons.dollar_sign}/>"Correct a price"</button>
     <SoldOutList town={order.town}/>
   </div>
-  if @is_open {
+  if @is_marking {
     <MarkDialog
       town={order.town}
       ordered={order.lines.map(it => copy it.dish)}
-      on.close={@is_open = false}
+      on.close={@is_marking = false}
     />
+  }
+  if @is_pricing {
+    <PriceDialog order={order} on.close={@is_pricing = false}/>
   }
 }
 
