@@ -4,17 +4,18 @@ import calls { Edit, ExportCall, Seen }
 import server/scenarios { TestClient, kill, start, wait }
 import ../share/listing { Listing }
 import ../share/meals { Fallback }
-import ../share/menu { Dish, Label, Labels }
+import ../share/menu { Dish, Label, Labels, Price }
 import ./account { signed_in }
 import ./crew { Preferences }
 import ./fixtures {
-  choice, convoy, edition, limon_listing, live_town, play_evening, salina_listing,
+  choice, convoy, edition, limon_listing, live_town, play_evening, quote, salina_listing,
 }
 import ./marks { Effect, Mark }
 import ./orders
 import ./people { id_of }
 import ./picks
 import ./planning
+import ./prices
 import ./ticket { Line }
 import ./towns
 
@@ -27,6 +28,13 @@ table Person | title: Str {
 table Place | closes_after: Duration {
   salina    | 30m
   limon     | 1h
+}
+
+// A corrected price may undercut Salina's hot dog, tie with it or be the dearest.
+table Cost | price: Price {
+  free     | 0.00
+  cheap    | 5.00
+  dear     | 30.25
 }
 
 type Diet = unset | anything | vegetarian | gluten_free
@@ -43,6 +51,7 @@ type Step =
   | remove_and_readmit_bo
   | choose(Place)
   | toggle_sold_out(Place, Row)
+  | correct(Row, Cost)
   | toggle_placed
   | phone_changes
   | call_off
@@ -63,6 +72,7 @@ data Model {
   elapsed: Duration = 0s,
   chosen: Place? = none,
   when_chosen: List<Member> = [],
+  prices_when_chosen: List<Price> = [],
   sold_out: Set<(Place, Text)> = Set(),
   told: List<Dinner>? = none,  // This is none unless the order is placed.
 }
@@ -84,20 +94,22 @@ fn labels_lost(picked: Dish, served: Dish) -> List<Label> {
 
 fn Model.dinners(self, place: Place) -> List<Dinner> {
   members = if @chosen == place { copy @when_chosen } else { copy @members }
+  dishes = @listings[Int(place)].menu
+  ranks = if @chosen == place { copy @prices_when_chosen } else { dishes.map(it => it.price) }
   Person.all.filter(person => members[Int(person)].is_on_road).map(person => {
     member = members[Int(person)]
-    var best: Dish? = none
-    for dish in @listings[Int(place)].menu {
+    var best: Int? = none
+    for row, dish in dishes {
       if @sold_out.has((place, Text(dish.name))) { continue }
       if member.picks.get(place) is some(picked) and picked.name == dish.name {
         return Dinner { person, dish, lost_labels: labels_lost(picked, dish) }
       }
 
-      is_cheaper = if best is some(other) { dish.price < other.price } else { true }
-      if member.diet.allows(dish) and is_cheaper { best = dish }
+      is_cheaper = if best is some(other) { ranks[row] < ranks[other] } else { true }
+      if member.diet.allows(dish) and is_cheaper { best = row }
     }
 
-    Dinner { person, dish: best }
+    Dinner { person, dish: best.map(row => copy dishes[row]) }
   })
 }
 
@@ -139,12 +151,18 @@ fn Model.apply(edit self, step: Step) -> Bool {
     }
     :choose(place) if is_thawed and @elapsed < place.closes_after => {
       @when_chosen = @members
+      @prices_when_chosen = @listings[Int(place)].menu.map(it => it.price)
       @chosen = place
     }
     :toggle_sold_out(place, row) if is_thawed or @chosen == place => {
       if row >= @listings[Int(place)].menu.size { return false }
       key = (place, Text(@dish(place, row).name))
       if @sold_out.has(key) { _ = @sold_out.swap_remove(key) } else { @sold_out.add(key) }
+    }
+    :correct(row, cost) => {
+      place = @chosen else return false
+      if row >= @listings[Int(place)].menu.size { return false }
+      @listings[Int(place)].menu[row].price = cost.price
     }
     :toggle_placed if @told is not none => @told = none
     :toggle_placed | :phone_changes => @told = @dinners(@chosen else return false)
@@ -231,6 +249,11 @@ fn Scene.apply(edit self, model: Model, step: Step) -> Bool {
       compare_effect(effect, before, marked.dinners(place))
       is_accepted(dana, Server.marks.confirm(Seen.of(effect)))
     }
+    :correct(row, cost) => {
+      // There's no order to correct it from, or no such dish to see there.
+      dish = model.listings[Int(model.chosen else return false)].menu.get(row) else return false
+      is_accepted(dana, Server.prices.correct(Seen.of(quote(dana, dish.name)), cost.price))
+    }
     :toggle_placed | :phone_changes | :call_off => {
       seen = Seen.of(dana.send(Server.picks.mine()).live_town else return false)
       if step is :call_off { return is_accepted(dana, Server.orders.call_off(seen)) }
@@ -297,6 +320,7 @@ fn Scene.compare(self, model: Model) {
   for place in Place.all {
     (plan, dinners) = (board.towns[Int(place)], model.dinners(place))
     expect plan.town.unfed == unfed(dinners) and plan.total.units == cents(dinners)
+    expect screens.all(it => it.towns[Int(place)].town.listing == model.listings[Int(place)])
     expect plan.town.fed == dinners.count(it => it.dish is not none)
     warnings = plan.warnings.map(it => (copy it.serving.name, copy it.lost_labels))
     expect warnings.sorted_by(it => it.0[..]) == warned(dinners)
@@ -309,9 +333,9 @@ fn Scene.compare(self, model: Model) {
   expect board.live_town?.town_id == model.chosen.map(place => copy @town_ids[Int(place)])
   order = model.dinners(model.chosen else return)
   told = copy model.told else copy order
-  expect board.has_changes == (told != order)
+  expect board.has_changes == (meals_in(told) != meals_in(order))
   for i, it in order {
-    expect screens[Int(it.person)].is_change_waiting == (told[i] != it)
+    expect screens[Int(it.person)].is_change_waiting == (told[i].dish?.name != it.dish?.name)
   }
 
   slip = dana.send(Server.ticket.for_night(board.night))
@@ -368,10 +392,10 @@ test "the server agrees with the model about lost labels" (
   play_steps(setup + [:relabel(last, labels)] + steps + [:choose(last)])
 }
 
-type Call = mark(Row) | phone_changes | toggle_placed | remove_and_readmit_bo
+type Call = mark(Row) | correct(Row, Cost) | phone_changes | toggle_placed | remove_and_readmit_bo
 type Calls = List<Call> where it.size <= 12
 
-// Few would mark a placed order's dishes, so here everything happens once it's placed.
+// Few would mark or correct a placed order's dishes, so here everything happens once it's placed.
 test "the server agrees with the model about a placed order's changes" (
   diets: [Diet; 3],
   rows: [Row; 2],
@@ -388,6 +412,7 @@ test "the server agrees with the model about a placed order's changes" (
   play_steps(
     steps + later.map(call => match call {
       :mark(row) => Step.toggle_sold_out(:salina, row)
+      :correct(row, cost) => :correct(row, cost)
       :phone_changes => :phone_changes
       :toggle_placed => :toggle_placed
       :remove_and_readmit_bo => :remove_and_readmit_bo
