@@ -1,7 +1,8 @@
 #!/usr/bin/env python3
 """Takes the built server through its largest night: eight towns, each with 100 dishes that have
-the longest names, for a crew of 40. The order is placed, and all but one of its town's dishes sell
-out. It and its changes then have to outlast the server's being killed."""
+the longest names, for a crew of 40. The order is placed, each of its town's prices is corrected,
+and all but one of those dishes sell out. It and its changes then have to outlast the server's being
+killed."""
 import http.cookiejar
 import json
 import os
@@ -66,10 +67,18 @@ def plan_and_choose():
     return board["night"]
 
 
-def place_and_sell_out(night):
+def place_correct_and_sell_out(night):
     ticket = call("ticket/for_night", night=night)
     assert [line["dish"][:3] for line in ticket["lines"]] == ["099"] and ticket["total"] == 900
     call("orders/set_placed", seen={key: ticket[key] for key in ["live_town", "revision"]}, is_placed=True)
+
+    # This turns the prices around, but the marks still have to go by those that were chosen with.
+    for dish in largest_listing(0)["menu"]:
+        seen = {"dish": dish["name"], "price": dish["price"], "corrections": 0}
+        seen |= {key: ticket["live_town"][key] for key in ["night", "order_id"]}
+        call("prices/correct", seen=seen, price=800 + dish["id"])
+    assert call("ticket/for_night", night=night)["total"] == 899
+
     for dish in largest_listing(0)["menu"][:0:-1]:
         mark = {"town_id": ticket["town"]["id"], "dish": dish["name"], "is_sold_out": True}
         effect = call("marks/preview", mark=mark)
@@ -89,13 +98,13 @@ def main():
     try:
         call("account/sign_in", **ADMIN)
         night = plan_and_choose()
-        place_and_sell_out(night)
+        place_correct_and_sell_out(night)
         server.kill()
         server.wait()
         server = start_server()
         ticket = call("ticket/for_night", night=night)
         assert ticket["live_town"]["town"] == "Town 9" and len(ticket["live_town"]["missing"]) == 39
-        assert [line["dish"][:3] for line in ticket["lines"]] == ["000"] and ticket["total"] == 999
+        assert [line["dish"][:3] for line in ticket["lines"]] == ["000"] and ticket["total"] == 800
         assert [line["dish"][:3] for line in ticket["changes"]["to_cancel"]] == ["099"]
         assert ticket["changes"]["to_add"] == ticket["lines"] and len(ticket["town"]["sold_out"]) == 99
     finally:
