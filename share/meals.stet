@@ -56,10 +56,25 @@ pub fn Meal.dish(self) -> Dish? {
 
 // The same meal, at the price that `dishes` has for it.
 pub fn Meal.at_prices(self, dishes: [Dish]) -> Meal {
+  claim match (self, result) {
+    (:picked(was), :picked(now)) | (:fallback(was), :fallback(now)) => {
+      now == Dish { ..was, price: now.price } and dish_named(dishes, now.name)?.price == now.price
+    }
+    else => self is :missing and result is :missing
+  }
+
   dish = @dish() else return :missing
   listed = dish_named(dishes, dish.name) else panic("a live town's dishes stay on its menu")
   priced = Dish { ..dish, price: listed.price }
   if self is :picked(_) { :picked(priced) } else { :fallback(priced) }
+}
+
+pub fn Meal.unpriced(self) -> Meal {
+  match self {
+    :picked(dish) => :picked(dish.unpriced())
+    :fallback(dish) => :fallback(dish.unpriced())
+    :missing => :missing
+  }
 }
 
 pub fn Fallback.matches(self, dish: Dish) -> Bool { @labels.all(label => dish.counts_as(label)) }

@@ -36,6 +36,9 @@ pub fn Dish.counts_as(self, label: Label) -> Bool {
   @labels.has(label) or (label is :vegetarian | :dairy_free and @labels.has(:vegan))
 }
 
+// For comparing dishes in all but their prices.
+pub fn Dish.unpriced(self) -> Dish { Dish { ..self, price: 0.00 } }
+
 pub fn dish_named(menu: [Dish], name: Str) -> Dish? { menu.first_where(dish => dish.name == name) }
 
 // The dishes that can be picked, or given as a fallback, in the menu's order.

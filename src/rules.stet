@@ -3,7 +3,7 @@
 import time { Date }
 import server/saved_state { Tx }
 import ../share/listing { Listing, max_towns }
-import ../share/meals { Meal, meal_for }
+import ../share/meals { meal_for }
 import ../share/menu { Dish }
 import ./nights { closing_time, end_of, night_of, time_on_clocks }
 import ./roles { Role }
@@ -97,10 +97,8 @@ fn is_corrected(before: State, town_key: (Date, Text), town: Town) -> Bool {
   earlier = before.towns.get(town_key) else return false
   before.orders.get(town_key.0)?.town_id == town_key.1
     and town == Town { ..earlier, listing: Listing { ..earlier.listing, menu: town.listing.menu } }
-    and town.listing.menu.map(unpriced) == earlier.listing.menu.map(unpriced)
+    and town.listing.menu.map(it => it.unpriced()) == earlier.listing.menu.map(it => it.unpriced())
 }
-
-fn unpriced(dish: Dish) -> Dish { Dish { ..dish, price: 0.00 } }
 
 // Screens show the listing's last orders and time zone, while `closes_at` is what stops a pick.
 pub fn closes_as_listed(before: State, after: State) -> Bool {
@@ -241,7 +239,7 @@ fn chosen_menu(db: State, night: Date) -> List<Dish>? {
 }
 
 // This compares names itself, so that it doesn't share a mistake with `dishes_left`. The next rule
-// stops a meal from changing at any other time.
+// stops anyone's dish from changing at any other time.
 pub fn no_sold_out_meal(before: State, after: State) -> Bool {
   after.orders.all_changes(before.orders, (night, was, now) => {
     (none, some(order)) = (was, now) else return true
@@ -249,7 +247,7 @@ pub fn no_sold_out_meal(before: State, after: State) -> Bool {
   })
     and after.towns.all_changes(before.towns, (key, _, now) => {
       (some(order), some(town)) = (after.orders.get(key.0), now) else return true
-      order.town_id != key.1 or avoids_marks(order, town)
+      order.town_id != key.1 or not is_marked(before, after, key) or avoids_marks(order, town)
     })
 }
 
@@ -261,28 +259,18 @@ pub fn meals_follow_marks(before: State, after: State) -> Bool {
   after.orders.all_changes(before.orders, (night, was, now) => {
     (some(order), some(later)) = (was, now) else return true
     is_marked(before, after, (night, order.town_id))
-      or later.servings.map(it => unpriced_meal(it.meal))
-        == order.servings.map(it => unpriced_meal(it.meal))
+      or later.servings.map(it => it.meal.unpriced())
+        == order.servings.map(it => it.meal.unpriced())
   })
     and after.towns.all_changes(before.towns, (key, _, now) => {
       (some(order), some(town)) = (after.orders.get(key.0), now) else return true
-      dishes = (chosen_menu(after, key.0) else return false).filter(
-        dish => not town.sold_out.has(dish.name)
-      )
+      chosen = chosen_menu(after, key.0) else return false
+      dishes = chosen.filter(dish => not town.sold_out.has(dish.name))
       order.town_id != key.1 or not is_marked(before, after, key) or order.servings.all(it => {
         pick = after.picks.get((key.0, key.1, it.person_id))
-        unpriced_meal(it.meal)
-          == unpriced_meal(meal_for(dishes, pick?.dish, after.fallback_in(order, it)))
+        it.meal.unpriced() == meal_for(dishes, pick?.dish, after.fallback_in(order, it)).unpriced()
       })
     })
-}
-
-fn unpriced_meal(meal: Meal) -> Meal {
-  match meal {
-    :picked(dish) => :picked(unpriced(dish))
-    :fallback(dish) => :fallback(unpriced(dish))
-    :missing => :missing
-  }
 }
 
 fn is_marked(before: State, after: State, town_key: (Date, Text)) -> Bool {
@@ -294,20 +282,12 @@ pub fn meals_cost_listed_prices(before: State, after: State) -> Bool {
   after.orders.all_changes(before.orders, (night, was, now) => {
     order = now else return true
     was?.servings.map(it => copy it.meal) == order.servings.map(it => copy it.meal)
-      or (after.towns.get((night, order.town_id)) is some(town) and has_listed_prices(order, town))
+      or (after.towns.get((night, order.town_id)) is some(town) and order.has_listed_prices(town))
   })
     and after.towns.all_changes(before.towns, (key, _, now) => {
       (some(order), some(town)) = (after.orders.get(key.0), now) else return true
-      order.town_id != key.1 or has_listed_prices(order, town)
+      order.town_id != key.1 or order.has_listed_prices(town)
     })
-}
-
-// This compares names itself, so that it doesn't share a mistake with `at_prices`.
-fn has_listed_prices(order: Order, town: Town) -> Bool {
-  order.servings.all(it => {
-    dish = it.meal.dish() else return true
-    town.listing.menu.any(listed => listed.name == dish.name and listed.price == dish.price)
-  })
 }
 
 // So a screen that has an order's revision has everyone's dish, though perhaps not its price.

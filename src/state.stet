@@ -73,6 +73,14 @@ pub data Order {
 // Fallbacks go by these prices, so that a corrected one never moves anyone, even at a later mark.
 pub fn Order.menu_as_chosen(self, town: Town) -> List<Dish> { @chosen_menu else town.listing.menu }
 
+// This compares names itself, so that it doesn't share a mistake with `at_prices`.
+pub fn Order.has_listed_prices(self, town: Town) -> Bool {
+  @servings.all(it => {
+    dish = it.meal.dish() else return true
+    town.listing.menu.any(listed => listed.name == dish.name and listed.price == dish.price)
+  })
+}
+
 fn Order.dishes(self) -> List<DishName?> { @servings.map(it => it.meal.dish()?.name) }
 
 pub type State {
@@ -312,6 +320,10 @@ pub fn State.servings(self, night: Date, town_id: Str, town: Town) -> List<Servi
     if serving.meal.dish() is some(dish) { not town.sold_out.has(dish.name) }
   }
 
+  claim every serving in result {
+    if serving.meal.dish() is some(dish) { town.listing.menu.has(dish) }
+  }
+
   claim every serving in result { serving.fallback == @crew.row(serving.person_id)?.fallback }
   claim every serving in result { serving.told is none }
   claim every serving in result { serving.name == (@names.row(serving.person_id) else "") }
@@ -369,6 +381,19 @@ pub fn State.save_fallbacks(edit self, night: Date) {
 
 // The live order as it would be if its town had the marks that `town` has.
 pub fn State.order_with_marks(self, night: Date, order: Order, town: Town) -> Order {
+  // Everyone gets what choosing would have given with those marks, at its corrected price.
+  claim every it in result.servings {
+    left = order.menu_as_chosen(town).filter(dish => not town.sold_out.has(dish.name))
+    pick = @picks.row((night, order.town_id, it.person_id))
+    it.meal.unpriced() == meal_for(left, pick?.dish, @fallback_in(result, it)).unpriced()
+  }
+
+  claim every it in result.servings {
+    if it.meal.dish() is some(dish) { not town.sold_out.has(dish.name) }
+  }
+
+  claim result.has_listed_prices(town)
+
   dishes = dishes_left(order.menu_as_chosen(town), town.sold_out)
   servings = order.servings.map(it => {
     (pick, fallback) = (@picks.get((night, order.town_id, it.person_id)), @fallback_in(order, it))
