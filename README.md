@@ -4,7 +4,8 @@ A storm research convoy doesn't know until evening where it will sleep. Each mor
 lead lists a few towns, each with a menu and a last time for orders. The crew pick a meal in each,
 or leave it to a fallback such as "any vegetarian dish", and everyone can see who would go unfed
 where. When the lead chooses a town, every screen freezes, and the lead gets an order to phone in.
-If the kitchen runs out of a dish, the lead marks it, and gets the changes to phone in too.
+If the kitchen runs out of a dish, the lead marks it, and gets the changes to phone in too. If a
+price turns out to be wrong, the lead corrects it from the order.
 
     ADMIN_EMAIL=you@example.com ADMIN_PASSWORD=a-long-password stet run --watch
 
@@ -30,14 +31,15 @@ that panics.
 checked as each change is saved. They don't look at rows that were saved before a rule was added.
 - An order is made from the picks and fallbacks at the moment of choosing, and lists everyone who is
   on the road exactly once.
-- While a town is live, no pick, menu or kitchen note changes, and nor does the fallback of anyone
-  who stays on the crew. Only that town's dishes are marked.
+- While a town is live, no pick or kitchen note changes, and nor does the fallback of anyone
+  who stays on the crew. No menu changes either, but for that town's marks and prices.
 - A night's order starts as not placed, and keeps its town, its people and their fallbacks. It can
   only be called off whole, and not while it's marked as placed. A night has room for only one. The
   record of a call-off names its town.
-- No order has a sold-out dish. Its meals change only by a mark, and are then what those people's
-  picks and fallbacks give without the sold-out dishes. The stand-in for a fallback that an earlier
-  release lost is only tested.
+- No order has a sold-out dish. Who gets which dish changes only by a mark, and is then what those
+  people's picks and fallbacks give without the sold-out dishes, by the prices that the town was
+  chosen with. The stand-in for a fallback that an earlier release lost is only tested.
+- Each meal in an order has the price that's on its town's menu, through every correction and mark.
 - No mark changes what the kitchen was told. That's only replaced by the whole order, or forgotten.
 - A new town has nothing sold out, and an edit of a town keeps its marks. No mark changes anyone's
   pick, fallback or note.
@@ -53,8 +55,8 @@ checked as each change is saved. They don't look at rows that were saved before 
 - Only the current night's towns, picks, order and call-off change, and a night runs from 10:00 UTC
   to 10:00 UTC.
 - Only you change your picks, your fallback and your note, except that picks go with a dropped town,
-  and a fallback goes when you leave the crew. Only a lead changes the towns, their marks, the
-  order, or who is on the crew.
+  and a fallback goes when you leave the crew. Only a lead changes the towns, their marks and
+  prices, the order, or who is on the crew.
 
 **What the screens are sent.** These proofs stop at the server's reply, so drawing it is only tested.
 - In the order that a lead reads out, each line has just the people who get that dish, and costs its
@@ -66,6 +68,9 @@ checked as each change is saved. They don't look at rows that were saved before 
   the board is told just if anyone's is.
 - A mark that's accepted marks just that dish, and does what the lead was shown: the same people
   move to the same dishes, with those warnings, and the same people are unfed.
+- A correction that's accepted gives that dish the new price, and changes nothing else about any
+  town, and no pick. Everyone keeps their dish, what the kitchen was told stays, and the same people
+  have changes waiting.
 - An order is only marked as placed or phoned if nobody's dish has changed since it was sent to the
   lead, and then no changes are left.
 - The people shown as unfed in a town are exactly those whom its order lists as missing, or would if
@@ -88,6 +93,8 @@ checked as each change is saved. They don't look at rows that were saved before 
   isn't placed.
 - A lead can always confirm a mark that's as they saw it, in any of tonight's towns unless another
   is live, whatever the time and whether or not the order is placed.
+- A lead can correct a price on tonight's order just if that order and that price are as they saw
+  them, whether or not last orders have passed, the order is placed or the dish is sold out.
 - If a change to a fallback, a kitchen note or being on the road is accepted, it's saved as it was
   asked for. That such a change is accepted is only tested.
 
@@ -110,8 +117,10 @@ their refusals, but not how long they take.
   told why when they can't. That the crew is whoever has been let in and hasn't been disabled.
 - Everything that the page does with a reply, including the order's count of meals, where warnings
   are drawn, the tap that keeps a dish, the notices about a sold-out pick and on an earlier night's
-  order, the text that's copied, and a freeze's or a mark's reaching a screen that's open. A screen
-  with no signal can't hear of those, but its picks are refused.
+  order, the text that's copied, and a freeze's, a mark's or a new price's reaching a screen that's
+  open. A screen with no signal can't hear of those, but its picks are refused.
+- That a corrected price outlasts a call-off and is offered to a new town, and that it doesn't stop
+  a lead who is about to confirm a mark, or to say that the order is placed or phoned.
 - Reading a pasted menu, the number that the Phone button dials, keeping a town's form through a
   reload, and the warning about a pick that has left the menu. A pasted line whose only $ is on an
   extra, as in "Burger 10 add bacon $2", is read at that price, so look over what's added.
@@ -120,9 +129,9 @@ their refusals, but not how long they take.
   someone's fallback, or at their pick once that sells out.
 - That the parts fit together. src/model.tests plays generated evenings on the server and on a plain
   model, and compares them after each step.
-- Stale screens, lost replies, crashes, and races between picking, choosing, marking, placing and
-  calling off. A normal run tries each race in only four orders, and `stet test --for 1m` tries
-  more.
+- Stale screens, lost replies, crashes, and races between picking, choosing, marking, correcting,
+  placing and calling off. A normal run tries each race in only four orders, and `stet test --for
+  1m` tries more.
 - The largest night, on the built server. That script is skipped between 9:29 and 10:00 UTC, since
   it needs a town that's open.
 
@@ -138,8 +147,9 @@ is checked on every call.
 The page uses Stet's look, tables, tabs, menus, dialogs, toasts, combobox, drafts and icons. It
 leaves out MultiSelect, since six labels fit in a row and take one tap each, and extra/sortable,
 since a menu stays in the order that the restaurant prints it. Its countdowns don't use
-widgets/relative_time, since they have to follow the server's clock. The dish to mark is picked
-from a list of buttons and not from a combobox, so that a lead who is on the phone needn't type.
+widgets/relative_time, since they have to follow the server's clock. The dish to mark or correct is
+picked from a list of buttons and not from a combobox, so that a lead who is on the phone needn't
+type its name.
 
 ## Putting it online
 Stet's pages are experimental, and `stet doc KNOWN.pages` lists their known bugs.
