@@ -130,8 +130,8 @@ their refusals, but not how long they take.
 - That the parts fit together. src/model.tests plays generated evenings on the server and on a plain
   model, and compares them after each step.
 - Stale screens, lost replies, crashes, and races between picking, choosing, marking, correcting,
-  placing and calling off. A normal run tries each race in only four orders, and `stet test --for
-  1m` tries more.
+  placing and calling off. A normal run tries each race in only four orders, and
+  `stet test --for 1m` tries more.
 - The largest night, on the built server. That script is skipped between 9:29 and 10:00 UTC, since
   it needs a town that's open.
 
