@@ -21,6 +21,14 @@ newcomers in. Any admin can demote or disable another.
 to say who is calling, what their role is and what time it is. A claim says nothing about a call
 that panics.
 
+The proofs cover the server, and take the page's word for what someone saw. So below, "saw" and
+"was shown" mean what the page sends along with a tap. An open screen updates itself, so that can be
+newer than what the lead read out. Stopping their next tap after such an update is only tested, and
+for "placed" and "phoned" it doesn't always happen (bugs 1 and 2 in [REVIEWS.md](REVIEWS.md)).
+
+Picks and marks go by a dish's exact name. If a lead changes that at all, even by a capital or a
+space, its picks stop counting and it's no longer sold out.
+
 **One person's meal** (share/meals.stet)
 - You get your pick if it's on the menu, or else the cheapest dish that has all your fallback's
   labels, and you're missing only if there's neither. Of equally cheap dishes, you get the first on
@@ -37,10 +45,13 @@ checked as each change is saved. They don't look at rows that were saved before 
   only be called off whole, and not while it's marked as placed. A night has room for only one. The
   record of a call-off names its town.
 - No order has a sold-out dish. Who gets which dish changes only by a mark, and is then what those
-  people's picks and fallbacks give without the sold-out dishes, by the prices that the town was
-  chosen with. The stand-in for a fallback that an earlier release lost is only tested.
+  people's picks and fallbacks give without the sold-out dishes. The stand-in for a fallback that an
+  earlier release lost is only tested.
+- In an order, "cheapest" goes by the prices that the town was chosen with. So once a price has been
+  corrected, a fallback may get a dish that's no longer the cheapest.
 - Each meal in an order has the price that's on its town's menu, through every correction and mark.
-- No mark changes what the kitchen was told. That's only replaced by the whole order, or forgotten.
+- No mark changes the record of what the kitchen was told. That's only replaced by the whole order,
+  or forgotten. That this happens only at "placed", "phoned" or "canceled" is only tested.
 - A new town has nothing sold out, and an edit of a town keeps its marks. No mark changes anyone's
   pick, fallback or note.
 - A pick is of a dish that's on that town's menu and isn't sold out at the time, and from someone
@@ -64,25 +75,26 @@ checked as each change is saved. They don't look at rows that were saved before 
   the sum of the lines, and of the meals. On its own night, each eater's saved note is beside them.
 - A kitchen that makes the listed changes to what it was last told has exactly the order, person by
   person. Only those whose dish differs are listed. On the order's own night, their notes are beside
-  them, and so are the warnings on what's added. You're told just if your own change is waiting, and
-  the board is told just if anyone's is.
+  them, and so are the warnings on what's added.
+- You're told that a change is waiting exactly when your own is, and the board exactly when
+  anyone's is.
 - A mark that's accepted marks just that dish, and does what the lead was shown: the same people
   move to the same dishes, with those warnings, and the same people are unfed.
 - A correction that's accepted gives that dish the new price, and changes nothing else about any
   town, and no pick. Everyone keeps their dish, what the kitchen was told stays, and the same people
   have changes waiting.
-- An order is only marked as placed or phoned if nobody's dish has changed since it was sent to the
-  lead, and then no changes are left.
+- "Placed" and "phoned" are refused if anyone's dish has changed since the lead saw the order. Once
+  either is accepted, no changes are left.
 - The people shown as unfed in a town are exactly those whom its order lists as missing, or would if
   it were chosen now. When a lead chooses, the order is missing just the people that they were
   shown, even if two share a name.
 - The meal that you're shown for a town is the one that its order has for you, or would have. The
   totals on the lead's board and in "Our stops" are those of the orders.
 - Each of tonight's towns is on your screen and on the lead's board.
-- If your meal in a town is your own pick, you're sent each label that it was picked with and has
-  lost since, and no other. The lead's board is sent the same for every meal, and so is an order on
-  its own night. They depend only on the pick and the ordered dish, so only a mark changes them
-  while the town is live. An earlier night's order is sent none.
+- If your meal in a town is your own pick, you're warned of each label that you saw on it and that
+  it has lost since, and of no other. The lead's board has everyone's warnings, and so does an order
+  on its own night. While the town is live, only a mark changes them. An earlier night's order has
+  none.
 - A town is shown with its saved marks, last orders and time zone, and counts down to its closing
   time, or to the end of the night if that's sooner.
 
@@ -93,8 +105,9 @@ checked as each change is saved. They don't look at rows that were saved before 
   isn't placed.
 - A lead can always confirm a mark that's as they saw it, in any of tonight's towns unless another
   is live, whatever the time and whether or not the order is placed.
-- A lead can correct a price on tonight's order just if that order and that price are as they saw
-  them, whether or not last orders have passed, the order is placed or the dish is sold out.
+- A lead can always correct a price on tonight's order if that order and that price are as they saw
+  them, and is refused otherwise. That holds even after last orders, once the order is placed, or
+  while the dish is sold out.
 - If a change to a fallback, a kitchen note or being on the road is accepted, it's saved as it was
   asked for. That such a change is accepted is only tested.
 
@@ -104,11 +117,12 @@ their refusals, but not how long they take.
   read a note. What they send to someone who is waiting depends on nothing saved but their own name.
 - What they send to the crew doesn't depend on the labels that anyone else picked with, which decide
   that person's warnings. Here, that a refusal is worded the same is only tested.
-- A town's headcount and list of unfed don't depend on which of the dishes that it has left someone
-  picked.
-- Your own screen, and an order's row in "Our stops", don't depend on which dish the order has for
-  anyone else, on their fallback there, or on whether they have a change waiting. Here too, that a
-  refusal is worded the same is only tested.
+- A town's headcount and list of unfed stay the same if someone switches between two dishes that
+  aren't sold out. That the rest of the crew's screen hides others' picks and fallbacks is only
+  tested.
+- The crew see who is missing from an order. Beyond that, their screen and the order's row in "Our
+  stops" don't depend on which dish it has for anyone else, on their fallback there, or on whether
+  they have a change waiting. Here too, that a refusal is worded the same is only tested.
 
 ## What's only tested
 `stet test --scripts` covers the rest, with the real page against the real server.
