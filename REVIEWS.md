@@ -67,3 +67,62 @@ These follow NOTES.md, but could hurt someone. I saw each of them.
   $3.
 - **Should a corrected price outlast dropping its town?** If Salina is corrected, called off and
   then dropped, the next new town starts from an earlier night's menu, with the old price.
+
+## January 9, 2027, a second look, at 1e7a6f0
+I looked where the review above didn't. In scenes I tried a call-off under another lead's open
+order, two leads in one town's form, drafts across tabs and reloads, late and lost picks, joining
+and inviting, a lead who is demoted or disabled, screens left open as the night ends, and the other
+screens on a phone. On the built server I upgraded a placed order from two earlier versions (863ed0d
+and 8c943fb), and then corrected and marked it. In Chromium I used 300 earlier towns of 100 dishes
+with a crew of 40, and printed in dark mode. No saved data was lost, and no step there took much
+over a second.
+
+The cases start as those above do, and the numbers carry on from there. Bugs 1 to 4 are still open.
+
+### Bugs
+**5. "I've placed the order" is accepted for another order, after a call-off and a new choice.**
+- *Input.* Dana opens Salina's order and copies it for the restaurant. While she passes it on, the
+  admin calls Salina off, and ten seconds later chooses Limon. Dana taps "I've placed the order".
+- *Right answer.* It's refused, and she's asked to look again, since that isn't the order that she
+  placed. The same tap is refused if her tab was hidden, or had no signal, through both of the
+  admin's steps.
+- *What it did.* Her screen said that there was no order, and then showed Limon's, with the same
+  button. It accepted her tap with no warning. The admin's "Phone it in" became "The order is
+  placed", and the crew were told "The order has been placed with High Plains Smokehouse". Nobody
+  had phoned Limon, and Salina's kitchen had four meals.
+- It's harder to notice if Ann switches to Grilled cheese and the admin chooses Salina again. Ann is
+  then told that the order is placed and that her dinner is Grilled cheese. The kitchen has her Bean
+  chili, and no change is listed.
+- Both also happen if Dana hides the tab just after the call-off, and comes back a minute later.
+
+**6. Bug 1 also happens with no correction, after a mark that moves nobody.**
+- *Input.* Dana opens the order and copies it. The admin marks Hot dog as sold out. Eleven minutes
+  later Dana marks Ribeye as sold out, is told "Nobody's dinner would change", and confirms. She
+  taps "I've placed the order".
+- *Right answer.* It's refused, by the rule that bug 1 quotes. It is refused without her own mark,
+  or if that comes one minute after the admin's.
+- *What it did.* It accepted the tap, and listed no changes. The kitchen has a Hot dog for Dana, and
+  the app has Grilled cheese. "I've phoned the changes" was also accepted when her own mark came 11
+  minutes after the admin's, though there her mark moved someone too.
+
+**7. The search in "Our stops" doesn't find some of what its rows show.** This one is small.
+- *Input.* Dana searches for "Not placed", "placed" or "$33.50".
+- *Right answer.* It finds March 1, whose row says "Not placed" and "$33.50".
+- *What it did.* It said "No results", as if every order had been placed. "33.50" does find it.
+
+### For the owner to decide
+I saw each of these, and each could hurt someone.
+- **Should "Keep mine" put back a label that another lead took off?** Dana ticks halal on Bean chili
+  in the town's form, while the admin saves it without gluten-free. She's told just "This changed
+  while you were editing", and isn't shown how. After "Keep mine" and Save, it's gluten-free again,
+  and its three pickers' warnings are gone.
+- **Should a reload count as having seen the order?** Dana opens the order, and the admin marks Bean
+  chili as sold out. If she reloads, or visits Towns and goes back, "I've placed the order" is then
+  accepted, with nothing to say that it has changed. A phone may reload a tab by itself after a call.
+- **Should "Start from an earlier town" ask before it replaces a form?** With Hays and its menu
+  typed in, a tap on that empty box and Enter put Limon's in their place. Nothing brings Hays back.
+- **Should being off the road outlast being disabled?** Ann picks and then goes off the road. A lead
+  disables her by mistake, and enables her. She's then on the road, and her Bean chili is ordered.
+  The question before disabling mentions her fallback, but not this.
+- **Should the Phone button take any three digits for an area code?** For "Hwy 281 555-0142", it
+  dials (281) 555-0142.
