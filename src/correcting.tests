@@ -14,13 +14,13 @@ with scenarios, test_tabs
 const correct_a_price = "Correct a price"
 const save = "Save the price"
 
-fn begin_correcting(tab: BrowserTab, name: Str, price: Str) {
+pub fn begin_correcting(tab: BrowserTab, name: Str, price: Str) {
   tab.click(correct_a_price)
   tab.click(css(".pricing .dishes button", showing: name))
   tab.type("New price", price)
 }
 
-fn correct_on(tab: BrowserTab, name: Str, price: Str) {
+pub fn correct_on(tab: BrowserTab, name: Str, price: Str) {
   begin_correcting(tab, name, price)
   tab.click(save)
 }

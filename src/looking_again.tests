@@ -1,0 +1,198 @@
+// An order changes while a lead is passing it on, through the page.
+import calls { Seen }
+import test_tabs { BrowserTab, css }
+import server/scenarios { TestClient, wait }
+import ./account { signed_in }
+import ./changes { changes, placed_in_salina }
+import ./correcting { begin_correcting, correct_on }
+import ./fixtures { choice, correct, edition, live_town, mark, pick, play_evening }
+import ./marks { order_read_by }
+import ./prices { live_in_salina }
+import ./sold_out { mark_on, order_address }
+import ./orders
+import ./ticket
+
+with scenarios, test_tabs
+
+pub const placed = "I've placed the order"
+pub const phoned = "I've phoned the changes"
+pub const canceled = "It's been canceled"
+
+// Returns whether the tap was saved. If it wasn't, the lead has to have been asked to look again.
+pub fn tap(tab: BrowserTab, lead: TestClient, button: Str) -> Bool {
+  wait(3s)
+  order = Server.ticket.for_night(live_town(lead).night)
+  before = lead.send(order)
+  tab.click(button)
+  if button == canceled { tab.click("Yes, it's canceled") }
+  after = lead.send(order)
+  is_saved = (after.live_town, after.changes) != (before.live_town, before.changes)
+  expect tab.has_text(css("body"), "has changed since you") != is_saved
+  is_saved
+}
+
+pub fn call_off(lead: TestClient) { lead.send(Server.orders.call_off(Seen.of(live_town(lead)))) }
+
+pub fn set_placed(lead: TestClient, is_placed: Bool) {
+  lead.send(Server.orders.set_placed(edition(lead), is_placed))
+}
+
+// A hidden tab rests, which makes the wait cheap.
+pub fn wait_eleven_minutes(tab: BrowserTab) {
+  wait(3s)
+  tab.hide()
+  wait(11m)
+  tab.show()
+}
+
+fn total(tab: BrowserTab) -> Text { tab.texts(css(".slip .total .number")).join("") }
+
+test "an order that has replaced the one that a lead opened isn't placed at their first tap" {
+  set_time_limit(2m)
+  play_evening(() => {
+    ((it, _), admin) = (live_in_salina(), signed_in("admin"))
+    (is_salina_again, is_hidden) = (each(false, true), each(false, true))
+    tab = it.dana.open_tab(order_address)
+    call_off(admin)
+    wait(3s)
+    expect tab.has_text(css("main"), "There's no order")
+    if is_hidden { tab.hide() }
+    if is_salina_again { it.ann.send(pick(it.salina, "Grilled cheese")) }
+    wait(7s)
+    admin.send(choice(admin, if is_salina_again { copy it.salina } else { copy it.limon }))
+    wait(if is_hidden { 1m } else { 10s })
+    if is_hidden { tab.show() }
+
+    expect not tap(tab, admin, placed) and not live_town(admin).is_placed
+    expect total(tab) == if is_salina_again { "$31.25" } else { "$30.75" }
+    expect tap(tab, admin, placed)
+  })
+}
+
+type Timing = with_no_signal | during_her_save | long_before
+
+test "a lead's own correction doesn't hide another's mark from them" {
+  set_time_limit(2m)
+  play_evening(() => {
+    ((it, _), admin, timing) = (live_in_salina(), signed_in("admin"), each(Timing.all))
+    tab = it.dana.open_tab(order_address)
+    begin_correcting(tab, "Hot dog", "5.50")
+    if timing is :with_no_signal { tab.set_network(:offline) }
+    if timing is :during_her_save {
+      tab.set_network(:late_request(1s))
+      tab.click("Save the price")
+    }
+
+    mark(admin, it.salina, "Bean chili", :sold_out)
+    if timing is :long_before { wait_eleven_minutes(tab) }
+    if timing is not :during_her_save { tab.click("Save the price") }
+    if timing is :with_no_signal { tab.set_network(:ok) }
+    wait(10s)
+
+    expect total(tab) == "$36.75"
+    expect not tap(tab, admin, placed)
+    expect tap(tab, admin, placed)
+  })
+}
+
+test "another's mark still stops a lead eleven minutes later, after a save of their own" {
+  play_evening(() => {
+    ((it, _), admin) = (live_in_salina(), signed_in("admin"))
+    tab = it.dana.open_tab(order_address)
+    mark(admin, it.salina, "Hot dog", :sold_out)
+    wait_eleven_minutes(tab)
+    mark_on(tab, "Ribeye", "sold out")
+    expect not tap(tab, admin, placed)
+    expect tap(tab, admin, placed)
+    expect order_read_by(admin) == ["Bean chili: Ann, Bo, Cy", "Grilled cheese: Dana", "35.75"]
+
+    mark(admin, it.salina, "Hot dog", :back)
+    wait(10s)
+    mark(admin, it.salina, "Bean chili", :sold_out)
+    wait_eleven_minutes(tab)
+    correct_on(tab, "Hot dog", "5.50")
+    expect not tap(tab, admin, phoned) and tab.count(css(".changes li")) == 4
+  })
+}
+
+test "changes that have replaced those that a lead was shown aren't cleared at their first tap" {
+  play_evening(() => {
+    ((it, _), admin) = (placed_in_salina(), signed_in("admin"))
+    mark(admin, it.salina, "Bean chili", :sold_out)
+    tab = it.dana.open_tab(order_address)
+    if each(true, false) {
+      mark(admin, it.salina, "Bean chili", :back)
+    } else {
+      set_placed(admin, true)
+    }
+
+    wait(10s)
+    mark(admin, it.salina, "Hot dog", :sold_out)
+    expect not tap(tab, admin, phoned)
+    expect changes(admin) == ["cancel Hot dog: Dana", "add Grilled cheese: Dana"]
+    expect tap(tab, admin, phoned) and tab.count(css(".changes")) == 0
+  })
+}
+
+test "a new price, a mark that moves nobody, a first list and their own mark don't stop a lead" {
+  play_evening(() => {
+    ((it, _), admin) = (live_in_salina(), signed_in("admin"))
+    tab = it.dana.open_tab(order_address)
+    mark(admin, it.salina, "Ribeye", :sold_out)
+    correct(admin, "Hot dog", 5.50)
+    expect tap(tab, admin, placed) and total(tab) == "$34.00"
+
+    mark(admin, it.salina, "Bean chili", :sold_out)
+    expect tap(tab, admin, phoned)
+    wait(1s)
+    mark_on(tab, "Hot dog", "sold out")
+    expect tap(tab, admin, phoned) and tab.count(css(".changes")) == 0
+    expect order_read_by(admin) == ["Grilled cheese: Ann, Dana", "14.50", "Bo", "Cy"]
+  })
+}
+
+test "opening the order again, or reloading it, is a fresh look" {
+  set_time_limit(2m)
+  play_evening(() => {
+    ((it, _), admin) = (live_in_salina(), signed_in("admin"))
+    (way, is_replaced) = (each("reload", "back", "link"), each(false, true))
+    tab = it.dana.open_tab(order_address)
+    if is_replaced { call_off(admin) } else { mark(admin, it.salina, "Hot dog", :sold_out) }
+    wait(3s)
+    if way != "reload" { tab.click("Towns") }
+    if is_replaced { admin.send(choice(admin, it.salina)) }
+    mark(admin, it.salina, "Bean chili", :sold_out)
+    wait(3s)
+    match way {
+      "reload" => tab.reload()
+      "back" => tab.back()
+      else => tab.click("Open the order")
+    }
+
+    expect tap(tab, admin, placed)
+  })
+}
+
+test "a lead is stopped once if another's placing or canceling brings their button back" {
+  play_evening(() => {
+    ((it, _), admin) = (live_in_salina(), signed_in("admin"))
+    tab = it.dana.open_tab(order_address)
+    if each(true, false) { set_placed(admin, true) } else { expect tap(tab, admin, placed) }
+    wait(10s)
+    set_placed(admin, false)
+    expect not tap(tab, admin, placed)
+    expect tap(tab, admin, placed)
+  })
+}
+
+test "a double tap doesn't get past the request to look again" {
+  play_evening(() => {
+    ((it, _), admin) = (live_in_salina(), signed_in("admin"))
+    tab = it.dana.open_tab(order_address)
+    mark(admin, it.salina, "Hot dog", :sold_out)
+    wait(3s)
+    tab.double_click(placed)
+    expect not live_town(admin).is_placed
+    expect tap(tab, admin, placed)
+  })
+}
