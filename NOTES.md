@@ -55,6 +55,8 @@
 19. An order's costs and total are always those of its meals at their corrected prices.
 20. Only a lead corrects a price. That changes no other price, no dish's name, labels or mark,
     nobody's pick or dish, and nothing that the kitchen was told.
+21. If an order changes while a lead is passing it on, they're asked to look again before it's
+    recorded as what the kitchen was told.
 
 ## Other rules
 - The convoy is in the mainland United States. Prices are in dollars, before tax and tip, and each
@@ -139,8 +141,15 @@
 - "I've placed the order" and "I've phoned the changes" record the order as what the kitchen was
   told, and "It's been canceled" forgets that. An order that an earlier release placed counts as
   told.
-- Each of those is refused if a mark has changed anyone's dish since the lead saw the order, even if
-  another has changed it back. A mark that moves nobody doesn't stop them.
+- Once a lead's open order has been replaced, or anyone's dish in it has been changed from another
+  screen, even if it was changed back, the next of those saves nothing and asks them to look again.
+  Time, a lost signal, a hidden tab and their own saves make no difference. The tap after that is
+  accepted, unless the order has changed again. Opening or reloading the order is a fresh look.
+- A mark that moves nobody doesn't stop them, and nor does their own mark on that screen.
+- A list of changes that appears doesn't stop "phoned", if they've confirmed every list that they
+  were shown, and it has all that has changed since they looked. It does stop "canceled".
+- They're also stopped once if another lead's "placed" or "canceled" brings back a button that
+  they've had before.
 - While anyone's dish differs from what the kitchen was told, the order begins with how many of each
   dish to cancel and to add, on screen and in print. The board says that changes are waiting, and
   each of those people is told that theirs hasn't been phoned in.

@@ -8,7 +8,7 @@ import ./correcting { begin_correcting, correct_on }
 import ./fixtures { choice, correct, edition, live_town, mark, pick, play_evening }
 import ./marks { order_read_by }
 import ./prices { live_in_salina }
-import ./sold_out { mark_on, order_address }
+import ./sold_out { ask_to_mark, mark_on, order_address }
 import ./orders
 import ./ticket
 
@@ -194,5 +194,58 @@ test "a double tap doesn't get past the request to look again" {
     tab.double_click(placed)
     expect not live_town(admin).is_placed
     expect tap(tab, admin, placed)
+  })
+}
+
+test "an order that Back shows with no signal has been read as it was shown" {
+  play_evening(() => {
+    ((it, _), admin) = (live_in_salina(), signed_in("admin"))
+    tab = it.dana.open_tab(order_address)
+    tab.click("Our stops")
+    tab.set_network(:offline)
+    mark(admin, it.salina, "Bean chili", :sold_out)
+    tab.back()
+    wait(20s)
+    expect total(tab) == "$33.50"
+    tab.set_network(:ok)
+    expect not tap(tab, admin, placed) and total(tab) == "$36.25"
+    expect tap(tab, admin, placed)
+  })
+}
+
+test "a lead's own mark doesn't stop them, or hide another's, however its save goes" {
+  set_time_limit(2m)
+  play_evening(() => {
+    ((it, _), admin) = (live_in_salina(), signed_in("admin"))
+    tab = it.dana.open_tab(order_address)
+    ask_to_mark(tab, "Hot dog", "sold out")
+    tab.set_network(each(:offline, :late_request(1s), :late_reply(1s), :lost_reply(1)))
+    tab.click("Yes, it's sold out")
+
+    // These leave her mark's effect as she saw it.
+    has_changed = each(true, false)
+    if has_changed {
+      mark(admin, it.salina, "Bean chili", :sold_out)
+      mark(admin, it.salina, "Bean chili", :back)
+    }
+
+    tab.set_network(:ok)
+    wait(10s)
+    expect total(tab) == "$35.75" and tap(tab, admin, placed) != has_changed
+  })
+}
+
+test "a tap with no signal is refused when that returns, and the next is saved" {
+  play_evening(() => {
+    ((it, _), admin) = (placed_in_salina(), signed_in("admin"))
+    tab = it.dana.open_tab(order_address)
+    tab.set_network(:offline)
+    mark(admin, it.salina, "Bean chili", :sold_out)
+    tab.click(canceled)
+    tab.click("Yes, it's canceled")
+    tab.set_network(:ok)
+    wait(10s)
+    expect live_town(admin).is_placed and tab.has_text(css("body"), "Have another look.")
+    expect tap(tab, admin, canceled)
   })
 }

@@ -13,7 +13,6 @@ import ./looking_again { call_off, canceled, phoned, placed, set_placed, tap, wa
 import ./marks { order_read_by }
 import ./sold_out { mark_on, order_address }
 import ./picks
-import ./ticket
 
 with scenarios, test_tabs
 

@@ -3,9 +3,11 @@ import calls { CallError }
 import icons { Icon }
 import router
 import site
+import ../../src/orders
 import ./layout { EntranceFrame, Layout }
 import ./account_screen
 import ./history_screen
+import ./look
 import ./order_screen
 import ./people_screen
 import ./reset_screens
@@ -13,6 +15,9 @@ import ./sign_in { SignInForm }
 import ./tonight_screen
 import ./town_editor
 import ./towns_screen
+
+// Whichever button records what the kitchen was told, it goes by what the lead has read.
+claim before Server.orders.set_placed(_, _) { look.Look.edition returned _ }
 
 const config = site.Config {}
 

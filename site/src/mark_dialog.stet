@@ -1,5 +1,5 @@
 // A lead marks a dish as sold out, or as back, perhaps with the kitchen on the line.
-import calls
+import calls { Seen }
 import locale
 import widgets/dialog
 import ../../src/marks { Effect, Mark }
@@ -7,13 +7,20 @@ import ../../src/outlook { Outlook }
 import ./dish_list { DishList, DishTitle }
 import ./parts { LabelWarning }
 
-// `ordered` has the names of the dishes in the live order.
-pub view MarkDialog(town: Outlook, ordered: List<Text>, on.close) {
+// `ordered` has the names of the dishes in the live order. `on.mark` saves the mark.
+pub view MarkDialog(town: Outlook, ordered: List<Text>, on.mark: Seen<Effect>, on.close) {
   var mark: Mark? = none
 
   <dialog.Dialog class="marking" aria-label="Sold out in {town.listing.town}" on.close={on.close()}>
     if @mark is some(mark) {
-      <Question mark={mark} on.cancel={@mark = none} on.done={on.close()}/>
+      <Question
+        mark={mark}
+        on.cancel={@mark = none}
+        on.confirm={
+          await on.mark(value)
+          on.close()
+        }
+      />
     } else {
       <DishList town={town} ordered={ordered} on.close={on.close()}>
         view row(dish) {
@@ -40,13 +47,13 @@ fn stock_word(is_sold_out: Bool) -> Text {
   if is_sold_out { "sold out" } else { "back" }
 }
 
-view Question(mark: Mark, on.cancel, on.done) {
+view Question(mark: Mark, on.cancel, on.confirm: Seen<Effect>) {
   live effect = Server.marks.preview(mark)
 
   // The focus starts here, and not on a button, so that a long list is read from its top.
   <h2 tabindex="-1" autofocus>"Mark {mark.dish} as {stock_word(mark.is_sold_out)}?"</h2>
   if @effect is some(effect) {
-    <Confirmation effect={effect} on.cancel={on.cancel()} on.done={on.done()}/>
+    <Confirmation effect={effect} on.cancel={on.cancel()} on.confirm={await on.confirm(value)}/>
   } else {
     if @effect.failure is some(error) {
       <p class="alert danger" role="alert">{error.message}</p>
@@ -58,15 +65,10 @@ view Question(mark: Mark, on.cancel, on.done) {
 }
 
 // This follows other people's changes while it's open. After one, the next press is stopped once.
-view Confirmation(effect: Effect, on.cancel, on.done) {
+view Confirmation(effect: Effect, on.cancel, on.confirm: Seen<Effect>) {
   live decision = calls.deciding_on(effect)
 
-  <form
-    on.submit={
-      await Server.marks.confirm(@decision.seen)
-      await on.done()
-    }
-  >
+  <form on.submit={await on.confirm(@decision.seen)}>
     if effect.moves.is_empty() { <p>"Nobody's dinner would change."</p> }
     <ul class="moves">
       for it in effect.moves.sorted_by(it => it.name[..]) {

@@ -1,6 +1,4 @@
 // What the kitchen has yet to hear about a placed order.
-import calls
-import ../../src/orders { Edition }
 import ../../src/ticket { Eater, Line, Ticket }
 import ./order_lines { CopyButton, SlipLine, line_text, night_is_over, one_line }
 
@@ -10,10 +8,7 @@ pub fn has_changes(order: Ticket) -> Bool {
   not order.changes.to_cancel.is_empty() or not order.changes.to_add.is_empty()
 }
 
-pub view OrderChanges(order: Ticket) {
-  live decision =
-    calls.deciding_on(Edition { live_town: order.live_town, revision: order.revision })
-
+pub view OrderChanges(order: Ticket, on.phoned) {
   <section class="card changes">
     if order.is_tonight {
       <h2>"Changes to phone in"</h2>
@@ -25,9 +20,7 @@ pub view OrderChanges(order: Ticket) {
     <ChangeList title="Add" lines={order.changes.to_add}/>
     <div class="row screen-only">
       if order.is_tonight {
-        <button class="primary" on.click={await Server.orders.set_placed(@decision.seen, true)}>
-          "I've phoned the changes"
-        </button>
+        <button class="primary" on.click={await on.phoned()}>"I've phoned the changes"</button>
       }
       <CopyButton
         label="Copy the changes"

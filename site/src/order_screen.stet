@@ -1,18 +1,21 @@
 // A night's order, which a lead reads out to the restaurant.
+import calls { Seen }
 import icons { Icon }
 import locale
 import time { Date }
+import ../../src/marks { Effect }
 import ../../src/ticket { Ticket }
 import ./mark_dialog { MarkDialog }
+import ./open_order { OrderVisit, reading }
 import ./order_changes { OrderChanges, has_changes, never_phoned }
 import ./order_lines { CopyButton, SlipLine, line_text, night_is_over, one_line }
 import ./order_steps { OrderSteps }
 import ./parts { SoldOutList, dollars, night_title }
 import ./price_dialog { PriceDialog }
-import ./shell { Shell }
 
-view OrderScreen(night: Date) at "/orders/{night}" in Shell {
+view OrderScreen(night: Date) at "/orders/{night}" in OrderVisit {
   live order = await Server.ticket.for_night(night)
+  live lead = reading(@order)
 
   <title>"Order for {@order.live_town.town}"</title>
   <header>
@@ -22,14 +25,22 @@ view OrderScreen(night: Date) at "/orders/{night}" in Shell {
       <button class="ghost" on.click={Window.print()}><Icon name={icons.printer}/>"Print"</button>
     </div>
   </header>
-  if @order.is_tonight { <MenuActions order={@order}/> }
+  if @order.is_tonight {
+    <MenuActions order={@order} on.mark={await @lead.mark(value)}/>
+  }
   <div class="with-aside">
     <div class="stack">
-      if has_changes(@order) { <OrderChanges order={@order}/> }
+      if has_changes(@order) {
+        <OrderChanges order={@order} on.phoned={await @lead.record(:phoned)}/>
+      }
       <Slip order={@order}/>
     </div>
     if @order.is_tonight {
-      <OrderSteps live_town={@order.live_town} revision={@order.revision} town={@order.town}/>
+      <OrderSteps
+        live_town={@order.live_town}
+        town={@order.town}
+        on.tap={await @lead.record(value)}
+      />
     } else if not @order.live_town.is_placed {
       <p class="alert warning">"This order was never marked as placed."</p>
     }
@@ -37,7 +48,7 @@ view OrderScreen(night: Date) at "/orders/{night}" in Shell {
 }
 
 // This is above the order, so that it's in reach on a phone however long that is.
-view MenuActions(order: Ticket) {
+view MenuActions(order: Ticket, on.mark: Seen<Effect>) {
   var is_marking = false
   var is_pricing = false
 
@@ -52,6 +63,7 @@ view MenuActions(order: Ticket) {
     <MarkDialog
       town={order.town}
       ordered={order.lines.map(it => copy it.dish)}
+      on.mark={await on.mark(value)}
       on.close={@is_marking = false}
     />
   }

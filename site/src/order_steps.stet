@@ -4,13 +4,13 @@ import icons { Icon }
 import router
 import unicode
 import widgets/dialog
-import ../../src/orders { Edition }
+import ../../src/orders
 import ../../src/outlook { LiveTown, Outlook }
+import ./look { Tap }
 import ./parts { Deadline }
 
-pub view OrderSteps(live_town: LiveTown, revision: Int, town: Outlook) {
+pub view OrderSteps(live_town: LiveTown, town: Outlook, on.tap: Tap) {
   live decision = calls.deciding_on(live_town)
-  live placing = calls.deciding_on(Edition { live_town, revision })
   live number = dialable(town.listing.phone)
 
   action mark_canceled() {
@@ -19,7 +19,7 @@ pub view OrderSteps(live_town: LiveTown, revision: Int, town: Outlook) {
     question = "Has {live_town.restaurant} canceled the order?"
     detail = "Phone them first, or they'll still cook it. You can then choose another town."
     if await dialog.confirm(question, detail, accept: "Yes, it's canceled") {
-      await Server.orders.set_placed(@placing.seen, false)
+      await on.tap(:canceled)
     }
   }
 
@@ -48,9 +48,7 @@ pub view OrderSteps(live_town: LiveTown, revision: Int, town: Outlook) {
     if live_town.is_placed {
       <button class="ghost" on.click={mark_canceled()}>"It's been canceled"</button>
     } else {
-      <button class="primary" on.click={await Server.orders.set_placed(@placing.seen, true)}>
-        "I've placed the order"
-      </button>
+      <button class="primary" on.click={await on.tap(:placed)}>"I've placed the order"</button>
       <button class="ghost" on.click={call_off()}>"Call off and reopen picks"</button>
     }
   </aside>

@@ -6,6 +6,7 @@ import time { Date }
 import widgets/dialog
 import widgets/menus
 import ../../share/listing { max_towns }
+import ../../src/marks
 import ../../src/planning { TownPlan }
 import ../../src/towns { ListedTown }
 import ./choose_dialog { ChooseDialog }
@@ -97,7 +98,12 @@ view TownCard(plan: TownPlan, night: Date, live_id: Text?) {
     />
   }
   if @is_marking {
-    <MarkDialog town={@town} ordered={[]} on.close={@is_marking = false}/>
+    <MarkDialog
+      town={@town}
+      ordered={[]}
+      on.mark={await Server.marks.confirm(value)}
+      on.close={@is_marking = false}
+    />
   }
 }
 
