@@ -52,3 +52,77 @@ test "a label that another lead took off stays off, until it's ticked again" {
     expect saved_menu(it)[1].labels.has(:gluten_free) and warned(it).is_empty()
   })
 }
+
+type OwnEdit = tick_another | untick_and_tick | rename_and_tick | paste_afresh | price_only
+type TheirEdit = untick | untick_and_rename | untick_then_remove | replace_row
+type Reach = watching | no_signal | reloading | reopening
+
+fn take_off(it: Convoy, label: Label, way: TheirEdit) {
+  admin = signed_in("admin")
+  change_town(admin, it.salina, listing => {
+    listing.menu[1].labels = listing.menu[1].labels.filter(other => other != label)
+    if way is :untick_and_rename { listing.menu[1].name = "Texas chili" }
+    if way is :replace_row { listing.menu[1].id = 9 }
+  })
+
+  if way is :untick_then_remove {
+    change_town(admin, it.salina, listing => { _ = listing.menu.remove(1) })
+  }
+}
+
+test "whatever two leads do in a town's form, a label isn't put back by one who didn't see it off" (
+  is_vegan: Bool,
+  own: OwnEdit,
+  theirs: TheirEdit,
+  reach: Reach,
+  keeps_own: Bool,
+) {
+  set_time_limit(5m)
+  play_evening(() => {
+    (it, _) = chili_convoy()
+    label: Label = if is_vegan { :vegan } else { :gluten_free }
+    address = "/towns/{it.salina}/edit"
+    var tab = it.dana.open_tab(address)
+    tab.type("Price of dish 1", "26.00")
+    match own {
+      :tick_another => tab.click(label_box(2, :halal))
+      :untick_and_tick => {
+        for box in [label, label, Label.halal] { tab.click(label_box(2, box)) }
+      }
+      :rename_and_tick => {
+        tab.type("Dish 2", "House chili")
+        tab.click(label_box(2, :halal))
+      }
+      :paste_afresh => {
+        tab.click("Remove dish 2")
+        wait(1s)
+        tab.click("Paste a menu")
+        tab.type(css("textarea"), "Bean Chili 9.50 vegan, gluten-free")
+        tab.click("Add 1 dish")
+      }
+      :price_only => tab.type("Price of dish 2", "9.75")
+    }
+
+    wait(2s)
+    if reach is :no_signal { tab.set_network(:offline) }
+    if reach is :reopening { tab.close() }
+    take_off(it, label, theirs)
+    match reach {
+      :watching => {}
+      :no_signal => {
+        tab.click("Save")
+        tab.set_network(:ok)
+      }
+      :reloading => tab.reload()
+      :reopening => tab = it.dana.open_tab(address)
+    }
+
+    save_answering(tab, if keeps_own { "Keep mine" } else { "Use theirs" })
+    expect not saved_menu(it).any(dish => dish.name.contains("hili") and dish.labels.has(label))
+
+    // She can always finish if the dish was only unticked, and keeps her other edits.
+    if theirs is :untick and own is not :paste_afresh {
+      expect tab.address() == "/towns" and saved_menu(it)[0].price == 26.00
+    }
+  })
+}
