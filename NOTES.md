@@ -57,6 +57,7 @@
     nobody's pick or dish, and nothing that the kitchen was told.
 21. If an order changes while a lead is passing it on, they're asked to look again before it's
     recorded as what the kitchen was told.
+22. A label that one lead took off comes back only if a lead who has seen it off ticks it.
 
 ## Other rules
 - The convoy is in the mainland United States. Prices are in dollars, before tax and tip, and each
@@ -83,6 +84,9 @@
   is read at that price.
 - A town's form is kept on the lead's device until it's saved, canceled or discarded. It can't be
   saved while its paste box has text.
+- That form says under a dish which labels have been taken off it. If it still has one, whether
+  kept from before or pasted, Save unticks it, saves nothing and asks the lead to look again. To put
+  one back, they tick it and save without reloading. A new town starts with nothing taken off.
 - A fallback is a set of labels, and a dish has to have all of them. With none, any dish matches.
   A vegan dish also counts as vegetarian and dairy-free.
 - Of equally cheap dishes, a fallback gets the one that's first on the menu.

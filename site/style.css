@@ -112,6 +112,7 @@ fieldset[name=code] { display: contents }
   align-items: start;
 }
 .dish-fields input { width: 100% }
+.dish-fields .taken-off { grid-column: 1 / -1 }
 .paste-box { padding: 1rem; border-radius: var(--radius); background: var(--muted) }
 .label-boxes { display: flex; flex-wrap: wrap; gap: 0.375rem }
 .label-boxes label {

@@ -6,6 +6,7 @@ import server/members
 import server/private_rows { Private }
 import server/saved_state
 import server/store
+import ../share/dish_labels { DishLabel }
 import ../share/listing { Listing }
 import ../share/meals { Fallback, Meal, Serving, meal_for }
 import ../share/menu { Dish, DishName, Label, Labels, dishes_left }
@@ -27,7 +28,12 @@ pub data KitchenNote { text: NoteText }
 // `closes_at` is the moment of the listing's last orders, on the town's night. `sold_out` isn't
 // part of the listing, so a town's form can't change it or copy it. It may name dishes that have
 // left the menu.
-pub data Town { listing: Listing, closes_at: Moment, sold_out: List<DishName> = [] }
+pub data Town {
+  listing: Listing,
+  closes_at: Moment,
+  sold_out: List<DishName> = [],
+  taken_off: List<DishLabel> = [],  // The labels that edits have taken off, and that are still off.
+}
 
 pub fn Town.dishes_left(self) -> List<Dish> {
   // They stay in the menu's order, which decides between equally cheap dishes.

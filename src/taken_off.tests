@@ -57,10 +57,11 @@ type OwnEdit = tick_another | untick_and_tick | rename_and_tick | paste_afresh |
 type TheirEdit = untick | untick_and_rename | untick_then_remove | replace_row
 type Reach = watching | no_signal | reloading | reopening
 
-fn take_off(it: Convoy, label: Label, way: TheirEdit) {
+// The admin takes gluten-free off the chili.
+fn take_off(it: Convoy, way: TheirEdit) {
   admin = signed_in("admin")
   change_town(admin, it.salina, listing => {
-    listing.menu[1].labels = listing.menu[1].labels.filter(other => other != label)
+    listing.menu[1].labels = [:vegan]
     if way is :untick_and_rename { listing.menu[1].name = "Texas chili" }
     if way is :replace_row { listing.menu[1].id = 9 }
   })
@@ -70,8 +71,15 @@ fn take_off(it: Convoy, label: Label, way: TheirEdit) {
   }
 }
 
+fn paste_chili(tab: BrowserTab) {
+  tab.click("Remove dish 2")
+  wait(1s)
+  tab.click("Paste a menu")
+  tab.type(css("textarea"), "Bean Chili 9.50 vegan, gluten-free")
+  tab.click("Add 1 dish")
+}
+
 test "whatever two leads do in a town's form, a label isn't put back by one who didn't see it off" (
-  is_vegan: Bool,
   own: OwnEdit,
   theirs: TheirEdit,
   reach: Reach,
@@ -80,33 +88,26 @@ test "whatever two leads do in a town's form, a label isn't put back by one who 
   set_time_limit(5m)
   play_evening(() => {
     (it, _) = chili_convoy()
-    label: Label = if is_vegan { :vegan } else { :gluten_free }
     address = "/towns/{it.salina}/edit"
     var tab = it.dana.open_tab(address)
     tab.type("Price of dish 1", "26.00")
     match own {
       :tick_another => tab.click(label_box(2, :halal))
       :untick_and_tick => {
-        for box in [label, label, Label.halal] { tab.click(label_box(2, box)) }
+        for box in [Label.gluten_free, :gluten_free, :halal] { tab.click(label_box(2, box)) }
       }
       :rename_and_tick => {
         tab.type("Dish 2", "House chili")
         tab.click(label_box(2, :halal))
       }
-      :paste_afresh => {
-        tab.click("Remove dish 2")
-        wait(1s)
-        tab.click("Paste a menu")
-        tab.type(css("textarea"), "Bean Chili 9.50 vegan, gluten-free")
-        tab.click("Add 1 dish")
-      }
+      :paste_afresh => paste_chili(tab)
       :price_only => tab.type("Price of dish 2", "9.75")
     }
 
     wait(2s)
     if reach is :no_signal { tab.set_network(:offline) }
     if reach is :reopening { tab.close() }
-    take_off(it, label, theirs)
+    take_off(it, theirs)
     match reach {
       :watching => {}
       :no_signal => {
@@ -118,11 +119,47 @@ test "whatever two leads do in a town's form, a label isn't put back by one who 
     }
 
     save_answering(tab, if keeps_own { "Keep mine" } else { "Use theirs" })
-    expect not saved_menu(it).any(dish => dish.name.contains("hili") and dish.labels.has(label))
+    expect not saved_menu(it)
+      .any(dish => dish.name.contains("hili") and dish.labels.has(:gluten_free))
 
     // She can always finish if the dish was only unticked, and keeps her other edits.
     if theirs is :untick and own is not :paste_afresh {
       expect tab.address() == "/towns" and saved_menu(it)[0].price == 26.00
     }
+  })
+}
+
+test "a lead is shown what was taken off a dish that they've pasted, and can tick it again" {
+  play_evening(() => {
+    (it, _) = chili_convoy()
+    tab = it.dana.open_tab("/towns/{it.salina}/edit")
+    expect tab.count(css(".taken-off")) == 0
+    take_off(it, :untick)
+    tab.reload()
+    paste_chili(tab)
+    tab.click("Save")
+    expect tab.has_text(css("form"), "A label that was taken off Bean Chili has been unticked")
+    expect tab.texts(css(".taken-off")) == ["Taken off this dish: gluten-free."]
+    expect tab.is_checked(label_box(4, :vegan)) and not tab.is_checked(label_box(4, :gluten_free))
+
+    tab.click(label_box(4, :gluten_free))
+    save_answering(tab, "Keep mine")
+    expect saved_menu(it)[3].labels == [:vegan, :gluten_free]
+    tab.visit("/towns/{it.salina}/edit")
+    expect tab.count(css(".taken-off")) == 0
+  })
+}
+
+test "a lead's tick doesn't put a label back once it has been taken off a second time" {
+  play_evening(() => {
+    (it, _) = chili_convoy()
+    take_off(it, :untick)
+    tab = it.dana.open_tab("/towns/{it.salina}/edit")
+    for label in [Label.gluten_free, :halal] { tab.click(label_box(2, label)) }
+    change_town(it.dana, it.salina, listing => { listing.menu[1].labels = [:vegan, :gluten_free] })
+    wait(3s)
+    take_off(it, :untick)
+    save_answering(tab, "Keep mine")
+    expect saved_menu(it)[1].labels == [:vegan, :halal]
   })
 }

@@ -5,6 +5,7 @@ import unicode
 import zone
 import server/backend { Now, Staff, Tx }
 import server/store
+import ../share/dish_labels { DishLabel }
 import ../share/listing { Listing, max_towns }
 import ./access
 import ./nights { closing_time, night_of }
@@ -12,10 +13,12 @@ import ./state { Pick, State, Town }
 
 const remembered_towns = 300
 
-pub data ListedTown { key id: Text, listing: Listing }
+// `taken_off` is for the town's form. Dropping a town doesn't depend on it.
+pub data ListedTown { key id: Text, listing: Listing, taken_off: List<DishLabel> = [] }
 
 export query one(staff: Staff, db: State, now: Now, id: Text) -> ListedTown {
-  ListedTown { id, listing: access.town(db, access.lead(staff), night_of(now), id).listing }
+  town = access.town(db, access.lead(staff), night_of(now), id)
+  ListedTown { id, listing: town.listing, taken_off: town.taken_off }
 }
 
 // Menus to start from, since a convoy passes through the same towns all season. This has each
@@ -57,13 +60,22 @@ export mutation update(
   id: Text,
   change: Edit<Listing>,
 ) -> Listing {
+  spec key = (night_of((old tx).now), id)
+
+  // Every edit is in the record of labels that have been taken off.
+  claim if succeeds and (old db).towns.row(key) is some(was) {
+    db.towns.row(key) is some(now)
+      and now.taken_off == dish_labels.taken_off(was.taken_off, was.listing.menu, now.listing.menu)
+  }
+
   night = night_of(tx.now)
   db.check_not_frozen(night)
   town = access.town(db, access.lead(staff), night, id)
   listing = change.over(town.listing)
   check_last_orders(night, listing)
   closes_at = closing_time(night, listing.last_orders, listing.zone)
-  db.towns.put((night, id), Town { ..town, listing, closes_at })
+  taken_off = dish_labels.taken_off(town.taken_off, town.listing.menu, listing.menu)
+  db.towns.put((night, id), Town { ..town, listing, closes_at, taken_off })
   listing
 }
 
@@ -84,7 +96,7 @@ export mutation drop(staff: Staff, edit db: State, edit tx: Tx, seen: Seen<Liste
   (night, id) = (night_of(tx.now), seen.value.id)
   db.check_not_frozen(night)
   town = access.town(db, access.lead(staff), night, id)
-  seen.check_unchanged(ListedTown { id, listing: town.listing })
+  seen.check_unchanged(ListedTown { ..seen.value, listing: town.listing })
   db.towns.remove((night, id))
   remove_picks(edit db.picks, night, id)
 }

@@ -2,11 +2,19 @@
 import calls
 import editing { Draft }
 import icons { Icon }
+import locale
+import ../../share/dish_labels { DishLabel }
 import ../../share/menu { Dish, Label, Labels, Menu }
 import ./pasted_menu { PastedDish, read_line }
 
 // `pasted_text` is what's in the paste box, and isn't part of the menu until it has been added.
-pub view MenuFields(edit dishes: Draft<Menu>, edit pasted_text: Text) {
+// `on.tick` hears of each label that the lead ticks while it's shown as taken off.
+pub view MenuFields(
+  edit dishes: Draft<Menu>,
+  edit pasted_text: Text,
+  taken_off: List<DishLabel>,
+  on.tick: DishLabel,
+) {
   var is_pasting = false
 
   fn close_paste_box() {
@@ -36,7 +44,13 @@ pub view MenuFields(edit dishes: Draft<Menu>, edit pasted_text: Text) {
       <p>"List whole meals only, since a fallback gets the cheapest dish that matches it."</p>
     </hgroup>
     for i, _ in @dishes {
-      <DishFields dish={edit @dishes[i]} number={i + 1} on.remove={_ = @dishes.remove(i)}/>
+      <DishFields
+        dish={edit @dishes[i]}
+        number={i + 1}
+        taken_off={taken_off}
+        on.tick={on.tick(value)}
+        on.remove={_ = @dishes.remove(i)}
+      />
     }
     <div class="row">
       <button type="button" on.click={add_dish()}><Icon name={icons.plus}/>"Add a dish"</button>
@@ -56,10 +70,44 @@ pub fn check_all_added(pasted_text: Str) {
   }
 }
 
+// Unticks each label that has been taken off, unless the lead has `ticked` it since. Returns the
+// dishes that it changed.
+pub fn untick_taken_off(
+  edit dishes: Draft<Menu>,
+  taken_off: [DishLabel],
+  ticked: [DishLabel],
+) -> List<Text> {
+  var changed = List<Text>()
+  for edit dish in dishes {
+    unseen = labels_off(dish, taken_off).filter(it => not it.is_among(ticked)).map(it => it.label)
+    labels = dish.labels.value() else []
+    if labels.any(label => unseen.has(label)) {
+      dish.labels.set(labels.filter(label => not unseen.has(label)))
+      changed.push(dish.name.text())
+    }
+  }
+
+  changed
+}
+
+fn labels_off(dish: Draft<Dish>, taken_off: [DishLabel]) -> List<DishLabel> {
+  if taken_off.is_empty() { return [] }
+  possible = dish_labels.of_dish(dish.id.value() else 0, dish.name.text(), Label.all)
+  possible.filter(it => it.is_among(taken_off))
+}
+
 // Two leads may add rows at once, and a row mustn't get an id that another has had.
 fn new_dish_id() -> Int { Random.below(1 << 50) }
 
-view DishFields(edit dish: Draft<Dish>, number: Int, on.remove) {
+view DishFields(
+  edit dish: Draft<Dish>,
+  number: Int,
+  taken_off: List<DishLabel>,
+  on.tick: DishLabel,
+  on.remove,
+) {
+  live off = labels_off(@dish, taken_off)
+
   <div class="dish-fields">
     <div>
       <input
@@ -77,7 +125,11 @@ view DishFields(edit dish: Draft<Dish>, number: Int, on.remove) {
         value={edit @dish.price}
       />
     </div>
-    <LabelBoxes labels={edit @dish.labels} title="Labels of dish {number}"/>
+    <LabelBoxes
+      labels={edit @dish.labels}
+      title="Labels of dish {number}"
+      on.tick={if @off.first_where(it => it.label == value) is some(it) { on.tick(it) }}
+    />
     <button
       type="button"
       class="ghost icon"
@@ -86,13 +138,26 @@ view DishFields(edit dish: Draft<Dish>, number: Int, on.remove) {
     >
       <Icon name={icons.x}/>
     </button>
+    if not @off.is_empty() {
+      <small class="warning taken-off">
+        "Taken off this dish: {locale.list(@off.map(it => Text(it.label.word)))}."
+      </small>
+    }
   </div>
 }
 
-pub view LabelBoxes(edit labels: Draft<Labels>, title: Str) {
+pub view LabelBoxes(edit labels: Draft<Labels>, title: Str, on.tick: Label) {
   <div class="label-boxes" role="group" aria-label={title}>
     for label in Label.all {
-      <label><input type="checkbox" value={label.name} checked={edit @labels}/>{label.word}</label>
+      <label>
+        <input
+          type="checkbox"
+          value={label.name}
+          checked={edit @labels}
+          on.change={if checked { on.tick(label) }}
+        />
+        {label.word}
+      </label>
     }
   </div>
 }

@@ -1,13 +1,16 @@
 // The screens on which a lead adds a town, or changes one.
+import calls { Edit }
 import drafts
 import editing { Draft }
+import locale
 import router
 import text_search
 import widgets/combobox
+import ../../share/dish_labels { DishLabel }
 import ../../share/listing { Listing, TimeZone }
 import ../../src/towns
 import ./layout { Field }
-import ./menu_editor { MenuFields, check_all_added }
+import ./menu_editor { MenuFields, check_all_added, untick_taken_off }
 import ./shell { Shell }
 
 view NewTown() at "/towns/new" in Shell {
@@ -30,7 +33,8 @@ view NewTown() at "/towns/new" in Shell {
       router.push("/towns")
     }
   >
-    <ListingFields listing={edit @draft} pasted_text={edit @pasted_text}/>
+    <PlaceFields listing={edit @draft}/>
+    <MenuFields dishes={edit @draft.menu} pasted_text={edit @pasted_text} taken_off={[]}/>
     <drafts.Autosave name="town"/>
     <Buttons label="Add to tonight"/>
   </form>
@@ -65,6 +69,25 @@ view EditTown(id: Text) at "/towns/{id}/edit" in Shell {
   live town = await Server.towns.one(id)
   var draft = Draft.of(@town.listing)
   var pasted_text = ""
+  var ticked: List<DishLabel> = []  // Those that this lead has put back, having seen them off.
+
+  // A tick doesn't count for the next time that its label is taken off.
+  task forget_ticks {
+    restart on @town.taken_off
+
+    taken_off = @town.taken_off
+    @ticked.retain(it => it.is_among(taken_off))
+  }
+
+  fn save(unticked: List<Text>, change: Edit<Listing>) {
+    if not unticked.is_empty() {
+      fail calls.invalid(
+        "A label that was taken off {locale.list(unticked)} has been unticked here too. Have another look."
+      )
+    }
+
+    await Server.towns.update(@town.id, change)
+  }
 
   <title>"Edit {@town.listing.town}"</title>
   <hgroup>
@@ -77,17 +100,24 @@ view EditTown(id: Text) at "/towns/{id}/edit" in Shell {
     key={@town.id}
     on.submit={
       check_all_added(@pasted_text)
-      await Server.towns.update(@town.id, form)
+      unticked = untick_taken_off(edit @draft.menu, @town.taken_off, @ticked)
+      await save(unticked, form)
       router.push("/towns")
     }
   >
-    <ListingFields listing={edit @draft} pasted_text={edit @pasted_text}/>
+    <PlaceFields listing={edit @draft}/>
+    <MenuFields
+      dishes={edit @draft.menu}
+      pasted_text={edit @pasted_text}
+      taken_off={@town.taken_off}
+      on.tick={@ticked.push(value)}
+    />
     <drafts.Autosave name="town"/>
     <Buttons label="Save"/>
   </form>
 }
 
-view ListingFields(edit listing: Draft<Listing>, edit pasted_text: Text) {
+view PlaceFields(edit listing: Draft<Listing>) {
   <div class="card place-fields">
     <Field label="Town" value={edit @listing.town} required/>
     <Field label="Restaurant" value={edit @listing.restaurant} required/>
@@ -100,7 +130,6 @@ view ListingFields(edit listing: Draft<Listing>, edit pasted_text: Text) {
       </select>
     </label>
   </div>
-  <MenuFields dishes={edit @listing.menu} pasted_text={edit @pasted_text}/>
 }
 
 view Buttons(label: Str) {
