@@ -37,6 +37,7 @@ table Cost | price: Price {
   dear     | 30.25
 }
 
+type Spelling = upper | lower | padded | trimmed
 type Diet = unset | anything | vegetarian | gluten_free
 type Row = Int where 0 <= it <= 3
 
@@ -47,6 +48,7 @@ type Step =
   | toggle_on_road(Person)
   | make_cheap(Place, Row)
   | rename(Place, Row)
+  | respell(Place, Row, Spelling)
   | relabel(Place, Labels)
   | remove_and_readmit_bo
   | choose(Place)
@@ -86,6 +88,9 @@ fn Diet.allows(self, dish: Dish) -> Bool {
   }
 }
 
+// What tells one dish from another.
+fn plain(name: Str) -> Text { name.trim().lower_ascii() }
+
 fn labels_lost(picked: Dish, served: Dish) -> List<Label> {
   var left: List<Label> = served.labels
   if left.has(:vegan) { left += [Label.vegetarian, Label.dairy_free] }
@@ -100,8 +105,8 @@ fn Model.dinners(self, place: Place) -> List<Dinner> {
     member = members[Int(person)]
     var best: Int? = none
     for row, dish in dishes {
-      if @sold_out.has((place, Text(dish.name))) { continue }
-      if member.picks.get(place) is some(picked) and picked.name == dish.name {
+      if @sold_out.has((place, plain(dish.name))) { continue }
+      if member.picks.get(place) is some(picked) and plain(picked.name) == plain(dish.name) {
         return Dinner { person, dish, lost_labels: labels_lost(picked, dish) }
       }
 
@@ -123,7 +128,7 @@ fn Model.dish(self, place: Place, row: Row) -> Dish {
 }
 
 fn Model.is_sold_out(self, place: Place, row: Row) -> Bool {
-  @sold_out.has((place, Text(@dish(place, row).name)))
+  @sold_out.has((place, plain(@dish(place, row).name)))
 }
 
 // Returns whether the step is accepted.
@@ -143,7 +148,8 @@ fn Model.apply(edit self, step: Step) -> Bool {
     :toggle_on_road(person) if is_thawed => {
       @members[Int(person)].is_on_road = not @members[Int(person)].is_on_road
     }
-    :make_cheap(place, _) | :rename(place, _) | :relabel(place, _) if is_thawed => {
+    :make_cheap(place, _) | :rename(place, _) | :respell(place, _, _) | :relabel(place, _)
+        if is_thawed => {
       @listings[Int(place)] = edited(@listings[Int(place)], step)
     }
     :remove_and_readmit_bo => {
@@ -156,7 +162,7 @@ fn Model.apply(edit self, step: Step) -> Bool {
     }
     :toggle_sold_out(place, row) if is_thawed or @chosen == place => {
       if row >= @listings[Int(place)].menu.size { return false }
-      key = (place, Text(@dish(place, row).name))
+      key = (place, plain(@dish(place, row).name))
       if @sold_out.has(key) { _ = @sold_out.swap_remove(key) } else { @sold_out.add(key) }
     }
     :correct(row, cost) => {
@@ -181,6 +187,15 @@ fn edited(listing: Listing, step: Step) -> Listing {
   match step {
     :make_cheap(_, row) if row < dishes.size => dishes[row].price = 5.00
     :rename(_, row) if row < dishes.size => dishes[row].name = "Special {row}"
+    :respell(_, row, spelling) if row < dishes.size => {
+      name = copy dishes[row].name
+      dishes[row].name = match spelling {
+        :upper => name.upper_ascii()
+        :lower => name.lower_ascii()
+        :padded => " {name} "
+        :trimmed => Text(name.trim())
+      }
+    }
     :relabel(_, labels) => {
       for edit dish in dishes { dish.labels = labels }
     }
@@ -222,7 +237,7 @@ fn Scene.apply(edit self, model: Model, step: Step) -> Bool {
       is_on_road = not model.members[Int(person)].is_on_road
       is_accepted(@clients[Int(person)], Server.crew.set_on_road(is_on_road))
     }
-    :make_cheap(place, _) | :rename(place, _) | :relabel(place, _) => {
+    :make_cheap(place, _) | :rename(place, _) | :respell(place, _, _) | :relabel(place, _) => {
       was = model.listings[Int(place)]
       is_accepted(dana, Server.towns.update(@town_ids[Int(place)], Edit.of(was, edited(was, step))))
     }
@@ -327,6 +342,11 @@ fn Scene.compare(self, model: Model) {
     for it in dinners {
       own = screens[Int(it.person)].towns[Int(place)]
       expect own.meal.dish() == it.dish and own.lost_labels == it.lost_labels
+      expect own.meal is not :picked(_) or own.picked == it.dish?.name
+    }
+
+    for row, dish in model.listings[Int(place)].menu {
+      expect plan.town.sold_out.has(dish.name) == model.is_sold_out(place, Row(row))
     }
   }
 
@@ -390,6 +410,20 @@ test "the server agrees with the model about lost labels" (
   set_time_limit(5m)
   setup: List<Step> = Person.all.map(person => Step.pick(person, last, rows[Int(person)]))
   play_steps(setup + [:relabel(last, labels)] + steps + [:choose(last)])
+}
+
+// Few would respell a dish that's picked or marked, so here they all are, after both.
+test "the server agrees with the model about respelled dishes" (
+  rows: [Row; 3],
+  marked: Row,
+  spellings: [Spelling; 4],
+  steps: Steps,
+) with scenarios {
+  set_time_limit(5m)
+  var setup: List<Step> = Person.all.map(person => Step.pick(person, :salina, rows[Int(person)]))
+  setup += [Step.relabel(:salina, [:vegan]), :toggle_sold_out(:salina, marked)]
+  for row, spelling in spellings { setup.push(:respell(:salina, Row(row), spelling)) }
+  play_steps(setup + steps + [:choose(:salina), :toggle_sold_out(:salina, marked)])
 }
 
 type Call = mark(Row) | correct(Row, Cost) | phone_changes | toggle_placed | remove_and_readmit_bo
