@@ -58,6 +58,8 @@
 21. If an order changes while a lead is passing it on, they're asked to look again before it's
     recorded as what the kitchen was told.
 22. A label that one lead took off comes back only if a lead who has seen it off ticks it.
+23. Changing only the capitals in a dish's name, or the spaces at its ends, changes nobody's dinner
+    and no mark.
 
 ## Other rules
 - The convoy is in the mainland United States. Prices are in dollars, before tax and tip, and each
@@ -91,6 +93,8 @@
   A vegan dish also counts as vegetarian and dairy-free.
 - Of equally cheap dishes, a fallback gets the one that's first on the menu.
 - A fallback, a kitchen note and being off the road all last from night to night. Picks don't.
+- A name that differs only in capitals, or in spaces at its ends, is the same dish. It keeps its
+  picks, their warnings and its mark, and is shown as newly spelled. Any other change is a rename.
 - A pick is of a dish's name. If that dish is renamed or removed, the pick no longer counts, and its
   owner is told.
 - A pick that loses a label stands, with a warning in place of its green tick. Its picker sees that
@@ -130,6 +134,8 @@
 - An order from before there were marks has lost the fallback of anyone who had left the crew by the
   upgrade. If they had a fallback's dish, they keep it, and while it's sold out they get the
   cheapest with all of its labels. If they had a pick, they're missing while that's sold out.
+- An order that an earlier release chose left out the picks and marks of a respelled dish. It keeps
+  its meals until its next mark, whose question shows who would then move.
 
 ### Corrected prices
 - A lead corrects the price of any dish on the live town's menu from its order, within the limits of

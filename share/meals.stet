@@ -1,5 +1,5 @@
 // What one person gets from one town's menu.
-import ./menu { Dish, Labels, dish_named }
+import ./menu { Dish, Labels, dish_named, dish_spelled, is_same_name }
 
 // Any dish that has all of these labels will do.
 pub data Fallback { labels: Labels = [] }
@@ -58,13 +58,13 @@ pub fn Meal.dish(self) -> Dish? {
 pub fn Meal.at_prices(self, dishes: [Dish]) -> Meal {
   claim match (self, result) {
     (:picked(was), :picked(now)) | (:fallback(was), :fallback(now)) => {
-      now == Dish { ..was, price: now.price } and dish_named(dishes, now.name)?.price == now.price
+      now == Dish { ..was, price: now.price } and dish_spelled(dishes, now.name)?.price == now.price
     }
     else => self is :missing and result is :missing
   }
 
   dish = @dish() else return :missing
-  listed = dish_named(dishes, dish.name) else panic("a live town's dishes stay on its menu")
+  listed = dish_spelled(dishes, dish.name) else panic("a live town's dishes stay on its menu")
   priced = Dish { ..dish, price: listed.price }
   if self is :picked(_) { :picked(priced) } else { :fallback(priced) }
 }
@@ -85,13 +85,13 @@ pub fn Fallback.description(self) -> Text {
   if words.is_empty() { "any dish" } else { "any {words.join(", ")} dish" }
 }
 
-// `pick` is the name of a dish, which may have been taken off the menu since.
+// `pick` is the name of a dish, which may have been respelled or taken off the menu since.
 pub fn meal_for(dishes: [Dish], pick: Str?, fallback: Fallback?) -> Meal {
-  spec has_pick = pick is some(name) and any dish in dishes { dish.name == name }
+  spec has_pick = pick is some(name) and any dish in dishes { is_same_name(dish.name, name) }
   spec has_match = fallback is some(wanted) and any dish in dishes { suits(dish, wanted) }
 
   claim match result {
-    :picked(dish) => dishes.has(dish) and pick is some(name) and dish.name == name
+    :picked(dish) => dishes.has(dish) and pick is some(name) and is_same_name(dish.name, name)
     :fallback(dish) => not has_pick
       and fallback is some(wanted)
       and dishes.has(dish)
@@ -130,4 +130,51 @@ spec fn suits(dish: Dish, fallback: Fallback) -> Bool {
     dish.labels.has(label)
       or (dish.labels.has(:vegan) and (label == :vegetarian or label == :dairy_free))
   }
+}
+
+// Changing only how a menu's dishes are spelled changes nobody's meal, and nothing that's sold out.
+pub proof fn spelling_changes_no_meal(
+  was: [Dish],
+  now: [Dish],
+  sold_out: [menu.DishName],
+  pick: Text?,
+  fallback: Fallback?,
+) {
+  require is_respelling(was, now)
+
+  spec before = meal_for(menu.dishes_left(was, sold_out), pick, fallback)
+  spec after = meal_for(menu.dishes_left(now, sold_out), pick, fallback)
+  claim every i, dish in was {
+    menu.has_name(sold_out, dish.name) == menu.has_name(sold_out, now[i].name)
+  }
+
+  claim match (before, after) {
+    (:picked(a), :picked(b)) | (:fallback(a), :fallback(b)) => is_respelled(a, b)
+    else => before is :missing and after is :missing
+  }
+
+  filter_keeps_respelling(was, now, dish => not menu.has_name(sold_out, dish.name))
+  (left, respelled) = (menu.dishes_left(was, sold_out), menu.dishes_left(now, sold_out))
+  prove is_respelling(left, respelled)
+  if fallback is some(wanted) {
+    filter_keeps_respelling(left, respelled, dish => wanted.matches(dish))
+  }
+}
+
+proof fn filter_keeps_respelling(was: [Dish], now: [Dish], keeps: fn(Dish) -> Bool) {
+  require is_respelling(was, now) and every i, dish in was { keeps(dish) == keeps(now[i]) }
+
+  claim is_respelling(was.filter(keeps), now.filter(keeps))
+
+  if was.size > 0 {
+    filter_keeps_respelling(was[..was.size - 1], now[..now.size - 1], keeps)
+  }
+}
+
+spec fn is_respelled(was: Dish, now: Dish) -> Bool {
+  now == Dish { ..was, name: now.name } and is_same_name(was.name, now.name)
+}
+
+spec fn is_respelling(was: [Dish], now: [Dish]) -> Bool {
+  was.size == now.size and every i, dish in was { is_respelled(dish, now[i]) }
 }

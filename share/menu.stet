@@ -39,12 +39,26 @@ pub fn Dish.counts_as(self, label: Label) -> Bool {
 // For comparing dishes in all but their prices.
 pub fn Dish.unpriced(self) -> Dish { Dish { ..self, price: 0.00 } }
 
-pub fn dish_named(menu: [Dish], name: Str) -> Dish? { menu.first_where(dish => dish.name == name) }
+// A pick or a mark may have been made before its dish's capitals or end spaces were changed.
+pub fn is_same_name(a: Str, b: Str) -> Bool {
+  unicode.equals_no_case(unicode.trim(a), unicode.trim(b))
+}
+
+pub fn has_name(names: [DishName], name: Str) -> Bool { names.any(it => is_same_name(it, name)) }
+
+pub fn dish_named(menu: [Dish], name: Str) -> Dish? {
+  menu.first_where(dish => is_same_name(dish.name, name))
+}
+
+// This is only for a name from a live order, since its menu's spelling is frozen.
+pub fn dish_spelled(menu: [Dish], name: Str) -> Dish? {
+  menu.first_where(dish => dish.name == name)
+}
 
 // The dishes that can be picked, or given as a fallback, in the menu's order.
 pub fn dishes_left(menu: [Dish], sold_out: [DishName]) -> List<Dish> {
-  claim every dish in result { menu.has(dish) and not sold_out.has(dish.name) }
-  claim every dish in menu { result.has(dish) or sold_out.has(dish.name) }
+  claim every dish in result { menu.has(dish) and not has_name(sold_out, dish.name) }
+  claim every dish in menu { result.has(dish) or has_name(sold_out, dish.name) }
 
-  menu.filter(dish => not sold_out.has(dish.name))
+  menu.filter(dish => not has_name(sold_out, dish.name))
 }

@@ -3,7 +3,7 @@ import calls { Seen }
 import time { Date }
 import server/backend { Now, Staff, Tx }
 import ../share/meals { Serving, missing_ids, missing_names }
-import ../share/menu { DishName, Label, dish_named }
+import ../share/menu { DishName, Label, dish_named, is_same_name }
 import ./access { Viewer }
 import ./nights { night_of }
 import ./state { State, Town, are_lost_labels }
@@ -32,8 +32,25 @@ export mutation confirm(staff: Staff, edit db: State, edit tx: Tx, seen: Seen<Ef
     (old db).towns.row(key) is some(was)
       and db.towns.row(key) is some(now)
       and every name: DishName {
-        now.sold_out.has(name)
-          == if name == mark_made.dish { mark_made.is_sold_out } else { was.sold_out.has(name) }
+        now.is_sold_out(name)
+          == if is_same_name(name, mark_made.dish) {
+            mark_made.is_sold_out
+          } else {
+            was.is_sold_out(name)
+          }
+      }
+  }
+
+  // The town keeps its menu, and its order is worked out again with the new marks.
+  claim db.orders.differs_only_at((old db).orders, key.0)
+  claim if succeeds and (old db).towns.row(key) is some(was) and db.towns.row(key) is some(now) {
+    identical(now, Town { ..was, sold_out: now.sold_out })
+      and now.sold_out != was.sold_out
+      and match (old db).orders.row(key.0) {
+        some(live) => live.town_id == key.1
+          and db.orders.row(key.0) is some(later)
+          and identical(later, (old db).order_with_marks(key.0, live, now))
+        none => db.orders.row(key.0) is none
       }
   }
 
@@ -53,7 +70,7 @@ export mutation confirm(staff: Staff, edit db: State, edit tx: Tx, seen: Seen<Ef
 
   (viewer, night, mark) = (access.lead(staff), night_of(tx.now), seen.value.mark)
   town = town_to_mark(db, viewer, night, mark)
-  if town.sold_out.has(mark.dish) == mark.is_sold_out {
+  if town.is_sold_out(mark.dish) == mark.is_sold_out {
     fail calls.invalid("{mark.dish} has already been marked that way. Have another look.")
   }
 
@@ -82,7 +99,10 @@ fn town_to_mark(db: State, viewer: Viewer, night: Date, mark: Mark) -> Town {
 }
 
 fn with_mark(town: Town, mark: Mark) -> Town {
-  var sold_out = town.sold_out.filter(name => name != mark.dish)
+  claim identical(result, Town { ..town, sold_out: result.sold_out })
+  claim result.is_sold_out(mark.dish) == mark.is_sold_out
+
+  var sold_out = town.sold_out.filter(name => not is_same_name(name, mark.dish))
   if mark.is_sold_out { sold_out.push(mark.dish) }
   Town { ..town, sold_out }
 }
@@ -135,8 +155,8 @@ spec fn may_mark(db: State, staff: Staff, now: Moment, effect: Effect) -> Bool {
   (viewer, night, mark) = (access.lead(staff), night_of(now), effect.mark)
   db.towns.row((night, mark.town_id)) is some(town)
     and (db.orders.row(night) is none or db.orders.row(night)?.town_id == mark.town_id)
-    and (any dish in town.listing.menu { dish.name == mark.dish })
-    and town.sold_out.has(mark.dish) != mark.is_sold_out
+    and (any dish in town.listing.menu { is_same_name(dish.name, mark.dish) })
+    and town.is_sold_out(mark.dish) != mark.is_sold_out
     and effect == effect_of(db, viewer, night, mark, town)
 }
 

@@ -12,7 +12,7 @@ import ./state { State }
 pub data Outlook {
   key id: Text,
   listing: Listing,
-  sold_out: List<DishName>,
+  sold_out: List<DishName>,  // Just those on the menu, in its order and as it spells them.
   minutes_left: Int,
   fed: Int,
   unfed: List<Text>,
@@ -28,7 +28,9 @@ pub fn Outlook.new(db: State, viewer: Viewer, night: Date, id: Str, now: Now) ->
   time_left = min(town.closes_at, nights.end_of(night)) - now
   minutes_left = max(0, time_left.micros().ceil_div(60_000_000))
   access.Headcount { fed, unfed } = access.headcount(db, viewer, night, id)
-  Outlook { id, listing: town.listing, sold_out: town.sold_out, minutes_left, fed, unfed }
+  sold_out =
+    town.listing.menu.filter(dish => town.is_sold_out(dish.name)).map(dish => copy dish.name)
+  Outlook { id, listing: town.listing, sold_out, minutes_left, fed, unfed }
 }
 
 // Each query that sends an Outlook claims this of it.
@@ -47,7 +49,8 @@ pub spec fn Outlook.is_true(self, db: State, night: Date, now: Moment) -> Bool {
   order = db.order_in(night, @id, town)
   counts_heads =
     @unfed == missing_names(order) and @fed == order.count(it => it.meal is not :missing)
-  @listing == town.listing and @sold_out == town.sold_out and counts_down and counts_heads
+  marked = town.listing.menu.filter(dish => town.is_sold_out(dish.name)).map(dish => dish.name)
+  @listing == town.listing and @sold_out == marked and counts_down and counts_heads
 }
 
 // What a lead's choice of a town depends on. It doesn't matter if someone has switched dishes. Two

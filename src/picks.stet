@@ -3,7 +3,7 @@ import calls
 import time { Date }
 import server/backend { Now, Tx, User }
 import ../share/meals { Meal }
-import ../share/menu { Dish, Label, dish_named }
+import ../share/menu { Dish, Label, dish_named, is_same_name }
 import ./access { Viewer }
 import ./crew { Preferences }
 import ./nights { night_of }
@@ -11,8 +11,8 @@ import ./outlook { LiveTown, Outlook }
 import ./roles { Role }
 import ./state { Pick, State, are_lost_labels }
 
-// `picked` may name a dish that has left the menu. `lost_labels` are those that it had when they
-// picked it, and doesn't have now.
+// `picked` is spelled as on the menu, unless it has left it. `lost_labels` are those that it had
+// when they picked it, and doesn't have now.
 pub data MyTown { town: Outlook, picked: Text?, lost_labels: List<Label>, meal: Meal }
 
 pub data MyNight {
@@ -88,7 +88,9 @@ pub fn my_town(db: State, viewer: Viewer, night: Date, id: Str, now: Now) -> MyT
 
   (pick, meal) = (access.own_pick(db, viewer, night, id), access.own_meal(db, viewer, night, id))
   lost_labels = access.lost_labels(db, viewer, night, id, viewer.id, meal)
-  MyTown { town: Outlook(db, viewer, night, id, now), picked: pick?.dish, lost_labels, meal }
+  town = Outlook(db, viewer, night, id, now)
+  picked = pick.map(it => Text(dish_named(town.listing.menu, it.dish)?.name else it.dish))
+  MyTown { town, picked, lost_labels, meal }
 }
 
 spec fn shows_own_meal(shown: MyTown, db: State, night: Date, person_id: Text) -> Bool {
@@ -111,7 +113,10 @@ export mutation set(user: User, edit db: State, edit tx: Tx, town_id: Text, dish
   claim succeeds == may_pick(old db, user, tx.now, town_id, dish)
   claim if succeeds {
     saved = db.picks.row((night_of(tx.now), town_id, tx.user_id))
-    saved?.dish == dish?.name and saved?.labels == dish?.labels
+    match (saved, dish) {
+      (some(pick), some(seen)) => is_same_name(pick.dish, seen.name) and pick.labels == seen.labels
+      else => saved is none and dish is none
+    }
   }
 
   claim db.picks.differs_only_at((old db).picks, (night_of(tx.now), town_id, tx.user_id))
@@ -126,12 +131,11 @@ export mutation set(user: User, edit db: State, edit tx: Tx, town_id: Text, dish
 
   key = (night, town_id, tx.user_id)
   if dish is some(seen) {
-    if dish_named(town.listing.menu, seen.name) is none {
-      fail calls.invalid("{seen.name} is no longer on the menu.")
-    }
+    listed = dish_named(town.listing.menu, seen.name)
+      else fail calls.invalid("{seen.name} is no longer on the menu.")
 
-    if town.sold_out.has(seen.name) { fail calls.invalid("{seen.name} has sold out.") }
-    db.picks.put(key, Pick { dish: seen.name, labels: seen.labels })
+    if town.is_sold_out(listed.name) { fail calls.invalid("{listed.name} has sold out.") }
+    db.picks.put(key, Pick { dish: listed.name, labels: seen.labels })
   } else {
     db.picks.remove(key)
   }
@@ -144,6 +148,8 @@ spec fn may_pick(db: State, user: User, now: Moment, town_id: Text, dish: Dish?)
     and db.towns.row((night_of(now), town_id)) is some(town)
     and now < town.closes_at
     and (dish is none or any listed in town.listing.menu {
-      dish?.name == listed.name and not town.sold_out.has(listed.name)
+      dish is some(seen)
+        and is_same_name(listed.name, seen.name)
+        and not town.is_sold_out(listed.name)
     })
 }

@@ -4,7 +4,7 @@ import time { Date }
 import server/backend { Now, User }
 import server/private_rows { Private }
 import ../share/meals { Serving, missing_names }
-import ../share/menu { Labels }
+import ../share/menu { Labels, is_same_name }
 import ./access { Viewer }
 import ./account { Me }
 import ./history { Stop }
@@ -210,7 +210,7 @@ pub proof fn dish_is_hidden(
 spec fn picks_from_menu(db: State, key: (Date, Text, Text)) -> Bool {
   db.towns.row((key.0, key.1)) is some(town)
     and db.picks.row(key) is some(pick)
-    and any dish in town.dishes_left() { dish.name == pick.dish }
+    and any dish in town.dishes_left() { is_same_name(dish.name, pick.dish) }
 }
 
 proof fn same_missing(a: [Serving], b: [Serving]) {

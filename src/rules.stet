@@ -155,7 +155,7 @@ pub fn picked_from_menu(before: State, after: State) -> Bool {
   after.picks.all_changes(before.picks, (key, _, now) => {
     pick = now else return true
     town = after.towns.get((key.0, key.1)) else return false
-    town.listing.menu.any(dish => dish.name == pick.dish) and not town.sold_out.has(pick.dish)
+    town.listing.menu.any(dish => dish.name == pick.dish) and not town.is_sold_out(pick.dish)
   })
 }
 
@@ -238,7 +238,7 @@ fn chosen_menu(db: State, night: Date) -> List<Dish>? {
   order.chosen_menu else (try db.towns.get((night, order.town_id))).listing.menu
 }
 
-// This compares names itself, so that it doesn't share a mistake with `dishes_left`. The next rule
+// This looks for marks itself, so that it doesn't share a mistake with `dishes_left`. The next rule
 // stops anyone's dish from changing at any other time.
 pub fn no_sold_out_meal(before: State, after: State) -> Bool {
   after.orders.all_changes(before.orders, (night, was, now) => {
@@ -252,7 +252,7 @@ pub fn no_sold_out_meal(before: State, after: State) -> Bool {
 }
 
 fn avoids_marks(order: Order, town: Town) -> Bool {
-  order.servings.all(it => not (it.meal.dish() is some(dish) and town.sold_out.has(dish.name)))
+  order.servings.all(it => not (it.meal.dish() is some(dish) and town.is_sold_out(dish.name)))
 }
 
 pub fn meals_follow_marks(before: State, after: State) -> Bool {
@@ -265,7 +265,7 @@ pub fn meals_follow_marks(before: State, after: State) -> Bool {
     and after.towns.all_changes(before.towns, (key, _, now) => {
       (some(order), some(town)) = (after.orders.get(key.0), now) else return true
       chosen = chosen_menu(after, key.0) else return false
-      dishes = chosen.filter(dish => not town.sold_out.has(dish.name))
+      dishes = chosen.filter(dish => not town.is_sold_out(dish.name))
       order.town_id != key.1 or not is_marked(before, after, key) or order.servings.all(it => {
         pick = after.picks.get((key.0, key.1, it.person_id))
         it.meal.unpriced() == meal_for(dishes, pick?.dish, after.fallback_in(order, it)).unpriced()

@@ -9,7 +9,7 @@ import server/store
 import ../share/dish_labels { DishLabel }
 import ../share/listing { Listing }
 import ../share/meals { Fallback, Meal, Serving, meal_for }
-import ../share/menu { Dish, DishName, Label, Labels, dishes_left }
+import ../share/menu { Dish, DishName, Label, Labels, dishes_left, has_name }
 import ./roles { Role }
 import ./rules
 
@@ -27,7 +27,7 @@ pub data KitchenNote { text: NoteText }
 
 // `closes_at` is the moment of the listing's last orders, on the town's night. `sold_out` isn't
 // part of the listing, so a town's form can't change it or copy it. It may name dishes that have
-// left the menu.
+// left the menu or been respelled, so ask `is_sold_out`.
 pub data Town {
   listing: Listing,
   closes_at: Moment,
@@ -35,9 +35,11 @@ pub data Town {
   taken_off: List<DishLabel> = [],  // The labels that edits have taken off, and that are still off.
 }
 
+pub fn Town.is_sold_out(self, name: Str) -> Bool { has_name(@sold_out, name) }
+
 pub fn Town.dishes_left(self) -> List<Dish> {
   // They stay in the menu's order, which decides between equally cheap dishes.
-  claim result == @listing.menu.filter(dish => not @sold_out.has(dish.name))
+  claim result == @listing.menu.filter(dish => not @is_sold_out(dish.name))
 
   dishes_left(@listing.menu, @sold_out)
 }
@@ -323,7 +325,7 @@ pub fn State.servings(self, night: Date, town_id: Str, town: Town) -> List<Servi
   }
 
   claim every serving in result {
-    if serving.meal.dish() is some(dish) { not town.sold_out.has(dish.name) }
+    if serving.meal.dish() is some(dish) { not town.is_sold_out(dish.name) }
   }
 
   claim every serving in result {
@@ -389,16 +391,28 @@ pub fn State.save_fallbacks(edit self, night: Date) {
 pub fn State.order_with_marks(self, night: Date, order: Order, town: Town) -> Order {
   // Everyone gets what choosing would have given with those marks, at its corrected price.
   claim every it in result.servings {
-    left = order.menu_as_chosen(town).filter(dish => not town.sold_out.has(dish.name))
+    left = order.menu_as_chosen(town).filter(dish => not town.is_sold_out(dish.name))
     pick = @picks.row((night, order.town_id, it.person_id))
     it.meal.unpriced() == meal_for(left, pick?.dish, @fallback_in(result, it)).unpriced()
   }
 
   claim every it in result.servings {
-    if it.meal.dish() is some(dish) { not town.sold_out.has(dish.name) }
+    if it.meal.dish() is some(dish) { not town.is_sold_out(dish.name) }
   }
 
   claim result.has_listed_prices(town)
+
+  // It's still the same order. What the kitchen was told stays, and so do the fallbacks.
+  claim (result.town_id, result.is_placed, result.chosen_menu)
+    == (order.town_id, order.is_placed, order.chosen_menu)
+  claim result.servings.map(it => it.told)
+    == order.servings.map(it => if order.is_placed { some(it.told else it.meal) } else { none })
+
+  claim result.has_fallbacks
+    and result.servings.map(it => it.fallback) == order.servings.map(it => @fallback_in(order, it))
+
+  // A page counts on this to tell a lead's own mark from another's.
+  claim result.revision == order.revision + if result.dishes() == order.dishes() { 0 } else { 1 }
 
   dishes = dishes_left(order.menu_as_chosen(town), town.sold_out)
   servings = order.servings.map(it => {

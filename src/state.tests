@@ -139,7 +139,7 @@ test "a pick is of a dish on that town's menu, though the menu may change under 
   expect broken_by("ann", db => db.picks.remove(anns)) is none
 
   var marked = sample_state()
-  mark_salina(edit marked, ["Hot dog"])
+  mark_salina(edit marked, [each("Hot dog", "HOT DOG ")])
   expect broken_by("ann", marked, db => db.picks.put(anns, hot_dog)) == rule
 
   var without_ribeye = salina()

@@ -31,13 +31,8 @@ pub view Deadline(town: Outlook, is_brief: Bool = false) {
   </span>
 }
 
-// In the menu's order, without any that have left it.
-pub fn sold_out_dishes(town: Outlook) -> List<Text> {
-  town.listing.menu.filter(dish => town.sold_out.has(dish.name)).map(dish => Text(dish.name))
-}
-
 pub view SoldOutList(town: Outlook) {
-  live names = sold_out_dishes(town)
+  live names = town.sold_out.map(name => Text(name))
 
   if not @names.is_empty() { <p class="sold-out">"Sold out: {locale.list(@names)}"</p> }
 }

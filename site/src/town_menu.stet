@@ -2,7 +2,7 @@
 import icons { Icon }
 import ../../share/menu { Dish, Label }
 import ../../src/picks { MyTown }
-import ./parts { Deadline, Headcount, dollars, no_longer_marked, sold_out_dishes }
+import ./parts { Deadline, Headcount, dollars, no_longer_marked }
 
 // `is_counted` is false for someone who is off the road, or isn't in the live order.
 pub view TownMenu(mine: MyTown, is_counted: Bool, may_pick: Bool, is_frozen: Bool) {
@@ -50,7 +50,7 @@ pub view TownMenu(mine: MyTown, is_counted: Bool, may_pick: Bool, is_frozen: Boo
 // The name of their pick, if that has sold out.
 pub fn sold_out_pick(mine: MyTown) -> Text? {
   name = try mine.picked
-  if sold_out_dishes(mine.town).has(name) { name } else { none }
+  if mine.town.sold_out.any(it => it == name) { name } else { none }
 }
 
 view PickWarning(mine: MyTown, is_counted: Bool, is_locked: Bool) {
