@@ -1,11 +1,7 @@
 # Notes
 
 ## Open questions
-- **Should a fallback follow a corrected price?** For now it doesn't, until the town is called off.
-  If Hot dog goes from $5 to $8, whoever got it as the cheapest dish keeps it, though Grilled cheese
-  is $7.25. A later mark also goes by the prices that the town was chosen with, so it may give
-  someone a dish that's no longer the cheapest. Otherwise a new price would become a change to phone
-  in, at once or at the next mark of any dish.
+None.
 
 ## Rules that always hold
 
@@ -145,6 +141,8 @@
   if that order has been called off. A mark, or a new price for another dish, doesn't stop them.
 - The new price is the town's own from then on. So it outlasts a call-off, and a new town that
   starts from this one has it.
+- A fallback doesn't follow it, even at a later mark, until the town is called off. So someone may
+  get a dish that's no longer the cheapest.
 - It isn't a change to phone in, and doesn't stop "placed", "phoned", "canceled" or a mark.
 
 ### Changes to phone in

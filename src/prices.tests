@@ -118,6 +118,15 @@ test "a fallback goes by the prices that the town was chosen with, until it's ca
   })
 }
 
+test "a mark gives a fallback the dish that was cheapest, though its price has been raised since" {
+  play_evening(() => {
+    (it, _) = live_in_salina()
+    correct(it.dana, "Grilled cheese", 12.00)
+    mark(it.dana, it.salina, "Hot dog", :sold_out)
+    expect order_read_by(it.dana) == ["Bean chili: Ann, Bo, Cy", "Grilled cheese: Dana", "40.50"]
+  })
+}
+
 test "only a lead corrects a price, and only on the order that's live" {
   play_evening(() => {
     (it, _) = chili_convoy()
