@@ -9,7 +9,7 @@ import ./ticket { Line }
 
 with scenarios
 
-fn set_placed(lead: TestClient, is_placed: Bool) {
+pub fn set_placed(lead: TestClient, is_placed: Bool) {
   lead.send(Server.orders.set_placed(edition(lead), is_placed))
 }
 

@@ -3,9 +3,9 @@ import calls { Seen }
 import test_tabs { BrowserTab, css }
 import server/scenarios { TestClient, wait }
 import ./account { signed_in }
-import ./changes { changes, placed_in_salina }
+import ./changes { changes, placed_in_salina, set_placed }
 import ./correcting { begin_correcting, correct_on }
-import ./fixtures { choice, correct, edition, live_town, mark, pick, play_evening }
+import ./fixtures { choice, correct, live_town, mark, pick, play_evening }
 import ./marks { order_read_by }
 import ./prices { live_in_salina }
 import ./sold_out { ask_to_mark, mark_on, order_address }
@@ -32,10 +32,6 @@ pub fn tap(tab: BrowserTab, lead: TestClient, button: Str) -> Bool {
 }
 
 pub fn call_off(lead: TestClient) { lead.send(Server.orders.call_off(Seen.of(live_town(lead)))) }
-
-pub fn set_placed(lead: TestClient, is_placed: Bool) {
-  lead.send(Server.orders.set_placed(edition(lead), is_placed))
-}
 
 // A hidden tab rests, which makes the wait cheap.
 pub fn wait_eleven_minutes(tab: BrowserTab) {

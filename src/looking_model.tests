@@ -3,13 +3,13 @@
 import test_tabs { BrowserTab }
 import server/scenarios { TestClient, wait }
 import ./account { signed_in }
-import ./changes { changes }
+import ./changes { changes, set_placed }
 import ./correcting { correct_on }
 import ./fixtures {
   Stock, change_town, chili_convoy, choice, clock, correct, live_town, mark, play_evening,
   salina_listing,
 }
-import ./looking_again { call_off, canceled, phoned, placed, set_placed, tap, wait_eleven_minutes }
+import ./looking_again { call_off, canceled, phoned, placed, tap, wait_eleven_minutes }
 import ./marks { order_read_by }
 import ./sold_out { mark_on, order_address }
 import ./picks

@@ -412,7 +412,7 @@ test "the server agrees with the model about lost labels" (
   play_steps(setup + [:relabel(last, labels)] + steps + [:choose(last)])
 }
 
-// Few would respell a dish that's picked or marked, so here they all are, after both.
+// Few would respell a dish that's picked or marked, so here every dish is respelled after both.
 test "the server agrees with the model about respelled dishes" (
   rows: [Row; 3],
   marked: Row,

@@ -3,6 +3,7 @@
 import ../../src/orders { Edition }
 import ../../src/outlook { LiveTown }
 import ../../src/ticket { Line, Ticket }
+import ./order_changes { has_changes }
 
 pub type Tap = placed | phoned | canceled
 
@@ -45,11 +46,11 @@ pub fn Look.after_drawing(self, order: Ticket) -> Look {
   }
 
   if @list_revision is not none { return look }
-  if order.changes.to_cancel.is_empty() and order.changes.to_add.is_empty() {
-    look.meals = if order.revision == @revision { meals_on(order.lines) } else { none }
-  } else {
+  if has_changes(order) {
     // A list only stands for all that's new if it starts from the order that they read.
     look.list_revision = if @meals == told_meals(order) { order.revision } else { @revision }
+  } else {
+    look.meals = if order.revision == @revision { meals_on(order.lines) } else { none }
   }
 
   look
