@@ -1,7 +1,8 @@
 # Notes
 
 ## Open questions
-None.
+- **Should a list of changes that appears stop "It's been canceled"?** For now it does, once, as it
+  always has. Such a list doesn't stop "I've phoned the changes", since it's what they're phoning.
 
 ## Rules that always hold
 
@@ -155,9 +156,9 @@ None.
   accepted, unless the order has changed again. Opening or reloading the order is a fresh look.
 - A mark that moves nobody doesn't stop them, and nor does their own mark on that screen.
 - A list of changes that appears doesn't stop "phoned", if they've confirmed every list that they
-  were shown, and it has all that has changed since they looked. It does stop "canceled".
-- They're also stopped once if another lead's "placed" or "canceled" brings back a button that
-  they've had before.
+  were shown, and it has all that has changed since they looked.
+- "Placed" and "canceled" are also stopped once if the lead's screen has shown that tap being made,
+  and another lead has since undone it.
 - While anyone's dish differs from what the kitchen was told, the order begins with how many of each
   dish to cancel and to add, on screen and in print. The board says that changes are waiting, and
   each of those people is told that theirs hasn't been phoned in.

@@ -23,17 +23,27 @@ that panics.
 
 The proofs cover the server, and take the page's word for what someone saw. So below, "saw" and
 "was shown" mean what the page sends along with a tap. An open screen updates itself, so that can be
-newer than what the lead read out. Stopping their next tap after such an update is only tested, and
-for "placed" and "phoned" it doesn't always happen (bugs 1 and 2 in [REVIEWS.md](REVIEWS.md)).
+newer than what the lead read out. Stopping their next tap after such an update is only tested.
 
-Picks and marks go by a dish's exact name. If a lead changes that at all, even by a capital or a
-space, its picks stop counting and it's no longer sold out.
+**Opening or reloading an order counts as a fresh look.** So a lead who reloads it, or leaves it and
+comes back, isn't told that it changed before that, and should read it again. A phone may reload a
+tab by itself after a call.
+
+Picks and marks go by a dish's name, whatever its capitals and the spaces at its ends. Which names
+that makes the same is only tested.
 
 **One person's meal** (share/meals.stet)
 - You get your pick if it's on the menu, or else the cheapest dish that has all your fallback's
   labels, and you're missing only if there's neither. Of equally cheap dishes, you get the first on
   the menu. A vegetarian's fallback is always a dish that's marked vegetarian or vegan.
 - The menu that a town's meals come from has all of its dishes but those that are sold out.
+- Changing only the capitals or end spaces in a menu's names changes nobody's meal, and nothing
+  that's sold out.
+
+**Labels that were taken off** (share/dish_labels.stet)
+- If an edit of a town takes a label off a dish that keeps its row or its name, that's recorded
+  until a dish with that row or name has the label again. That the form then saves it only if the
+  lead ticks it is only tested, and the server doesn't check that.
 
 **Every change to the saved data** (src/rules.stet). These are proved for every mutation, and also
 checked as each change is saved. They don't look at rows that were saved before a rule was added.
@@ -83,8 +93,8 @@ checked as each change is saved. They don't look at rows that were saved before 
 - A correction that's accepted gives that dish the new price, and changes nothing else about any
   town, and no pick. Everyone keeps their dish, what the kitchen was told stays, and the same people
   have changes waiting.
-- "Placed" and "phoned" are refused if anyone's dish has changed since the lead saw the order. Once
-  either is accepted, no changes are left.
+- "Placed", "phoned" and "canceled" are refused if the order has been replaced, or anyone's dish has
+  changed, since the lead saw it. Once one is accepted, no changes are left.
 - The people shown as unfed in a town are exactly those whom its order lists as missing, or would if
   it were chosen now. When a lead chooses, the order is missing just the people that they were
   shown, even if two share a name.
@@ -95,8 +105,8 @@ checked as each change is saved. They don't look at rows that were saved before 
   it has lost since, and of no other. The lead's board has everyone's warnings, and so does an order
   on its own night. While the town is live, only a mark changes them. An earlier night's order has
   none.
-- A town is shown with its saved marks, last orders and time zone, and counts down to its closing
-  time, or to the end of the night if that's sooner.
+- A town is shown with just the dishes on its menu that are marked, and with its last orders and
+  time zone. It counts down to its closing time, or to the end of the night if that's sooner.
 
 **That fair requests succeed**
 - A pick is accepted and saved if you're on the road, the dish is on the menu and isn't sold out,
@@ -135,6 +145,10 @@ their refusals, but not how long they take.
   open. A screen with no signal can't hear of those, but its picks are refused.
 - That a corrected price outlasts a call-off and is offered to a new town, and that it doesn't stop
   a lead who is about to confirm a mark, or to say that the order is placed or phoned.
+- That a lead has to look again once their open order has changed, whatever their signal and their
+  own saves, and isn't stopped otherwise. src/looking_model.tests plays generated evenings of that.
+- That a label which one lead took off doesn't come back with another's form, and that a respelled
+  dish keeps its pickers' warnings and is shown as newly spelled.
 - Reading a pasted menu, the number that the Phone button dials, keeping a town's form through a
   reload, and the warning about a pick that has left the menu. A pasted line whose only $ is on an
   extra, as in "Burger 10 add bacon $2", is read at that price, so look over what's added.

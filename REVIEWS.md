@@ -1,4 +1,6 @@
 # Reviews
+Of the bugs below, 3, 4 and 7 are still open. NOTES.md now has rules for the questions about
+corrected prices in a mark, a capital or a space, "Keep mine" and a reload.
 
 ## January 9, 2027, at da449ea
 I read the server and the page, and tried them in scenes. Those covered prices typed in odd ways,
