@@ -1,4 +1,4 @@
-// What a lead has to phone in, once a placed order has changed.
+// A placed order's changes, by calls to the server. changes_page.tests goes through the page.
 import tasks
 import server/scenarios { TestClient, kill, start, wait }
 import ./fixtures { Convoy, chili_convoy, choice, edition, live_town, mark, marking, play_evening }
@@ -24,7 +24,7 @@ fn described(verb: Str, lines: [Line]) -> List<Text> {
   lines.map(line => "{verb} {line.dish}: {line.eaters.map(it => copy it.name).join(", ")}")
 }
 
-pub fn changes(lead: TestClient) -> List<Text> {
+pub fn changes_read_by(lead: TestClient) -> List<Text> {
   listed = lead.send(Server.ticket.for_night(live_town(lead).night)).changes
   lines = described("cancel", listed.to_cancel) + described("add", listed.to_add)
   expect lead.send(Server.planning.board()).has_changes != lines.is_empty()
@@ -40,11 +40,11 @@ test "one person's change never offsets another's, and undoing the marks leaves 
     it.dana.send(choice(it.dana, it.salina))
     set_placed(it.dana, true)
     order = it.dana.send(Server.ticket.for_night(live_town(it.dana).night))
-    expect order.total == 35.75 and changes(it.dana).is_empty()
+    expect order.total == 35.75 and changes_read_by(it.dana).is_empty()
 
     mark(it.dana, it.salina, "Hot dog", :back)
     mark(it.dana, it.salina, "Bean chili", :sold_out)
-    expect changes(it.dana) == [
+    expect changes_read_by(it.dana) == [
       "cancel Bean chili: Ann, Bo, Cy", "cancel Grilled cheese: Dana",
       "add Grilled cheese: Ann", "add Hot dog: Dana", "add Ribeye: Bo",
     ]
@@ -53,7 +53,7 @@ test "one person's change never offsets another's, and undoing the marks leaves 
 
     mark(it.dana, it.salina, "Hot dog", :sold_out)
     mark(it.dana, it.salina, "Bean chili", :back)
-    expect changes(it.dana).is_empty() and not is_waiting(it.ann)
+    expect changes_read_by(it.dana).is_empty() and not is_waiting(it.ann)
   })
 }
 
@@ -64,13 +64,13 @@ test "changes are from what the kitchen was last told, and only their owners hea
     mark(it.dana, it.salina, "Ribeye", :sold_out)
     kill()
     start([])
-    expect changes(it.dana) == ["cancel Bean chili: Ann, Bo, Cy", "add Grilled cheese: Ann"]
+    expect changes_read_by(it.dana) == ["cancel Bean chili: Ann, Bo, Cy", "add Grilled cheese: Ann"]
     expect [copy it.ann, cy, copy it.dana].map(is_waiting) == [true, true, false]
 
     set_placed(it.dana, true)
-    expect changes(it.dana).is_empty() and not is_waiting(it.ann)
+    expect changes_read_by(it.dana).is_empty() and not is_waiting(it.ann)
     mark(it.dana, it.salina, "Ribeye", :back)
-    expect changes(it.dana) == ["add Ribeye: Bo"]
+    expect changes_read_by(it.dana) == ["add Ribeye: Bo"]
   })
 }
 
@@ -79,13 +79,13 @@ test "an order that has been canceled has no changes, until it's placed again" {
     (it, _) = placed_in_salina()
     mark(it.dana, it.salina, "Bean chili", :sold_out)
     set_placed(it.dana, false)
-    expect changes(it.dana).is_empty() and not is_waiting(it.ann)
+    expect changes_read_by(it.dana).is_empty() and not is_waiting(it.ann)
     mark(it.dana, it.salina, "Hot dog", :sold_out)
-    expect changes(it.dana).is_empty()
+    expect changes_read_by(it.dana).is_empty()
 
     set_placed(it.dana, true)
     mark(it.dana, it.salina, "Hot dog", :back)
-    expect changes(it.dana) == ["cancel Grilled cheese: Dana", "add Hot dog: Dana"]
+    expect changes_read_by(it.dana) == ["cancel Grilled cheese: Dana", "add Hot dog: Dana"]
   })
 }
 
@@ -100,7 +100,8 @@ test "if phoning the changes races a mark, the mark's changes are still waiting"
     simulate(only: [], () => {
       accepted = tasks.map_index(2, i => it.dana.post_call(racing[i]).status() == 200)
       told = if accepted[0] { "Grilled cheese" } else { "Hot dog" }
-      expect accepted[1] and changes(it.dana) == ["cancel {told}: Dana", "add Bean chili: Dana"]
+      expect accepted[1]
+        and changes_read_by(it.dana) == ["cancel {told}: Dana", "add Bean chili: Dana"]
     })
   })
 }
@@ -112,7 +113,7 @@ test "a mark that's sent again is made whole, even if the server crashes or its 
     no_hot_dog = marking(it.dana, it.salina, "Hot dog", :sold_out)
     _ = simulate(() => same_call.post_call(no_hot_dog))
     same_call.send(no_hot_dog)
-    expect changes(it.dana) == ["cancel Hot dog: Dana", "add Grilled cheese: Dana"]
+    expect changes_read_by(it.dana) == ["cancel Hot dog: Dana", "add Grilled cheese: Dana"]
   })
 }
 

@@ -8,7 +8,7 @@ import ./towns
 with scenarios
 
 // Who would go unfed in each town.
-fn unfed(member: TestClient) -> List<List<Text>> {
+fn unfed_by_town(member: TestClient) -> List<List<Text>> {
   member.send(Server.picks.mine()).towns.map(mine => copy mine.town.unfed)
 }
 
@@ -20,7 +20,7 @@ test "a fallback fills in wherever someone has no pick and the menu has a match"
     it.bo.send(pick(it.salina, "Ribeye"))
     expect meals_of(it.ann) == ["Grilled cheese", "missing"]
     expect meals_of(it.bo) == ["Ribeye", "Pulled pork"]
-    expect unfed(it.bo) == [["Dana"], ["Ann", "Dana"]]
+    expect unfed_by_town(it.bo) == [["Dana"], ["Ann", "Dana"]]
   })
 }
 
@@ -40,10 +40,10 @@ test "someone who is off the road isn't unfed, whether they or a lead said so" {
     it = convoy()
     it.ann.send(Server.crew.set_on_road(false))
     it.dana.send(Server.people.set_on_road(id_of(it.dana, "Bo"), false))
-    expect unfed(it.dana)[0] == ["Dana"]
+    expect unfed_by_town(it.dana)[0] == ["Dana"]
 
     it.bo.send(Server.crew.set_on_road(true))
-    expect unfed(it.dana)[0] == ["Bo", "Dana"]
+    expect unfed_by_town(it.dana)[0] == ["Bo", "Dana"]
     expect it.ann.send(Server.people.set_on_road(id_of(it.dana, "Bo"), false)) fails e
       and e.kind is :forbidden
   })

@@ -2,7 +2,7 @@ import test_tabs { BrowserTab, css }
 import server/scenarios { wait }
 import ./fixtures { Convoy, choice, convoy, edition, limon_listing, play_evening }
 import ./orders
-import ./ticket { stopped_in_salina }
+import ./ticket { live_with_dana_missing }
 import ./towns
 
 with scenarios, test_tabs
@@ -10,7 +10,7 @@ with scenarios, test_tabs
 // Monday's order was placed in Salina. On Tuesday only Bo's fallback is left, and Limon has no
 // match.
 fn after_two_nights() -> Convoy {
-  it = stopped_in_salina()
+  it = live_with_dana_missing()
   it.dana.send(Server.orders.set_placed(edition(it.dana), true))
   wait(20h)
   it.dana.send(choice(it.dana, it.dana.send(Server.towns.add(limon_listing()))))

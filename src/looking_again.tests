@@ -3,12 +3,12 @@ import calls { Seen }
 import test_tabs { BrowserTab, css }
 import server/scenarios { TestClient, wait }
 import ./account { signed_in }
-import ./changes { changes, placed_in_salina, set_placed }
-import ./correcting { begin_correcting, correct_on }
+import ./changes { changes_read_by, placed_in_salina, set_placed }
+import ./prices_page { begin_correcting, correct_on }
 import ./fixtures { choice, correct, live_town, mark, pick, play_evening }
 import ./marks { order_read_by }
 import ./prices { live_in_salina }
-import ./sold_out { ask_to_mark, mark_on, order_address }
+import ./marks_page { ask_to_mark, mark_on, order_address }
 import ./orders
 import ./ticket
 
@@ -41,7 +41,7 @@ pub fn wait_eleven_minutes(tab: BrowserTab) {
   tab.show()
 }
 
-fn total(tab: BrowserTab) -> Text { tab.texts(css(".slip .total .number")).join("") }
+fn total_shown(tab: BrowserTab) -> Text { tab.texts(css(".slip .total .number")).join("") }
 
 test "an order that has replaced the one that a lead opened isn't placed at their first tap" {
   set_time_limit(2m)
@@ -60,7 +60,7 @@ test "an order that has replaced the one that a lead opened isn't placed at thei
     if is_hidden { tab.show() }
 
     expect not tap(tab, admin, placed) and not live_town(admin).is_placed
-    expect total(tab) == if is_salina_again { "$31.25" } else { "$30.75" }
+    expect total_shown(tab) == if is_salina_again { "$31.25" } else { "$30.75" }
     expect tap(tab, admin, placed)
   })
 }
@@ -85,7 +85,7 @@ test "a lead's own correction doesn't hide another's mark from them" {
     if timing is :with_no_signal { tab.set_network(:ok) }
     wait(10s)
 
-    expect total(tab) == "$36.75"
+    expect total_shown(tab) == "$36.75"
     expect not tap(tab, admin, placed)
     expect tap(tab, admin, placed)
   })
@@ -125,7 +125,7 @@ test "changes that have replaced those that a lead was shown aren't cleared at t
     wait(10s)
     mark(admin, it.salina, "Hot dog", :sold_out)
     expect not tap(tab, admin, phoned)
-    expect changes(admin) == ["cancel Hot dog: Dana", "add Grilled cheese: Dana"]
+    expect changes_read_by(admin) == ["cancel Hot dog: Dana", "add Grilled cheese: Dana"]
     expect tap(tab, admin, phoned) and tab.count(css(".changes")) == 0
   })
 }
@@ -136,7 +136,7 @@ test "a new price, a mark that moves nobody, a first list and their own mark don
     tab = it.dana.open_tab(order_address)
     mark(admin, it.salina, "Ribeye", :sold_out)
     correct(admin, "Hot dog", 5.50)
-    expect tap(tab, admin, placed) and total(tab) == "$34.00"
+    expect tap(tab, admin, placed) and total_shown(tab) == "$34.00"
 
     mark(admin, it.salina, "Bean chili", :sold_out)
     expect tap(tab, admin, phoned)
@@ -202,9 +202,9 @@ test "an order that Back shows with no signal has been read as it was shown" {
     mark(admin, it.salina, "Bean chili", :sold_out)
     tab.back()
     wait(20s)
-    expect total(tab) == "$33.50"
+    expect total_shown(tab) == "$33.50"
     tab.set_network(:ok)
-    expect not tap(tab, admin, placed) and total(tab) == "$36.25"
+    expect not tap(tab, admin, placed) and total_shown(tab) == "$36.25"
     expect tap(tab, admin, placed)
   })
 }
@@ -227,7 +227,7 @@ test "a lead's own mark doesn't stop them, or hide another's, however its save g
 
     tab.set_network(:ok)
     wait(10s)
-    expect total(tab) == "$35.75" and tap(tab, admin, placed) != has_changed
+    expect total_shown(tab) == "$35.75" and tap(tab, admin, placed) != has_changed
   })
 }
 

@@ -3,15 +3,15 @@
 import test_tabs { BrowserTab }
 import server/scenarios { TestClient, wait }
 import ./account { signed_in }
-import ./changes { changes, set_placed }
-import ./correcting { correct_on }
+import ./changes { changes_read_by, set_placed }
+import ./prices_page { correct_on }
 import ./fixtures {
   Stock, change_town, chili_convoy, choice, clock, correct, live_town, mark, play_evening,
   salina_listing,
 }
 import ./looking_again { call_off, canceled, phoned, placed, tap, wait_eleven_minutes }
 import ./marks { order_read_by }
-import ./sold_out { mark_on, order_address }
+import ./marks_page { mark_on, order_address }
 import ./picks
 
 with scenarios, test_tabs
@@ -81,7 +81,7 @@ fn Evening.do_elsewhere(edit self, deed: Deed) {
 // Gives her screen the time to show the order as it stands.
 fn Evening.catch_up(edit self) {
   wait(5s)
-  if not changes(@admin).is_empty() { @was_shown_list = true }
+  if not changes_read_by(@admin).is_empty() { @was_shown_list = true }
   if @news is :new_list and not @was_shown_list { @news = :changed }
 }
 

@@ -14,16 +14,16 @@ const anns_warning = "Ann's pick is no longer marked nut-free."
 const keep = "Keep it as it's now marked"
 const order_address = "/orders/2027-03-01"
 
-fn mark_chili(it: Convoy, labels: Labels) {
+fn label_chili(it: Convoy, labels: Labels) {
   change_town(it.dana, it.salina, listing => { listing.menu[1].labels = labels })
 }
 
 // Ann picked Salina's chili while it was marked nut-free.
 fn after_losing_nut_free() -> Convoy {
   it = convoy()
-  mark_chili(it, [:vegan, :gluten_free, :nut_free])
+  label_chili(it, [:vegan, :gluten_free, :nut_free])
   it.ann.send(pick_as_listed(it.dana, it.salina, "Bean chili"))
-  mark_chili(it, [:vegan, :gluten_free])
+  label_chili(it, [:vegan, :gluten_free])
   it
 }
 
@@ -79,10 +79,10 @@ test "once the town is live, the picker's own dinner has the warning, and nobody
 test "a dish that's now vegan hasn't lost vegetarian, and a warning names each label that's lost" {
   play_evening(() => {
     it = convoy()
-    mark_chili(it, [:vegan, :gluten_free, :nut_free])
+    label_chili(it, [:vegan, :gluten_free, :nut_free])
     it.ann.send(pick_as_listed(it.dana, it.salina, "Grilled cheese"))
     it.bo.send(pick_as_listed(it.dana, it.salina, "Bean chili"))
-    mark_chili(it, [:vegan])
+    label_chili(it, [:vegan])
     change_town(it.dana, it.salina, listing => { listing.menu[2].labels = [:vegan] })
     tab = it.dana.open_tab("/towns")
     expect warnings(tab) == ["Bo's pick is no longer marked gluten-free or nut-free."]
@@ -96,7 +96,7 @@ test "a warning that comes while the question is open is shown, and doesn't stop
     it.ann.send(pick_as_listed(it.dana, it.salina, "Bean chili"))
     tab = it.dana.open_tab("/towns")
     tab.click("Stop in Salina")
-    mark_chili(it, [:vegan])
+    label_chili(it, [:vegan])
     expect becomes_true(3s, () => tab.count(css("dialog .label-warning")) == 1)
     wait(1s)
     tab.click("Freeze picks and get the order")
@@ -113,9 +113,9 @@ test "a warning ends when the picker keeps the dish, or the label comes back" {
     expect becomes_true(3s, () => warnings(dana).is_empty()) and not ann.is_visible(keep)
     expect ticked_meals(ann) == ["Bean chili"] and ticked_meals(dana) == ["Bean chili"]
 
-    mark_chili(it, [:vegan])
+    label_chili(it, [:vegan])
     expect becomes_true(3s, () => warnings(dana) == ["Ann's pick is no longer marked gluten-free."])
-    mark_chili(it, [:vegan, :gluten_free])
+    label_chili(it, [:vegan, :gluten_free])
     expect becomes_true(3s, () => warnings(dana).is_empty())
   })
 }
@@ -125,7 +125,7 @@ test "keeping a dish doesn't accept the loss of a label that the picker hasn't h
     it = after_losing_nut_free()
     ann = it.ann.open_tab("/")
     ann.set_network(:offline)
-    mark_chili(it, [:vegan])
+    label_chili(it, [:vegan])
     ann.click(keep)
     ann.set_network(:ok)
     still = "Your pick, Bean chili, is no longer marked gluten-free."

@@ -1,3 +1,4 @@
+// A kitchen runs out of a dish, by calls to the server. marks_page.tests goes through the page.
 import tasks
 import server/scenarios { TestClient, kill, start, wait }
 import ./fixtures {

@@ -41,7 +41,7 @@ test "choosing a town freezes the picks, the fallbacks and the menus, in every t
     limon = it.dana.send(Server.towns.one(it.limon))
     it.dana.send(choice(it.dana, it.salina))
 
-    changes: List<ExportCall<()>> = [
+    attempts: List<ExportCall<()>> = [
       pick(it.salina, "Ribeye"),
       pick(it.limon, "Brisket"),
       Server.picks.set(it.salina, none),
@@ -51,7 +51,7 @@ test "choosing a town freezes the picks, the fallbacks and the menus, in every t
       choice(it.dana, it.limon),
       choice(it.dana, it.salina),
     ]
-    for change in changes { expect it.dana.send(change) fails e and e.message == frozen }
+    for attempt in attempts { expect it.dana.send(attempt) fails e and e.message == frozen }
 
     note = Edit.of(Preferences { fallback: none }, Preferences { fallback: none, note: "Hot" })
     same_menu = Edit.of(limon.listing, limon.listing)

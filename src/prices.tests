@@ -1,7 +1,8 @@
+// A lead corrects a price, by calls to the server. prices_page.tests goes through the page.
 import tasks
 import server/scenarios { TestClient, kill, start, wait }
 import ./account { signed_in }
-import ./changes { changes, is_waiting, placed_in_salina }
+import ./changes { changes_read_by, is_waiting, placed_in_salina }
 import ./fixtures {
   Convoy, Stock, chili_convoy, choice, correct, edition, live_town, mark, marking, play_evening,
   quote,
@@ -21,7 +22,7 @@ pub fn live_in_salina() -> (Convoy, TestClient) {
   (it, cy)
 }
 
-fn total(lead: TestClient) -> menu.Usd {
+fn total_read_by(lead: TestClient) -> menu.Usd {
   lead.send(Server.ticket.for_night(live_town(lead).night)).total
 }
 
@@ -33,7 +34,7 @@ test "a correction changes that one price, and nothing else that the crew are se
     hot_dog = quote(it.dana, "Hot dog").price
     expected.towns[0].town.listing.menu[3].price = hot_dog
     expect it.bo.send(Server.picks.mine()) == expected
-    expect hot_dog != 5.00 and total(it.dana) == hot_dog + 28.50
+    expect hot_dog != 5.00 and total_read_by(it.dana) == hot_dog + 28.50
   })
 }
 
@@ -46,8 +47,8 @@ test "a new price doesn't stop a late tap on placed, and isn't a change to phone
     admin.send(Server.orders.set_placed(seen, true))
     wait(40m)
     correct(it.dana, "Bean chili", 9.00)
-    expect total(it.dana) == 32.50 and live_town(cy).is_placed
-    expect changes(it.dana).is_empty() and not [it.ann, it.bo, cy, it.dana].any(is_waiting)
+    expect total_read_by(it.dana) == 32.50 and live_town(cy).is_placed
+    expect changes_read_by(it.dana).is_empty() and not [it.ann, it.bo, cy, it.dana].any(is_waiting)
   })
 }
 
@@ -55,20 +56,22 @@ test "a sold-out dish can be corrected, which leaves the changes as they were" {
   play_evening(() => {
     (it, cy) = placed_in_salina()
     correct(it.dana, "Ribeye", 26.00)
-    expect total(it.dana) == 33.50
+    expect total_read_by(it.dana) == 33.50
     wait(40m)
     mark(it.dana, it.salina, "Bean chili", :sold_out)
-    waiting = changes(it.dana)
-    expect total(it.dana) == 38.25
+    waiting = changes_read_by(it.dana)
+    expect total_read_by(it.dana) == 38.25
     expect waiting
       == ["cancel Bean chili: Ann, Bo, Cy", "add Grilled cheese: Ann", "add Ribeye: Bo"]
 
     correct(it.dana, "Bean chili", 10.00)
     expect cy.send(Server.picks.mine()).towns[0].town.sold_out == ["Bean chili"]
-    expect total(it.dana) == 38.25 and changes(it.dana) == waiting
+    expect total_read_by(it.dana) == 38.25 and changes_read_by(it.dana) == waiting
 
     mark(it.dana, it.salina, "Bean chili", :back)
-    expect total(it.dana) == 35.00 and changes(it.dana).is_empty() and not is_waiting(cy)
+    expect total_read_by(it.dana) == 35.00
+      and changes_read_by(it.dana).is_empty()
+      and not is_waiting(cy)
   })
 }
 
@@ -83,10 +86,10 @@ test "a new price doesn't stop a mark or the phoning of its changes, and nor do 
     seen = edition(it.dana)
     it.dana.send(Server.prices.correct(Seen.of(ribeye), 25.00))
     correct(it.dana, "Hot dog", 6.00)
-    expect changes(it.dana).size == 3 and not is_waiting(it.dana)
+    expect changes_read_by(it.dana).size == 3 and not is_waiting(it.dana)
 
     it.dana.send(Server.orders.set_placed(seen, true))
-    expect total(it.dana) == 38.00 and changes(it.dana).is_empty()
+    expect total_read_by(it.dana) == 38.00 and changes_read_by(it.dana).is_empty()
   })
 }
 
@@ -103,13 +106,13 @@ test "a fallback goes by the prices that the town was chosen with, until it's ca
     // Nobody has this dish, so its mark mustn't move anyone.
     for stock in [Stock.sold_out, :back] {
       mark(it.dana, it.salina, "Grilled cheese", stock)
-      expect order_read_by(it.dana) == corrected and changes(it.dana).is_empty()
+      expect order_read_by(it.dana) == corrected and changes_read_by(it.dana).is_empty()
     }
 
     mark(it.dana, it.salina, "Hot dog", :sold_out)
-    expect changes(it.dana) == ["cancel Hot dog: Dana", "add Grilled cheese: Dana"]
+    expect changes_read_by(it.dana) == ["cancel Hot dog: Dana", "add Grilled cheese: Dana"]
     mark(it.dana, it.salina, "Hot dog", :back)
-    expect order_read_by(it.dana) == corrected and changes(it.dana).is_empty()
+    expect order_read_by(it.dana) == corrected and changes_read_by(it.dana).is_empty()
 
     it.dana.send(Server.orders.set_placed(edition(it.dana), false))
     it.dana.send(Server.orders.call_off(Seen.of(live_town(it.dana))))
@@ -154,7 +157,7 @@ test "a lead has to look again if the price has changed, even if it was changed 
     late = Server.prices.correct(Seen.of(quote(it.dana, "Bean chili")), 10.50)
     correct(admin, "Bean chili", 10.00)
     expect it.dana.send(late) fails e and e.message == look_again
-    expect total(it.dana) == 35.00
+    expect total_read_by(it.dana) == 35.00
 
     correct(admin, "Bean chili", 9.50)
     expect it.dana.send(late) fails e and e.message == look_again
@@ -163,7 +166,7 @@ test "a lead has to look again if the price has changed, even if it was changed 
     seen = Seen.of(quote(it.dana, "Bean chili"))
     correct(admin, "Bean chili", 9.50)
     it.dana.send(Server.prices.correct(seen, 10.50))
-    expect total(it.dana) == 36.50
+    expect total_read_by(it.dana) == 36.50
   })
 }
 
@@ -179,7 +182,7 @@ test "of two corrections of a price that race, one is saved, and so is a mark th
     simulate(only: [], () => {
       accepted = tasks.map_index(3, i => it.dana.post_call(racing[i]).status() == 200)
       expect accepted[0] != accepted[1] and accepted[2]
-      expect total(it.dana) == if accepted[0] { 37.25 } else { 38.25 }
+      expect total_read_by(it.dana) == if accepted[0] { 37.25 } else { 38.25 }
     })
   })
 }
@@ -191,6 +194,6 @@ test "a correction that's sent again is made whole, even if the server crashes o
     dearer = Server.prices.correct(Seen.of(quote(it.dana, "Bean chili")), 10.25)
     _ = simulate(() => same_call.post_call(dearer))
     same_call.send(dearer)
-    expect quote(it.dana, "Bean chili").price == 10.25 and total(it.dana) == 35.75
+    expect quote(it.dana, "Bean chili").price == 10.25 and total_read_by(it.dana) == 35.75
   })
 }

@@ -7,7 +7,7 @@ import ./fixtures {
 }
 import ./marks { order_read_by }
 import ./picks { meals_of }
-import ./sold_out { mark_on, order_address }
+import ./marks_page { mark_on, order_address }
 
 with scenarios, test_tabs
 

@@ -15,7 +15,7 @@ fn label_box(row: Int, label: Label) -> Text {
 
 fn saved_menu(it: Convoy) -> List<Dish> { it.dana.send(Server.towns.one(it.salina)).listing.menu }
 
-fn warned(it: Convoy) -> List<Text> {
+fn names_warned(it: Convoy) -> List<Text> {
   warnings = it.dana.send(Server.planning.board()).towns[0].warnings
   warnings.map(warning => copy warning.serving.name).sorted()
 }
@@ -44,12 +44,12 @@ test "a label that another lead took off stays off, until it's ticked again" {
     if answer == "Use theirs" { tab.click(label_box(2, :halal)) }
     save_answering(tab, answer)
     expect saved_menu(it)[1].labels == [:vegan, :halal] and saved_menu(it)[0].price == 26.00
-    expect warned(it) == ["Ann", "Bo", "Cy"]
+    expect names_warned(it) == ["Ann", "Bo", "Cy"]
 
     tab.visit("/towns/{it.salina}/edit")
     tab.click(label_box(2, :gluten_free))
     tab.click("Save")
-    expect saved_menu(it)[1].labels.has(:gluten_free) and warned(it).is_empty()
+    expect saved_menu(it)[1].labels.has(:gluten_free) and names_warned(it).is_empty()
   })
 }
 

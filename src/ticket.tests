@@ -15,7 +15,7 @@ const order_address = "/orders/2027-03-01"
 const notice = "This night is over, so kitchen notes and label warnings are no longer shown."
 
 // Ann, Bo and Cy get the chili, Ed gets the ribeye, and Dana is missing.
-pub fn stopped_in_salina() -> Convoy {
+pub fn live_with_dana_missing() -> Convoy {
   (it, (cy, _), (ed, _)) = (convoy(), invited("Cy"), invited("Ed"))
   ed.send(pick(it.salina, "Ribeye"))
   cy.send(pick(it.salina, "Bean chili"))
@@ -30,7 +30,7 @@ pub fn stopped_in_salina() -> Convoy {
 
 test "an order lists each dish once, with its people, their notes and the total" {
   play_evening(() => {
-    tab = stopped_in_salina().dana.open_tab(order_address)
+    tab = live_with_dana_missing().dana.open_tab(order_address)
     expect tab.texts(css(".slip .quantity")) == ["3×", "1×"]
     expect tab.texts(css(".slip li strong")) == ["Bean chili", "Ribeye"]
     expect tab.texts(css(".slip li small")) == ["Ann, Bo (fallback), Cy", "Ed"]
@@ -90,7 +90,7 @@ test "an order with nobody fed has no lines, and lists everyone as missing" {
 
 test "a lead places an order, has it canceled, and calls the town off" {
   play_evening(() => {
-    it = stopped_in_salina()
+    it = live_with_dana_missing()
     tab = it.dana.open_tab(order_address)
     tab.click("I've placed the order")
     expect live_town(it.ann).is_placed and not tab.is_visible("Call off and reopen picks")
@@ -105,7 +105,7 @@ test "a lead places an order, has it canceled, and calls the town off" {
 
 test "one lead's question about calling a town off is withdrawn when another places its order" {
   play_evening(() => {
-    it = stopped_in_salina()
+    it = live_with_dana_missing()
     eve = invited("Eve", :lead).0.open_tab(order_address)
     eve.click("Call off and reopen picks")
     it.dana.open_tab(order_address).click("I've placed the order")
@@ -116,7 +116,7 @@ test "one lead's question about calling a town off is withdrawn when another pla
 
 test "an earlier night's order can be read, without notes or buttons" {
   play_evening(() => {
-    it = stopped_in_salina()
+    it = live_with_dana_missing()
     wait(10h)
     tab = it.dana.open_tab(order_address)
     expect tab.texts(css(".slip .total .number")) == ["$52.50"]
@@ -182,7 +182,7 @@ test "however an order is read, it has its notes and warnings or says that they 
 
 test "the crew can't read an order, and a night with none says so" {
   play_evening(() => {
-    it = stopped_in_salina()
+    it = live_with_dana_missing()
     expect it.ann.send(Server.ticket.for_night(live_town(it.ann).night)) fails e
       and e.kind is :forbidden
     expect it.dana.open_tab("/orders/2027-02-28").has_text(css("main"), "There's no order")

@@ -5,7 +5,7 @@ import ./account { signed_in }
 import ./changes { placed_in_salina }
 import ./fixtures { correct, edition, live_town, play_evening }
 import ./prices { live_in_salina }
-import ./sold_out { mark_on, order_address }
+import ./marks_page { mark_on, order_address }
 import ./picks
 import ./orders
 
@@ -94,10 +94,10 @@ test "a sold-out dish is corrected, and costs that when it's back" {
     expect becomes_true(3s, () => cys.is_visible("Tell your lead."))
     expect cys.texts(css(".my-order .meal")) == ["No dinner"]
 
-    changes = tab.texts(css(".changes li"))
+    listed = tab.texts(css(".changes li"))
     correct_on(tab, "Bean chili", "10")
-    expect tab.is_visible("Sold out: Bean chili") and tab.texts(css(".changes li")) == changes
-    expect costs(tab) == ["$7.25", "$5.00", "$26.00", "$38.25"] and changes.size == 3
+    expect tab.is_visible("Sold out: Bean chili") and tab.texts(css(".changes li")) == listed
+    expect costs(tab) == ["$7.25", "$5.00", "$26.00", "$38.25"] and listed.size == 3
 
     mark_on(tab, "Bean chili", "back")
     expect costs(tab) == ["$30.00", "$5.00", "$35.00"] and tab.count(css(".changes")) == 0

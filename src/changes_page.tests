@@ -3,7 +3,7 @@ import test_tabs { BrowserTab, css }
 import server/scenarios { becomes_true, kill, start, wait }
 import ./changes { placed_in_salina }
 import ./fixtures { change_town, chili_convoy, choice, mark, play_evening }
-import ./sold_out { ask_to_mark, mark_on, order_address, question }
+import ./marks_page { ask_to_mark, mark_on, order_address, question }
 
 with scenarios, test_tabs
 
@@ -12,7 +12,7 @@ const not_phoned = "Your change hasn't been phoned in yet."
 const waiting = "The order has changes waiting to be phoned in."
 const never_phoned = "This order's changes were never marked as phoned."
 
-fn changes(tab: BrowserTab) -> Text {
+fn changes_shown(tab: BrowserTab) -> Text {
   tab.texts(css(".changes :is(h3, .quantity, li strong, li small, li p)")).join(" | ")
 }
 
@@ -38,7 +38,7 @@ test "an order begins with its changes, until they've been phoned in" {
       "Add | 2× | Grilled cheese | Ann (fallback), Dana (fallback) | Ann: Peanut allergy",
       "1× | Ribeye | Bo (fallback)",
     ].join(" | ")
-    expect changes(tab) == listed
+    expect changes_shown(tab) == listed
     expect tab.is_visible("This is the whole order, with those changes made.")
     expect becomes_true(30s, () => ann.is_visible(not_phoned) and board.is_visible(waiting))
     expect not ann.is_visible(waiting)
@@ -56,7 +56,7 @@ test "an order begins with its changes, until they've been phoned in" {
 
     tab.set_printing(true)
     expect tab.texts(css("main h2")) == ["Changes to phone in", "Wheat State Diner"]
-    expect changes(tab) == listed and not tab.is_visible(phoned)
+    expect changes_shown(tab) == listed and not tab.is_visible(phoned)
     tab.set_printing(false)
 
     tab.click(phoned)
@@ -77,7 +77,7 @@ test "changes can't be marked as phoned if a dish has changed since the lead saw
     tab.click(phoned)
     tab.set_network(:ok)
     expect becomes_true(30s, () => tab.has_text(css("body"), "changed"))
-    expect changes(tab).contains("Hot dog")
+    expect changes_shown(tab).contains("Hot dog")
 
     wait(1s)
     tab.click(phoned)
@@ -124,7 +124,7 @@ test "label warnings follow the marks, in the question, the order and the lines 
 
     tab.click(phoned)
     mark_on(tab, "Bean chili", "sold out")
-    expect changes(tab).starts_with("Cancel | 3× | Bean chili")
+    expect changes_shown(tab).starts_with("Cancel | 3× | Bean chili")
     expect tab.count(css(".label-warning")) == 0
   })
 }
