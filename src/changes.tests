@@ -1,37 +1,14 @@
 // A placed order's changes, by calls to the server. changes_page.tests goes through the page.
 import tasks
 import server/scenarios { TestClient, kill, start, wait }
-import ./fixtures { Convoy, chili_convoy, choice, edition, live_town, mark, marking, play_evening }
+import ./fixtures {
+  changes_read_by, chili_convoy, choice, edition, is_waiting, live_town, mark, marking,
+  placed_in_salina, play_evening, set_placed,
+}
 import ./orders
-import ./picks
-import ./planning
 import ./ticket { Line }
 
 with scenarios
-
-pub fn set_placed(lead: TestClient, is_placed: Bool) {
-  lead.send(Server.orders.set_placed(edition(lead), is_placed))
-}
-
-pub fn placed_in_salina() -> (Convoy, TestClient) {
-  (it, cy) = chili_convoy()
-  it.dana.send(choice(it.dana, it.salina))
-  set_placed(it.dana, true)
-  (it, cy)
-}
-
-fn described(verb: Str, lines: [Line]) -> List<Text> {
-  lines.map(line => "{verb} {line.dish}: {line.eaters.map(it => copy it.name).join(", ")}")
-}
-
-pub fn changes_read_by(lead: TestClient) -> List<Text> {
-  listed = lead.send(Server.ticket.for_night(live_town(lead).night)).changes
-  lines = described("cancel", listed.to_cancel) + described("add", listed.to_add)
-  expect lead.send(Server.planning.board()).has_changes != lines.is_empty()
-  lines
-}
-
-pub fn is_waiting(member: TestClient) -> Bool { member.send(Server.picks.mine()).is_change_waiting }
 
 test "one person's change never offsets another's, and undoing the marks leaves none" {
   play_evening(() => {

@@ -1,13 +1,11 @@
 // A lead phones in a placed order's changes, through the page.
 import test_tabs { BrowserTab, css }
 import server/scenarios { becomes_true, kill, start, wait }
-import ./changes { placed_in_salina }
-import ./fixtures { change_town, chili_convoy, choice, mark, play_evening }
-import ./marks_page { ask_to_mark, mark_on, order_address, question }
+import ./fixtures { change_town, chili_convoy, choice, mark, placed_in_salina, play_evening }
+import ./page_steps { ask_to_mark, mark_on, order_address, phoned, question }
 
 with scenarios, test_tabs
 
-const phoned = "I've phoned the changes"
 const not_phoned = "Your change hasn't been phoned in yet."
 const waiting = "The order has changes waiting to be phoned in."
 const never_phoned = "This order's changes were never marked as phoned."

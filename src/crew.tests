@@ -1,8 +1,8 @@
 import server/scenarios { TestClient, wait }
 import ./account { signed_in }
-import ./fixtures { convoy, limon_listing, pick, play_evening, set_fallback, set_note }
+import ./fixtures { convoy, limon_listing, meals_of, pick, play_evening, set_fallback, set_note }
 import ./people { id_of }
-import ./picks { meals_of }
+import ./picks
 import ./towns
 
 with scenarios

@@ -1,10 +1,11 @@
-// The crew and the towns that the scenes share.
+// What the scenes share: a crew, its towns, and calls that go straight to the server. Steps that go
+// through the page are in page_steps.tests.
 import calls { Edit, ExportCall, Seen }
 import time { TimeOfDay }
 import server/scenarios { TestClient, wait }
 import ../share/listing { Listing }
 import ../share/meals { Fallback }
-import ../share/menu { Dish, DishName, Labels, Price, dish_named }
+import ../share/menu { Dish, DishName, Labels, Price, Usd, dish_named }
 import ./account { signed_in }
 import ./crew { Preferences }
 import ./main { play }
@@ -16,7 +17,9 @@ import ./towns
 import ./picks
 import ./planning
 import ./prices { Quote }
-import ./ticket
+import ./ticket { Line, Ticket }
+
+// ## Where a scene starts
 
 // Dana is the lead. The last two are the ids of tonight's towns.
 pub data Convoy { dana: TestClient, ann: TestClient, bo: TestClient, salina: Text, limon: Text }
@@ -48,6 +51,33 @@ pub fn chili_convoy() -> (Convoy, TestClient) {
   set_fallback(it.bo, [:gluten_free])
   set_fallback(it.dana, [])
   (it, cy)
+}
+
+// The chili convoy's order, which is 3 Bean chili and 1 Hot dog, for $33.50.
+pub fn live_in_salina() -> (Convoy, TestClient) {
+  (it, cy) = chili_convoy()
+  it.dana.send(choice(it.dana, it.salina))
+  (it, cy)
+}
+
+pub fn placed_in_salina() -> (Convoy, TestClient) {
+  (it, cy) = live_in_salina()
+  set_placed(it.dana, true)
+  (it, cy)
+}
+
+// Another order in Salina. Ann, Bo and Cy get the chili, Ed gets the ribeye, and Dana is missing.
+pub fn live_with_dana_missing() -> Convoy {
+  (it, (cy, _), (ed, _)) = (convoy(), invited("Cy"), invited("Ed"))
+  ed.send(pick(it.salina, "Ribeye"))
+  cy.send(pick(it.salina, "Bean chili"))
+  it.ann.send(pick(it.salina, "Bean chili"))
+  it.dana.send(pick(it.limon, "Brisket"))
+  set_fallback(it.bo, [:vegan])
+  set_note(it.bo, "No onions")
+  set_note(it.dana, "Extra pickles")
+  it.dana.send(choice(it.dana, it.salina))
+  it
 }
 
 pub fn clock(hour: Int, minute: Int) -> TimeOfDay {
@@ -84,6 +114,8 @@ pub fn limon_listing() -> Listing {
   }
 }
 
+// ## What people do
+
 pub fn change_town(lead: TestClient, id: Str, change: fn(edit Listing)) {
   was = lead.send(Server.towns.one(id)).listing
   var now = copy was
@@ -119,15 +151,17 @@ pub fn choice(lead: TestClient, town_id: Str) -> ExportCall<()> {
   Server.orders.choose(Seen.of(plan.choice))
 }
 
-pub fn live_town(viewer: TestClient) -> LiveTown {
-  viewer.send(Server.picks.mine()).live_town else panic("no town is live")
-}
-
 // Tonight's order, as `lead` sees it now.
 pub fn edition(lead: TestClient) -> Seen<Edition> {
-  order = lead.send(Server.ticket.for_night(live_town(lead).night))
+  order = ticket_read_by(lead)
   Seen.of(Edition { live_town: order.live_town, revision: order.revision })
 }
+
+pub fn set_placed(lead: TestClient, is_placed: Bool) {
+  lead.send(Server.orders.set_placed(edition(lead), is_placed))
+}
+
+pub fn call_off(lead: TestClient) { lead.send(Server.orders.call_off(Seen.of(live_town(lead)))) }
 
 pub type Stock = sold_out | back
 
@@ -143,7 +177,7 @@ pub fn mark(lead: TestClient, town_id: Str, dish: DishName, stock: Stock) {
 
 // A price on tonight's order, as `lead` sees it now.
 pub fn quote(lead: TestClient, dish: DishName) -> Quote {
-  order = lead.send(Server.ticket.for_night(live_town(lead).night))
+  order = ticket_read_by(lead)
   Quote {
     night: order.live_town.night,
     order_id: order.live_town.order_id,
@@ -155,4 +189,42 @@ pub fn quote(lead: TestClient, dish: DishName) -> Quote {
 
 pub fn correct(lead: TestClient, dish: DishName, price: Price) {
   lead.send(Server.prices.correct(Seen.of(quote(lead, dish)), price))
+}
+
+// ## What the server tells them
+
+// What they'd get in each town.
+pub fn meals_of(member: TestClient) -> List<Text> {
+  member.send(Server.picks.mine()).towns.map(mine => Text(mine.meal.dish()?.name else "missing"))
+}
+
+pub fn is_waiting(member: TestClient) -> Bool { member.send(Server.picks.mine()).is_change_waiting }
+
+pub fn live_town(viewer: TestClient) -> LiveTown {
+  viewer.send(Server.picks.mine()).live_town else panic("no town is live")
+}
+
+pub fn ticket_read_by(lead: TestClient) -> Ticket {
+  lead.send(Server.ticket.for_night(live_town(lead).night))
+}
+
+pub fn total_read_by(lead: TestClient) -> Usd { ticket_read_by(lead).total }
+
+// Each line of tonight's order with its people, and then its total and who is missing.
+pub fn order_read_by(lead: TestClient) -> List<Text> {
+  order = ticket_read_by(lead)
+  lines = order.lines.map(line => "{line.dish}: {line.eaters.map(it => copy it.name).join(", ")}")
+  lines + ["{order.total}"] + order.live_town.missing
+}
+
+// This also checks that the board says whether there are any.
+pub fn changes_read_by(lead: TestClient) -> List<Text> {
+  listed = ticket_read_by(lead).changes
+  lines = described("cancel", listed.to_cancel) + described("add", listed.to_add)
+  expect lead.send(Server.planning.board()).has_changes != lines.is_empty()
+  lines
+}
+
+fn described(verb: Str, lines: [Line]) -> List<Text> {
+  lines.map(line => "{verb} {line.dish}: {line.eaters.map(it => copy it.name).join(", ")}")
 }

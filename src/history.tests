@@ -1,8 +1,9 @@
 import test_tabs { BrowserTab, css }
 import server/scenarios { wait }
-import ./fixtures { Convoy, choice, convoy, edition, limon_listing, play_evening }
+import ./fixtures {
+  Convoy, choice, convoy, edition, limon_listing, live_with_dana_missing, play_evening,
+}
 import ./orders
-import ./ticket { live_with_dana_missing }
 import ./towns
 
 with scenarios, test_tabs

@@ -2,8 +2,9 @@
 import test_tabs { BrowserTab, css }
 import server/scenarios
 import ./fixtures { play_evening, salina_listing }
+import ./page_steps { fill_in_hays }
 import ./people { invited }
-import ./planning { fill_in_hays }
+import ./planning
 import ./towns
 
 with scenarios, test_tabs

@@ -1,47 +1,17 @@
 // An order changes while a lead is passing it on, through the page.
-import calls { Seen }
 import test_tabs { BrowserTab, css }
 import server/scenarios { TestClient, wait }
 import ./account { signed_in }
-import ./changes { changes_read_by, placed_in_salina, set_placed }
-import ./prices_page { begin_correcting, correct_on }
-import ./fixtures { choice, correct, live_town, mark, pick, play_evening }
-import ./marks { order_read_by }
-import ./prices { live_in_salina }
-import ./marks_page { ask_to_mark, mark_on, order_address }
-import ./orders
-import ./ticket
+import ./fixtures {
+  call_off, changes_read_by, choice, correct, live_in_salina, live_town, mark, order_read_by, pick,
+  placed_in_salina, play_evening, set_placed,
+}
+import ./page_steps {
+  ask_to_mark, begin_correcting, canceled, correct_on, mark_on, order_address, phoned, placed,
+  save_the_price, tap, total_shown, wait_eleven_minutes,
+}
 
 with scenarios, test_tabs
-
-pub const placed = "I've placed the order"
-pub const phoned = "I've phoned the changes"
-pub const canceled = "It's been canceled"
-
-// Returns whether the tap was saved. If it wasn't, the lead has to have been asked to look again.
-pub fn tap(tab: BrowserTab, lead: TestClient, button: Str) -> Bool {
-  wait(3s)
-  order = Server.ticket.for_night(live_town(lead).night)
-  before = lead.send(order)
-  tab.click(button)
-  if button == canceled { tab.click("Yes, it's canceled") }
-  after = lead.send(order)
-  is_saved = (after.live_town, after.changes) != (before.live_town, before.changes)
-  expect tab.has_text(css("body"), "has changed since you") != is_saved
-  is_saved
-}
-
-pub fn call_off(lead: TestClient) { lead.send(Server.orders.call_off(Seen.of(live_town(lead)))) }
-
-// A hidden tab rests, which makes the wait cheap.
-pub fn wait_eleven_minutes(tab: BrowserTab) {
-  wait(3s)
-  tab.hide()
-  wait(11m)
-  tab.show()
-}
-
-fn total_shown(tab: BrowserTab) -> Text { tab.texts(css(".slip .total .number")).join("") }
 
 test "an order that has replaced the one that a lead opened isn't placed at their first tap" {
   set_time_limit(2m)
@@ -76,12 +46,12 @@ test "a lead's own correction doesn't hide another's mark from them" {
     if timing is :with_no_signal { tab.set_network(:offline) }
     if timing is :during_her_save {
       tab.set_network(:late_request(1s))
-      tab.click("Save the price")
+      tab.click(save_the_price)
     }
 
     mark(admin, it.salina, "Bean chili", :sold_out)
     if timing is :long_before { wait_eleven_minutes(tab) }
-    if timing is not :during_her_save { tab.click("Save the price") }
+    if timing is not :during_her_save { tab.click(save_the_price) }
     if timing is :with_no_signal { tab.set_network(:ok) }
     wait(10s)
 

@@ -3,15 +3,13 @@
 import test_tabs { BrowserTab }
 import server/scenarios { TestClient, wait }
 import ./account { signed_in }
-import ./changes { changes_read_by, set_placed }
-import ./prices_page { correct_on }
 import ./fixtures {
-  Stock, change_town, chili_convoy, choice, clock, correct, live_town, mark, play_evening,
-  salina_listing,
+  Stock, call_off, change_town, changes_read_by, chili_convoy, choice, clock, correct, live_town,
+  mark, order_read_by, play_evening, salina_listing, set_placed,
 }
-import ./looking_again { call_off, canceled, phoned, placed, tap, wait_eleven_minutes }
-import ./marks { order_read_by }
-import ./marks_page { mark_on, order_address }
+import ./page_steps {
+  canceled, correct_on, mark_on, order_address, phoned, placed, tap, wait_eleven_minutes,
+}
 import ./picks
 
 with scenarios, test_tabs

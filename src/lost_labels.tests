@@ -4,6 +4,7 @@ import test_tabs { BrowserTab, css }
 import server/scenarios { becomes_true, kill, start, wait }
 import ../share/menu { Labels }
 import ./fixtures { Convoy, change_town, choice, convoy, live_town, pick_as_listed, play_evening }
+import ./page_steps { order_address }
 import ./people { id_of }
 import ./crew
 import ./ticket
@@ -12,7 +13,6 @@ with scenarios, test_tabs
 
 const anns_warning = "Ann's pick is no longer marked nut-free."
 const keep = "Keep it as it's now marked"
-const order_address = "/orders/2027-03-01"
 
 fn label_chili(it: Convoy, labels: Labels) {
   change_town(it.dana, it.salina, listing => { listing.menu[1].labels = labels })

@@ -2,13 +2,12 @@
 import tasks
 import server/scenarios { TestClient, kill, start, wait }
 import ./fixtures {
-  change_town, chili_convoy, choice, edition, live_town, mark, marking, pick, pick_as_listed,
-  play_evening, set_fallback,
+  change_town, chili_convoy, choice, edition, live_town, mark, marking, meals_of, order_read_by,
+  pick, pick_as_listed, play_evening, set_fallback,
 }
 import ./orders
 import ./people { id_of, invited }
-import ./picks { meals_of }
-import ./ticket
+import ./picks
 import ./towns
 
 with scenarios
@@ -18,13 +17,6 @@ fn sold_out_in(member: TestClient) -> List<List<DishName>> {
 }
 
 fn in_salina(members: [TestClient]) -> List<Text> { members.map(it => copy meals_of(it)[0]) }
-
-// Each line of tonight's order with its people, and then its total and who is missing.
-pub fn order_read_by(lead: TestClient) -> List<Text> {
-  order = lead.send(Server.ticket.for_night(live_town(lead).night))
-  lines = order.lines.map(line => "{line.dish}: {line.eaters.map(it => copy it.name).join(", ")}")
-  lines + ["{order.total}"] + order.live_town.missing
-}
 
 test "a pick of a sold-out dish is kept, and counts again when the dish is back" {
   play_evening(() => {

@@ -1,29 +1,16 @@
 // A kitchen runs out of a dish, through the page.
 import test_tabs { BrowserTab, css }
 import server/scenarios { becomes_true, wait }
-import ./fixtures { change_town, chili_convoy, choice, live_town, mark, pick, play_evening }
 import ./account { signed_in }
 import ./crew
-import ./picks { meals_of }
-import ./tonight { dish, meals_shown }
+import ./fixtures {
+  change_town, chili_convoy, choice, live_town, mark, meals_of, pick, play_evening,
+}
+import ./page_steps {
+  ask_to_mark, dish, mark_a_dish, mark_on, meals_shown, order_address, question,
+}
 
 with scenarios, test_tabs
-
-pub const order_address = "/orders/2027-03-01"
-const mark_a_dish = "Mark a dish sold out or back"
-
-// What the open question says that a mark would do.
-pub fn question(tab: BrowserTab) -> List<Text> { tab.texts(css("dialog form p")) }
-
-pub fn ask_to_mark(tab: BrowserTab, name: Str, stock: Str) {
-  tab.click(mark_a_dish)
-  tab.click("Mark {name} as {stock}")
-}
-
-pub fn mark_on(tab: BrowserTab, name: Str, stock: Str) {
-  ask_to_mark(tab, name, stock)
-  tab.click("Yes, it's {stock}")
-}
 
 // Each line's count, dish and notes, and then the total.
 fn slip(tab: BrowserTab) -> List<Text> {

@@ -7,9 +7,7 @@ import ../share/meals { Fallback }
 import ../share/menu { Dish, Label, Labels, Price }
 import ./account { signed_in }
 import ./crew { Preferences }
-import ./fixtures {
-  choice, convoy, edition, limon_listing, live_town, play_evening, quote, salina_listing,
-}
+import ./fixtures { choice, convoy, edition, limon_listing, play_evening, quote, salina_listing }
 import ./marks { Effect, Mark }
 import ./orders
 import ./people { id_of }

@@ -4,11 +4,11 @@ import server/scenarios { TestClient, kill, start, wait }
 import ./account { signed_in }
 import ./crew { Preferences }
 import ./fixtures {
-  choice, convoy, edition, limon_listing, live_town, pick, play_evening, salina_listing,
+  choice, convoy, edition, limon_listing, live_town, meals_of, pick, play_evening, salina_listing,
   set_fallback,
 }
 import ./people { id_of, invited }
-import ./picks { meals_of }
+import ./picks
 import ./towns
 
 with scenarios

@@ -1,15 +1,10 @@
 import calls { Seen }
 import server/scenarios { TestClient, kill, start, wait }
 import ./account { joined }
-import ./fixtures { change_town, clock, convoy, pick, play_evening }
+import ./fixtures { change_town, clock, convoy, meals_of, pick, play_evening }
 import ./towns
 
 with scenarios
-
-// What they'd get in each town.
-pub fn meals_of(member: TestClient) -> List<Text> {
-  member.send(Server.picks.mine()).towns.map(mine => Text(mine.meal.dish()?.name else "missing"))
-}
 
 test "each person has their own pick in each town, which they can change or take back" {
   play_evening(() => {

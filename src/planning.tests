@@ -3,19 +3,12 @@ import calls { Seen }
 import test_tabs { BrowserTab, css }
 import server/scenarios { TestClient, becomes_true, wait }
 import ./fixtures { Convoy, choice, convoy, live_town, pick, play_evening, set_fallback, set_note }
+import ./page_steps { fill_in_hays }
 import ./people { id_of, invited }
 import ./towns
 import ./picks
 
 with scenarios, test_tabs
-
-pub fn fill_in_hays(tab: BrowserTab) {
-  tab.type("Town", "Hays")
-  tab.type("Restaurant", "Al's Chickenette")
-  tab.type("Last orders", "21:00")
-  tab.type("Dish 1", "Fried chicken")
-  tab.type("Price of dish 1", "11.5")
-}
 
 fn first_menu(lead: TestClient) -> List<Text> {
   lead.send(Server.planning.board()).towns[0].town.listing.menu.map(dish => {

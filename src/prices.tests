@@ -2,29 +2,15 @@
 import tasks
 import server/scenarios { TestClient, kill, start, wait }
 import ./account { signed_in }
-import ./changes { changes_read_by, is_waiting, placed_in_salina }
 import ./fixtures {
-  Convoy, Stock, chili_convoy, choice, correct, edition, live_town, mark, marking, play_evening,
-  quote,
+  Stock, changes_read_by, chili_convoy, choice, correct, edition, is_waiting, live_in_salina,
+  live_town, mark, marking, order_read_by, placed_in_salina, play_evening, quote, total_read_by,
 }
-import ./marks { order_read_by }
 import ./picks
-import ./ticket
 
 with scenarios
 
 const look_again = "That price has changed since you saw it. Have another look."
-
-// Its order is 3 Bean chili and 1 Hot dog, for $33.50. This also returns Cy.
-pub fn live_in_salina() -> (Convoy, TestClient) {
-  (it, cy) = chili_convoy()
-  it.dana.send(choice(it.dana, it.salina))
-  (it, cy)
-}
-
-fn total_read_by(lead: TestClient) -> menu.Usd {
-  lead.send(Server.ticket.for_night(live_town(lead).night)).total
-}
 
 test "a correction changes that one price, and nothing else that the crew are sent" {
   play_evening(() => {

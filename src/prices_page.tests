@@ -2,28 +2,14 @@
 import test_tabs { BrowserTab, css }
 import server/scenarios { becomes_true, kill, start, wait }
 import ./account { signed_in }
-import ./changes { placed_in_salina }
-import ./fixtures { correct, edition, live_town, play_evening }
-import ./prices { live_in_salina }
-import ./marks_page { mark_on, order_address }
+import ./fixtures { correct, edition, live_in_salina, live_town, placed_in_salina, play_evening }
+import ./page_steps {
+  begin_correcting, correct_a_price, correct_on, mark_on, order_address, save_the_price,
+}
 import ./picks
 import ./orders
 
 with scenarios, test_tabs
-
-const correct_a_price = "Correct a price"
-const save = "Save the price"
-
-pub fn begin_correcting(tab: BrowserTab, name: Str, price: Str) {
-  tab.click(correct_a_price)
-  tab.click(css(".pricing .dishes button", showing: name))
-  tab.type("New price", price)
-}
-
-pub fn correct_on(tab: BrowserTab, name: Str, price: Str) {
-  begin_correcting(tab, name, price)
-  tab.click(save)
-}
 
 // Each line's cost, and then the total.
 fn costs(tab: BrowserTab) -> List<Text> { tab.texts(css(".slip .number")) }
@@ -132,13 +118,13 @@ test "a lead has to look again if another has corrected that price" {
     if each(true, false) { tab.set_network(:offline) }
     correct_on(admins, "Bean chili", "10.00")
     wait(3s)
-    tab.click(save)
+    tab.click(save_the_price)
     tab.set_network(:ok)
     expect becomes_true(30s, () => tab.is_visible("It's listed at $10.00."))
     expect tab.has_text(css("dialog"), "changed") and costs(admins)[2] == "$35.00"
 
     wait(1s)
-    tab.click(save)
+    tab.click(save_the_price)
     expect costs(tab) == ["$31.50", "$5.00", "$36.50"]
   })
 }
@@ -172,7 +158,7 @@ test "once the night is over its prices stand, and a new town starts from them" 
     begin_correcting(tab, "Bean chili", "12")
     tab.set_network(:offline)
     wait(1m)
-    tab.click(save)
+    tab.click(save_the_price)
     tab.set_network(:ok)
     expect becomes_true(30s, () => tab.screen().contains("That night is over."))
 

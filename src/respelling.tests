@@ -3,11 +3,10 @@ import test_tabs { css }
 import server/scenarios { kill, start }
 import ../share/menu
 import ./fixtures {
-  change_town, chili_convoy, choice, mark, marking, pick, pick_as_listed, play_evening,
+  change_town, chili_convoy, choice, mark, marking, meals_of, order_read_by, pick, pick_as_listed,
+  play_evening,
 }
-import ./marks { order_read_by }
-import ./picks { meals_of }
-import ./marks_page { mark_on, order_address }
+import ./page_steps { mark_on, order_address }
 
 with scenarios, test_tabs
 

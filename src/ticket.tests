@@ -3,30 +3,16 @@ import test_tabs { css }
 import server/scenarios { becomes_true, wait }
 import ../share/menu
 import ./fixtures {
-  Convoy, change_town, choice, clock, convoy, live_town, pick, pick_as_listed, play_evening,
-  set_fallback, set_note,
+  change_town, choice, clock, convoy, live_town, live_with_dana_missing, pick, pick_as_listed,
+  play_evening, set_note,
 }
+import ./page_steps { order_address }
 import ./people { invited }
 import ./picks
 
 with scenarios, test_tabs
 
-const order_address = "/orders/2027-03-01"
 const notice = "This night is over, so kitchen notes and label warnings are no longer shown."
-
-// Ann, Bo and Cy get the chili, Ed gets the ribeye, and Dana is missing.
-pub fn live_with_dana_missing() -> Convoy {
-  (it, (cy, _), (ed, _)) = (convoy(), invited("Cy"), invited("Ed"))
-  ed.send(pick(it.salina, "Ribeye"))
-  cy.send(pick(it.salina, "Bean chili"))
-  it.ann.send(pick(it.salina, "Bean chili"))
-  it.dana.send(pick(it.limon, "Brisket"))
-  set_fallback(it.bo, [:vegan])
-  set_note(it.bo, "No onions")
-  set_note(it.dana, "Extra pickles")
-  it.dana.send(choice(it.dana, it.salina))
-  it
-}
 
 test "an order lists each dish once, with its people, their notes and the total" {
   play_evening(() => {

@@ -3,20 +3,14 @@ import calls { Seen }
 import test_tabs { BrowserTab, css }
 import server/scenarios { becomes_true, wait }
 import ./fixtures {
-  change_town, choice, clock, convoy, edition, live_town, pick, play_evening, set_fallback,
+  change_town, choice, clock, convoy, edition, live_town, meals_of, pick, play_evening,
+  set_fallback,
 }
+import ./page_steps { dish, meals_shown, open_town }
 import ./people { invited }
-import ./picks { meals_of }
 import ./orders
 
 with scenarios, test_tabs
-
-pub fn dish(name: Str) -> Text { css(".dish", showing: name) }
-
-pub fn open_town(tab: BrowserTab, name: Str) { tab.click(css("[role=tab]", showing: name)) }
-
-// What each town's tab says they'd get there.
-pub fn meals_shown(tab: BrowserTab) -> List<Text> { tab.texts(css("[role=tab] .meal")) }
 
 test "someone picks in each town, and sees their gaps close" {
   play_evening(() => {
