@@ -9,7 +9,7 @@ import ./account { joined, signed_in }
 import ./crew { Preferences }
 import ./fixtures {
   Convoy, choice, convoy, edition, live_town, mark, marking, pick, play_evening, quote,
-  salina_listing, set_fallback,
+  salina_listing, set_fallback, set_placed,
 }
 import ./marks { Mark }
 import ./people { id_of, invited }
@@ -105,7 +105,7 @@ test "the crew can't tell whether a mark changed someone else's dish" with scena
       () => it.ann.post_call(pick(it.salina, "Bean chili")),
     )
     try_the_evening(it, it.bo)
-    it.dana.send(Server.orders.set_placed(edition(it.dana), true))
+    set_placed(it.dana, true)
     mark(it.dana, it.salina, "Ribeye", :sold_out)
     _ = it.bo.post_call(Server.picks.mine())
   })

@@ -2,11 +2,10 @@
 import tasks
 import server/scenarios { TestClient, kill, start, wait }
 import ./fixtures {
-  changes_read_by, chili_convoy, choice, edition, is_waiting, live_town, mark, marking,
-  placed_in_salina, play_evening, set_placed,
+  changes_read_by, chili_convoy, choice, edition, is_waiting, mark, marking, placed_in_salina,
+  play_evening, set_placed, ticket_read_by, total_read_by,
 }
 import ./orders
-import ./ticket { Line }
 
 with scenarios
 
@@ -16,8 +15,7 @@ test "one person's change never offsets another's, and undoing the marks leaves 
     mark(it.dana, it.salina, "Hot dog", :sold_out)
     it.dana.send(choice(it.dana, it.salina))
     set_placed(it.dana, true)
-    order = it.dana.send(Server.ticket.for_night(live_town(it.dana).night))
-    expect order.total == 35.75 and changes_read_by(it.dana).is_empty()
+    expect total_read_by(it.dana) == 35.75 and changes_read_by(it.dana).is_empty()
 
     mark(it.dana, it.salina, "Hot dog", :back)
     mark(it.dana, it.salina, "Bean chili", :sold_out)
@@ -25,7 +23,7 @@ test "one person's change never offsets another's, and undoing the marks leaves 
       "cancel Bean chili: Ann, Bo, Cy", "cancel Grilled cheese: Dana",
       "add Grilled cheese: Ann", "add Hot dog: Dana", "add Ribeye: Bo",
     ]
-    added = it.dana.send(Server.ticket.for_night(order.live_town.night)).changes.to_add
+    added = ticket_read_by(it.dana).changes.to_add
     expect added[0].eaters[0].note == "Peanut allergy"
 
     mark(it.dana, it.salina, "Hot dog", :sold_out)

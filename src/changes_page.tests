@@ -2,7 +2,7 @@
 import test_tabs { BrowserTab, css }
 import server/scenarios { becomes_true, kill, start, wait }
 import ./fixtures { change_town, chili_convoy, choice, mark, placed_in_salina, play_evening }
-import ./page_steps { ask_to_mark, mark_on, order_address, phoned, question }
+import ./page_steps { ask_to_mark, mark_on, order_address, phoned, placed, question }
 
 with scenarios, test_tabs
 
@@ -94,7 +94,7 @@ test "label warnings follow the marks, in the question, the order and the lines 
     mark_on(tab, "Bean chili", "sold out")
     expect tab.count(css(".label-warning")) == 0
 
-    tab.click("I've placed the order")
+    tab.click(placed)
     ask_to_mark(tab, "Bean chili", "back")
     expect question(tab) == [
       "Ann would get Bean chili.", copy warnings[0], "Bo would get Bean chili.", copy warnings[1],

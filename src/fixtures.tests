@@ -21,8 +21,14 @@ import ./ticket { Line, Ticket }
 
 // ## Where a scene starts
 
-// Dana is the lead. The last two are the ids of tonight's towns.
-pub data Convoy { dana: TestClient, ann: TestClient, bo: TestClient, salina: Text, limon: Text }
+pub data Convoy {
+  dana: TestClient,   // She's the lead.
+  admin: TestClient,  // A second lead, who is off the road and works from another device.
+  ann: TestClient,
+  bo: TestClient,
+  salina: Text,  // These two are the ids of tonight's towns.
+  limon: Text,
+}
 
 // Runs a scene from just after 6 PM Central, on Monday, March 1, 2027.
 pub fn play_evening(scene: fn()) {
@@ -33,11 +39,12 @@ pub fn play_evening(scene: fn()) {
 }
 
 pub fn convoy() -> Convoy {
-  signed_in("admin").send(Server.crew.set_on_road(false))
+  admin = signed_in("admin")
+  admin.send(Server.crew.set_on_road(false))
   ((dana, _), (ann, _), (bo, _)) = (invited("Dana", :lead), invited("Ann"), invited("Bo"))
   salina = dana.send(Server.towns.add(salina_listing()))
   limon = dana.send(Server.towns.add(limon_listing()))
-  Convoy { dana, ann, bo, salina, limon }
+  Convoy { dana, admin, ann, bo, salina, limon }
 }
 
 // Ann, Bo and Cy have picked Salina's chili. Ann's fallback is vegetarian, Bo's is gluten-free, and

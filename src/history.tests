@@ -1,9 +1,8 @@
 import test_tabs { BrowserTab, css }
 import server/scenarios { wait }
 import ./fixtures {
-  Convoy, choice, convoy, edition, limon_listing, live_with_dana_missing, play_evening,
+  Convoy, choice, convoy, limon_listing, live_with_dana_missing, play_evening, set_placed,
 }
-import ./orders
 import ./towns
 
 with scenarios, test_tabs
@@ -12,7 +11,7 @@ with scenarios, test_tabs
 // match.
 fn after_two_nights() -> Convoy {
   it = live_with_dana_missing()
-  it.dana.send(Server.orders.set_placed(edition(it.dana), true))
+  set_placed(it.dana, true)
   wait(20h)
   it.dana.send(choice(it.dana, it.dana.send(Server.towns.add(limon_listing()))))
   it

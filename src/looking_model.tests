@@ -2,7 +2,6 @@
 // their taps have to be saved, and which have to be refused.
 import test_tabs { BrowserTab }
 import server/scenarios { TestClient, wait }
-import ./account { signed_in }
 import ./fixtures {
   Stock, call_off, change_town, changes_read_by, chili_convoy, choice, clock, correct, live_town,
   mark, order_read_by, play_evening, salina_listing, set_placed,
@@ -140,12 +139,12 @@ test "a lead's tap is refused just if the order has changed under them since the
 ) {
   set_time_limit(5m)
   play_evening(() => {
-    ((it, _), admin) = (chili_convoy(), signed_in("admin"))
-    change_town(admin, it.salina, listing => { listing.last_orders = clock(23, 0) })
-    admin.send(choice(admin, it.salina))
-    set_placed(admin, is_placed)
+    (it, _) = chili_convoy()
+    change_town(it.admin, it.salina, listing => { listing.last_orders = clock(23, 0) })
+    it.admin.send(choice(it.admin, it.salina))
+    set_placed(it.admin, is_placed)
     tab = it.dana.open_tab(order_address)
-    var evening = Evening { admin, tab, salina: it.salina }
+    var evening = Evening { admin: it.admin, tab, salina: it.salina }
     for step in steps + [Step.tap, :tap] { evening.apply(step) }
   })
 }

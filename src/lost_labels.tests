@@ -3,11 +3,12 @@ import tasks
 import test_tabs { BrowserTab, css }
 import server/scenarios { becomes_true, kill, start, wait }
 import ../share/menu { Labels }
-import ./fixtures { Convoy, change_town, choice, convoy, live_town, pick_as_listed, play_evening }
+import ./fixtures {
+  Convoy, change_town, choice, convoy, pick_as_listed, play_evening, ticket_read_by,
+}
 import ./page_steps { order_address }
 import ./people { id_of }
 import ./crew
-import ./ticket
 
 with scenarios, test_tabs
 
@@ -171,7 +172,7 @@ test "if keeping a dish races the choice, the order has the warning just if that
     racing = [choice(it.dana, it.salina), pick_as_listed(it.dana, it.salina, "Bean chili")]
     simulate(only: [], () => {
       accepted = tasks.map_index(2, i => senders[i].post_call(racing[i]).status() == 200)
-      order = it.dana.send(Server.ticket.for_night(live_town(it.dana).night))
+      order = ticket_read_by(it.dana)
       expect accepted[0] and order.lines[0].eaters[0].lost_labels.is_empty() == accepted[1]
     })
   })

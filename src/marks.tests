@@ -2,8 +2,8 @@
 import tasks
 import server/scenarios { TestClient, kill, start, wait }
 import ./fixtures {
-  change_town, chili_convoy, choice, edition, live_town, mark, marking, meals_of, order_read_by,
-  pick, pick_as_listed, play_evening, set_fallback,
+  call_off, change_town, chili_convoy, choice, edition, live_in_salina, live_town, mark, marking,
+  meals_of, order_read_by, pick, pick_as_listed, play_evening, set_fallback,
 }
 import ./orders
 import ./people { id_of, invited }
@@ -136,10 +136,9 @@ test "an order keeps its people and their fallbacks, and only its own town is ma
 
 test "a mark outlasts a call-off and an edit, and a new pick outlasts the dish's coming back" {
   play_evening(() => {
-    (it, cy) = chili_convoy()
-    it.dana.send(choice(it.dana, it.salina))
+    (it, cy) = live_in_salina()
     mark(it.dana, it.salina, "Bean chili", :sold_out)
-    it.dana.send(Server.orders.call_off(Seen.of(live_town(it.dana))))
+    call_off(it.dana)
     change_town(it.dana, it.salina, listing => { listing.phone = "(785) 555-0199" })
     salina = copy cy.send(Server.picks.mine()).towns[0].town
     expect salina.sold_out == ["Bean chili"] and salina.unfed == ["Cy"]
@@ -158,8 +157,7 @@ test "a mark outlasts a call-off and an edit, and a new pick outlasts the dish's
 // Dana's move changes nothing that the crew can see.
 test "an order can't be marked as placed if a dish has changed since it was seen, even changed back" {
   play_evening(() => {
-    (it, _) = chili_convoy()
-    it.dana.send(choice(it.dana, it.salina))
+    (it, _) = live_in_salina()
     as_seen = Server.orders.set_placed(edition(it.dana), true)
     mark(it.dana, it.salina, "Hot dog", :sold_out)
     if each(true, false) { mark(it.dana, it.salina, "Hot dog", :back) }
@@ -169,8 +167,7 @@ test "an order can't be marked as placed if a dish has changed since it was seen
 
 test "a mark that moves nobody doesn't stop an order from being marked as placed" {
   play_evening(() => {
-    (it, _) = chili_convoy()
-    it.dana.send(choice(it.dana, it.salina))
+    (it, _) = live_in_salina()
     as_seen = Server.orders.set_placed(edition(it.dana), true)
     mark(it.dana, it.salina, "Ribeye", :sold_out)
     it.dana.send(as_seen)

@@ -1,13 +1,12 @@
 // A kitchen runs out of a dish, through the page.
 import test_tabs { BrowserTab, css }
 import server/scenarios { becomes_true, wait }
-import ./account { signed_in }
 import ./crew
 import ./fixtures {
-  change_town, chili_convoy, choice, live_town, mark, meals_of, pick, play_evening,
+  change_town, chili_convoy, live_in_salina, live_town, mark, meals_of, pick, play_evening,
 }
 import ./page_steps {
-  ask_to_mark, dish, mark_a_dish, mark_on, meals_shown, order_address, question,
+  ask_to_mark, dish, mark_a_dish, mark_on, meals_shown, order_address, placed, question,
 }
 
 with scenarios, test_tabs
@@ -84,8 +83,7 @@ test "a fallback that's being tried out skips what's sold out" {
 
 test "a lead marks a dish from the order, and it and the open screens follow" {
   play_evening(() => {
-    (it, cy) = chili_convoy()
-    it.dana.send(choice(it.dana, it.salina))
+    (it, cy) = live_in_salina()
     (tab, cys) = (it.dana.open_tab(order_address), cy.open_tab("/"))
     (board, stops) = (it.dana.open_tab("/towns"), it.ann.open_tab("/orders"))
     first = slip(tab)
@@ -114,16 +112,15 @@ test "a lead marks a dish from the order, and it and the open screens follow" {
 
     mark_on(tab, "Bean chili", "back")
     expect slip(tab) == first
-    tab.click("I've placed the order")
+    tab.click(placed)
     expect live_town(cy).is_placed
   })
 }
 
 test "a lead has to look again if another's mark changes what theirs would do" {
   play_evening(() => {
-    ((it, _), admin) = (chili_convoy(), signed_in("admin"))
-    it.dana.send(choice(it.dana, it.salina))
-    (tab, admins) = (it.dana.open_tab(order_address), admin.open_tab(order_address))
+    (it, _) = live_in_salina()
+    (tab, admins) = (it.dana.open_tab(order_address), it.admin.open_tab(order_address))
     ask_to_mark(tab, "Bean chili", "sold out")
 
     // Dana's screen may or may not hear of this before she confirms.
@@ -140,7 +137,7 @@ test "a lead has to look again if another's mark changes what theirs would do" {
     tab.click("Yes, it's sold out")
     expect slip(tab) == ["1×", "Grilled cheese", "Ann: Peanut allergy", "1×", "Hot dog", "$12.25"]
 
-    admins.click("I've placed the order")
+    admins.click(placed)
     admins.set_network(:ok)
     expect becomes_true(30s, () => admins.has_text(css("body"), "The order has changed"))
     expect not live_town(it.ann).is_placed

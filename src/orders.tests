@@ -4,8 +4,8 @@ import server/scenarios { TestClient, kill, start, wait }
 import ./account { signed_in }
 import ./crew { Preferences }
 import ./fixtures {
-  choice, convoy, edition, limon_listing, live_town, meals_of, pick, play_evening, salina_listing,
-  set_fallback,
+  call_off, choice, convoy, edition, limon_listing, live_town, meals_of, pick, play_evening,
+  salina_listing, set_fallback, set_placed,
 }
 import ./people { id_of, invited }
 import ./picks
@@ -114,7 +114,7 @@ test "calling a town off thaws the picks as they were, and another can be chosen
     it = convoy()
     it.ann.send(pick(it.salina, "Ribeye"))
     it.dana.send(choice(it.dana, it.salina))
-    it.dana.send(Server.orders.call_off(Seen.of(live_town(it.dana))))
+    call_off(it.dana)
     expect it.ann.send(Server.picks.mine()).called_off == "Salina"
 
     it.ann.send(pick(it.limon, "Brisket"))
@@ -135,8 +135,8 @@ test "a placed order can't be called off until the restaurant has canceled it" {
       and e.code == "changed_elsewhere"
     expect it.dana.send(Server.orders.call_off(placed)) fails e and e.message.contains("placed")
 
-    it.dana.send(Server.orders.set_placed(edition(it.dana), false))
-    it.dana.send(Server.orders.call_off(Seen.of(live_town(it.dana))))
+    set_placed(it.dana, false)
+    call_off(it.dana)
     expect it.dana.send(Server.orders.set_placed(unplaced, true)) fails e
       and e.message == "That town has already been called off."
   })
@@ -148,7 +148,7 @@ test "a screen that shows an earlier order for the same town can't mark this one
     it.ann.send(pick(it.salina, "Ribeye"))
     it.dana.send(choice(it.dana, it.salina))
     earlier = edition(it.dana)
-    it.dana.send(Server.orders.call_off(Seen.of(live_town(it.dana))))
+    call_off(it.dana)
     it.ann.send(pick(it.salina, "Hot dog"))
     it.dana.send(choice(it.dana, it.salina))
     expect it.dana.send(Server.orders.set_placed(earlier, true)) fails e

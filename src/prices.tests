@@ -1,10 +1,10 @@
 // A lead corrects a price, by calls to the server. prices_page.tests goes through the page.
 import tasks
 import server/scenarios { TestClient, kill, start, wait }
-import ./account { signed_in }
 import ./fixtures {
-  Stock, changes_read_by, chili_convoy, choice, correct, edition, is_waiting, live_in_salina,
-  live_town, mark, marking, order_read_by, placed_in_salina, play_evening, quote, total_read_by,
+  Stock, call_off, changes_read_by, chili_convoy, choice, correct, edition, is_waiting,
+  live_in_salina, live_town, mark, marking, order_read_by, placed_in_salina, play_evening, quote,
+  set_placed, total_read_by,
 }
 import ./picks
 
@@ -27,10 +27,9 @@ test "a correction changes that one price, and nothing else that the crew are se
 test "a new price doesn't stop a late tap on placed, and isn't a change to phone in" {
   play_evening(() => {
     (it, cy) = live_in_salina()
-    admin = signed_in("admin")
-    seen = edition(admin)
+    seen = edition(it.admin)
     correct(it.dana, "Hot dog", 5.50)
-    admin.send(Server.orders.set_placed(seen, true))
+    it.admin.send(Server.orders.set_placed(seen, true))
     wait(40m)
     correct(it.dana, "Bean chili", 9.00)
     expect total_read_by(it.dana) == 32.50 and live_town(cy).is_placed
@@ -66,7 +65,7 @@ test "a new price doesn't stop a mark or the phoning of its changes, and nor do 
     (it, _) = live_in_salina()
     (ribeye, no_chili) =
       (quote(it.dana, "Ribeye"), marking(it.dana, it.salina, "Bean chili", :sold_out))
-    it.dana.send(Server.orders.set_placed(edition(it.dana), true))
+    set_placed(it.dana, true)
     correct(it.dana, "Grilled cheese", 7.00)
     it.dana.send(no_chili)
     seen = edition(it.dana)
@@ -100,8 +99,8 @@ test "a fallback goes by the prices that the town was chosen with, until it's ca
     mark(it.dana, it.salina, "Hot dog", :back)
     expect order_read_by(it.dana) == corrected and changes_read_by(it.dana).is_empty()
 
-    it.dana.send(Server.orders.set_placed(edition(it.dana), false))
-    it.dana.send(Server.orders.call_off(Seen.of(live_town(it.dana))))
+    set_placed(it.dana, false)
+    call_off(it.dana)
     it.dana.send(choice(it.dana, it.salina))
     expect order_read_by(it.dana) == ["Bean chili: Ann, Bo, Cy", "Ribeye: Dana", "29.50"]
   })
@@ -122,7 +121,7 @@ test "only a lead corrects a price, and only on the order that's live" {
     it.dana.send(choice(it.dana, it.limon))
     brisket = quote(it.dana, "Brisket")
     in_limon = Server.prices.correct(Seen.of(brisket), 19.00)
-    it.dana.send(Server.orders.call_off(Seen.of(live_town(it.dana))))
+    call_off(it.dana)
     expect it.dana.send(in_limon) fails e and e.message == "That town has already been called off."
 
     it.dana.send(choice(it.dana, it.salina))
@@ -139,18 +138,18 @@ test "only a lead corrects a price, and only on the order that's live" {
 
 test "a lead has to look again if the price has changed, even if it was changed back" {
   play_evening(() => {
-    ((it, _), admin) = (live_in_salina(), signed_in("admin"))
+    (it, _) = live_in_salina()
     late = Server.prices.correct(Seen.of(quote(it.dana, "Bean chili")), 10.50)
-    correct(admin, "Bean chili", 10.00)
+    correct(it.admin, "Bean chili", 10.00)
     expect it.dana.send(late) fails e and e.message == look_again
     expect total_read_by(it.dana) == 35.00
 
-    correct(admin, "Bean chili", 9.50)
+    correct(it.admin, "Bean chili", 9.50)
     expect it.dana.send(late) fails e and e.message == look_again
 
     // Saving the price that it already has changes nothing, and so stops nobody.
     seen = Seen.of(quote(it.dana, "Bean chili"))
-    correct(admin, "Bean chili", 9.50)
+    correct(it.admin, "Bean chili", 9.50)
     it.dana.send(Server.prices.correct(seen, 10.50))
     expect total_read_by(it.dana) == 36.50
   })

@@ -1,13 +1,12 @@
 // A lead corrects a price from the order, through the page.
 import test_tabs { BrowserTab, css }
 import server/scenarios { becomes_true, kill, start, wait }
-import ./account { signed_in }
-import ./fixtures { correct, edition, live_in_salina, live_town, placed_in_salina, play_evening }
+import ./fixtures { correct, live_in_salina, live_town, placed_in_salina, play_evening, set_placed }
 import ./page_steps {
-  begin_correcting, correct_a_price, correct_on, mark_on, order_address, save_the_price,
+  begin_correcting, correct_a_price, correct_on, mark_on, order_address, phoned, placed,
+  save_the_price,
 }
 import ./picks
-import ./orders
 
 with scenarios, test_tabs
 
@@ -54,11 +53,11 @@ test "a new price doesn't stop another lead from placing the order, whether or n
   set_time_limit(2m)
   play_evening(() => {
     (it, _) = live_in_salina()
-    (tab, admins) = (it.dana.open_tab(order_address), signed_in("admin").open_tab(order_address))
+    (tab, admins) = (it.dana.open_tab(order_address), it.admin.open_tab(order_address))
     if each(true, false) { admins.set_network(:offline) }
     correct_on(tab, "Hot dog", "5.50")
     wait(3s)
-    admins.click("I've placed the order")
+    admins.click(placed)
     admins.set_network(:ok)
     expect becomes_true(30s, () => live_town(it.ann).is_placed)
 
@@ -111,7 +110,7 @@ test "a price that the town's form would refuse is refused" {
 test "a lead has to look again if another has corrected that price" {
   play_evening(() => {
     (it, _) = live_in_salina()
-    (tab, admins) = (it.dana.open_tab(order_address), signed_in("admin").open_tab(order_address))
+    (tab, admins) = (it.dana.open_tab(order_address), it.admin.open_tab(order_address))
     begin_correcting(tab, "Bean chili", "10.50")
 
     // Dana's screen may or may not hear of this before she saves.
@@ -152,7 +151,7 @@ test "once the night is over its prices stand, and a new town starts from them" 
   play_evening(() => {
     (it, _) = live_in_salina()
     correct(it.dana, "Bean chili", 10.25)
-    it.dana.send(Server.orders.set_placed(edition(it.dana), true))
+    set_placed(it.dana, true)
     wait(9h + 59m)
     tab = it.dana.open_tab(order_address)
     begin_correcting(tab, "Bean chili", "12")

@@ -2,7 +2,6 @@
 import test_tabs { BrowserTab, css }
 import server/scenarios { TestClient, wait }
 import ../share/menu { Dish, Label }
-import ./account { signed_in }
 import ./fixtures { Convoy, change_town, chili_convoy, play_evening }
 import ./planning
 import ./towns
@@ -37,7 +36,7 @@ test "a label that another lead took off stays off, until it's ticked again" {
     tab = it.dana.open_tab("/towns/{it.salina}/edit")
     tab.click(label_box(2, :halal))
     tab.type("Price of dish 1", "26.00")
-    change_town(signed_in("admin"), it.salina, listing => { listing.menu[1].labels = [:vegan] })
+    change_town(it.admin, it.salina, listing => { listing.menu[1].labels = [:vegan] })
     wait(3s)
     tab.click("Save")
     tab.click(answer)
@@ -59,15 +58,14 @@ type Reach = watching | no_signal | reloading | reopening
 
 // The admin takes gluten-free off the chili.
 fn take_off(it: Convoy, way: TheirEdit) {
-  admin = signed_in("admin")
-  change_town(admin, it.salina, listing => {
+  change_town(it.admin, it.salina, listing => {
     listing.menu[1].labels = [:vegan]
     if way is :untick_and_rename { listing.menu[1].name = "Texas chili" }
     if way is :replace_row { listing.menu[1].id = 9 }
   })
 
   if way is :untick_then_remove {
-    change_town(admin, it.salina, listing => { _ = listing.menu.remove(1) })
+    change_town(it.admin, it.salina, listing => { _ = listing.menu.remove(1) })
   }
 }
 

@@ -6,7 +6,7 @@ import ./fixtures {
   change_town, choice, clock, convoy, live_town, live_with_dana_missing, pick, pick_as_listed,
   play_evening, set_note,
 }
-import ./page_steps { order_address }
+import ./page_steps { canceled, order_address, placed }
 import ./people { invited }
 import ./picks
 
@@ -78,10 +78,10 @@ test "a lead places an order, has it canceled, and calls the town off" {
   play_evening(() => {
     it = live_with_dana_missing()
     tab = it.dana.open_tab(order_address)
-    tab.click("I've placed the order")
+    tab.click(placed)
     expect live_town(it.ann).is_placed and not tab.is_visible("Call off and reopen picks")
 
-    tab.click("It's been canceled")
+    tab.click(canceled)
     tab.click("Yes, it's canceled")
     tab.click("Call off and reopen picks")
     tab.click("Call it off")
@@ -94,7 +94,7 @@ test "one lead's question about calling a town off is withdrawn when another pla
     it = live_with_dana_missing()
     eve = invited("Eve", :lead).0.open_tab(order_address)
     eve.click("Call off and reopen picks")
-    it.dana.open_tab(order_address).click("I've placed the order")
+    it.dana.open_tab(order_address).click(placed)
     expect becomes_true(3s, () => eve.is_visible("The order is placed"))
     expect not eve.is_visible("Call it off")
   })
@@ -127,7 +127,7 @@ test "an order that's left open as its night ends says that its notes have gone"
     tab = it.dana.open_tab(order_address)
     wait(30m)
     expect tab.is_visible("Ann: Peanut allergy") and not tab.is_visible(notice)
-    tab.click("I've placed the order")
+    tab.click(placed)
     expect live_town(it.ann).is_placed
 
     wait(2m)

@@ -1,14 +1,12 @@
 // The crew see to their own dinner through the page.
-import calls { Seen }
 import test_tabs { BrowserTab, css }
 import server/scenarios { becomes_true, wait }
 import ./fixtures {
-  change_town, choice, clock, convoy, edition, live_town, meals_of, pick, play_evening,
-  set_fallback,
+  call_off, change_town, choice, clock, convoy, meals_of, pick, play_evening, set_fallback,
+  set_placed,
 }
 import ./page_steps { dish, meals_shown, open_town }
 import ./people { invited }
-import ./orders
 
 with scenarios, test_tabs
 
@@ -169,7 +167,7 @@ test "a screen that's already open freezes when a town is chosen, and thaws if i
     expect tab.is_disabled("I'm on the road with the convoy")
     expect not tab.is_visible("Open the order")
 
-    it.dana.send(Server.orders.call_off(Seen.of(live_town(it.dana))))
+    call_off(it.dana)
     expect becomes_true(3s, () => tab.is_visible("Limon was called off, so picks are open again."))
     wait(1s)
     tab.click(dish("Pulled pork"))
@@ -214,7 +212,7 @@ test "the crew see when the order is placed, and a latecomer that they aren't in
     tab = invited("Cy").0.open_tab("/")
     expect tab.has_text(css(".my-order"), "You aren't in this order.")
     expect tab.has_text(css(".live-banner"), "hasn't been placed")
-    it.dana.send(Server.orders.set_placed(edition(it.dana), true))
+    set_placed(it.dana, true)
     expect becomes_true(
       3s,
       () => tab.is_visible("The order has been placed with Wheat State Diner."),
