@@ -1,8 +1,10 @@
 // A lead phones in a placed order's changes, through the page.
 import test_tabs { BrowserTab, css }
 import server/scenarios { becomes_true, kill, start, wait }
-import ./fixtures { change_town, chili_convoy, choice, mark, placed_in_salina, play_evening }
-import ./page_steps { ask_to_mark, mark_on, order_address, phoned, placed, question }
+import ./fixtures {
+  change_town, chili_convoy, choice, correct, mark, placed_in_salina, play_evening, set_placed,
+}
+import ./page_steps { ask_to_mark, mark_on, order_address, phoned, placed, question, total_shown }
 
 with scenarios, test_tabs
 
@@ -147,5 +149,29 @@ test "if the night ends with changes waiting, its order says so, and shows no no
       expect text.contains(never_phoned) and text.contains("no longer shown")
       expect not text.contains("Peanut")
     }
+  })
+}
+
+test "a dish to cancel has no price and no label warning" {
+  play_evening(() => {
+    (it, _) = chili_convoy()
+    change_town(it.admin, it.salina, listing => { listing.menu[1].labels = [:vegan] })
+    it.dana.send(choice(it.dana, it.salina))
+    set_placed(it.dana, true)
+    mark(it.admin, it.salina, "Bean chili", :sold_out)
+    correct(it.admin, "Bean chili", 10.00)
+    tab = it.dana.open_tab(order_address)
+    expect total_shown(tab) == "$36.25"
+    expect not tab.has_text(css(".changes"), "$") and tab.count(css(".label-warning")) == 0
+
+    tab.click("Copy the changes")
+    expect tab.copied() == """
+      Changes to the order for Wheat State Diner, Salina
+      Cancel 3 x Bean chili
+        - for one: Peanut allergy
+      Add 1 x Grilled cheese
+        - for one: Peanut allergy
+      Add 1 x Ribeye
+      """
   })
 }

@@ -2,13 +2,14 @@
 import test_tabs { BrowserTab, css }
 import server/scenarios { TestClient, wait }
 import ./fixtures {
-  call_off, changes_read_by, choice, correct, live_in_salina, live_town, mark, order_read_by, pick,
-  placed_in_salina, play_evening, set_placed,
+  call_off, changes_read_by, choice, correct, limon_listing, live_in_salina, live_town, mark,
+  order_read_by, pick, placed_in_salina, play_evening, set_placed,
 }
 import ./page_steps {
   ask_to_mark, begin_correcting, canceled, correct_on, mark_on, order_address, phoned, placed,
   save_the_price, tap, total_shown, wait_eleven_minutes,
 }
+import ./towns
 
 with scenarios, test_tabs
 
@@ -212,5 +213,42 @@ test "a tap with no signal is refused when that returns, and the next is saved" 
     wait(10s)
     expect live_town(it.admin).is_placed and tab.has_text(css("body"), "Have another look.")
     expect tap(tab, it.admin, canceled)
+  })
+}
+
+test "a lead is stopped again if the order changes again after they were asked to look" {
+  play_evening(() => {
+    (it, _) = live_in_salina()
+    tab = it.dana.open_tab(order_address)
+    mark(it.admin, it.salina, "Bean chili", :sold_out)
+    expect not tap(tab, it.admin, placed) and total_shown(tab) == "$36.25"
+    mark(it.admin, it.salina, "Hot dog", :sold_out)
+    expect not tap(tab, it.admin, placed)
+    expect tap(tab, it.admin, placed) and total_shown(tab) == "$38.50"
+    expect live_town(it.admin).is_placed and live_town(it.admin).missing == ["Cy"]
+  })
+}
+
+test "a list of changes that appears stops canceled once" {
+  play_evening(() => {
+    (it, _) = placed_in_salina()
+    tab = it.dana.open_tab(order_address)
+    mark(it.admin, it.salina, "Hot dog", :sold_out)
+    expect not tap(tab, it.admin, canceled)
+    expect live_town(it.admin).is_placed and tab.count(css(".changes")) == 1
+    expect tap(tab, it.admin, canceled) and not live_town(it.admin).is_placed
+    expect tab.count(css(".changes")) == 0 and total_shown(tab) == "$35.75"
+  })
+}
+
+test "a look at one night's order doesn't carry over to the next night's" {
+  play_evening(() => {
+    (it, _) = placed_in_salina()
+    wait(20h)
+    it.dana.send(choice(it.dana, it.dana.send(Server.towns.add(limon_listing()))))
+    tab = it.dana.open_tab(order_address)
+    tab.click("Our stops")
+    tab.click("Mar 2, 2027")
+    expect total_shown(tab) == "$30.75" and tap(tab, it.admin, placed)
   })
 }

@@ -1,8 +1,8 @@
 // One lead takes a label off a dish while another has the town's form open, through the page.
 import test_tabs { BrowserTab, css }
-import server/scenarios { TestClient, wait }
+import server/scenarios { kill, start, wait }
 import ../share/menu { Dish, Label }
-import ./fixtures { Convoy, change_town, chili_convoy, play_evening }
+import ./fixtures { Convoy, call_off, change_town, chili_convoy, choice, play_evening }
 import ./planning
 import ./towns
 
@@ -159,5 +159,30 @@ test "a lead's tick doesn't put a label back once it has been taken off a second
     take_off(it, :untick)
     save_answering(tab, "Keep mine")
     expect saved_menu(it)[1].labels == [:vegan, :halal]
+  })
+}
+
+test "what was taken off outlasts a call-off and a restart, but isn't copied to a new town" {
+  play_evening(() => {
+    (it, _) = chili_convoy()
+    take_off(it, :untick)
+    it.dana.send(choice(it.dana, it.salina))
+    call_off(it.admin)
+    kill()
+    start([])
+    var tab = it.dana.open_tab("/towns/{it.salina}/edit")
+    expect tab.texts(css(".taken-off")) == ["Taken off this dish: gluten-free."]
+
+    tab.close()
+    wait(20h)
+    tab = it.dana.open_tab("/towns/new")
+    tab.type("Start from an earlier town", "salina")
+    tab.click("Salina · Wheat State Diner")
+    expect tab.count(css(".taken-off")) == 0
+    tab.click("Add to tonight")
+    added = copy it.dana.send(Server.planning.board()).towns[0].town
+    expect added.listing.menu[1].labels == [:vegan]
+    tab.visit("/towns/{added.id}/edit")
+    expect tab.value("Dish 2") == "Bean chili" and tab.count(css(".taken-off")) == 0
   })
 }
