@@ -161,7 +161,8 @@ pub fn choice(lead: TestClient, town_id: Str) -> ExportCall<()> {
 // Tonight's order, as `lead` sees it now.
 pub fn edition(lead: TestClient) -> Seen<Edition> {
   order = ticket_read_by(lead)
-  Seen.of(Edition { live_town: order.live_town, revision: order.revision })
+  LiveTown { night, order_id, is_placed, .. } = order.live_town
+  Seen.of(Edition { night, order_id, revision: order.revision, is_placed })
 }
 
 pub fn set_placed(lead: TestClient, is_placed: Bool) {

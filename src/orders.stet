@@ -67,9 +67,9 @@ spec fn is_unfed(db: State, night: Date, town_id: Text, person_id: Text) -> Bool
   }
 }
 
-// The order that a lead has read out. `revision` isn't part of LiveTown, since the crew could tell
-// from it whether anyone had a dish that was marked.
-pub data Edition { live_town: LiveTown, revision: Int }
+// The order that a lead has read out. Its id and revision settle its town and everyone's dish, by
+// the rules `order_stays_whole` and `revision_counts_moves`.
+pub data Edition { night: Date, order_id: Text, revision: Int, is_placed: Bool }
 
 // The lead phones the restaurant, and this only records that they have, or that it has canceled. To
 // mark a placed order as placed is to say that its changes have been phoned in.
@@ -80,10 +80,13 @@ export mutation set_placed(
   seen: Seen<Edition>,
   is_placed: Bool,
 ) {
-  // Only the order that's on the lead's screen is marked.
+  // Only the order that the lead has read is marked.
   claim if succeeds {
-    outlook.is_live_town(seen.value.live_town, old db, night_of(tx.now))
-      and (old db).orders.row(night_of(tx.now))?.revision == seen.value.revision
+    seen.value.night == night_of(tx.now)
+      and (old db).orders.row(night_of(tx.now)) is some(was)
+      and was.id == seen.value.order_id
+      and was.revision == seen.value.revision
+      and was.is_placed == seen.value.is_placed
       and db.orders.row(night_of(tx.now))?.is_placed == is_placed
   }
 
@@ -93,8 +96,12 @@ export mutation set_placed(
   }
 
   night = night_of(tx.now)
-  (live_town, order) = live_order(db, staff, night, seen.value.live_town.night)
-  seen.check_unchanged(Edition { live_town, revision: order.revision }, has_changed)
+  (_, order) = live_order(db, staff, night, seen.value.night)
+  seen.check_unchanged(
+    Edition { night, order_id: order.id, revision: order.revision, is_placed: order.is_placed },
+    has_changed,
+  )
+
   servings = order.servings.map(it => Serving { ..it, told: none })
   db.orders.put(night, Order { ..order, servings, is_placed })
 }

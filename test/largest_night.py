@@ -70,7 +70,8 @@ def plan_and_choose():
 def place_correct_and_sell_out(night):
     ticket = call("ticket/for_night", night=night)
     assert [line["dish"][:3] for line in ticket["lines"]] == ["099"] and ticket["total"] == 900
-    call("orders/set_placed", seen={key: ticket[key] for key in ["live_town", "revision"]}, is_placed=True)
+    edition = {key: ticket["live_town"][key] for key in ["night", "order_id", "is_placed"]}
+    call("orders/set_placed", seen=edition | {"revision": ticket["revision"]}, is_placed=True)
 
     # This turns the prices around, but the marks still have to go by those that were chosen with.
     for dish in largest_listing(0)["menu"]:

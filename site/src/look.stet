@@ -1,7 +1,6 @@
 // What a lead can be taken to have read of an open order. Their screen updates itself, so that may
 // be older than what it shows.
 import ../../src/orders { Edition }
-import ../../src/outlook { LiveTown }
 import ../../src/ticket { Line, Ticket }
 import ./order_changes { has_changes }
 
@@ -26,12 +25,12 @@ pub fn Look.new(order: Ticket) -> Look {
 
 // What to send with a tap. The server refuses it unless that's the order as it stands.
 pub fn Look.edition(self, order: Ticket, tap: Tap) -> Edition {
-  live_town = LiveTown { ..order.live_town, order_id: @order_id }
-  if tap is :phoned {
-    return Edition { live_town, revision: @list_revision else @revision }
+  Edition {
+    night: order.live_town.night,
+    order_id: @order_id,
+    revision: if tap is :phoned { @list_revision else @revision } else { @revision },
+    is_placed: tap is :phoned or @is_placed,
   }
-
-  Edition { live_town: LiveTown { ..live_town, is_placed: @is_placed }, revision: @revision }
 }
 
 // Being drawn doesn't make an order read, but a lead can't miss a list or a button that's new.
