@@ -13,23 +13,28 @@ import ./shell { Shell }
 // While this is none, the next order that's drawn is a fresh look.
 var kept: Look? = none
 
-// Back shows an order as it last was, and then starts its screen over if it has changed. If that's
-// slow to come, as with no signal, they may have read out the old one.
+// Back shows an order as it last was, and then starts its screen over if it has changed. While this
+// is true, that counts as a fresh look too.
 var is_coming_back = false
+
+// A working signal replaces the old order sooner than this, and nobody could read one out in less.
+// If it's slower, as with no signal, they may have passed the old one on.
+const too_brief_to_read = 2s
 
 // This stays while the order's screen gives way to "There's no order".
 pub view OrderVisit(night: Date, children: view()) at "/orders/{night}" in Shell {
   task visit {
     @kept = none
     @is_coming_back = router.arrival is :back_forward
-    await sleep(2s)
+    await sleep(too_brief_to_read)
     @is_coming_back = false
   }
 
   children()
 }
 
-pub helper reading(order: Ticket) {
+// Follows `order` as it's drawn, and sends the lead's saves with what they've read of it.
+pub helper kept_look(order: Ticket) {
   live current = @kept else Look(order)
 
   task start_over {
@@ -42,7 +47,7 @@ pub helper reading(order: Ticket) {
     @kept = @current.after_drawing(order)
   }
 
-  pub fn record(tap: Tap) {
+  pub fn save_tap(tap: Tap) {
     look = @current
 
     // allow(unchecked-edit): this is the edition that they read, and not the one that's drawn.
@@ -56,7 +61,7 @@ pub helper reading(order: Ticket) {
     @kept = look.after_saving(order, tap)
   }
 
-  pub fn mark(seen: Seen<Effect>) {
+  pub fn save_mark(seen: Seen<Effect>) {
     look = @current
     await Server.marks.confirm(seen)
     if not seen.value.moves.is_empty() { @kept = look.after_own_move() }

@@ -4,10 +4,6 @@ import ./order_lines { CopyButton, SlipLine, line_text, night_is_over, one_line 
 
 pub const never_phoned = "This order's changes were never marked as phoned."
 
-pub fn has_changes(order: Ticket) -> Bool {
-  not order.changes.to_cancel.is_empty() or not order.changes.to_add.is_empty()
-}
-
 pub view OrderChanges(order: Ticket, on.phoned) {
   <section class="card changes">
     if order.is_tonight {

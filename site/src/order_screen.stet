@@ -6,16 +6,17 @@ import time { Date }
 import ../../src/marks { Effect }
 import ../../src/ticket { Ticket }
 import ./mark_dialog { MarkDialog }
-import ./open_order { OrderVisit, reading }
-import ./order_changes { OrderChanges, has_changes, never_phoned }
+import ./open_order { OrderVisit, kept_look }
+import ./order_changes { OrderChanges, never_phoned }
 import ./order_lines { CopyButton, SlipLine, line_text, night_is_over, one_line }
+import ./order_meals { has_changes }
 import ./order_steps { OrderSteps }
 import ./parts { SoldOutList, dollars, night_title }
 import ./price_dialog { PriceDialog }
 
 view OrderScreen(night: Date) at "/orders/{night}" in OrderVisit {
   live order = await Server.ticket.for_night(night)
-  live lead = reading(@order)
+  live look = kept_look(@order)
 
   <title>"Order for {@order.live_town.town}"</title>
   <header>
@@ -26,12 +27,12 @@ view OrderScreen(night: Date) at "/orders/{night}" in OrderVisit {
     </div>
   </header>
   if @order.is_tonight {
-    <MenuActions order={@order} on.mark={await @lead.mark(value)}/>
+    <MenuActions order={@order} on.mark={await @look.save_mark(value)}/>
   }
   <div class="with-aside">
     <div class="stack">
       if has_changes(@order) {
-        <OrderChanges order={@order} on.phoned={await @lead.record(:phoned)}/>
+        <OrderChanges order={@order} on.phoned={await @look.save_tap(:phoned)}/>
       }
       <Slip order={@order}/>
     </div>
@@ -39,7 +40,7 @@ view OrderScreen(night: Date) at "/orders/{night}" in OrderVisit {
       <OrderSteps
         live_town={@order.live_town}
         town={@order.town}
-        on.tap={await @lead.record(value)}
+        on.tap={await @look.save_tap(value)}
       />
     } else if not @order.live_town.is_placed {
       <p class="alert warning">"This order was never marked as placed."</p>
