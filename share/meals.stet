@@ -1,5 +1,5 @@
 // What one person gets from one town's menu.
-import ./menu { Dish, Labels, dish_named, dish_spelled, is_same_name }
+import ./menu { Dish, Labels, dish_in_any_spelling, dish_spelled_exactly, is_same_name }
 
 // Any dish that has all of these labels will do.
 pub data Fallback { labels: Labels = [] }
@@ -58,13 +58,15 @@ pub fn Meal.dish(self) -> Dish? {
 pub fn Meal.at_prices(self, dishes: [Dish]) -> Meal {
   claim match (self, result) {
     (:picked(was), :picked(now)) | (:fallback(was), :fallback(now)) => {
-      now == Dish { ..was, price: now.price } and dish_spelled(dishes, now.name)?.price == now.price
+      now == Dish { ..was, price: now.price }
+        and dish_spelled_exactly(dishes, now.name)?.price == now.price
     }
     else => self is :missing and result is :missing
   }
 
   dish = @dish() else return :missing
-  listed = dish_spelled(dishes, dish.name) else panic("a live town's dishes stay on its menu")
+  listed =
+    dish_spelled_exactly(dishes, dish.name) else panic("a live town's dishes stay on its menu")
   priced = Dish { ..dish, price: listed.price }
   if self is :picked(_) { :picked(priced) } else { :fallback(priced) }
 }
@@ -118,7 +120,10 @@ pub fn meal_for(dishes: [Dish], pick: Str?, fallback: Fallback?) -> Meal {
     dish.labels.has(:vegetarian) or dish.labels.has(:vegan)
   }
 
-  if pick is some(name) and dish_named(dishes, name) is some(dish) { return :picked(dish) }
+  if pick is some(name) and dish_in_any_spelling(dishes, name) is some(dish) {
+    return :picked(dish)
+  }
+
   wanted = fallback else return :missing
   matching = dishes.filter(dish => wanted.matches(dish))
   :fallback(matching.min_by(dish => dish.price) else return :missing)

@@ -18,7 +18,8 @@ pub type Price = Usd where 0 <= it <= 999.99, "Enter a price from 0 to 999.99."
 pub type DishName = Text
   where not it.is_blank() and it.char_count() <= 80, "Enter a dish of up to 80 characters."
 
-// Picks go by a dish's name. Its `id` only tells the rows of the menu's form apart.
+// Picks and marks go by a dish's name. Its `id` is its row in the town's form, which lasts through
+// a rename. A label that has been taken off goes by either.
 pub data Dish { key id: Int, name: DishName, price: Price, labels: Labels = [] }
 
 pub const max_dishes = 100
@@ -39,19 +40,29 @@ pub fn Dish.counts_as(self, label: Label) -> Bool {
 // For comparing dishes in all but their prices.
 pub fn Dish.unpriced(self) -> Dish { Dish { ..self, price: 0.00 } }
 
-// A pick or a mark may have been made before its dish's capitals or end spaces were changed.
+// ## When two names are of the same dish
+//
+// There are three tests, from the strictest to the loosest.
+// - `==` is for a name that was copied from the menu that it's compared with. That's so throughout
+//   a live order, whose menu's spelling is frozen, and within one reply to the page.
+// - `is_same_name` ignores capitals and end spaces. It's for a pick or a mark, which may be from
+//   before its dish was respelled.
+// - `unicode.name_key` also ignores whether an accent was typed as one character or two. It keeps a
+//   menu's names apart, and finds the dish that a label was taken off.
+//
+// So the two ways to type "Café" can't share a menu, and yet changing one to the other is a rename.
+
 pub fn is_same_name(a: Str, b: Str) -> Bool {
   unicode.equals_no_case(unicode.trim(a), unicode.trim(b))
 }
 
 pub fn has_name(names: [DishName], name: Str) -> Bool { names.any(it => is_same_name(it, name)) }
 
-pub fn dish_named(menu: [Dish], name: Str) -> Dish? {
+pub fn dish_in_any_spelling(menu: [Dish], name: Str) -> Dish? {
   menu.first_where(dish => is_same_name(dish.name, name))
 }
 
-// This is only for a name from a live order, since its menu's spelling is frozen.
-pub fn dish_spelled(menu: [Dish], name: Str) -> Dish? {
+pub fn dish_spelled_exactly(menu: [Dish], name: Str) -> Dish? {
   menu.first_where(dish => dish.name == name)
 }
 

@@ -5,7 +5,7 @@ import time { TimeOfDay }
 import server/scenarios { TestClient, wait }
 import ../share/listing { Listing }
 import ../share/meals { Fallback }
-import ../share/menu { Dish, DishName, Labels, Price, Usd, dish_named }
+import ../share/menu { Dish, DishName, Labels, Price, Usd, dish_in_any_spelling }
 import ./account { signed_in }
 import ./crew { Preferences }
 import ./main { play }
@@ -137,7 +137,7 @@ pub fn pick(town_id: Str, name: DishName) -> ExportCall<()> {
 // The call that would pick a dish, with the labels that `lead` sees on it now.
 pub fn pick_as_listed(lead: TestClient, town_id: Str, name: Str) -> ExportCall<()> {
   dishes = lead.send(Server.towns.one(town_id)).listing.menu
-  Server.picks.set(town_id, dish_named(dishes, name) else panic("it isn't on the menu"))
+  Server.picks.set(town_id, dish_in_any_spelling(dishes, name) else panic("it isn't on the menu"))
 }
 
 pub fn set_fallback(member: TestClient, labels: Labels) {
@@ -190,7 +190,8 @@ pub fn quote(lead: TestClient, dish: DishName) -> Quote {
     night: order.live_town.night,
     order_id: order.live_town.order_id,
     dish,
-    price: dish_named(order.town.listing.menu, dish)?.price else panic("it isn't on the menu"),
+    price: dish_in_any_spelling(order.town.listing.menu, dish)?.price
+      else panic("it isn't on the menu"),
     corrections: order.corrections.get(dish) else 0,
   }
 }

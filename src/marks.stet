@@ -3,7 +3,7 @@ import calls { Seen }
 import time { Date }
 import server/backend { Now, Staff, Tx }
 import ../share/meals { Serving, missing_ids, missing_names }
-import ../share/menu { DishName, Label, dish_named, is_same_name }
+import ../share/menu { DishName, Label, dish_in_any_spelling, is_same_name }
 import ./access { Viewer }
 import ./nights { night_of }
 import ./state { State, Town, are_lost_labels }
@@ -91,7 +91,7 @@ export mutation confirm(staff: Staff, edit db: State, edit tx: Tx, seen: Seen<Ef
 fn town_to_mark(db: State, viewer: Viewer, night: Date, mark: Mark) -> Town {
   town = access.town(db, viewer, night, mark.town_id)
   if db.orders.get(night)?.town_id != mark.town_id { db.check_not_frozen(night) }
-  if dish_named(town.listing.menu, mark.dish) is none {
+  if dish_in_any_spelling(town.listing.menu, mark.dish) is none {
     fail calls.invalid("{mark.dish} is no longer on the menu.")
   }
 

@@ -3,7 +3,7 @@ import calls
 import time { Date }
 import server/backend { Now, Tx, User }
 import ../share/meals { Meal }
-import ../share/menu { Dish, Label, dish_named, is_same_name }
+import ../share/menu { Dish, Label, dish_in_any_spelling, is_same_name }
 import ./access { Viewer }
 import ./crew { Preferences }
 import ./nights { night_of }
@@ -89,7 +89,7 @@ pub fn my_town(db: State, viewer: Viewer, night: Date, id: Str, now: Now) -> MyT
   (pick, meal) = (access.own_pick(db, viewer, night, id), access.own_meal(db, viewer, night, id))
   lost_labels = access.lost_labels(db, viewer, night, id, viewer.id, meal)
   town = Outlook(db, viewer, night, id, now)
-  picked = pick.map(it => Text(dish_named(town.listing.menu, it.dish)?.name else it.dish))
+  picked = pick.map(it => Text(dish_in_any_spelling(town.listing.menu, it.dish)?.name else it.dish))
   MyTown { town, picked, lost_labels, meal }
 }
 
@@ -131,7 +131,7 @@ export mutation set(user: User, edit db: State, edit tx: Tx, town_id: Text, dish
 
   key = (night, town_id, tx.user_id)
   if dish is some(seen) {
-    listed = dish_named(town.listing.menu, seen.name)
+    listed = dish_in_any_spelling(town.listing.menu, seen.name)
       else fail calls.invalid("{seen.name} is no longer on the menu.")
 
     if town.is_sold_out(listed.name) { fail calls.invalid("{listed.name} has sold out.") }

@@ -4,7 +4,7 @@ import time { Date }
 import server/backend { Staff, Tx }
 import ../share/listing { Listing }
 import ../share/meals { Serving }
-import ../share/menu { Dish, DishName, Price, dish_spelled }
+import ../share/menu { Dish, DishName, Price, dish_spelled_exactly }
 import ./access
 import ./nights { night_of }
 import ./orders
@@ -96,14 +96,14 @@ spec fn Quote.is_current(self, db: State, tonight: Date) -> Bool {
     and order.id == @order_id
     and (order.corrections.get(@dish) else 0) == @corrections
     and db.towns.row((tonight, order.town_id)) is some(town)
-    and dish_spelled(town.listing.menu, @dish)?.price == @price
+    and dish_spelled_exactly(town.listing.menu, @dish)?.price == @price
 }
 
 spec fn has_one_new_price(was: Town, now: Town, name: DishName, price: Price) -> Bool {
   (earlier, later) = (was.listing.menu, now.listing.menu)
   now == Town { ..was, listing: Listing { ..was.listing, menu: now.listing.menu } }
     and later.size == earlier.size
-    and dish_spelled(later, name)?.price == price
+    and dish_spelled_exactly(later, name)?.price == price
     and every i, dish in earlier {
       later[i] == dish or (dish.name == name and later[i] == Dish { ..dish, price })
     }

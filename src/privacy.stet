@@ -173,8 +173,8 @@ pub fn all_is_hidden_from_newcomers(
 ) -> ProofOnly<Bool> fails nothing {
   claim result
 
-  is_same_name = db.names.get(user.id) == other_db.names.get(user.id)
-  if user.role >= Role.crew.rank() or not is_same_name { return proof_only(true) }
+  has_same_own_name = db.names.get(user.id) == other_db.names.get(user.id)
+  if user.role >= Role.crew.rank() or not has_same_own_name { return proof_only(true) }
   before = outcome(() => reply_to(db, user, now, query))
   after = outcome(() => reply_to(other_db, user, now, query))
   proof_only(identical(before, after))

@@ -150,7 +150,7 @@ pub fn marks_leave_wishes(before: State, after: State) -> Bool {
 
 // ## Picks
 
-// This compares names itself, so that it doesn't share a mistake with `dish_named`.
+// This compares names itself, so that it doesn't share a mistake with `dish_in_any_spelling`.
 pub fn picked_from_menu(before: State, after: State) -> Bool {
   after.picks.all_changes(before.picks, (key, _, now) => {
     pick = now else return true

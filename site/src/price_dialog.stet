@@ -2,7 +2,7 @@
 import calls
 import widgets/dialog
 import widgets/toasts
-import ../../share/menu { Dish, DishName, Price, dish_spelled }
+import ../../share/menu { Dish, DishName, Price, dish_spelled_exactly }
 import ../../src/prices { Quote }
 import ../../src/ticket { Ticket }
 import ./dish_list { DishList, DishTitle }
@@ -17,7 +17,7 @@ pub view PriceDialog(order: Ticket, on.close) {
     aria-label="Prices in {order.live_town.town}"
     on.close={on.close()}
   >
-    if @name is some(name) and dish_spelled(order.town.listing.menu, name) is some(dish) {
+    if @name is some(name) and dish_spelled_exactly(order.town.listing.menu, name) is some(dish) {
       <PriceForm quote={quote_of(order, dish)} on.cancel={@name = none} on.done={on.close()}/>
     } else {
       <DishList
