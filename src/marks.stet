@@ -44,8 +44,8 @@ export mutation confirm(staff: Staff, edit db: State, edit tx: Tx, seen: Seen<Ef
   // The town keeps its menu, and its order is worked out again with the new marks.
   claim db.orders.differs_only_at((old db).orders, key.0)
   claim if succeeds and (old db).towns.row(key) is some(was) and db.towns.row(key) is some(now) {
-    identical(now, Town { ..was, sold_out: now.sold_out })
-      and now.sold_out != was.sold_out
+    identical(now, Town { ..was, marked_names: now.marked_names })
+      and now.marked_names != was.marked_names
       and match (old db).orders.row(key.0) {
         some(live) => live.town_id == key.1
           and db.orders.row(key.0) is some(later)
@@ -99,12 +99,12 @@ fn town_to_mark(db: State, viewer: Viewer, night: Date, mark: Mark) -> Town {
 }
 
 fn with_mark(town: Town, mark: Mark) -> Town {
-  claim identical(result, Town { ..town, sold_out: result.sold_out })
+  claim identical(result, Town { ..town, marked_names: result.marked_names })
   claim result.is_sold_out(mark.dish) == mark.is_sold_out
 
-  var sold_out = town.sold_out.filter(name => not is_same_name(name, mark.dish))
-  if mark.is_sold_out { sold_out.push(mark.dish) }
-  Town { ..town, sold_out }
+  var marked_names = town.marked_names.filter(name => not is_same_name(name, mark.dish))
+  if mark.is_sold_out { marked_names.push(mark.dish) }
+  Town { ..town, marked_names }
 }
 
 fn effect_of(db: State, viewer: Viewer, night: Date, mark: Mark, town: Town) -> Effect {

@@ -133,14 +133,14 @@ pub fn new_town_fits(before: State, after: State, tx: Tx) -> Bool {
 pub fn only_marks_sell_out(before: State, after: State) -> Bool {
   after.towns.all_changes(before.towns, (_, was, now) => {
     town = now else return true
-    earlier = was else return town.sold_out.is_empty()
-    town.sold_out == earlier.sold_out or is_unedited(was, town)
+    earlier = was else return town.marked_names.is_empty()
+    town.marked_names == earlier.marked_names or is_unedited(was, town)
   })
 }
 
 pub fn marks_leave_wishes(before: State, after: State) -> Bool {
   has_no_mark = after.towns.all_changes(before.towns, (_, was, now) => {
-    was is none or now is none or was?.sold_out == now?.sold_out
+    was is none or now is none or was?.marked_names == now?.marked_names
   })
 
   after.picks.all_changes(before.picks, (_, _, _) => has_no_mark)
@@ -274,7 +274,7 @@ pub fn meals_follow_marks(before: State, after: State) -> Bool {
 }
 
 fn is_marked(before: State, after: State, town_key: (Date, Text)) -> Bool {
-  before.towns.get(town_key)?.sold_out != after.towns.get(town_key)?.sold_out
+  before.towns.get(town_key)?.marked_names != after.towns.get(town_key)?.marked_names
 }
 
 // An order's costs and totals are all worked out from its meals.

@@ -25,23 +25,25 @@ pub type NoteText = Text where it.char_count() <= 200, "Keep the note to 200 cha
 // This is read out with an order. It may be about someone's health, so it's private.
 pub data KitchenNote { text: NoteText }
 
-// `closes_at` is the moment of the listing's last orders, on the town's night. `sold_out` isn't
-// part of the listing, so a town's form can't change it or copy it. It may name dishes that have
-// left the menu or been respelled, so ask `is_sold_out`.
+// `closes_at` is the moment of the listing's last orders, on the town's night. The marks aren't
+// part of the listing, so a town's form can't change them or copy them. Each is spelled as when it
+// was made, and its dish may have left the menu or been respelled since, so ask `is_sold_out`.
 pub data Town {
   listing: Listing,
   closes_at: Moment,
-  sold_out: List<DishName> = [],
+  marked_names: List<DishName> = [],
   taken_off: List<DishLabel> = [],  // The labels that edits have taken off, and that are still off.
 }
 
-pub fn Town.is_sold_out(self, name: Str) -> Bool { has_name(@sold_out, name) }
+pub Town is store.Row { marked_names as "sold_out" }
+
+pub fn Town.is_sold_out(self, name: Str) -> Bool { has_name(@marked_names, name) }
 
 pub fn Town.dishes_left(self) -> List<Dish> {
   // They stay in the menu's order, which decides between equally cheap dishes.
   claim result == @listing.menu.filter(dish => not @is_sold_out(dish.name))
 
-  dishes_left(@listing.menu, @sold_out)
+  dishes_left(@listing.menu, @marked_names)
 }
 
 pub fn Town.check_open(self, now: Moment) {
@@ -414,7 +416,7 @@ pub fn State.order_with_marks(self, night: Date, order: Order, town: Town) -> Or
   // A page counts on this to tell a lead's own mark from another's.
   claim result.revision == order.revision + if result.dishes() == order.dishes() { 0 } else { 1 }
 
-  dishes = dishes_left(order.menu_as_chosen(town), town.sold_out)
+  dishes = dishes_left(order.menu_as_chosen(town), town.marked_names)
   servings = order.servings.map(it => {
     (pick, fallback) = (@picks.get((night, order.town_id, it.person_id)), @fallback_in(order, it))
     told = if order.is_placed { some(it.told_meal()) } else { none }

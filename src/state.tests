@@ -51,8 +51,8 @@ fn drop_salina(edit db: State, night: Date) {
   db.picks.remove((night, "salina", "ann"))
 }
 
-fn mark_salina(edit db: State, sold_out: List<DishName>) {
-  db.towns.put((tonight, "salina"), Town { ..salina(), sold_out })
+fn mark_salina(edit db: State, marked_names: List<DishName>) {
+  db.towns.put((tonight, "salina"), Town { ..salina(), marked_names })
 }
 
 fn call_off_salina(edit db: State) {
@@ -237,7 +237,7 @@ test "a dish can be marked in a town that an earlier release let close too late"
   var earlier = sample_state()
   late = Town { ..salina(), closes_at: now + 12h }
   earlier.towns.put((tonight, "salina"), late)
-  marked = Town { ..late, sold_out: ["Ribeye"] }
+  marked = Town { ..late, marked_names: ["Ribeye"] }
   expect broken_by("dana", earlier, db => db.towns.put((tonight, "salina"), marked)) is none
 }
 
@@ -248,7 +248,7 @@ test "a new town has nothing sold out, and an edit keeps its marks" {
   edited.listing.phone = "555-0199"
   expect broken_by("dana", marked, db => db.towns.put((tonight, "salina"), edited)) == rule
 
-  edited.sold_out = ["Ribeye"]
+  edited.marked_names = ["Ribeye"]
   expect broken_by("dana", marked, db => db.towns.put((tonight, "salina"), edited)) is none
   expect broken_by("dana", marked, db => db.towns.put((tonight, "colby"), edited)) == rule
 }
@@ -301,7 +301,7 @@ test "while a town is live, picks, fallbacks and menus don't change" {
   expect broken_by("ann", live, db => db.notes.put("ann", note)) == rule
   expect broken_by("dana", live, db => drop_salina(edit db, tonight)) == rule
   expect broken_by("dana", live, db => db.towns.put((tonight, "colby"), salina())) == rule
-  marked_hays = Town { ..hays(), sold_out: ["Ribeye"] }
+  marked_hays = Town { ..hays(), marked_names: ["Ribeye"] }
   expect broken_by("dana", live, db => db.towns.put((tonight, "hays"), marked_hays)) == rule
   expect broken_by("dana", live, db => {
     _ = db.towns.update((tonight, "hays"), town => { town.listing.menu[0].price = 1.00 })
@@ -384,7 +384,7 @@ test "only a lead corrects a price, and that changes nothing else about the town
       2 => town.listing.menu.swap(1, 2)
       3 => town.listing.phone = "555-0199"
       4 => town.closes_at += 1m
-      else => town.sold_out = ["Hot dog"]
+      else => town.marked_names = ["Hot dog"]
     })
   })
 
@@ -482,7 +482,7 @@ fn anns_ribeye() -> Meal { :picked(salina_listing().menu[0]) }
 fn sell_ribeye(edit db: State, told: Meal?) {
   mark_salina(edit db, ["Ribeye"])
   order = db.orders.get(tonight) else panic("a town is live")
-  var marked = db.order_with_marks(tonight, order, Town { ..salina(), sold_out: ["Ribeye"] })
+  var marked = db.order_with_marks(tonight, order, Town { ..salina(), marked_names: ["Ribeye"] })
   marked.servings[0].told = told
   db.orders.put(tonight, marked)
 }
@@ -498,9 +498,9 @@ fn earlier_live_state() -> State {
   db
 }
 
-fn dishes_without(db: State, sold_out: List<DishName>) -> List<Text> {
+fn dishes_without(db: State, marked_names: List<DishName>) -> List<Text> {
   order = db.orders.get(tonight) else panic("a town is live")
-  marked = db.order_with_marks(tonight, order, Town { ..salina(), sold_out })
+  marked = db.order_with_marks(tonight, order, Town { ..salina(), marked_names })
   marked.servings.map(it => Text(it.meal.dish()?.name else "missing"))
 }
 
