@@ -1,6 +1,7 @@
 // What every change to the saved data has to obey. `State.rules` names each of these, and has them
 // proved for every mutation.
 import time { Date }
+import unicode
 import server/saved_state { Tx }
 import ../share/listing { Listing, max_towns }
 import ../share/meals { meal_for }
@@ -155,7 +156,7 @@ pub fn picked_from_menu(before: State, after: State) -> Bool {
   after.picks.all_changes(before.picks, (key, _, now) => {
     pick = now else return true
     town = after.towns.get((key.0, key.1)) else return false
-    town.listing.menu.any(dish => dish.name == pick.dish) and not town.is_sold_out(pick.dish)
+    town.listing.menu.any(dish => dish.name == pick.dish) and not has_mark(town, pick.dish)
   })
 }
 
@@ -252,7 +253,14 @@ pub fn no_sold_out_meal(before: State, after: State) -> Bool {
 }
 
 fn avoids_marks(order: Order, town: Town) -> Bool {
-  order.servings.all(it => not (it.meal.dish() is some(dish) and town.is_sold_out(dish.name)))
+  order.servings.all(it => not (it.meal.dish() is some(dish) and has_mark(town, dish.name)))
+}
+
+// Don't merge this with `Town.is_sold_out` or `is_same_name`. A slip in those fails its claim.
+fn has_mark(town: Town, name: Str) -> Bool {
+  claim result == town.is_sold_out(name)
+
+  town.marked_names.any(it => unicode.equals_no_case(unicode.trim(it), unicode.trim(name)))
 }
 
 pub fn meals_follow_marks(before: State, after: State) -> Bool {

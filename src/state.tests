@@ -346,8 +346,10 @@ test "an order keeps the fallbacks that it was chosen with" {
 test "an order's meals change only by a mark, to what choosing would have given" {
   rule = "an order's meals change only by a mark, to what choosing would have given"
   expect broken_by("dana", live_state(), db => mark_salina(edit db, ["Hot dog"])) is none
-  expect broken_by("dana", live_state(), db => mark_salina(edit db, ["Ribeye"]))
-    == "nobody's meal is a sold-out dish"
+  for name in ["Ribeye", " RIBEYE "] {
+    expect broken_by("dana", live_state(), db => mark_salina(edit db, [name]))
+      == "nobody's meal is a sold-out dish"
+  }
 
   (is_marked, meal) = (each(true, false), each(Meal.missing, :picked(salina_listing().menu[3])))
   broken = broken_by("dana", live_state(), db => {
