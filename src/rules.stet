@@ -1,4 +1,4 @@
-// What every change to the saved data has to obey. `State.rules` names each of these, and has them
+// What every change to the saved data has to obey. rule_list.stet names each of these, and has them
 // proved for every mutation.
 import time { Date }
 import unicode
