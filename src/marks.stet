@@ -5,6 +5,7 @@ import server/backend { Now, Staff, Tx }
 import ../share/meals { Serving, missing_ids, missing_names }
 import ../share/menu { DishName, Label, dish_in_any_spelling, is_same_name }
 import ./access { Viewer }
+import ./earlier_orders { with_fallbacks }
 import ./nights { night_of }
 import ./state { State, Town, are_lost_labels }
 
@@ -49,7 +50,7 @@ export mutation confirm(staff: Staff, edit db: State, edit tx: Tx, seen: Seen<Ef
       and match (old db).orders.row(key.0) {
         some(live) => live.town_id == key.1
           and db.orders.row(key.0) is some(later)
-          and identical(later, (old db).order_with_marks(key.0, live, now))
+          and identical(later, (old db).order_with_marks(key.0, with_fallbacks(old db, live), now))
         none => db.orders.row(key.0) is none
       }
   }
@@ -81,7 +82,7 @@ export mutation confirm(staff: Staff, edit db: State, edit tx: Tx, seen: Seen<Ef
 
   marked = with_mark(town, mark)
   if db.orders.get(night) is some(order) {
-    db.orders.put(night, db.order_with_marks(night, order, marked))
+    db.orders.put(night, db.order_with_marks(night, with_fallbacks(db, order), marked))
   }
 
   db.towns.put((night, mark.town_id), marked)
@@ -110,7 +111,7 @@ fn with_mark(town: Town, mark: Mark) -> Town {
 fn effect_of(db: State, viewer: Viewer, night: Date, mark: Mark, town: Town) -> Effect {
   (before, marked) = (db.order_in(night, mark.town_id, town), with_mark(town, mark))
   after = match db.orders.get(night) {
-    some(order) => db.order_with_marks(night, order, marked).servings
+    some(order) => db.order_with_marks(night, with_fallbacks(db, order), marked).servings
     none => db.servings(night, mark.town_id, marked)
   }
 

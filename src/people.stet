@@ -13,6 +13,7 @@ import ./account
 import ./account { UserName }
 import ./account_mail
 import ./crew
+import ./earlier_orders
 import ./nights { night_of }
 import ./roles
 import ./roles { Role }
@@ -153,7 +154,7 @@ fn update_crew(edit db: State, tx: Tx, id: Str) {
     tx.members.get(id) is some(member) and member.role >= Role.crew.rank() and not member.disabled
 
   if not belongs {
-    db.save_fallbacks(night_of(tx.now))
+    earlier_orders.save_fallbacks(edit db, night_of(tx.now))
     db.crew.remove(id)
   } else if not db.crew.has(id) {
     db.crew.insert(id, Diner {})

@@ -6,6 +6,7 @@ import ../share/listing { Listing }
 import ../share/meals { Serving }
 import ../share/menu { Dish, DishName, Price, dish_spelled_exactly }
 import ./access
+import ./earlier_orders { fallback_in }
 import ./nights { night_of }
 import ./orders
 import ./state { Order, State, Town }
@@ -81,7 +82,7 @@ export mutation correct(
   order.servings =
     order.servings.map(it => Serving { ..it, meal: it.meal.at_prices(town.listing.menu) })
   prove every i, it in order.servings {
-    db.fallback_in(order, it) == db.fallback_in(order, earlier[i])
+    fallback_in(db, order, it) == fallback_in(db, order, earlier[i])
   }
 
   db.towns.put((night, order.town_id), town)

@@ -6,6 +6,7 @@ import server/saved_state { Tx }
 import ../share/listing { Listing, max_towns }
 import ../share/meals { meal_for }
 import ../share/menu { Dish }
+import ./earlier_orders { fallback_in }
 import ./nights { closing_time, end_of, night_of, time_on_clocks }
 import ./roles { Role }
 import ./state { Order, State, Town }
@@ -211,8 +212,8 @@ pub fn order_keeps_fallbacks(before: State, after: State, tx: Tx) -> Bool {
   after.orders.all_changes(before.orders, (_, was, now) => {
     (some(order), some(later)) = (was, now) else return true
     (later.has_fallbacks or not order.has_fallbacks)
-      and later.servings.map(it => after.fallback_in(later, it))
-        == order.servings.map(it => before.fallback_in(order, it))
+      and later.servings.map(it => fallback_in(after, later, it))
+        == order.servings.map(it => fallback_in(before, order, it))
   })
     and after.crew.all_changes(before.crew, (_, _, now) => {
       now is not none or after.orders.get(night_of(tx.now))?.has_fallbacks != false
@@ -276,7 +277,7 @@ pub fn meals_follow_marks(before: State, after: State) -> Bool {
       dishes = chosen.filter(dish => not town.is_sold_out(dish.name))
       order.town_id != key.1 or not is_marked(before, after, key) or order.servings.all(it => {
         pick = after.picks.get((key.0, key.1, it.person_id))
-        it.meal.unpriced() == meal_for(dishes, pick?.dish, after.fallback_in(order, it)).unpriced()
+        it.meal.unpriced() == meal_for(dishes, pick?.dish, fallback_in(after, order, it)).unpriced()
       })
     })
 }

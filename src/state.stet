@@ -74,7 +74,7 @@ pub data Order {
   town_id: Text,
   servings: List<Serving>,
   is_placed: Bool = false,
-  has_fallbacks: Bool = false,  // An earlier release saved its servings without them.
+  has_fallbacks: Bool = false,  // If not, see earlier_orders.stet.
   revision: Int = 0,            // How many marks have changed someone's dish.
 
   // How many times each dish's price has been corrected.
@@ -197,42 +197,15 @@ pub fn State.order_in(self, night: Date, town_id: Str, town: Town) -> List<Servi
   @servings(night, town_id, town)
 }
 
-// The fallback that someone in an order had when its town was chosen.
-pub fn State.fallback_in(self, order: Order, serving: Serving) -> Fallback? {
-  claim if order.has_fallbacks {
-    result == serving.fallback
-  } else if @crew.row(serving.person_id)?.fallback is some(frozen) {
-    result == frozen
-  } else {
-    true
-  }
-
-  if order.has_fallbacks { return serving.fallback }
-
-  // Fallbacks have been frozen since then, but one is lost if its owner left the crew.
-  if @crew.get(serving.person_id)?.fallback is some(fallback) { return fallback }
-
-  // This stand-in gets the same dish while that's left, and never lacks a label that they asked
-  // for.
-  :fallback(dish) = serving.meal else return none
-  Fallback { labels: dish.labels }
-}
-
-// Call this before someone leaves the crew, which loses their fallback.
-pub fn State.save_fallbacks(edit self, night: Date) {
-  order = @orders.get(night) else return
-  if order.has_fallbacks { return }
-  servings = order.servings.map(it => Serving { ..it, fallback: @fallback_in(order, it) })
-  @orders.put(night, Order { ..order, servings, has_fallbacks: true })
-}
-
 // The live order as it would be if its town had the marks that `town` has.
 pub fn State.order_with_marks(self, night: Date, order: Order, town: Town) -> Order {
+  proved require order.has_fallbacks
+
   // Everyone gets what choosing would have given with those marks, at its corrected price.
   claim every it in result.servings {
     left = order.menu_as_chosen(town).filter(dish => not town.is_sold_out(dish.name))
     pick = @picks.row((night, order.town_id, it.person_id))
-    it.meal.unpriced() == meal_for(left, pick?.dish, @fallback_in(result, it)).unpriced()
+    it.meal.unpriced() == meal_for(left, pick?.dish, it.fallback).unpriced()
   }
 
   claim every it in result.servings {
@@ -248,20 +221,20 @@ pub fn State.order_with_marks(self, night: Date, order: Order, town: Town) -> Or
     == order.servings.map(it => if order.is_placed { some(it.told else it.meal) } else { none })
 
   claim result.has_fallbacks
-    and result.servings.map(it => it.fallback) == order.servings.map(it => @fallback_in(order, it))
+    and result.servings.map(it => it.fallback) == order.servings.map(it => it.fallback)
 
   // A page counts on this to tell a lead's own mark from another's.
   claim result.revision == order.revision + if result.dishes() == order.dishes() { 0 } else { 1 }
 
   dishes = dishes_left(order.menu_as_chosen(town), town.marked_names)
   servings = order.servings.map(it => {
-    (pick, fallback) = (@picks.get((night, order.town_id, it.person_id)), @fallback_in(order, it))
+    pick = @picks.get((night, order.town_id, it.person_id))
     told = if order.is_placed { some(it.told_meal()) } else { none }
-    meal = meal_for(dishes, pick?.dish, fallback).at_prices(town.listing.menu)
-    Serving { ..it, meal, fallback, told }
+    meal = meal_for(dishes, pick?.dish, it.fallback).at_prices(town.listing.menu)
+    Serving { ..it, meal, told }
   })
 
-  var marked = Order { ..order, servings, has_fallbacks: true }
+  var marked = Order { ..order, servings }
   if marked.dishes() != order.dishes() { marked.revision += 1 }
   marked
 }

@@ -1,5 +1,6 @@
 // These tests break each rule in `State.rules` on purpose. The mutations never do, so nothing else
 // would notice if a rule were weakened or removed.
+import ./earlier_orders { save_fallbacks, with_fallbacks }
 import ./fixtures { clock, salina_listing }
 
 const now = time.parse("2027-05-20T23:00:00Z") else panic("that's a time")
@@ -502,7 +503,8 @@ fn earlier_live_state() -> State {
 
 fn dishes_without(db: State, marked_names: List<DishName>) -> List<Text> {
   order = db.orders.get(tonight) else panic("a town is live")
-  marked = db.order_with_marks(tonight, order, Town { ..salina(), marked_names })
+  marked =
+    db.order_with_marks(tonight, with_fallbacks(db, order), Town { ..salina(), marked_names })
   marked.servings.map(it => Text(it.meal.dish()?.name else "missing"))
 }
 
@@ -510,9 +512,9 @@ test "an order that an earlier release saved follows a mark, even after someone 
   var db = earlier_live_state()
   expect broken_by("dana", db, it => it.crew.remove("bo"))
     == "an order keeps the fallbacks that it was chosen with"
-  expect broken_by("dana", db, it => it.save_fallbacks(tonight)) is none
+  expect broken_by("dana", db, it => save_fallbacks(edit it, tonight)) is none
   if each(true, false) {
-    db.save_fallbacks(tonight)
+    save_fallbacks(edit db, tonight)
     for id in ["ann", "bo"] { db.crew.remove(id) }
   }
 
