@@ -6,6 +6,7 @@ import server/backend { Staff, User }
 import server/private_rows
 import ../share/meals { Meal, Serving, missing_names }
 import ../share/menu { Label }
+import ./dinners { meal_of, order_in }
 import ./roles { Role }
 import ./state { Diner, NoteText, Order, Pick, State, Town, are_lost_labels }
 
@@ -54,7 +55,7 @@ pub fn latest_towns(db: State, _viewer: Viewer, count: Size) -> List<((Date, Tex
 pub data Headcount { fed: Int, unfed: List<Text> }
 
 pub fn headcount(db: State, viewer: Viewer, night: Date, town_id: Str) -> Headcount {
-  servings = db.order_in(night, town_id, town(db, viewer, night, town_id))
+  servings = order_in(db, night, town_id, town(db, viewer, night, town_id))
   unfed = missing_names(servings)
   Headcount { fed: servings.size - unfed.size, unfed }
 }
@@ -86,7 +87,7 @@ pub fn own_pick(db: State, viewer: Viewer, night: Date, town_id: Str) -> Pick? {
 pub fn own_meal(db: State, viewer: Viewer, night: Date, town_id: Str) -> Meal {
   is_live = db.orders.get(night)?.town_id == town_id
   if is_live and own_order(db, viewer, night) is some(ordered) { return ordered }
-  db.meal_of(night, town_id, town(db, viewer, night, town_id).dishes_left(), viewer.id)
+  meal_of(db, night, town_id, town(db, viewer, night, town_id).dishes_left(), viewer.id)
 }
 
 pub fn own_order(db: State, viewer: Viewer, night: Date) -> Meal? {
@@ -146,7 +147,7 @@ pub fn whole_crew(db: State, viewer: Viewer) -> List<(Text, Diner)> {
 
 pub fn servings(db: State, viewer: Viewer, night: Date, town_id: Str) -> List<Serving> {
   check_lead(viewer)
-  db.order_in(night, town_id, town(db, viewer, night, town_id))
+  order_in(db, night, town_id, town(db, viewer, night, town_id))
 }
 
 pub fn order(db: State, viewer: Viewer, night: Date) -> Order {

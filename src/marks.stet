@@ -5,6 +5,7 @@ import server/backend { Now, Staff, Tx }
 import ../share/meals { Serving, missing_ids, missing_names }
 import ../share/menu { DishName, Label, dish_in_any_spelling, is_same_name }
 import ./access { Viewer }
+import ./dinners { order_in, order_with_marks, servings_if_chosen }
 import ./earlier_orders { with_fallbacks }
 import ./nights { night_of }
 import ./state { State, Town, are_lost_labels }
@@ -50,7 +51,7 @@ export mutation confirm(staff: Staff, edit db: State, edit tx: Tx, seen: Seen<Ef
       and match (old db).orders.row(key.0) {
         some(live) => live.town_id == key.1
           and db.orders.row(key.0) is some(later)
-          and identical(later, (old db).order_with_marks(key.0, with_fallbacks(old db, live), now))
+          and identical(later, order_with_marks(old db, key.0, with_fallbacks(old db, live), now))
         none => db.orders.row(key.0) is none
       }
   }
@@ -58,8 +59,8 @@ export mutation confirm(staff: Staff, edit db: State, edit tx: Tx, seen: Seen<Ef
   // It does what the lead was shown.
   claim if succeeds and (old db).towns.row(key) is some(was) and db.towns.row(key) is some(now) {
     seen.value.tells_of(
-      (old db).order_in(key.0, key.1, was),
-      db.order_in(key.0, key.1, now),
+      order_in(old db, key.0, key.1, was),
+      order_in(db, key.0, key.1, now),
       old db,
       key.0,
     )
@@ -82,7 +83,7 @@ export mutation confirm(staff: Staff, edit db: State, edit tx: Tx, seen: Seen<Ef
 
   marked = with_mark(town, mark)
   if db.orders.get(night) is some(order) {
-    db.orders.put(night, db.order_with_marks(night, with_fallbacks(db, order), marked))
+    db.orders.put(night, order_with_marks(db, night, with_fallbacks(db, order), marked))
   }
 
   db.towns.put((night, mark.town_id), marked)
@@ -109,10 +110,10 @@ fn with_mark(town: Town, mark: Mark) -> Town {
 }
 
 fn effect_of(db: State, viewer: Viewer, night: Date, mark: Mark, town: Town) -> Effect {
-  (before, marked) = (db.order_in(night, mark.town_id, town), with_mark(town, mark))
+  (before, marked) = (order_in(db, night, mark.town_id, town), with_mark(town, mark))
   after = match db.orders.get(night) {
-    some(order) => db.order_with_marks(night, with_fallbacks(db, order), marked).servings
-    none => db.servings(night, mark.town_id, marked)
+    some(order) => order_with_marks(db, night, with_fallbacks(db, order), marked).servings
+    none => servings_if_chosen(db, night, mark.town_id, marked)
   }
 
   Effect {

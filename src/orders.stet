@@ -4,6 +4,7 @@ import time { Date }
 import server/backend { Staff, Tx }
 import ../share/meals { Serving, missing_ids, missing_names }
 import ./access
+import ./dinners { servings_if_chosen }
 import ./nights { night_of }
 import ./outlook { Choice, LiveTown }
 import ./state { Order, State }
@@ -25,7 +26,7 @@ export mutation choose(staff: Staff, edit db: State, edit tx: Tx, seen: Seen<Cho
   db.check_not_frozen(night)
   town = access.town(db, viewer, night, town_id)
   town.check_open(tx.now)
-  servings = db.servings(night, town_id, town)
+  servings = servings_if_chosen(db, night, town_id, town)
   seen.check_unchanged(
     Choice(town_id, town.listing, servings),
     "That town, or who would go unfed there, has changed. Have another look.",
@@ -41,8 +42,8 @@ spec fn may_choose(db: State, now: Moment, choice: Choice) -> Bool {
     and now < town.closes_at
     and choice.town == town.listing.town
     and choice.restaurant == town.listing.restaurant
-    and choice.unfed == missing_names(db.servings(night, choice.town_id, town))
-    and choice.unfed_ids == missing_ids(db.servings(night, choice.town_id, town))
+    and choice.unfed == missing_names(servings_if_chosen(db, night, choice.town_id, town))
+    and choice.unfed_ids == missing_ids(servings_if_chosen(db, night, choice.town_id, town))
 }
 
 // Whenever a lead's choice is accepted, it leaves out the same people, and not just the same names.
@@ -62,9 +63,10 @@ pub proof fn choice_fixes_who_is_unfed(
 }
 
 spec fn is_unfed(db: State, night: Date, town_id: Text, person_id: Text) -> Bool {
-  db.towns.row((night, town_id)) is some(town) and any it in db.servings(night, town_id, town) {
-    it.person_id == person_id and it.meal is :missing
-  }
+  db.towns.row((night, town_id)) is some(town)
+    and any it in servings_if_chosen(db, night, town_id, town) {
+      it.person_id == person_id and it.meal is :missing
+    }
 }
 
 // The order that a lead has read out. Its id and revision settle its town and everyone's dish, by

@@ -5,6 +5,7 @@ import ../share/listing { Listing }
 import ../share/meals { Serving, missing_ids, missing_names }
 import ../share/menu { DishName }
 import ./access { Viewer }
+import ./dinners { order_in }
 import ./nights
 import ./state { State }
 
@@ -46,7 +47,7 @@ pub spec fn Outlook.is_true(self, db: State, night: Date, now: Moment) -> Bool {
   }
 
   // The unfed are those whom the town's order lists as missing, or would if it were chosen now.
-  order = db.order_in(night, @id, town)
+  order = order_in(db, night, @id, town)
   counts_heads =
     @unfed == missing_names(order) and @fed == order.count(it => it.meal is not :missing)
   marked = town.listing.menu.filter(dish => town.is_sold_out(dish.name)).map(dish => dish.name)

@@ -6,6 +6,7 @@ import ../share/meals { Meal }
 import ../share/menu { Dish, Label, dish_in_any_spelling, is_same_name }
 import ./access { Viewer }
 import ./crew { Preferences }
+import ./dinners { order_in }
 import ./nights { night_of }
 import ./outlook { LiveTown, Outlook }
 import ./roles { Role }
@@ -95,7 +96,7 @@ pub fn my_town(db: State, viewer: Viewer, night: Date, id: Str, now: Now) -> MyT
 
 spec fn shows_own_meal(shown: MyTown, db: State, night: Date, person_id: Text) -> Bool {
   town = db.towns.row((night, shown.town.id)) else return false
-  order = db.order_in(night, shown.town.id, town)
+  order = order_in(db, night, shown.town.id, town)
   if order.first_where(it => it.person_id == person_id) is some(own) {
     shown.meal == own.meal
   } else {

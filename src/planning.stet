@@ -6,6 +6,7 @@ import ../share/meals { Serving, missing_ids }
 import ../share/menu { Label, Usd }
 import ./access { Viewer }
 import ./account
+import ./dinners { order_in }
 import ./nights { night_of }
 import ./outlook { Choice, LiveTown, Outlook }
 import ./state { State, are_lost_labels }
@@ -56,7 +57,7 @@ export query board(staff: Staff, db: State, now: Now) -> Board {
   claim if succeeds {
     every plan in result.towns {
       db.towns.row((result.night, plan.town.id)) is some(town)
-        and plan.servings == db.order_in(result.night, plan.town.id, town)
+        and plan.servings == order_in(db, result.night, plan.town.id, town)
         and plan.total.units == tally.cents(plan.servings)
         and plan.choice.town_id == plan.town.id
         and plan.choice.unfed == plan.town.unfed

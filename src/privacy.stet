@@ -7,6 +7,7 @@ import ../share/meals { Serving, missing_names }
 import ../share/menu { Labels, is_same_name }
 import ./access { Viewer }
 import ./account { Me }
+import ./dinners { servings_if_chosen }
 import ./history { Stop }
 import ./nights { night_of }
 import ./outlook { Outlook }
@@ -71,7 +72,10 @@ pub fn warning_is_hidden(
   spec night = night_of(now)
   prove every id: Text {
     every town: Town {
-      identical(db.servings(night, id, town), (old db).servings(night, id, town))
+      identical(
+        servings_if_chosen(db, night, id, town),
+        servings_if_chosen(old db, night, id, town),
+      )
     }
   }
 
@@ -200,7 +204,8 @@ pub proof fn dish_is_hidden(
   claim identical(Outlook(db, viewer, night, id, now), Outlook(switched, viewer, night, id, now))
 
   if db.towns.row((night, id)) is some(town) {
-    (before, after) = (db.servings(night, id, town), switched.servings(night, id, town))
+    (before, after) =
+      (servings_if_chosen(db, night, id, town), servings_if_chosen(switched, night, id, town))
     prove before.size == after.size
     prove every i in 0..before.size { before[i].person_id == after[i].person_id }
     same_missing(before, after)

@@ -6,6 +6,7 @@ import server/saved_state { Tx }
 import ../share/listing { Listing, max_towns }
 import ../share/meals { meal_for }
 import ../share/menu { Dish }
+import ./dinners { servings_if_chosen }
 import ./earlier_orders { fallback_in }
 import ./nights { closing_time, end_of, night_of, time_on_clocks }
 import ./roles { Role }
@@ -184,7 +185,7 @@ pub fn order_follows_picks(before: State, after: State, tx: Tx) -> Bool {
     town = before.towns.get((night, order.town_id)) else return false
     tx.now < town.closes_at
       and order.has_fallbacks
-      and order.servings == before.servings(night, order.town_id, town)
+      and order.servings == servings_if_chosen(before, night, order.town_id, town)
   })
 }
 

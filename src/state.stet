@@ -8,7 +8,7 @@ import server/saved_state
 import server/store
 import ../share/dish_labels { DishLabel }
 import ../share/listing { Listing }
-import ../share/meals { Fallback, Meal, Serving, meal_for }
+import ../share/meals { Fallback, Meal, Serving }
 import ../share/menu { Dish, DishName, Label, Labels, dishes_left, has_name }
 import ./roles { Role }
 import ./rules
@@ -93,8 +93,6 @@ pub fn Order.has_listed_prices(self, town: Town) -> Bool {
   })
 }
 
-fn Order.dishes(self) -> List<DishName?> { @servings.map(it => it.meal.dish()?.name) }
-
 pub type State {
   // By user id. Show these to others, and not email addresses.
   pub names: store.Table<Text, UserName> = store.Table(),
@@ -135,106 +133,4 @@ pub fn State.check_not_frozen(self, night: Date) {
   order = @orders.get(night) else return
   name = @towns.get((night, order.town_id))?.listing.town else "A town"
   fail calls.invalid("{name} has been chosen, so tonight's picks and menus are frozen.")
-}
-
-// `dishes` are those that the town has left.
-pub fn State.meal_of(self, night: Date, town_id: Str, dishes: [Dish], person_id: Str) -> Meal {
-  pick = @picks.get((night, town_id, person_id))
-  meal_for(dishes, pick?.dish, @crew.get(person_id)?.fallback)
-}
-
-// What everyone who is on the road would get in a town.
-pub fn State.servings(self, night: Date, town_id: Str, town: Town) -> List<Serving> {
-  // Everyone who is on the road is listed once, and nobody else is.
-  claim every id: Text {
-    (any serving in result { serving.person_id == id }) == (@crew.row(id)?.is_on_road == true)
-  }
-
-  claim every i in 0..result.size {
-    every j in 0..i { result[i].person_id != result[j].person_id }
-  }
-
-  // Each of them is served by their own pick in this town, and their own fallback.
-  claim every serving in result {
-    serving.meal == meal_for(
-      town.dishes_left(),
-      @picks.row((night, town_id, serving.person_id))?.dish,
-      @crew.row(serving.person_id)?.fallback,
-    )
-  }
-
-  claim every serving in result {
-    if serving.meal.dish() is some(dish) { not town.is_sold_out(dish.name) }
-  }
-
-  claim every serving in result {
-    if serving.meal.dish() is some(dish) { town.listing.menu.has(dish) }
-  }
-
-  claim every serving in result { serving.fallback == @crew.row(serving.person_id)?.fallback }
-  claim every serving in result { serving.told is none }
-  claim every serving in result { serving.name == (@names.row(serving.person_id) else "") }
-
-  travelers = @crew.all().keys().filter(id => @crew.get(id)?.is_on_road == true)
-  dishes = town.dishes_left()
-  travelers.map(id => Serving {
-    person_id: id,
-    name: @names.get(id) else "",
-    meal: @meal_of(night, town_id, dishes, id),
-    fallback: @crew.get(id)?.fallback,
-  })
-}
-
-// What a town's order has, or would have if it were chosen now. The live town's order can differ
-// from its `servings`, since people may have joined the crew or left it since.
-pub fn State.order_in(self, night: Date, town_id: Str, town: Town) -> List<Serving> {
-  claim result == match @orders.row(night) {
-    some(order) if order.town_id == town_id => order.servings
-    else => @servings(night, town_id, town)
-  }
-
-  if @orders.get(night) is some(order) and order.town_id == town_id { return order.servings }
-  @servings(night, town_id, town)
-}
-
-// The live order as it would be if its town had the marks that `town` has.
-pub fn State.order_with_marks(self, night: Date, order: Order, town: Town) -> Order {
-  proved require order.has_fallbacks
-
-  // Everyone gets what choosing would have given with those marks, at its corrected price.
-  claim every it in result.servings {
-    left = order.menu_as_chosen(town).filter(dish => not town.is_sold_out(dish.name))
-    pick = @picks.row((night, order.town_id, it.person_id))
-    it.meal.unpriced() == meal_for(left, pick?.dish, it.fallback).unpriced()
-  }
-
-  claim every it in result.servings {
-    if it.meal.dish() is some(dish) { not town.is_sold_out(dish.name) }
-  }
-
-  claim result.has_listed_prices(town)
-
-  // It's still the same order. What the kitchen was told stays, and so do the fallbacks.
-  claim (result.town_id, result.is_placed, result.chosen_menu)
-    == (order.town_id, order.is_placed, order.chosen_menu)
-  claim result.servings.map(it => it.told)
-    == order.servings.map(it => if order.is_placed { some(it.told else it.meal) } else { none })
-
-  claim result.has_fallbacks
-    and result.servings.map(it => it.fallback) == order.servings.map(it => it.fallback)
-
-  // A page counts on this to tell a lead's own mark from another's.
-  claim result.revision == order.revision + if result.dishes() == order.dishes() { 0 } else { 1 }
-
-  dishes = dishes_left(order.menu_as_chosen(town), town.marked_names)
-  servings = order.servings.map(it => {
-    pick = @picks.get((night, order.town_id, it.person_id))
-    told = if order.is_placed { some(it.told_meal()) } else { none }
-    meal = meal_for(dishes, pick?.dish, it.fallback).at_prices(town.listing.menu)
-    Serving { ..it, meal, told }
-  })
-
-  var marked = Order { ..order, servings }
-  if marked.dishes() != order.dishes() { marked.revision += 1 }
-  marked
 }

@@ -1,5 +1,6 @@
 // These tests break each rule in `State.rules` on purpose. The mutations never do, so nothing else
 // would notice if a rule were weakened or removed.
+import ./dinners { order_with_marks, servings_if_chosen }
 import ./earlier_orders { save_fallbacks, with_fallbacks }
 import ./fixtures { clock, salina_listing }
 
@@ -36,7 +37,7 @@ fn order_for(town_id: Str) -> Order {
   Order {
     id: "1",
     town_id,
-    servings: sample_state().servings(tonight, town_id, salina()),
+    servings: servings_if_chosen(sample_state(), tonight, town_id, salina()),
     has_fallbacks: true,
   }
 }
@@ -485,7 +486,7 @@ fn anns_ribeye() -> Meal { :picked(salina_listing().menu[0]) }
 fn sell_ribeye(edit db: State, told: Meal?) {
   mark_salina(edit db, ["Ribeye"])
   order = db.orders.get(tonight) else panic("a town is live")
-  var marked = db.order_with_marks(tonight, order, Town { ..salina(), marked_names: ["Ribeye"] })
+  var marked = order_with_marks(db, tonight, order, Town { ..salina(), marked_names: ["Ribeye"] })
   marked.servings[0].told = told
   db.orders.put(tonight, marked)
 }
@@ -496,7 +497,8 @@ fn earlier_live_state() -> State {
   var db = sample_state()
   db.crew.put("ann", Diner { fallback: Fallback { labels: [:vegetarian] } })
   db.crew.put("bo", Diner { fallback: Fallback { labels: [:gluten_free] } })
-  servings = db.servings(tonight, "salina", salina()).map(it => Serving { ..it, fallback: none })
+  servings =
+    servings_if_chosen(db, tonight, "salina", salina()).map(it => Serving { ..it, fallback: none })
   db.orders.insert(tonight, Order { id: "1", town_id: "salina", servings })
   db
 }
@@ -504,7 +506,7 @@ fn earlier_live_state() -> State {
 fn dishes_without(db: State, marked_names: List<DishName>) -> List<Text> {
   order = db.orders.get(tonight) else panic("a town is live")
   marked =
-    db.order_with_marks(tonight, with_fallbacks(db, order), Town { ..salina(), marked_names })
+    order_with_marks(db, tonight, with_fallbacks(db, order), Town { ..salina(), marked_names })
   marked.servings.map(it => Text(it.meal.dish()?.name else "missing"))
 }
 

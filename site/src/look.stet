@@ -77,7 +77,7 @@ fn Look.news_in(self, order: Ticket) -> News {
 }
 
 // They were shown who their own mark would move, so it counts as read. The server adds exactly 1 to
-// the revision for a mark that moves anyone, as `State.order_with_marks` claims. So adding 1 here
+// the revision for a mark that moves anyone, as `dinners.order_with_marks` claims. So adding 1 here
 // keeps up with their own mark, and still falls short if another lead has moved someone too.
 pub fn Look.after_own_move(self) -> Look {
   news: News = if @news is :list(listed) { :list(listed + 1) } else { @news }
