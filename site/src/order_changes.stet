@@ -1,5 +1,6 @@
 // What the kitchen has yet to hear about a placed order.
-import ../../src/ticket { Eater, Line, Ticket }
+import ../../src/eaters { Eater }
+import ../../src/ticket { Line, Ticket }
 import ./order_lines { CopyButton, SlipLine, line_text, night_is_over, one_line }
 
 pub const never_phoned = "This order's changes were never marked as phoned."
