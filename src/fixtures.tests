@@ -7,6 +7,7 @@ import ../share/listing { Listing }
 import ../share/meals { Fallback }
 import ../share/menu { Dish, DishName, Labels, Price, Usd, dish_in_any_spelling }
 import ./account { signed_in }
+import ./changes { Change }
 import ./crew { Preferences }
 import ./main { play }
 import ./marks { Mark }
@@ -17,7 +18,7 @@ import ./towns
 import ./picks
 import ./planning
 import ./prices { Quote }
-import ./ticket { Line, Ticket }
+import ./ticket { Ticket }
 
 // ## Where a scene starts
 
@@ -234,6 +235,6 @@ pub fn changes_read_by(lead: TestClient) -> List<Text> {
   lines
 }
 
-fn described(verb: Str, lines: [Line]) -> List<Text> {
-  lines.map(line => "{verb} {line.dish}: {line.eaters.map(it => copy it.name).join(", ")}")
+fn described(verb: Str, changes: [Change]) -> List<Text> {
+  changes.map(change => "{verb} {change.dish}: {change.eaters.map(it => copy it.name).join(", ")}")
 }

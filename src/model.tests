@@ -6,6 +6,7 @@ import ../share/listing { Listing }
 import ../share/meals { Fallback }
 import ../share/menu { Dish, Label, Labels, Price }
 import ./account { signed_in }
+import ./changes { Change, Changes }
 import ./crew { Preferences }
 import ./fixtures { choice, convoy, edition, limon_listing, play_evening, quote, salina_listing }
 import ./marks { Effect, Mark }
@@ -14,7 +15,7 @@ import ./people { id_of }
 import ./picks
 import ./planning
 import ./prices
-import ./ticket { Line }
+import ./ticket
 import ./towns
 
 table Person | title: Str {
@@ -311,12 +312,12 @@ fn meals_in(dinners: [Dinner]) -> List<(Text, Text)> {
   dinners.filter_map(it => it.dish.map(dish => (Text(it.person.title), Text(dish.name))))
 }
 
-fn meals_on(lines: [Line]) -> List<(Text, Text)> {
-  lines.flat_map(line => line.eaters.map(it => (copy it.name, copy line.dish)))
+fn meals_on(changes: [Change]) -> List<(Text, Text)> {
+  changes.flat_map(change => change.eaters.map(it => (copy it.name, copy change.dish)))
 }
 
 // Makes the listed changes as a kitchen would, which has to leave it with just the order.
-fn compare_changes(changes: ticket.Changes, told: [Dinner], order: [Dinner]) {
+fn compare_changes(changes: Changes, told: [Dinner], order: [Dinner]) {
   var kitchen = meals_in(told)
   for meal in meals_on(changes.to_cancel) {
     _ = kitchen.remove(kitchen.find(meal) else panic("the kitchen wasn't told of that meal"))

@@ -5,17 +5,14 @@ import server/backend { Now, Staff }
 import ../share/meals { Serving }
 import ../share/menu { Dish, DishName, Usd }
 import ./access
-import ./eaters { Eater, Remarks, are_eaters_for, are_same_people, eaters_for }
+import ./changes { Changes, changes_in }
+import ./eaters { Eater, Remarks, are_eaters_for, eaters_for }
 import ./nights { night_of }
 import ./outlook { LiveTown, Outlook }
 import ./state { State }
 import ./tally
 
 pub data Line { key dish: Text, cost: Usd, eaters: List<Eater> }
-
-// What the kitchen has yet to hear. Someone whose dish has changed is on a line of each, unless
-// they were missing or now are.
-pub data Changes { to_cancel: List<Line>, to_add: List<Line> }
 
 pub data Ticket {
   live_town: LiveTown,
@@ -93,16 +90,6 @@ export query for_night(staff: Staff, db: State, now: Now, night: Date) -> Ticket
   }
 }
 
-fn changes_in(servings: [Serving], remarks: Remarks) -> Changes {
-  proved require remarks.lead.is_lead
-
-  claim result.are_for(servings, remarks)
-
-  changed = servings.filter(it => it.is_change_waiting())
-  as_told = changed.map(it => Serving { ..it, meal: it.told_meal() })
-  Changes { to_cancel: lines_for(as_told, remarks), to_add: lines_for(changed, remarks) }
-}
-
 fn lines_for(servings: [Serving], remarks: Remarks) -> List<Line> {
   proved require remarks.lead.is_lead
 
@@ -155,85 +142,7 @@ fn lines_for(servings: [Serving], remarks: Remarks) -> List<Line> {
   lines.sorted_by(line => (-line.eaters.size, line.dish[..]))
 }
 
-// A kitchen that makes the listed changes is never asked to cancel a meal that it doesn't have, and
-// ends up with just the order, person by person.
-pub proof fn changes_give_the_order(
-  changes: Changes,
-  servings: [Serving],
-  remarks: Remarks,
-  at: Int,
-  dish: Text,
-) {
-  require changes.are_for(servings, remarks) and 0 <= at < servings.size
-  require every i, it in servings { i == at or it.person_id != servings[at].person_id }
-
-  spec serving = servings[at]
-  spec was_told = (serving.told else serving.meal).dish()?.name == dish
-  spec is_canceled = is_on(changes.to_cancel, serving.person_id, dish)
-  spec is_added = is_on(changes.to_add, serving.person_id, dish)
-  claim was_told or not is_canceled
-  claim (serving.meal.dish()?.name == dish) == ((was_told and not is_canceled) or is_added)
-  claim not (was_told and not is_canceled and is_added)
-
-  changed = servings.filter(it => it.is_change_waiting())
-  as_told = changed.map(it => Serving { ..it, meal: it.told_meal() })
-  lines_have_eaters(changes.to_cancel, as_told, remarks, serving.person_id, dish)
-  lines_have_eaters(changes.to_add, changed, remarks, serving.person_id, dish)
-  prove every it in changed { it.person_id != serving.person_id or it == serving }
-
-  // So they're on one line of each list if their dish has changed, and otherwise on none.
-  prove is_added == (serving.is_change_waiting() and serving.meal.dish()?.name == dish)
-  prove is_canceled == (serving.is_change_waiting() and was_told)
-}
-
-proof fn lines_have_eaters(
-  lines: [Line],
-  servings: [Serving],
-  remarks: Remarks,
-  person_id: Text,
-  dish: Text,
-) {
-  require are_lines_for(lines, servings, remarks)
-
-  claim is_on(lines, person_id, dish)
-    == (any it in servings { it.person_id == person_id and it.meal.dish()?.name == dish })
-
-  prove every line in lines {
-    every served: Dish {
-      if line.is_for(served, servings, remarks) {
-        (any eater in line.eaters { eater.id == person_id })
-          == (any it in servings { it.person_id == person_id and it.meal.dish() == served })
-      }
-    }
-  } by {
-    line_has_eaters(line, servings.filter(it => it.meal.dish() == served), person_id)
-  }
-}
-
-proof fn line_has_eaters(line: Line, servings: [Serving], person_id: Text) {
-  require are_same_people(line.eaters, servings)
-
-  claim (any eater in line.eaters { eater.id == person_id })
-    == (any it in servings { it.person_id == person_id })
-}
-
 // ## What the claims mean
-
-spec fn is_on(lines: [Line], person_id: Text, dish: Text) -> Bool {
-  any line in lines {
-    line.dish == dish and any eater in line.eaters { eater.id == person_id }
-  }
-}
-
-// Each person with a change has what the kitchen was told canceled, and their dish added, once.
-spec fn Changes.are_for(self, servings: [Serving], remarks: Remarks) -> Bool {
-  changed = servings.filter(it => it.is_change_waiting())
-  as_told = changed.map(it => Serving { ..it, meal: it.told_meal() })
-  are_lines_for(@to_cancel, as_told, remarks)
-    and meal_count(@to_cancel) == as_told.count(it => it.meal is not :missing)
-    and are_lines_for(@to_add, changed, remarks)
-    and meal_count(@to_add) == changed.count(it => it.meal is not :missing)
-}
 
 // An order has its notes and warnings on its own night, and on no other.
 spec fn due_remarks(staff: Staff, db: State, now: Moment, night: Date, town_id: Text) -> Remarks {

@@ -107,7 +107,8 @@ def main():
         assert ticket["live_town"]["town"] == "Town 9" and len(ticket["live_town"]["missing"]) == 39
         assert [line["dish"][:3] for line in ticket["lines"]] == ["000"] and ticket["total"] == 800
         assert [line["dish"][:3] for line in ticket["changes"]["to_cancel"]] == ["099"]
-        assert ticket["changes"]["to_add"] == ticket["lines"] and len(ticket["town"]["sold_out"]) == 99
+        added = [{"dish": line["dish"], "eaters": line["eaters"]} for line in ticket["lines"]]
+        assert ticket["changes"]["to_add"] == added and len(ticket["town"]["sold_out"]) == 99
     finally:
         server.kill()
         server.wait()

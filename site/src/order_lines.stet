@@ -2,23 +2,22 @@
 import icons { Icon }
 import unicode
 import widgets/toasts
-import ../../src/ticket { Line }
+import ../../src/eaters { Eater }
 import ./parts { LabelWarning, no_longer_marked }
 
 pub const night_is_over =
   "This night is over, so kitchen notes and label warnings are no longer shown."
 
 // `children` go at its end.
-pub view SlipLine(line: Line, children: view()) {
-  live names =
-    line.eaters.map(it => if it.is_fallback { "{it.name} (fallback)" } else { "{it.name}" })
+pub view SlipLine(dish: Str, eaters: List<Eater>, children: view()) {
+  live names = eaters.map(it => if it.is_fallback { "{it.name} (fallback)" } else { "{it.name}" })
 
   <li>
-    <span class="quantity">"{line.eaters.size}×"</span>
+    <span class="quantity">"{eaters.size}×"</span>
     <div>
-      <strong>{line.dish}</strong>
+      <strong>{dish}</strong>
       <small>{@names.join(", ")}</small>
-      for eater in line.eaters {
+      for eater in eaters {
         if not eater.note.is_empty() { <p class="kitchen-note">"{eater.name}: {eater.note}"</p> }
         <LabelWarning subject="{eater.name}'s pick" lost_labels={eater.lost_labels}/>
       }
@@ -28,9 +27,9 @@ pub view SlipLine(line: Line, children: view()) {
 }
 
 // For a text message to the restaurant, which needn't know whose each note or warning is.
-pub fn line_text(line: Line) -> Text {
-  var text = "{line.eaters.size} x {one_line(line.dish)}"
-  for eater in line.eaters {
+pub fn line_text(dish: Str, eaters: [Eater]) -> Text {
+  var text = "{eaters.size} x {one_line(dish)}"
+  for eater in eaters {
     note = one_line(eater.note)
     if not note.is_empty() { text.add("\n  - for one: {note}") }
     if not eater.lost_labels.is_empty() {

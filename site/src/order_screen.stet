@@ -84,7 +84,9 @@ view Slip(order: Ticket) {
     }
     <ul>
       for line in order.lines {
-        <SlipLine line={line}><span class="number">{dollars(line.cost)}</span></SlipLine>
+        <SlipLine dish={line.dish} eaters={line.eaters}>
+          <span class="number">{dollars(line.cost)}</span>
+        </SlipLine>
       }
     </ul>
     <p class="total">
@@ -105,6 +107,6 @@ fn as_text(order: Ticket) -> Text {
   var text = one_line("Order for {order.live_town.restaurant}, {order.live_town.town}") + "\n"
   if not order.is_tonight { text.add("{night_is_over}\n") }
   if not order.is_tonight and has_changes(order) { text.add("{never_phoned}\n") }
-  for line in order.lines { text.add("{line_text(line)}\n") }
+  for line in order.lines { text.add("{line_text(line.dish, line.eaters)}\n") }
   text + "{meal_count(order)}, {dollars(order.total)} before tax and tip"
 }
