@@ -2,19 +2,13 @@
 import calls
 import editing { Draft }
 import icons { Icon }
-import locale
-import ../../share/dish_labels { DishLabel }
-import ../../share/menu { Dish, Label, Labels, Menu }
+import ../../share/menu { Dish, Menu }
+import ./label_boxes { LabelBoxes }
 import ./pasted_menu { PastedDish, read_line }
+import ./taken_off { TakenOffNote, taken_off_labels }
 
 // `pasted_text` is what's in the paste box, and isn't part of the menu until it has been added.
-// `on.tick` hears of each label that the lead ticks while it's shown as taken off.
-pub view MenuFields(
-  edit dishes: Draft<Menu>,
-  edit pasted_text: Text,
-  taken_off: List<DishLabel>,
-  on.tick: DishLabel,
-) {
+pub view MenuFields(edit dishes: Draft<Menu>, edit pasted_text: Text, taken_off: taken_off_labels) {
   var is_pasting = false
 
   fn close_paste_box() {
@@ -48,7 +42,6 @@ pub view MenuFields(
         dish={edit @dishes[i]}
         number={i + 1}
         taken_off={taken_off}
-        on.tick={on.tick(value)}
         on.remove={_ = @dishes.remove(i)}
       />
     }
@@ -70,44 +63,10 @@ pub fn check_all_added(pasted_text: Str) {
   }
 }
 
-// Unticks each label that has been taken off, unless the lead has `ticked` it since. Returns the
-// dishes that it changed.
-pub fn untick_taken_off(
-  edit dishes: Draft<Menu>,
-  taken_off: [DishLabel],
-  ticked: [DishLabel],
-) -> List<Text> {
-  var changed = List<Text>()
-  for edit dish in dishes {
-    unseen = labels_off(dish, taken_off).filter(it => not it.is_among(ticked)).map(it => it.label)
-    labels = dish.labels.value() else []
-    if labels.any(label => unseen.has(label)) {
-      dish.labels.set(labels.filter(label => not unseen.has(label)))
-      changed.push(dish.name.text())
-    }
-  }
-
-  changed
-}
-
-fn labels_off(dish: Draft<Dish>, taken_off: [DishLabel]) -> List<DishLabel> {
-  if taken_off.is_empty() { return [] }
-  possible = dish_labels.of_dish(dish.id.value() else 0, dish.name.text(), Label.all)
-  possible.filter(it => it.is_among(taken_off))
-}
-
 // Two leads may add rows at once, and a row mustn't get an id that another has had.
 fn new_dish_id() -> Int { Random.below(1 << 50) }
 
-view DishFields(
-  edit dish: Draft<Dish>,
-  number: Int,
-  taken_off: List<DishLabel>,
-  on.tick: DishLabel,
-  on.remove,
-) {
-  live off = labels_off(@dish, taken_off)
-
+view DishFields(edit dish: Draft<Dish>, number: Int, taken_off: taken_off_labels, on.remove) {
   <div class="dish-fields">
     <div>
       <input
@@ -128,7 +87,7 @@ view DishFields(
     <LabelBoxes
       labels={edit @dish.labels}
       title="Labels of dish {number}"
-      on.tick={if @off.first_where(it => it.label == value) is some(it) { on.tick(it) }}
+      on.tick={taken_off.tick(@dish, value)}
     />
     <button
       type="button"
@@ -138,27 +97,7 @@ view DishFields(
     >
       <Icon name={icons.x}/>
     </button>
-    if not @off.is_empty() {
-      <small class="warning taken-off">
-        "Taken off this dish: {locale.list(@off.map(it => Text(it.label.word)))}."
-      </small>
-    }
-  </div>
-}
-
-pub view LabelBoxes(edit labels: Draft<Labels>, title: Str, on.tick: Label) {
-  <div class="label-boxes" role="group" aria-label={title}>
-    for label in Label.all {
-      <label>
-        <input
-          type="checkbox"
-          value={label.name}
-          checked={edit @labels}
-          on.change={if checked { on.tick(label) }}
-        />
-        {label.word}
-      </label>
-    }
+    <TakenOffNote dish={@dish} off={taken_off.now}/>
   </div>
 }
 

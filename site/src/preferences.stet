@@ -6,7 +6,7 @@ import ../../share/meals { Fallback, meal_for }
 import ../../share/menu { dishes_left }
 import ../../src/crew
 import ../../src/picks { MyNight }
-import ./menu_editor { LabelBoxes }
+import ./label_boxes { LabelBoxes }
 import ./parts { MealText }
 
 pub view PreferencesCard(mine: MyNight) {

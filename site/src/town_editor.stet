@@ -1,22 +1,21 @@
 // The screens on which a lead adds a town, or changes one.
-import calls { Edit }
 import drafts
 import editing { Draft }
-import locale
 import router
 import text_search
 import widgets/combobox
-import ../../share/dish_labels { DishLabel }
 import ../../share/listing { Listing, TimeZone }
 import ../../src/towns
 import ./layout { Field }
-import ./menu_editor { MenuFields, check_all_added, untick_taken_off }
+import ./menu_editor { MenuFields, check_all_added }
 import ./shell { Shell }
+import ./taken_off { save_unless_unticked, taken_off_labels, untick_unseen }
 
 view NewTown() at "/towns/new" in Shell {
   live earlier = await Server.towns.earlier()
   var draft = Draft<Listing>.blank().preset((edit new) => { _ = new.menu.add().id.set(0) })
   var pasted_text = ""
+  live taken_off = taken_off_labels([])
 
   <title>"Add a town"</title>
   <h1>"Add a town"</h1>
@@ -34,7 +33,7 @@ view NewTown() at "/towns/new" in Shell {
     }
   >
     <PlaceFields listing={edit @draft}/>
-    <MenuFields dishes={edit @draft.menu} pasted_text={edit @pasted_text} taken_off={[]}/>
+    <MenuFields dishes={edit @draft.menu} pasted_text={edit @pasted_text} taken_off={@taken_off}/>
     <drafts.Autosave name="town"/>
     <Buttons label="Add to tonight"/>
   </form>
@@ -69,25 +68,7 @@ view EditTown(id: Text) at "/towns/{id}/edit" in Shell {
   live town = await Server.towns.one(id)
   var draft = Draft.of(@town.listing)
   var pasted_text = ""
-  var ticked: List<DishLabel> = []  // Those that this lead has put back, having seen them off.
-
-  // A tick doesn't count for the next time that its label is taken off.
-  task forget_ticks {
-    restart on @town.taken_off
-
-    taken_off = @town.taken_off
-    @ticked.retain(it => it.is_among(taken_off))
-  }
-
-  fn save(unticked: List<Text>, change: Edit<Listing>) {
-    if not unticked.is_empty() {
-      fail calls.invalid(
-        "A label that was taken off {locale.list(unticked)} has been unticked here too. Have another look."
-      )
-    }
-
-    await Server.towns.update(@town.id, change)
-  }
+  live taken_off = taken_off_labels(@town.taken_off)
 
   <title>"Edit {@town.listing.town}"</title>
   <hgroup>
@@ -100,18 +81,13 @@ view EditTown(id: Text) at "/towns/{id}/edit" in Shell {
     key={@town.id}
     on.submit={
       check_all_added(@pasted_text)
-      unticked = untick_taken_off(edit @draft.menu, @town.taken_off, @ticked)
-      await save(unticked, form)
+      unticked = untick_unseen(edit @draft.menu, @taken_off.now)
+      await save_unless_unticked(unticked, @town.id, form)
       router.push("/towns")
     }
   >
     <PlaceFields listing={edit @draft}/>
-    <MenuFields
-      dishes={edit @draft.menu}
-      pasted_text={edit @pasted_text}
-      taken_off={@town.taken_off}
-      on.tick={@ticked.push(value)}
-    />
+    <MenuFields dishes={edit @draft.menu} pasted_text={edit @pasted_text} taken_off={@taken_off}/>
     <drafts.Autosave name="town"/>
     <Buttons label="Save"/>
   </form>
