@@ -8,7 +8,7 @@ import ../share/menu { Dish, Label, Labels }
 import ./account { joined, signed_in }
 import ./crew { Preferences }
 import ./fixtures {
-  Convoy, choice, convoy, edition, live_town, mark, marking, pick, play_evening, quote,
+  Convoy, choice, convoy, dropping, edition, live_town, mark, marking, pick, play_evening, quote,
   salina_listing, set_fallback, set_placed,
 }
 import ./marks { Mark }
@@ -155,7 +155,7 @@ fn try_the_evening(it: Convoy, outsider: TestClient) {
   town = it.dana.send(Server.towns.one(it.salina))
   _ = outsider.post_call(Server.towns.add(town.listing))
   _ = outsider.post_call(Server.towns.update(town.id, Edit.of(town.listing, town.listing)))
-  _ = outsider.post_call(Server.towns.drop(Seen.of(town)))
+  _ = outsider.post_call(dropping(it.dana, it.salina))
   _ = outsider.post_call(Server.marks.preview(Mark {
     town_id: town.id,
     dish: "Ribeye",

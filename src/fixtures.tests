@@ -14,7 +14,7 @@ import ./marks { Mark }
 import ./orders { Edition }
 import ./outlook { LiveTown }
 import ./people { invited }
-import ./towns
+import ./towns { ListedTown }
 import ./picks
 import ./planning
 import ./prices { Quote }
@@ -129,6 +129,11 @@ pub fn change_town(lead: TestClient, id: Str, change: fn(edit Listing)) {
   var now = copy was
   change(edit now)
   _ = lead.send(Server.towns.update(id, Edit.of(was, now)))
+}
+
+// The call that would drop a town, as `lead` sees it now.
+pub fn dropping(lead: TestClient, id: Str) -> ExportCall<()> {
+  Server.towns.drop(Seen.of(ListedTown { id, listing: lead.send(Server.towns.one(id)).listing }))
 }
 
 pub fn pick(town_id: Str, name: DishName) -> ExportCall<()> {

@@ -4,8 +4,8 @@ import server/scenarios { TestClient, kill, start, wait }
 import ./account { signed_in }
 import ./crew { Preferences }
 import ./fixtures {
-  call_off, choice, convoy, edition, limon_listing, live_town, meals_of, pick, play_evening,
-  salina_listing, set_fallback, set_placed,
+  call_off, choice, convoy, dropping, edition, limon_listing, live_town, meals_of, pick,
+  play_evening, salina_listing, set_fallback, set_placed,
 }
 import ./people { id_of, invited }
 import ./picks
@@ -47,7 +47,7 @@ test "choosing a town freezes the picks, the fallbacks and the menus, in every t
       Server.picks.set(it.salina, none),
       Server.crew.set_on_road(false),
       Server.people.set_on_road(id_of(it.dana, "Bo"), false),
-      Server.towns.drop(Seen.of(limon)),
+      dropping(it.dana, it.limon),
       choice(it.dana, it.limon),
       choice(it.dana, it.salina),
     ]

@@ -1,8 +1,7 @@
 import calls { Seen }
 import server/scenarios { TestClient, kill, start, wait }
 import ./account { joined }
-import ./fixtures { change_town, clock, convoy, meals_of, pick, play_evening }
-import ./towns
+import ./fixtures { change_town, clock, convoy, dropping, meals_of, pick, play_evening }
 
 with scenarios
 
@@ -83,7 +82,7 @@ test "a town that has picks can be dropped" {
     it = convoy()
     it.ann.send(pick(it.salina, "Ribeye"))
     it.ann.send(pick(it.limon, "Brisket"))
-    it.dana.send(Server.towns.drop(Seen.of(it.dana.send(Server.towns.one(it.salina)))))
+    it.dana.send(dropping(it.dana, it.salina))
     expect meals_of(it.ann) == ["Brisket"]
     expect it.ann.send(pick(it.salina, "Ribeye")) fails e and e.kind is :not_found
   })

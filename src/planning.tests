@@ -2,7 +2,9 @@
 import calls { Seen }
 import test_tabs { BrowserTab, css }
 import server/scenarios { TestClient, becomes_true, wait }
-import ./fixtures { Convoy, choice, convoy, live_town, pick, play_evening, set_fallback, set_note }
+import ./fixtures {
+  Convoy, choice, convoy, dropping, live_town, pick, play_evening, set_fallback, set_note,
+}
 import ./page_steps { fill_in_hays }
 import ./people { id_of, invited }
 import ./towns
@@ -103,7 +105,7 @@ test "a lead can still read their edit of a town that another has dropped" {
     tab = it.dana.open_tab("/towns/{it.salina}/edit")
     tab.type("Dish 1", "Catfish")
     wait(2s)
-    it.dana.send(Server.towns.drop(Seen.of(it.dana.send(Server.towns.one(it.salina)))))
+    it.dana.send(dropping(it.dana, it.salina))
     expect becomes_true(3s, () => tab.is_visible("That town isn't on tonight's list."))
     expect tab.screen().contains("Catfish")
   })

@@ -13,12 +13,11 @@ import ./state { Pick, State, Town }
 
 const remembered_towns = 300
 
-// `taken_off` is for the town's form. Dropping a town doesn't depend on it.
-pub data ListedTown { key id: Text, listing: Listing, taken_off: List<DishLabel> = [] }
+pub data TownToEdit { key id: Text, listing: Listing, taken_off: List<DishLabel> }
 
-export query one(staff: Staff, db: State, now: Now, id: Text) -> ListedTown {
+export query one(staff: Staff, db: State, now: Now, id: Text) -> TownToEdit {
   town = access.town(db, access.lead(staff), night_of(now), id)
-  ListedTown { id, listing: town.listing, taken_off: town.taken_off }
+  TownToEdit { id, listing: town.listing, taken_off: town.taken_off }
 }
 
 // Menus to start from, since a convoy passes through the same towns all season. This has each
@@ -92,11 +91,14 @@ fn check_last_orders(night: Date, listing: Listing) {
   fail calls.invalid("{reason} The latest tonight is {limit}.", field: "last_orders")
 }
 
+// What a lead sees of a town on the board, and so decides on when they drop it.
+pub data ListedTown { key id: Text, listing: Listing }
+
 export mutation drop(staff: Staff, edit db: State, edit tx: Tx, seen: Seen<ListedTown>) {
   (night, id) = (night_of(tx.now), seen.value.id)
   db.check_not_frozen(night)
   town = access.town(db, access.lead(staff), night, id)
-  seen.check_unchanged(ListedTown { ..seen.value, listing: town.listing })
+  seen.check_unchanged(ListedTown { id, listing: town.listing })
   db.towns.remove((night, id))
   remove_picks(edit db.picks, night, id)
 }

@@ -1,7 +1,7 @@
 import server/scenarios { kill, start, wait }
 import ../share/listing { TimeZone }
 import ./account { signed_in }
-import ./fixtures { change_town, clock, convoy, play_evening, salina_listing }
+import ./fixtures { change_town, clock, convoy, dropping, play_evening, salina_listing }
 
 with scenarios
 
@@ -14,7 +14,7 @@ test "a lead lists a town, changes it and drops it" {
     changed = it.dana.send(Server.towns.one(it.salina))
     expect changed.listing.restaurant == "The Cozy"
 
-    it.dana.send(Server.towns.drop(Seen.of(changed)))
+    it.dana.send(dropping(it.dana, it.salina))
     expect it.dana.send(Server.towns.one(it.salina)) fails e and e.kind is :not_found
   })
 }
@@ -26,19 +26,19 @@ test "the crew can't change the towns" {
     change = Edit.of(town.listing, Listing { ..town.listing, town: "Hays" })
     expect it.ann.send(Server.towns.add(salina_listing())) fails e and e.kind is :forbidden
     expect it.ann.send(Server.towns.update(it.salina, change)) fails e and e.kind is :forbidden
-    expect it.ann.send(Server.towns.drop(Seen.of(town))) fails e and e.kind is :forbidden
+    expect it.ann.send(dropping(it.dana, it.salina)) fails e and e.kind is :forbidden
   })
 }
 
 test "a town can't be changed or dropped from a screen that's behind" {
   play_evening(() => {
     it = convoy()
-    seen = it.dana.send(Server.towns.one(it.salina))
+    (seen, as_seen) = (it.dana.send(Server.towns.one(it.salina)), dropping(it.dana, it.salina))
     change_town(it.dana, it.salina, listing => { listing.restaurant = "The Cozy" })
     change = Edit.of(seen.listing, Listing { ..seen.listing, town: "Hays" })
     expect it.dana.send(Server.towns.update(it.salina, change)) fails e
       and e.code == "changed_elsewhere"
-    expect it.dana.send(Server.towns.drop(Seen.of(seen))) fails e and e.code == "changed_elsewhere"
+    expect it.dana.send(as_seen) fails e and e.code == "changed_elsewhere"
   })
 }
 
@@ -101,10 +101,9 @@ test "when the clocks go back, all of the hour that's repeated is early enough" 
 test "yesterday's towns can't be changed" {
   play_evening(() => {
     it = convoy()
-    seen = it.dana.send(Server.towns.one(it.salina))
+    as_seen = dropping(it.dana, it.salina)
     wait(10h)
-    expect it.dana.send(Server.towns.drop(Seen.of(seen))) fails e
-      and e.message == "That town isn't on tonight's list."
+    expect it.dana.send(as_seen) fails e and e.message == "That town isn't on tonight's list."
   })
 }
 
