@@ -1,6 +1,6 @@
 // A placed order's changes, by calls to the server. changes_page.tests goes through the page.
 import tasks
-import server/scenarios { TestClient, kill, start, wait }
+import server/scenarios { kill, start, wait }
 import ./fixtures {
   changes_read_by, chili_convoy, choice, edition, is_waiting, mark, marking, placed_in_salina,
   play_evening, set_placed, ticket_read_by, total_read_by,

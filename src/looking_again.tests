@@ -1,6 +1,6 @@
 // An order changes while a lead is passing it on, through the page.
-import test_tabs { BrowserTab, css }
-import server/scenarios { TestClient, wait }
+import test_tabs { css }
+import server/scenarios { wait }
 import ./fixtures {
   call_off, changes_read_by, choice, correct, limon_listing, live_in_salina, live_town, mark,
   order_read_by, pick, placed_in_salina, play_evening, set_placed,

@@ -1,5 +1,4 @@
-import calls { Seen }
-import server/scenarios { TestClient, kill, start, wait }
+import server/scenarios { kill, start, wait }
 import ./account { joined }
 import ./fixtures { change_town, clock, convoy, dropping, meals_of, pick, play_evening }
 

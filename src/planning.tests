@@ -1,6 +1,5 @@
 // A lead lists towns, compares them and chooses one, through the page.
-import calls { Seen }
-import test_tabs { BrowserTab, css }
+import test_tabs { css }
 import server/scenarios { TestClient, becomes_true, wait }
 import ./fixtures {
   Convoy, choice, convoy, dropping, live_town, pick, play_evening, set_fallback, set_note,

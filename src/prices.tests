@@ -1,6 +1,6 @@
 // A lead corrects a price, by calls to the server. prices_page.tests goes through the page.
 import tasks
-import server/scenarios { TestClient, kill, start, wait }
+import server/scenarios { kill, start, wait }
 import ./fixtures {
   Stock, call_off, changes_read_by, chili_convoy, choice, correct, edition, is_waiting,
   live_in_salina, live_town, mark, marking, order_read_by, placed_in_salina, play_evening, quote,

@@ -3,8 +3,7 @@ import test_tabs { BrowserTab, css }
 import server/scenarios { becomes_true, kill, start, wait }
 import ./fixtures { correct, live_in_salina, live_town, placed_in_salina, play_evening, set_placed }
 import ./page_steps {
-  begin_correcting, correct_a_price, correct_on, mark_on, order_address, phoned, placed,
-  save_the_price,
+  begin_correcting, correct_a_price, correct_on, mark_on, order_address, placed, save_the_price,
 }
 import ./picks
 

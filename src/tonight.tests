@@ -1,5 +1,5 @@
 // The crew see to their own dinner through the page.
-import test_tabs { BrowserTab, css }
+import test_tabs { css }
 import server/scenarios { becomes_true, wait }
 import ./fixtures {
   call_off, change_town, choice, clock, convoy, meals_of, pick, play_evening, set_fallback,
