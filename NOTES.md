@@ -132,7 +132,8 @@
 - A lead corrects the price of any dish on the live town's menu from its order, within the limits of
   the town's form. Last orders, placing the order and the dish's being sold out don't stop that.
 - Nothing is saved if that price has been changed since they saw it, even if it was changed back, or
-  if that order has been called off. Nothing else stops a correction, and it stops no other tap.
+  if that order has been called off. A mark, or a new price for another dish, doesn't stop them.
+  Nor does a correction stop "placed", "phoned", "canceled" or a mark.
 - The new price is the town's own from then on. So it outlasts a call-off, and a new town that
   starts from this one has it.
 
